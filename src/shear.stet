@@ -8,8 +8,13 @@
 //     Feb      a                       Jan     a   b   d
 //     Mar      b   c          <=>      Feb     c   e
 //     Apr      d   e   f               Mar     f
+//
+// That's a transposition, with each row of the result moved one column further left than the row
+// above it. Both happen in one pass: shuffles transpose each tile, and the skew is in the addresses
+// of the tile's rows.
 import ./grid { Grid }
 import ./span { Months, Span }
+import ./transpose { Band, Layout, Move }
 
 // The ages from the youngest figure's to the oldest's, in a table of editions.
 pub fn ages_in(editions: Grid) -> Span {
@@ -25,31 +30,43 @@ pub fn ages_in(editions: Grid) -> Span {
   ages
 }
 
+// Finds a cell of a table of editions by its month and then its period.
+fn straight_layout(months: Span, periods: Span) -> Layout {
+  Layout { origin: -months.start * periods.size() - periods.start, stride: periods.size() }
+}
+
+// Finds a cell of a table of ages by its period and then its month.
+fn skewed_layout(periods: Span, ages: Span) -> Layout {
+  Layout { origin: -periods.start * ages.size() - ages.start, stride: ages.size() - 1 }
+}
+
 // Takes a row for each month and a column for each period, and returns a row for each period and a
 // column for each age.
 pub fn shear(editions: Grid) -> Grid {
   require editions.rows.start >= 0, editions.columns.start >= 0
 
-  ages = ages_in(editions)
-  var sheared = Grid.of_blanks(editions.columns, ages)
-  for period in editions.columns.start..editions.columns.end {
-    for age in ages.start..ages.end {
-      sheared.row(period)[age - ages.start] = editions.at(period + age, period)
-    }
+  (months, periods, ages) = (editions.rows, editions.columns, ages_in(editions))
+  move = Move {
+    band: Band { rows: months, columns: periods, low: ages.start, high: ages.end },
+    from: straight_layout(months, periods),
+    to: skewed_layout(periods, ages),
   }
 
+  var sheared = Grid.of_blanks(periods, ages)
+  move.apply(editions.cells, edit sheared.cells)
   sheared
 }
 
 // Undoes `shear`, for the editions of these months.
 pub fn unshear(sheared: Grid, months: Months) -> Grid {
-  periods = sheared.rows
-  var editions = Grid.of_blanks(months, periods)
-  for month in months.start..months.end {
-    for period in periods.start..periods.end {
-      editions.row(month)[period - periods.start] = sheared.at(period, month - period)
-    }
+  (periods, ages) = (sheared.rows, sheared.columns)
+  move = Move {
+    band: Band { rows: periods, columns: months, low: 1 - ages.end, high: 1 - ages.start },
+    from: skewed_layout(periods, ages),
+    to: straight_layout(months, periods),
   }
 
+  var editions = Grid.of_blanks(months, periods)
+  move.apply(sheared.cells, edit editions.cells)
   editions
 }
