@@ -3,7 +3,7 @@
 import csv
 import ./calendar
 import ./figures
-import ./grid { Cell }
+import ./grid { Cell, Grid }
 import ./span { Position, Span, calendar_months }
 
 pub table Kind | labels: Str                  | label_count: Size | heading: Str {
@@ -41,7 +41,19 @@ pub fn Place.error(self, message: Str) -> InputError {
 // The figures stay as text until they're needed, and are then read straight into a grid.
 pub data Row { kind: Kind, place: Place, labels: List<Text>, columns: Span, figures: [u8] }
 
-pub fn Row.read_figures(self, edit cells: [Cell]) {
+pub fn Row.series(self) -> Str { @labels[0] }
+
+// Reads the figures into a row of a grid that has their columns, and may have others.
+pub fn Row.read_into(self, edit target: Grid, row: Position) {
+  before = columns_before(@columns, target.columns)
+  @read_figures(edit target.row(row)[before..before + @columns.size()])
+}
+
+fn columns_before(part: Span, whole: Span) -> Size {
+  if part.is_empty() { 0 } else { part.start - whole.start }
+}
+
+fn Row.read_figures(self, edit cells: [Cell]) {
   require cells.size == @columns.size()
 
   figures.parse(@figures, edit cells) catch problem {
@@ -140,7 +152,7 @@ pub fn write<E>(kind: Kind, lines: [Line], add: fn([u8]) fails E) {
 
   blanks = List<u8>.filled(columns.size(), ',')
   for line in lines {
-    before = if line.columns.is_empty() { 0 } else { line.columns.start - columns.start }
+    before = columns_before(line.columns, columns)
     add(line.labels)
     add(blanks[..before])
     add(line.figures)
