@@ -21,3 +21,8 @@ fn map_series<T: Owned>(inputs: [Input], work: pure fn(Series) -> T) -> List<T> 
 pub fn shear(inputs: [Input]) -> List<Line> {
   map_series(inputs, each => Triangle.of(each).lines()).flatten()
 }
+
+pub fn unshear(inputs: [Input]) -> List<Line> {
+  groups = read_rows(:sheared, inputs).group_by(row => "{row.series()}").values()
+  parallel.map(groups, rows => Triangle.read(rows).to_series().lines()).flatten()
+}

@@ -66,3 +66,7 @@ fn Entry.conflict(self, other: Entry, problem: Str) -> sheet.InputError {
 
 // The editions, oldest first.
 pub fn Schedule.editions(self) -> List<Edition> { @by_month.filter_map(edition => edition) }
+
+pub fn Schedule.in_month(self, month: Int) -> Edition? {
+  if @months.has(month) { @by_month[month - @months.start] } else { none }
+}

@@ -59,3 +59,26 @@ test "a mistake has an exit code and a message, and nothing is printed" with sce
     expect run_command("shear").exit_code == 2
   })
 }
+
+test "unshear restores the editions" with scenarios {
+  with_tool(() => {
+    expect run_command("unshear -", input: sheared) == printed(editions)
+  })
+}
+
+table BadRow     | text: Str                       | message: Str {
+  skipped_month  | "output,,,2023-12,,,,1,"        | "the figure of age 4 is from a month that has no edition"
+  after_the_last | "output,,,2024-06,1,,,,"        | "the figure of age 1 is from a month that has no edition"
+  no_editions    | "jobs,,,2024-01,1,,,,"          | "the figure of age 1 is from a month that has no edition"
+  repeated       | "output,,,2024-05,937,,,,"      | "the period already has a row (see -:10)"
+  no_period      | "output,2024-07-15,2020,,1,,,," | "a row with figures needs a period"
+  mixed          | "output,,2020,2023-12,,,,,"     | "a period's row can't have an edition or a base"
+  not_a_month    | "output,,,May,,,,,"             | "the period 'May' isn't a month such as 2024-01"
+}
+
+test "unshear refuses a row that it would have to drop" with scenarios {
+  bad = each(BadRow.all)
+  with_tool(() => {
+    expect run_command("unshear -", input: sheared + bad.text) == refused(1, "-:18: {bad.message}")
+  })
+}

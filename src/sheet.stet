@@ -53,7 +53,7 @@ fn columns_before(part: Span, whole: Span) -> Size {
   if part.is_empty() { 0 } else { part.start - whole.start }
 }
 
-fn Row.read_figures(self, edit cells: [Cell]) {
+pub fn Row.read_figures(self, edit cells: [Cell]) {
   require cells.size == @columns.size()
 
   figures.parse(@figures, edit cells) catch problem {

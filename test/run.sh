@@ -33,6 +33,8 @@ jobs,,,2024-02,-9223372036854775807,
 END
 expect_exit 0 "$PROGRAM" shear editions.csv
 diff sheared.csv out
+expect_exit 0 "$PROGRAM" unshear - < sheared.csv
+diff editions.csv out
 
 expect_exit 2 "$PROGRAM" shear missing
 expect_text err 'no such file or folder'
