@@ -1,8 +1,9 @@
 // What each command works out from its inputs. Each series is handled on its own, on any core.
 import parallel
 import ./edition { Entry }
+import ./selection { Selection }
 import ./series { Series }
-import ./sheet { Input, Kind, Line, Row }
+import ./sheet { Input, InputError, Kind, Line, Row }
 import ./triangle { Triangle }
 
 fn read_rows(kind: Kind, inputs: [Input]) -> List<Row> {
@@ -11,15 +12,28 @@ fn read_rows(kind: Kind, inputs: [Input]) -> List<Row> {
   rows
 }
 
-// Returns a result for each series, in the order in which they first appear.
-fn map_series<T: Owned>(inputs: [Input], work: pure fn(Series) -> T) -> List<T> {
-  entries = read_rows(:editions, inputs).map(row => Entry.parse(row))
-  groups = entries.group_by(entry => "{entry.row.series()}").values()
-  parallel.map(groups, group => work(Series.read(group)))
+fn selected_entries(inputs: [Input], wanted: Selection) -> List<Entry> {
+  entries = wanted.apply(read_rows(:editions, inputs).map(row => Entry.parse(row)))
+  if entries.is_empty() {
+    fail InputError { message: "no edition was found for that request" }
+  }
+
+  entries
 }
 
-pub fn shear(inputs: [Input]) -> List<Line> {
-  map_series(inputs, each => Triangle.of(each).lines()).flatten()
+// Returns a result for each series, in the order in which they first appear.
+fn map_series<T: Owned>(inputs: [Input], wanted: Selection, work: pure fn(Series) -> T) -> List<T> {
+  groups = selected_entries(inputs, wanted).group_by(entry => "{entry.row.series()}").values()
+  parallel.map(groups, group => {
+    whole = Series.read(group)
+
+    // A header also has columns for the periods that only later editions reach.
+    work(if wanted.as_of is none { whole } else { whole.without_blank_ends() })
+  })
+}
+
+pub fn shear(inputs: [Input], wanted: Selection) -> List<Line> {
+  map_series(inputs, wanted, each => Triangle.of(each).lines()).flatten()
 }
 
 pub fn unshear(inputs: [Input]) -> List<Line> {

@@ -41,6 +41,15 @@ pub fn Grid.filled_columns(self, row: Position) -> Span {
   Span { start: @columns.start + first, end: @columns.start + last + 1 }
 }
 
+// The grid without the blank columns at either side.
+pub fn Grid.cropped(self) -> Grid {
+  var columns: Span = span.empty, cells = List<Cell>()
+  for row in @rows.start..@rows.end { columns = columns.union(@filled_columns(row)) }
+  before = columns.offset_in(@columns)
+  for row in @rows.start..@rows.end { cells.extend(@row(row)[before..before + columns.size()]) }
+  Grid { rows: @rows, columns, cells }
+}
+
 test "cells are found by their labels" {
   var grid = Grid.of_blanks(Span { start: 5, end: 7 }, Span { start: -1, end: 3 })
   grid.row(6).copy_from([blank, 10, 20, blank])
@@ -49,4 +58,5 @@ test "cells are found by their labels" {
   expect grid.at(5, 4) == blank
   expect grid.filled_columns(6) == Span { start: 0, end: 2 }
   expect grid.filled_columns(5).is_empty()
+  expect grid.cropped().cells == [blank, blank, 10, 20]
 }

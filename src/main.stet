@@ -3,14 +3,15 @@ import cli
 import io
 import system
 import ./commands
+import ./selection { Selection }
 import ./sheet { Input, InputError, Kind, Line }
 
 // Lines up the editions of monthly series by how old each estimate was when it was published.
 // Each FILE is CSV, or - for standard input. A table of editions has a row for each edition of each
 // series, under a header such as series,edition,base,2024-01,2024-02
 type Command =
-  | shear(file: Files)    // print each period's estimates by age, as CSV
-  | unshear(file: Files)  // turn what shear printed back into editions
+  | shear(file: Files, Selection)  // print each period's estimates by age, as CSV
+  | unshear(file: Files)           // turn what shear printed back into editions
 
 type Files = List<cli.FileOrDash> where it.size > 0
 
@@ -24,7 +25,7 @@ fn print_sheet(kind: Kind, lines: [Line]) { io.with_stdout(add => sheet.write(ki
 
 fn run(command: Command) {
   match command {
-    :shear(files) => print_sheet(:sheared, commands.shear(read_inputs(files)))
+    :shear(files, wanted) => print_sheet(:sheared, commands.shear(read_inputs(files), wanted))
     :unshear(files) => print_sheet(:editions, commands.unshear(read_inputs(files)))
   }
 }

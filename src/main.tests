@@ -82,3 +82,25 @@ test "unshear refuses a row that it would have to drop" with scenarios {
     expect run_command("unshear -", input: sheared + bad.text) == refused(1, "-:18: {bad.message}")
   })
 }
+
+test "--as-of takes in that day's edition, and shows no trace of a later one" with scenarios {
+  with_tool(() => {
+    expect run_command("shear editions.csv --series output --as-of 2024-03-15") == printed("""
+      series,edition,base,period,1,2
+      output,2024-02-15,2015,,,
+      output,2024-03-15,2015,,,
+      output,,,2024-01,1000,1004
+      output,,,2024-02,1010,
+
+      """)
+    expect not run_command("shear editions.csv --as-of 2024-03-14").stdout.contains("1004")
+  })
+}
+
+test "a request that no edition meets is refused" with scenarios {
+  option = each("--as-of 2024-02-14", "--series jobs", "--base 2010")
+  with_tool(() => {
+    expect run_command("shear editions.csv {option}")
+      == refused(1, "no edition was found for that request")
+  })
+}

@@ -21,6 +21,9 @@ pub fn Series.read(entries: [Entry]) -> Series {
   Series { name: entries[0].row.series(), schedule, grid: figures }
 }
 
+// Drops the periods before the first that has a figure, and after the last.
+pub fn Series.without_blank_ends(self) -> Series { Series { ..self, grid: @grid.cropped() } }
+
 pub fn Series.lines(self) -> List<Line> {
   @schedule.editions().map(each => {
     Line([@name, "{each.date}", each.base_text()], @grid.columns, @grid.row(each.month()))

@@ -45,12 +45,8 @@ pub fn Row.series(self) -> Str { @labels[0] }
 
 // Reads the figures into a row of a grid that has their columns, and may have others.
 pub fn Row.read_into(self, edit target: Grid, row: Position) {
-  before = columns_before(@columns, target.columns)
+  before = @columns.offset_in(target.columns)
   @read_figures(edit target.row(row)[before..before + @columns.size()])
-}
-
-fn columns_before(part: Span, whole: Span) -> Size {
-  if part.is_empty() { 0 } else { part.start - whole.start }
 }
 
 pub fn Row.read_figures(self, edit cells: [Cell]) {
@@ -152,7 +148,7 @@ pub fn write<E>(kind: Kind, lines: [Line], add: fn([u8]) fails E) {
 
   blanks = List<u8>.filled(columns.size(), ',')
   for line in lines {
-    before = columns_before(line.columns, columns)
+    before = line.columns.offset_in(columns)
     add(line.labels)
     add(blanks[..before])
     add(line.figures)

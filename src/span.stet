@@ -26,6 +26,11 @@ pub fn Span.is_empty(self) -> Bool { @start == @end }
 
 pub fn Span.has(self, position: Int) -> Bool { @start <= position < @end }
 
+// How many positions come before this span, in one that contains it.
+pub fn Span.offset_in(self, whole: Span) -> Size {
+  if @is_empty() { 0 } else { @start - whole.start }
+}
+
 // The shortest span that has all the positions of both.
 pub fn Span.union(self, other: Span) -> Span {
   if @is_empty() { return other }
