@@ -1,6 +1,7 @@
 // What each command works out from its inputs. Each series is handled on its own, on any core.
 import parallel
 import ./edition { Entry }
+import ./known
 import ./selection { Selection }
 import ./series { Series }
 import ./sheet { Input, InputError, Kind, Line, Row }
@@ -39,4 +40,8 @@ pub fn shear(inputs: [Input], wanted: Selection) -> List<Line> {
 pub fn unshear(inputs: [Input]) -> List<Line> {
   groups = read_rows(:sheared, inputs).group_by(row => "{row.series()}").values()
   parallel.map(groups, rows => Triangle.read(rows).to_series().lines()).flatten()
+}
+
+pub fn latest_figures(inputs: [Input], wanted: Selection) -> Text {
+  known.header + map_series(inputs, wanted, known.rows).join("")
 }

@@ -10,6 +10,7 @@ import ./sheet { Input, InputError, Kind, Line }
 // Each FILE is CSV, or - for standard input. A table of editions has a row for each edition of each
 // series, under a header such as series,edition,base,2024-01,2024-02
 type Command =
+  | known(file: Files, Selection)  // print the latest figure for each period, as CSV
   | shear(file: Files, Selection)  // print each period's estimates by age, as CSV
   | unshear(file: Files)           // turn what shear printed back into editions
 
@@ -21,10 +22,13 @@ fn read_inputs(files: Files) -> List<Input> {
   files.map(file => Input { name: file.text(), bytes: io.reader_or_stdin(file.path()).read_all() })
 }
 
+fn print(text: Str) { io.with_stdout(add => add(text)) }
+
 fn print_sheet(kind: Kind, lines: [Line]) { io.with_stdout(add => sheet.write(kind, lines, add)) }
 
 fn run(command: Command) {
   match command {
+    :known(files, wanted) => print(commands.latest_figures(read_inputs(files), wanted))
     :shear(files, wanted) => print_sheet(:sheared, commands.shear(read_inputs(files), wanted))
     :unshear(files) => print_sheet(:editions, commands.unshear(read_inputs(files)))
   }
