@@ -13,6 +13,12 @@ pub fn month_text(month: Month) -> Text {
   "{time.YearMonth { year: month / 12, month: month % 12 + 1 }}"
 }
 
+pub fn range_text(first: Month, last: Month) -> Text {
+  if first == last { month_text(first) } else { "{month_text(first)} to {month_text(last)}" }
+}
+
+expect range_text(24_287, 24_288) == "2023-12 to 2024-01"
+
 test parse_month {
   "2023-12"    => 24_287
   "2024-01"    => 24_288

@@ -2,6 +2,8 @@
 import parallel
 import ./edition { Entry }
 import ./known
+import ./lean { Significance }
+import ./report { Section }
 import ./selection { Selection }
 import ./series { Series }
 import ./sheet { Input, InputError, Kind, Line, Row }
@@ -44,4 +46,15 @@ pub fn unshear(inputs: [Input]) -> List<Line> {
 
 pub fn latest_figures(inputs: [Input], wanted: Selection) -> Text {
   known.header + map_series(inputs, wanted, known.rows).join("")
+}
+
+pub fn revision_report(
+  inputs: [Input],
+  wanted: Selection,
+  max_age: Size,
+  significance: Significance,
+) -> Text {
+  sections =
+    map_series(inputs, wanted, each => Section.of(Triangle.of(each), max_age, significance))
+  report.text(sections, significance)
 }

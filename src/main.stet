@@ -3,6 +3,7 @@ import cli
 import io
 import system
 import ./commands
+import ./lean { Significance }
 import ./selection { Selection }
 import ./sheet { Input, InputError, Kind, Line }
 
@@ -10,13 +11,23 @@ import ./sheet { Input, InputError, Kind, Line }
 // Each FILE is CSV, or - for standard input. A table of editions has a row for each edition of each
 // series, under a header such as series,edition,base,2024-01,2024-02
 type Command =
+  | report(file: Files, Selection, ReportOptions)  // print typical revisions, and flag leans
   | known(file: Files, Selection)  // print the latest figure for each period, as CSV
   | shear(file: Files, Selection)  // print each period's estimates by age, as CSV
-  | unshear(file: Files)           // turn what shear printed back into editions
+  | unshear(file: Files)  // turn what shear printed back into editions
+
+data ReportOptions {
+  max_age: Size = 12,                 // pool the ages over this in one row
+  significance: Significance = 0.05,  // flag a series whose p-value is at most this
+}
 
 type Files = List<cli.FileOrDash> where it.size > 0
 
 Command is cli.Cli
+
+ReportOptions is cli.Cli {
+  max_age as "--max-age MONTHS", significance as "--significance P"
+}
 
 fn read_inputs(files: Files) -> List<Input> {
   files.map(file => Input { name: file.text(), bytes: io.reader_or_stdin(file.path()).read_all() })
@@ -28,6 +39,9 @@ fn print_sheet(kind: Kind, lines: [Line]) { io.with_stdout(add => sheet.write(ki
 
 fn run(command: Command) {
   match command {
+    :report(files, wanted, options) => print(
+      commands.revision_report(read_inputs(files), wanted, options.max_age, options.significance)
+    )
     :known(files, wanted) => print(commands.latest_figures(read_inputs(files), wanted))
     :shear(files, wanted) => print_sheet(:sheared, commands.shear(read_inputs(files), wanted))
     :unshear(files) => print_sheet(:editions, commands.unshear(read_inputs(files)))

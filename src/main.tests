@@ -124,3 +124,50 @@ test "a figure that a later edition leaves out is still known" with scenarios {
       .ends_with("output,2024-05,936,2024-06-14,2020,1\noutput,2024-06,940,2024-07-15,2020,1\n")
   })
 }
+
+test "report gives the revisions by age, and leaves out the change of base" with scenarios {
+  with_tool(() => {
+    expect run_command("report editions.csv --max-age 3") == printed("""
+      output: 4 editions, 2024-02-15 to 2024-06-14
+        Skipped: 2024-04
+        Base year: 2015, 2020 from 2024-06-14
+        age            compared  up  down  median   mean  mean size  relative
+        2                     1   1     0   +4.00  +4.00       4.00     0.40%
+        3                     1   1     0   +6.00  +6.00       6.00     0.59%
+        over 3                1   0     1   -1.00  -1.00       1.00     0.10%
+        first to last         2   2     0   +4.50  +4.50       4.50     0.45%
+        First estimates show no clear lean: 2 revised up, 0 down, p = 0.5000.
+
+      trade, net: 2 editions, 2024-03-08 to 2024-04-09
+        age            compared  up  down  median   mean  mean size  relative
+        3                     1   1     0   +5.00  +5.00       5.00   100.00%
+        first to last         1   1     0   +5.00  +5.00       5.00   100.00%
+        First estimates show no clear lean: 1 revised up, 0 down, p = 1.0000.
+
+      First estimates lean in 0 of 2 series, at p <= 0.05.
+
+      """)
+  })
+}
+
+test "report ends with the series that lean" with scenarios {
+  with_tool(() => {
+    expect run_command("report editions.csv --significance 0.5").stdout.ends_with("""
+      First estimates lean in 1 of 2 series, at p <= 0.5.
+        series  lean  up  down   sign test
+        output   low   2     0  p = 0.5000
+
+      """)
+    expect run_command("report editions.csv --significance 5").exit_code == 2
+  })
+}
+
+test "one edition has nothing to compare" with scenarios {
+  with_tool(() => {
+    expect run_command("report editions.csv --as-of 2024-02-15").stdout.starts_with("""
+      output: 1 edition, 2024-02-15 to 2024-02-15
+        Base year: 2015
+        No first estimate has a later figure to compare with.
+      """)
+  })
+}
