@@ -1,0 +1,64 @@
+#!/usr/bin/env python3
+"""Runs each command of the built program, $PROGRAM, on an archive of a central bank's size.
+
+Each series has 30 years of monthly editions and 40 years of periods. Pass a number of series to
+try more than the default. The files are left in the working folder.
+"""
+import filecmp
+import os
+import random
+import subprocess
+import sys
+import time
+
+SERIES = int(sys.argv[1]) if len(sys.argv) > 1 else 90
+PERIODS = 480
+EDITIONS = range(121, PERIODS + 1)
+
+# How each kind of series is revised in the first months after a first estimate.
+STEPS = {"low": range(-20, 60), "high": range(-60, 20), "rebased": [0]}
+
+
+def month_text(month):
+    return f"{1985 + month // 12}-{month % 12 + 1:02}"
+
+
+def edition_rows(steps):
+    rng = random.Random(1)
+    figures = [rng.randrange(80_000, 140_000) for _ in range(PERIODS)]
+    for month in EDITIONS:
+        if month % 60 == 0:
+            figures = [figure * 9 // 10 for figure in figures]
+        for period in range(month - 6, month - 1):
+            figures[period] += rng.choice(steps)
+        if month % 50 != 0:
+            cells = ",".join(map(str, figures[:month])) + "," * (PERIODS - month)
+            yield f"{month_text(month)}-15,{1980 + month // 60 * 5},{cells}\n"
+
+
+def run(output, *arguments):
+    with open(output, "w") as file:
+        start = time.monotonic()
+        subprocess.run([os.environ["PROGRAM"], *arguments], stdout=file, check=True)
+        print(f"{arguments[0]}: {time.monotonic() - start:.2f} s")
+
+
+rows = {kind: list(edition_rows(steps)) for kind, steps in STEPS.items()}
+kinds = {f"series{number}": list(STEPS)[number % 3] for number in range(SERIES)}
+with open("editions.csv", "w") as file:
+    file.write(f"series,edition,base,{','.join(map(month_text, range(PERIODS)))}\n")
+    for name, kind in kinds.items():
+        file.writelines(f"{name},{row}" for row in rows[kind])
+
+run("sheared.csv", "shear", "editions.csv")
+run("restored.csv", "unshear", "sheared.csv")
+assert filecmp.cmp("editions.csv", "restored.csv", shallow=False)
+
+run("report.txt", "report", "editions.csv")
+flags = open("report.txt").read().split("sign test\n")[1].splitlines()
+assert dict(line.split()[:2] for line in flags) == {
+    name: kind for name, kind in kinds.items() if kind != "rebased"
+}
+
+run("known.csv", "known", "--as-of", "2020-06-14", "editions.csv")
+assert {line.split(",")[3] for line in open("known.csv")} == {"edition", "2020-05-15"}
