@@ -9,14 +9,35 @@ import ./series { Series }
 import ./sheet { Input, InputError, Kind, Line, Row }
 import ./triangle { Triangle }
 
+// Unlike `flatten`, this doesn't copy the items, which may hold the whole output.
+fn joined<T>(take lists: List<List<T>>) -> List<T> {
+  var all = List<T>()
+  for list in take lists { all.append(list) }
+  all
+}
+
+// Groups the items in the order in which their names first appear. Unlike `group_by`, it moves
+// them.
+fn grouped<T>(take items: List<T>, name: fn(T) -> Text) -> List<List<T>> {
+  var groups = List<List<T>>(), indexes = Map<Text, Int>()
+  for item in take items {
+    index: Int = indexes.get_or_insert(name(item), groups.size)
+    if index == groups.size { groups.push([]) }
+    groups[index].push(item)
+  }
+
+  groups
+}
+
 fn read_rows(kind: Kind, inputs: [Input]) -> List<Row> {
-  var rows = List<Row>()
-  for input in inputs { rows.append(sheet.read(kind, input)) }
-  rows
+  joined(parallel.map(inputs, input => sheet.read(kind, input)))
 }
 
 fn selected_entries(inputs: [Input], wanted: Selection) -> List<Entry> {
-  entries = wanted.apply(read_rows(:editions, inputs).map(row => Entry.parse(row)))
+  var all = List<Entry>()
+  for row in take read_rows(:editions, inputs) { all.push(Entry.parse(row)) }
+
+  entries = wanted.apply(all)
   if entries.is_empty() {
     fail InputError { message: "no edition was found for that request" }
   }
@@ -26,7 +47,7 @@ fn selected_entries(inputs: [Input], wanted: Selection) -> List<Entry> {
 
 // Returns a result for each series, in the order in which they first appear.
 fn map_series<T: Owned>(inputs: [Input], wanted: Selection, work: pure fn(Series) -> T) -> List<T> {
-  groups = selected_entries(inputs, wanted).group_by(entry => "{entry.row.series()}").values()
+  groups = grouped(selected_entries(inputs, wanted), entry => entry.row.series())
   parallel.map(groups, group => {
     whole = Series.read(group)
 
@@ -36,12 +57,12 @@ fn map_series<T: Owned>(inputs: [Input], wanted: Selection, work: pure fn(Series
 }
 
 pub fn shear(inputs: [Input], wanted: Selection) -> List<Line> {
-  map_series(inputs, wanted, each => Triangle.of(each).lines()).flatten()
+  joined(map_series(inputs, wanted, each => Triangle.of(each).lines()))
 }
 
 pub fn unshear(inputs: [Input]) -> List<Line> {
-  groups = read_rows(:sheared, inputs).group_by(row => "{row.series()}").values()
-  parallel.map(groups, rows => Triangle.read(rows).to_series().lines()).flatten()
+  groups = grouped(read_rows(:sheared, inputs), row => row.series())
+  joined(parallel.map(groups, rows => Triangle.read(rows).to_series().lines()))
 }
 
 pub fn latest_figures(inputs: [Input], wanted: Selection) -> Text {

@@ -1,6 +1,7 @@
 // The CSV that both kinds of table share. A few columns of labels come first, and then a column of
 // figures for each of a run of months or ages.
 import csv
+import parallel
 import ./calendar
 import ./figures
 import ./grid { Cell, Grid }
@@ -118,13 +119,14 @@ pub fn read(kind: Kind, input: Input) -> List<Row> {
   top = Place { file: input.name, line: 1 }
   columns = parse_header(kind, lines.first() else fail top.error("the file is empty"), top)
 
-  var rows = List<Row>()
-  for index, line in lines {
-    if index == 0 or line.is_empty() { continue }
-    rows.push(parse_row(kind, columns, line, Place { file: input.name, line: index + 1 }))
+  var indexes = List<Size>()
+  for index in 1..lines.size {
+    if not lines[index].is_empty() { indexes.push(index) }
   }
 
-  rows
+  parallel.map(indexes, index => {
+    parse_row(kind, columns, lines[index], Place { file: input.name, line: index + 1 })
+  })
 }
 
 // A row that's ready to write. It's padded with blanks once the header is known.
