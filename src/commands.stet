@@ -34,6 +34,10 @@ fn read_rows(kind: Kind, inputs: [Input]) -> List<Row> {
 }
 
 fn selected_entries(inputs: [Input], wanted: Selection) -> List<Entry> {
+  claim if succeeds and wanted.as_of is some(date) {
+    every entry in result { selection.is_out_by(entry.edition.date, date) }
+  }
+
   var all = List<Entry>()
   for row in take read_rows(:editions, inputs) { all.push(Entry.parse(row)) }
 

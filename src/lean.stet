@@ -10,6 +10,9 @@ pub type Lean = low | high
 pub type Significance = F64 where 0.0 < it < 1.0, "has to be between 0 and 1"
 
 pub fn judge(up: Size, down: Size, significance: Significance) -> Lean? {
+  claim if result == :low { up > down }
+  claim if result == :high { down > up }
+
   if up == down or p_value(up, down) > significance { return none }
   if up > down { :low } else { :high }
 }

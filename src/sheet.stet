@@ -41,6 +41,7 @@ pub fn Place.error(self, message: Str) -> InputError {
 
 // The figures stay as text until they're needed, and are then read straight into a grid.
 pub data Row { kind: Kind, place: Place, labels: List<Text>, columns: Span, figures: [u8] }
+  where labels.size == kind.label_count
 
 pub fn Row.series(self) -> Str { @labels[0] }
 
