@@ -50,6 +50,31 @@ pub fn Grid.cropped(self) -> Grid {
   Grid { rows: @rows, columns, cells }
 }
 
+pub spec fn Grid.agrees_with(self, other: Grid) -> Bool {
+  @rows == other.rows and @columns == other.columns and every row: Int, column: Int {
+    if @rows.has(row) and @columns.has(column) { @at(row, column) == other.at(row, column) }
+  }
+}
+
+// Every cell has a row and a column, so grids that agree at all of those are equal.
+pub proof fn equal_by_labels(a: Grid, b: Grid) {
+  require a.agrees_with(b)
+  claim a == b
+
+  spec width = a.columns.size()
+  prove every index in 0..a.cells.size { a.cells[index] == b.cells[index] } by {
+    equal_cell(a, b, a.rows.start + index / width, a.columns.start + index % width, index)
+  }
+}
+
+proof fn equal_cell(a: Grid, b: Grid, row: Int, column: Int, index: Int) {
+  require a.agrees_with(b), a.rows.has(row), a.columns.has(column)
+  require index == a.offset(row) + column - a.columns.start
+  claim a.cells[index] == b.cells[index]
+
+  prove a.at(row, column) == b.at(row, column)
+}
+
 test "cells are found by their labels" {
   var grid = Grid.of_blanks(Span { start: 5, end: 7 }, Span { start: -1, end: 3 })
   grid.row(6).copy_from([blank, 10, 20, blank])

@@ -12,13 +12,17 @@
 // That's a transposition, with each row of the result moved one column further left than the row
 // above it. Both happen in one pass: shuffles transpose each tile, and the skew is in the addresses
 // of the tile's rows.
-import ./grid { Grid }
+import ./calendar { Month }
+import ./grid { Grid, blank }
 import ./span { Months, Span }
 import ./transpose { Band, Layout, Move }
 
 // The ages from the youngest figure's to the oldest's, in a table of editions.
 pub fn ages_in(editions: Grid) -> Span {
   require editions.rows.start >= 0, editions.columns.start >= 0
+  claim every month: Int, period: Int {
+    if editions.at(month, period) != blank { result.has(month - period) }
+  }
 
   var ages: Span = span.empty
   for month in editions.rows.start..editions.rows.end {
@@ -44,6 +48,10 @@ fn skewed_layout(periods: Span, ages: Span) -> Layout {
 // column for each age.
 pub fn shear(editions: Grid) -> Grid {
   require editions.rows.start >= 0, editions.columns.start >= 0
+  claim result.rows == editions.columns
+  claim every month: Month, period: Month {
+    result.at(period, month - period) == editions.at(month, period)
+  }
 
   (months, periods, ages) = (editions.rows, editions.columns, ages_in(editions))
   move = Move {
@@ -59,6 +67,13 @@ pub fn shear(editions: Grid) -> Grid {
 
 // Undoes `shear`, for the editions of these months.
 pub fn unshear(sheared: Grid, months: Months) -> Grid {
+  claim result.rows == months and result.columns == sheared.rows
+  claim every month: Month, period: Month {
+    if months.has(month) {
+      result.at(month, period) == sheared.at(period, month - period)
+    }
+  }
+
   (periods, ages) = (sheared.rows, sheared.columns)
   move = Move {
     band: Band { rows: periods, columns: months, low: 1 - ages.end, high: 1 - ages.start },
@@ -69,4 +84,21 @@ pub fn unshear(sheared: Grid, months: Months) -> Grid {
   var editions = Grid.of_blanks(months, periods)
   move.apply(sheared.cells, edit editions.cells)
   editions
+}
+
+// Shearing a table and shearing it back restores every integer and every blank.
+pub fn round_trip(editions: Grid) -> Grid {
+  require editions.rows.start >= 0, editions.columns.start >= 0
+  claim result == editions
+
+  sheared = shear(editions)
+  restored = unshear(sheared, editions.rows)
+  prove every month: Month, period: Month {
+    if editions.rows.has(month) { restored.at(month, period) == editions.at(month, period) }
+  } by {
+    prove restored.at(month, period) == sheared.at(period, month - period)
+  }
+
+  proof grid.equal_by_labels(restored, editions)
+  restored
 }

@@ -44,7 +44,7 @@ fn check_both_ways(editions: Grid) {
   }
 
   expect sheared.cells == plain
-  expect unshear(sheared, editions.rows) == editions
+  expect round_trip(editions) == editions
 }
 
 test "a skipped edition leaves a blank diagonal" {

@@ -9,6 +9,7 @@ pub type Tile = [Lanes; side]
 
 pub inline fn load(cells: [Cell], at: Int) -> Lanes {
   require 0 <= at <= cells.size - side
+  claim every k in 0..side { result[k] == cells[at + k] }
 
   var lanes = [0; side]
   for k in 0..side { lanes[k] = cells[at + k] }
@@ -17,6 +18,9 @@ pub inline fn load(cells: [Cell], at: Int) -> Lanes {
 
 pub inline fn store(edit cells: [Cell], at: Int, lanes: Lanes) {
   require 0 <= at <= cells.size - side
+  claim every i in 0..cells.size {
+    cells[i] == if at <= i < at + side { lanes[i - at] } else { (old cells)[i] }
+  }
 
   for k in 0..side { cells[at + k] = lanes[k] }
 }
@@ -28,6 +32,10 @@ inline fn low_halves(a: Lanes, b: Lanes) -> Lanes { [a[0], a[1], b[0], b[1]] }
 inline fn high_halves(a: Lanes, b: Lanes) -> Lanes { [a[2], a[3], b[2], b[3]] }
 
 pub inline fn transposed(rows: Tile) -> Tile {
+  claim every i in 0..side {
+    every j in 0..side { result[i][j] == rows[j][i] }
+  }
+
   top_even = even_lanes(rows[0], rows[1])
   top_odd = odd_lanes(rows[0], rows[1])
   bottom_even = even_lanes(rows[2], rows[3])
