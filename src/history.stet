@@ -74,7 +74,6 @@ pub fn History.total_revision(self) -> Revision? {
   first = try @first_index()
   var last = first
   for index in first + 1..@figures.size {
-    invariant first <= last < index and @figures[last] != blank
     invariant every at in first..index { @figures[at] == blank or @bases[at] == @bases[first] }
 
     if @figures[index] == blank { continue }

@@ -86,19 +86,13 @@ pub fn unshear(sheared: Grid, months: Months) -> Grid {
   editions
 }
 
-// Shearing a table and shearing it back restores every integer and every blank.
+// Shearing a table and shearing it back restores every integer and every blank. No command calls
+// this: it states that rule for the proof and the tests.
 pub fn round_trip(editions: Grid) -> Grid {
   require editions.rows.start >= 0, editions.columns.start >= 0
   claim result == editions
 
-  sheared = shear(editions)
-  restored = unshear(sheared, editions.rows)
-  prove every month: Month, period: Month {
-    if editions.rows.has(month) { restored.at(month, period) == editions.at(month, period) }
-  } by {
-    prove restored.at(month, period) == sheared.at(period, month - period)
-  }
-
+  restored = unshear(shear(editions), editions.rows)
   proof grid.equal_by_labels(restored, editions)
   restored
 }

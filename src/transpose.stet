@@ -110,7 +110,6 @@ inline fn Move.copy_tile(self, source: [Cell], edit target: [Cell], row: Int, co
     tile.load(source, @from.index(row + 3, column)),
   ])
   for k in 0..side {
-    invariant @spoils_nothing(source, old target, target)
     invariant every c in column..column + k {
       every r in row..row + side { @has_copied(source, target, r, c) }
     }
@@ -147,17 +146,11 @@ inline fn Move.copy_strip(self, source: [Cell], edit target: [Cell], first: Int)
   start = @band.first_row(first + side - 1)
   var end = start
   while end + side <= @band.end_row(first) {
-    invariant @spoils_nothing(source, old target, target)
-    invariant every c in first..first + side {
-      every r in start..end { @band.has(r, c) and @has_copied(source, target, r, c) }
-    }
-
     @copy_tile(source, edit target, end, first)
     end += side
   }
 
   for column in first..first + side {
-    invariant @spoils_nothing(source, old target, target)
     invariant every c in first..first + side {
       every r in start..end { @band.has(r, c) and @has_copied(source, target, r, c) }
     }
@@ -178,8 +171,6 @@ pub simd fn Move.apply(self, source: [Cell], edit target: [Cell]) {
 
   var first: Int = @band.columns.start
   while first + side <= @band.columns.end {
-    invariant @has_copied_columns(source, target, @band.columns.start, first)
-
     @copy_strip(source, edit target, first)
     first += side
   }
