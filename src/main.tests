@@ -171,3 +171,20 @@ test "one edition has nothing to compare" with scenarios {
       """)
   })
 }
+
+test "a later edition's figures aren't even read" with scenarios {
+  with_tool(() => {
+    damaged = editions.replace("936", "oops")
+    expect run_command("report - --as-of 2024-06-13", input: damaged)
+      == printed(run_command("report editions.csv --as-of 2024-06-13").stdout)
+    expect run_command("report - --as-of 2024-06-14", input: damaged)
+      == refused(1, "-:5: the figure under 2024-05 isn't an integer below 2^63 in size")
+  })
+}
+
+test "--base keeps the editions on one base year" with scenarios {
+  with_tool(() => {
+    expect run_command("known editions.csv --base 2015")
+      == printed(run_command("known editions.csv --series output --as-of 2024-05-15").stdout)
+  })
+}

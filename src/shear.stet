@@ -14,15 +14,24 @@
 // of the tile's rows.
 import ./calendar { Month }
 import ./grid { Grid, blank }
-import ./span { Months, Span }
+import ./span { Months, Position, Span }
 import ./transpose { Band, Layout, Move }
+
+pub spec fn has_every_age(editions: Grid, ages: Span) -> Bool {
+  every month: Int, period: Int {
+    if editions.at(month, period) != blank { ages.has(month - period) }
+  }
+}
+
+proof fn is_blank_outside(editions: Grid, ages: Span, month: Int, period: Month) {
+  require has_every_age(editions, ages)
+  claim ages.start <= month - period < ages.end or editions.at(month, period) == blank
+}
 
 // The ages from the youngest figure's to the oldest's, in a table of editions.
 pub fn ages_in(editions: Grid) -> Span {
   require editions.rows.start >= 0, editions.columns.start >= 0
-  claim every month: Int, period: Int {
-    if editions.at(month, period) != blank { result.has(month - period) }
-  }
+  claim has_every_age(editions, result)
 
   var ages: Span = span.empty
   for month in editions.rows.start..editions.rows.end {
@@ -49,11 +58,17 @@ fn skewed_layout(periods: Span, ages: Span) -> Layout {
 pub fn shear(editions: Grid) -> Grid {
   require editions.rows.start >= 0, editions.columns.start >= 0
   claim result.rows == editions.columns
-  claim every month: Month, period: Month {
-    result.at(period, month - period) == editions.at(month, period)
+  claim every period: Month, age: Position {
+    result.at(period, age) == editions.at(period + age, period)
   }
 
   (months, periods, ages) = (editions.rows, editions.columns, ages_in(editions))
+  prove every period: Month, age: Position {
+    ages.has(age) or editions.at(period + age, period) == blank
+  } by {
+    is_blank_outside(editions, ages, period + age, period)
+  }
+
   move = Move {
     band: Band { rows: months, columns: periods, low: ages.start, high: ages.end },
     from: straight_layout(months, periods),
@@ -62,6 +77,20 @@ pub fn shear(editions: Grid) -> Grid {
 
   var sheared = Grid.of_blanks(periods, ages)
   move.apply(editions.cells, edit sheared.cells)
+  prove every period: Month, age: Position {
+    if periods.has(period) and ages.has(age) {
+      sheared.at(period, age) == editions.at(period + age, period)
+    }
+  } by {
+    spec index = move.destination(period + age, period)
+    prove index == sheared.offset(period) + age - ages.start
+    prove if months.has(period + age) {
+      move.has_copied(editions.cells, sheared.cells, period + age, period)
+    } else {
+      move.avoids(index)
+    }
+  }
+
   sheared
 }
 
