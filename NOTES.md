@@ -1,7 +1,10 @@
 # Notes
 
 ## Open questions
-- SPEC.md gives no file format. The program reads CSV with a row for each edition of a series, and a column for each month that it covers.
+- **Is this the bank's file layout?** SPEC.md gives none, so README.md defines one. SPEC.md speaks of integers, so a figure with a decimal point is refused.
+- **Should figures be linked across a change of base?** They aren't, since the overlap can't tell a rebasing from a revision that came with it. So a real revision in the rebasing edition isn't counted. Medians and means pool the revisions of all bases, each in its own units, unless `--base` picks one.
+- **Is a sign test at 0.05 the right meaning of "lean"?** It treats periods as independent, though one benchmark revision can move many at once, and it isn't corrected for the number of series. Up to one unbiased series in 20 is flagged by chance, or more if its revisions move together.
+- **Can a series have two editions in one month?** That's refused, since both would have the same ages.
 
 ## Rules that must always hold
 1. Shearing a table and shearing it back restores every integer and every blank.
@@ -10,4 +13,18 @@
 4. A declared change of base year is never counted as a revision.
 5. Every other change from one published figure to the next is counted, once.
 6. A series is never said to lean against the way that most of its first estimates were revised.
-7. A file that can't be read exactly is refused, and nothing is printed from it.
+7. If an edition that a command uses can't be read exactly, the input is refused and nothing is printed.
+
+## Other rules
+- A revision across a skipped edition or a blank counts at the age of the later figure.
+- A figure that's reprinted unchanged is a revision of zero in the medians and means, and is left out of the sign test.
+- A first estimate is a figure for a later period than any earlier edition had reached. In the oldest edition that has figures, only the newest is one.
+- An edition that's dated on the `--as-of` day is known on that day. With `--as-of`, `shear` leaves out the periods at either end that had no figure yet.
+- An edition that an option leaves out still has its labels checked, but not its figures.
+- If an edition leaves a figure blank, `known` gives the last one that was published, with its own edition and base.
+- A figure for a period after its edition's month has a negative age, and is treated like any other.
+- A series gives a base year in all of its editions or in none.
+- `NA` and `#N/A` are read as blanks. Cells may be quoted or have spaces around them, but can't hold a line break.
+- Output has the series in the order in which they first appear, editions by date, and plain integers. Several files come back as one table, padded with blanks.
+- `unshear` refuses a figure that belongs to no listed edition.
+- Statistics are rounded to two places, with halves going away from zero.
