@@ -83,6 +83,8 @@ pub fn shear(editions: Grid) -> Grid {
     }
   } by {
     spec index = move.destination(period + age, period)
+
+    // The skewed address of a month is the plain address of its age.
     prove index == sheared.offset(period) + age - ages.start
     prove if months.has(period + age) {
       move.has_copied(editions.cells, sheared.cells, period + age, period)

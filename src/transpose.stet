@@ -155,6 +155,7 @@ inline fn Move.copy_strip(self, source: [Cell], edit target: [Cell], first: Int)
       every r in start..end { @band.has(r, c) and @has_copied(source, target, r, c) }
     }
 
+    // Each pass finishes one column, by copying what lies above and below its tiles.
     invariant @has_copied_columns(source, target, first, column)
 
     end_row = @band.end_row(column)
