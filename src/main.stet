@@ -2,10 +2,11 @@
 import cli
 import io
 import system
-import ./commands
+import ./plain/commands
 import ./lean { Significance }
 import ./selection { Selection }
-import ./sheet { Input, InputError, Kind, Line }
+import ./plain/sheets { Input, Line }
+import ./sheet { InputError, Kind }
 
 // Lines up the editions of monthly series by how old each estimate was when it was published.
 // Each FILE is CSV, or - for standard input. A table of editions has a row for each edition of each
@@ -35,7 +36,7 @@ fn read_inputs(files: Files) -> List<Input> {
 
 fn print(text: Str) { io.with_stdout(add => add(text)) }
 
-fn print_sheet(kind: Kind, lines: [Line]) { io.with_stdout(add => sheet.write(kind, lines, add)) }
+fn print_sheet(kind: Kind, lines: [Line]) { io.with_stdout(add => sheets.write(kind, lines, add)) }
 
 fn run(command: Command) {
   match command {

@@ -1,8 +1,8 @@
 // One series, with the figures of all its editions.
-import ./edition { Entry, Schedule }
-import ./grid { Grid }
-import ./sheet { Line }
-import ./span { Span }
+import ./schedule { Entry, Schedule }
+import ../grid { Grid }
+import ./sheets { Line }
+import ../span { Span }
 
 // The grid has a row for each month of the schedule, and a column for each period.
 pub data Series { name: Text, schedule: Schedule, grid: Grid }

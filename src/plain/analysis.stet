@@ -1,7 +1,7 @@
 // Gathers a triangle's revisions by age, and those of its first estimates.
-import ./edition { Base }
+import ../edition { Base }
 import ./history { History }
-import ./span { Span }
+import ../span { Span }
 import ./tally { Tally }
 import ./triangle { Triangle }
 

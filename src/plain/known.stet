@@ -1,8 +1,8 @@
 // The latest published figure for each period, and the edition that it came from.
 import csv
-import ./calendar
-import ./edition { Edition }
-import ./grid { blank }
+import ../calendar
+import ../edition { Edition }
+import ../grid { blank }
 import ./series { Series }
 
 pub const header = "series,period,figure,edition,base,age\n"

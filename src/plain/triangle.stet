@@ -1,13 +1,13 @@
 // One series, with its figures lined up by age.
 //
 // In a sheet, it has a row for each edition, with no figures, and then a row for each period.
-import ./calendar { Month }
-import ./edition { Entry, Schedule }
-import ./grid { Grid, blank }
+import ../calendar { Month }
+import ./schedule { Entry, Schedule }
+import ../grid { Grid, blank }
 import ./series { Series }
-import ./shear
-import ./sheet { Line, Row }
-import ./span { Span }
+import ../shear
+import ./sheets { Line, Row }
+import ../span { Span }
 
 // The grid has a row for each period, and a column for each age.
 pub data Triangle { name: Text, schedule: Schedule, grid: Grid } where grid.rows.start >= 0

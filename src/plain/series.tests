@@ -1,11 +1,11 @@
-import ./grid { blank }
-import ./sheet { Input }
+import ../grid { blank }
+import ./sheets { Input }
 
 fn series_of(files: [Str]) -> Series {
   inputs = files.map(text => Input { name: "in", bytes: concat(["series,edition,base,", text]) })
   var entries = List<Entry>()
   for input in inputs {
-    for row in sheet.read(:editions, input) { entries.push(Entry.parse(row)) }
+    for row in sheets.read(:editions, input) { entries.push(Entry.parse(row)) }
   }
 
   Series.read(entries)

@@ -2,9 +2,9 @@
 import printf
 import unicode { Align }
 import ./analysis { Analysis }
-import ./calendar
-import ./edition { Schedule }
-import ./lean { Lean, Significance }
+import ../calendar
+import ./schedule { Schedule }
+import ../lean { Lean, Significance }
 import ./tally { Tally }
 import ./triangle { Triangle }
 

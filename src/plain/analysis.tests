@@ -1,11 +1,11 @@
-import ./edition { Entry }
+import ./schedule { Entry }
 import ./series { Series }
-import ./sheet { Input }
+import ./sheets { Input }
 
 fn analysis_of(rows: [Str]) -> Analysis {
   header = "series,edition,base,2024-01,2024-02,2024-03,2024-04\n"
   input = Input { name: "in", bytes: concat([header, rows.join("\n")]) }
-  Analysis.of(Triangle.of(Series.read(sheet.read(:editions, input).map(row => Entry.parse(row)))))
+  Analysis.of(Triangle.of(Series.read(sheets.read(:editions, input).map(row => Entry.parse(row)))))
 }
 
 test "after a skipped edition, revisions count at the age of the new figure" {

@@ -1,12 +1,13 @@
 // What each command works out from its inputs. Each series is handled on its own, on any core.
 import parallel
-import ./edition { Entry }
+import ./schedule { Entry }
 import ./known
-import ./lean { Significance }
+import ../lean { Significance }
 import ./report { Section }
-import ./selection { Selection }
+import ../selection { Selection }
 import ./series { Series }
-import ./sheet { Input, InputError, Kind, Line, Row }
+import ../sheet { InputError, Kind }
+import ./sheets { Input, Line, Row }
 import ./triangle { Triangle }
 
 // Unlike `flatten`, this doesn't copy the items, which may hold the whole output.
@@ -30,7 +31,33 @@ fn grouped<T>(take items: List<T>, name: fn(T) -> Text) -> List<List<T>> {
 }
 
 fn read_rows(kind: Kind, inputs: [Input]) -> List<Row> {
-  joined(parallel.map(inputs, input => sheet.read(kind, input)))
+  joined(parallel.map(inputs, input => sheets.read(kind, input)))
+}
+
+fn is_wanted(wanted: Selection, entry: Entry) -> Bool {
+  wanted.allows(entry.row.series(), entry.edition)
+}
+
+pub fn selected(wanted: Selection, take entries: List<Entry>) -> List<Entry> {
+  claim result == (old entries).filter(entry => is_wanted(wanted, entry))
+  claim if wanted.as_of is some(date) {
+    every entry in result { selection.is_out_by(entry.edition.date, date) }
+  }
+
+  entries.retain(entry => is_wanted(wanted, entry))
+  entries
+}
+
+// A later edition changes nothing, wherever it stands in the input and whatever it holds.
+pub proof fn later_edition_is_ignored(
+  wanted: Selection,
+  before: List<Entry>,
+  later: Entry,
+  after: List<Entry>,
+) {
+  require wanted.as_of is some(date) and not selection.is_out_by(later.edition.date, date)
+  require before.size + after.size < Size.max_items()
+  claim selected(wanted, before + [later] + after) == selected(wanted, before + after)
 }
 
 fn selected_entries(inputs: [Input], wanted: Selection) -> List<Entry> {
@@ -41,7 +68,7 @@ fn selected_entries(inputs: [Input], wanted: Selection) -> List<Entry> {
   var all = List<Entry>()
   for row in take read_rows(:editions, inputs) { all.push(Entry.parse(row)) }
 
-  entries = wanted.apply(all)
+  entries = selected(wanted, all)
   if entries.is_empty() {
     fail InputError { message: "no edition was found for that request" }
   }

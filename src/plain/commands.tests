@@ -43,7 +43,7 @@ fn as_input(text: Str) -> List<Input> { [Input { name: "in", bytes: text.bytes }
 
 fn sheet_text(kind: Kind, lines: [Line]) -> Text {
   var out = List<u8>()
-  sheet.write(kind, lines, bytes => out.extend(bytes))
+  sheets.write(kind, lines, bytes => out.extend(bytes))
   out.utf8_lossy()
 }
 
