@@ -1,0 +1,39 @@
+// Bytes that are written a word or a vector at a time. A write may run past the end of what it
+// means to add, and the next write covers the excess.
+
+// How far a read or a write may run past the bytes that matter.
+pub const slack = 192
+
+// Only `bytes[..size]` has been written.
+pub data Buffer { bytes: List<u8> = [], size: Size = 0 }
+
+// Makes room to write this many more bytes, with `slack` after them.
+pub inline fn Buffer.make_room(edit self, count: Size) {
+  if @size + count + slack > @bytes.size { @bytes.grow_to(@size + count + 4 * slack, 0) }
+}
+
+pub inline fn Buffer.add(edit self, more: [u8]) {
+  @make_room(more.size)
+  @bytes[@size..@size + more.size].copy_from(more)
+  @size += more.size
+}
+
+// Adds the low bytes of a word. The caller has made room for them.
+pub inline fn Buffer.add_word(edit self, word: u64, count: Size) {
+  @bytes.store_le64(@size, word)
+  @size += count
+}
+
+// Gives back the spare memory, apart from enough to read the last byte as part of a word.
+pub fn Buffer.shrink(edit self) {
+  if @size > 0 { @bytes = copy @bytes[..@size + 8] }
+}
+
+test "a word's high bytes are covered by what's added next" {
+  var buffer = Buffer {}
+  buffer.make_room(2)
+  buffer.add_word(0x6463_6261, 2)
+  buffer.shrink()
+  buffer.add("x")
+  expect buffer.bytes[..buffer.size] == "abx"
+}

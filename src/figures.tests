@@ -1,0 +1,39 @@
+import ./buffer { slack }
+
+pub fn padded(row: [u8]) -> List<u8> { concat([row, "\n", ",".repeat(slack)]) }
+
+test "the fast path agrees with the plain one, whatever byte is in each place" {
+  (sign, ending) = (each("", "-"), each(",", "", "\r"))
+  for size in 1..=9 {
+    var text = padded(",{sign}{"9081726354"[..size]}{ending}")
+    for place in 1..=size + sign.size {
+      original = text[place]
+      for byte in 0..256 {
+        text[place] = u8(byte)
+        expect read(text, 0) == read_any(text, 0)
+      }
+
+      text[place] = original
+    }
+  }
+}
+
+test "any figure is read exactly" (figure: Int) {
+  text = ",{figure}"
+  expect read(padded(text), 0) == if figure == blank { none } else { (figure, text.size) }
+}
+
+test "empty cells are counted up to a figure or the end of the line" {
+  ending = each("", "\r", ",5", ", ")
+  for count in 1..140 {
+    expect count_empty(padded(",".repeat(count) + ending), 0) == count
+  }
+}
+
+test "a wrong number of cells is reported before a bad figure" {
+  text = padded(",1,x")
+  expect problem(:sheared, Span { start: 1, end: 3 }, text, 0).message
+    == "the figure under 2 isn't an integer below 2^63 in size"
+  expect problem(:sheared, Span.only(1), text, 0).message
+    == "the row has 6 cells, but the header has 5"
+}
