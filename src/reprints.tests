@@ -1,0 +1,63 @@
+import random
+
+const width = 12
+
+// Each edition, with all its figures.
+fn replayed(logs: [Log]) -> List<(Edition, List<Figure>)> {
+  var row = List.filled(width, blank), editions = List<(Edition, List<Figure>)>()
+  for reprint in all_in(logs) {
+    periods = reprint.heading.periods
+    row[reprint.heading.kept..].fill(blank)
+    for period in periods.start..periods.end { row[period] = reprint.figure(period) }
+    editions.push((reprint.heading.edition, row))
+  }
+
+  editions
+}
+
+test "any editions read back" (editions: List<(Edition, Size, u16, List<Figure>)>) {
+  var log = Log(), headings = List<Heading>()
+  for (published, row, start, cells) in editions {
+    periods = Span { start, end: start + cells.size }
+    heading = Heading { edition: published, row, kept: start, periods }
+    for _ in 0..2 {  // The second has a short heading.
+      log.add(heading, cells)
+      headings.push(heading)
+    }
+  }
+
+  log.shrink()
+  logs = [log]
+  expect all_in(logs).map(reprint => reprint.heading) == headings
+  for index, reprint in all_in(logs) {
+    for at, figure in editions[index / 2].3 {
+      expect reprint.figure(reprint.heading.periods.start + at) == figure
+    }
+  }
+}
+
+test "the lowest number of a width isn't taken for a blank" {
+  figure = each(-1, 1) * (1 << (8 * each(1..8) - 1)) + each(-1, 0, 1)
+  var log = Log()
+  log.add(Heading { ..origin, periods: Span { start: 0, end: 2 } }, [blank, figure])
+  expect replayed([log])[0].1[..2] == [blank, figure]
+}
+
+test "merging puts the editions in order, and keeps every figure" (seed: u64) {
+  var rng = random.new(seed), logs = [Log(), Log()], ends = [0, 0]
+  var years = List.filled_by(20, year => year)
+  rng.shuffle(edit years[..rng.below(20)])
+  for year in years {
+    which = rng.below(2)
+    kept = rng.below(ends[which] + 1)
+    start = if kept == 0 { rng.below(4) } else { kept }
+    periods = Span { start, end: start + rng.below(width - start + 1) }
+    cells = List.filled_by(periods.size(), _ => [blank, 1, 1, 900][rng.below(4)])
+    published = Edition { date: Date { year, month: 1, day: 1 }, base: none }
+    logs[which].add(Heading { edition: published, row: 0, kept, periods }, cells)
+    ends[which] = periods.end
+  }
+
+  expect replayed([merged(logs, Span { start: 0, end: width })])
+    == replayed(logs).sorted_by(each => each.0.date)
+}
