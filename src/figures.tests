@@ -1,6 +1,6 @@
 import ./buffer { slack }
 
-pub fn padded(row: [u8]) -> List<u8> { concat([row, "\n", ",".repeat(slack)]) }
+fn padded(row: [u8]) -> List<u8> { concat([row, "\n", ",".repeat(slack)]) }
 
 test "the fast path agrees with the plain one, whatever byte is in each place" {
   (sign, ending) = (each("", "-"), each(",", "", "\r"))
