@@ -12,6 +12,11 @@ pub fn Edition.month(self) -> Month { calendar.month_of(@date) }
 
 pub fn Edition.base_text(self) -> Text { @base?.zero_pad(4) else "" }
 
+// A series has at most one edition a month, and a base year in all of them or in none.
+pub fn Edition.may_follow(self, earlier: Edition) -> Bool {
+  @month() > earlier.month() and (@base is none) == (earlier.base is none)
+}
+
 pub fn Edition.parse(date_text: Str, base_text: Str) -> Edition {
   date = Date.parse(date_text)
     else fail Problem("the edition '{date_text}' isn't a date such as 2024-02-15")

@@ -34,7 +34,14 @@ const origin = Heading {
 const short_bytes = 5
 const long_bytes = 21
 
-pub type Log { buffer: Buffer = Buffer {}, last: Heading = origin, pub readonly count: Size = 0 }
+// A log is orderly if each of its editions may follow the one before.
+pub type Log {
+  buffer: Buffer = Buffer {},
+  first: Edition = origin.edition,
+  last: Heading = origin,
+  pub readonly count: Size = 0,
+  pub readonly is_orderly: Bool = true,
+}
 
 pub fn Log.new() -> Log { Log {} }
 
@@ -52,8 +59,28 @@ pub inline fn Log.add(edit self, heading: Heading, cells: [Figure]) {
   }
 
   @buffer.size += width * cells.size
+
+  if @count == 0 {
+    @first = heading.edition
+  } else if not heading.edition.may_follow(@last.edition) {
+    @is_orderly = false
+  }
+
   @last = heading
   @count += 1
+}
+
+// Whether the logs would be orderly if they were put end to end.
+pub fn are_orderly(logs: [Log]) -> Bool {
+  var last: Edition? = none
+  for log in logs {
+    if log.count == 0 { continue }
+    if not log.is_orderly { return false }
+    if last is some(earlier) and not log.first.may_follow(earlier) { return false }
+    last = log.last.edition
+  }
+
+  true
 }
 
 inline fn width_of(cells: [Figure]) -> Width {

@@ -95,3 +95,10 @@ pub fn parse_labels(kind: Kind, columns: Span, line: [u8]) -> (List<Text>, Size)
   if labels[0].is_empty() { fail Problem("the series has no name") }
   (labels, end)
 }
+
+// A series' name as the first cell of a row, with the comma after it.
+pub fn label_of(name: Str) -> List<u8> {
+  var text = ""
+  csv.add_exact_row(edit text, [name, ""], ',', :lf)
+  copy text.trim_suffix("\n").bytes
+}

@@ -1,0 +1,177 @@
+// Reads one core's share of the input's rows, and keeps a track for each series that it meets.
+import hint
+import time { Date }
+import cpu/simd512
+import ./edition { Edition }
+import ./edition_rows
+import ./figures { Figure }
+import ./reprints { Heading }
+import ./selection { Selection }
+import ./sheet { Kind, Problem }
+import ./span { Span }
+
+// If the input has several faults, one of the earliest stage is reported. The first two stages
+// cover the whole input, and the rest cover one series at a time.
+pub type Stage = labels | editions | schedule | figures
+
+// A scanner numbers its rows in the order in which it reads them.
+pub data Fault { stage: Stage, row: Size, problem: Problem }
+
+fn note(edit fault: Fault?, stage: Stage, row: Size, problem: Problem) {
+  hint.no_inline()
+  if fault is some(earlier) and Int(earlier.stage) <= Int(stage) { return }
+  fault = Fault { stage, row, problem }
+}
+
+// The selected rows of one series. `columns` has the periods in their headers, and `filled` and
+// `ages` have those of their figures.
+pub data Track {
+  name: Text,
+  first_row: Size? = none,
+  editions: reprints.Log = reprints.Log(),
+  columns: Span = span.empty,
+  filled: Span = span.empty,
+  ages: Span = span.empty,
+  fault: Fault? = none,
+}
+
+// `label` is how the series' rows usually begin, and `next` is the series that last came after it.
+data Cursor {
+  track: Track,
+  label: List<u8>,
+  next: Size,
+  reader: edition_rows.Reader = edition_rows.Reader(),
+}
+
+pub type Scanner {
+  kind: Kind,
+  wanted: Selection,
+  pub readonly row: Size = 0,
+  pub readonly fault: Fault? = none,
+  cursors: List<Cursor> = [],
+  by_label: Map<List<u8>, Size> = Map(),
+  current: Size = 0,
+  cells: List<Figure> = [],
+}
+
+pub fn Scanner.new(kind: Kind, wanted: Selection) -> Scanner { Scanner { kind, wanted } }
+
+// Takes lines as the module `blocks` gives them.
+pub simd fn Scanner.add_lines(edit self, columns: Span, text: [u8], start: Size, end: Size) {
+  simd512.enable()
+  @cells.grow_to(columns.size(), 0)
+
+  var at = start
+  while at < end {
+    at = @add_edition(columns, text, at) else figures.start_of_next_line(text, at)
+    @row += 1
+  }
+}
+
+pub fn Scanner.into_tracks(take self) -> List<Track> {
+  var tracks = List<Track>()
+  for cursor in take @cursors {
+    var track = take cursor.track
+    track.editions.shrink()
+    if track.first_row is not none { tracks.push(track) }
+  }
+
+  tracks
+}
+
+// Returns where the next line starts, if it read that far.
+inline fn Scanner.add_edition(edit self, columns: Span, text: [u8], at: Size) -> Size? {
+  (published, start) = try (@read_plain_labels(text, at) else @read_any_labels(columns, text, at))
+  edit cursor = @cursors[@current]
+  edit track = cursor.track
+  if not @wanted.allows(track.name, published) { return none }
+
+  if track.first_row is none { track.first_row = @row }
+  change = cursor.reader.read(text, start, columns, edit @cells[..columns.size()]) else {
+    if track.fault is none {
+      note(edit track.fault, :figures, @row, figures.problem(@kind, columns, text, start))
+    }
+
+    return none
+  }
+
+  (periods, before) = (change.periods, change.periods.offset_in(columns))
+  heading = Heading { edition: published, row: @row, kept: change.kept, periods }
+  track.editions.add(heading, @cells[before..before + periods.size()])
+  track.columns = track.columns.union(columns)
+
+  (filled, month) = (cursor.reader.filled, published.month())
+  if not filled.is_empty() {
+    track.filled = track.filled.union(filled)
+    ages = Span { start: month - filled.end + 1, end: month - filled.start + 1 }
+    track.ages = track.ages.union(ages)
+  }
+
+  change.next_line
+}
+
+// Turns to the series that a line names, if it has met it and the name is plainly written. Returns
+// where the next cell starts.
+inline fn Scanner.find_series(edit self, text: [u8], at: Size) -> Size? {
+  guess = (try @cursors.get(@current)).next
+  if text[at..].starts_with(@cursors[guess].label) {
+    @current = guess
+  } else {
+    end = at + text[at..].find_in_or_end(cell_ends) + 1
+    @turn_to(try @by_label.get(text[at..end]))
+  }
+
+  at + @cursors[@current].label.size
+}
+
+const cell_ends = ascii_set(",\n")
+
+inline fn Scanner.turn_to(edit self, index: Size) {
+  @cursors[@current].next = index
+  @current = index
+}
+
+inline fn Scanner.read_plain_labels(edit self, text: [u8], at: Size) -> (Edition, Size)? {
+  read_plain_edition(text, try @find_series(text, at))
+}
+
+// Reads a date and a base that have no quotes or spaces, and returns the comma after them.
+inline fn read_plain_edition(text: [u8], at: Size) -> (Edition, Size)? {
+  labels = text[at..at + 16]
+  date = try Date.parse(labels[..10])
+  if labels[10] != ',' { return none }
+  if labels[11] == ',' { return (Edition { date, base: none }, at + 11) }
+  if labels[15] != ',' { return none }
+  (Edition { date, base: try time.Year.of(try labels[11..15].parse_digits(10)) }, at + 15)
+}
+
+fn Scanner.read_any_labels(edit self, columns: Span, text: [u8], at: Size) -> (Edition, Size)? {
+  hint.no_inline()
+  (labels, end) = try @split_labels(columns, text, at)
+  published = Edition.parse(labels[1], labels[2]) catch problem {
+    note(edit @fault, :editions, @row, problem)
+    return none
+  }
+
+  (published, end)
+}
+
+// Turns to a line's series, and returns its labels and where they end. Returns none if the line is
+// empty or refused.
+fn Scanner.split_labels(edit self, columns: Span, text: [u8], at: Size) -> (List<Text>, Size)? {
+  line = figures.rest_of_line(text, at)
+  if line.is_empty() { return none }
+  (labels, end) = sheet.parse_labels(@kind, columns, line) catch problem {
+    note(edit @fault, :labels, @row, problem)
+    return none
+  }
+
+  label = sheet.label_of(labels[0])
+  index: Size = @by_label.get_or_insert(label, @cursors.size)
+  if index == @cursors.size {
+    @cursors.push(Cursor { track: Track { name: labels[0] }, label, next: index })
+  }
+
+  @turn_to(index)
+  (labels, at + end)
+}

@@ -1,0 +1,25 @@
+import ./buffer { slack }
+
+fn scanned(rows: Str, wanted: Selection = Selection {}) -> Scanner {
+  var scanner = Scanner(:editions, wanted)
+  columns = Span { start: 24_288, end: 24_291 }
+  scanner.add_lines(columns, concat([rows, " ".repeat(slack)]), 0, rows.size)
+  scanner
+}
+
+test "a series has one track, however its labels are written" {
+  rows = "a,2024-02-15,,1,,\nb,2024-03-15,2020,,2,\n\n\"a\", 2024-04-15 ,,1,2,\r\n"
+  expect scanned(rows).into_tracks().map(each => (each.name, each.editions.count, each.ages))
+    == [("a", 2, Span { start: 1, end: 4 }), ("b", 1, Span.only(1))]
+}
+
+test "a row that's left out has its labels checked, but not its figures" {
+  wanted = Selection { series: "b" }
+  expect scanned("a,2024-02-15,,oops\n", wanted).into_tracks().is_empty()
+  expect scanned("a,2024-02-15,,oops\na,2024-02-30,,1,,\n", wanted).fault?.row == 1
+}
+
+test "the first fault of the earliest stage is kept" {
+  expect scanned("a,May,,1,,\n,2024-02-15,,1,,\nb\n").fault
+    == Fault { stage: :labels, row: 1, problem: Problem("the series has no name") }
+}
