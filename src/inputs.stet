@@ -1,0 +1,156 @@
+// Opens the input and scans it: files on all cores, and pipes as their lines arrive.
+import cores
+import io
+import unix { Process }
+import ./blocks
+import ./plan { Job, Piece }
+import ./scanner { Fault, Scanner, Track }
+import ./selection { Selection }
+import ./sheet { Kind, Problem }
+import ./span { Span }
+
+// The path is none for standard input.
+pub data Input { name: Text, path: Path? }
+
+// Tests use small blocks, so that a small input is cut in many places.
+pub data Request { inputs: List<Input>, wanted: Selection, block_bytes: Size = 128 * 1024 }
+
+// Spots are ordered as they come in the input.
+pub data Spot { file: Size, line: Size }
+
+pub Spot is Ordered
+
+// The rows that a scanner found in one piece.
+data Part { piece: Piece, first_row: Size, end_row: Size, first_line: Size = 0 }
+
+// Where in the input a scanner's rows came from.
+pub type Origins { parts: List<Part> }
+
+pub fn Origins.spot(self, row: Size) -> Spot {
+  part = @parts[@parts.partition_point(each => each.end_row <= row)]
+  Spot { file: part.piece.file, line: part.first_line + row - part.first_row }
+}
+
+pub data Scan { origins: Origins, fault: Fault?, tracks: List<Track> }
+
+fn Scan.of(take parts: List<Part>, take rows: Scanner) -> Scan {
+  Scan { origins: Origins { parts }, fault: rows.fault, tracks: rows.into_tracks() }
+}
+
+// A regular file whose header has been read. If it isn't kept open, each piece opens it again.
+data Source { file: io.File?, size: Size, columns: Span }
+
+// Returns the scans, and the first header that was refused.
+pub fn scan(kind: Kind, request: Request) -> (List<Scan>, (Spot, Problem)?) {
+  var scans = List<Scan>(), bad_header: (Spot, Problem)? = none, sources = Map<Size, Source>()
+  var by_series = List<Piece>(), by_edition = List<Piece>()
+  max_open = max_open_files()
+  for index, input in request.inputs {
+    var file = if input.path is some(path) { some(io.open(path)) } else { io.open_stdin() }
+    size = file.map(regular_size) else 0
+    var stream = reader_of(edit file, size)
+    columns = read_header(kind, edit stream) catch Problem(problem) {
+      if bad_header is none { bad_header = (Spot { file: index, line: 1 }, problem) }
+
+      // Let its writer finish.
+      if size == 0 {
+        blocks.read_stream(edit stream, (_, _, _) => {})
+      }
+
+      continue
+    }
+
+    if size == 0 {
+      scans.push(scan_stream(Scanner(kind, request.wanted), columns, index, edit stream))
+      continue
+    }
+
+    piece = Piece { file: index, start: stream.position(), end: stream.size() else size }
+    if mixes_series(edit stream) { by_edition.push(piece) } else { by_series.push(piece) }
+    if sources.size >= max_open and input.path is not none { file = none }
+    sources[index] = Source { file, size: piece.end, columns }
+  }
+
+  jobs = plan.jobs(by_series, by_edition, cores.count(), request.block_bytes)
+  scans.append(cores.map(jobs, job => scan_job(kind, request, sources, job)))
+  number_lines(edit scans)
+  (scans, bad_header)
+}
+
+// Leaves enough descriptors for the cores, and for the files that they open.
+fn max_open_files() -> Int {
+  :ok(limit, _) = Process.resource_limit(:files) else return 0
+  limit / 2 - 4 * cores.count()
+}
+
+// Returns 0 for a pipe or a device, which has to be read in order.
+fn regular_size(file: io.File) -> Size {
+  stat = file.stat()
+  if stat.kind is :file { stat.size } else { 0 }
+}
+
+fn reader_of(edit file: io.File?, size: Size) -> io.Reader {
+  if size > 0 and file is some(regular) { return regular.reader() }
+  if file.take() is some(pipe) { pipe.into_reader() } else { io.stdin() }
+}
+
+fn read_header(kind: Kind, edit stream: io.Reader) -> Span {
+  sheet.parse_header(kind, blocks.read_line(edit stream) else fail Problem("the file is empty"))
+}
+
+// Guesses from its first two rows whether a file has an edition's series together.
+fn mixes_series(edit stream: io.Reader) -> Bool {
+  first = blocks.read_line(edit stream) else return false
+  name = first.cut(',').0
+  stream.fill(name.size + 1) > name.size and not stream.buffered().starts_with(concat([name, ","]))
+}
+
+fn scan_stream(take rows: Scanner, columns: Span, file: Size, edit stream: io.Reader) -> Scan {
+  blocks.read_stream(edit stream, (text, start, end) => rows.add_lines(columns, text, start, end))
+  Scan.of([Part { piece: Piece { file, start: 0, end: 0 }, first_row: 0, end_row: rows.row }], rows)
+}
+
+fn scan_job(kind: Kind, request: Request, sources: Map<Size, Source>, job: Job) -> Scan {
+  var rows = Scanner(kind, request.wanted), parts = List<Part>(), text = List<u8>()
+  for piece in job {
+    source = sources.get(piece.file) else panic("pieces are cut from sources")
+    first_row = rows.row
+    with_open(source, request.inputs[piece.file], file => {
+      blocks.read_part(
+        file,
+        source.size,
+        piece.start,
+        piece.end,
+        request.block_bytes,
+        edit text,
+        (block, start, end) => rows.add_lines(source.columns, block, start, end),
+      )
+    })
+
+    parts.push(Part { piece, first_row, end_row: rows.row })
+  }
+
+  Scan.of(parts, rows)
+}
+
+fn with_open(source: Source, input: Input, use: fn(io.File) fails io.Error) {
+  if source.file is some(file) { return use(file) }
+  use(io.open(input.path else panic("standard input is kept open")))
+}
+
+// A piece's first line isn't known until the pieces before it have been scanned.
+fn number_lines(edit scans: [Scan]) {
+  var order = List<(Size, Size)>()
+  for index, each in scans {
+    for at in 0..each.origins.parts.size { order.push((index, at)) }
+  }
+
+  var lines_read = Map<Size, Size>()
+  order.sort_by_int(((index, at)) => scans[index].origins.parts[at].piece.start)
+  for (index, at) in order {
+    edit part = scans[index].origins.parts[at]
+    edit lines = lines_read.get_or_insert(part.piece.file, 1)
+    part.first_line = lines + 1
+    lines += part.end_row - part.first_row
+  }
+}
