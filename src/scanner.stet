@@ -92,7 +92,10 @@ inline fn Scanner.add_edition(edit self, columns: Span, text: [u8], at: Size) ->
       note(edit track.fault, :figures, @row, figures.problem(@kind, columns, text, start))
     }
 
-    return none
+    // The edition is still logged, since a conflict with another is the earlier fault.
+    cursor.reader = edition_rows.Reader()
+    next_line = figures.start_of_next_line(text, start)
+    edition_rows.Change { kept: 0, periods: span.empty, next_line }
   }
 
   (periods, before) = (change.periods, change.periods.offset_in(columns))

@@ -1,0 +1,127 @@
+// Gathers the scans of the input into whole series, or refuses it for its first fault.
+import ./calendar
+import ./edition { Edition }
+import ./inputs { Origins, Request, Scan, Spot }
+import ./reprints { Reprint }
+import ./scanner { Fault, Stage, Track }
+import ./sheet { InputError, Kind, Place, Problem }
+import ./span { Span }
+
+// Once the archive has been read, a series' editions are in order of date.
+pub type Series {
+  pub readonly name: Text,
+  pub readonly periods: Span = span.empty,
+  pub readonly ages: Span = span.empty,
+  editions: List<reprints.Log> = [],
+  scans: List<Size> = [],  // the scan that each log came from
+  refusal: Refusal? = none,
+}
+
+pub fn Series.reprints(self) -> List<Reprint> { reprints.all_in(@editions) }
+
+// `other` is an earlier row that this one conflicts with.
+data Refusal { stage: Stage, spot: Spot, problem: Problem, other: Spot? = none }
+
+fn Refusal.of(fault: Fault, origins: Origins) -> Refusal {
+  Refusal { stage: fault.stage, spot: origins.spot(fault.row), problem: fault.problem }
+}
+
+fn keep_first(edit first: Refusal?, take found: Refusal) {
+  if first is some(kept) and (Int(kept.stage), kept.spot) <= (Int(found.stage), found.spot) {
+    return
+  }
+
+  first = found
+}
+
+fn Refusal.error(self, request: Request) -> InputError {
+  see = @other.map(spot => " (see {place_of(spot, request).text()})") else ""
+  place_of(@spot, request).error(@problem.message + see)
+}
+
+fn place_of(spot: Spot, request: Request) -> Place {
+  Place { file: request.inputs[spot.file].name, line: spot.line }
+}
+
+// Returns the series in the order in which they first appear.
+pub fn read(kind: Kind, request: Request) -> List<Series> {
+  (scans, bad_header) = inputs.scan(kind, request)
+  var refusal = bad_header.map(((spot, problem)) => Refusal { stage: :labels, spot, problem })
+  var origins = List<Origins>(), tracks = List<(Spot, Size, Track)>()
+  for scan in take scans {
+    if scan.fault is some(fault) { keep_first(edit refusal, Refusal.of(fault, scan.origins)) }
+    for track in take scan.tracks {
+      first_row = track.first_row else panic("a track has rows")
+      tracks.push((scan.origins.spot(first_row), origins.size, track))
+    }
+
+    origins.push(take scan.origins)
+  }
+
+  if refusal is some(first) { fail first.error(request) }
+
+  var all = List<Series>(), indexes = Map<Text, Size>()
+  tracks.sort_by(each => each.0)
+  for (_, scan, track) in take tracks {
+    index: Size = indexes.get_or_insert(track.name, all.size)
+    if index == all.size { all.push(Series { name: track.name }) }
+
+    // A header also has columns for the periods that only later editions reach.
+    periods = if request.wanted.as_of is none { track.columns } else { track.filled }
+    all[index].add(track, periods, scan, origins[scan])
+  }
+
+  all.parallel_each((_, edit series) => series.put_in_order(origins))
+  for series in all {
+    if series.refusal is some(first) { fail first.error(request) }
+  }
+
+  all
+}
+
+fn Series.add(edit self, take track: Track, periods: Span, scan: Size, origins: Origins) {
+  if track.fault is some(fault) { keep_first(edit @refusal, Refusal.of(fault, origins)) }
+  @periods = @periods.union(periods)
+  @ages = @ages.union(track.ages)
+  @editions.push(take track.editions)
+  @scans.push(scan)
+}
+
+fn Series.put_in_order(edit self, origins: [Origins]) {
+  if reprints.are_orderly(@editions) { return }
+
+  merged = reprints.merged(@editions, @periods)
+  if not merged.is_orderly { keep_first(edit @refusal, @first_conflict(origins)) }
+  @editions = [merged]
+}
+
+fn Series.first_conflict(self, origins: [Origins]) -> Refusal {
+  var rows = List<(Spot, Edition)>()
+  for index, log in @editions {
+    for each in log.reprints() {
+      rows.push((origins[@scans[index]].spot(each.heading.row), each.heading.edition))
+    }
+  }
+
+  rows.sort_by(row => row.0)
+  (first_spot, first) = rows[0]
+  var by_month = Map<Int, Spot>()
+  for (spot, published) in rows {
+    if by_month.get(published.month()) is some(other) {
+      return @conflict(spot, other, "has two editions in {calendar.month_text(published.month())}")
+    }
+
+    // An empty base beside a stated one could mean either "unchanged" or "unknown".
+    if (published.base is none) != (first.base is none) {
+      return @conflict(spot, first_spot, "needs a base year in every edition or in none")
+    }
+
+    by_month[published.month()] = spot
+  }
+
+  panic("editions that can't be put in order have a conflict")
+}
+
+fn Series.conflict(self, spot: Spot, other: Spot, message: Str) -> Refusal {
+  Refusal { stage: :schedule, spot, problem: Problem("'{@name}' {message}"), other }
+}
