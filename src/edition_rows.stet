@@ -30,7 +30,7 @@ pub inline fn Reader.read(
 ) -> Change? {
   require cells.size == columns.size()
 
-  if columns.start != @first_column { (@first_column, @previous.size) = (columns.start, 0) }
+  if columns.start != @first_column { self = Reader { first_column: columns.start } }
   var same = @common_prefix(text, start)
   loop {
     rest = try read_rest(text, start + same.bytes, same.cells, edit cells)

@@ -17,6 +17,12 @@ test "a row is refused for a cell too many, too few or not an integer" {
   expect read_rows([",1,2,3", each(",1,2", ",1,2,3,", ",1,2,3.5", ",1,,,", "")], 3)[1] is none
 }
 
+test "a row keeps nothing from one whose columns started earlier" {
+  var reader = Reader(), cells = [0, 0]
+  _ = reader.read(padded(",1,2"), 0, Span { start: 0, end: 2 }, edit cells)
+  expect reader.read(padded(",1,2"), 0, Span { start: 1, end: 3 }, edit cells)?.kept == 0
+}
+
 test "the changes add up to each row" (seed: u64) {
   var rng = random.new(seed)
   width = 1 + rng.below(150)

@@ -2,7 +2,9 @@
 import cli
 import io
 import system
-import ./plain/commands
+import ./commands
+import ./inputs { Request }
+import ./plain/commands as plain
 import ./lean { Significance }
 import ./selection { Selection }
 import ./plain/sheets { Input, Line }
@@ -30,6 +32,13 @@ ReportOptions is cli.Cli {
   max_age as "--max-age MONTHS", significance as "--significance P"
 }
 
+fn request(files: Files, wanted: Selection) -> Request {
+  Request {
+    inputs: files.map(file => inputs.Input { name: file.text(), path: file.path() }),
+    wanted,
+  }
+}
+
 fn read_inputs(files: Files) -> List<Input> {
   files.map(file => Input { name: file.text(), bytes: io.reader_or_stdin(file.path()).read_all() })
 }
@@ -41,11 +50,11 @@ fn print_sheet(kind: Kind, lines: [Line]) { io.with_stdout(add => sheets.write(k
 fn run(command: Command) {
   match command {
     :report(files, wanted, options) => print(
-      commands.revision_report(read_inputs(files), wanted, options.max_age, options.significance)
+      plain.revision_report(read_inputs(files), wanted, options.max_age, options.significance)
     )
-    :known(files, wanted) => print(commands.latest_figures(read_inputs(files), wanted))
-    :shear(files, wanted) => print_sheet(:sheared, commands.shear(read_inputs(files), wanted))
-    :unshear(files) => print_sheet(:editions, commands.unshear(read_inputs(files)))
+    :known(files, wanted) => commands.latest_figures(request(files, wanted))
+    :shear(files, wanted) => print_sheet(:sheared, plain.shear(read_inputs(files), wanted))
+    :unshear(files) => print_sheet(:editions, plain.unshear(read_inputs(files)))
   }
 }
 

@@ -1,0 +1,45 @@
+// The commands. Each reads and accepts all its input, and only then prints.
+import cores
+import io
+import ./archive { Series }
+import ./buffer { Buffer }
+import ./inputs { Request }
+import ./known
+import ./sheet { InputError }
+
+fn selected_series(request: Request) -> List<Series> {
+  all = archive.read(:editions, request)
+  if all.is_empty() {
+    fail InputError { message: "no edition was found for that request" }
+  }
+
+  all
+}
+
+fn print(text: [u8]) { io.with_stdout(add => add(text)) }
+
+// Writes the parts on all cores, and prints each in its turn, so that few are in memory at once.
+inline fn print_parts<T>(parts: [T], write: concurrent fn(edit Buffer, T)) {
+  _ = cores.fold(
+    parts,
+    :in_order,
+    0,
+    part => {
+      var out = Buffer {}
+      write(edit out, part)
+      out
+    },
+    (edit _, take out) => print(out.bytes[..out.size]),
+  )
+}
+
+// This many series' lines are worth a write.
+const series_per_part = 8
+
+pub fn latest_figures(request: Request) {
+  all = selected_series(request)
+  print(known.header)
+  print_parts(all.chunks(series_per_part).list(), (edit out, batch) => {
+    for series in batch { known.add_rows(edit out, series) }
+  })
+}

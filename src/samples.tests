@@ -1,0 +1,99 @@
+// Makes up input files, with all the oddities that a reader has to handle.
+import random { Rng }
+
+const names: List<Text> = ["a", "ab", "\"a, \"\"b\"\"\"", "é", "a name of some length".repeat(4)]
+
+data Row { name: Text, month: Int, base: Text, figures: List<Int?> }
+
+fn month_name(month: Int) -> Text { "{2020 + month / 12}-{(month % 12 + 1).zero_pad(2)}" }
+
+fn one_in(edit rng: Rng, count: Int) -> Bool { rng.below(count) == 0 }
+
+fn any_figure(edit rng: Rng, digits: Int) -> Int {
+  if one_in(edit rng, 200) { return [0, Int.max_value(), -Int.max_value()][rng.below(3)] }
+  rng.below(10.pow(digits)) * if one_in(edit rng, 8) { -1 } else { 1 }
+}
+
+// Editions with gaps, changes of base, holes, and figures that are withdrawn and come back.
+fn any_series(edit rng: Rng, name: Str, periods: Int) -> List<Row> {
+  (digits, delay) = ([1, 3, 7, 8, 10, 18][rng.below(6)], rng.below(5) - 2)
+  (has_base, oddness) = (not one_in(edit rng, 3), [3, 10, 1000][rng.below(3)])
+  var rows = List<Row>(), base = 2000
+  var levels = List<Int?>.filled_by(periods, _ => any_figure(edit rng, digits))
+  for month in rng.below(4)..periods + 3 {
+    if one_in(edit rng, 9) { base = 2000 + rng.below(3) }
+
+    revised = [0, 3, 3, 3, 12, periods][rng.below(6)]
+    for edit level in levels.first_items(max(month - delay, 0)).last_items(revised) {
+      level = if one_in(edit rng, 4 * oddness) { none } else { any_figure(edit rng, digits) }
+    }
+
+    var figures = copy levels
+    figures.last_items(max(periods - month + delay, 0)).fill(none)
+    if one_in(edit rng, oddness) { figures.first_items(rng.below(periods + 1)).fill(none) }
+    if one_in(edit rng, oddness) { figures.last_items(rng.below(periods + 1)).fill(none) }
+    if not one_in(edit rng, 7) {
+      rows.push(Row { name, month, base: if has_base { "{base}" } else { "" }, figures })
+    }
+  }
+
+  rows
+}
+
+fn file_text(edit rng: Rng, rows: [Row], start: Int, end: Int) -> Text {
+  ending = if one_in(edit rng, 4) { "\r\n" } else { "\n" }
+  empty = if one_in(edit rng, 8) { ",NA" } else { "," }
+  var text = "series,edition,base"
+  for period in start..end { text.add(",{month_name(period)}") }
+  for row in rows {
+    space = if one_in(edit rng, 20) { " " } else { "" }
+    text.add("{ending}{row.name},{space}{month_name(row.month)}-15,{row.base}")
+    for figure in row.figures[start..end] { text.add(figure.map(n => ",{n}{space}") else empty) }
+  }
+
+  if one_in(edit rng, 3) { text } else { text + ending }
+}
+
+// One or more files of editions, of up to `max_periods` periods from January 2020.
+pub fn any_archive(edit rng: Rng, max_periods: Int) -> List<Text> {
+  periods = rng.below(max_periods + 1)
+  var rows = List<Row>()
+  for name in names[rng.below(names.size)..].first_items(3) {
+    rows.append(any_series(edit rng, name, periods))
+  }
+
+  match rng.below(5) {
+    0 => rng.shuffle(edit rows)
+    1 => rows.reverse()
+    2 => rows.sort_by(row => row.month)
+    else => {}
+  }
+
+  var files = List<Text>()
+  for part in rows.chunks([3, 10, 1000, 1000][rng.below(4)]) {
+    start = if one_in(edit rng, 5) { rng.below(periods + 1) } else { 0 }
+    end = if one_in(edit rng, 5) { start + rng.below(periods - start + 1) } else { periods }
+    files.push(file_text(edit rng, part, start, end))
+  }
+
+  files
+}
+
+// Repeats or drops a line of a file, or changes a byte.
+pub fn damage(edit rng: Rng, edit file: List<u8>) {
+  var lines = file.split_inclusive('\n').map(line => copy line)
+  if lines.is_empty() { return }
+
+  index = rng.below(lines.size)
+  match rng.below(4) {
+    0 => lines.insert(1 + rng.below(lines.size), copy lines[index])
+    1 => _ = lines.remove(index)
+    else => {
+      bytes = ",,\"\r\n -0159x"
+      at = rng.below(lines[index].size)
+      lines[index][at] = bytes[rng.below(bytes.size)]
+    }
+  }
+
+  file = lines.flatten()
+}
