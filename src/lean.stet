@@ -13,7 +13,7 @@ pub fn judge(up: Size, down: Size, significance: Significance) -> Lean? {
   claim if result == :low { up > down }
   claim if result == :high { down > up }
 
-  if up == down or p_value(up, down) > significance { return none }
+  if up == down or quick_p_value(up, down, significance) > significance { return none }
   if up > down { :low } else { :high }
 }
 
@@ -31,6 +31,39 @@ pub fn p_value(up: Size, down: Size) -> F64 {
 
   half_of_outcomes = Nat.from_u64(1).shl(tosses - 1)
   tail.to_integer().divide_to_float(half_of_outcomes.to_integer()) else panic("it's at most 1")
+}
+
+// Floats can count the outcomes of this many tosses, with a relative error well under `tolerance`.
+const max_float_tosses = 1000
+const tolerance = 1e-10
+
+// Returns `p_value`, or an estimate that's on the same side of `significance`, and of every number
+// that matters for showing it to four places.
+pub fn quick_p_value(up: Size, down: Size, significance: Significance) -> F64 {
+  if (up - down).abs() <= 1 { return 1.0 }
+  tosses = up + down
+  if tosses > max_float_tosses { return p_value(up, down) }
+
+  var ways = 1.0, tail = 0.0
+  for heads in 0..=min(up, down) {
+    tail += ways
+    ways *= F64(tosses - heads) / F64(heads + 1)
+  }
+
+  estimate = tail / 2.0.powi(tosses - 1)
+  nearest_half_place = (estimate * 20_000.0).round() / 20_000.0
+  is_close =
+    [significance, nearest_half_place].any(edge => (estimate - edge).abs() < tolerance * estimate)
+  if is_close { p_value(up, down) } else { estimate }
+}
+
+test "the estimate decides as the exact value does" (up: u8, down: u8) {
+  offset = each(0, 260)
+  exact = p_value(offset + up, offset + down)
+  significance = Significance.of(each(exact, 0.05)) else 0.5
+  quick = quick_p_value(offset + up, offset + down, significance)
+  expect (quick.to_fixed(4), quick < 0.0001) == (exact.to_fixed(4), exact < 0.0001)
+  expect (quick > significance) == (exact > significance)
 }
 
 expect p_value(0, 0) == 1.0

@@ -1,0 +1,149 @@
+// Counts, medians and means of revisions. The arithmetic is exact, and each result is rounded once.
+import hint
+import masks
+import sorted
+import cpu/simd512
+import ./revision { Revision }
+
+// How many figures there are, and the sum of their sizes.
+pub data Level { count: Size = 0, total: i128 = 0 }
+
+pub inline fn Level.add(edit self, figure: Int) {
+  @count += 1
+  @total += figure.abs()
+}
+
+pub inline fn Level.less(self, part: Level) -> Level {
+  Level { count: @count - part.count, total: @total - part.total }
+}
+
+// `revised` covers every figure that was compared with a later one. Most are reprinted unchanged,
+// and needn't be listed. An amount is in `small` if it fits there, where vectors can search it.
+pub type Tally { revised: Level = Level {}, small: List<i32> = [], large: List<i128> = [] }
+
+pub fn Tally.new() -> Tally { Tally {} }
+
+pub inline fn Tally.add(edit self, change: Revision) {
+  @revised.add(change.before)
+  if change.after.checked_sub(change.before) is some(amount) and i32.of(amount) is some(fits) {
+    @small.push(fits)
+  } else {
+    hint.cold_path()
+    @large.push(change.amount())
+  }
+}
+
+// Adds figures that were reprinted as they were.
+pub inline fn Tally.add_unchanged(edit self, reprinted: Level) {
+  @revised.count += reprinted.count
+  @revised.total += reprinted.total
+}
+
+// A number with two decimal places. A Decimal is too narrow for the largest revisions.
+pub data Hundredths { units: i128 }
+
+fn Hundredths.of_ratio(numerator: i128, denominator: i128) -> Hundredths {
+  require denominator >= 1
+
+  Hundredths { units: (100 * numerator).div_round(denominator, :half_up) else never }
+}
+
+// `relative_size` is a percentage of the size of what was revised, or none if that was all 0.
+pub data Summary {
+  count: Size,
+  up: Size,
+  down: Size,
+  median: Hundredths,
+  mean: Hundredths,
+  mean_size: Hundredths,
+  relative_size: Hundredths?,
+}
+
+// Returns none if nothing was compared.
+pub fn Tally.summary(self) -> Summary? {
+  Level { count, total } = @revised
+  if count == 0 { return none }
+
+  var sums = Sums {}
+  for batch in @small.chunks(max_batch) { sums.add_small(batch) }
+  for amount in @large { sums.add_large(amount) }
+
+  lower = @nth((count - 1) / 2, sums)
+  upper = if count % 2 == 1 { lower } else { @nth(count / 2, sums) }
+  Summary {
+    count,
+    up: sums.up,
+    down: sums.down,
+    median: Hundredths { units: 50 * (lower + upper) },
+    mean: Hundredths.of_ratio(sums.amount, count),
+    mean_size: Hundredths.of_ratio(sums.size, count),
+    relative_size: if total == 0 { none } else { Hundredths.of_ratio(100 * sums.size, total) },
+  }
+}
+
+data Sums { up: Size = 0, down: Size = 0, amount: i128 = 0, size: i128 = 0, largest_small: Int = 0 }
+
+// The sum of this many small amounts fits in an Int.
+const max_batch = 1 << 30
+
+simd fn Sums.add_small(edit self, amounts: [i32]) {
+  require amounts.size <= max_batch
+
+  simd512.enable()
+  var up = 0, down = 0, sum = 0, size = 0, largest = 0
+  for each in amounts {
+    amount = Int(each)
+    up += Int(amount > 0)
+    down += Int(amount < 0)
+    sum += amount
+    size += amount.abs()
+    largest = max(largest, amount.abs())
+  }
+
+  (@up, @down, @amount, @size) = (@up + up, @down + down, @amount + sum, @size + size)
+  @largest_small = max(@largest_small, largest)
+}
+
+fn Sums.add_large(edit self, amount: i128) {
+  if amount > 0 { @up += 1 } else { @down += 1 }
+  @amount += amount
+  @size += amount.abs()
+}
+
+// The revision that would be at this index if they were all sorted.
+fn Tally.nth(self, index: Size, sums: Sums) -> i128 {
+  if sums.down <= index < @revised.count - sums.up { return 0 }
+
+  unlisted = @revised.count - @small.size - @large.size
+  rank = if index < sums.down { index } else { index - unlisted }
+  if @large.is_empty() { return nth_small(@small, rank, sums.largest_small) }
+
+  var amounts = @small.map(amount => i128(amount)) + @large
+  sorted.select_nth(edit amounts, rank, (a, b) => a < b)
+  amounts[rank]
+}
+
+// Bisects the range of the amounts. Unlike a partition, counting has no branch to mispredict.
+simd fn nth_small(amounts: [i32], rank: Size, largest: Int) -> Int {
+  simd512.enable()
+  var low = -largest, high = largest
+  while low < high {
+    middle = (low + high) >> 1
+    if count_up_to(amounts, i32(middle)) > rank { high = middle } else { low = middle + 1 }
+  }
+
+  low
+}
+
+inline fn count_up_to(amounts: [i32], limit: i32) -> Int {
+  if amounts.size < 16 { return amounts.count(amount => amount <= limit) }
+
+  var count = 0, at: Size = 0
+  while at + 16 <= amounts.size {
+    count += masks.bitmask_x16(k => amounts[at + k] <= limit).count_ones()
+    at += 16
+  }
+
+  last = amounts[amounts.size - 16..]
+  count + (u32(masks.bitmask_x16(k => last[k] <= limit)) >> (at + 16 - amounts.size)).count_ones()
+}
