@@ -7,6 +7,8 @@ pub const slack = 192
 // Only `bytes[..size]` has been written.
 pub data Buffer { bytes: List<u8> = [], size: Size = 0 }
 
+pub fn Buffer.written(self) -> [u8] { @bytes[..@size] }
+
 // Makes room to write this many more bytes, with `slack` after them.
 pub inline fn Buffer.make_room(edit self, count: Size) {
   if @size + count + slack > @bytes.size { @bytes.grow_to(@size + count + 4 * slack, 0) }
@@ -35,5 +37,5 @@ test "a word's high bytes are covered by what's added next" {
   buffer.add_word(0x6463_6261, 2)
   buffer.shrink()
   buffer.add("x")
-  expect buffer.bytes[..buffer.size] == "abx"
+  expect buffer.written() == "abx"
 }

@@ -5,6 +5,8 @@ import ./archive { Series }
 import ./buffer { Buffer }
 import ./inputs { Request }
 import ./known
+import ./lean { Significance }
+import ./report { Flag }
 import ./sheet { InputError }
 
 fn selected_series(request: Request) -> List<Series> {
@@ -29,7 +31,7 @@ inline fn print_parts<T>(parts: [T], write: concurrent fn(edit Buffer, T)) {
       write(edit out, part)
       out
     },
-    (edit _, take out) => print(out.bytes[..out.size]),
+    (edit _, take out) => print(out.written()),
   )
 }
 
@@ -42,4 +44,26 @@ pub fn latest_figures(request: Request) {
   print_parts(all.chunks(series_per_part).list(), (edit out, batch) => {
     for series in batch { known.add_rows(edit out, series) }
   })
+}
+
+pub fn revision_report(request: Request, max_age: Size, significance: Significance) {
+  all = selected_series(request)
+  flags = cores.fold(
+    all.chunks(series_per_part).list(),
+    :in_order,
+    List<Flag>(),
+    batch => {
+      var out = Buffer {}
+      found =
+        batch.filter_map(series => report.add_section(edit out, series, max_age, significance))
+      (out, found)
+    },
+    (edit so_far, take part) => {
+      (out, found) = take part
+      print(out.written())
+      so_far.append(found)
+    },
+  )
+
+  print(report.closing(flags, all.size, significance))
 }

@@ -72,3 +72,12 @@ fn Trial.check_known(self) {
 }
 
 test "known agrees with the plain version" (seed: u64) { any_trial(seed, 30).check_known() }
+
+fn Trial.check_report(self, max_age: Size) {
+  expected = plain.revision_report(@files, @request.wanted, max_age, 0.5) catch e { e.message }
+  expect printed(() => revision_report(@request, max_age, 0.5)) == expected
+}
+
+test "report agrees with the plain version" (seed: u64, max_age: Size) {
+  any_trial(seed, 30).check_report(max_age)
+}

@@ -50,7 +50,9 @@ fn add_any_cell(edit out: Buffer, figure: Figure) {
   add_number(edit out, Int(figure.abs()))
 }
 
-fn add_number(edit out: Buffer, number: Int) {
+pub fn add_number(edit out: Buffer, number: Int) {
+  require number >= 0
+
   if number >= eight_digits {
     add_number(edit out, number / eight_digits)
     out.add_word(spread(number % eight_digits) ^ zeros, 8)

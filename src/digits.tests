@@ -2,7 +2,7 @@ fn written(add: fn(edit Buffer)) -> Text {
   var out = Buffer {}
   out.make_room(max_cell_bytes)
   add(edit out)
-  out.bytes[..out.size].utf8_lossy()
+  out.written().utf8_lossy()
 }
 
 test "any figure is written as the library writes it" (figure: Figure) {

@@ -43,15 +43,12 @@ fn read_inputs(files: Files) -> List<Input> {
   files.map(file => Input { name: file.text(), bytes: io.reader_or_stdin(file.path()).read_all() })
 }
 
-fn print(text: Str) { io.with_stdout(add => add(text)) }
-
 fn print_sheet(kind: Kind, lines: [Line]) { io.with_stdout(add => sheets.write(kind, lines, add)) }
 
 fn run(command: Command) {
   match command {
-    :report(files, wanted, options) => print(
-      plain.revision_report(read_inputs(files), wanted, options.max_age, options.significance)
-    )
+    :report(files, wanted, options) =>
+      commands.revision_report(request(files, wanted), options.max_age, options.significance)
     :known(files, wanted) => commands.latest_figures(request(files, wanted))
     :shear(files, wanted) => print_sheet(:sheared, plain.shear(read_inputs(files), wanted))
     :unshear(files) => print_sheet(:editions, plain.unshear(read_inputs(files)))

@@ -21,3 +21,52 @@ pub inline fn Revision.between(earlier: Estimate, later: Estimate) -> Revision? 
   if earlier.figure == blank or later.figure == blank or earlier.base != later.base { return none }
   Revision { before: earlier.figure, after: later.figure }
 }
+
+const nothing = Estimate { figure: blank, base: none }
+
+// What has to be remembered of a period's estimates. `debut` is the edition that gave the first.
+// `settled` is the last that came after it and before any change of base, once there's been one.
+pub type History {
+  latest: Estimate = nothing,
+  was_compared: Bool = false,
+  pub readonly debut: Size? = none,
+  first: Estimate = nothing,
+  settled: Estimate? = none,
+}
+
+pub fn History.new() -> History { History {} }
+
+// Returns the change from the last figure that was published, if it's a revision.
+pub inline fn History.add(edit self, estimate: Estimate, edition: Size) -> Revision? {
+  require estimate.figure != blank
+  claim result == Revision.between(old @latest, estimate)
+  claim @latest == estimate
+
+  if Revision.between(@latest, estimate) is some(change) {
+    (@latest.figure, @was_compared) = (estimate.figure, true)
+    return change
+  }
+
+  if @debut is none { (@debut, @first) = (edition, estimate) } else { @settle() }
+  @latest = estimate
+  none
+}
+
+// Notes that the latest figure was printed again, on this base.
+pub inline fn History.repeat(edit self, base: Base) {
+  if base == @latest.base { @was_compared = true } else { @settle() }
+  @latest.base = base
+}
+
+inline fn History.settle(edit self) {
+  if @settled is none { @settled = @last_on_first_base() }
+}
+
+inline fn History.last_on_first_base(self) -> Estimate {
+  @settled else if @was_compared { @latest } else { nothing }
+}
+
+// The change from the first figure to the last one before any change of base year.
+pub inline fn History.total_revision(self) -> Revision? {
+  Revision.between(@first, @last_on_first_base())
+}
