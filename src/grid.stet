@@ -1,11 +1,10 @@
-// A table of integers and blanks, in one block of memory.
+// A table in one block of memory.
 import ./span { Position, Span }
 
-// A figure, or `blank`. Cells are plain Ints so that vector code can move them.
-pub type Cell = Int
+// A figure's number in a `Palette`, or `blank`. A vector holds twice as many of these as of Ints.
+pub type Cell = u32
 
-// No figure has this value, since the reader refuses it.
-pub const blank: Cell = Int.min_value()
+pub const blank: Cell = 0
 
 // The cells are stored a row at a time.
 pub data Grid { rows: Span, columns: Span, cells: List<Cell> }
@@ -29,25 +28,6 @@ pub fn Grid.row(self, row: Position) -> edit [Cell] {
 
   start = @offset(row)
   @cells[start..start + @columns.size()]
-}
-
-// The columns from a row's first figure to its last.
-pub fn Grid.filled_columns(self, row: Position) -> Span {
-  require @rows.has(row)
-
-  cells = @row(row)
-  first = cells.find_where(cell => cell != blank) else return span.empty
-  last = cells.find_last_where(cell => cell != blank) else panic("the row has a figure")
-  Span { start: @columns.start + first, end: @columns.start + last + 1 }
-}
-
-// The grid without the blank columns at either side.
-pub fn Grid.cropped(self) -> Grid {
-  var columns: Span = span.empty, cells = List<Cell>()
-  for row in @rows.start..@rows.end { columns = columns.union(@filled_columns(row)) }
-  before = columns.offset_in(@columns)
-  for row in @rows.start..@rows.end { cells.extend(@row(row)[before..before + columns.size()]) }
-  Grid { rows: @rows, columns, cells }
 }
 
 pub spec fn Grid.agrees_with(self, other: Grid) -> Bool {
@@ -79,7 +59,4 @@ test "cells are found by their labels" {
   expect grid.at(6, 1) == 20
   expect grid.at(each(4, 5, 7), 1) == blank
   expect grid.at(5, 4) == blank
-  expect grid.filled_columns(6) == Span { start: 0, end: 2 }
-  expect grid.filled_columns(5).is_empty()
-  expect grid.cropped().cells == [blank, blank, 10, 20]
 }

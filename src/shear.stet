@@ -28,19 +28,14 @@ proof fn is_blank_outside(editions: Grid, ages: Span, month: Int, period: Month)
   claim ages.start <= month - period < ages.end or editions.at(month, period) == blank
 }
 
-// The ages from the youngest figure's to the oldest's, in a table of editions.
-pub fn ages_in(editions: Grid) -> Span {
+// The ages of all the cells in a table of editions.
+fn ages_in(editions: Grid) -> Span {
   require editions.rows.start >= 0, editions.columns.start >= 0
   claim has_every_age(editions, result)
 
-  var ages: Span = span.empty
-  for month in editions.rows.start..editions.rows.end {
-    periods = editions.filled_columns(month)
-    if periods.is_empty() { continue }
-    ages = ages.union(Span { start: month - periods.end + 1, end: month - periods.start + 1 })
-  }
-
-  ages
+  (months, periods) = (editions.rows, editions.columns)
+  if months.is_empty() or periods.is_empty() { return span.empty }
+  Span { start: months.start - periods.end + 1, end: months.end - periods.start }
 }
 
 // Finds a cell of a table of editions by its month and then its period.

@@ -1,7 +1,7 @@
 import random
 import ./grid { Cell, blank }
 
-type Side = Int where 0 <= it <= 21
+type Side = Int where 0 <= it <= 40
 type Shape = full | triangle | band | sparse
 
 fn span_of(start: Side, size: Side) -> Months { Span { start, end: start + size } }
@@ -18,13 +18,7 @@ fn sample(months: Months, periods: Months, shape: Shape, seed: u64) -> Grid {
         :sparse => rng.below(4) == 0
       }
 
-      figure = match rng.below(30) {
-        0 => Int.max_value()
-        1 => -Int.max_value()
-        2 => 0
-        else => month * 100 + period
-      }
-
+      figure = if rng.below(30) == 0 { u32.max_value() } else { u32(1 + month * 100 + period) }
       cells.push(if is_filled { figure } else { blank })
     }
   }
@@ -56,8 +50,8 @@ test "a skipped edition leaves a blank diagonal" {
 
   expect shear(editions) == Grid {
     rows: span_of(0, 3),
-    columns: span_of(1, 3),
-    cells: [10, blank, 11, blank, 20, blank, 30, blank, blank],
+    columns: Span { start: -1, end: 4 },
+    cells: [0, 0, 10, 0, 11, 0, 0, 0, 20, 0, 0, 0, 30, 0, 0],
   }
 }
 

@@ -108,6 +108,10 @@ inline fn Move.copy_tile(self, source: [Cell], edit target: [Cell], row: Int, co
     tile.load(source, @from.index(row + 1, column)),
     tile.load(source, @from.index(row + 2, column)),
     tile.load(source, @from.index(row + 3, column)),
+    tile.load(source, @from.index(row + 4, column)),
+    tile.load(source, @from.index(row + 5, column)),
+    tile.load(source, @from.index(row + 6, column)),
+    tile.load(source, @from.index(row + 7, column)),
   ])
   for k in 0..side {
     invariant every c in column..column + k {
@@ -136,7 +140,7 @@ inline fn Move.copy_singly(
   }
 }
 
-// Copies four columns. Tiles cover the rows that all four have, and the slanted ends go singly.
+// Copies eight columns. Tiles cover the rows that all eight have, and the slanted ends go singly.
 inline fn Move.copy_strip(self, source: [Cell], edit target: [Cell], first: Int) {
   proved require @is_one_to_one()
   proved require @band.columns.start <= first <= @band.columns.end - side
@@ -183,7 +187,7 @@ pub simd fn Move.apply(self, source: [Cell], edit target: [Cell]) {
   }
 }
 
-// Writing the right four cells of one column disturbs no others.
+// Writing the right eight cells of one column disturbs no others.
 proof fn run_spoils_nothing(
   move: Move,
   source: [Cell],

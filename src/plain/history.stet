@@ -1,6 +1,6 @@
 // One period's estimates, and which of the changes among them count as revisions.
 import ../edition { Base }
-import ../grid { Cell, blank }
+import ./grid { Cell, blank }
 
 // The cells of one row of a triangle, youngest first, and the base year of each one's edition.
 pub data History { figures: [Cell], bases: [Base] } where figures.size == bases.size

@@ -2,7 +2,7 @@
 import csv
 import ../calendar
 import ../edition { Edition }
-import ../grid { blank }
+import ./grid { blank }
 import ./series { Series }
 
 pub const header = "series,period,figure,edition,base,age\n"

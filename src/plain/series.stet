@@ -1,6 +1,6 @@
 // One series, with the figures of all its editions.
 import ./schedule { Entry, Schedule }
-import ../grid { Grid }
+import ./grid { Grid }
 import ./sheets { Line }
 import ../span { Span }
 

@@ -1,4 +1,4 @@
-import ../grid { blank }
+import ./grid { blank }
 import ./sheets { Input }
 
 fn series_of(files: [Str]) -> Series {

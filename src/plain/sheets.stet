@@ -2,7 +2,7 @@
 import csv
 import parallel
 import ./figures
-import ../grid { Cell, Grid }
+import ./grid { Cell, Grid }
 import ../sheet { Kind, Place }
 import ../span { Position, Span }
 

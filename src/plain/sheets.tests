@@ -1,4 +1,4 @@
-import ../grid { blank }
+import ./grid { blank }
 
 // Reads a sheet, and writes it out again.
 fn rewritten(kind: Kind, text: [u8]) -> Text {

@@ -3,9 +3,8 @@
 // In a sheet, it has a row for each edition, with no figures, and then a row for each period.
 import ../calendar { Month }
 import ./schedule { Entry, Schedule }
-import ../grid { Grid, blank }
+import ./grid { Grid, blank }
 import ./series { Series }
-import ../shear
 import ./sheets { Line, Row }
 import ../span { Span }
 
@@ -13,11 +12,26 @@ import ../span { Span }
 pub data Triangle { name: Text, schedule: Schedule, grid: Grid } where grid.rows.start >= 0
 
 pub fn Triangle.of(source: Series) -> Triangle {
-  Triangle { name: source.name, schedule: source.schedule, grid: shear.shear(source.grid) }
+  editions = source.grid
+  var ages: Span = span.empty
+  for month in editions.rows.start..editions.rows.end {
+    periods = editions.filled_columns(month)
+    if periods.is_empty() { continue }
+    ages = ages.union(Span { start: month - periods.end + 1, end: month - periods.start + 1 })
+  }
+
+  by_age =
+    Grid.filled_by(editions.columns, ages, (period, age) => editions.at(period + age, period))
+  Triangle { name: source.name, schedule: source.schedule, grid: by_age }
 }
 
 pub fn Triangle.to_series(self) -> Series {
-  Series { name: @name, schedule: @schedule, grid: shear.unshear(@grid, @schedule.months) }
+  editions = Grid.filled_by(
+    @schedule.months,
+    @grid.rows,
+    (month, period) => @grid.at(period, month - period),
+  )
+  Series { name: @name, schedule: @schedule, grid: editions }
 }
 
 pub fn Triangle.lines(self) -> List<Line> {
