@@ -3,11 +3,13 @@ import cores
 import io
 import ./archive { Series }
 import ./buffer { Buffer }
+import ./by_age
 import ./inputs { Request }
 import ./known
 import ./lean { Significance }
 import ./report { Flag }
-import ./sheet { InputError }
+import ./sheet { InputError, Kind }
+import ./span { Span }
 
 fn selected_series(request: Request) -> List<Series> {
   all = archive.read(:editions, request)
@@ -66,4 +68,29 @@ pub fn revision_report(request: Request, max_age: Size, significance: Significan
   )
 
   print(report.closing(flags, all.size, significance))
+}
+
+// About this many cells of a sheared table are written at a time.
+const cells_per_part = 256 * 1024
+
+pub fn shear(request: Request) {
+  all = selected_series(request)
+  var ages: Span = span.empty, parts = List<(Size, Span)>()
+  for series in all { ages = ages.union(series.ages) }
+
+  step = cells_per_part.ceil_div(ages.size() + 1).round_up(by_age.strip_periods)
+  for index, series in all {
+    Span { start: first, end } = series.periods
+    for start in first..max(end, first + 1) by step {
+      parts.push((index, Span { start, end: min(start + step, end) }))
+    }
+  }
+
+  print(Kind.sheared.header(ages))
+  print_parts(parts, (edit out, (index, periods)) => {
+    series = all[index]
+    out.bytes.reserve(periods.size() * ages.size() * 6)
+    if periods.start == series.periods.start { by_age.add_edition_rows(edit out, series, ages) }
+    by_age.add_period_rows(edit out, series, periods, ages)
+  })
 }

@@ -81,3 +81,16 @@ fn Trial.check_report(self, max_age: Size) {
 test "report agrees with the plain version" (seed: u64, max_age: Size) {
   any_trial(seed, 30).check_report(max_age)
 }
+
+fn sheet_text(kind: Kind, lines: [sheets.Line]) -> Text {
+  var out = List<u8>()
+  sheets.write(kind, lines, bytes => out.extend(bytes))
+  out.utf8_lossy()
+}
+
+fn Trial.check_shear(self) {
+  expected = sheet_text(:sheared, plain.shear(@files, @request.wanted)) catch e { e.message }
+  expect printed(() => shear(@request)) == expected
+}
+
+test "shear agrees with the plain version" (seed: u64) { any_trial(seed, 40).check_shear() }

@@ -1,4 +1,5 @@
 // A table in one block of memory.
+import masks
 import ./span { Position, Span }
 
 // A figure's number in a `Palette`, or `blank`. A vector holds twice as many of these as of Ints.
@@ -28,6 +29,31 @@ pub fn Grid.row(self, row: Position) -> edit [Cell] {
 
   start = @offset(row)
   @cells[start..start + @columns.size()]
+}
+
+// Visits the cells that aren't blank, each with its index.
+pub inline fn each_filled(cells: [Cell], visit: fn(Size, Cell)) {
+  for start in 0..cells.size by 64 {
+    var filled = filled_mask(cells, start)
+    while filled != 0 {
+      index = start + masks.first_set_bit(filled)
+      visit(index, cells[index])
+      filled = masks.clear_first_set_bit(filled)
+    }
+  }
+}
+
+// A bit for each cell that isn't blank, among up to 64 from `start`.
+inline fn filled_mask(cells: [Cell], start: Size) -> u64 {
+  if cells.size < 64 {
+    var filled: u64 = 0
+    for index, cell in cells { filled |= u64(Int(cell != blank)) << index }
+    return filled
+  }
+
+  from = min(start, cells.size - 64)
+  block = cells[from..from + 64]
+  masks.bitmask_x64(k => block[k] != blank) >> (start - from)
 }
 
 pub spec fn Grid.agrees_with(self, other: Grid) -> Bool {

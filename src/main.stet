@@ -50,7 +50,7 @@ fn run(command: Command) {
     :report(files, wanted, options) =>
       commands.revision_report(request(files, wanted), options.max_age, options.significance)
     :known(files, wanted) => commands.latest_figures(request(files, wanted))
-    :shear(files, wanted) => print_sheet(:sheared, plain.shear(read_inputs(files), wanted))
+    :shear(files, wanted) => commands.shear(request(files, wanted))
     :unshear(files) => print_sheet(:editions, plain.unshear(read_inputs(files)))
   }
 }

@@ -2,6 +2,7 @@
 // holds only its figures from the first one that changed.
 import time { Date }
 import ./buffer { Buffer }
+import ./calendar { Month }
 import ./edition { Base, Edition }
 import ./figures { Figure, blank }
 import ./span { Position, Span }
@@ -14,6 +15,8 @@ type Width = Int where 1 <= it <= 8
 pub data Heading { edition: Edition, row: Size, kept: Position, periods: Span }
 
 pub type Reprint { pub readonly heading: Heading, width: Width, bytes: [u8] }
+
+pub inline fn Reprint.month(self) -> Month { @heading.edition.month() }
 
 pub inline fn Reprint.figure(self, period: Int) -> Figure {
   spare_bits = 64 - 8 * @width

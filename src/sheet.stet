@@ -26,6 +26,12 @@ pub fn Kind.heading_text(self, column: Position) -> Text {
   }
 }
 
+pub fn Kind.header(self, columns: Span) -> Text {
+  var text = "{@labels}"
+  for column in columns.start..columns.end { text.add(",{@heading_text(column)}") }
+  text + "\n"
+}
+
 pub data InputError { message: Text }
 pub data Place { file: Str, line: Size }
 
