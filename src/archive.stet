@@ -3,6 +3,7 @@ import ./calendar
 import ./edition { Edition }
 import ./inputs { Origins, Request, Scan, Spot }
 import ./reprints { Reprint }
+import ./runs
 import ./scanner { Fault, Stage, Track }
 import ./sheet { InputError, Kind, Place, Problem }
 import ./span { Span }
@@ -13,11 +14,22 @@ pub type Series {
   pub readonly periods: Span = span.empty,
   pub readonly ages: Span = span.empty,
   editions: List<reprints.Log> = [],
+  runs: List<runs.Log> = [],
   scans: List<Size> = [],  // the scan that each log came from
+  covered: List<(Int, Int)> = [],
   refusal: Refusal? = none,
 }
 
 pub fn Series.reprints(self) -> List<Reprint> { reprints.all_in(@editions) }
+
+pub fn Series.has_editions(self) -> Bool { @editions.any(log => log.count > 0) }
+
+// The period rows of a sheared series, in order.
+pub fn Series.period_rows(self) -> List<runs.Row> {
+  var rows = @runs.flat_map(log => log.rows())
+  if not runs.are_orderly(@runs) { rows.sort_by_int(row => row.heading.period) }
+  rows
+}
 
 // `other` is an earlier row that this one conflicts with.
 data Refusal { stage: Stage, spot: Spot, problem: Problem, other: Spot? = none }
@@ -67,11 +79,15 @@ pub fn read(kind: Kind, request: Request) -> List<Series> {
     if index == all.size { all.push(Series { name: track.name }) }
 
     // A header also has columns for the periods that only later editions reach.
-    periods = if request.wanted.as_of is none { track.columns } else { track.filled }
+    periods = if request.wanted.as_of is none { track.periods } else { track.filled }
     all[index].add(track, periods, scan, origins[scan])
   }
 
-  all.parallel_each((_, edit series) => series.put_in_order(origins))
+  all.parallel_each((_, edit series) => {
+    series.put_in_order(origins)
+    series.check_periods(origins)
+  })
+
   for series in all {
     if series.refusal is some(first) { fail first.error(request) }
   }
@@ -84,6 +100,8 @@ fn Series.add(edit self, take track: Track, periods: Span, scan: Size, origins: 
   @periods = @periods.union(periods)
   @ages = @ages.union(track.ages)
   @editions.push(take track.editions)
+  @runs.push(take track.runs)
+  @covered.append(take track.covered)
   @scans.push(scan)
 }
 
@@ -124,4 +142,46 @@ fn Series.first_conflict(self, origins: [Origins]) -> Refusal {
 
 fn Series.conflict(self, spot: Spot, other: Spot, message: Str) -> Refusal {
   Refusal { stage: :schedule, spot, problem: Problem("'{@name}' {message}"), other }
+}
+
+// Refuses a sheared series that has two rows for a period, or a figure with nowhere to go back to.
+fn Series.check_periods(edit self, origins: [Origins]) {
+  if @runs.all(log => log.periods.is_empty()) { return }
+
+  months = @reprints().map(each => Int(each.month()))
+  are_all_dated = @covered.all(((start, end)) => first_missing(months, start, end) is none)
+  if are_all_dated and runs.are_orderly(@runs) { return }
+
+  var rows = List<(Spot, runs.Row)>(), by_period = Map<Int, Spot>(), first = copy @refusal
+  for index, log in @runs {
+    for row in log.rows() {
+      rows.push((origins[@scans[index]].spot(row.heading.row), row))
+    }
+  }
+
+  rows.sort_by(row => row.0)
+  for (spot, row) in rows {
+    period = row.heading.period
+    if by_period.get(period) is some(other) {
+      problem = Problem("the period already has a row")
+      keep_first(edit first, Refusal { stage: :rows, spot, problem, other })
+    }
+
+    by_period[period] = spot
+    if are_all_dated { continue }
+    row.each_run(run => {
+      age = (first_missing(months, run.start, run.end) else return) - period
+      problem = Problem("the figure of age {age} is from a month that has no edition")
+      keep_first(edit first, Refusal { stage: :figures, spot, problem })
+    })
+  }
+
+  @refusal = first
+}
+
+// The first number in `start..end` that a rising list lacks.
+fn first_missing(months: [Int], start: Int, end: Int) -> Int? {
+  later = months[months.partition_point(month => month < start)..]
+  missing = start + later.size.partition_point(index => later[index] == start + index)
+  if missing < end { missing } else { none }
 }

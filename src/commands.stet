@@ -4,6 +4,7 @@ import io
 import ./archive { Series }
 import ./buffer { Buffer }
 import ./by_age
+import ./by_edition
 import ./inputs { Request }
 import ./known
 import ./lean { Significance }
@@ -93,4 +94,13 @@ pub fn shear(request: Request) {
     if periods.start == series.periods.start { by_age.add_edition_rows(edit out, series, ages) }
     by_age.add_period_rows(edit out, series, periods, ages)
   })
+}
+
+pub fn unshear(request: Request) {
+  var all = archive.read(:sheared, request), periods: Span = span.empty
+  all.retain(series => series.has_editions())
+  for series in all { periods = periods.union(series.periods) }
+
+  print(Kind.editions.header(periods))
+  print_parts(all, (edit out, series) => by_edition.add_rows(edit out, series, periods))
 }

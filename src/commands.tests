@@ -94,3 +94,20 @@ fn Trial.check_shear(self) {
 }
 
 test "shear agrees with the plain version" (seed: u64) { any_trial(seed, 40).check_shear() }
+
+fn Trial.check_unshear(self) {
+  expected = sheet_text(:editions, plain.unshear(@files)) catch e { e.message }
+  expect printed(() => unshear(Request { ..@request, wanted: Selection {} })) == expected
+}
+
+test "unshear agrees with the plain version" (seed: u64) {
+  var rng = random.new(seed)
+  files =
+    samples.any_archive(edit rng, 30).map(text => sheets.Input { name: "in", bytes: text.bytes })
+  texts = samples.rearranged(
+    edit rng,
+    sheet_text(:sheared, plain.shear(files, Selection {})) catch _ { "" },
+  )
+  faults = max(rng.below(6) - 2, 0)
+  Trial.of(edit rng, texts, faults).check_unshear()
+}

@@ -4,11 +4,9 @@ import io
 import system
 import ./commands
 import ./inputs { Request }
-import ./plain/commands as plain
 import ./lean { Significance }
 import ./selection { Selection }
-import ./plain/sheets { Input, Line }
-import ./sheet { InputError, Kind }
+import ./sheet { InputError }
 
 // Lines up the editions of monthly series by how old each estimate was when it was published.
 // Each FILE is CSV, or - for standard input. A table of editions has a row for each edition of each
@@ -39,19 +37,13 @@ fn request(files: Files, wanted: Selection) -> Request {
   }
 }
 
-fn read_inputs(files: Files) -> List<Input> {
-  files.map(file => Input { name: file.text(), bytes: io.reader_or_stdin(file.path()).read_all() })
-}
-
-fn print_sheet(kind: Kind, lines: [Line]) { io.with_stdout(add => sheets.write(kind, lines, add)) }
-
 fn run(command: Command) {
   match command {
     :report(files, wanted, options) =>
       commands.revision_report(request(files, wanted), options.max_age, options.significance)
     :known(files, wanted) => commands.latest_figures(request(files, wanted))
     :shear(files, wanted) => commands.shear(request(files, wanted))
-    :unshear(files) => print_sheet(:editions, plain.unshear(read_inputs(files)))
+    :unshear(files) => commands.unshear(request(files, Selection {}))
   }
 }
 

@@ -37,6 +37,13 @@ inline fn Palette.entry(self, cell: Cell) -> [u8] {
   @entries.bytes[start..start + entry_bytes]
 }
 
+// Writes a cell's text, and returns where that ends. It may spoil the next block.
+pub inline fn Palette.write(self, cell: Cell, edit out: [u8], start: Size) -> Size {
+  entry = @entry(cell)
+  out[start..start + entry_bytes].copy_from(entry)
+  start + entry[entry_bytes - 1]
+}
+
 // For each size of text, which of its bytes goes in each lane of a block, and how many lanes hold
 // whole copies.
 const lane_sources = List.filled_by(256 * block_bytes, at => {

@@ -79,6 +79,17 @@ pub fn any_archive(edit rng: Rng, max_periods: Int) -> List<Text> {
   files
 }
 
+// A sheet's rows in one or more files, and sometimes in another order.
+pub fn rearranged(edit rng: Rng, sheet: Str) -> List<Text> {
+  var rows = sheet.lines()
+  if rows.is_empty() { return [""] }
+
+  header = rows.remove(0)
+  if one_in(edit rng, 3) { rng.shuffle(edit rows) }
+  ending = if one_in(edit rng, 4) { "\r\n" } else { "\n" }
+  rows.chunks([10, 1000, 1000][rng.below(3)]).map(part => "{header}{ending}{part.join(ending)}")
+}
+
 // Repeats or drops a line of a file, or changes a byte.
 pub fn damage(edit rng: Rng, edit file: List<u8>) {
   var lines = file.split_inclusive('\n').map(line => copy line)

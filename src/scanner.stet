@@ -2,17 +2,20 @@
 import hint
 import time { Date }
 import cpu/simd512
+import ./calendar { Month }
+import ./coverage { Coverage }
 import ./edition { Edition }
 import ./edition_rows
 import ./figures { Figure }
 import ./reprints { Heading }
+import ./runs
 import ./selection { Selection }
 import ./sheet { Kind, Problem }
 import ./span { Span }
 
 // If the input has several faults, one of the earliest stage is reported. The first two stages
 // cover the whole input, and the rest cover one series at a time.
-pub type Stage = labels | editions | schedule | figures
+pub type Stage = labels | editions | rows | schedule | figures
 
 // A scanner numbers its rows in the order in which it reads them.
 pub data Fault { stage: Stage, row: Size, problem: Problem }
@@ -23,13 +26,16 @@ fn note(edit fault: Fault?, stage: Stage, row: Size, problem: Problem) {
   fault = Fault { stage, row, problem }
 }
 
-// The selected rows of one series. `columns` has the periods in their headers, and `filled` and
-// `ages` have those of their figures.
+// The selected rows of one series. `periods` has all that they list, `filled` those with figures,
+// and `ages` has the age of every figure. A sheared table's figures are in `runs`, and `covered`
+// has the stretches of months that they came from.
 pub data Track {
   name: Text,
   first_row: Size? = none,
   editions: reprints.Log = reprints.Log(),
-  columns: Span = span.empty,
+  runs: runs.Log = runs.Log(),
+  covered: List<(Int, Int)> = [],
+  periods: Span = span.empty,
   filled: Span = span.empty,
   ages: Span = span.empty,
   fault: Fault? = none,
@@ -41,6 +47,7 @@ data Cursor {
   label: List<u8>,
   next: Size,
   reader: edition_rows.Reader = edition_rows.Reader(),
+  coverage: Coverage = Coverage(),
 }
 
 pub type Scanner {
@@ -57,13 +64,28 @@ pub type Scanner {
 pub fn Scanner.new(kind: Kind, wanted: Selection) -> Scanner { Scanner { kind, wanted } }
 
 // Takes lines as the module `blocks` gives them.
-pub simd fn Scanner.add_lines(edit self, columns: Span, text: [u8], start: Size, end: Size) {
-  simd512.enable()
+pub fn Scanner.add_lines(edit self, columns: Span, text: [u8], start: Size, end: Size) {
   @cells.grow_to(columns.size(), 0)
+  match @kind {
+    :editions => @add_edition_lines(columns, text, start, end)
+    :sheared => @add_sheared_lines(columns, text, start, end)
+  }
+}
 
+simd fn Scanner.add_edition_lines(edit self, columns: Span, text: [u8], start: Size, end: Size) {
+  simd512.enable()
   var at = start
   while at < end {
     at = @add_edition(columns, text, at) else figures.start_of_next_line(text, at)
+    @row += 1
+  }
+}
+
+simd fn Scanner.add_sheared_lines(edit self, columns: Span, text: [u8], start: Size, end: Size) {
+  simd512.enable()
+  var at = start
+  while at < end {
+    at = @add_sheared(columns, text, at) else figures.start_of_next_line(text, at)
     @row += 1
   }
 }
@@ -73,6 +95,8 @@ pub fn Scanner.into_tracks(take self) -> List<Track> {
   for cursor in take @cursors {
     var track = take cursor.track
     track.editions.shrink()
+    track.runs.shrink()
+    track.covered = cursor.coverage.stretches()
     if track.first_row is not none { tracks.push(track) }
   }
 
@@ -101,7 +125,7 @@ inline fn Scanner.add_edition(edit self, columns: Span, text: [u8], at: Size) ->
   (periods, before) = (change.periods, change.periods.offset_in(columns))
   heading = Heading { edition: published, row: @row, kept: change.kept, periods }
   track.editions.add(heading, @cells[before..before + periods.size()])
-  track.columns = track.columns.union(columns)
+  track.periods = track.periods.union(columns)
 
   (filled, month) = (cursor.reader.filled, published.month())
   if not filled.is_empty() {
@@ -111,6 +135,97 @@ inline fn Scanner.add_edition(edit self, columns: Span, text: [u8], at: Size) ->
   }
 
   change.next_line
+}
+
+// Like `add_edition`, for a row of a sheared table.
+inline fn Scanner.add_sheared(edit self, ages: Span, text: [u8], at: Size) -> Size? {
+  if @find_series(text, at) is some(start) {
+    if read_plain_period(text, start) is some((period, end)) {
+      return @add_period(period, ages, text, end)
+    }
+
+    // An edition's row has an empty period, and no figures.
+    if read_plain_edition(text, start) is some((published, comma)) {
+      end = comma + figures.count_empty(text, comma)
+      if end == comma + 1 + ages.size() and figures.is_line_end(text, end) {
+        @declare(published)
+        return figures.start_of_next_line(text, end)
+      }
+    }
+  }
+
+  (period, end) = try @add_any_sheared(ages, text, at)
+  @add_period(period, ages, text, end)
+}
+
+// If it's a period's row, this returns the period and where the figures start, to be read next.
+fn Scanner.add_any_sheared(edit self, ages: Span, text: [u8], at: Size) -> (Month, Size)? {
+  hint.no_inline()
+  (labels, end) = try @split_labels(ages, text, at)
+  if @cursors[@current].track.first_row is none { @cursors[@current].track.first_row = @row }
+  {
+    if parse_period(labels) is some(period) { return (period, end) }
+    check_blank(ages, text, end)
+    @declare(Edition.parse(labels[1], labels[2]))
+  } catch problem {
+    note(edit @cursors[@current].track.fault, :rows, @row, problem)
+  }
+
+  none
+}
+
+// Returns none for an edition's row.
+fn parse_period(labels: [Text]) -> Month? {
+  [_, date, base, period] = labels else panic("a sheared sheet has four labels")
+  if period.is_empty() { return none }
+  if not date.is_empty() or not base.is_empty() {
+    fail Problem("a period's row can't have an edition or a base")
+  }
+
+  month = calendar.parse_month(period)
+    else fail Problem("the period '{period}' isn't a month such as 2024-01")
+  month
+}
+
+fn check_blank(ages: Span, text: [u8], start: Size) {
+  var reader = edition_rows.Reader(), cells = List.filled(ages.size(), 0)
+  change = reader.read(text, start, ages, edit cells)
+    else fail figures.problem(:sheared, ages, text, start)
+  if not change.periods.is_empty() { fail Problem("a row with figures needs a period") }
+}
+
+inline fn Scanner.declare(edit self, published: Edition) {
+  heading = Heading { edition: published, row: @row, kept: 0, periods: span.empty }
+  @cursors[@current].track.editions.add(heading, [])
+}
+
+inline fn Scanner.add_period(
+  edit self,
+  period: Month,
+  ages: Span,
+  text: [u8],
+  start: Size,
+) -> Size? {
+  edit cursor = @cursors[@current]
+  edit track = cursor.track
+  track.periods = track.periods.union(Span.only(period))
+  track.ages = track.ages.union(ages)
+
+  heading = runs.Heading { period, row: @row, first_age: ages.start }
+  edit reach = cursor.coverage.months(period + ages.start, ages.size())
+  next_line = track.runs.read(heading, text, start, edit reach)
+  if next_line is none and track.fault is none {
+    note(edit track.fault, :figures, @row, figures.problem(@kind, ages, text, start))
+  }
+
+  next_line
+}
+
+// Reads an empty edition, an empty base and a period, and returns the comma after them.
+inline fn read_plain_period(text: [u8], at: Size) -> (Month, Size)? {
+  labels = text[at..at + 10]
+  if labels[0] != ',' or labels[1] != ',' or labels[9] != ',' { return none }
+  (calendar.month_of((try time.YearMonth.parse(labels[2..9])).first_day()), at + 9)
 }
 
 // Turns to the series that a line names, if it has met it and the name is plainly written. Returns

@@ -1,0 +1,36 @@
+import random
+import ./buffer { slack }
+
+fn read_back(row: Str, width: Size) -> List<Figure>? {
+  var log = Log(), reach = List<u16>.filled(width, 0), cells = List.filled(width, blank)
+  heading = Heading { period: 5, row: 9, first_age: -6 }
+  text = concat([row, "\n", ",".repeat(slack)])
+  next_line = try log.read(heading, text, 0, edit reach)
+  expect next_line == row.size + 1
+  _ = log.read(heading.next(), text, 0, edit reach)
+  log.shrink()
+
+  rows = log.rows()
+  expect rows.map(each => each.heading) == [heading, heading.next()]
+  rows[1].each_run(run => cells[run.start..run.end].fill(run.figure))
+  cells
+}
+
+test "a figure isn't taken for a copy of one that it begins with" {
+  expect read_back(",1,1,12,1,,1,NA,NA,1\r", 9) == [1, 1, 12, 1, blank, 1, blank, blank, 1]
+}
+
+test "a row is refused for a cell too many, too few or not an integer" {
+  expect read_back(each(",1,1", ",1,1,1,1", ",,,,", ",1,1,1.5", ""), 3) is none
+}
+
+test "runs and gaps of any length read back" (seed: u64) {
+  var rng = random.new(seed), cells: List<Figure> = [Int.max_value(), -Int.max_value()]
+  for _ in 0..12 {
+    figure = if rng.below(3) == 0 { blank } else { rng.below(10.pow(rng.below(19))) - 5 }
+    cells.grow_by(rng.below([3, 3, 20, 20, 600, 2 * max_gap][rng.below(6)]), figure)
+  }
+
+  row = cells.map(cell => if cell == blank { "," } else { ",{cell}" }).join("")
+  expect read_back(row, cells.size) == cells
+}
