@@ -65,6 +65,15 @@ inline fn read_digits(text: [u8], start: Size) -> (Figure, Size)? {
   if text[end] == ',' or is_line_end(text, end) { (number_of(aligned), end) } else { none }
 }
 
+// Returns the figure after a comma, if it's only digits and the next comma is `stride` bytes on.
+pub inline fn read_exactly(text: [u8], comma: Size, stride: Size) -> Figure? {
+  if not (2 <= stride <= 9) { return none }
+  cell = text[comma..comma + 10]
+  digits = (cell.load_le64(1) ^ (each_byte * '0')) <<% (72 - 8 * stride)
+  if ((digits | (digits +% each_byte * 6)) & (each_byte * 0xf0)) != 0 { return none }
+  if cell[stride] == ',' { number_of(digits) } else { none }
+}
+
 pub inline fn is_line_end(text: [u8], at: Size) -> Bool {
   text[at] == '\n' or (text[at] == '\r' and text[at + 1] == '\n')
 }

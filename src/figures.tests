@@ -11,6 +11,9 @@ test "the fast path agrees with the plain one, whatever byte is in each place" {
       for byte in 0..256 {
         text[place] = u8(byte)
         expect read(text, 0) == read_any(text, 0)
+        if read_exactly(text, 0, size + 1) is some(figure) {
+          expect read_any(text, 0) == (figure, size + 1)
+        }
       }
 
       text[place] = original

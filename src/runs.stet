@@ -1,6 +1,7 @@
 // A compact log of a sheared table's period rows. A figure stands unchanged for many ages, so a row
 // is read and kept as runs of equal cells.
 import masks
+import ./breaks
 import ./buffer { Buffer }
 import ./figures { Figure, blank, block_bytes }
 import ./span { Span }
@@ -52,13 +53,14 @@ pub fn are_orderly(logs: [Log]) -> Bool {
 
 // Reads the cells that begin at `start`, and returns where the next line does. If they're refused,
 // it logs the row without them and returns none. `reach` has an item for each cell, which is raised
-// to the length of any run of figures that starts there.
+// to the length of any run of figures that starts there. `scratch` has `breaks.capacity` items.
 pub inline fn Log.read(
   edit self,
   heading: Heading,
   text: [u8],
   start: Size,
   edit reach: [u16],
+  edit scratch: [u16],
 ) -> Size? {
   @buffer.make_room(size_bytes + heading_bytes + reach.size * (token_bytes + 8))
   top = @buffer.size
@@ -69,7 +71,7 @@ pub inline fn Log.read(
     @buffer.add_word(u64(heading.row), 8)
   }
 
-  found = read_runs(text, start, edit @buffer.bytes[@buffer.size..], edit reach)
+  found = read_runs(text, start, edit @buffer.bytes[@buffer.size..], edit reach, edit scratch)
   size = found?.0 else 0
   @buffer.bytes.store_le32(top, u32(2 * size + Int(has_heading)))
   @buffer.size += size
@@ -80,47 +82,93 @@ pub inline fn Log.read(
 }
 
 // Returns the bytes that it wrote, and where the next line starts.
-inline fn read_runs(text: [u8], start: Size, edit out: [u8], edit reach: [u16]) -> (Size, Size)? {
-  var at = start, size: Size = 0, column: Size = 0, logged: Size = 0, previous = 0
+inline fn read_runs(
+  text: [u8],
+  start: Size,
+  edit out: [u8],
+  edit reach: [u16],
+  edit ends: [u16],
+) -> (Size, Size)? {
+  var at = start, writer = Writer {}, searches = 0
   while text[at] == ',' {
-    // A skipped edition's blank could fall anywhere, so it's passed without a branch.
-    single = Int(text[at + 1] == ',')
-    (at, column) = (at + single, column + single)
     if text[at + 1] == ',' {
       count = figures.count_empty(text, at)
-      (at, column) = (at + count, column + count)
+      at += count
+      writer.column += count
       continue
     }
 
-    (figure, end) = try figures.read(text, at)
-    length = count_copies(text, at, end)
-    if column + length > reach.size { return none }
-    if figure != blank {
-      size = add_run(edit out, size, column - logged, length, figure -% previous)
-      reach[column] = max(reach[column], u16(length))
-      (logged, previous) = (column + length, figure)
+    (first, end) = try figures.read(text, at)
+    stride = end - at
+    var figure = first
+
+    // Most rows' figures are all as wide as the first, and this takes all their runs but the last.
+    if searches < max_searches and figures.read_exactly(text, at, stride) is not none {
+      searches += 1
+      inverse = (1 << 32) / stride + 1  // Multiplying by this divides a short distance.
+      for index in 0..breaks.find(text, end, stride, edit ends) {
+        comma = end + ends[index] - stride
+        next = figures.read_exactly(text, comma, stride) else break
+        length = ((comma - at) * inverse) >> 32
+        if text[comma] != ',' or length > max_length { break }
+        if not writer.add(edit out, edit reach, figure, length) { return none }
+        writer.column += comma - at - length * stride
+        (at, figure) = (comma, next)
+      }
     }
 
-    (at, column) = (at + length * (end - at), column + length)
+    length = count_copies(text, at, stride)
+    if figure == blank {
+      writer.column += length
+    } else if not writer.add(edit out, edit reach, figure, length) {
+      return none
+    }
+
+    at += length * stride
   }
 
-  if column == reach.size { (size, at + 1 + Int(text[at] == '\r')) } else { none }
+  if writer.column == reach.size { (writer.size, at + 1 + Int(text[at] == '\r')) } else { none }
 }
 
-// How many cells in a row have the text of `comma..end`, up to `max_length`. They last as long as
-// the text is the same one cell further on.
-inline fn count_copies(text: [u8], comma: Size, end: Size) -> Size {
+// A row whose figures keep changing width would waste a search on each change.
+const max_searches = 3
+
+// How many cells in a row have the `stride` bytes of the one at `comma`, up to `max_length`. They
+// last as long as the text is the same one cell further on.
+inline fn count_copies(text: [u8], comma: Size, stride: Size) -> Int {
+  // The first comma is left out, so each copy has to be followed by one.
   var same: Size = 0
-  loop {
-    near = masks.first_set_bit(figures.differences(text, comma + same, text, end + same))
-    far = masks.first_set_bit(
-      figures.differences(text, comma + same + block_bytes, text, end + same + block_bytes)
-    )
-    same += near + far * (near / block_bytes)
-    if near + far < 2 * block_bytes or same > max_length * 8 {
-      return min(1 + Int(u32(max(same - 1, 0)) / u32(min(end - comma, 1 << 16))), max_length)
+  while same < 8 * max_length {
+    at = comma + 1 + same
+    changes = figures.differences(text, at, text, at + stride)
+    if changes != 0 {
+      same += masks.first_set_bit(changes)
+      break
     }
+
+    same += block_bytes
   }
+
+  if same < stride { 1 } else { min(1 + same / stride, max_length) }
+}
+
+// How far a row's runs have got. The last one ended at the column `logged`.
+data Writer { size: Int = 0, column: Int = 0, logged: Int = 0, previous: Figure = 0 }
+
+// Returns false if the run would pass the last column.
+inline fn Writer.add(
+  edit self,
+  edit out: [u8],
+  edit reach: [u16],
+  figure: Figure,
+  length: Int,
+) -> Bool {
+  if length > reach.size - @column { return false }
+  @size = add_run(edit out, @size, @column - @logged, length, figure -% @previous)
+  reach[@column] = max(reach[@column], u16(length))
+  @column += length
+  (@logged, @previous) = (@column, figure)
+  true
 }
 
 inline fn add_run(

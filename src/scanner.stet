@@ -2,6 +2,7 @@
 import hint
 import time { Date }
 import cpu/simd512
+import ./breaks
 import ./calendar { Month }
 import ./coverage { Coverage }
 import ./edition { Edition }
@@ -59,6 +60,7 @@ pub type Scanner {
   by_label: Map<List<u8>, Size> = Map(),
   current: Size = 0,
   cells: List<Figure> = [],
+  scratch: List<u16> = List.filled(breaks.capacity, 0),
 }
 
 pub fn Scanner.new(kind: Kind, wanted: Selection) -> Scanner { Scanner { kind, wanted } }
@@ -213,7 +215,7 @@ inline fn Scanner.add_period(
 
   heading = runs.Heading { period, row: @row, first_age: ages.start }
   edit reach = cursor.coverage.months(period + ages.start, ages.size())
-  next_line = track.runs.read(heading, text, start, edit reach)
+  next_line = track.runs.read(heading, text, start, edit reach, edit @scratch)
   if next_line is none and track.fault is none {
     note(edit track.fault, :figures, @row, figures.problem(@kind, ages, text, start))
   }
