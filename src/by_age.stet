@@ -5,7 +5,7 @@ import ./archive { Series }
 import ./buffer { Buffer }
 import ./digits { max_cell_bytes }
 import ./grid { Cell, Grid }
-import ./palette { Palette, left_out, skipped }
+import ./palette { Figures, Palette, left_out, skipped }
 import ./reprints { Reprint }
 import ./shear
 import ./sheet
@@ -28,18 +28,18 @@ pub simd fn add_edition_rows(edit out: Buffer, source: Series, ages: Span) {
 pub fn add_period_rows(edit out: Buffer, source: Series, periods: Span, ages: Span) {
   editions = source.reprints()
   label = concat([sheet.label_of(source.name), ",,"])
-  var texts = Palette()
+  var found = Figures()
   for start in periods.start..periods.end by strip_periods {
     strip = Span { start, end: min(start + strip_periods, periods.end) }
-    texts.clear()
-    changes = changes_in(strip, editions, source.ages, edit texts)
-    add_rows(edit out, label, shear.shear(changes), changes.rows, texts, ages)
+    found.clear()
+    changes = changes_in(strip, editions, source.ages, edit found)
+    add_rows(edit out, label, shear.shear(changes), changes.rows, Palette.of(found), ages)
   }
 }
 
 // A table with a row for each month in which these periods may have figures. It has what each
 // edition changed.
-simd fn changes_in(strip: Span, all: [Reprint], ages: Span, edit texts: Palette) -> Grid {
+simd fn changes_in(strip: Span, all: [Reprint], ages: Span, edit found: Figures) -> Grid {
   first = all.partition_point(each => each.month() < strip.start + ages.start)
   editions = all[first..all.partition_point(each => each.month() < strip.end + ages.end - 1)]
   if editions.is_empty() { return Grid.of_blanks(span.empty, strip) }
@@ -51,9 +51,17 @@ simd fn changes_in(strip: Span, all: [Reprint], ages: Span, edit texts: Palette)
     for missing in next_month..month { changes.row(missing).fill(skipped) }
 
     start = max(reprint.heading.kept, strip.start)
-    for period in start..min(max(given.end, previous_end), strip.end) {
-      cell = if given.has(period) { texts.add(reprint.figure(period)) } else { left_out }
-      changes.row(month)[period - strip.start] = cell
+    end = min(max(given.end, previous_end), strip.end)
+    if start < end {
+      edit cells = changes.row(month)
+      found.make_room(strip_periods)
+      if start < given.start or given.end < end {
+        cells[start - strip.start..end - strip.start].fill(left_out)
+      }
+
+      for period in max(start, given.start)..min(end, given.end) {
+        cells[period - strip.start] = found.add_if(true, reprint.figure(period))
+      }
     }
 
     (next_month, previous_end) = (month + 1, given.end)

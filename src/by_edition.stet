@@ -5,7 +5,7 @@ import ./buffer { Buffer, slack }
 import ./digits { max_cell_bytes }
 import ./figures
 import ./grid { Cell, Grid }
-import ./palette { Palette, left_out }
+import ./palette { Figures, Palette, left_out }
 import ./reprints { Reprint }
 import ./runs
 import ./shear
@@ -28,33 +28,40 @@ pub fn add_rows(edit out: Buffer, source: Series, periods: Span) {
 
   upcoming.push(months.end)
 
-  var texts = Palette(), strips = List<Grid>()
+  var found = Figures(), strips = List<Grid>()
   rows = source.period_rows()
   for strip in rows.chunks_by(row => (row.heading.period - source.periods.start) / strip_periods) {
     youngest = strip[0].heading.period + source.ages.start
     published = Span { start: youngest.clamp(months.start, months.end), end: months.end }
     if published.is_empty() { continue }
-    changes = changes_in(strip, published, upcoming[published.start - months.start..], edit texts)
+    changes = changes_in(strip, published, upcoming[published.start - months.start..], edit found)
     strips.push(shear.unshear(changes, published))
   }
 
   out.bytes.reserve(editions.size * periods.size() * 6)
-  write_editions(edit out, sheet.label_of(source.name), editions, strips, texts, periods)
+  write_editions(
+    edit out,
+    sheet.label_of(source.name),
+    editions,
+    strips,
+    Palette.of(found),
+    periods,
+  )
 }
 
 // A table of ages with what each edition of these months changed.
-simd fn changes_in(rows: [runs.Row], months: Span, upcoming: [Int], edit texts: Palette) -> Grid {
+simd fn changes_in(rows: [runs.Row], months: Span, upcoming: [Int], edit found: Figures) -> Grid {
   periods = Span { start: rows[0].heading.period, end: rows[rows.size - 1].heading.period + 1 }
   ages = Span { start: months.start - periods.end + 1, end: months.end - periods.start }
   var changes = Grid.of_blanks(periods, ages)
   for row in rows {
     edit by_month = changes.row(row.heading.period)[periods.end - 1 - row.heading.period..]
     var previous = figures.blank, resumed = 0
+    found.make_room(months.size())
     row.each_run(run => {
       // A figure hasn't changed if only skipped editions came between its runs.
-      added = texts.add(run.figure)
-      is_unchanged = (run.figure == previous) & (run.start == resumed)
-      by_month[run.start - months.start] = if is_unchanged { grid.blank } else { added }
+      has_changed = (run.figure != previous) | (run.start != resumed)
+      by_month[run.start - months.start] = found.add_if(has_changed, run.figure)
 
       (previous, resumed) = (run.figure, upcoming[run.end - months.start])
       if resumed < months.end { by_month[resumed - months.start] = left_out }

@@ -13,6 +13,9 @@ test "any figure is written as the library writes it" (figure: Figure) {
 test "figures on each side of a power of ten" {
   figure = each(-1, 1) * (10.pow(each(0..=18)) - each(0, 1))
   expect written((edit out) => add_cell(edit out, figure)) == ",{figure}"
+
+  text = ",{figure}"
+  expect short_cell(figure) == if text.size <= 8 { text.bytes.load_le64_padded() } else { 0 }
 }
 
 test "every group of four digits is spread exactly" {
