@@ -4,6 +4,9 @@
 // How far a read or a write may run past the bytes that matter.
 pub const slack = 192
 
+// How far ahead to fetch a log, whose entries can only be found one after another.
+pub const prefetch_bytes = 2048
+
 // Only `bytes[..size]` has been written.
 pub data Buffer { bytes: List<u8> = [], size: Size = 0 }
 

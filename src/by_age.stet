@@ -12,7 +12,7 @@ import ./sheet
 import ./span { Span }
 
 // Periods are sheared this many at a time, so that both grids stay in the cache.
-pub const strip_periods = 32
+pub const strip_periods = 64
 
 // `ages` has the sheet's columns, which may be more than this series needs.
 pub simd fn add_edition_rows(edit out: Buffer, source: Series, ages: Span) {
@@ -45,7 +45,8 @@ simd fn changes_in(strip: Span, all: [Reprint], ages: Span, edit found: Figures)
   if editions.is_empty() { return Grid.of_blanks(span.empty, strip) }
 
   months = Span { start: editions[0].month(), end: editions[editions.size - 1].month() + 1 }
-  var changes = Grid.of_blanks(months, strip), next_month = months.start, previous_end = 0
+  var changes = Grid.of_blanks(shear.in_whole_tiles(months), strip)
+  var next_month = months.start, previous_end = 0
   for reprint in editions {
     (month, given) = (reprint.month(), reprint.heading.periods)
     for missing in next_month..month { changes.row(missing).fill(skipped) }

@@ -18,7 +18,8 @@ const strip_periods = 64
 // `periods` has the sheet's columns, which may be more than this series needs.
 pub fn add_rows(edit out: Buffer, source: Series, periods: Span) {
   editions = source.reprints()
-  months = Span { start: editions[0].month(), end: editions[editions.size - 1].month() + 1 }
+  (first, last) = (editions[0].month(), editions[editions.size - 1].month())
+  months = shear.in_whole_tiles(Span { start: first, end: last + 1 })
 
   // For each of those months and the one after, the first from then on that has an edition.
   var upcoming = List<Int>()
@@ -32,7 +33,8 @@ pub fn add_rows(edit out: Buffer, source: Series, periods: Span) {
   rows = source.period_rows()
   for strip in rows.chunks_by(row => (row.heading.period - source.periods.start) / strip_periods) {
     youngest = strip[0].heading.period + source.ages.start
-    published = Span { start: youngest.clamp(months.start, months.end), end: months.end }
+    start = youngest.clamp(months.start, months.end)
+    published = shear.in_whole_tiles(Span { start, end: months.end })
     if published.is_empty() { continue }
     changes = changes_in(strip, published, upcoming[published.start - months.start..], edit found)
     strips.push(shear.unshear(changes, published))

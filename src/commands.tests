@@ -93,7 +93,7 @@ fn Trial.check_shear(self) {
   expect printed(() => shear(@request)) == expected
 }
 
-test "shear agrees with the plain version" (seed: u64) { any_trial(seed, 40).check_shear() }
+test "shear agrees with the plain version" (seed: u64) { any_trial(seed, 80).check_shear() }
 
 fn Trial.check_unshear(self) {
   expected = sheet_text(:editions, plain.unshear(@files)) catch e { e.message }
@@ -103,7 +103,7 @@ fn Trial.check_unshear(self) {
 test "unshear agrees with the plain version" (seed: u64) {
   var rng = random.new(seed)
   files =
-    samples.any_archive(edit rng, 30).map(text => sheets.Input { name: "in", bytes: text.bytes })
+    samples.any_archive(edit rng, 80).map(text => sheets.Input { name: "in", bytes: text.bytes })
   texts = samples.rearranged(
     edit rng,
     sheet_text(:sheared, plain.shear(files, Selection {})) catch _ { "" },

@@ -53,7 +53,12 @@ inline fn filled_mask(cells: [Cell], start: Size) -> u64 {
 
   from = min(start, cells.size - 64)
   block = cells[from..from + 64]
-  masks.bitmask_x64(k => block[k] != blank) >> (start - from)
+  var filled: u64 = 0
+  for first in [0, 16, 32, 48] {  // Four masks take fewer instructions than one of 64 bits.
+    filled |= u64(masks.bitmask_x16(k => block[first + k] != blank)) << first
+  }
+
+  filled >> (start - from)
 }
 
 pub spec fn Grid.agrees_with(self, other: Grid) -> Bool {

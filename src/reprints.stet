@@ -1,7 +1,7 @@
 // A compact log of a series' editions. An edition mostly reprints the one before it, so the log
 // holds only its figures from the first one that changed.
 import time { Date }
-import ./buffer { Buffer }
+import ./buffer { Buffer, prefetch_bytes }
 import ./calendar { Month }
 import ./edition { Base, Edition }
 import ./figures { Figure, blank }
@@ -127,6 +127,7 @@ pub fn Log.reprints(self) -> List<Reprint> {
   bytes = @buffer.bytes[..]
   var at: Size = 0, month = 0, base: Base = none, row: Size = 0, start = 0
   while at < @buffer.size {
+    bytes.prefetch(at + prefetch_bytes)
     word = bytes.load_le64(at)
     var kept = 0, end = 0
     if field(word, 0, 1) == 0 {

@@ -2,7 +2,7 @@
 // is read and kept as runs of equal cells.
 import masks
 import ./breaks
-import ./buffer { Buffer }
+import ./buffer { Buffer, prefetch_bytes }
 import ./figures { Figure, blank, block_bytes }
 import ./span { Span }
 
@@ -198,6 +198,7 @@ pub fn Log.rows(self) -> List<Row> {
   bytes = @buffer.bytes[..]
   var all = List<Row>(), heading = origin, at: Size = 0
   while at < @buffer.size {
+    bytes.prefetch(at + prefetch_bytes)
     word = bytes.load_le32(at)
     at += size_bytes
     heading = heading.next()

@@ -15,6 +15,7 @@
 import ./calendar { Month }
 import ./grid { Grid, blank }
 import ./span { Months, Position, Span }
+import ./tile
 import ./transpose { Band, Layout, Move }
 
 pub spec fn has_every_age(editions: Grid, ages: Span) -> Bool {
@@ -36,6 +37,11 @@ fn ages_in(editions: Grid) -> Span {
   (months, periods) = (editions.rows, editions.columns)
   if months.is_empty() or periods.is_empty() { return span.empty }
   Span { start: months.start - periods.end + 1, end: months.end - periods.start }
+}
+
+// Adds a few earlier months, so that whole tiles cover a table with a row for each.
+pub fn in_whole_tiles(months: Months) -> Months {
+  Span { start: max(months.end - months.size().round_up(tile.side), 0), end: months.end }
 }
 
 // Finds a cell of a table of editions by its month and then its period.
