@@ -8,6 +8,7 @@ import ./scanner { Fault, Scanner, Track }
 import ./selection { Selection }
 import ./sheet { Kind, Problem }
 import ./span { Span }
+import ./survey
 
 // The path is none for standard input.
 pub data Input { name: Text, path: Path? }
@@ -66,7 +67,12 @@ pub fn scan(kind: Kind, request: Request) -> (List<Scan>, (Spot, Problem)?) {
     }
 
     piece = Piece { file: index, start: stream.position(), end: stream.size() else size }
-    if mixes_series(edit stream) { by_edition.push(piece) } else { by_series.push(piece) }
+    if mixes_series(edit stream) and file is some(open) {
+      by_edition.append(survey.editions_in(open, piece, request.block_bytes))
+    } else {
+      by_series.push(piece)
+    }
+
     if sources.size >= max_open and input.path is not none { file = none }
     sources[index] = Source { file, size: piece.end, columns }
   }

@@ -163,40 +163,67 @@ pub fn all_in(logs: [Log]) -> List<Reprint> {
 }
 
 // Returns one log with all the editions in order of date. Their figures lie within `periods`.
-pub fn merged(logs: [Log], periods: Span) -> Log {
-  all = all_in(logs)
-  sources = sources_of_kept(all)
-  var order = List.filled_by(all.size, index => index)
-  order.sort_by_int(index => all[index].heading.edition.month())
+pub simd fn merged(logs: [Log], periods: Span) -> Log {
+  var order = List<(Size, Size)>(), replays = List<Replay>()
+  for which, each in logs {
+    for index in 0..each.count { order.push((which, index)) }
+    all = each.reprints()
+    replays.push(Replay {
+      sources: sources_of_kept(all),
+      all,
+      row: List.filled(periods.size(), blank),
+    })
+  }
 
-  var log = Log(), previous: Int? = none, previous_end = 0
-  var row = List.filled(periods.size(), blank), last_row = List.filled(periods.size(), blank)
-  for index in order {
-    heading = all[index].heading
-    end = max(heading.periods.end - periods.start, 0)
+  order.sort_by_int(((which, index)) => replays[which].all[index].month())
 
-    // What an edition keeps is already in place, if it still follows the same one.
-    var start = if previous == index - 1 { max(heading.kept - periods.start, 0) } else { 0 }
-    row[start..end].fill(blank)
-    var source: Int? = index, unknown_end: Int = periods.start + end
-    while source is some(at) and unknown_end > periods.start + start {
-      given = all[at].heading.periods
-      for period in given.start..min(given.end, unknown_end) {
-        row[period - periods.start] = all[at].figure(period)
-      }
+  var log = Log(), last_row = List.filled(periods.size(), blank), last_end = 0, last_log = 0
+  for (which, index) in order {
+    edit replay = replays[which]
+    heading = replay.all[index].heading
+    (kept, end) = replay.turn_to(index, periods.start)
 
-      (source, unknown_end) = (sources[at], all[at].heading.kept)
+    var start = if which == last_log { kept } else { 0 }
+    shared = min(end, last_end)
+    if start < shared {
+      start += replay.row[start..shared].common_prefix(last_row[start..]).size
     }
 
-    while start < min(end, previous_end) and row[start] == last_row[start] { start += 1 }
-    last_row[start..end].copy_from(row[start..end])
+    last_row[start..end].copy_from(replay.row[start..end])
     changed = Span { start: periods.start + start, end: periods.start + end }
-    log.add(Heading { ..heading, row: 0, kept: changed.start, periods: changed }, row[start..end])
-    (previous, previous_end) = (index, end)
+    log.add(
+      Heading { ..heading, row: 0, kept: changed.start, periods: changed },
+      last_row[start..end],
+    )
+    (last_end, last_log) = (end, which)
   }
 
   log.shrink()
   log
+}
+
+// A log's editions, and the figures of the one before `next`.
+data Replay { all: List<Reprint>, sources: List<Int?>, row: List<Figure>, next: Size = 0 }
+
+// Puts an edition's figures in the row, and returns the range of it that was written.
+inline fn Replay.turn_to(edit self, index: Size, first_period: Int) -> (Int, Int) {
+  heading = @all[index].heading
+  start = if index == @next { max(heading.kept - first_period, 0) } else { 0 }
+  end = max(heading.periods.end - first_period, 0)
+  @row[start..end].fill(blank)
+
+  var source: Int? = index, unknown_end: Int = first_period + end
+  while source is some(at) and unknown_end > first_period + start {
+    reprint = @all[at]
+    for period in reprint.heading.periods.start..min(reprint.heading.periods.end, unknown_end) {
+      @row[period - first_period] = reprint.figure(period)
+    }
+
+    (source, unknown_end) = (@sources[at], reprint.heading.kept)
+  }
+
+  @next = index + 1
+  (start, end)
 }
 
 // For each edition, the nearest one before it that kept less, and so gave some of what it keeps.

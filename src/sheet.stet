@@ -62,7 +62,7 @@ fn split_cells(text: [u8]) -> List<Text> {
 }
 
 // Where the first `count` cells of a line end.
-fn end_of_cells(line: [u8], count: Size) -> Size {
+pub fn end_of_cells(line: [u8], count: Size) -> Size {
   var commas = 0, is_quoted = false
   for at, byte in line {
     if byte == '"' { is_quoted = not is_quoted }
@@ -74,7 +74,18 @@ fn end_of_cells(line: [u8], count: Size) -> Size {
 }
 
 pub fn parse_header(kind: Kind, line: [u8]) -> Span {
+  // A header has hundreds of cells, and most need no CSV reader.
+  if line.skip(0, plain_bytes) == line.size and line.utf8() is some(text) {
+    return parse_headings(kind, text.split(',').list())
+  }
+
   cells = split_cells(line)
+  parse_headings(kind, cells.map(cell => cell[..]))
+}
+
+const plain_bytes = ascii_set_where(byte => byte is 'a'..='z' | '0'..='9' | '-' | ',')
+
+fn parse_headings(kind: Kind, cells: [Str]) -> Span {
   if cells.size < kind.label_count or cells[..kind.label_count].join(",") != kind.labels {
     fail Problem("the header has to begin with {kind.labels}")
   }
