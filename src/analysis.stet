@@ -1,10 +1,9 @@
 // Gathers a series' revisions by age, and those of its first estimates. It replays the editions in
 // order, and counts the old figures that one reprints without visiting them.
 import ./archive { Series }
-import ./edition { Base }
 import ./figures { blank }
 import ./reprints { Reprint }
-import ./revision { Estimate, History }
+import ./revision { BaseCode, Estimate, History, no_base }
 import ./tally { Level, Tally }
 
 // `by_age` starts at `youngest`, and its last tally pools all the ages from there on.
@@ -38,12 +37,12 @@ data Replay {
   by_age: List<Tally>,
   end: Size = 0,
   first_debut: Size = 0,
-  base: Base = none,
+  base: BaseCode = no_base,
 }
 
 inline fn Replay.add(edit self, index: Size, reprint: Reprint) {
   heading = reprint.heading
-  base = heading.edition.base
+  base = heading.edition.base.map(year => i16(year)) else no_base
   kept = min(max(heading.kept - @origin, 0), @end)
   (start, end) = (max(heading.periods.start - @origin, 0), max(heading.periods.end - @origin, 0))
 
@@ -89,7 +88,7 @@ inline fn Replay.reprint(edit self, kept: Size, newest: Int) {
 }
 
 // Moves the figures that an edition keeps from the last one to its new base.
-fn Replay.rebase(edit self, kept: Size, base: Base) {
+fn Replay.rebase(edit self, kept: Size, base: BaseCode) {
   for period in 0..kept {
     if @was_printed(period) { @histories[period].repeat(base) }
   }

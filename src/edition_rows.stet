@@ -4,6 +4,7 @@ import masks
 import ./buffer { Buffer }
 import ./figures { Figure, blank, block_bytes }
 import ./span { Position, Span }
+import ./stretches
 
 // The periods before `kept` are as in the previous row, and the row's other figures are all in
 // `periods`. The next line starts at `next_line`.
@@ -59,18 +60,27 @@ data Prefix { bytes: Size = 0, cells: Size = 0 }
 // The whole cells that a row begins with and the previous one did too.
 inline fn Reader.common_prefix(self, text: [u8], start: Size) -> Prefix {
   (previous, size) = (@previous.bytes[..], @previous.size)
-  if size == 0 { return Prefix {} }
+  if @filled.is_empty() { return Prefix {} }
 
-  var at: Size = 0, commas = 0
-  while at + block_bytes <= size and figures.differences(text, start + at, previous, at) == 0 {
-    commas += figures.matches(text, start + at, ',').count_ones()
-    at += block_bytes
+  // Both texts go on past `size`, and the row can't match for longer than its line.
+  row = text[start..]
+  limit = min(size, min(row.size, previous.size) - block_bytes)
+  var at: Size = 0
+  while at < limit and figures.differences(row, at, previous, at) == 0 { at += block_bytes }
+
+  equal = min(at + masks.first_set_bit(figures.differences(row, at, previous, at)), size)
+  if equal == 0 { return Prefix {} }
+
+  // There are usually far fewer cells to count after the first difference than before it.
+  var later = 0, from: Size = equal
+  while from + block_bytes <= size {
+    later += figures.matches(previous, from, ',').count_ones()
+    from += block_bytes
   }
 
-  equal = min(masks.first_set_bit(figures.differences(text, start + at, previous, at)), size - at)
-  commas += (figures.matches(text, start + at, ',') & ((u64(1) << equal) - 1)).count_ones()
-  if commas == 0 { return Prefix {} }
-  Prefix { bytes: last_comma_before(text, start + at + equal) - start, cells: commas - 1 }
+  later += (figures.matches(previous, from, ',') & ((u64(1) << (size - from)) - 1)).count_ones()
+  bytes = last_comma_before(text, start + equal) - start
+  Prefix { bytes, cells: @filled.end - @first_column - later - 1 }
 }
 
 inline fn last_comma_before(text: [u8], end: Size) -> Size {
@@ -97,7 +107,14 @@ inline fn Reader.remember(edit self, text: [u8], start: Size, from: Size, size: 
 data Rest { end_column: Size, end: Size, next_line: Size }
 
 inline fn read_rest(text: [u8], start: Size, first_column: Size, edit cells: [Figure]) -> Rest? {
-  var at = start, column = first_column, end = start, end_column = first_column
+  if first_column > cells.size { return none }
+
+  var at = start, column = first_column
+  if text[at] == ',' and stretches.read(text, at, edit cells[column..]) is some((count, after)) {
+    (at, column) = (after, column + count)
+  }
+
+  var end = at, end_column = column
   while text[at] == ',' {
     if column >= cells.size { return none }
     if text[at + 1] == ',' {

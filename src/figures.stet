@@ -14,7 +14,7 @@ pub type Figure = Int
 pub const blank: Figure = Int.min_value()
 
 pub const block_bytes = 64
-const each_byte: u64 = 0x0101_0101_0101_0101
+pub const each_byte: u64 = 0x0101_0101_0101_0101
 
 // R writes a blank as NA, and Excel as #N/A.
 fn parse(text: [u8]) -> Figure? {

@@ -1,9 +1,12 @@
 // Which changes to a figure count as revisions.
-import ./edition { Base }
 import ./figures { Figure, blank }
 
+// A base year or `no_base`. These compare faster than optional years do.
+pub type BaseCode = i16
+pub const no_base: BaseCode = -1
+
 // A period's figure, and the base year of the edition that printed it.
-pub data Estimate { figure: Figure, base: Base }
+pub data Estimate { figure: Figure, base: BaseCode }
 
 // Only this module can make one, so every change that's counted has passed its rule.
 pub type Revision { pub readonly before: Int, pub readonly after: Int }
@@ -22,7 +25,7 @@ pub inline fn Revision.between(earlier: Estimate, later: Estimate) -> Revision? 
   Revision { before: earlier.figure, after: later.figure }
 }
 
-const nothing = Estimate { figure: blank, base: none }
+const nothing = Estimate { figure: blank, base: no_base }
 
 // What has to be remembered of a period's estimates. `debut` is the edition that gave the first.
 // `settled` is the last that came after it and before any change of base, once there's been one.
@@ -53,7 +56,7 @@ pub inline fn History.add(edit self, estimate: Estimate, edition: Size) -> Revis
 }
 
 // Notes that the latest figure was printed again, on this base.
-pub inline fn History.repeat(edit self, base: Base) {
+pub inline fn History.repeat(edit self, base: BaseCode) {
   if base == @latest.base { @was_compared = true } else { @settle() }
   @latest.base = base
 }

@@ -1,6 +1,5 @@
 // Reads one core's share of the input's rows, and keeps a track for each series that it meets.
 import hint
-import time { Date }
 import cpu/simd512
 import ./breaks
 import ./calendar { Month }
@@ -8,6 +7,7 @@ import ./coverage { Coverage }
 import ./edition { Edition }
 import ./edition_rows
 import ./figures { Figure }
+import ./bare_labels
 import ./reprints { Heading }
 import ./runs
 import ./selection { Selection }
@@ -107,7 +107,7 @@ pub fn Scanner.into_tracks(take self) -> List<Track> {
 
 // Returns where the next line starts, if it read that far.
 inline fn Scanner.add_edition(edit self, columns: Span, text: [u8], at: Size) -> Size? {
-  (published, start) = try (@read_plain_labels(text, at) else @read_any_labels(columns, text, at))
+  (published, start) = try (@read_bare_labels(text, at) else @read_any_labels(columns, text, at))
   edit cursor = @cursors[@current]
   edit track = cursor.track
   if not @wanted.allows(track.name, published) { return none }
@@ -142,12 +142,12 @@ inline fn Scanner.add_edition(edit self, columns: Span, text: [u8], at: Size) ->
 // Like `add_edition`, for a row of a sheared table.
 inline fn Scanner.add_sheared(edit self, ages: Span, text: [u8], at: Size) -> Size? {
   if @find_series(text, at) is some(start) {
-    if read_plain_period(text, start) is some((period, end)) {
+    if bare_labels.period_at(text, start) is some((period, end)) {
       return @add_period(period, ages, text, end)
     }
 
     // An edition's row has an empty period, and no figures.
-    if read_plain_edition(text, start) is some((published, comma)) {
+    if bare_labels.edition_at(text, start) is some((published, comma)) {
       end = comma + figures.count_empty(text, comma)
       if end == comma + 1 + ages.size() and figures.is_line_end(text, end) {
         @declare(published)
@@ -223,13 +223,6 @@ inline fn Scanner.add_period(
   next_line
 }
 
-// Reads an empty edition, an empty base and a period, and returns the comma after them.
-inline fn read_plain_period(text: [u8], at: Size) -> (Month, Size)? {
-  labels = text[at..at + 10]
-  if labels[0] != ',' or labels[1] != ',' or labels[9] != ',' { return none }
-  (calendar.month_of((try time.YearMonth.parse(labels[2..9])).first_day()), at + 9)
-}
-
 // Turns to the series that a line names, if it has met it and the name is plainly written. Returns
 // where the next cell starts.
 inline fn Scanner.find_series(edit self, text: [u8], at: Size) -> Size? {
@@ -251,18 +244,8 @@ inline fn Scanner.turn_to(edit self, index: Size) {
   @current = index
 }
 
-inline fn Scanner.read_plain_labels(edit self, text: [u8], at: Size) -> (Edition, Size)? {
-  read_plain_edition(text, try @find_series(text, at))
-}
-
-// Reads a date and a base that have no quotes or spaces, and returns the comma after them.
-inline fn read_plain_edition(text: [u8], at: Size) -> (Edition, Size)? {
-  labels = text[at..at + 16]
-  date = try Date.parse(labels[..10])
-  if labels[10] != ',' { return none }
-  if labels[11] == ',' { return (Edition { date, base: none }, at + 11) }
-  if labels[15] != ',' { return none }
-  (Edition { date, base: try time.Year.of(try labels[11..15].parse_digits(10)) }, at + 15)
+inline fn Scanner.read_bare_labels(edit self, text: [u8], at: Size) -> (Edition, Size)? {
+  bare_labels.edition_at(text, try @find_series(text, at))
 }
 
 fn Scanner.read_any_labels(edit self, columns: Span, text: [u8], at: Size) -> (Edition, Size)? {

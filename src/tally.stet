@@ -6,7 +6,7 @@ import cpu/simd512
 import ./revision { Revision }
 
 // How many figures there are, and the sum of their sizes.
-pub data Level { count: Size = 0, total: i128 = 0 }
+pub data Level { count: Int = 0, total: i128 = 0 }
 
 pub inline fn Level.add(edit self, figure: Int) {
   @count += 1

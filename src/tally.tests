@@ -4,8 +4,8 @@ fn tally_of(before: Int, afters: [Int]) -> Tally {
   var tally = Tally()
   for after in afters {
     found = Revision.between(
-      Estimate { figure: before, base: none },
-      Estimate { figure: after, base: none },
+      Estimate { figure: before, base: 2020 },
+      Estimate { figure: after, base: 2020 },
     )
     tally.add(found else panic("both are figures"))
   }
