@@ -23,7 +23,8 @@ pub fn jobs(by_series: [Piece], by_edition: [Piece], cores: Size, block_bytes: S
   if by_edition.size <= cores {
     all.append(along(by_edition, min(blocks, cores)))
   } else {
-    count = blocks.ceil_div(by_edition.size).round_up(cores)
+    // About two blocks of each edition fit in the cache, and fewer would only split more series.
+    count = blocks.ceil_div(2 * by_edition.size).round_up(cores)
     all.append(across(by_edition, min(count, min(blocks, most))))
   }
 
