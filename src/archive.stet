@@ -22,7 +22,7 @@ pub type Series {
 
 pub fn Series.reprints(self) -> List<Reprint> { reprints.all_in(@editions) }
 
-pub fn Series.has_editions(self) -> Bool { @editions.any(log => log.count > 0) }
+pub fn Series.edition_count(self) -> Size { @editions.sum(log => log.count) }
 
 // The period rows of a sheared series, in order.
 pub fn Series.period_rows(self) -> List<runs.Row> {
@@ -59,7 +59,7 @@ fn place_of(spot: Spot, request: Request) -> Place {
 pub fn read(kind: Kind, request: Request) -> List<Series> {
   (scans, bad_header) = inputs.scan(kind, request)
   var refusal = bad_header.map(((spot, problem)) => Refusal { stage: :labels, spot, problem })
-  var origins = List<Origins>(), tracks = List<(Spot, Size, Track)>()
+  var origins = List<Origins>(), tracks = List<(Spot, Size, Box<Track>)>()
   for scan in take scans {
     if scan.fault is some(fault) { keep_first(edit refusal, Refusal.of(fault, scan.origins)) }
     for track in take scan.tracks {
@@ -74,13 +74,13 @@ pub fn read(kind: Kind, request: Request) -> List<Series> {
 
   var all = List<Series>(), indexes = Map<Text, Size>()
   tracks.sort_by(each => each.0)
-  for (_, scan, track) in take tracks {
+  for edit (_, scan, track) in tracks {
     index: Size = indexes.get_or_insert(track.name, all.size)
     if index == all.size { all.push(Series { name: track.name }) }
 
     // A header also has columns for the periods that only later editions reach.
     periods = if request.wanted.as_of is none { track.periods } else { track.filled }
-    all[index].add(track, periods, scan, origins[scan])
+    all[index].add(kind, edit track, periods, scan, origins[scan])
   }
 
   all.parallel_each((_, edit series) => {
@@ -95,14 +95,23 @@ pub fn read(kind: Kind, request: Request) -> List<Series> {
   all
 }
 
-fn Series.add(edit self, take track: Track, periods: Span, scan: Size, origins: Origins) {
+fn Series.add(
+  edit self,
+  kind: Kind,
+  edit track: Track,
+  periods: Span,
+  scan: Size,
+  origins: Origins,
+) {
   if track.fault is some(fault) { keep_first(edit @refusal, Refusal.of(fault, origins)) }
   @periods = @periods.union(periods)
   @ages = @ages.union(track.ages)
-  @editions.push(take track.editions)
-  @runs.push(take track.runs)
-  @covered.append(take track.covered)
+  @editions.push(replace(edit track.editions, reprints.Log()))
   @scans.push(scan)
+  if kind is :sheared {
+    @runs.push(replace(edit track.runs, runs.Log()))
+    @covered.extend(track.covered)
+  }
 }
 
 fn Series.put_in_order(edit self, origins: [Origins]) {

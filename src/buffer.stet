@@ -1,8 +1,8 @@
 // Bytes that are written a word or a vector at a time. A write may run past the end of what it
 // means to add, and the next write covers the excess.
 
-// How far a read or a write may run past the bytes that matter.
-pub const slack = 192
+// How far a read or a write may run past the bytes that matter: two vectors and a word.
+pub const slack = 136
 
 // How far ahead to fetch a log, whose entries can only be found one after another.
 pub const prefetch_bytes = 2048
@@ -12,9 +12,11 @@ pub data Buffer { bytes: List<u8> = [], size: Size = 0 }
 
 pub fn Buffer.written(self) -> [u8] { @bytes[..@size] }
 
-// Makes room to write this many more bytes, with `slack` after them.
+// Makes room to write this many more bytes, with `slack` after them. It adds a little more, so that
+// most calls have nothing to do.
 pub inline fn Buffer.make_room(edit self, count: Size) {
-  if @size + count + slack > @bytes.size { @bytes.grow_to(@size + count + 4 * slack, 0) }
+  needed = @size + count + slack
+  if needed > @bytes.size { @bytes.grow_to(needed + min(@size + 32, 512), 0) }
 }
 
 pub inline fn Buffer.add(edit self, more: [u8]) {

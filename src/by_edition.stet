@@ -40,7 +40,6 @@ pub fn add_rows(edit out: Buffer, source: Series, periods: Span) {
     strips.push(shear.unshear(changes, published))
   }
 
-  out.bytes.reserve(editions.size * periods.size() * 6)
   write_editions(
     edit out,
     sheet.label_of(source.name),

@@ -23,36 +23,43 @@ fn selected_series(request: Request) -> List<Series> {
 
 fn print(text: [u8]) { io.with_stdout(add => add(text)) }
 
+// About this many bytes are worth handing to a core, and then printing.
+const batch_bytes = 256 * 1024
+
 // Writes the parts on all cores, and prints each in its turn, so that few are in memory at once.
-inline fn print_parts<T>(parts: [T], write: concurrent fn(edit Buffer, T)) {
+// `typical_bytes` is a guess at a part's size.
+inline fn print_parts<T>(parts: [T], typical_bytes: Size, write: concurrent fn(edit Buffer, T)) {
   _ = cores.fold(
-    parts,
+    parts.chunks(batch_bytes.ceil_div(typical_bytes + 1)).list(),
     :in_order,
     0,
-    part => {
+    batch => {
       var out = Buffer {}
-      write(edit out, part)
+      out.bytes.reserve(batch.size * typical_bytes)
+      for part in batch { write(edit out, part) }
       out
     },
     (edit _, take out) => print(out.written()),
   )
 }
 
-// This many series' lines are worth a write.
-const series_per_part = 8
+const typical_cell_bytes = 6
+
+fn most_periods(all: [Series]) -> Size { all.map(series => series.periods.size()).max() else 0 }
 
 pub fn latest_figures(request: Request) {
   all = selected_series(request)
   print(known.header)
-  print_parts(all.chunks(series_per_part).list(), (edit out, batch) => {
-    for series in batch { known.add_rows(edit out, series) }
-  })
+  bytes = most_periods(all) * 8 * typical_cell_bytes
+  print_parts(all, bytes, (edit out, series) => known.add_rows(edit out, series))
 }
+
+const sections_per_batch = 8
 
 pub fn revision_report(request: Request, max_age: Size, significance: Significance) {
   all = selected_series(request)
   flags = cores.fold(
-    all.chunks(series_per_part).list(),
+    all.chunks(sections_per_batch).list(),
     :in_order,
     List<Flag>(),
     batch => {
@@ -88,9 +95,9 @@ pub fn shear(request: Request) {
   }
 
   print(Kind.sheared.header(ages))
-  print_parts(parts, (edit out, (index, periods)) => {
+  bytes = min(step, most_periods(all) + 1) * (ages.size() + 4) * typical_cell_bytes
+  print_parts(parts, bytes, (edit out, (index, periods)) => {
     series = all[index]
-    out.bytes.reserve(periods.size() * ages.size() * 6)
     if periods.start == series.periods.start { by_age.add_edition_rows(edit out, series, ages) }
     by_age.add_period_rows(edit out, series, periods, ages)
   })
@@ -98,9 +105,11 @@ pub fn shear(request: Request) {
 
 pub fn unshear(request: Request) {
   var all = archive.read(:sheared, request), periods: Span = span.empty
-  all.retain(series => series.has_editions())
+  all.retain(series => series.edition_count() > 0)
   for series in all { periods = periods.union(series.periods) }
 
   print(Kind.editions.header(periods))
-  print_parts(all, (edit out, series) => by_edition.add_rows(edit out, series, periods))
+  most_editions = all.map(series => series.edition_count()).max() else 0
+  bytes = most_editions * (periods.size() + 4) * typical_cell_bytes
+  print_parts(all, bytes, (edit out, series) => by_edition.add_rows(edit out, series, periods))
 }

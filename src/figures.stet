@@ -31,10 +31,12 @@ inline fn number_of(digits: u64) -> Int {
   Int((fours *% (10_000 * 0x1_0000_0000 + 1)) >> 32)
 }
 
-fn read_any(text: [u8], comma: Size) -> (Figure, Size)? {
+simd fn read_any(text: [u8], comma: Size) -> (Figure, Size)? {
   hint.no_inline()
-  var end = comma + 1
-  while text[end] != ',' and not is_line_end(text, end) { end += 1 }
+  var end: Size = comma + 1
+  while (matches(text, end, ',') | matches(text, end, '\n')) == 0 { end += block_bytes }
+  end += masks.first_set_bit(matches(text, end, ',') | matches(text, end, '\n'))
+  if is_line_end(text, end - 1) { end -= 1 }  // The CR of a CR LF isn't part of the cell.
   (try parse(text[comma + 1..end]), end)
 }
 

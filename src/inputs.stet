@@ -32,7 +32,7 @@ pub fn Origins.spot(self, row: Size) -> Spot {
   Spot { file: part.piece.file, line: part.first_line + row - part.first_row }
 }
 
-pub data Scan { origins: Origins, fault: Fault?, tracks: List<Track> }
+pub data Scan { origins: Origins, fault: Fault?, tracks: List<Box<Track>> }
 
 fn Scan.of(take parts: List<Part>, take rows: Scanner) -> Scan {
   Scan { origins: Origins { parts }, fault: rows.fault, tracks: rows.into_tracks() }

@@ -44,7 +44,7 @@ pub data Track {
 
 // `label` is how the series' rows usually begin, and `next` is the series that last came after it.
 data Cursor {
-  track: Track,
+  track: Box<Track>,
   label: List<u8>,
   next: Size,
   reader: edition_rows.Reader = edition_rows.Reader(),
@@ -92,8 +92,8 @@ simd fn Scanner.add_sheared_lines(edit self, columns: Span, text: [u8], start: S
   }
 }
 
-pub fn Scanner.into_tracks(take self) -> List<Track> {
-  var tracks = List<Track>()
+pub fn Scanner.into_tracks(take self) -> List<Box<Track>> {
+  var tracks = List<Box<Track>>()
   for cursor in take @cursors {
     var track = take cursor.track
     track.editions.shrink()
@@ -272,7 +272,7 @@ fn Scanner.split_labels(edit self, columns: Span, text: [u8], at: Size) -> (List
   label = sheet.label_of(labels[0])
   index: Size = @by_label.get_or_insert(label, @cursors.size)
   if index == @cursors.size {
-    @cursors.push(Cursor { track: Track { name: labels[0] }, label, next: index })
+    @cursors.push(Cursor { track: Box.of(Track { name: labels[0] }), label, next: index })
   }
 
   @turn_to(index)
