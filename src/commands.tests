@@ -111,3 +111,34 @@ test "unshear agrees with the plain version" (seed: u64) {
   faults = max(rng.below(6) - 2, 0)
   Trial.of(edit rng, texts, faults).check_unshear()
 }
+
+fn check_every_command(text: Str) {
+  var rng = random.new(1)
+  saved = Trial.of(edit rng, [text], 0)
+  trial = Trial { ..saved, request: Request { ..saved.request, wanted: Selection {} } }
+  Stdin.input = text.bytes
+  trial.check_known()
+  Stdin.input = text.bytes
+  trial.check_report(12)
+  Stdin.input = text.bytes
+  trial.check_shear()
+  Trial.of(edit rng, [Stdout.out.utf8_lossy()], 0).check_unshear()
+  expect Stdout.out == text
+}
+
+const example: [u8] = embed "../examples/editions.csv"
+
+test "every command agrees with the plain version on the example" {
+  check_every_command(example.utf8_lossy())
+}
+
+test "every command agrees with the plain version at the ends of the calendar" {
+  ends = [("0000-01", "0000-02"), ("9999-11", "9999-12")]
+  (periods, months) = (ends[each(0, 1)], ends[each(0, 1)])
+  check_every_command("""
+    series,edition,base,{periods.0},{periods.1}
+    a,{months.0}-01,0000,1,
+    a,{months.1}-28,0000,-2,0
+
+    """)
+}

@@ -7,6 +7,7 @@ try more than the default. The files are left in the working folder.
 import filecmp
 import os
 import random
+import resource
 import subprocess
 import sys
 import time
@@ -36,10 +37,11 @@ def edition_rows(steps):
             yield f"{month_text(month)}-15,{1980 + month // 60 * 5},{cells}\n"
 
 
-def run(output, *arguments):
+def run(output, *arguments, piped=None):
     with open(output, "w") as file:
         start = time.monotonic()
-        subprocess.run([os.environ["PROGRAM"], *arguments], stdout=file, check=True)
+        command = [os.environ["PROGRAM"], *arguments]
+        subprocess.run(command, input=piped, text=True, stdout=file, check=True)
         print(f"{arguments[0]}: {time.monotonic() - start:.2f} s")
 
 
@@ -62,3 +64,20 @@ assert dict(line.split()[:2] for line in flags) == {
 
 run("known.csv", "known", "--as-of", "2020-06-14", "editions.csv")
 assert {line.split(",")[3] for line in open("known.csv")} == {"edition", "2020-05-15"}
+
+# The same editions in monthly files, more of them than may be open at once, and through a pipe.
+header, *lines = open("editions.csv")
+months = {}
+for line in lines:
+    months.setdefault(line.split(",", 2)[1] + ".csv", [header]).append(line)
+for name, month in months.items():
+    with open(name, "w") as file:
+        file.writelines(month)
+with open("by_edition.csv", "w") as file:
+    file.writelines([header] + [line for month in months.values() for line in month[1:]])
+
+resource.setrlimit(resource.RLIMIT_NOFILE, (256, 256))
+os.environ["STET_CORES"] = "4"
+for files, piped in (months, None), (["by_edition.csv"], None), (["-"], header + "".join(lines)):
+    run("again.csv", "shear", *files, piped=piped)
+    assert filecmp.cmp("sheared.csv", "again.csv", shallow=False)
