@@ -2,7 +2,6 @@
 //
 // These functions read a word or a vector at a time. So the row has to end with a line feed, and
 // the text has to go on for `buffer.slack` bytes after that.
-import hint
 import masks
 import ./sheet { Kind, Problem }
 import ./span { Span }
@@ -32,7 +31,6 @@ inline fn number_of(digits: u64) -> Int {
 }
 
 simd fn read_any(text: [u8], comma: Size) -> (Figure, Size)? {
-  hint.no_inline()
   var end: Size = comma + 1
   while (matches(text, end, ',') | matches(text, end, '\n')) == 0 { end += block_bytes }
   end += masks.first_set_bit(matches(text, end, ',') | matches(text, end, '\n'))
@@ -43,7 +41,6 @@ simd fn read_any(text: [u8], comma: Size) -> (Figure, Size)? {
 // Returns the figure after a comma and where its cell ends, or none if it isn't an integer.
 pub inline fn read(text: [u8], comma: Size) -> (Figure, Size)? {
   if read_digits(text, comma + 1) is some(found) { return found }
-  hint.cold_path()
   if text[comma + 1] == '-' and read_digits(text, comma + 2) is some((size, end)) {
     return (-size, end)
   }

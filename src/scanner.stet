@@ -1,5 +1,4 @@
 // Reads one core's share of the input's rows, and keeps a track for each series that it meets.
-import hint
 import cpu/simd512
 import ./breaks
 import ./calendar { Month }
@@ -22,7 +21,6 @@ pub type Stage = labels | editions | rows | schedule | figures
 pub data Fault { stage: Stage, row: Size, problem: Problem }
 
 fn note(edit fault: Fault?, stage: Stage, row: Size, problem: Problem) {
-  hint.no_inline()
   if fault is some(earlier) and Int(earlier.stage) <= Int(stage) { return }
   fault = Fault { stage, row, problem }
 }
@@ -162,7 +160,6 @@ inline fn Scanner.add_sheared(edit self, ages: Span, text: [u8], at: Size) -> Si
 
 // If it's a period's row, this returns the period and where the figures start, to be read next.
 fn Scanner.add_any_sheared(edit self, ages: Span, text: [u8], at: Size) -> (Month, Size)? {
-  hint.no_inline()
   (labels, end) = try @split_labels(ages, text, at)
   if @cursors[@current].track.first_row is none { @cursors[@current].track.first_row = @row }
   {
@@ -249,7 +246,6 @@ inline fn Scanner.read_bare_labels(edit self, text: [u8], at: Size) -> (Edition,
 }
 
 fn Scanner.read_any_labels(edit self, columns: Span, text: [u8], at: Size) -> (Edition, Size)? {
-  hint.no_inline()
   (labels, end) = try @split_labels(columns, text, at)
   published = Edition.parse(labels[1], labels[2]) catch problem {
     note(edit @fault, :editions, @row, problem)

@@ -1,5 +1,4 @@
 // Counts, medians and means of revisions. The arithmetic is exact, and each result is rounded once.
-import hint
 import masks
 import sorted
 import cpu/simd512
@@ -28,7 +27,6 @@ pub inline fn Tally.add(edit self, change: Revision) {
   if change.after.checked_sub(change.before) is some(amount) and i32.of(amount) is some(fits) {
     @small.push(fits)
   } else {
-    hint.cold_path()
     @large.push(change.amount())
   }
 }
