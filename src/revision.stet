@@ -39,11 +39,22 @@ pub type History {
 
 pub fn History.new() -> History { History {} }
 
+// Whether the period will have seen a change of base, once it has a figure on this one.
+spec fn History.is_past_first_base(self, base: BaseCode) -> Bool {
+  @debut is not none and (@settled is not none or base != @latest.base)
+}
+
+// From then on nothing alters the first estimate's revision, not even a return to its base.
+spec fn History.stays_settled(self, earlier: History) -> Bool {
+  @debut is not none and @settled is not none and @total_revision() == earlier.total_revision()
+}
+
 // Returns the change from the last figure that was published, if it's a revision.
 pub inline fn History.add(edit self, estimate: Estimate, edition: Size) -> Revision? {
   require estimate.figure != blank
   claim result == Revision.between(old @latest, estimate)
   claim @latest == estimate
+  claim if (old self).is_past_first_base(estimate.base) { @stays_settled(old self) }
 
   if Revision.between(@latest, estimate) is some(change) {
     (@latest.figure, @was_compared) = (estimate.figure, true)
@@ -57,6 +68,9 @@ pub inline fn History.add(edit self, estimate: Estimate, edition: Size) -> Revis
 
 // Notes that the latest figure was printed again, on this base.
 pub inline fn History.repeat(edit self, base: BaseCode) {
+  claim @latest == Estimate { figure: old @latest.figure, base }
+  claim if (old self).is_past_first_base(base) { @stays_settled(old self) }
+
   if base == @latest.base { @was_compared = true } else { @settle() }
   @latest.base = base
 }

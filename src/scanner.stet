@@ -105,6 +105,11 @@ pub fn Scanner.into_tracks(take self) -> List<Box<Track>> {
 
 // Returns where the next line starts, if it read that far.
 inline fn Scanner.add_edition(edit self, columns: Span, text: [u8], at: Size) -> Size? {
+  // Every answer is worked out from the logs, and a later edition never gets into one.
+  claim before reprints.Log.add(_, logged, _) {
+    if (old self).wanted.as_of is some(date) { selection.is_out_by(logged.edition.date, date) }
+  }
+
   (published, start) = try (@read_bare_labels(text, at) else @read_any_labels(columns, text, at))
   edit cursor = @cursors[@current]
   edit track = cursor.track
