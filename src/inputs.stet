@@ -39,7 +39,7 @@ fn Scan.of(take parts: List<Part>, take rows: Scanner) -> Scan {
 }
 
 // A regular file whose header has been read. If it isn't kept open, each piece opens it again.
-data Source { file: io.File?, size: Size, columns: Span }
+data Source { file: io.File?, stat: io.Stat, size: Size, columns: Span }
 
 // Returns the scans, and the first header that was refused.
 pub fn scan(kind: Kind, request: Request) -> (List<Scan>, (Spot, Problem)?) {
@@ -48,25 +48,25 @@ pub fn scan(kind: Kind, request: Request) -> (List<Scan>, (Spot, Problem)?) {
   max_open = max_open_files()
   for index, input in request.inputs {
     var file = if input.path is some(path) { some(io.open(path)) } else { io.open_stdin() }
-    size = file.map(regular_size) else 0
-    var stream = reader_of(edit file, size)
+    stat = if file is some(open) { stat_if_regular(open) } else { none }
+    var stream = reader_of(edit file, stat is not none)
     columns = read_header(kind, edit stream) catch Problem(problem) {
       if bad_header is none { bad_header = (Spot { file: index, line: 1 }, problem) }
 
-      // Let its writer finish.
-      if size == 0 {
+      // A pipe's writer is left to finish.
+      if stat is none {
         blocks.read_stream(edit stream, (_, _, _) => {})
       }
 
       continue
     }
 
-    if size == 0 {
+    regular = stat else {
       scans.push(scan_stream(Scanner(kind, request.wanted), columns, index, edit stream))
       continue
     }
 
-    piece = Piece { file: index, start: stream.position(), end: stream.size() else size }
+    piece = Piece { file: index, start: stream.position(), end: stream.size() else regular.size }
     if mixes_series(edit stream) and file is some(open) {
       by_edition.append(survey.editions_in(open, piece, request.block_bytes))
     } else {
@@ -74,7 +74,7 @@ pub fn scan(kind: Kind, request: Request) -> (List<Scan>, (Spot, Problem)?) {
     }
 
     if sources.size >= max_open and input.path is not none { file = none }
-    sources[index] = Source { file, size: piece.end, columns }
+    sources[index] = Source { file, stat: regular, size: piece.end, columns }
   }
 
   jobs = plan.jobs(by_series, by_edition, cores.count(), request.block_bytes)
@@ -89,14 +89,14 @@ fn max_open_files() -> Int {
   limit / 2 - 4 * cores.count()
 }
 
-// Returns 0 for a pipe or a device, which has to be read in order.
-fn regular_size(file: io.File) -> Size {
+// Returns none for a pipe, a device or a file that reports no size, which have to be read in order.
+fn stat_if_regular(file: io.File) -> io.Stat? {
   stat = file.stat()
-  if stat.kind is :file { stat.size } else { 0 }
+  if stat.kind is :file and stat.size > 0 { stat } else { none }
 }
 
-fn reader_of(edit file: io.File?, size: Size) -> io.Reader {
-  if size > 0 and file is some(regular) { return regular.reader() }
+fn reader_of(edit file: io.File?, is_regular: Bool) -> io.Reader {
+  if is_regular and file is some(regular) { return regular.reader() }
   if file.take() is some(pipe) { pipe.into_reader() } else { io.stdin() }
 }
 
@@ -141,7 +141,9 @@ fn scan_job(kind: Kind, request: Request, sources: Map<Size, Source>, job: Job) 
 
 fn with_open(source: Source, input: Input, use: fn(io.File) fails io.Error) {
   if source.file is some(file) { return use(file) }
-  use(io.open(input.path else panic("standard input is kept open")))
+  again = io.open(input.path else panic("standard input is kept open"))
+  if not again.stat().is_same_file(source.stat) { fail again.error(:changed) }
+  use(again)
 }
 
 // A piece's first line isn't known until the pieces before it have been scanned.

@@ -27,3 +27,13 @@ test "each row's place is known, in a pipe, an open file or one that was opened 
   expect bad_header is none
   expect found.sorted() == ["a 0:2", "a 1:2", "b 0:4", "b 1:4", "c 0:5", "c 1:5"]
 }
+
+test "a file that was replaced since its header was read is refused" {
+  Fs.write_file("in", text)
+  source = Source { file: none, stat: io.open("in").stat(), size: text.size, columns: span.empty }
+  io.save("in", text)
+  expect with_open(source, Input { name: "in", path: "in" }, _ => {}) fails io.Error {
+    reason: :changed,
+    ..,
+  }
+}

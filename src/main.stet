@@ -1,4 +1,4 @@
-// The command line, and all input and output. Nothing is printed until all the input is accepted.
+// The command line, and the exit codes.
 import cli
 import io
 import system

@@ -136,6 +136,8 @@ const max_searches = 3
 // How many cells in a row have the `stride` bytes of the one at `comma`, up to `max_length`. They
 // last as long as the text is the same one cell further on.
 inline fn count_copies(text: [u8], comma: Size, stride: Size) -> Int {
+  if text[comma + stride] != ',' { return 1 }
+
   // The first comma is left out, so each copy has to be followed by one.
   var same: Size = 0
   while same < 8 * max_length {

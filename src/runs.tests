@@ -25,6 +25,10 @@ test "a row is refused for a cell too many, too few or not an integer" {
   expect read_back(each(",1,1", ",1,1,1,1", ",,,,", ",1,1,1.5", ""), 3) is none
 }
 
+test "the next line isn't taken for a copy of a row's last cell" {
+  expect read_back(",1,5\n5", 3) is none
+}
+
 test "runs and gaps of any length read back" (seed: u64) {
   var rng = random.new(seed), cells: List<Figure> = [Int.max_value(), -Int.max_value()]
   for _ in 0..12 {
