@@ -24,11 +24,6 @@ pub spec fn has_every_age(editions: Grid, ages: Span) -> Bool {
   }
 }
 
-proof fn is_blank_outside(editions: Grid, ages: Span, month: Int, period: Month) {
-  require has_every_age(editions, ages)
-  claim ages.start <= month - period < ages.end or editions.at(month, period) == blank
-}
-
 // The ages of all the cells in a table of editions.
 fn ages_in(editions: Grid) -> Span {
   require editions.rows.start >= 0, editions.columns.start >= 0
@@ -66,8 +61,6 @@ pub fn shear(editions: Grid) -> Grid {
   (months, periods, ages) = (editions.rows, editions.columns, ages_in(editions))
   prove every period: Month, age: Position {
     ages.has(age) or editions.at(period + age, period) == blank
-  } by {
-    is_blank_outside(editions, ages, period + age, period)
   }
 
   move = Move {
