@@ -1,9 +1,10 @@
-// Compares each command's output, or its refusal, with that of the plain version.
+// Compares each command's output, or its refusal, with the plain version's and the slow model's.
 import random { Rng }
 import system { FakeDisk, FakeStdin, FakeStdout }
-import time { Date }
+import time { Date, Year }
 import unix { FakeProcess, Process }
 import ./inputs { Input }
+import ./model { Options, Release }
 import ./plain/commands as plain
 import ./plain/sheets
 import ./samples
@@ -73,9 +74,12 @@ fn Trial.check_known(self) {
 
 test "known agrees with the plain version" (seed: u64) { any_trial(seed, 30).check_known() }
 
-fn Trial.check_report(self, max_age: Size) {
-  expected = plain.revision_report(@files, @request.wanted, max_age, 0.5) catch e { e.message }
-  expect printed(() => revision_report(@request, max_age, 0.5)) == expected
+fn Trial.check_report(self, max_age: Size, significance: Significance = 0.5) {
+  expected = plain.revision_report(@files, @request.wanted, max_age, significance) catch e {
+    e.message
+  }
+
+  expect printed(() => revision_report(@request, max_age, significance)) == expected
 }
 
 test "report agrees with the plain version" (seed: u64, max_age: Size) {
@@ -141,4 +145,85 @@ test "every command agrees with the plain version at the ends of the calendar" {
     a,{months.1}-28,0000,-2,0
 
     """)
+}
+
+// Saves some well-formed files, none of which goes to standard input.
+fn Trial.saved(texts: [Text], options: Options = Options {}) -> Trial {
+  files = List.filled_by(texts.size, index => sheets.Input {
+    name: "in{index}",
+    bytes: texts[index].bytes,
+  })
+
+  for file in files { Fs.write_file(file.name, file.bytes) }
+  wanted = Selection {
+    as_of: options.as_of.map(date => Date.parse(date) else panic("it's a date")),
+    series: options.series,
+    base: options.base.map(year => Year(year)),
+  }
+
+  all = files.map(file => Input { name: file.name, path: "./{file.name}" })
+  Trial { files, request: Request { inputs: all, wanted, block_bytes: 500 } }
+}
+
+// What `report`, `known` and `shear` print, which the plain version has to print too.
+fn Trial.answers(self, max_age: Size = 99, significance: Significance = 0.05) -> List<Text> {
+  @check_report(max_age, significance)
+  var all: List<Text> = [Stdout.out.utf8_lossy()]
+  @check_known()
+  all.push(Stdout.out.utf8_lossy())
+  @check_shear()
+  all + [Stdout.out.utf8_lossy()]
+}
+
+// Some of these are p-values themselves, so that a series often falls just on the threshold.
+const significances: List<Significance> = [0.001, 0.03125, 0.05, 0.125, 0.25, 0.5, 0.99]
+
+// Any of the options that choose this edition.
+fn any_options(edit rng: Rng, release: Release) -> Options {
+  Options {
+    as_of: if rng.below(2) == 0 { release.date() } else { none },
+    series: if rng.below(3) == 0 { release.name } else { none },
+    base: if rng.below(3) == 0 { release.base } else { none },
+  }
+}
+
+test "each command agrees with the model, under any options" (seed: u64) {
+  var rng = random.new(seed)
+  releases = model.any_archive(edit rng)
+  options = any_options(edit rng, releases[rng.below(releases.size)])
+  (max_age, significance) = (rng.below(20), significances[rng.below(significances.size)])
+  answers = Trial.saved([model.archive_text(releases)], options).answers(max_age, significance)
+
+  chosen = model.chosen(releases, options)
+  expect answers[0].lines().map(line => line.words().list().join(" ") + "\n").join("")
+    == model.report(chosen, max_age, significance)
+  expect answers[1] == model.known(chosen)
+  expect answers[2] == model.sheared(chosen, options.as_of is not none)
+}
+
+test "a file that's sheared and unsheared is the same, byte for byte" (seed: u64) {
+  var rng = random.new(seed)
+  original = model.archive_text(model.any_archive(edit rng))
+  Trial.saved([original]).check_shear()
+  Trial.saved([Stdout.out.utf8_lossy()]).check_unshear()
+  expect Stdout.out == original
+}
+
+test "an answer as of a date is the one that the archive of that date gave" (seed: u64) {
+  var rng = random.new(seed)
+  releases = model.any_archive(edit rng)
+  last = releases[rng.below(releases.size)]
+  options = Options { ..any_options(edit rng, last), as_of: last.date() }
+  earlier = model.chosen(releases, Options { as_of: last.date() })
+  expect Trial.saved([model.archive_text(releases)], options).answers()
+    == Trial.saved([model.archive_text(earlier, model.width_of(earlier))], options).answers()
+}
+
+test "it makes no difference how the editions are split into files, or ordered" (seed: u64) {
+  var rng = random.new(seed)
+  releases = model.any_archive(edit rng)
+  files = releases
+    .chunks_by(release => release.name)
+    .flat_map(series => series.reversed().map(release => model.archive_text([release])))
+  expect Trial.saved(files).answers() == Trial.saved([model.archive_text(releases)]).answers()
 }
