@@ -1,5 +1,6 @@
 // Compares each command's output, or its refusal, with the plain version's and the slow model's.
 import random { Rng }
+import sim
 import system { FakeDisk, FakeStdin, FakeStdout }
 import time { Date, Year }
 import unix { FakeProcess, Process }
@@ -38,11 +39,10 @@ fn Trial.of(edit rng: Rng, texts: [Text], faults: Int) -> Trial {
   }
 
   date = Date { year: 2020 + rng.below(3), month: 1 + rng.below(12), day: 14 + rng.below(2) }
-  wanted = match rng.below(8) {
-    0 | 1 => Selection { as_of: date }
-    2 => Selection { series: "é" }
-    3 => Selection { base: 2000 }
-    else => Selection {}
+  wanted = Selection {
+    as_of: if rng.below(3) == 0 { date } else { none },
+    series: if rng.below(4) == 0 { "é" } else { none },
+    base: if rng.below(4) == 0 { Year(2000 + rng.below(2)) } else { none },
   }
 
   block_bytes = [20, 200, 20_000][rng.below(3)]
@@ -74,7 +74,7 @@ fn Trial.check_known(self) {
 
 test "known agrees with the plain version" (seed: u64) { any_trial(seed, 30).check_known() }
 
-fn Trial.check_report(self, max_age: Size, significance: Significance = 0.5) {
+fn Trial.check_report(self, max_age: Size, significance: Significance) {
   expected = plain.revision_report(@files, @request.wanted, max_age, significance) catch e {
     e.message
   }
@@ -82,8 +82,11 @@ fn Trial.check_report(self, max_age: Size, significance: Significance = 0.5) {
   expect printed(() => revision_report(@request, max_age, significance)) == expected
 }
 
+// Some of these are p-values themselves, so that a series often falls just on the threshold.
+const significances: List<Significance> = [0.001, 0.03125, 0.05, 0.125, 0.25, 0.5, 0.99]
+
 test "report agrees with the plain version" (seed: u64, max_age: Size) {
-  any_trial(seed, 30).check_report(max_age)
+  any_trial(seed, 30).check_report(max_age, sim.one_of(significances))
 }
 
 fn sheet_text(kind: Kind, lines: [sheets.Line]) -> Text {
@@ -123,7 +126,7 @@ fn check_every_command(text: Str) {
   Stdin.input = text.bytes
   trial.check_known()
   Stdin.input = text.bytes
-  trial.check_report(12)
+  trial.check_report(12, 0.5)
   Stdin.input = text.bytes
   trial.check_shear()
   Trial.of(edit rng, [Stdout.out.utf8_lossy()], 0).check_unshear()
@@ -175,9 +178,6 @@ fn Trial.answers(self, max_age: Size = 99, significance: Significance = 0.05) ->
   all + [Stdout.out.utf8_lossy()]
 }
 
-// Some of these are p-values themselves, so that a series often falls just on the threshold.
-const significances: List<Significance> = [0.001, 0.03125, 0.05, 0.125, 0.25, 0.5, 0.99]
-
 // Any of the options that choose this edition.
 fn any_options(edit rng: Rng, release: Release) -> Options {
   Options {
@@ -207,6 +207,18 @@ test "a file that's sheared and unsheared is the same, byte for byte" (seed: u64
   Trial.saved([original]).check_shear()
   Trial.saved([Stdout.out.utf8_lossy()]).check_unshear()
   expect Stdout.out == original
+}
+
+test "series that were sheared apart, each with its own ages, come back as one table" (seed: u64) {
+  var rng = random.new(seed), sheared = List<Text>()
+  releases = model.any_archive(edit rng)
+  for series in releases.chunks_by(release => release.name) {
+    Trial.saved([model.archive_text(series)]).check_shear()
+    sheared.push(Stdout.out.utf8_lossy())
+  }
+
+  Trial.saved(sheared).check_unshear()
+  expect Stdout.out == model.archive_text(releases)
 }
 
 test "an answer as of a date is the one that the archive of that date gave" (seed: u64) {

@@ -79,15 +79,48 @@ pub fn any_archive(edit rng: Rng, max_periods: Int) -> List<Text> {
   files
 }
 
-// A sheet's rows in one or more files, and sometimes in another order.
+// A sheared sheet's lines, under other columns of ages that still have all their figures.
+fn with_other_ages(edit rng: Rng, header: Str, rows: [Str]) -> List<Text> {
+  ages = header.split(',').filter_map(heading => heading.to_int())
+  split = rows.map(row => row.split(',').list())
+  filled = ages.filter(age => {
+    split.any(cells => not cells.last_items(ages.size)[age - ages[0]].is_empty())
+  })
+
+  start = (filled.first() else rng.below(20)) - rng.below(3)
+  end = (filled.last().map(age => age + 1) else start) + rng.below(3)
+  var lines: List<Text> = ["series,edition,base,period"]
+  for age in start..end { lines[0].add(",{age}") }
+  for cells in split {
+    labels = cells.size - ages.size
+    var line = cells[..labels].join(",")
+    for age in start..end {
+      line.add(ages.find(age).map(at => ",{cells[labels + at]}") else ",")
+    }
+
+    lines.push(line)
+  }
+
+  lines
+}
+
+// A sheared sheet's rows in one or more files, sometimes in another order or under other columns.
 pub fn rearranged(edit rng: Rng, sheet: Str) -> List<Text> {
-  var rows = sheet.lines()
+  var rows = sheet.lines(), files = List<Text>()
   if rows.is_empty() { return [""] }
 
   header = rows.remove(0)
   if one_in(edit rng, 3) { rng.shuffle(edit rows) }
   ending = if one_in(edit rng, 4) { "\r\n" } else { "\n" }
-  rows.chunks([10, 1000, 1000][rng.below(3)]).map(part => "{header}{ending}{part.join(ending)}")
+  for part in rows.chunks([10, 30, 1000][rng.below(3)]) {
+    if one_in(edit rng, 2) {
+      files.push(with_other_ages(edit rng, header, part).join(ending))
+    } else {
+      files.push("{header}{ending}{part.join(ending)}")
+    }
+  }
+
+  files
 }
 
 // Repeats or drops a line of a file, or changes a byte.
