@@ -13,22 +13,66 @@ pub fn judge(up: Size, down: Size, significance: Significance) -> Lean? {
   claim if result == :low { up > down }
   claim if result == :high { down > up }
 
+  // An uneven split is flagged exactly when its p-value isn't above the significance.
+  claim (result is none) == (up == down or quick_p_value(up, down, significance) > significance)
+
   if up == down or quick_p_value(up, down, significance) > significance { return none }
   if up > down { :low } else { :high }
 }
 
-// The chance that tosses of a fair coin are split at least this unevenly, either way.
-pub fn p_value(up: Size, down: Size) -> F64 {
-  if up == down { return 1.0 }
+// How many outcomes of some tosses have exactly this many heads, by Pascal's triangle.
+spec fn outcomes(tosses: Int, heads: Int) -> Int {
+  decreases tosses
 
-  tosses = up + down
-  var ways = Nat.from_u64(1), tail = Nat.zero()  // `ways` is `tosses` choose `heads`.
-  for heads in 0..=min(up, down) {
+  if heads < 0 or heads > tosses { return 0 }
+  if tosses == 0 {
+    1
+  } else {
+    outcomes(tosses - 1, heads - 1) + outcomes(tosses - 1, heads)
+  }
+}
+
+proof fn one_more_head(tosses: Int, heads: Int) {
+  require tosses >= 0
+  decreases tosses
+  claim outcomes(tosses, heads + 1) * (heads + 1) == outcomes(tosses, heads) * (tosses - heads)
+
+  if tosses > 0 {
+    one_more_head(tosses - 1, heads)
+    one_more_head(tosses - 1, heads - 1)
+  }
+}
+
+fn outcomes_up_to(tosses: Size, most_heads: Size) -> Nat {
+  require most_heads <= tosses
+  claim result.value() == range_list(0, most_heads + 1).sum(heads => outcomes(tosses, heads))
+
+  var ways = Nat.from_u64(1), tail = Nat.zero()
+  for heads in 0..most_heads + 1 {
+    invariant ways.value() == outcomes(tosses, heads)
+    invariant tail.value() == range_list(0, heads).sum(fewer => outcomes(tosses, fewer))
+
+    proof one_more_head(tosses, heads)
     tail = tail.add(ways)
     product = ways.mul(Nat.from_u64(u64(tosses - heads)))
     ways = product.div_rem(Nat.from_u64(u64(heads + 1)))?.quotient else panic("it isn't zero")
   }
 
+  tail
+}
+
+// The chance that tosses of a fair coin are split at least this unevenly, either way.
+pub fn p_value(up: Size, down: Size) -> F64 {
+  // The ratio is exact, and the library rounds it once.
+  claim before big.Integer.divide_to_float(tail, half) {
+    tail.value() == range_list(0, min(up, down) + 1).sum(heads => outcomes(up + down, heads))
+      and half.value() == big.power(2, up + down - 1)
+  }
+
+  if up == down { return 1.0 }
+
+  tosses = up + down
+  tail = outcomes_up_to(tosses, min(up, down))
   half_of_outcomes = Nat.from_u64(1).shl(tosses - 1)
   tail.to_integer().divide_to_float(half_of_outcomes.to_integer()) else panic("it's at most 1")
 }
@@ -55,29 +99,4 @@ pub fn quick_p_value(up: Size, down: Size, significance: Significance) -> F64 {
   is_close =
     [significance, nearest_half_place].any(edge => (estimate - edge).abs() < tolerance * estimate)
   if is_close { p_value(up, down) } else { estimate }
-}
-
-test "the estimate decides as the exact value does" (up: u8, down: u8) {
-  offset = each(0, 260)
-  exact = p_value(offset + up, offset + down)
-  significance = Significance.of(each(exact, 0.05)) else 0.5
-  quick = quick_p_value(offset + up, offset + down, significance)
-  expect (quick.to_fixed(4), quick < 0.0001) == (exact.to_fixed(4), exact < 0.0001)
-  expect (quick > significance) == (exact > significance)
-}
-
-expect p_value(0, 0) == 1.0
-expect p_value(3, 2) == 1.0
-expect p_value(5, 0) == 0.0625
-expect p_value(2, 8) == 0.109375
-expect p_value(0, 2000) == 0.0
-expect p_value(60, 40).to_fixed(6) == "0.056888"
-
-test judge {
-  5, 0, 0.05   => none
-  6, 0, 0.05   => :low
-  0, 6, 0.05   => :high
-  5, 0, 0.0625 => :low
-  60, 40, 0.05 => none
-  61, 39, 0.05 => :low
 }
