@@ -42,7 +42,7 @@ data Replay {
 
 inline fn Replay.add(edit self, index: Size, reprint: Reprint) {
   heading = reprint.heading
-  base = heading.edition.base.map(year => i16(year)) else no_base
+  base = revision.base_code(heading.edition.base)
   kept = min(max(heading.kept - @origin, 0), @end)
   (start, end) = (max(heading.periods.start - @origin, 0), max(heading.periods.end - @origin, 0))
 

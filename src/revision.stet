@@ -1,9 +1,16 @@
 // Which changes to a figure count as revisions.
+import ./edition { Base }
 import ./figures { Figure, blank }
 
 // A base year or `no_base`. These compare faster than optional years do.
 pub type BaseCode = i16
 pub const no_base: BaseCode = -1
+
+pub inline fn base_code(base: Base) -> BaseCode {
+  claim result == (base else -1)
+
+  base.map(year => i16(year)) else no_base
+}
 
 // A period's figure, and the base year of the edition that printed it.
 pub data Estimate { figure: Figure, base: BaseCode }
@@ -27,6 +34,50 @@ pub inline fn Revision.between(earlier: Estimate, later: Estimate) -> Revision? 
 
 const nothing = Estimate { figure: blank, base: no_base }
 
+// The claims below take a period's `column`, which has an estimate for each edition in turn. The
+// figure is blank if that edition left it out.
+
+// Which of the first `count` editions gave the last figure, or -1 if none gave one.
+pub spec fn last_before(column: [Estimate], count: Int) -> Int {
+  claim result == -1 or (0 <= result < min(count, column.size) and column[result].figure != blank)
+  claim every later in result + 1..min(count, column.size) { column[later].figure == blank }
+
+  if count <= 0 { return -1 }
+  if count <= column.size and column[count - 1].figure != blank { return count - 1 }
+  last_before(column, count - 1)
+}
+
+pub spec fn is_debut(column: [Estimate], index: Int) -> Bool {
+  0 <= index < column.size and column[index].figure != blank and last_before(column, index) == -1
+}
+
+// Which of the first `count` editions gave the last figure before any change of base, or -1.
+pub spec fn end_of_first_base(column: [Estimate], count: Int) -> Int {
+  claim (result == -1) == (last_before(column, count) == -1)
+  claim result == -1
+    or (0 <= result <= last_before(column, count) and column[result].figure != blank)
+
+  // Every earlier figure is on its base, and the next one isn't.
+  claim every earlier in 0..result {
+    column[earlier].figure == blank or column[earlier].base == column[result].base
+  }
+
+  claim every next in 0..min(count, column.size) {
+    if result >= 0 and column[next].figure != blank and last_before(column, next) == result {
+      column[next].base != column[result].base
+    }
+  }
+
+  if count <= 0 { return -1 }
+  (end, last) = (end_of_first_base(column, count - 1), last_before(column, count - 1))
+  if count > column.size or column[count - 1].figure == blank { return end }
+  if last == -1 or (end == last and column[last].base == column[count - 1].base) {
+    count - 1
+  } else {
+    end
+  }
+}
+
 // What has to be remembered of a period's estimates. `debut` is the edition that gave the first.
 // `settled` is the last that came after it and before any change of base, once there's been one.
 pub type History {
@@ -37,7 +88,47 @@ pub type History {
   settled: Estimate? = none,
 }
 
-pub fn History.new() -> History { History {} }
+// Whether this is what should be remembered after the first `count` editions.
+pub spec fn History.sums_up(self, column: [Estimate], count: Int) -> Bool {
+  opaque
+
+  (last, end) = (last_before(column, count), end_of_first_base(column, count))
+  first = @debut else return last == -1 and self == History {}
+  is_debut(column, first)
+    and first <= end
+    and @first == column[first]
+    and @latest == column[last]
+    and (@settled is none) == (end == last)
+    and @last_on_first_base() == if end == first { nothing } else { column[end] }
+}
+
+pub fn History.new() -> History {
+  claim every column: List<Estimate> { result.sums_up(column, 0) }
+
+  History {}
+}
+
+// A history needn't hear of an edition that leaves its figure out.
+pub proof fn blank_changes_nothing(history: History, column: [Estimate], index: Int) {
+  require 0 <= index < column.size, history.sums_up(column, index), column[index].figure == blank
+  claim history.sums_up(column, index + 1)
+}
+
+// Nor of one that reprints it on the same base, unless it's the period's only figure so far.
+pub proof fn reprint_changes_nothing(history: History, column: [Estimate], index: Int) {
+  require 0 < index < column.size, history.sums_up(column, index)
+  require column[index] == column[index - 1], history.debut != index - 1
+  claim history.sums_up(column, index + 1)
+}
+
+// Whether this edition's figure revises the last one that was published.
+pub spec fn is_revised(column: [Estimate], index: Int) -> Bool {
+  last = last_before(column, index)
+  0 <= index < column.size
+    and column[index].figure != blank
+    and last >= 0
+    and column[last].base == column[index].base
+}
 
 // Whether the period will have seen a change of base, once it has a figure on this one.
 spec fn History.is_past_first_base(self, base: BaseCode) -> Bool {
@@ -56,6 +147,18 @@ pub inline fn History.add(edit self, estimate: Estimate, edition: Size) -> Revis
   claim @latest == estimate
   claim if (old self).is_past_first_base(estimate.base) { @stays_settled(old self) }
 
+  // The figure is compared with the last one that was published, unless the base has changed.
+  claim every column: List<Estimate> {
+    if (old self).sums_up(column, edition) and column.get(edition) == estimate {
+      @sums_up(column, edition + 1)
+        and (result is not none) == is_revised(column, edition)
+        and if result is some(found) {
+          found.before == column[last_before(column, edition)].figure
+            and found.after == estimate.figure
+        }
+    }
+  }
+
   if Revision.between(@latest, estimate) is some(change) {
     (@latest.figure, @was_compared) = (estimate.figure, true)
     return change
@@ -70,6 +173,14 @@ pub inline fn History.add(edit self, estimate: Estimate, edition: Size) -> Revis
 pub inline fn History.repeat(edit self, base: BaseCode) {
   claim @latest == Estimate { figure: old @latest.figure, base }
   claim if (old self).is_past_first_base(base) { @stays_settled(old self) }
+  claim every column: List<Estimate>, index: Size {
+    if (old self).sums_up(column, index)
+        and 0 < index < column.size
+        and column[index - 1].figure != blank
+        and column[index] == Estimate { figure: column[index - 1].figure, base } {
+      @sums_up(column, index + 1)
+    }
+  }
 
   if base == @latest.base { @was_compared = true } else { @settle() }
   @latest.base = base
@@ -85,5 +196,18 @@ inline fn History.last_on_first_base(self) -> Estimate {
 
 // The change from the first figure to the last one before any change of base year.
 pub inline fn History.total_revision(self) -> Revision? {
+  claim every column: List<Estimate> {
+    if @sums_up(column, column.size) {
+      end = end_of_first_base(column, column.size)
+      (result is not none) == (end >= 0 and not is_debut(column, end))
+        and if result is some(found) {
+          @debut is some(first)
+            and is_debut(column, first)
+            and found.before == column[first].figure
+            and found.after == column[end].figure
+        }
+    }
+  }
+
   Revision.between(@first, @last_on_first_base())
 }
