@@ -13,16 +13,47 @@ type Width = Int where 1 <= it <= 8
 // The periods before `kept` are as in the log's previous edition, those in `periods` have their
 // figures in the log, and all others are blank. `row` is where the input had the edition.
 pub data Heading { edition: Edition, row: Size, kept: Position, periods: Span }
+  where kept <= periods.start
 
 pub type Reprint { pub readonly heading: Heading, width: Width, bytes: [u8] }
 
 pub inline fn Reprint.month(self) -> Month { @heading.edition.month() }
 
-pub inline fn Reprint.figure(self, period: Int) -> Figure {
-  spare_bits = 64 - 8 * @width
-  word = @bytes.load_le64((period - @heading.periods.start) * @width)
+// The figure in a word's low bytes.
+inline fn figure_in(word: u64, width: Width) -> Figure {
+  spare_bits = 64 - 8 * width
   high = Int.wrap(word <<% spare_bits)
   if high == blank { blank } else { high >> spare_bits }
+}
+
+// What the log holds for one of the heading's periods.
+pub spec fn Reprint.logged(self, period: Int) -> Figure {
+  opaque
+
+  claim blank <= result <= Int.max_value()
+
+  at = (period - @heading.periods.start) * @width
+  if 0 <= at <= @bytes.size - 8 { figure_in(@bytes.load_le64(at), @width) } else { blank }
+}
+
+pub inline fn Reprint.figure(self, period: Int) -> Figure {
+  claim result == @logged(period)
+
+  figure_in(@bytes.load_le64((period - @heading.periods.start) * @width), @width)
+}
+
+// The figure that one of these editions printed for a period, whether it changed or was kept.
+pub spec fn printed(all: [Reprint], index: Int, period: Int) -> Figure {
+  claim blank <= result <= Int.max_value()
+
+  if not (0 <= index < all.size) { return blank }
+  heading = all[index].heading
+  if period < heading.kept { return printed(all, index - 1, period) }
+  if heading.periods.start <= period < heading.periods.end {
+    all[index].logged(period)
+  } else {
+    blank
+  }
 }
 
 const origin = Heading {
