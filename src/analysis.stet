@@ -1,18 +1,90 @@
 // Gathers a series' revisions by age, and those of its first estimates. It replays the editions in
 // order, and counts the old figures that one reprints without visiting them.
-import ./archive { Series }
+part proofs/analysis
+
 import ./figures { blank }
-import ./reprints { Reprint }
-import ./revision { BaseCode, Estimate, History, no_base }
-import ./tally { Level, Tally }
+import ./reprints { Reprint, printed }
+import ./revision { BaseCode, Estimate, History, base_code, is_revised, last_before, no_base }
+import ./span { Span }
+import ./tally { Level, Measure, Tally }
 
 // `by_age` starts at `youngest`, and its last tally pools all the ages from there on.
 pub data Analysis { youngest: Int, by_age: List<Tally>, first_estimates: Tally }
 
-pub simd fn Analysis.of(source: Series, editions: [Reprint], max_age: Size) -> Analysis {
-  (periods, ages) = (source.periods, source.ages)
+// What each edition printed for a period, and on which base.
+pub spec fn column_of(editions: [Reprint], period: Int) -> [Estimate] {
+  opaque
+
+  claim result.size == editions.size
+  claim every index in 0..editions.size {
+    result[index].figure == printed(editions, index, period)
+      and result[index].base == (editions[index].heading.edition.base else no_base)
+  }
+
+  range_list(0, editions.size).map(index => Estimate {
+    figure: printed(editions, index, period),
+    base: i16(editions[index].heading.edition.base else -1),
+  })
+}
+
+// A measure of the revisions that were made at one age, or from that age on.
+pub spec data Question { measure: Measure, age: Int, is_pooled: Bool }
+
+// A figure is compared with the last one published for its period, if that was on the same base.
+pub spec fn Question.of_figure(self, editions: [Reprint], index: Int, period: Int) -> Int {
+  column = column_of(editions, period)
+  if not is_revised(column, index) { return 0 }
+
+  date = editions[index].heading.edition.date
+  age = date.year * 12 + date.month - 1 - period
+  if age < @age or (age > @age and not @is_pooled) { return 0 }
+  @measure.of(column[last_before(column, index)].figure, column[index].figure)
+}
+
+pub spec fn Question.of_edition(
+  self,
+  editions: [Reprint],
+  index: Int,
+  start: Int,
+  end: Int,
+) -> Int {
+  decreases end - start
+
+  if end <= start { return 0 }
+  @of_edition(editions, index, start, end - 1) + @of_figure(editions, index, end - 1)
+}
+
+pub spec fn Question.of_editions(
+  self,
+  editions: [Reprint],
+  count: Int,
+  start: Int,
+  end: Int,
+) -> Int {
+  if count <= 0 { return 0 }
+  @of_editions(editions, count - 1, start, end) + @of_edition(editions, count - 1, start, end)
+}
+
+pub simd fn Analysis.of(editions: [Reprint], periods: Span, ages: Span, max_age: Size) -> Analysis {
+  // Each age up to `max_age` has a tally of its own.
+  claim result.youngest == ages.start
+  claim result.by_age.size - 1 == max(min(max_age + 1, ages.end) - ages.start, 0)
+
+  // Each tally has every revision of its age, once, and nothing else.
+  claim every slot in 0..result.by_age.size {
+    every measure: Measure {
+      result.by_age[slot].measure(measure)
+        == Question {
+          measure,
+          age: ages.start + slot,
+          is_pooled: slot == result.by_age.size - 1,
+        }.of_editions(editions, editions.size, periods.start, periods.end)
+    }
+  }
+
   single_ages = max(min(max_age, ages.end - 1) + 1 - ages.start, 0)
   var replay = Replay {
+    editions,
     origin: periods.start,
     youngest: ages.start,
     histories: List.filled(periods.size(), History()),
@@ -20,7 +92,16 @@ pub simd fn Analysis.of(source: Series, editions: [Reprint], max_age: Size) -> A
     by_age: List.filled(single_ages + 1, Tally()),
   }
 
-  for index, reprint in editions { replay.add(index, reprint) }
+  for index in 0..editions.size {
+    invariant replay.editions == editions
+      and replay.origin == periods.start
+      and replay.youngest == ages.start
+    invariant replay.histories.size == periods.size() and replay.by_age.size == single_ages + 1
+    invariant replay.has_replayed(index)
+
+    replay.add(index)
+  }
+
   first_estimates = tally_first_estimates(replay.histories)
   Analysis { youngest: ages.start, by_age: take replay.by_age, first_estimates }
 }
@@ -30,6 +111,7 @@ pub simd fn Analysis.of(source: Series, editions: [Reprint], max_age: Size) -> A
 // - `levels[n]` covers the last edition's figures for the periods before n, for n up to `end`. That
 //   edition has no figure from `end` on.
 data Replay {
+  editions: [Reprint],
   origin: Int,
   youngest: Int,
   histories: List<History>,
@@ -40,31 +122,65 @@ data Replay {
   base: BaseCode = no_base,
 }
 
-inline fn Replay.add(edit self, index: Size, reprint: Reprint) {
-  heading = reprint.heading
-  base = revision.base_code(heading.edition.base)
+inline fn Replay.add(edit self, index: Size) {
+  proved require index < @editions.size, @has_replayed(index)
+  claim @is_same_job(old self) and @has_replayed(index + 1)
+
+  heading = @editions[index].heading
+  base = base_code(heading.edition.base)
   kept = min(max(heading.kept - @origin, 0), @end)
   (start, end) = (max(heading.periods.start - @origin, 0), max(heading.periods.end - @origin, 0))
 
   // Period n has the tally `newest - n`, unless that's pooled.
   newest = heading.edition.month() - @origin - @youngest
-  if base == @base { @reprint(kept, newest) } else { @rebase(kept, base) }
+  if base == @base { @reprint(index, kept, newest) } else { @rebase(index, kept, base) }
+  proof kept_levels(self, index, kept)
   (@end, @first_debut, @base) = (end, end, base)
 
+  spec before = self
   var level = @levels[kept]
   @levels[kept + 1..start + 1].fill(level)
+  proof pass_blanks(before, index, kept, start)
+  proof blank_levels(@editions, index, @origin, kept, start)
   for period in start..end {
-    figure = reprint.figure(@origin + period)
-    if figure != blank {
-      level.add(figure)
-      if @histories[period].add(Estimate { figure, base }, index) is some(change) {
-        @by_age[min(newest - period, @by_age.size - 1)].add(change)
-      } else if @histories[period].debut == index {
-        @first_debut = min(@first_debut, period)
-      }
+    invariant @is_same_job(old self) and @end == end and @base == base
+    invariant @has_followed(index, period) and @has_counted(index, period)
+    invariant @has_levels(index, period) and level == @levels[period]
+    invariant @has_no_debut(index, min(period, @first_debut))
+
+    figure = @editions[index].figure(@origin + period)
+    if figure != blank { level.add(figure) }
+    @compare(index, period, Estimate { figure, base }, newest)
+    @levels[period + 1] = level
+  }
+
+  proof pass_blanks(self, index, end, @histories.size)
+}
+
+inline fn Replay.compare(edit self, index: Size, period: Size, estimate: Estimate, newest: Int) {
+  proved require index < @editions.size, @has_followed(index, period), @has_counted(index, period)
+  proved require estimate == @column(period)[index], newest == @newest(index)
+  claim @is_same_job(old self)
+    and @levels == old @levels
+    and @end == old @end
+    and @base == old @base
+  claim @has_followed(index, period + 1) and @has_counted(index, period + 1)
+  claim @first_debut
+    == if revision.is_debut(@column(period), index) {
+      min(old @first_debut, period)
+    } else {
+      old @first_debut
     }
 
-    @levels[period + 1] = level
+  if estimate.figure == blank {
+    proof pass_blanks(self, index, period, period + 1)
+    return
+  }
+
+  if @histories[period].add(estimate, index) is some(change) {
+    @by_age[min(newest - period, @by_age.size - 1)].add(change)
+  } else if @histories[period].debut == index {
+    @first_debut = min(@first_debut, period)
   }
 }
 
@@ -73,24 +189,58 @@ inline fn Replay.was_printed(self, period: Size) -> Bool {
 }
 
 // Counts the figures that an edition keeps from the last one, on the same base.
-inline fn Replay.reprint(edit self, kept: Size, newest: Int) {
+inline fn Replay.reprint(edit self, index: Size, kept: Size, newest: Int) {
+  proved require index < @editions.size, @has_replayed(index), @keeps(index, kept)
+  proved require @base == @base_of(index), newest == @newest(index)
+  claim @is_same_job(old self) and @levels == old @levels
+  claim @has_followed(index, kept) and @has_counted(index, kept)
+
   pooled = @by_age.size - 1
   first_single = min(max(newest - pooled + 1, 0), kept)
+  proof pooled_reprints(self, index, first_single)
   @by_age[pooled].add_unchanged(@levels[first_single])
   for period in first_single..min(kept, newest + 1) {
+    invariant @is_same_job(old self) and @has_counted(index, period)
+
+    proof one_reprint(old self, index, period)
     @by_age[newest - period].add_unchanged(@levels[period + 1].less(@levels[period]))
   }
 
+  proof count_nothing(self, index, max(first_single, min(kept, newest + 1)), kept)
+
   // A history only needs to hear of the first time that a figure is reprinted.
+  proof follow_old_reprints(old self, index, min(@first_debut, kept))
   for period in @first_debut..kept {
-    if @was_printed(period) { @histories[period].repeat(@base) }
+    invariant @is_same_job(old self) and @has_followed(index, min(period, kept))
+
+    @repeat(index, period, @base)
   }
 }
 
 // Moves the figures that an edition keeps from the last one to its new base.
-fn Replay.rebase(edit self, kept: Size, base: BaseCode) {
+fn Replay.rebase(edit self, index: Size, kept: Size, base: BaseCode) {
+  proved require index < @editions.size, @has_replayed(index), @keeps(index, kept)
+  proved require base == @base_of(index), base != @base
+  claim @is_same_job(old self) and @levels == old @levels
+  claim @has_followed(index, kept) and @has_counted(index, kept)
+
+  proof count_nothing(self, index, 0, kept)
   for period in 0..kept {
-    if @was_printed(period) { @histories[period].repeat(base) }
+    invariant @is_same_job(old self) and @has_followed(index, period)
+
+    @repeat(index, period, base)
+  }
+}
+
+inline fn Replay.repeat(edit self, index: Size, period: Size, base: BaseCode) {
+  proved require index < @editions.size, base == @base_of(index), @keeps(index, period + 1)
+  proved require @has_followed(index, period), @has_levels(index - 1, period + 1)
+  claim @is_same_job(old self) and @has_followed(index, period + 1)
+
+  if @was_printed(period) {
+    @histories[period].repeat(base)
+  } else {
+    proof revision.blank_changes_nothing(@histories[period], @column(period), index)
   }
 }
 

@@ -24,7 +24,7 @@ pub fn add_section(
   name = printf.replace_control_chars(source.name)
   out.add(heading(name, editions))
 
-  found = Analysis.of(source, editions, max_age)
+  found = Analysis.of(editions, source.periods, source.ages, max_age)
   var rows = Table()
   for index, revisions in found.by_age {
     age = found.youngest + index

@@ -16,13 +16,58 @@ pub inline fn Level.less(self, part: Level) -> Level {
   Level { count: @count - part.count, total: @total - part.total }
 }
 
+// What claims ask of some revisions: how many there are, the size of what they revised, their sum,
+// the sum of their sizes, and how many are no more than a limit. Those decide every statistic.
+pub type Measure = count | level | sum | size | up_to(i128)
+
+pub spec fn Measure.of(self, before: Int, after: Int) -> Int {
+  match self {
+    :count => 1
+    :level => max(before, -before)
+    :sum => after - before
+    :size => max(after - before, before - after)
+    :up_to(limit) => Int(after - before <= limit)
+  }
+}
+
+pub spec fn Measure.of_unchanged(self, count: Int, total: Int) -> Int {
+  match self {
+    :count => count
+    :level => total
+    :sum | :size => 0
+    :up_to(limit) => if limit >= 0 { count } else { 0 }
+  }
+}
+
 // `revised` covers every figure that was compared with a later one. Most are reprinted unchanged,
 // and needn't be listed. An amount is in `small` if it fits there, where vectors can search it.
 pub type Tally { revised: Level = Level {}, small: List<i32> = [], large: List<i128> = [] }
 
-pub fn Tally.new() -> Tally { Tally {} }
+pub spec fn Tally.measure(self, measure: Measure) -> Int {
+  opaque
+
+  match measure {
+    :count => @revised.count
+    :level => @revised.total
+    :sum => @small.sum() + @large.sum()
+    :size => @small.sum(amount => max(amount, -amount)) + @large.sum(amount => max(amount, -amount))
+    :up_to(limit) => @small.count(amount => amount <= limit)
+      + @large.count(amount => amount <= limit)
+      + if limit >= 0 { @revised.count - @small.size - @large.size } else { 0 }
+  }
+}
+
+pub fn Tally.new() -> Tally {
+  claim every measure: Measure { result.measure(measure) == 0 }
+
+  Tally {}
+}
 
 pub inline fn Tally.add(edit self, change: Revision) {
+  claim every measure: Measure {
+    @measure(measure) == (old self).measure(measure) + measure.of(change.before, change.after)
+  }
+
   @revised.add(change.before)
   if change.after.checked_sub(change.before) is some(amount) and i32.of(amount) is some(fits) {
     @small.push(fits)
@@ -33,6 +78,11 @@ pub inline fn Tally.add(edit self, change: Revision) {
 
 // Adds figures that were reprinted as they were.
 pub inline fn Tally.add_unchanged(edit self, reprinted: Level) {
+  claim every measure: Measure {
+    @measure(measure)
+      == (old self).measure(measure) + measure.of_unchanged(reprinted.count, reprinted.total)
+  }
+
   @revised.count += reprinted.count
   @revised.total += reprinted.total
 }

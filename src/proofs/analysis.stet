@@ -1,0 +1,217 @@
+// Why the replay counts each revision once, though it doesn't visit the figures that are reprinted.
+part of analysis
+
+spec fn Replay.column(self, period: Int) -> [Estimate] { column_of(@editions, @origin + period) }
+
+spec fn Replay.base_of(self, index: Int) -> Int {
+  if 0 <= index < @editions.size {
+    @editions[index].heading.edition.base else no_base
+  } else {
+    no_base
+  }
+}
+
+spec fn Replay.newest(self, index: Int) -> Int {
+  require 0 <= index < @editions.size
+
+  @editions[index].month() - @origin - @youngest
+}
+
+spec fn Replay.is_same_job(self, earlier: Replay) -> Bool {
+  @editions == earlier.editions
+    and @origin == earlier.origin
+    and @youngest == earlier.youngest
+    and @histories.size == earlier.histories.size
+    and @levels.size == earlier.levels.size
+    and @by_age.size == earlier.by_age.size
+}
+
+spec fn Replay.question(self, slot: Int, measure: Measure) -> Question {
+  Question { measure, age: @youngest + slot, is_pooled: slot == @by_age.size - 1 }
+}
+
+// The tallies have the editions before this one, and this one's periods before `end`.
+spec fn Replay.has_counted(self, index: Int, end: Int) -> Bool {
+  every slot in 0..@by_age.size {
+    every measure: Measure {
+      @by_age[slot].measure(measure)
+        == @question(slot, measure)
+            .of_editions(@editions, index, @origin, @origin + @histories.size)
+          + @question(slot, measure).of_edition(@editions, index, @origin, @origin + end)
+    }
+  }
+}
+
+// So have the histories.
+spec fn Replay.has_followed(self, index: Int, end: Int) -> Bool {
+  every period in 0..@histories.size {
+    @histories[period].sums_up(@column(period), if period < end { index + 1 } else { index })
+  }
+}
+
+// How many figures an edition printed for the periods `start..end`.
+spec fn count_in(editions: [Reprint], index: Int, start: Int, end: Int) -> Int {
+  decreases end - start
+
+  if end <= start { return 0 }
+  count_in(editions, index, start, end - 1) + Int(printed(editions, index, end - 1) != blank)
+}
+
+// The sum of their sizes.
+spec fn total_in(editions: [Reprint], index: Int, start: Int, end: Int) -> Int {
+  decreases end - start
+
+  if end <= start { return 0 }
+  figure = printed(editions, index, end - 1)
+  total_in(editions, index, start, end - 1) + if figure == blank { 0 } else { max(figure, -figure) }
+}
+
+spec fn Replay.has_levels(self, index: Int, end: Int) -> Bool {
+  end < @levels.size and every period in 0..end + 1 {
+    @levels[period].count == count_in(@editions, index, @origin, @origin + period)
+      and @levels[period].total == total_in(@editions, index, @origin, @origin + period)
+  }
+}
+
+spec fn Replay.has_no_debut(self, index: Int, end: Int) -> Bool {
+  every period in 0..end { not revision.is_debut(@column(period), index) }
+}
+
+spec fn Replay.has_replayed(self, count: Int) -> Bool {
+  @by_age.size > 0
+    and @levels.size == @histories.size + 1
+    and @base == @base_of(count - 1)
+    and @has_followed(count, 0)
+    and @has_counted(count, 0)
+    and @has_levels(count - 1, @end)
+    and @has_no_debut(count - 1, @first_debut)
+    and if 0 < count <= @editions.size {
+      @end == max(@editions[count - 1].heading.periods.end - @origin, 0)
+    } else {
+      @end == 0
+    }
+}
+
+// The periods before `end` are as in the edition before.
+spec fn Replay.keeps(self, index: Int, end: Int) -> Bool {
+  0 <= index < @editions.size
+    and end <= @histories.size
+    and end <= @end
+    and (end == 0 or @origin + end <= @editions[index].heading.kept)
+}
+
+proof fn kept_levels(replay: Replay, index: Int, end: Int) {
+  require 0 <= end, replay.keeps(index, end), replay.has_levels(index - 1, end)
+  claim replay.has_levels(index, end)
+
+  (all, origin) = (replay.editions, replay.origin)
+  prove every period in 0..end + 1 {
+    count_in(all, index, origin, origin + period)
+        == count_in(all, index - 1, origin, origin + period)
+      and total_in(all, index, origin, origin + period)
+        == total_in(all, index - 1, origin, origin + period)
+  }
+}
+
+proof fn blank_levels(all: [Reprint], index: Int, origin: Int, start: Int, end: Int) {
+  require 0 <= start, every period in start..end { printed(all, index, origin + period) == blank }
+  claim every period in start..end + 1 {
+    count_in(all, index, origin, origin + period) == count_in(all, index, origin, origin + start)
+      and total_in(all, index, origin, origin + period)
+        == total_in(all, index, origin, origin + start)
+  }
+}
+
+// Passes over periods that have no revision, or none of an age that has a tally.
+proof fn count_nothing(replay: Replay, index: Int, start: Int, end: Int) {
+  require 0 <= index < replay.editions.size, 0 <= start <= end, replay.has_counted(index, start)
+  require every period in start..end {
+    not is_revised(replay.column(period), index) or period > replay.newest(index)
+  }
+
+  decreases end - start
+  claim replay.has_counted(index, end)
+
+  if start < end { count_nothing(replay, index, start, end - 1) }
+}
+
+proof fn pass_blanks(replay: Replay, index: Int, start: Int, end: Int) {
+  require 0 <= index < replay.editions.size, 0 <= start <= end
+  require replay.has_counted(index, start), replay.has_followed(index, start)
+  require every period in start..end {
+    printed(replay.editions, index, replay.origin + period) == blank
+  }
+
+  claim replay.has_counted(index, end) and replay.has_followed(index, end)
+
+  count_nothing(replay, index, start, end)
+  prove every period in start..min(end, replay.histories.size) {
+    replay.histories[period].sums_up(replay.column(period), index + 1)
+  } by {
+    revision.blank_changes_nothing(replay.histories[period], replay.column(period), index)
+  }
+}
+
+// A figure that's kept on the same base is a revision of zero.
+proof fn one_reprint(replay: Replay, index: Int, period: Int) {
+  require 0 <= period,
+    replay.keeps(index, period + 1),
+    replay.base_of(index) == replay.base_of(index - 1)
+
+  spec figure = printed(replay.editions, index - 1, replay.origin + period)
+  claim every slot in 0..replay.by_age.size {
+    every measure: Measure {
+      replay.question(slot, measure).of_figure(replay.editions, index, replay.origin + period)
+        == if figure != blank
+            and slot == min(replay.newest(index) - period, replay.by_age.size - 1) {
+              measure.of(figure, figure)
+            } else {
+              0
+            }
+    }
+  }
+}
+
+// So the oldest of them can all be pooled at once.
+proof fn pooled_reprints(replay: Replay, index: Int, end: Int) {
+  require 0 <= end, replay.keeps(index, end), replay.base_of(index) == replay.base_of(index - 1)
+  require end == 0 or replay.newest(index) - (end - 1) >= replay.by_age.size - 1
+  decreases end
+
+  spec all = replay.editions
+  spec origin = replay.origin
+  claim every slot in 0..replay.by_age.size {
+    every measure: Measure {
+      replay.question(slot, measure).of_edition(all, index, origin, origin + end)
+        == if slot < replay.by_age.size - 1 {
+          0
+        } else {
+          measure.of_unchanged(
+            count_in(all, index - 1, origin, origin + end),
+            total_in(all, index - 1, origin, origin + end),
+          )
+        }
+    }
+  }
+
+  if end > 0 {
+    pooled_reprints(replay, index, end - 1)
+    one_reprint(replay, index, end - 1)
+  }
+}
+
+proof fn follow_old_reprints(replay: Replay, index: Int, end: Int) {
+  require 0 <= end, replay.keeps(index, end), replay.base_of(index) == replay.base_of(index - 1)
+  require replay.has_followed(index, 0), replay.has_no_debut(index - 1, end)
+  claim replay.has_followed(index, end)
+
+  prove every period in 0..end {
+    replay.histories[period].sums_up(replay.column(period), index + 1)
+  } by {
+    if replay.column(period)[index].figure == blank {
+      revision.blank_changes_nothing(replay.histories[period], replay.column(period), index)
+    } else {
+      revision.reprint_changes_nothing(replay.histories[period], replay.column(period), index)
+    }
+  }
+}
