@@ -65,6 +65,54 @@ pub spec fn Question.of_editions(
   @of_editions(editions, count - 1, start, end) + @of_edition(editions, count - 1, start, end)
 }
 
+// The edition that gave a period its first figure.
+pub spec fn debut_of(editions: [Reprint], period: Int) -> Int? {
+  column_of(editions, period).find_where(estimate => estimate.figure != blank)
+}
+
+// No earlier edition had reached this period. In the oldest, it also has to be the newest figure.
+pub spec fn has_first_estimate(editions: [Reprint], periods: Span, period: Int) -> Bool {
+  debut = debut_of(editions, period) else return false
+  is_oldest = every other in periods.start..periods.end {
+    (debut_of(editions, other) else debut) >= debut
+  }
+
+  every later in period + 1..periods.end {
+    if debut_of(editions, later) is some(index) {
+      index > debut or (index == debut and not is_oldest)
+    }
+  }
+}
+
+// A measure of the changes from first estimates to the last figures on their bases, for the periods
+// from `start` on.
+pub spec fn first_to_last(measure: Measure, editions: [Reprint], periods: Span, start: Int) -> Int {
+  decreases periods.end - start
+
+  if start >= periods.end { return 0 }
+  later = first_to_last(measure, editions, periods, start + 1)
+  column = column_of(editions, start)
+  first = debut_of(editions, start) else return later
+  last = revision.end_of_first_base(column, column.size)
+  if last <= first or not has_first_estimate(editions, periods, start) { return later }
+  later + measure.of(column[first].figure, column[last].figure)
+}
+
+// Whether figures only ever changed along with the base year.
+pub spec fn was_only_rebased(editions: [Reprint]) -> Bool {
+  every a in 0..editions.size {
+    every b in 0..editions.size {
+      every period: Int {
+        (one, other) = (printed(editions, a, period), printed(editions, b, period))
+        one == blank
+          or other == blank
+          or one == other
+          or editions[a].heading.edition.base != editions[b].heading.edition.base
+      }
+    }
+  }
+}
+
 pub simd fn Analysis.of(editions: [Reprint], periods: Span, ages: Span, max_age: Size) -> Analysis {
   // Each age up to `max_age` has a tally of its own.
   claim result.youngest == ages.start
@@ -80,6 +128,17 @@ pub simd fn Analysis.of(editions: [Reprint], periods: Span, ages: Span, max_age:
           is_pooled: slot == result.by_age.size - 1,
         }.of_editions(editions, editions.size, periods.start, periods.end)
     }
+  }
+
+  claim every measure: Measure {
+    result.first_estimates.measure(measure)
+      == first_to_last(measure, editions, periods, periods.start)
+  }
+
+  // A mere rebasing shows no revision.
+  claim if was_only_rebased(editions) {
+    result.first_estimates.measure(:size) == 0
+      and every each in result.by_age { each.measure(:size) == 0 }
   }
 
   single_ages = max(min(max_age, ages.end - 1) + 1 - ages.start, 0)
@@ -102,7 +161,18 @@ pub simd fn Analysis.of(editions: [Reprint], periods: Span, ages: Span, max_age:
     replay.add(index)
   }
 
-  first_estimates = tally_first_estimates(replay.histories)
+  first_estimates =
+    tally_first_estimates(replay.histories, proof_only(editions), proof_only(periods))
+  prove if was_only_rebased(editions) {
+    first_estimates.measure(:size) == 0
+      and every slot in 0..replay.by_age.size { replay.by_age[slot].measure(:size) == 0 }
+  } by {
+    no_first_estimate_moves(editions, periods, periods.start)
+    prove every slot in 0..replay.by_age.size { replay.by_age[slot].measure(:size) == 0 } by {
+      no_edition_revises(replay.question(slot, :size), editions, editions.size, periods)
+    }
+  }
+
   Analysis { youngest: ages.start, by_age: take replay.by_age, first_estimates }
 }
 
@@ -246,12 +316,48 @@ inline fn Replay.repeat(edit self, index: Size, period: Size, base: BaseCode) {
 
 // A period's earliest figure is a first estimate only if it took the series forward. The history in
 // the oldest edition has been revised already, and history that's added later was never news.
-fn tally_first_estimates(histories: [History]) -> Tally {
+fn tally_first_estimates(
+  histories: [History],
+  editions: ProofOnly<[Reprint]>,
+  periods: ProofOnly<Span>,
+) -> Tally {
+  proved require histories.size == periods.size()
+  proved require every at, history in histories {
+    history.sums_up(column_of(editions, periods.start + at), editions.size)
+  }
+
+  claim every measure: Measure {
+    result.measure(measure) == first_to_last(measure, editions, periods, periods.start)
+  }
+
+  prove every at, history in histories { history.debut == debut_of(editions, periods.start + at) }
+  prove every period in periods.start..periods.end {
+    histories[period - periods.start].debut == debut_of(editions, period)
+  }
+
   oldest_edition = histories.filter_map(history => history.debut).min()
 
   var totals = Tally(), earliest_of_later: Int? = none
-  for history in reverse histories {
+  for at, history in reverse histories {
+    invariant every measure: Measure {
+      totals.measure(measure) == first_to_last(measure, editions, periods, periods.start + at)
+    }
+
+    invariant every later in periods.start + at..periods.end {
+      if debut_of(editions, later) is some(index) {
+        earliest_of_later is some(least) and least <= index
+      }
+    }
+
+    invariant earliest_of_later is none or any later in periods.start + at..periods.end {
+      debut_of(editions, later) == earliest_of_later
+    }
+
     debut = history.debut else continue
+    prove (oldest_edition == debut) == every other in periods.start..periods.end {
+      (debut_of(editions, other) else debut) >= debut
+    }
+
     if earliest_of_later is some(earliest) {
       if debut > earliest or (debut == earliest and oldest_edition == debut) { continue }
     }

@@ -1,7 +1,7 @@
 // The words and tables of the report.
 import printf
 import unicode { Align }
-import ./analysis { Analysis }
+import ./analysis { Analysis, first_to_last }
 import ./archive { Series }
 import ./buffer { Buffer }
 import ./calendar
@@ -20,6 +20,30 @@ pub fn add_section(
   max_age: Size,
   significance: Significance,
 ) -> Flag? {
+  // The verdict rests on how many first estimates were revised up, and how many down.
+  claim before lean.judge(up, down, threshold) {
+    threshold == significance
+      and any Series.reprints(_) returned editions {
+        periods = source.periods
+        up
+            == first_to_last(:count, editions, periods, periods.start)
+              - first_to_last(:up_to(0), editions, periods, periods.start)
+          and down == first_to_last(:up_to(-1), editions, periods, periods.start)
+      }
+  }
+
+  // There's a verdict if any was compared, and the series is flagged as that says.
+  claim any Series.reprints(_) returned editions {
+    (lean.judge called)
+      == (first_to_last(:count, editions, source.periods, source.periods.start) != 0)
+  }
+
+  claim if result is some(flag) {
+    any lean.judge(_, _, _) returned some(way) { flag.cells.size > 1 and flag.cells[1] == way.name }
+  } else {
+    lean.judge never returned some(_)
+  }
+
   editions = source.reprints()
   name = printf.replace_control_chars(source.name)
   out.add(heading(name, editions))

@@ -42,6 +42,7 @@ pub spec fn Measure.of_unchanged(self, count: Int, total: Int) -> Int {
 // `revised` covers every figure that was compared with a later one. Most are reprinted unchanged,
 // and needn't be listed. An amount is in `small` if it fits there, where vectors can search it.
 pub type Tally { revised: Level = Level {}, small: List<i32> = [], large: List<i128> = [] }
+  claim every amount in @large { amount != 0 }
 
 pub spec fn Tally.measure(self, measure: Measure) -> Int {
   opaque
@@ -90,8 +91,19 @@ pub inline fn Tally.add_unchanged(edit self, reprinted: Level) {
 // A number with two decimal places. A Decimal is too narrow for the largest revisions.
 pub data Hundredths { units: i128 }
 
+// Whether this is the nearest to a ratio, with a half going away from zero.
+pub spec fn Hundredths.is_nearest(self, numerator: Int, denominator: Int) -> Bool {
+  excess = 2 * (@units * denominator - 100 * numerator)
+  if numerator < 0 {
+    -denominator <= excess < denominator
+  } else {
+    -denominator < excess <= denominator
+  }
+}
+
 fn Hundredths.of_ratio(numerator: i128, denominator: i128) -> Hundredths {
   require denominator >= 1
+  claim result.is_nearest(numerator, denominator)
 
   Hundredths { units: (100 * numerator).div_round(denominator, :half_up) else never }
 }
@@ -109,13 +121,24 @@ pub data Summary {
 
 // Returns none if nothing was compared.
 pub fn Tally.summary(self) -> Summary? {
+  claim (result is none) == (@measure(:count) == 0)
+  claim if result is some(found) {
+    found.count == @measure(:count)
+      and found.up == @measure(:count) - @measure(:up_to(0))
+      and found.down == @measure(:up_to(-1))
+      and found.mean.is_nearest(@measure(:sum), found.count)
+      and found.mean_size.is_nearest(@measure(:size), found.count)
+      and if found.relative_size is some(percent) {
+        percent.is_nearest(100 * @measure(:size), @measure(:level))
+      } else {
+        @measure(:level) == 0
+      }
+  }
+
   Level { count, total } = @revised
   if count == 0 { return none }
 
-  var sums = Sums {}
-  for batch in @small.chunks(max_batch) { sums.add_small(batch) }
-  for amount in @large { sums.add_large(amount) }
-
+  sums = Sums.of(@small, @large)
   lower = @nth((count - 1) / 2, sums)
   upper = if count % 2 == 1 { lower } else { @nth(count / 2, sums) }
   Summary {
@@ -131,11 +154,49 @@ pub fn Tally.summary(self) -> Summary? {
 
 data Sums { up: Size = 0, down: Size = 0, amount: i128 = 0, size: i128 = 0, largest_small: Int = 0 }
 
+fn Sums.of(small: [i32], large: [i128]) -> Sums {
+  proved require every amount in large { amount != 0 }
+  claim result.cover(small, large)
+
+  var sums = Sums {}, start: Size = 0
+  while start < small.size {
+    invariant start <= small.size and sums.cover(small[..start], [])
+
+    end = min(start + max_batch, small.size)
+    sums.add_small(small[start..end])
+    start = end
+  }
+
+  for at, amount in large {
+    invariant sums.cover(small, large[..at])
+
+    sums.add_large(amount)
+  }
+
+  sums
+}
+
+spec fn Sums.cover(self, small: [i32], large: [i128]) -> Bool {
+  @up
+      == small.size
+        - small.count(amount => amount <= 0)
+        + large.size
+        - large.count(amount => amount <= 0)
+    and @down == small.count(amount => amount <= -1) + large.count(amount => amount <= -1)
+    and @amount == small.sum() + large.sum()
+    and @size
+      == small.sum(amount => max(amount, -amount)) + large.sum(amount => max(amount, -amount))
+}
+
 // The sum of this many small amounts fits in an Int.
 const max_batch = 1 << 30
 
 simd fn Sums.add_small(edit self, amounts: [i32]) {
   require amounts.size <= max_batch
+  claim @up == old @up + amounts.size - amounts.count(amount => amount <= 0)
+  claim @down == old @down + amounts.count(amount => amount <= -1)
+  claim @amount == old @amount + amounts.sum()
+  claim @size == old @size + amounts.sum(amount => max(amount, -amount))
 
   simd512.enable()
   var up = 0, down = 0, sum = 0, size = 0, largest = 0

@@ -215,3 +215,38 @@ proof fn follow_old_reprints(replay: Replay, index: Int, end: Int) {
     }
   }
 }
+
+proof fn no_figure_is_revised(
+  question: Question,
+  editions: [Reprint],
+  index: Int,
+  periods: Span,
+  end: Int,
+) {
+  require was_only_rebased(editions), question.measure is :size, end <= periods.end
+  decreases end - periods.start
+  claim question.of_edition(editions, index, periods.start, end) == 0
+
+  if end > periods.start {
+    no_figure_is_revised(question, editions, index, periods, end - 1)
+  }
+}
+
+proof fn no_edition_revises(question: Question, editions: [Reprint], count: Int, periods: Span) {
+  require was_only_rebased(editions), question.measure is :size
+  decreases count
+  claim question.of_editions(editions, count, periods.start, periods.end) == 0
+
+  if count > 0 {
+    no_edition_revises(question, editions, count - 1, periods)
+    no_figure_is_revised(question, editions, count - 1, periods, periods.end)
+  }
+}
+
+proof fn no_first_estimate_moves(editions: [Reprint], periods: Span, start: Int) {
+  require was_only_rebased(editions), start >= periods.start
+  decreases periods.end - start
+  claim first_to_last(:size, editions, periods, start) == 0
+
+  if start < periods.end { no_first_estimate_moves(editions, periods, start + 1) }
+}
