@@ -12,9 +12,56 @@ pub data Buffer { bytes: List<u8> = [], size: Size = 0 }
 
 pub fn Buffer.written(self) -> [u8] { @bytes[..@size] }
 
+// Whether the first `count` bytes of both are the same.
+pub spec fn start_alike(bytes: [u8], others: [u8], count: Int) -> Bool {
+  count <= bytes.size and count <= others.size and every at in 0..count { bytes[at] == others[at] }
+}
+
+// Whether all that was written to an earlier buffer is still there.
+pub spec fn Buffer.extends(self, earlier: Buffer) -> Bool {
+  earlier.size <= @size
+    and start_alike(@bytes, earlier.bytes, min(earlier.size, earlier.bytes.size))
+}
+
+spec fn byte_at(bytes: [u8], at: Int, is_wanted: Bool) -> Int {
+  if is_wanted and 0 <= at < bytes.size { bytes[at] } else { 0 }
+}
+
+// Up to eight bytes as a little-endian word, without those that follow them.
+pub spec fn word_at(bytes: [u8], at: Int, count: Int) -> u64 {
+  opaque
+
+  u64(
+    byte_at(bytes, at, count > 0)
+      + 0x100 * byte_at(bytes, at + 1, count > 1)
+      + 0x1_0000 * byte_at(bytes, at + 2, count > 2)
+      + 0x100_0000 * byte_at(bytes, at + 3, count > 3)
+      + 0x1_0000_0000 * byte_at(bytes, at + 4, count > 4)
+      + 0x100_0000_0000 * byte_at(bytes, at + 5, count > 5)
+      + 0x1_0000_0000_0000 * byte_at(bytes, at + 6, count > 6)
+      + 0x100_0000_0000_0000 * byte_at(bytes, at + 7, count > 7)
+  )
+}
+
+pub spec fn low_part(word: u64, count: Int) -> u64 {
+  if count <= 0 { 0 } else if count >= 8 { word } else { word & ((u64(1) << (8 * count)) - 1) }
+}
+
+pub proof fn word_is_loaded(bytes: [u8], at: Int, count: Int) {
+  require 0 <= at <= bytes.size - 8, 0 <= count <= 8
+  claim word_at(bytes, at, count) == low_part(bytes.load_le64(at), count) by { cases count }
+}
+
+pub proof fn word_is_kept(bytes: [u8], others: [u8], at: Int, count: Int) {
+  require start_alike(bytes, others, at + count)
+  claim word_at(bytes, at, count) == word_at(others, at, count)
+}
+
 // Makes room to write this many more bytes, with `slack` after them. It adds a little more, so that
 // most calls have nothing to do.
 pub inline fn Buffer.make_room(edit self, count: Size) {
+  claim @size == old @size and @extends(old self) and @size + count + slack <= @bytes.size
+
   needed = @size + count + slack
   if needed > @bytes.size { @bytes.grow_to(needed + min(@size + 32, 512), 0) }
 }
@@ -27,6 +74,9 @@ pub inline fn Buffer.add(edit self, more: [u8]) {
 
 // Adds the low bytes of a word. The caller has made room for them.
 pub inline fn Buffer.add_word(edit self, word: u64, count: Size) {
+  claim @size == old @size + count and @bytes.size == old @bytes.size and @extends(old self)
+  claim old @size + 8 <= @bytes.size and @bytes.load_le64(old @size) == word
+
   @bytes.store_le64(@size, word)
   @size += count
 }

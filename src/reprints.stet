@@ -1,7 +1,9 @@
 // A compact log of a series' editions. An edition mostly reprints the one before it, so the log
 // holds only its figures from the first one that changed.
+part proofs/reprints
+
 import time { Date }
-import ./buffer { Buffer, prefetch_bytes }
+import ./buffer { Buffer, low_part, prefetch_bytes, start_alike, word_at }
 import ./calendar { Month }
 import ./edition { Base, Edition }
 import ./figures { Figure, blank }
@@ -68,6 +70,21 @@ const origin = Heading {
 const short_bytes = 5
 const long_bytes = 21
 
+// An edition as it was given to a log.
+pub spec data Entry { heading: Heading, cells: List<Figure> }
+
+pub spec fn Reprint.gives(self, entry: Entry) -> Bool {
+  @heading == entry.heading
+    and entry.cells.size == @heading.periods.size()
+    and every period in @heading.periods.start..@heading.periods.end {
+      @logged(period) == entry.cells[period - @heading.periods.start]
+    }
+}
+
+pub spec fn are_given(all: [Reprint], entries: [Entry]) -> Bool {
+  all.size == entries.size and every index in 0..all.size { all[index].gives(entries[index]) }
+}
+
 // A log is orderly if each of its editions may follow the one before.
 pub type Log {
   buffer: Buffer = Buffer {},
@@ -75,24 +92,43 @@ pub type Log {
   last: Heading = origin,
   pub readonly count: Size = 0,
   pub readonly is_orderly: Bool = true,
+  pub readonly entries: ProofOnly<List<Entry>> = proof_only([]),
+  places: ProofOnly<List<Place>> = proof_only([]),
+}
+  claim @count == @entries.size and @last == heading_before(@entries, @count)
+  claim @count == 0 or @first == @entries[0].heading.edition
+  claim @is_orderly == are_in_order(@entries)
+  claim holds(@buffer, @entries, @places)
+
+pub spec fn are_in_order(entries: [Entry]) -> Bool {
+  every index in 1..entries.size {
+    entries[index].heading.edition.may_follow(entries[index - 1].heading.edition)
+  }
 }
 
-pub fn Log.new() -> Log { Log {} }
+pub fn Log.new() -> Log {
+  claim result.entries.is_empty()
+
+  Log {}
+}
 
 pub inline fn Log.add(edit self, heading: Heading, cells: [Figure]) {
   require cells.size == heading.periods.size()
+  claim @entries == old @entries + [Entry { heading, cells }]
 
   width = width_of(cells)
   @buffer.make_room(long_bytes + width * cells.size)
-  @add_heading(heading, width)
+  add_heading(edit @buffer, @last, heading, width)
+  spec headed = @buffer
+  add_cells(edit @buffer, cells, width)
 
-  lowest = blank >> (64 - 8 * width)
-  edit room = @buffer.bytes[@buffer.size..]
-  for index, figure in cells {
-    room.store_le64(index * width, u64.wrap(max(figure, lowest)))
-  }
-
-  @buffer.size += width * cells.size
+  spec place = Place { start: old @buffer.size, cells: headed.size, end: @buffer.size, width }
+  proof heading_is_kept(
+    headed.bytes, @buffer.bytes, place.start, place.cells, @last, heading, width,
+  )
+  proof one_more_entry(old @buffer, @buffer, @entries, @places, Entry { heading, cells }, place)
+  @entries = proof_only(@entries + [Entry { heading, cells }])
+  @places = proof_only(@places + [place])
 
   if @count == 0 {
     @first = heading.edition
@@ -118,46 +154,117 @@ pub fn are_orderly(logs: [Log]) -> Bool {
 }
 
 inline fn width_of(cells: [Figure]) -> Width {
+  claim every figure in cells { fits(figure, result) }
+
   // The shift makes room for a sign, and drops a blank's only bit.
   var bits: u64 = 1
-  for figure in cells { bits |= u64.wrap(max(figure, 0 -% figure)) <<% 1 }
+  for at, figure in cells {
+    invariant bits >= 1
+      and every earlier in cells[..at] { earlier == blank or 2 * max(earlier, -earlier) <= bits }
+
+    bits |= u64.wrap(max(figure, 0 -% figure)) <<% 1
+  }
+
   (bits.bit_width() + 7) / 8
 }
 
-inline fn Log.add_heading(edit self, heading: Heading, width: Width) {
+inline fn add_heading(edit out: Buffer, last: Heading, heading: Heading, width: Width) {
+  claim out.extends(old out)
+    and out.bytes.size == old out.bytes.size
+    and out.size <= old out.size + long_bytes
+  claim has_heading(out.bytes, old out.size, out.size, last, heading, width)
+
   Heading { edition: published, row, kept, periods } = heading
   common = ((width - 1) << 1) | (published.date.day << 4)
-  months = u64.wrap(published.month() - @last.edition.month() + 4)
-  shift = u64.wrap(periods.start - @last.periods.start + 128)
-  rows = u64.wrap(row - @last.row)
+  months = u64.wrap(published.month() - last.edition.month() + 4)
+  shift = u64.wrap(periods.start - last.periods.start + 128)
+  rows = u64.wrap(row - last.row)
   count = u64(periods.size())
 
-  is_routine = published.base == @last.edition.base and kept == periods.start
+  is_routine = published.base == last.edition.base and kept == periods.start
   if is_routine and months < 8 and shift < 256 and count < 256 and rows < 4096 {
     word = u64(common) | (months << 9) | (shift << 12) | (count << 20) | (rows << 28)
-    @buffer.add_word(word, short_bytes)
+    proof short_fields(word, width, published.date.day, months, shift, count, rows)
+    out.add_word(word, short_bytes)
+    proof buffer.word_is_loaded(out.bytes, old out.size, 5)
   } else {
     base = published.base.map(year => year + 1) else 0
-    @buffer.add_word(u64(1 | common | (published.month() << 9) | (base << 26)), 5)
-    @buffer.add_word(u64(kept | (periods.start << 20) | (periods.end << 40)), 8)
-    @buffer.add_word(u64(row), 8)
+    word = u64(1 | common | (published.month() << 9) | (base << 26))
+    proof long_fields(word, width, published.date.day, published.month(), base)
+    out.add_word(word, 5)
+    spec begun = out.bytes
+    proof buffer.word_is_loaded(begun, old out.size, 5)
+    places = u64(kept | (periods.start << 20) | (periods.end << 40))
+    proof place_fields(places, kept, periods.start, periods.end)
+    out.add_word(places, 8)
+    prove out.bytes.load_le64(old out.size + 5) == places
+    out.add_word(u64(row), 8)
+    proof buffer.word_is_kept(begun, out.bytes, old out.size, 5)
+    proof buffer.word_is_loaded(out.bytes, old out.size + 5, 8)
+    proof buffer.word_is_loaded(out.bytes, old out.size + 13, 8)
+    prove word_at(out.bytes, old out.size + 5, 8) == places
   }
 }
 
-pub fn Log.shrink(edit self) { @buffer.shrink() }
+inline fn add_cells(edit out: Buffer, cells: [Figure], width: Width) {
+  proved require every figure in cells { fits(figure, width) }
+  claim out.extends(old out) and out.bytes.size == old out.bytes.size
+  claim out.size == old out.size + width * cells.size
+  claim has_cells(out.bytes, old out.size, width, cells, cells.size)
+
+  lowest = blank >> (64 - 8 * width)
+  edit room = out.bytes[out.size..]
+  for index, figure in cells {
+    invariant has_cells(room, 0, width, cells, index)
+
+    spec before = room
+    room.store_le64(index * width, u64.wrap(max(figure, lowest)))
+    proof cells_are_kept(before, room, 0, width, cells, index)
+    proof figure_reads_back(figure, width)
+    proof figure_is_loaded(room, index * width, width)
+  }
+
+  spec filled = room
+  proof cells_are_moved(filled, out.bytes, out.size, width, cells)
+  out.size += width * cells.size
+}
+
+pub fn Log.shrink(edit self) {
+  claim @entries == old @entries
+
+  @buffer.shrink()
+  proof entries_are_kept(old @buffer, @buffer, @entries, @places)
+}
 
 inline fn field(word: u64, start: Int, bits: Int) -> Int {
+  require 0 <= start < 64, 0 <= bits < 63
+  claim never panics
+
   Int((word >> start) & ((u64(1) << bits) - 1))
 }
 
 // The editions, in the order in which they were added.
 pub fn Log.reprints(self) -> List<Reprint> {
+  // Each comes back with its heading, and with every integer and every blank.
+  claim are_given(result, @entries)
+
   var all = List<Reprint>()
   all.reserve(@count)
 
   bytes = @buffer.bytes[..]
   var at: Size = 0, month = 0, base: Base = none, row: Size = 0, start = 0
   while at < @buffer.size {
+    spec last = heading_before(@entries, all.size)
+
+    invariant all.size <= @count and at == end_before(@places, all.size)
+    invariant (month, base, row, start)
+      == (last.edition.month(), last.edition.base, last.row, last.periods.start)
+    invariant every index in 0..all.size { all[index].gives(@entries[index]) }
+
+    spec entry = @entries[all.size]
+    spec place = @places[all.size]
+    prove has_heading(bytes, at, place.cells, last, entry.heading, place.width)
+    proof heading_is_loaded(bytes, at, place.cells, last, entry.heading, place.width)
     bytes.prefetch(at + prefetch_bytes)
     word = bytes.load_le64(at)
     var kept = 0, end = 0
@@ -179,7 +286,10 @@ pub fn Log.reprints(self) -> List<Reprint> {
     date = Date { year: month / 12, month: month % 12 + 1, day: field(word, 4, 5) }
     heading = Heading { edition: Edition { date, base }, row, kept, periods: Span { start, end } }
     width = field(word, 1, 3) + 1
-    all.push(Reprint { heading, width, bytes: bytes[at..] })
+    prove heading == entry.heading and width == place.width and at == place.cells
+    reprint = Reprint { heading, width, bytes: bytes[at..] }
+    proof cells_are_loaded(reprint, bytes, at, entry)
+    all.push(reprint)
     at += width * (end - start)
   }
 

@@ -1,0 +1,303 @@
+// How a log's bytes hold its editions, and why they read back.
+part of reprints
+
+// Where an entry's heading starts, where its cells do, and where they end.
+spec data Place { start: Int, cells: Int, end: Int, width: Int }
+
+spec fn heading_before(entries: [Entry], index: Int) -> Heading {
+  if 0 < index <= entries.size { entries[index - 1].heading } else { origin }
+}
+
+spec fn end_before(places: [Place], index: Int) -> Int {
+  if 0 < index <= places.size { places[index - 1].end } else { 0 }
+}
+
+// Whether a heading is given by its first word, and by two more if it's long.
+spec fn spells(
+  word: u64,
+  places: u64,
+  row: u64,
+  size: Int,
+  last: Heading,
+  heading: Heading,
+  width: Int,
+) -> Bool {
+  Heading { edition: published, kept, periods, .. } = heading
+  width == field(word, 1, 3) + 1
+    and published.date.day == field(word, 4, 5)
+    and if field(word, 0, 1) == 0 {
+      size == short_bytes
+        and published.month() == last.edition.month() + field(word, 9, 3) - 4
+        and published.base == last.edition.base
+        and periods.start == last.periods.start + field(word, 12, 8) - 128
+        and periods.end == periods.start + field(word, 20, 8)
+        and kept == periods.start
+        and heading.row == last.row + field(word, 28, 12)
+    } else {
+      size == long_bytes
+        and published.month() == field(word, 9, 17)
+        and (published.base else -1) == field(word, 26, 14) - 1
+        and kept == field(places, 0, 20)
+        and periods.start == field(places, 20, 20)
+        and periods.end == field(places, 40, 20)
+        and heading.row == row
+    }
+}
+
+proof fn short_fields(
+  word: u64,
+  width: Width,
+  day: Int,
+  months: u64,
+  shift: u64,
+  count: u64,
+  rows: u64,
+) {
+  require 0 <= day < 32, months < 8, shift < 256, count < 256, rows < 4096
+  require word
+    == u64(((width - 1) << 1) | (day << 4))
+      | (months << 9)
+      | (shift << 12)
+      | (count << 20)
+      | (rows << 28)
+
+  spec low = low_part(word, 5)
+  claim field(low, 0, 1) == 0 and field(low, 1, 3) == width - 1 and field(low, 4, 5) == day
+  claim field(low, 9, 3) == months and field(low, 12, 8) == shift
+  claim field(low, 20, 8) == count and field(low, 28, 12) == rows
+}
+
+proof fn long_fields(word: u64, width: Width, day: Int, month: Month, base: Int) {
+  require 0 <= day < 32, 0 <= base <= 10_000
+  require word == 1 | (((width - 1) << 1) | (day << 4)) | (month << 9) | (base << 26)
+
+  spec low = low_part(word, 5)
+  claim field(low, 0, 1) == 1 and field(low, 1, 3) == width - 1 and field(low, 4, 5) == day
+  claim field(low, 9, 17) == month and field(low, 26, 14) == base
+}
+
+proof fn place_fields(word: u64, kept: Position, start: Position, end: Position) {
+  require word == kept | (start << 20) | (end << 40), kept <= start <= end
+  claim field(word, 0, 20) == kept and field(word, 20, 20) == start and field(word, 40, 20) == end
+}
+
+spec fn has_heading(
+  bytes: [u8],
+  start: Int,
+  end: Int,
+  last: Heading,
+  heading: Heading,
+  width: Int,
+) -> Bool {
+  opaque
+
+  claim if result { 1 <= width <= 8 and start < end }
+
+  spells(
+    word_at(bytes, start, 5),
+    word_at(bytes, start + 5, 8),
+    word_at(bytes, start + 13, 8),
+    end - start,
+    last,
+    heading,
+    width,
+  )
+}
+
+proof fn heading_is_kept(
+  bytes: [u8],
+  others: [u8],
+  start: Int,
+  end: Int,
+  last: Heading,
+  heading: Heading,
+  width: Int,
+) {
+  require has_heading(bytes, start, end, last, heading, width), start_alike(bytes, others, end)
+  claim has_heading(others, start, end, last, heading, width)
+
+  buffer.word_is_kept(bytes, others, start, 5)
+  if end - start == long_bytes {
+    buffer.word_is_kept(bytes, others, start + 5, 8)
+    buffer.word_is_kept(bytes, others, start + 13, 8)
+  }
+}
+
+proof fn heading_is_loaded(
+  bytes: [u8],
+  start: Int,
+  end: Int,
+  last: Heading,
+  heading: Heading,
+  width: Int,
+) {
+  require has_heading(bytes, start, end, last, heading, width), 0 <= start, end + 8 <= bytes.size
+  claim spells(
+    bytes.load_le64(start),
+    word_at(bytes, start + 5, 8),
+    word_at(bytes, start + 13, 8),
+    end - start,
+    last,
+    heading,
+    width,
+  )
+  claim if end - start == long_bytes {
+    word_at(bytes, start + 5, 8) == bytes.load_le64(start + 5)
+      and word_at(bytes, start + 13, 8) == bytes.load_le64(start + 13)
+  }
+
+  buffer.word_is_loaded(bytes, start, 5)
+  if end - start == long_bytes {
+    buffer.word_is_loaded(bytes, start + 5, 8)
+    buffer.word_is_loaded(bytes, start + 13, 8)
+  }
+}
+
+spec fn fits(figure: Int, width: Int) -> Bool {
+  1 <= width <= 8 and (figure == blank or 2 * max(figure, -figure) < 1 << (8 * width))
+}
+
+proof fn figure_reads_back(figure: Int, width: Width) {
+  require fits(figure, width)
+  claim figure_in(u64.wrap(max(figure, blank >> (64 - 8 * width))), width) == figure by {
+    cases width
+  }
+}
+
+spec fn figure_at(bytes: [u8], at: Int, width: Int) -> Figure {
+  opaque
+
+  if 1 <= width <= 8 { figure_in(word_at(bytes, at, width), width) } else { blank }
+}
+
+proof fn figure_is_loaded(bytes: [u8], at: Int, width: Width) {
+  require 0 <= at <= bytes.size - 8
+  claim figure_at(bytes, at, width) == figure_in(bytes.load_le64(at), width)
+
+  buffer.word_is_loaded(bytes, at, width)
+  high_bytes_are_ignored(bytes.load_le64(at), width)
+}
+
+proof fn high_bytes_are_ignored(word: u64, width: Width) {
+  claim figure_in(low_part(word, width), width) == figure_in(word, width) by { cases width }
+}
+
+spec fn has_cells(bytes: [u8], start: Int, width: Int, cells: [Figure], count: Int) -> Bool {
+  count <= cells.size and every index in 0..count {
+    figure_at(bytes, start + index * width, width) == cells[index]
+  }
+}
+
+proof fn cells_are_kept(
+  bytes: [u8],
+  others: [u8],
+  start: Int,
+  width: Int,
+  cells: [Figure],
+  count: Int,
+) {
+  require has_cells(bytes, start, width, cells, count), width >= 1
+  require start_alike(bytes, others, start + count * width)
+  claim has_cells(others, start, width, cells, count)
+
+  prove every index in 0..count {
+    figure_at(others, start + index * width, width) == cells[index]
+  } by {
+    prove index * width + width <= count * width
+    buffer.word_is_kept(bytes, others, start + index * width, width)
+  }
+}
+
+proof fn cells_are_moved(room: [u8], bytes: [u8], start: Int, width: Int, cells: [Figure]) {
+  require 0 <= start <= bytes.size,
+    room == bytes[start..],
+    width >= 1,
+    has_cells(room, 0, width, cells, cells.size)
+  claim has_cells(bytes, start, width, cells, cells.size)
+
+  prove every index in 0..cells.size {
+    figure_at(bytes, start + index * width, width) == cells[index]
+  } by {
+    prove word_at(room, index * width, width) == word_at(bytes, start + index * width, width)
+  }
+}
+
+proof fn cells_are_loaded(reprint: Reprint, bytes: [u8], start: Int, entry: Entry) {
+  require reprint.heading == entry.heading, entry.cells.size == entry.heading.periods.size()
+  require 0 <= start,
+    start + entry.cells.size * reprint.width + 8 <= bytes.size,
+    reprint.bytes == bytes[start..]
+  require has_cells(bytes, start, reprint.width, entry.cells, entry.cells.size)
+  claim reprint.gives(entry)
+
+  Span { start: first, end } = entry.heading.periods
+  prove every period in first..end { reprint.logged(period) == entry.cells[period - first] } by {
+    spec at = (period - first) * reprint.width
+    prove 0 <= at <= entry.cells.size * reprint.width
+    figure_is_loaded(bytes, start + at, reprint.width)
+    prove reprint.bytes.load_le64(at) == bytes.load_le64(start + at)
+  }
+}
+
+spec fn has_entry(bytes: [u8], place: Place, last: Heading, entry: Entry) -> Bool {
+  has_heading(bytes, place.start, place.cells, last, entry.heading, place.width)
+    and entry.cells.size == entry.heading.periods.size()
+    and place.end == place.cells + entry.cells.size * place.width
+    and place.end >= place.cells
+    and has_cells(bytes, place.cells, place.width, entry.cells, entry.cells.size)
+}
+
+spec fn has_entries(bytes: [u8], size: Int, entries: [Entry], places: [Place]) -> Bool {
+  places.size == entries.size and every index in 0..entries.size {
+    0 <= places[index].start == end_before(places, index)
+      and places[index].end <= size
+      and has_entry(bytes, places[index], heading_before(entries, index), entries[index])
+  }
+}
+
+// The entries lie end to end, and the last byte can be read as part of a word.
+spec fn holds(out: Buffer, entries: [Entry], places: [Place]) -> Bool {
+  out.size == end_before(places, places.size)
+    and (out.size == 0 or out.size + 8 <= out.bytes.size)
+    and has_entries(out.bytes, out.size, entries, places)
+}
+
+proof fn entries_are_kept(before: Buffer, after: Buffer, entries: [Entry], places: [Place]) {
+  require holds(before, entries, places), after.extends(before)
+  claim has_entries(after.bytes, before.size, entries, places)
+
+  prove every index in 0..entries.size {
+    has_entry(after.bytes, places[index], heading_before(entries, index), entries[index])
+  } by {
+    spec place = places[index]
+    spec entry = entries[index]
+    heading_is_kept(
+      before.bytes,
+      after.bytes,
+      place.start,
+      place.cells,
+      heading_before(entries, index),
+      entry.heading,
+      place.width,
+    )
+    cells_are_kept(
+      before.bytes, after.bytes, place.cells, place.width, entry.cells, entry.cells.size,
+    )
+  }
+}
+
+proof fn one_more_entry(
+  before: Buffer,
+  after: Buffer,
+  entries: [Entry],
+  places: [Place],
+  entry: Entry,
+  place: Place,
+) {
+  require holds(before, entries, places), after.extends(before), after.size + 8 <= after.bytes.size
+  require place.start == before.size, place.end == after.size
+  require has_entry(after.bytes, place, heading_before(entries, entries.size), entry)
+  claim holds(after, entries + [entry], places + [place])
+
+  entries_are_kept(before, after, entries, places)
+}
