@@ -2,9 +2,10 @@
 import ./calendar
 import ./edition { Edition }
 import ./inputs { Origins, Request, Scan, Spot }
-import ./reprints { Reprint }
+import ./reprints { Reprint, are_chained, entries_in }
 import ./runs
 import ./scanner { Fault, Stage, Track }
+import ./selection { Selection }
 import ./sheet { InputError, Kind, Place, Problem }
 import ./span { Span }
 
@@ -20,7 +21,26 @@ pub type Series {
   refusal: Refusal? = none,
 }
 
-pub fn Series.reprints(self) -> List<Reprint> { reprints.all_in(@editions) }
+pub spec fn Series.entries(self) -> [reprints.Entry] { entries_in(@editions) }
+
+pub fn Series.reprints(self) -> List<Reprint> {
+  claim reprints.are_given(result, @entries())
+
+  reprints.all_in(@editions)
+}
+
+// Whether it has only editions that were asked for. A sheared table is always read whole.
+pub spec fn Series.has_only(self, kind: Kind, wanted: Selection) -> Bool {
+  every log in @editions {
+    every entry in log.entries {
+      kind is :sheared or wanted.is_met_by(@name, entry.heading.edition)
+    }
+  }
+}
+
+spec fn Series.can_be_merged(self) -> Bool {
+  every log in @editions { are_chained(log.entries) }
+}
 
 pub fn Series.edition_count(self) -> Size { @editions.sum(log => log.count) }
 
@@ -57,12 +77,22 @@ fn place_of(spot: Spot, request: Request) -> Place {
 
 // Returns the series in the order in which they first appear.
 pub fn read(kind: Kind, request: Request) -> List<Series> {
+  claim if succeeds {
+    every series in result {
+      series.has_only(kind, request.wanted) and reprints.are_in_order(series.entries())
+    }
+  }
+
   (scans, bad_header) = inputs.scan(kind, request)
   var refusal = bad_header.map(((spot, problem)) => Refusal { stage: :labels, spot, problem })
   var origins = List<Origins>(), tracks = List<(Spot, Size, Box<Track>)>()
   for scan in take scans {
+    invariant every each in tracks { each.2.is_sound(kind, request.wanted) }
+
     if scan.fault is some(fault) { keep_first(edit refusal, Refusal.of(fault, scan.origins)) }
     for track in take scan.tracks {
+      invariant every each in tracks { each.2.is_sound(kind, request.wanted) }
+
       first_row = track.first_row else panic("a track has rows")
       tracks.push((scan.origins.spot(first_row), origins.size, track))
     }
@@ -72,24 +102,51 @@ pub fn read(kind: Kind, request: Request) -> List<Series> {
 
   if refusal is some(first) { fail first.error(request) }
 
-  var all = List<Series>(), indexes = Map<Text, Size>()
   tracks.sort_by(each => each.0)
-  for edit (_, scan, track) in tracks {
-    index: Size = indexes.get_or_insert(track.name, all.size)
-    if index == all.size { all.push(Series { name: track.name }) }
+  var all = gathered(kind, request.wanted, edit tracks, origins)
+  all.parallel_each((at, edit series) => {
+    invariant every index, each in all {
+      each.has_only(kind, request.wanted)
+        and if index < at { each.is_settled() } else { each.can_be_merged() }
+    }
 
-    // A header also has columns for the periods that only later editions reach.
-    periods = if request.wanted.as_of is none { track.periods } else { track.filled }
-    all[index].add(kind, edit track, periods, scan, origins[scan])
-  }
-
-  all.parallel_each((_, edit series) => {
     series.put_in_order(origins)
     series.check_periods(origins)
   })
 
   for series in all {
     if series.refusal is some(first) { fail first.error(request) }
+  }
+
+  all
+}
+
+spec fn Series.is_settled(self) -> Bool {
+  @refusal is not none or reprints.are_in_order(@entries())
+}
+
+// Moves each track's logs to the series of its name.
+fn gathered(
+  kind: Kind,
+  wanted: Selection,
+  edit tracks: [(Spot, Size, Box<Track>)],
+  origins: [Origins],
+) -> List<Series> {
+  proved require every each in tracks { each.2.is_sound(kind, wanted) }
+  claim every series in result { series.has_only(kind, wanted) and series.can_be_merged() }
+
+  var all = List<Series>(), indexes = Map<Text, Size>()
+  for at, edit (_, scan, track) in tracks {
+    invariant every later in at..tracks.size { tracks[later].2.is_sound(kind, wanted) }
+    invariant every series in all { series.has_only(kind, wanted) and series.can_be_merged() }
+    invariant every name, index in indexes { index < all.size and all[index].name == name }
+
+    index: Size = indexes.get_or_insert(track.name, all.size)
+    if index == all.size { all.push(Series { name: track.name }) }
+
+    // A header also has columns for the periods that only later editions reach.
+    periods = if wanted.as_of is none { track.periods } else { track.filled }
+    all[index].add(kind, edit track, periods, scan, origins[scan])
   }
 
   all
@@ -103,6 +160,8 @@ fn Series.add(
   scan: Size,
   origins: Origins,
 ) {
+  claim @name == old @name and identical(@editions, old @editions + [old track.editions])
+
   if track.fault is some(fault) { keep_first(edit @refusal, Refusal.of(fault, origins)) }
   @periods = @periods.union(periods)
   @ages = @ages.union(track.ages)
@@ -115,6 +174,12 @@ fn Series.add(
 }
 
 fn Series.put_in_order(edit self, origins: [Origins]) {
+  proved require @can_be_merged()
+  claim @is_settled()
+  claim every kind: Kind, wanted: Selection {
+    if (old self).has_only(kind, wanted) { @has_only(kind, wanted) }
+  }
+
   if reprints.are_orderly(@editions) { return }
 
   merged = reprints.merged(@editions, @periods)
@@ -155,6 +220,9 @@ fn Series.conflict(self, spot: Spot, other: Spot, message: Str) -> Refusal {
 
 // Refuses a sheared series that has two rows for a period, or a figure with nowhere to go back to.
 fn Series.check_periods(edit self, origins: [Origins]) {
+  claim @name == old @name and identical(@editions, old @editions)
+  claim old @refusal is none or @refusal is not none
+
   if @runs.all(log => log.periods.is_empty()) { return }
 
   months = @reprints().map(each => Int(each.month()))

@@ -9,10 +9,18 @@ import ./inputs { Request }
 import ./known
 import ./lean { Significance }
 import ./report { Flag }
+import ./selection
 import ./sheet { InputError, Kind }
 import ./span { Span }
 
 fn selected_series(request: Request) -> List<Series> {
+  // These are all that `report`, `known` and `shear` work from.
+  claim if succeeds and request.wanted.as_of is some(date) {
+    every series in result {
+      every entry in series.entries() { selection.is_out_by(entry.heading.edition.date, date) }
+    }
+  }
+
   all = archive.read(:editions, request)
   if all.is_empty() {
     fail InputError { message: "no edition was found for that request" }

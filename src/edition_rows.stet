@@ -17,6 +17,7 @@ pub type Reader {
   first_column: Position = 0,
   pub readonly filled: Span = span.empty,
 }
+  claim @filled.is_empty() or @first_column <= @filled.start
 
 pub fn Reader.new() -> Reader { Reader {} }
 
@@ -30,10 +31,16 @@ pub inline fn Reader.read(
   edit cells: [Figure],
 ) -> Change? {
   require cells.size == columns.size()
+  claim if result is some(change) {
+    change.kept <= max(old @filled.end, 0) and change.periods.end == @filled.end
+  }
 
   if columns.start != @first_column { self = Reader { first_column: columns.start } }
   var same = @common_prefix(text, start)
   loop {
+    invariant @filled.is_empty()
+      or (@filled == old @filled and (same.cells == 0 or columns.start + same.cells < @filled.end))
+
     rest = try read_rest(text, start + same.bytes, same.cells, edit cells)
     kept = columns.start + same.cells
     keeps_figures = not @filled.is_empty() and @filled.start < kept
@@ -59,6 +66,8 @@ data Prefix { bytes: Size = 0, cells: Size = 0 }
 
 // The whole cells that a row begins with and the previous one did too.
 inline fn Reader.common_prefix(self, text: [u8], start: Size) -> Prefix {
+  claim result.cells == 0 or @first_column + result.cells < @filled.end
+
   (previous, size) = (@previous.bytes[..], @previous.size)
   if @filled.is_empty() { return Prefix {} }
 

@@ -34,7 +34,13 @@ pub fn Origins.spot(self, row: Size) -> Spot {
 
 pub data Scan { origins: Origins, fault: Fault?, tracks: List<Box<Track>> }
 
+pub spec fn Scan.is_sound(self, kind: Kind, wanted: Selection) -> Bool {
+  every track in @tracks { track.is_sound(kind, wanted) }
+}
+
 fn Scan.of(take parts: List<Part>, take rows: Scanner) -> Scan {
+  claim result.is_sound(old rows.kind, old rows.wanted)
+
   Scan { origins: Origins { parts }, fault: rows.fault, tracks: rows.into_tracks() }
 }
 
@@ -43,10 +49,16 @@ data Source { file: io.File?, stat: io.Stat, size: Size, columns: Span }
 
 // Returns the scans, and the first header that was refused.
 pub fn scan(kind: Kind, request: Request) -> (List<Scan>, (Spot, Problem)?) {
+  claim if succeeds {
+    every each in result.0 { each.is_sound(kind, request.wanted) }
+  }
+
   var scans = List<Scan>(), bad_header: (Spot, Problem)? = none, sources = Map<Size, Source>()
   var by_series = List<Piece>(), by_edition = List<Piece>()
   max_open = max_open_files()
   for index, input in request.inputs {
+    invariant every each in scans { each.is_sound(kind, request.wanted) }
+
     var file = if input.path is some(path) { some(io.open(path)) } else { io.open_stdin() }
     stat = if file is some(open) { stat_if_regular(open) } else { none }
     var stream = reader_of(edit file, stat is not none)
@@ -78,7 +90,7 @@ pub fn scan(kind: Kind, request: Request) -> (List<Scan>, (Spot, Problem)?) {
   }
 
   jobs = plan.jobs(by_series, by_edition, cores.count(), request.block_bytes)
-  scans.append(cores.map(jobs, job => scan_job(kind, request, sources, job)))
+  scans.append(scan_jobs(kind, request, sources, jobs))
   number_lines(edit scans)
   (scans, bad_header)
 }
@@ -112,11 +124,23 @@ fn mixes_series(edit stream: io.Reader) -> Bool {
 }
 
 fn scan_stream(take rows: Scanner, columns: Span, file: Size, edit stream: io.Reader) -> Scan {
+  claim if succeeds { result.is_sound(old rows.kind, old rows.wanted) }
+
   blocks.read_stream(edit stream, (text, start, end) => rows.add_lines(columns, text, start, end))
   Scan.of([Part { piece: Piece { file, start: 0, end: 0 }, first_row: 0, end_row: rows.row }], rows)
 }
 
+fn scan_jobs(kind: Kind, request: Request, sources: Map<Size, Source>, jobs: [Job]) -> List<Scan> {
+  claim if succeeds {
+    every each in result { each.is_sound(kind, request.wanted) }
+  }
+
+  cores.map(jobs, job => scan_job(kind, request, sources, job))
+}
+
 fn scan_job(kind: Kind, request: Request, sources: Map<Size, Source>, job: Job) -> Scan {
+  claim if succeeds { result.is_sound(kind, request.wanted) }
+
   var rows = Scanner(kind, request.wanted), parts = List<Part>(), text = List<u8>()
   for piece in job {
     source = sources.get(piece.file) else panic("pieces are cut from sources")
@@ -148,6 +172,8 @@ fn with_open(source: Source, input: Input, use: fn(io.File) fails io.Error) {
 
 // A piece's first line isn't known until the pieces before it have been scanned.
 fn number_lines(edit scans: [Scan]) {
+  claim every index, each in scans { identical(each.tracks, (old scans)[index].tracks) }
+
   var order = List<(Size, Size)>()
   for index, each in scans {
     for at in 0..each.origins.parts.size { order.push((index, at)) }

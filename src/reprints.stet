@@ -73,6 +73,45 @@ const long_bytes = 21
 // An edition as it was given to a log.
 pub spec data Entry { heading: Heading, cells: List<Figure> }
 
+// Like `printed`, for the editions as they were given.
+pub spec fn entered(entries: [Entry], index: Int, period: Int) -> Figure {
+  if not (0 <= index < entries.size) { return blank }
+  Entry { heading, cells } = entries[index]
+  if period < heading.kept { return entered(entries, index - 1, period) }
+  if period < heading.periods.end {
+    cells.get(period - heading.periods.start) else blank
+  } else {
+    blank
+  }
+}
+
+pub proof fn printed_as_entered(all: [Reprint], entries: [Entry], index: Int) {
+  require are_given(all, entries)
+  decreases index
+  claim every period: Int {
+    printed(all, index, period) == entered(entries, index, period)
+  }
+
+  if index >= 0 { printed_as_entered(all, entries, index - 1) }
+}
+
+pub proof fn later_entry_changes_nothing(entries: [Entry], later: Entry, index: Int) {
+  require index < entries.size
+  decreases index
+  claim every period: Int {
+    entered(entries + [later], index, period) == entered(entries, index, period)
+  }
+
+  if index >= 0 { later_entry_changes_nothing(entries, later, index - 1) }
+}
+
+// No edition keeps more than the one before it had.
+pub spec fn are_chained(entries: [Entry]) -> Bool {
+  every index in 0..entries.size {
+    entries[index].heading.kept <= max(heading_before(entries, index).periods.end, 0)
+  }
+}
+
 pub spec fn Reprint.gives(self, entry: Entry) -> Bool {
   @heading == entry.heading
     and entry.cells.size == @heading.periods.size()
@@ -140,10 +179,20 @@ pub inline fn Log.add(edit self, heading: Heading, cells: [Figure]) {
   @count += 1
 }
 
+pub spec fn entries_in(logs: [Log]) -> [Entry] { logs.flat_map(log => log.entries) }
+
 // Whether the logs would be orderly if they were put end to end.
 pub fn are_orderly(logs: [Log]) -> Bool {
+  claim if result { are_in_order(entries_in(logs)) }
+
   var last: Edition? = none
-  for log in logs {
+  for at, log in logs {
+    spec done = entries_in(logs[..at])
+
+    invariant are_in_order(done)
+      and last == if done.is_empty() { none } else { some(done[done.size - 1].heading.edition) }
+
+    prove entries_in(logs[..at + 1]) == done + log.entries
     if log.count == 0 { continue }
     if not log.is_orderly { return false }
     if last is some(earlier) and not log.first.may_follow(earlier) { return false }
@@ -297,17 +346,73 @@ pub fn Log.reprints(self) -> List<Reprint> {
 }
 
 pub fn all_in(logs: [Log]) -> List<Reprint> {
+  claim are_given(result, entries_in(logs))
+
   if logs is [only] { return only.reprints() }
   var all = List<Reprint>()
-  for log in logs { all.append(log.reprints()) }
+  for at, log in logs {
+    invariant are_given(all, entries_in(logs[..at]))
+
+    prove entries_in(logs[..at + 1]) == entries_in(logs[..at]) + log.entries
+    all.append(log.reprints())
+  }
+
   all
+}
+
+// Whether two logs' entries are the same edition, with the same figures for these periods.
+pub spec fn is_same_edition(
+  entries: [Entry],
+  index: Int,
+  others: [Entry],
+  other: Int,
+  periods: Span,
+) -> Bool {
+  0 <= index < entries.size
+    and 0 <= other < others.size
+    and entries[index].heading.edition == others[other].heading.edition
+    and every period in periods.start..periods.end {
+      entered(entries, index, period) == entered(others, other, period)
+    }
+}
+
+pub spec fn has_edition(entries: [Entry], others: [Entry], other: Int, periods: Span) -> Bool {
+  opaque
+
+  any index in 0..entries.size { is_same_edition(entries, index, others, other, periods) }
+}
+
+pub spec fn has_same_editions(entries: [Entry], logs: [Log], periods: Span) -> Bool {
+  every log in logs {
+    every index in 0..log.count { has_edition(entries, log.entries, index, periods) }
+  }
+    and every index in 0..entries.size {
+      any log in logs { has_edition(log.entries, entries, index, periods) }
+    }
 }
 
 // Returns one log with all the editions in order of date. Their figures lie within `periods`.
 pub simd fn merged(logs: [Log], periods: Span) -> Log {
+  require periods.start >= 0
+  proved require every log in logs { are_chained(log.entries) }
+
+  // No edition or figure is lost, and none is added.
+  claim result.count == logs.sum(log => log.count)
+  claim has_same_editions(result.entries, logs, periods)
+
   var order = List<(Size, Size)>(), replays = List<Replay>()
   for which, each in logs {
-    for index in 0..each.count { order.push((which, index)) }
+    invariant replays.size == which and are_replays(replays, logs, periods.start)
+    invariant every replay in replays { replay.next == 0 }
+    invariant order.size == logs[..which].sum(log => log.count) and lists_all(order, logs, which, 0)
+
+    for index in 0..each.count {
+      invariant order.size == logs[..which].sum(log => log.count) + index
+        and lists_all(order, logs, which, index)
+
+      order.push((which, index))
+    }
+
     all = each.reprints()
     replays.push(Replay {
       sources: sources_of_kept(all),
@@ -317,28 +422,60 @@ pub simd fn merged(logs: [Log], periods: Span) -> Log {
   }
 
   order.sort_by_int(((which, index)) => replays[which].all[index].month())
+  prove lists_all(order, logs, logs.size, 0)
 
   var log = Log(), last_row = List.filled(periods.size(), blank), last_end = 0, last_log = 0
-  for (which, index) in order {
+  for done, (which, index) in order {
+    invariant replays.size == logs.size and are_replays(replays, logs, periods.start)
+    invariant log.count == done and has_merged(log.entries, order, logs, periods)
+    invariant has_row(log.entries, last_row, last_end, periods)
+    invariant if done == 0 {
+      every replay in replays { replay.next == 0 }
+    } else {
+      order[done - 1].0 == last_log
+        and order[done - 1].1 == replays[last_log].next - 1
+        and last_end == replays[last_log].end(periods.start)
+    }
+
+    spec entries = logs[which].entries
+    proof printed_as_entered(replays[which].all, entries, index)
+    proof printed_as_entered(replays[which].all, entries, index - 1)
     edit replay = replays[which]
     heading = replay.all[index].heading
     (kept, end) = replay.turn_to(index, periods.start)
 
     var start = if which == last_log { kept } else { 0 }
+    prove start <= last_end and every at in 0..start { last_row[at] == replay.row[at] }
     shared = min(end, last_end)
     if start < shared {
       start += replay.row[start..shared].common_prefix(last_row[start..]).size
     }
 
+    prove start <= last_end and every at in 0..start { last_row[at] == replay.row[at] }
+    spec earlier_row = last_row
     last_row[start..end].copy_from(replay.row[start..end])
     changed = Span { start: periods.start + start, end: periods.start + end }
+    spec before = log.entries
     log.add(
       Heading { ..heading, row: 0, kept: changed.start, periods: changed },
       last_row[start..end],
     )
+    proof one_more_row(
+      before,
+      log.entries[done],
+      earlier_row,
+      last_end,
+      last_row,
+      start,
+      end,
+      periods,
+    )
+    prove is_same_edition(log.entries, done, entries, index, periods)
+    proof one_more_merged(before, log.entries[done], order, logs, periods)
     (last_end, last_log) = (end, which)
   }
 
+  proof all_are_merged(log.entries, order, logs, periods)
   log.shrink()
   log
 }
@@ -348,6 +485,14 @@ data Replay { all: List<Reprint>, sources: List<Int?>, row: List<Figure>, next: 
 
 // Puts an edition's figures in the row, and returns the range of it that was written.
 inline fn Replay.turn_to(edit self, index: Size, first_period: Int) -> (Int, Int) {
+  proved require @is_valid(first_period), 0 <= first_period <= span.calendar_months
+  claim @all == old @all and @next == index + 1 and @is_valid(first_period)
+  claim result.1 == @end(first_period) and 0 <= result.0 <= result.1
+  claim result.0 == 0
+    or (index == old @next
+      and result.0 == @all[index].heading.kept - first_period
+      and result.0 <= (old self).end(first_period))
+
   heading = @all[index].heading
   start = if index == @next { max(heading.kept - first_period, 0) } else { 0 }
   end = max(heading.periods.end - first_period, 0)
@@ -355,8 +500,31 @@ inline fn Replay.turn_to(edit self, index: Size, first_period: Int) -> (Int, Int
 
   var source: Int? = index, unknown_end: Int = first_period + end
   while source is some(at) and unknown_end > first_period + start {
+    invariant source is none
+      or (0 <= (source else 0) < @all.size and @all[source else 0].heading.kept <= unknown_end)
+    invariant unknown_end <= first_period + end
+    invariant start == 0 or source == index or unknown_end <= first_period + start
+    invariant every place in 0..end {
+      spec wanted = printed(@all, index, first_period + place)
+      if start <= place < unknown_end - first_period {
+        @row[place] == blank and wanted == printed(@all, source else -1, first_period + place)
+      } else {
+        @row[place] == wanted
+      }
+    }
+
     reprint = @all[at]
+    spec before = @row
     for period in reprint.heading.periods.start..min(reprint.heading.periods.end, unknown_end) {
+      invariant every place in 0..end {
+        @row[place]
+          == if reprint.heading.periods.start <= first_period + place < min(period, unknown_end) {
+            printed(@all, at, first_period + place)
+          } else {
+            before[place]
+          }
+      }
+
       @row[period - first_period] = reprint.figure(period)
     }
 
@@ -369,10 +537,16 @@ inline fn Replay.turn_to(edit self, index: Size, first_period: Int) -> (Int, Int
 
 // For each edition, the nearest one before it that kept less, and so gave some of what it keeps.
 fn sources_of_kept(all: [Reprint]) -> List<Int?> {
+  claim result.size == all.size and are_sources(result, all)
+
   var sources = List<Int?>()
   for index, reprint in all {
+    invariant sources.size == index and are_sources(sources, all)
+
     var source: Int? = if index == 0 { none } else { index - 1 }
     while source is some(at) and all[at].heading.kept >= reprint.heading.kept {
+      invariant gave_kept(all, source, index)
+
       source = sources[at]
     }
 

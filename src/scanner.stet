@@ -7,7 +7,7 @@ import ./edition { Edition }
 import ./edition_rows
 import ./figures { Figure }
 import ./bare_labels
-import ./reprints { Heading }
+import ./reprints { Entry, Heading, are_chained }
 import ./runs
 import ./selection { Selection }
 import ./sheet { Kind, Problem }
@@ -40,6 +40,13 @@ pub data Track {
   fault: Fault? = none,
 }
 
+// Whether it has only editions that were asked for. A sheared table is always read whole.
+pub spec fn Track.is_sound(self, kind: Kind, wanted: Selection) -> Bool {
+  are_chained(@editions.entries) and every entry in @editions.entries {
+    kind is :sheared or wanted.is_met_by(@name, entry.heading.edition)
+  }
+}
+
 // `label` is how the series' rows usually begin, and `next` is the series that last came after it.
 data Cursor {
   track: Box<Track>,
@@ -49,9 +56,17 @@ data Cursor {
   coverage: Coverage = Coverage(),
 }
 
+spec fn Cursor.is_sound(self, kind: Kind, wanted: Selection) -> Bool {
+  @track.is_sound(kind, wanted)
+    and @reader.filled.end <= match kind {
+      :editions => max(@track.editions.entries.last()?.heading.periods.end else 0, 0)
+      :sheared => 0
+    }
+}
+
 pub type Scanner {
-  kind: Kind,
-  wanted: Selection,
+  pub readonly kind: Kind,
+  pub readonly wanted: Selection,
   pub readonly row: Size = 0,
   pub readonly fault: Fault? = none,
   cursors: List<Cursor> = [],
@@ -59,6 +74,30 @@ pub type Scanner {
   current: Size = 0,
   cells: List<Figure> = [],
   scratch: List<u16> = List.filled(breaks.capacity, 0),
+}
+  claim every cursor in @cursors { cursor.is_sound(@kind, @wanted) }
+  claim every method { @kind == old @kind and @wanted == old @wanted }
+
+// Whether all that it has gathered is as it was, apart from one series, if that's given. A series
+// that it has met since has nothing but its name.
+spec fn Scanner.keeps_tracks(self, earlier: Scanner, except: Int?) -> Bool {
+  earlier.cursors.size <= @cursors.size and every index, cursor in @cursors {
+    index == except or cursor.is_as(earlier.cursors.get(index))
+  }
+}
+
+spec fn Cursor.is_as(self, earlier: Cursor?) -> Bool {
+  if earlier is some(was) {
+    identical(@track, was.track) and identical(@reader, was.reader)
+  } else {
+    @track.first_row is none
+      and @track.editions.entries.is_empty()
+      and @track.fault is none
+      and @track.periods == span.empty
+      and @track.filled == span.empty
+      and @track.ages == span.empty
+      and identical(@reader, edition_rows.Reader())
+  }
 }
 
 pub fn Scanner.new(kind: Kind, wanted: Selection) -> Scanner { Scanner { kind, wanted } }
@@ -73,6 +112,8 @@ pub fn Scanner.add_lines(edit self, columns: Span, text: [u8], start: Size, end:
 }
 
 simd fn Scanner.add_edition_lines(edit self, columns: Span, text: [u8], start: Size, end: Size) {
+  proved require @kind is :editions
+
   simd512.enable()
   var at = start
   while at < end {
@@ -82,6 +123,8 @@ simd fn Scanner.add_edition_lines(edit self, columns: Span, text: [u8], start: S
 }
 
 simd fn Scanner.add_sheared_lines(edit self, columns: Span, text: [u8], start: Size, end: Size) {
+  proved require @kind is :sheared
+
   simd512.enable()
   var at = start
   while at < end {
@@ -91,6 +134,10 @@ simd fn Scanner.add_sheared_lines(edit self, columns: Span, text: [u8], start: S
 }
 
 pub fn Scanner.into_tracks(take self) -> List<Box<Track>> {
+  claim every track in result {
+    track.first_row is not none and track.is_sound(old @kind, old @wanted)
+  }
+
   var tracks = List<Box<Track>>()
   for cursor in take @cursors {
     var track = take cursor.track
@@ -103,14 +150,36 @@ pub fn Scanner.into_tracks(take self) -> List<Box<Track>> {
   tracks
 }
 
+spec fn Cursor.has_gained(self, earlier: Cursor?, published: Edition) -> Bool {
+  entries = @track.editions.entries
+  @track.first_row is not none
+    and entries.last()?.heading.edition == published
+    and entries[..entries.size - 1]
+      == if earlier is some(was) { was.track.editions.entries } else { [] }
+}
+
 // Returns where the next line starts, if it read that far.
 inline fn Scanner.add_edition(edit self, columns: Span, text: [u8], at: Size) -> Size? {
+  proved require @kind is :editions
+
   // Every answer is worked out from the logs, and a later edition never gets into one.
   claim before reprints.Log.add(_, logged, _) {
     if (old self).wanted.as_of is some(date) { selection.is_out_by(logged.edition.date, date) }
   }
 
-  (published, start) = try (@read_bare_labels(text, at) else @read_any_labels(columns, text, at))
+  // An edition that was asked for goes to its own series, and any other leaves no trace.
+  claim Scanner.read_labels.calls.size == 1
+  claim every Scanner.read_labels(_, _, _, _) returned labels {
+    if labels is some((published, _))
+        and @wanted.is_met_by(@cursors[@current].track.name, published) {
+      @keeps_tracks(old self, @current)
+        and @cursors[@current].has_gained((old @cursors).get(@current), published)
+    } else {
+      @keeps_tracks(old self, none)
+    }
+  }
+
+  (published, start) = try @read_labels(columns, text, at)
   edit cursor = @cursors[@current]
   edit track = cursor.track
   if not @wanted.allows(track.name, published) { return none }
@@ -144,6 +213,8 @@ inline fn Scanner.add_edition(edit self, columns: Span, text: [u8], at: Size) ->
 
 // Like `add_edition`, for a row of a sheared table.
 inline fn Scanner.add_sheared(edit self, ages: Span, text: [u8], at: Size) -> Size? {
+  proved require @kind is :sheared
+
   if @find_series(text, at) is some(start) {
     if bare_labels.period_at(text, start) is some((period, end)) {
       return @add_period(period, ages, text, end)
@@ -165,6 +236,8 @@ inline fn Scanner.add_sheared(edit self, ages: Span, text: [u8], at: Size) -> Si
 
 // If it's a period's row, this returns the period and where the figures start, to be read next.
 fn Scanner.add_any_sheared(edit self, ages: Span, text: [u8], at: Size) -> (Month, Size)? {
+  proved require @kind is :sheared
+
   (labels, end) = try @split_labels(ages, text, at)
   if @cursors[@current].track.first_row is none { @cursors[@current].track.first_row = @row }
   {
@@ -199,6 +272,8 @@ fn check_blank(ages: Span, text: [u8], start: Size) {
 }
 
 inline fn Scanner.declare(edit self, published: Edition) {
+  proved require @kind is :sheared
+
   heading = Heading { edition: published, row: @row, kept: 0, periods: span.empty }
   @cursors[@current].track.editions.add(heading, [])
 }
@@ -244,6 +319,13 @@ const cell_ends = ascii_set(",\n")
 inline fn Scanner.turn_to(edit self, index: Size) {
   @cursors[@current].next = index
   @current = index
+}
+
+// Turns to a line's series, and returns its edition and where its figures start.
+inline fn Scanner.read_labels(edit self, columns: Span, text: [u8], at: Size) -> (Edition, Size)? {
+  claim @keeps_tracks(old self, none)
+
+  @read_bare_labels(text, at) else @read_any_labels(columns, text, at)
 }
 
 inline fn Scanner.read_bare_labels(edit self, text: [u8], at: Size) -> (Edition, Size)? {

@@ -19,7 +19,16 @@ pub spec fn is_out_by(published: Date, date: Date) -> Bool {
     <= date.year * 10_000 + date.month * 100 + date.day
 }
 
+// An edition has to meet every option that's given.
+pub spec fn Selection.is_met_by(self, series: [u8], published: Edition) -> Bool {
+  (if @as_of is some(date) { is_out_by(published.date, date) })
+    and (if @series is some(name) { series == name })
+    and (if @base is some(year) { published.base == year })
+}
+
 pub inline fn Selection.allows(self, series: Str, published: Edition) -> Bool {
+  claim result == @is_met_by(series, published)
+
   // A date by itself leaves out the later editions, and only those.
   claim if @as_of is some(date) and @series is none and @base is none {
     result == is_out_by(published.date, date)

@@ -301,3 +301,142 @@ proof fn one_more_entry(
 
   entries_are_kept(before, after, entries, places)
 }
+
+// Whether an earlier edition, or else none, printed all that this one keeps.
+spec fn gave_kept(all: [Reprint], source: Int?, index: Int) -> Bool {
+  0 <= index < all.size and (source is none or 0 <= (source else 0) < index) and every period: Int {
+    if period < all[index].heading.kept {
+      printed(all, index, period) == printed(all, source else -1, period)
+    }
+  }
+}
+
+spec fn are_sources(sources: [Int?], all: [Reprint]) -> Bool {
+  every index in 0..sources.size {
+    gave_kept(all, sources[index], index)
+      and if sources[index] is some(at) { all[at].heading.kept < all[index].heading.kept }
+  }
+}
+
+// How much of the row is in use.
+spec fn Replay.end(self, first_period: Int) -> Int {
+  if 0 < @next <= @all.size {
+    max(@all[@next - 1].heading.periods.end - first_period, 0)
+  } else {
+    0
+  }
+}
+
+spec fn Replay.is_valid(self, first_period: Int) -> Bool {
+  @sources.size == @all.size
+    and are_sources(@sources, @all)
+    and every index in 0..@all.size {
+      @all[index].heading.kept
+        <= if index == 0 { 0 } else { max(@all[index - 1].heading.periods.end, 0) }
+    }
+    and @end(first_period) <= @row.size
+    and every at in 0..@end(first_period) {
+      @row[at] == printed(@all, @next - 1, first_period + at)
+    }
+}
+
+spec fn are_replays(replays: [Replay], logs: [Log], first_period: Int) -> Bool {
+  replays.size <= logs.size and every which in 0..replays.size {
+    are_given(replays[which].all, logs[which].entries) and replays[which].is_valid(first_period)
+  }
+}
+
+// Whether the list has the editions of the logs before `last`, the first `count` of that one, and
+// nothing that isn't an edition.
+spec fn lists_all(order: [(Size, Size)], logs: [Log], last: Int, count: Int) -> Bool {
+  every each in order { each.0 < logs.size and each.1 < logs[each.0].count }
+    and every which in 0..min(last + 1, logs.size) {
+      every index in 0..logs[which].count {
+        (which == last and index >= count) or order.has((which, index))
+      }
+    }
+}
+
+spec fn has_merged(entries: [Entry], order: [(Size, Size)], logs: [Log], periods: Span) -> Bool {
+  entries.size <= order.size and every at in 0..entries.size {
+    order[at].0 < logs.size
+      and is_same_edition(entries, at, logs[order[at].0].entries, order[at].1, periods)
+  }
+}
+
+proof fn one_more_merged(
+  entries: [Entry],
+  entry: Entry,
+  order: [(Size, Size)],
+  logs: [Log],
+  periods: Span,
+) {
+  spec at = entries.size
+
+  require has_merged(entries, order, logs, periods), at < order.size, order[at].0 < logs.size
+  require is_same_edition(entries + [entry], at, logs[order[at].0].entries, order[at].1, periods)
+
+  claim has_merged(entries + [entry], order, logs, periods)
+
+  prove every index in 0..at {
+    is_same_edition(entries + [entry], index, logs[order[index].0].entries, order[index].1, periods)
+  } by {
+    later_entry_changes_nothing(entries, entry, index)
+  }
+}
+
+// Whether the last entry has the first `end` figures of the row, and no others.
+spec fn has_row(entries: [Entry], row: [Figure], end: Int, periods: Span) -> Bool {
+  0 <= end <= row.size
+    and row.size == periods.size()
+    and every period in periods.start..periods.end {
+      entered(entries, entries.size - 1, period)
+        == if period - periods.start < end { row[period - periods.start] } else { blank }
+    }
+}
+
+proof fn one_more_row(
+  entries: [Entry],
+  entry: Entry,
+  earlier: [Figure],
+  earlier_end: Int,
+  row: [Figure],
+  start: Int,
+  end: Int,
+  periods: Span,
+) {
+  require has_row(entries, earlier, earlier_end, periods), row.size == earlier.size
+  require 0 <= start <= end <= row.size,
+    start <= earlier_end,
+    every at in 0..start { row[at] == earlier[at] }
+  require entry.heading.kept == entry.heading.periods.start == periods.start + start
+  require entry.heading.periods.end == periods.start + end, entry.cells == row[start..end]
+  claim has_row(entries + [entry], row, end, periods)
+
+  later_entry_changes_nothing(entries, entry, entries.size - 1)
+}
+
+proof fn all_are_merged(entries: [Entry], order: [(Size, Size)], logs: [Log], periods: Span) {
+  require entries.size == order.size,
+    has_merged(entries, order, logs, periods),
+    lists_all(order, logs, logs.size, 0)
+  claim has_same_editions(entries, logs, periods)
+
+  prove every which in 0..logs.size {
+    every index in 0..logs[which].count {
+      has_edition(entries, logs[which].entries, index, periods)
+    }
+  } by {
+    if order.find((which, index)) is some(at) {
+      prove is_same_edition(entries, at, logs[which].entries, index, periods)
+    }
+  }
+
+  prove every index in 0..entries.size {
+    any log in logs { has_edition(log.entries, entries, index, periods) }
+  } by {
+    spec source = logs[order[index].0].entries
+    prove is_same_edition(source, order[index].1, entries, index, periods)
+    prove has_edition(source, entries, index, periods)
+  }
+}
