@@ -2,6 +2,8 @@
 //
 // These functions read a word or a vector at a time. So the row has to end with a line feed, and
 // the text has to go on for `buffer.slack` bytes after that.
+part proofs/figures
+
 import masks
 import ./sheet { Kind, Problem }
 import ./span { Span }
@@ -17,31 +19,125 @@ pub const each_byte: u64 = 0x0101_0101_0101_0101
 
 // R writes a blank as NA, and Excel as #N/A.
 fn parse(text: [u8]) -> Figure? {
+  claim never panics
+  claim terminates
+  claim if text.is_empty() { result == blank }
+  claim if parsed_int(text) is some(number) and blank < number <= Int.max_value() {
+    result == number
+  }
+
   bare = (text.strip_prefix("\"")?.strip_suffix("\"") else text).trim()
   if bare.is_empty() or bare == "NA" or bare == "#N/A" { return blank }
   figure = try bare.to_int()
   if figure == blank { none } else { figure }
 }
 
+pub spec fn ends_cell(text: [u8], at: Int) -> Bool {
+  text.get(at) == ',' or text.get(at) == '\n' or (text.get(at) == '\r' and text.get(at + 1) == '\n')
+}
+
+// Where the cell that starts here ends.
+pub spec fn cell_end(text: [u8], start: Int) -> Int {
+  decreases text.size - start
+  claim result >= start and (result >= text.size or ends_cell(text, result))
+  claim every at in start..result { not ends_cell(text, at) }
+  claim result <= max(start, text.size)
+
+  if start >= text.size or ends_cell(text, start) { start } else { cell_end(text, start + 1) }
+}
+
+// What the cell after a comma means, or none if it's refused.
+pub spec fn figure_after(text: [u8], comma: Int) -> Figure? {
+  opaque
+
+  if text.get(comma) != ',' or text.size > Size.max_items() { return none }
+  parse(text[comma + 1..cell_end(text, comma + 1)])
+}
+
+// The comma before one of the cells that begin at `start`.
+pub spec fn comma_of(text: [u8], start: Int, column: Int) -> Int {
+  claim result >= start + max(column, 0)
+
+  if column <= 0 { start } else { cell_end(text, comma_of(text, start, column - 1) + 1) }
+}
+
+pub spec fn figure_of(text: [u8], start: Int, column: Int) -> Figure? {
+  figure_after(text, comma_of(text, start, column))
+}
+
+// Whether there are exactly this many cells, and none is refused.
+pub spec fn is_row(text: [u8], start: Int, count: Int) -> Bool {
+  text.get(comma_of(text, start, count)) != ','
+    and every column in 0..count { figure_of(text, start, column) is not none }
+}
+
+// How a figure is written.
+pub spec fn cell_text(figure: Figure) -> [u8] {
+  if figure == blank { [','] } else { [','] + signed_decimal(figure) }
+}
+
+// Every integer and every blank is read as it was written.
+pub proof fn cell_reads_back(text: [u8], comma: Int, figure: Figure) {
+  spec end = comma + cell_text(figure).size
+
+  require blank <= figure <= Int.max_value(), text.size <= Size.max_items()
+  require appears_at(text, cell_text(figure), comma), ends_cell(text, end)
+
+  claim figure_after(text, comma) == figure and cell_end(text, comma + 1) == end
+
+  if figure != blank {
+    int_reads_back(figure, 0)
+    prove text[comma + 1..end] == signed_decimal(figure)
+  }
+
+  prove every at in comma + 1..end { text[at] == '-' or '0' <= text[at] <= '9' }
+  prove cell_end(text, comma + 1) == end
+}
+
 // The number whose digits are the bytes of a little-endian word.
 inline fn number_of(digits: u64) -> Int {
+  claim if every k in 0..8 { byte_of(digits, k) <= 9 } { result == value_of(digits) }
+
   pairs = ((digits *% (10 * 0x100 + 1)) >> 8) & 0x00ff_00ff_00ff_00ff
   fours = ((pairs *% (100 * 0x1_0000 + 1)) >> 16) & 0x0000_ffff_0000_ffff
   Int((fours *% (10_000 * 0x1_0000_0000 + 1)) >> 32)
 }
 
 simd fn read_any(text: [u8], comma: Size) -> (Figure, Size)? {
+  claim if text[comma] == ',' { is_read(result, text, comma) }
+
   var end: Size = comma + 1
-  while (matches(text, end, ',') | matches(text, end, '\n')) == 0 { end += block_bytes }
+  while (matches(text, end, ',') | matches(text, end, '\n')) == 0 {
+    invariant end > comma
+      and every at in comma + 1..end { text.get(at) != ',' and text.get(at) != '\n' }
+
+    end += block_bytes
+  }
+
   end += masks.first_set_bit(matches(text, end, ',') | matches(text, end, '\n'))
+  prove every at in comma + 1..end { text[at] != ',' and text[at] != '\n' }
+  prove text[end] == ',' or text[end] == '\n'
   if is_line_end(text, end - 1) { end -= 1 }  // The CR of a CR LF isn't part of the cell.
+  prove if text[comma] == ',' { end == cell_end(text, comma + 1) }
   (try parse(text[comma + 1..end]), end)
+}
+
+pub spec fn is_read(found: (Figure, Size)?, text: [u8], comma: Int) -> Bool {
+  (figure, end) = found else return figure_after(text, comma) is none
+  figure_after(text, comma) == figure and end == cell_end(text, comma + 1) and end < text.size
 }
 
 // Returns the figure after a comma and where its cell ends, or none if it isn't an integer.
 pub inline fn read(text: [u8], comma: Size) -> (Figure, Size)? {
-  if read_digits(text, comma + 1) is some(found) { return found }
+  claim if text[comma] == ',' { is_read(result, text, comma) }
+
+  if read_digits(text, comma + 1) is some(found) {
+    proof number_is_read(text, comma, comma + 1, found.1, found.0)
+    return found
+  }
+
   if text[comma + 1] == '-' and read_digits(text, comma + 2) is some((size, end)) {
+    proof number_is_read(text, comma, comma + 2, end, size)
     return (-size, end)
   }
 
@@ -50,6 +146,10 @@ pub inline fn read(text: [u8], comma: Size) -> (Figure, Size)? {
 
 // Reads the rest of a cell, if that's one to eight digits.
 inline fn read_digits(text: [u8], start: Size) -> (Figure, Size)? {
+  claim if result is some((number, end)) {
+    end < text.size and is_number(text, start, end, number) and ends_cell(text, end)
+  }
+
   digits = text.load_le64(start) ^ (each_byte * '0')
 
   // A digit's high half is now zero, and that of a comma or a line ending isn't.
@@ -60,16 +160,23 @@ inline fn read_digits(text: [u8], start: Size) -> (Figure, Size)? {
   aligned = digits <<% (64 - 8 * count)
   if ((aligned +% each_byte * 6) & (each_byte * 0xf0)) != 0 { return none }
 
+  proof aligned_digits(text, start, count, aligned)
   end = start + count
   if text[end] == ',' or is_line_end(text, end) { (number_of(aligned), end) } else { none }
 }
 
 // Returns the figure after a comma, if it's only digits and the next comma is `stride` bytes on.
 pub inline fn read_exactly(text: [u8], comma: Size, stride: Size) -> Figure? {
+  claim if result is some(figure) {
+    text.get(comma + stride) == ',' and is_number(text, comma + 1, comma + stride, figure)
+  }
+
   if not (2 <= stride <= 9) { return none }
   cell = text[comma..comma + 10]
   digits = (cell.load_le64(1) ^ (each_byte * '0')) <<% (72 - 8 * stride)
   if ((digits | (digits +% each_byte * 6)) & (each_byte * 0xf0)) != 0 { return none }
+  prove cell.load_le64(1) == text.load_le64(comma + 1)
+  proof aligned_digits(text, comma + 1, stride - 1, digits)
   if cell[stride] == ',' { number_of(digits) } else { none }
 }
 
@@ -79,21 +186,38 @@ pub inline fn is_line_end(text: [u8], at: Size) -> Bool {
 
 // A bit for each byte of a block that's equal to this one.
 pub inline fn matches(text: [u8], at: Size, byte: u8) -> u64 {
+  claim at + block_bytes <= text.size
+  claim every k in 0..block_bytes { has_bit(result, k) == (text[at + k] == byte) }
+
   block = text[at..at + block_bytes]
   masks.bitmask_x64(k => block[k] == byte)
 }
 
 // A bit for each byte that differs between two blocks.
 pub inline fn differences(text: [u8], at: Size, other: [u8], other_at: Size) -> u64 {
+  claim at + block_bytes <= text.size and other_at + block_bytes <= other.size
+  claim every k in 0..block_bytes { has_bit(result, k) == (text[at + k] != other[other_at + k]) }
+
   (a, b) = (text[at..at + block_bytes], other[other_at..other_at + block_bytes])
   masks.bitmask_x64(k => a[k] != b[k])
 }
 
 // How many empty cells there are, starting with the one after this comma.
 pub inline fn count_empty(text: [u8], comma: Size) -> Size {
+  claim comma + result < text.size and every at in comma + 1..comma + result { text[at] == ',' }
+  claim result == 0 or ends_cell(text, comma + result)
+  claim (result == 0) == not ends_cell(text, comma + 1)
+  claim result == 0 or text[comma + result] != ',' or not ends_cell(text, comma + result + 1)
+
   var end: Size = comma + 1
-  while matches(text, end, ',') == u64.max_value() { end += block_bytes }
+  while matches(text, end, ',') == u64.max_value() {
+    invariant end > comma and every at in comma + 1..end { text.get(at) == ',' }
+
+    end += block_bytes
+  }
+
   end += masks.first_set_bit(~matches(text, end, ','))
+  prove text[end] != ',' and every at in comma + 1..end { text[at] == ',' }
   end - comma - Int(not is_line_end(text, end))
 }
 
