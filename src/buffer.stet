@@ -1,6 +1,8 @@
 // Bytes that are written a word or a vector at a time. A write may run past the end of what it
 // means to add, and the next write covers the excess.
 
+import ./figures { byte_of }
+
 // How far a read or a write may run past the bytes that matter: two vectors and a word.
 pub const slack = 136
 
@@ -21,6 +23,14 @@ pub spec fn start_alike(bytes: [u8], others: [u8], count: Int) -> Bool {
 pub spec fn Buffer.extends(self, earlier: Buffer) -> Bool {
   earlier.size <= @size
     and start_alike(@bytes, earlier.bytes, min(earlier.size, earlier.bytes.size))
+}
+
+// Whether it's an earlier buffer with just this text added.
+pub spec fn Buffer.has_added(self, earlier: Buffer, text: [u8]) -> Bool {
+  @extends(earlier)
+    and @size == earlier.size + text.size
+    and earlier.size <= @bytes.size
+    and appears_at(@bytes, text, earlier.size)
 }
 
 spec fn byte_at(bytes: [u8], at: Int, is_wanted: Bool) -> Int {
@@ -67,6 +77,8 @@ pub inline fn Buffer.make_room(edit self, count: Size) {
 }
 
 pub inline fn Buffer.add(edit self, more: [u8]) {
+  claim @has_added(old self, more)
+
   @make_room(more.size)
   @bytes[@size..@size + more.size].copy_from(more)
   @size += more.size
@@ -76,8 +88,10 @@ pub inline fn Buffer.add(edit self, more: [u8]) {
 pub inline fn Buffer.add_word(edit self, word: u64, count: Size) {
   claim @size == old @size + count and @bytes.size == old @bytes.size and @extends(old self)
   claim old @size + 8 <= @bytes.size and @bytes.load_le64(old @size) == word
+  claim every at in old @size..old @size + 8 { @bytes[at] == byte_of(word, at - old @size) }
 
   @bytes.store_le64(@size, word)
+  proof figures.bytes_are_loaded(@bytes, @size)
   @size += count
 }
 
