@@ -116,3 +116,28 @@ pub proof fn number_is_read(text: [u8], comma: Int, start: Int, end: Int, size: 
   prove text[comma + 1..end][start - comma - 1..] == text[start..end]
   prove parsed_int(text[comma + 1..end]) == if start == comma + 1 { size } else { -size }
 }
+
+pub proof fn columns_add_up(text: [u8], start: Int, first: Int, more: Int) {
+  require first >= 0, more >= 0
+  decreases more
+  claim comma_of(text, comma_of(text, start, first), more) == comma_of(text, start, first + more)
+
+  if more > 0 { columns_add_up(text, start, first, more - 1) }
+}
+
+// Passes over what `count_empty` found.
+pub proof fn cells_are_empty(text: [u8], start: Int, column: Int, count: Int) {
+  spec comma = comma_of(text, start, column)
+
+  require column >= 0, count >= 0, text.size <= Size.max_items(), ends_cell(text, comma + count)
+  require every at in comma..comma + count { text.get(at) == ',' }
+  decreases count
+
+  claim comma_of(text, start, column + count) == comma + count
+  claim every empty in column..column + count { figure_of(text, start, empty) == blank }
+
+  if count > 0 {
+    cells_are_empty(text, start, column, count - 1)
+    cell_reads_back(text, comma + count - 1, blank)
+  }
+}
