@@ -50,6 +50,8 @@ pub spec fn cell_end(text: [u8], start: Int) -> Int {
 pub spec fn figure_after(text: [u8], comma: Int) -> Figure? {
   opaque
 
+  claim result is none or (text.get(comma) == ',' and blank <= (result else 0) <= Int.max_value())
+
   if text.get(comma) != ',' or text.size > Size.max_items() { return none }
   parse(text[comma + 1..cell_end(text, comma + 1)])
 }

@@ -141,3 +141,23 @@ pub proof fn cells_are_empty(text: [u8], start: Int, column: Int, count: Int) {
     cell_reads_back(text, comma + count - 1, blank)
   }
 }
+
+// A cell that's copied, with the commas on both sides, means the same.
+pub proof fn cell_is_copied(source: [u8], from: Int, text: [u8], comma: Int) {
+  spec size = cell_end(source, from + 1) - from
+
+  require source.get(from) == ',', source.get(from + size) == ','
+  require source.size <= Size.max_items(), text.size <= Size.max_items()
+  require every at in comma..comma + size + 1 { text.get(at) == source.get(from + at - comma) }
+
+  claim cell_end(text, comma + 1) == comma + size
+    and figure_after(text, comma) == figure_after(source, from)
+
+  prove text.get(comma) == ',' and text.get(comma + size) == ','
+  prove every at in comma + 1..comma + size { not ends_cell(text, at) } by {
+    prove not ends_cell(source, from + at - comma)
+  }
+
+  prove cell_end(text, comma + 1) == comma + size
+  prove text[comma + 1..comma + size] == source[from + 1..from + size]
+}
