@@ -38,8 +38,17 @@ pub spec fn Series.has_only(self, kind: Kind, wanted: Selection) -> Bool {
   }
 }
 
+pub spec fn Series.spans_its_figures(self) -> Bool {
+  reprints.lie_within(@entries(), @periods, @ages)
+}
+
+// Whether its editions are in order, and its spans have all their figures.
+pub spec fn Series.is_whole(self) -> Bool {
+  reprints.are_in_order(@entries()) and @spans_its_figures()
+}
+
 spec fn Series.can_be_merged(self) -> Bool {
-  every log in @editions { are_chained(log.entries) }
+  @spans_its_figures() and every log in @editions { are_chained(log.entries) }
 }
 
 pub fn Series.edition_count(self) -> Size { @editions.sum(log => log.count) }
@@ -78,9 +87,7 @@ fn place_of(spot: Spot, request: Request) -> Place {
 // Returns the series in the order in which they first appear.
 pub fn read(kind: Kind, request: Request) -> List<Series> {
   claim if succeeds {
-    every series in result {
-      series.has_only(kind, request.wanted) and reprints.are_in_order(series.entries())
-    }
+    every series in result { series.has_only(kind, request.wanted) and series.is_whole() }
   }
 
   (scans, bad_header) = inputs.scan(kind, request)
@@ -121,9 +128,7 @@ pub fn read(kind: Kind, request: Request) -> List<Series> {
   all
 }
 
-spec fn Series.is_settled(self) -> Bool {
-  @refusal is not none or reprints.are_in_order(@entries())
-}
+spec fn Series.is_settled(self) -> Bool { @refusal is not none or @is_whole() }
 
 // Moves each track's logs to the series of its name.
 fn gathered(
@@ -160,12 +165,18 @@ fn Series.add(
   scan: Size,
   origins: Origins,
 ) {
+  proved require @can_be_merged(), are_chained(track.editions.entries)
+  proved require reprints.lie_within(track.editions.entries, periods, track.ages)
   claim @name == old @name and identical(@editions, old @editions + [old track.editions])
+  claim @can_be_merged()
 
   if track.fault is some(fault) { keep_first(edit @refusal, Refusal.of(fault, origins)) }
   @periods = @periods.union(periods)
   @ages = @ages.union(track.ages)
+  spec joined = @entries() + track.editions.entries
+  proof reprints.both_lie_within(@entries(), track.editions.entries, @periods, @ages)
   @editions.push(replace(edit track.editions, reprints.Log()))
+  prove @entries() == joined
   @scans.push(scan)
   if kind is :sheared {
     @runs.push(replace(edit track.runs, runs.Log()))
@@ -220,7 +231,7 @@ fn Series.conflict(self, spot: Spot, other: Spot, message: Str) -> Refusal {
 
 // Refuses a sheared series that has two rows for a period, or a figure with nowhere to go back to.
 fn Series.check_periods(edit self, origins: [Origins]) {
-  claim @name == old @name and identical(@editions, old @editions)
+  claim identical(self, Series { ..old self, refusal: @refusal })
   claim old @refusal is none or @refusal is not none
 
   if @runs.all(log => log.periods.is_empty()) { return }

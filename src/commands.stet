@@ -15,6 +15,10 @@ import ./span { Span }
 
 fn selected_series(request: Request) -> List<Series> {
   // These are all that `report`, `known` and `shear` work from.
+  claim if succeeds {
+    every series in result { series.is_whole() }
+  }
+
   claim if succeeds and request.wanted.as_of is some(date) {
     every series in result {
       every entry in series.entries() { selection.is_out_by(entry.heading.edition.date, date) }

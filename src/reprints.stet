@@ -85,30 +85,21 @@ pub spec fn entered(entries: [Entry], index: Int, period: Int) -> Figure {
   }
 }
 
-pub proof fn printed_as_entered(all: [Reprint], entries: [Entry], index: Int) {
-  require are_given(all, entries)
-  decreases index
-  claim every period: Int {
-    printed(all, index, period) == entered(entries, index, period)
-  }
-
-  if index >= 0 { printed_as_entered(all, entries, index - 1) }
-}
-
-pub proof fn later_entry_changes_nothing(entries: [Entry], later: Entry, index: Int) {
-  require index < entries.size
-  decreases index
-  claim every period: Int {
-    entered(entries + [later], index, period) == entered(entries, index, period)
-  }
-
-  if index >= 0 { later_entry_changes_nothing(entries, later, index - 1) }
-}
-
 // No edition keeps more than the one before it had.
 pub spec fn are_chained(entries: [Entry]) -> Bool {
   every index in 0..entries.size {
     entries[index].heading.kept <= max(heading_before(entries, index).periods.end, 0)
+  }
+}
+
+// Whether the spans have the period and the age of every figure.
+pub spec fn lie_within(entries: [Entry], periods: Span, ages: Span) -> Bool {
+  every index in 0..entries.size {
+    every period: Size {
+      age = entries[index].heading.edition.month() - period
+      entered(entries, index, period) == blank
+        or (periods.start <= period < periods.end and ages.start <= age < ages.end)
+    }
   }
 }
 
@@ -399,6 +390,9 @@ pub simd fn merged(logs: [Log], periods: Span) -> Log {
   // No edition or figure is lost, and none is added.
   claim result.count == logs.sum(log => log.count)
   claim has_same_editions(result.entries, logs, periods)
+  claim every ages: Span {
+    if lie_within(entries_in(logs), periods, ages) { lie_within(result.entries, periods, ages) }
+  }
 
   var order = List<(Size, Size)>(), replays = List<Replay>()
   for which, each in logs {
@@ -429,6 +423,10 @@ pub simd fn merged(logs: [Log], periods: Span) -> Log {
     invariant replays.size == logs.size and are_replays(replays, logs, periods.start)
     invariant log.count == done and has_merged(log.entries, order, logs, periods)
     invariant has_row(log.entries, last_row, last_end, periods)
+    invariant every entry in log.entries {
+      periods.start <= entry.heading.periods.start and entry.heading.periods.end <= periods.end
+    }
+
     invariant if done == 0 {
       every replay in replays { replay.next == 0 }
     } else {
@@ -476,6 +474,12 @@ pub simd fn merged(logs: [Log], periods: Span) -> Log {
   }
 
   proof all_are_merged(log.entries, order, logs, periods)
+  prove every ages: Span {
+    if lie_within(entries_in(logs), periods, ages) { lie_within(log.entries, periods, ages) }
+  } by {
+    merged_lie_within(log.entries, order, logs, periods, ages)
+  }
+
   log.shrink()
   log
 }

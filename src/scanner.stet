@@ -5,9 +5,9 @@ import ./calendar { Month }
 import ./coverage { Coverage }
 import ./edition { Edition }
 import ./edition_rows
-import ./figures { Figure }
+import ./figures { Figure, blank, figure_of, is_row }
 import ./bare_labels
-import ./reprints { Entry, Heading, are_chained }
+import ./reprints { Heading, are_chained, entered, lie_within }
 import ./runs
 import ./selection { Selection }
 import ./sheet { Kind, Problem }
@@ -40,11 +40,16 @@ pub data Track {
   fault: Fault? = none,
 }
 
-// Whether it has only editions that were asked for. A sheared table is always read whole.
+// Whether it has only editions that were asked for, and its spans have all their figures. A sheared
+// table is always read whole.
 pub spec fn Track.is_sound(self, kind: Kind, wanted: Selection) -> Bool {
-  are_chained(@editions.entries) and every entry in @editions.entries {
-    kind is :sheared or wanted.is_met_by(@name, entry.heading.edition)
-  }
+  entries = @editions.entries
+  are_chained(entries)
+    and lie_within(entries, @periods, @ages)
+    and lie_within(entries, @filled, @ages)
+    and every entry in entries {
+      kind is :sheared or wanted.is_met_by(@name, entry.heading.edition)
+    }
 }
 
 // `label` is how the series' rows usually begin, and `next` is the series that last came after it.
@@ -56,12 +61,16 @@ data Cursor {
   coverage: Coverage = Coverage(),
 }
 
+spec fn Cursor.last_figure(self, period: Int) -> Figure {
+  entered(@track.editions.entries, @track.editions.entries.size - 1, period)
+}
+
+// The reader's last row is the log's last edition.
 spec fn Cursor.is_sound(self, kind: Kind, wanted: Selection) -> Bool {
   @track.is_sound(kind, wanted)
-    and @reader.filled.end <= match kind {
-      :editions => max(@track.editions.entries.last()?.heading.periods.end else 0, 0)
-      :sheared => 0
-    }
+    and (kind is :sheared
+      or (@reader.filled.end <= max(@track.editions.entries.last()?.heading.periods.end else 0, 0)
+        and every period: Size { @reader.figure(period) == @last_figure(period) }))
 }
 
 pub type Scanner {
@@ -158,6 +167,19 @@ spec fn Cursor.has_gained(self, earlier: Cursor?, published: Edition) -> Bool {
       == if earlier is some(was) { was.track.editions.entries } else { [] }
 }
 
+// Whether the last edition has just the figures of this row, or else the row is refused.
+spec fn Cursor.has_row(self, columns: Span, text: [u8], start: Int) -> Bool {
+  if not is_row(text, start, columns.size()) { return @track.fault is not none }
+  every period: Size {
+    @last_figure(period)
+      == if columns.start <= period < columns.end {
+        figure_of(text, start, period - columns.start)
+      } else {
+        blank
+      }
+  }
+}
+
 // Returns where the next line starts, if it read that far.
 inline fn Scanner.add_edition(edit self, columns: Span, text: [u8], at: Size) -> Size? {
   proved require @kind is :editions
@@ -170,10 +192,11 @@ inline fn Scanner.add_edition(edit self, columns: Span, text: [u8], at: Size) ->
   // An edition that was asked for goes to its own series, and any other leaves no trace.
   claim Scanner.read_labels.calls.size == 1
   claim every Scanner.read_labels(_, _, _, _) returned labels {
-    if labels is some((published, _))
+    if labels is some((published, start))
         and @wanted.is_met_by(@cursors[@current].track.name, published) {
       @keeps_tracks(old self, @current)
         and @cursors[@current].has_gained((old @cursors).get(@current), published)
+        and @cursors[@current].has_row(columns, text, start)
     } else {
       @keeps_tracks(old self, none)
     }
@@ -181,27 +204,49 @@ inline fn Scanner.add_edition(edit self, columns: Span, text: [u8], at: Size) ->
 
   (published, start) = try @read_labels(columns, text, at)
   edit cursor = @cursors[@current]
-  edit track = cursor.track
-  if not @wanted.allows(track.name, published) { return none }
+  if not @wanted.allows(cursor.track.name, published) { return none }
+  cursor.add_row(published, @row, columns, text, start, edit @cells, proof_only(@wanted))
+}
 
-  if track.first_row is none { track.first_row = @row }
-  change = cursor.reader.read(text, start, columns, edit @cells[..columns.size()]) else {
+// Returns where the next line starts.
+inline fn Cursor.add_row(
+  edit self,
+  published: Edition,
+  row: Size,
+  columns: Span,
+  text: [u8],
+  start: Size,
+  edit cells: [Figure],
+  wanted: ProofOnly<Selection>,
+) -> Size {
+  proved require @is_sound(:editions, wanted), wanted.is_met_by(@track.name, published)
+  claim @is_sound(:editions, wanted) and @track.name == old @track.name
+  claim @has_gained(old self, published) and @has_row(columns, text, start)
+
+  edit track = @track
+  if track.first_row is none { track.first_row = row }
+  change = @reader.read(text, start, columns, edit cells[..columns.size()]) else {
     if track.fault is none {
-      note(edit track.fault, :figures, @row, figures.problem(@kind, columns, text, start))
+      note(edit track.fault, :figures, row, figures.problem(:editions, columns, text, start))
     }
 
     // The edition is still logged, since a conflict with another is the earlier fault.
-    cursor.reader = edition_rows.Reader()
+    @reader = edition_rows.Reader()
     next_line = figures.start_of_next_line(text, start)
     edition_rows.Change { kept: 0, periods: span.empty, next_line }
   }
 
   (periods, before) = (change.periods, change.periods.offset_in(columns))
-  heading = Heading { edition: published, row: @row, kept: change.kept, periods }
-  track.editions.add(heading, @cells[before..before + periods.size()])
+  heading = Heading { edition: published, row: row, kept: change.kept, periods }
+  track.editions.add(heading, cells[before..before + periods.size()])
+  proof reprints.only_one_entry_is_new(old @track.editions.entries, track.editions.entries)
+  prove every period: Size {
+    @reader.figure(period) == entered(track.editions.entries, track.editions.count - 1, period)
+  }
+
   track.periods = track.periods.union(columns)
 
-  (filled, month) = (cursor.reader.filled, published.month())
+  (filled, month) = (@reader.filled, published.month())
   if not filled.is_empty() {
     track.filled = track.filled.union(filled)
     ages = Span { start: month - filled.end + 1, end: month - filled.start + 1 }
@@ -275,7 +320,10 @@ inline fn Scanner.declare(edit self, published: Edition) {
   proved require @kind is :sheared
 
   heading = Heading { edition: published, row: @row, kept: 0, periods: span.empty }
-  @cursors[@current].track.editions.add(heading, [])
+  edit log = @cursors[@current].track.editions
+  spec before = log.entries
+  log.add(heading, [])
+  proof reprints.only_one_entry_is_new(before, log.entries)
 }
 
 inline fn Scanner.add_period(

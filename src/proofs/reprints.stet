@@ -302,6 +302,104 @@ proof fn one_more_entry(
   entries_are_kept(before, after, entries, places)
 }
 
+pub proof fn printed_as_entered(all: [Reprint], entries: [Entry], index: Int) {
+  require are_given(all, entries)
+  decreases index
+  claim every period: Int {
+    printed(all, index, period) == entered(entries, index, period)
+  }
+
+  if index >= 0 { printed_as_entered(all, entries, index - 1) }
+}
+
+pub proof fn later_entry_changes_nothing(entries: [Entry], later: Entry, index: Int) {
+  require index < entries.size
+  decreases index
+  claim every period: Int {
+    entered(entries + [later], index, period) == entered(entries, index, period)
+  }
+
+  if index >= 0 { later_entry_changes_nothing(entries, later, index - 1) }
+}
+
+pub proof fn only_one_entry_is_new(before: [Entry], after: [Entry]) {
+  require after.size == before.size + 1, before.is_prefix_of(after)
+  claim every index in -1..before.size {
+    every period: Int {
+      entered(after, index, period) == entered(before, index, period)
+    }
+  }
+
+  prove after == before + [after[before.size]]
+  prove every index in -1..before.size {
+    every period: Int {
+      entered(after, index, period) == entered(before, index, period)
+    }
+  } by {
+    later_entry_changes_nothing(before, after[before.size], index)
+  }
+}
+
+// Logs that are put end to end keep their figures.
+proof fn joined_entries(first: [Entry], second: [Entry], index: Int) {
+  require are_chained(second), index < first.size + second.size
+  decreases index
+  claim every period: Size {
+    entered(first + second, index, period)
+      == if index < first.size {
+        entered(first, index, period)
+      } else {
+        entered(second, index - first.size, period)
+      }
+  }
+
+  if index >= 0 { joined_entries(first, second, index - 1) }
+}
+
+pub proof fn both_lie_within(first: [Entry], second: [Entry], periods: Span, ages: Span) {
+  require are_chained(second)
+  claim lie_within(first + second, periods, ages)
+    == (lie_within(first, periods, ages) and lie_within(second, periods, ages))
+
+  prove every index in 0..first.size {
+    every period: Size {
+      entered(first + second, index, period) == entered(first, index, period)
+    }
+  } by {
+    joined_entries(first, second, index)
+  }
+
+  prove every index in 0..second.size {
+    every period: Size {
+      entered(first + second, first.size + index, period) == entered(second, index, period)
+    }
+  } by {
+    joined_entries(first, second, first.size + index)
+  }
+
+  prove every index in first.size..first.size + second.size {
+    every period: Size {
+      entered(first + second, index, period) == entered(second, index - first.size, period)
+    }
+  } by {
+    joined_entries(first, second, index)
+  }
+}
+
+proof fn each_lies_within(logs: [Log], periods: Span, ages: Span) {
+  require lie_within(entries_in(logs), periods, ages),
+    every log in logs { are_chained(log.entries) }
+  decreases logs.size
+  claim every log in logs { lie_within(log.entries, periods, ages) }
+
+  if logs.last() is some(last) {
+    spec earlier = logs[..logs.size - 1]
+    prove entries_in(logs) == entries_in(earlier) + last.entries
+    both_lie_within(entries_in(earlier), last.entries, periods, ages)
+    each_lies_within(earlier, periods, ages)
+  }
+}
+
 // Whether an earlier edition, or else none, printed all that this one keeps.
 spec fn gave_kept(all: [Reprint], source: Int?, index: Int) -> Bool {
   0 <= index < all.size and (source is none or 0 <= (source else 0) < index) and every period: Int {
@@ -438,5 +536,43 @@ proof fn all_are_merged(entries: [Entry], order: [(Size, Size)], logs: [Log], pe
     spec source = logs[order[index].0].entries
     prove is_same_edition(source, order[index].1, entries, index, periods)
     prove has_edition(source, entries, index, periods)
+  }
+}
+
+proof fn blank_outside(entries: [Entry], index: Int, periods: Span) {
+  require every entry in entries {
+    periods.start <= entry.heading.periods.start and entry.heading.periods.end <= periods.end
+  }
+
+  decreases index
+  claim every period: Int {
+    periods.start <= period < periods.end or entered(entries, index, period) == blank
+  }
+
+  if index >= 0 { blank_outside(entries, index - 1, periods) }
+}
+
+proof fn merged_lie_within(
+  entries: [Entry],
+  order: [(Size, Size)],
+  logs: [Log],
+  periods: Span,
+  ages: Span,
+) {
+  require has_merged(entries, order, logs, periods), every log in logs { are_chained(log.entries) }
+  require every entry in entries {
+    periods.start <= entry.heading.periods.start and entry.heading.periods.end <= periods.end
+  }
+
+  require lie_within(entries_in(logs), periods, ages)
+  claim lie_within(entries, periods, ages)
+
+  each_lies_within(logs, periods, ages)
+  prove every index in 0..entries.size {
+    every period: Int {
+      periods.start <= period < periods.end or entered(entries, index, period) == blank
+    }
+  } by {
+    blank_outside(entries, index, periods)
   }
 }
