@@ -4,7 +4,7 @@ import ./archive { Series }
 import ./buffer { Buffer, slack }
 import ./digits { max_cell_bytes }
 import ./figures
-import ./grid { Cell, Grid }
+import ./grid { Cell, Filled, Grid }
 import ./palette { Figures, Palette, left_out }
 import ./reprints { Reprint }
 import ./runs
@@ -92,10 +92,11 @@ simd fn write_editions(
     for strip in strips {
       if not strip.rows.has(month) { continue }
       before = strip.columns.offset_in(periods)
-      grid.each_filled(strip.row(month), (index, cell) => {
-        cells[before + index] = cell
+      var filled = Filled(strip.row(month))
+      while filled.next() is some(index) {
+        cells[before + index] = filled.cells[index]
         (start, end) = (min(start, before + index), max(end, before + index + 1))
-      })
+      }
     }
 
     var size = offsets[start]

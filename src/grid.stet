@@ -31,23 +31,68 @@ pub fn Grid.row(self, row: Position) -> edit [Cell] {
   @cells[start..start + @columns.size()]
 }
 
-// Visits the cells that aren't blank, each with its index.
-pub inline fn each_filled(cells: [Cell], visit: fn(Size, Cell)) {
-  for start in 0..cells.size by 64 {
-    var filled = filled_mask(cells, start)
-    while filled != 0 {
-      index = start + masks.first_set_bit(filled)
-      visit(index, cells[index])
-      filled = masks.clear_first_set_bit(filled)
-    }
+// Finds the cells that aren't blank, in order. `mask` has those that are left of the 64 before
+// `end`, and it has found all those before `passed`.
+pub type Filled {
+  pub readonly cells: [Cell],
+  end: Size = 0,
+  mask: u64 = 0,
+  pub readonly passed: ProofOnly<Int> = proof_only(0),
+}
+  claim 0 <= @passed <= @cells.size and @passed <= @end and @end % 64 == 0
+  claim are_left(@mask, @cells, @passed, @end)
+
+spec fn is_filled(cells: [Cell], index: Int) -> Bool {
+  0 <= index < cells.size and cells[index] != blank
+}
+
+spec fn are_left(mask: u64, cells: [Cell], start: Int, end: Int) -> Bool {
+  every index in start..end - 64 { not is_filled(cells, index) } and every index in end - 64..end {
+    has_bit(mask, index - end + 64) == (index >= start and is_filled(cells, index))
   }
+}
+
+pub inline fn Filled.new(cells: [Cell]) -> Filled {
+  claim result.cells == cells and result.passed == 0
+
+  Filled { cells }
+}
+
+// Returns the next one's index.
+pub inline fn Filled.next(edit self) -> Size? {
+  claim @cells == old @cells
+  claim every index in old @passed..(result else @cells.size) { @cells[index] == blank }
+  claim if result is some(index) {
+    old @passed <= index < @cells.size and @cells[index] != blank and @passed == index + 1
+  }
+
+  while @mask == 0 {
+    invariant @passed <= @end and @end % 64 == 0 and are_left(@mask, @cells, @passed, @end)
+
+    if @end >= @cells.size { return none }
+    @mask = filled_mask(@cells, @end)
+    @end += 64
+  }
+
+  index = @end - 64 + masks.first_set_bit(@mask)
+  @mask = masks.clear_first_set_bit(@mask)
+  @passed = proof_only(index + 1)
+  index
 }
 
 // A bit for each cell that isn't blank, among up to 64 from `start`.
 inline fn filled_mask(cells: [Cell], start: Size) -> u64 {
+  proved require start < cells.size, start % 64 == 0
+  claim every k in 0..64 { has_bit(result, k) == is_filled(cells, start + k) }
+
   if cells.size < 64 {
     var filled: u64 = 0
-    for index, cell in cells { filled |= u64(Int(cell != blank)) << index }
+    for index, cell in cells {
+      invariant every k in 0..64 { has_bit(filled, k) == (k < index and is_filled(cells, k)) }
+
+      filled |= u64(Int(cell != blank)) << index
+    }
+
     return filled
   }
 
@@ -58,7 +103,45 @@ inline fn filled_mask(cells: [Cell], start: Size) -> u64 {
     filled |= u64(masks.bitmask_x16(k => block[first + k] != blank)) << first
   }
 
+  prove every k in 0..64 { has_bit(filled, k) == (block[k] != blank) }
+  proof bits_are_shifted(filled, start - from)
   filled >> (start - from)
+}
+
+proof fn bits_are_shifted(bits: u64, count: Int) {
+  require 0 <= count < 64
+  claim every k in 0..64 {
+    has_bit(bits >> count, k) == (k + count < 64 and has_bit(bits, k + count))
+  }
+}
+
+// The cells of a row, for claims.
+pub spec fn Grid.cells_of(self, row: Int) -> [Cell] {
+  require @rows.has(row)
+  claim result.size == @columns.size()
+  claim every column in @columns.start..@columns.end {
+    @at(row, column) == result[column - @columns.start]
+  }
+
+  @cells[@offset(row)..@offset(row) + @columns.size()]
+}
+
+// Whether it's another grid, apart from one row.
+pub spec fn Grid.differs_only_in(self, other: Grid, changed: Int) -> Bool {
+  @rows == other.rows
+    and @columns == other.columns
+    and every row: Int, column: Int { row == changed or @at(row, column) == other.at(row, column) }
+}
+
+pub proof fn other_rows_are_kept(before: Grid, after: Grid, changed: Position) {
+  spec start = before.offset(changed)
+
+  require before.rows == after.rows, before.columns == after.columns, before.rows.has(changed)
+  require every index in 0..after.cells.size {
+    start <= index < start + before.columns.size() or after.cells[index] == before.cells[index]
+  }
+
+  claim after.differs_only_in(before, changed)
 }
 
 pub spec fn Grid.agrees_with(self, other: Grid) -> Bool {
