@@ -1,5 +1,7 @@
 // Finds where a row's runs of equal cells break, by comparing its text with itself one cell further
 // back. No block waits for the one before it, as it would in a search for one run at a time.
+part proofs/breaks
+
 import masks
 import ./figures { block_bytes }
 
@@ -16,42 +18,89 @@ pub const capacity = (max_blocks + 1) * block_bytes
 // lie past the end of the line.
 pub inline fn find(text: [u8], comma: Size, stride: Size, edit ends: [u16]) -> Int {
   require ends.size == capacity, 2 <= stride <= comma
+  proved require text.get(comma) == ',', text.get(comma - 1) != ','
+  spec search = Search { text, comma, stride }
+  claim search.is_listed(ends, result)
 
   (ahead, behind) = (text[comma + 1..], text[comma + 1 - stride..text.size - stride])
-
-  // These carry the previous block's last bits.
-  var was_comma: u64 = 1, was_empty: u64 = 0, was_changed: u64 = 0, count = 0
+  var carried = Carried { comma: 1, empty: 0, changed: 0 }, count = 0
   for block in 0..max_blocks {
+    invariant search.is_listed(ends, count) and search.carries(carried, block * block_bytes + 1)
+    invariant last_of(ends, count) <= block * block_bytes
+      and search.is_quiet(last_of(ends, count), block * block_bytes + 1)
+
     at = block * block_bytes
     commas = figures.matches(ahead, at, ',')
     changes = figures.differences(ahead, at, behind, at)
-
-    // Adding a bit to a cell's other bytes carries it to the comma after them. A changed comma
-    // counts for the cells on both sides.
-    seeds = ((changes <<% 1) | was_changed) & ~commas
-    sum = seeds +% ~commas
-    changed = (sum | changes | (changes <<% 1) | was_changed) & commas
-    empty = commas & ((commas <<% 1) | was_comma)
-    second_empty = empty & ((empty <<% 1) | was_empty)
-    (was_comma, was_empty) = (commas >> 63, empty >> 63)
-    was_changed = (changes >> 63) | u64(Int(sum < seeds))
-
-    // Few blocks have more than two breaks, so two are stored without a branch.
-    var found = changed & ~empty & (second_empty -% 1)
-    end = count + found.count_ones()
-    loop {
-      for k in 0..2 {
-        ends[count + k] = u16(at + 1 + masks.first_set_bit(found))
-        found = masks.clear_first_set_bit(found)
-      }
-
-      count += 2
-      if found == 0 { break }
-    }
-
-    count = end
+    Block { found, second_empty, next } = breaks_in(commas, changes, carried)
+    proof block_is_searched(search, at, commas, changes, carried)
+    carried = next
+    count = add_ends(edit ends, count, at, found, proof_only(search), proof_only(second_empty == 0))
     if (second_empty | figures.matches(ahead, at, '\n')) != 0 { break }
   }
 
   count
+}
+
+// The previous block's last bits.
+data Carried { comma: u64, empty: u64, changed: u64 }
+
+// A block's breaks, the ends of its empty cells that follow another, and its last bits.
+data Block { found: u64, second_empty: u64, next: Carried }
+
+inline fn breaks_in(commas: u64, changes: u64, was: Carried) -> Block {
+  // Adding a bit to a cell's other bytes carries it to the comma after them. A changed comma
+  // counts for the cells on both sides.
+  seeds = ((changes <<% 1) | was.changed) & ~commas
+  sum = seeds +% ~commas
+  changed = (sum | changes | (changes <<% 1) | was.changed) & commas
+  empty = commas & ((commas <<% 1) | was.comma)
+  second_empty = empty & ((empty <<% 1) | was.empty)
+  next = Carried {
+    comma: commas >> 63,
+    empty: empty >> 63,
+    changed: (changes >> 63) | u64(Int(sum < seeds)),
+  }
+
+  Block { found: changed & ~empty & (second_empty -% 1), second_empty, next }
+}
+
+// Lists the breaks of the block at `at`, and returns the new count.
+inline fn add_ends(
+  edit ends: [u16],
+  start: Int,
+  at: Int,
+  all: u64,
+  search: ProofOnly<Search>,
+  is_whole: ProofOnly<Bool>,
+) -> Int {
+  proved require start >= 0,
+    0 <= at < capacity,
+    search.is_listed(ends, start),
+    last_of(ends, start) <= at
+  proved require search.is_quiet(last_of(ends, start), at + 1), search.has_mask(all, at, is_whole)
+  claim result >= 0 and search.is_listed(ends, result) and last_of(ends, result) <= at + block_bytes
+  claim not is_whole or search.is_quiet(last_of(ends, result), at + 1 + block_bytes)
+
+  // Few blocks have more than two breaks, so two are stored without a branch.
+  end = start + all.count_ones()
+  var found = all, count = start
+  loop {
+    invariant start <= count and search.is_listing(ends, min(count, end), end, all, found, at)
+
+    for k in 0..2 {
+      invariant search.is_listing(ends, min(count + k, end), end, all, found, at)
+
+      spec before = ends
+      ends[count + k] = u16(at + 1 + masks.first_set_bit(found))
+      proof one_more_end(search, before, ends, count + k, end, all, found, at, is_whole)
+      found = masks.clear_first_set_bit(found)
+    }
+
+    count += 2
+    if found == 0 { break }
+  }
+
+  proof all_are_listed(search, ends, end, all, at, is_whole)
+  end
 }
