@@ -170,7 +170,9 @@ inline fn read_digits(text: [u8], start: Size) -> (Figure, Size)? {
 // Returns the figure after a comma, if it's only digits and the next comma is `stride` bytes on.
 pub inline fn read_exactly(text: [u8], comma: Size, stride: Size) -> Figure? {
   claim if result is some(figure) {
-    text.get(comma + stride) == ',' and is_number(text, comma + 1, comma + stride, figure)
+    2 <= stride <= 9
+      and text.get(comma + stride) == ','
+      and is_number(text, comma + 1, comma + stride, figure)
   }
 
   if not (2 <= stride <= 9) { return none }
