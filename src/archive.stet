@@ -47,6 +47,20 @@ pub spec fn Series.is_whole(self) -> Bool {
   reprints.are_in_order(@entries()) and @spans_its_figures()
 }
 
+pub proof fn series_has_ages(source: Series, all: [Reprint]) {
+  require source.is_whole(), reprints.are_given(all, source.entries())
+  claim reprints.are_rising(all) and reprints.have_ages(all, source.ages)
+
+  reprints.months_rise(all)
+  prove every index in 0..all.size {
+    every period: Int {
+      reprints.printed(all, index, period) == reprints.entered(source.entries(), index, period)
+    }
+  } by {
+    reprints.printed_as_entered(all, source.entries(), index)
+  }
+}
+
 spec fn Series.can_be_merged(self) -> Bool {
   @spans_its_figures() and every log in @editions { are_chained(log.entries) }
 }

@@ -10,7 +10,7 @@ import ./digits { max_cell_bytes }
 import ./figures { Figure, blank, cell_text }
 import ./grid { Cell, Filled, Grid }
 import ./palette { Figures, Palette, is_written, left_out, repeated, skipped }
-import ./reprints { Reprint, printed }
+import ./reprints { Reprint, are_rising, have_ages, printed }
 import ./shear
 import ./sheet
 import ./span { Position, Span }
@@ -48,7 +48,7 @@ pub fn add_period_rows(edit out: Buffer, source: Series, periods: Span, ages: Sp
   proved require source.is_whole()
 
   editions = source.reprints()
-  proof series_has_ages(source, editions)
+  proof archive.series_has_ages(source, editions)
   label = concat([sheet.label_of(source.name), ",,"])
   var found = Figures()
   for start in periods.start..periods.end by strip_periods {

@@ -1,39 +1,6 @@
 // Why a grid of the changes alone gives every figure and every blank of a sheared row.
 part of by_age
 
-spec fn are_rising(all: [Reprint]) -> Bool {
-  every later in 0..all.size {
-    every earlier in 0..later { all[earlier].month() < all[later].month() }
-  }
-}
-
-spec fn have_ages(all: [Reprint], ages: Span) -> Bool {
-  every index in 0..all.size {
-    every period: Size {
-      printed(all, index, period) == blank or ages.start <= all[index].month() - period < ages.end
-    }
-  }
-}
-
-proof fn months_rise(all: [Reprint]) {
-  require every index in 1..all.size { all[index - 1].month() < all[index].month() }
-  claim are_rising(all)
-}
-
-proof fn series_has_ages(source: Series, all: [Reprint]) {
-  require source.is_whole(), reprints.are_given(all, source.entries())
-  claim are_rising(all) and have_ages(all, source.ages)
-
-  months_rise(all)
-  prove every index in 0..all.size {
-    every period: Int {
-      printed(all, index, period) == reprints.entered(source.entries(), index, period)
-    }
-  } by {
-    reprints.printed_as_entered(all, source.entries(), index)
-  }
-}
-
 // What the newest edition had for a period, by the end of a month.
 spec fn standing(all: [Reprint], month: Int, period: Int) -> Figure {
   printed(all, (all.find_where(each => each.month() > month) else all.size) - 1, period)

@@ -576,3 +576,22 @@ proof fn merged_lie_within(
     blank_outside(entries, index, periods)
   }
 }
+
+pub spec fn are_rising(all: [Reprint]) -> Bool {
+  every later in 0..all.size {
+    every earlier in 0..later { all[earlier].month() < all[later].month() }
+  }
+}
+
+pub spec fn have_ages(all: [Reprint], ages: Span) -> Bool {
+  every index in 0..all.size {
+    every period: Size {
+      printed(all, index, period) == blank or ages.start <= all[index].month() - period < ages.end
+    }
+  }
+}
+
+pub proof fn months_rise(all: [Reprint]) {
+  require every index in 1..all.size { all[index - 1].month() < all[index].month() }
+  claim are_rising(all)
+}
