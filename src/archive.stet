@@ -144,6 +144,13 @@ pub fn read(kind: Kind, request: Request) -> List<Series> {
 
 spec fn Series.is_settled(self) -> Bool { @refusal is not none or @is_whole() }
 
+// Whether it has a track's editions, and is refused if that was.
+spec fn Series.has_taken(self, track: Track) -> Bool {
+  @name == track.name
+    and (track.fault is none or @refusal is not none)
+    and any log in @editions { log.entries == track.editions.entries }
+}
+
 // Moves each track's logs to the series of its name.
 fn gathered(
   kind: Kind,
@@ -153,10 +160,19 @@ fn gathered(
 ) -> List<Series> {
   proved require every each in tracks { each.2.is_sound(kind, wanted) }
   claim every series in result { series.has_only(kind, wanted) and series.can_be_merged() }
+  claim every each in old tracks {
+    any series in result { series.has_taken(each.2) }
+  }
 
   var all = List<Series>(), indexes = Map<Text, Size>()
   for at, edit (_, scan, track) in tracks {
-    invariant every later in at..tracks.size { tracks[later].2.is_sound(kind, wanted) }
+    invariant every later in at..tracks.size { identical(tracks[later], (old tracks)[later]) }
+    invariant every earlier in 0..at {
+      indexes.get((old tracks)[earlier].2.name) is some(index)
+        and index < all.size
+        and all[index].has_taken((old tracks)[earlier].2)
+    }
+
     invariant every series in all { series.has_only(kind, wanted) and series.can_be_merged() }
     invariant every name, index in indexes { index < all.size and all[index].name == name }
 
@@ -183,6 +199,7 @@ fn Series.add(
   proved require reprints.lie_within(track.editions.entries, periods, track.ages)
   claim @name == old @name and identical(@editions, old @editions + [old track.editions])
   claim @can_be_merged()
+  claim (@refusal is none) == (old @refusal is none and old track.fault is none)
 
   if track.fault is some(fault) { keep_first(edit @refusal, Refusal.of(fault, origins)) }
   @periods = @periods.union(periods)
@@ -201,6 +218,7 @@ fn Series.add(
 fn Series.put_in_order(edit self, origins: [Origins]) {
   proved require @can_be_merged()
   claim @is_settled()
+  claim old @refusal is none or @refusal is not none
   claim every kind: Kind, wanted: Selection {
     if (old self).has_only(kind, wanted) { @has_only(kind, wanted) }
   }

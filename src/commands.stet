@@ -60,6 +60,9 @@ const typical_cell_bytes = 6
 fn most_periods(all: [Series]) -> Size { all.map(series => series.periods.size()).max() else 0 }
 
 pub fn latest_figures(request: Request) {
+  claim before print(_) { archive.read returned _ }
+  claim never uses Stdout except [print]
+
   all = selected_series(request)
   print(known.header)
   bytes = most_periods(all) * 8 * typical_cell_bytes
@@ -69,6 +72,9 @@ pub fn latest_figures(request: Request) {
 const sections_per_batch = 8
 
 pub fn revision_report(request: Request, max_age: Size, significance: Significance) {
+  claim before print(_) { archive.read returned _ }
+  claim never uses Stdout except [print]
+
   all = selected_series(request)
   flags = cores.fold(
     all.chunks(sections_per_batch).list(),
@@ -94,6 +100,9 @@ pub fn revision_report(request: Request, max_age: Size, significance: Significan
 const cells_per_part = 256 * 1024
 
 pub fn shear(request: Request) {
+  claim before print(_) { archive.read returned _ }
+  claim never uses Stdout except [print]
+
   all = selected_series(request)
   var ages: Span = span.empty, parts = List<(Size, Span)>()
   for series in all { ages = ages.union(series.ages) }
@@ -116,8 +125,18 @@ pub fn shear(request: Request) {
 }
 
 pub fn unshear(request: Request) {
-  var all = archive.read(:sheared, request), periods: Span = span.empty
+  claim before print_editions(_) { archive.read returned _ }
+  claim never uses Stdout except [print_editions]
+
+  var all = archive.read(:sheared, request)
   all.retain(series => series.edition_count() > 0)
+  print_editions(all)
+}
+
+fn print_editions(all: [Series]) {
+  proved require every series in all { series.is_whole() }
+
+  var periods: Span = span.empty
   for series in all { periods = periods.union(series.periods) }
 
   print(Kind.editions.header(periods))

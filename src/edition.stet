@@ -8,7 +8,11 @@ pub type Base = time.Year?
 
 pub data Edition { date: Date, base: Base }
 
-pub fn Edition.month(self) -> Month { calendar.month_of(@date) }
+pub fn Edition.month(self) -> Month {
+  claim result / 12 == @date.year and result % 12 + 1 == @date.month
+
+  calendar.month_of(@date)
+}
 
 pub fn Edition.base_text(self) -> Text { @base?.zero_pad(4) else "" }
 

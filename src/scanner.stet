@@ -147,6 +147,14 @@ pub fn Scanner.into_tracks(take self) -> List<Box<Track>> {
     track.first_row is not none and track.is_sound(old @kind, old @wanted)
   }
 
+  claim every cursor in old @cursors {
+    cursor.track.first_row is none or any track in result {
+      track.name == cursor.track.name
+        and track.editions.entries == cursor.track.editions.entries
+        and track.fault == cursor.track.fault
+    }
+  }
+
   var tracks = List<Box<Track>>()
   for cursor in take @cursors {
     var track = take cursor.track
