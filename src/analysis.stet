@@ -152,10 +152,6 @@ pub simd fn Analysis.of(editions: [Reprint], periods: Span, ages: Span, max_age:
   }
 
   for index in 0..editions.size {
-    invariant replay.editions == editions
-      and replay.origin == periods.start
-      and replay.youngest == ages.start
-    invariant replay.histories.size == periods.size() and replay.by_age.size == single_ages + 1
     invariant replay.has_replayed(index)
 
     replay.add(index)
@@ -204,16 +200,13 @@ inline fn Replay.add(edit self, index: Size) {
   // Period n has the tally `newest - n`, unless that's pooled.
   newest = heading.edition.month() - @origin - @youngest
   if base == @base { @reprint(index, kept, newest) } else { @rebase(index, kept, base) }
-  proof kept_levels(self, index, kept)
   (@end, @first_debut, @base) = (end, end, base)
 
   spec before = self
   var level = @levels[kept]
   @levels[kept + 1..start + 1].fill(level)
   proof pass_blanks(before, index, kept, start)
-  proof blank_levels(@editions, index, @origin, kept, start)
   for period in start..end {
-    invariant @is_same_job(old self) and @end == end and @base == base
     invariant @has_followed(index, period) and @has_counted(index, period)
     invariant @has_levels(index, period) and level == @levels[period]
     invariant @has_no_debut(index, min(period, @first_debut))
@@ -242,10 +235,7 @@ inline fn Replay.compare(edit self, index: Size, period: Size, estimate: Estimat
       old @first_debut
     }
 
-  if estimate.figure == blank {
-    proof pass_blanks(self, index, period, period + 1)
-    return
-  }
+  if estimate.figure == blank { return }
 
   if @histories[period].add(estimate, index) is some(change) {
     @by_age[min(newest - period, @by_age.size - 1)].add(change)
@@ -295,11 +285,7 @@ fn Replay.rebase(edit self, index: Size, kept: Size, base: BaseCode) {
   claim @has_followed(index, kept) and @has_counted(index, kept)
 
   proof count_nothing(self, index, 0, kept)
-  for period in 0..kept {
-    invariant @is_same_job(old self) and @has_followed(index, period)
-
-    @repeat(index, period, base)
-  }
+  for period in 0..kept { @repeat(index, period, base) }
 }
 
 inline fn Replay.repeat(edit self, index: Size, period: Size, base: BaseCode) {
@@ -307,11 +293,7 @@ inline fn Replay.repeat(edit self, index: Size, period: Size, base: BaseCode) {
   proved require @has_followed(index, period), @has_levels(index - 1, period + 1)
   claim @is_same_job(old self) and @has_followed(index, period + 1)
 
-  if @was_printed(period) {
-    @histories[period].repeat(base)
-  } else {
-    proof revision.blank_changes_nothing(@histories[period], @column(period), index)
-  }
+  if @was_printed(period) { @histories[period].repeat(base) }
 }
 
 // A period's earliest figure is a first estimate only if it took the series forward. The history in

@@ -56,8 +56,6 @@ pub proof fn series_has_ages(source: Series, all: [Reprint]) {
     every period: Int {
       reprints.printed(all, index, period) == reprints.entered(source.entries(), index, period)
     }
-  } by {
-    reprints.printed_as_entered(all, source.entries(), index)
   }
 }
 
@@ -204,6 +202,11 @@ fn Series.add(
   if track.fault is some(fault) { keep_first(edit @refusal, Refusal.of(fault, origins)) }
   @periods = @periods.union(periods)
   @ages = @ages.union(track.ages)
+
+  // Widening the spans loses no figure of either part.
+  prove reprints.lie_within(@entries(), @periods, @ages)
+  prove reprints.lie_within(track.editions.entries, @periods, @ages)
+
   spec joined = @entries() + track.editions.entries
   proof reprints.both_lie_within(@entries(), track.editions.entries, @periods, @ages)
   @editions.push(replace(edit track.editions, reprints.Log()))

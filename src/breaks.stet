@@ -25,7 +25,6 @@ pub inline fn find(text: [u8], comma: Size, stride: Size, edit ends: [u16]) -> I
   (ahead, behind) = (text[comma + 1..], text[comma + 1 - stride..text.size - stride])
   var carried = Carried { comma: 1, empty: 0, changed: 0 }, count = 0
   for block in 0..max_blocks {
-    invariant search.is_listed(ends, count) and search.carries(carried, block * block_bytes + 1)
     invariant last_of(ends, count) <= block * block_bytes
       and search.is_quiet(last_of(ends, count), block * block_bytes + 1)
 
@@ -89,8 +88,6 @@ inline fn add_ends(
     invariant start <= count and search.is_listing(ends, min(count, end), end, all, found, at)
 
     for k in 0..2 {
-      invariant search.is_listing(ends, min(count + k, end), end, all, found, at)
-
       spec before = ends
       ends[count + k] = u16(at + 1 + masks.first_set_bit(found))
       proof one_more_end(search, before, ends, count + k, end, all, found, at, is_whole)

@@ -59,7 +59,7 @@ pub spec fn low_part(word: u64, count: Int) -> u64 {
 
 pub proof fn word_is_loaded(bytes: [u8], at: Int, count: Int) {
   require 0 <= at <= bytes.size - 8, 0 <= count <= 8
-  claim word_at(bytes, at, count) == low_part(bytes.load_le64(at), count) by { cases count }
+  claim word_at(bytes, at, count) == low_part(bytes.load_le64(at), count)
 }
 
 pub proof fn word_is_kept(bytes: [u8], others: [u8], at: Int, count: Int) {
@@ -91,7 +91,6 @@ pub inline fn Buffer.add_word(edit self, word: u64, count: Size) {
   claim every at in old @size..old @size + 8 { @bytes[at] == byte_of(word, at - old @size) }
 
   @bytes.store_le64(@size, word)
-  proof figures.bytes_are_loaded(@bytes, @size)
   @size += count
 }
 

@@ -71,10 +71,6 @@ simd fn changes_in(strip: Span, all: [Reprint], ages: Span, edit found: Figures)
   first = all.partition_point(each => each.month() < strip.start + ages.start)
   last = all.partition_point(each => each.month() < strip.end + ages.end - 1)
   editions = all[first..last]
-  prove every index in 0..all.size {
-    first <= index < last
-      or every period in strip.start..strip.end { printed(all, index, period) == blank }
-  }
 
   if editions.is_empty() { return Grid.of_blanks(span.empty, strip) }
 
@@ -84,19 +80,17 @@ simd fn changes_in(strip: Span, all: [Reprint], ages: Span, edit found: Figures)
 
   var next_month = months.start, previous_end = 0
   for at, reprint in editions {
-    invariant changes.columns == strip and changes.rows == shear.in_whole_tiles(months)
+    // The rows before this edition's say what happened in their months, and the rest are blank.
     invariant has_changes(changes, found.list(), all, next_month)
     invariant next_month == if at == 0 { months.start } else { all[first + at - 1].month() + 1 }
     invariant previous_end == if at == 0 { 0 } else { all[first + at - 1].heading.periods.end }
 
     month = reprint.month()
     for missing in next_month..month {
-      invariant changes.columns == strip and changes.rows == shear.in_whole_tiles(months)
       invariant has_changes(changes, found.list(), all, missing)
 
       spec before = changes
       changes.row(missing).fill(skipped)
-      proof grid.other_rows_are_kept(before, changes, missing)
       proof month_is_skipped(before, changes, found.list(), all, first + at, missing)
     }
 
@@ -112,7 +106,6 @@ simd fn changes_in(strip: Span, all: [Reprint], ages: Span, edit found: Figures)
       proof_only(all),
       proof_only(first + at),
     )
-    proof grid.other_rows_are_kept(before, changes, month)
     proof month_is_added(before, changes, listed, found.list(), all, first + at)
     (next_month, previous_end) = (month + 1, reprint.heading.periods.end)
   }
@@ -157,17 +150,6 @@ inline fn add_changes(
   }
 
   for period in max(start, given.start)..min(end, given.end) {
-    invariant (old found).list().is_prefix_of(found.list())
-    invariant every other in strip.start..strip.end {
-      max(period, given.start) <= other < given.end
-        or gives(
-          cells[other - strip.start],
-          found.list(),
-          printed(all, index - 1, other),
-          printed(all, index, other),
-        )
-    }
-
     cells[period - strip.start] = found.add_if(true, reprint.figure(period))
   }
 }
@@ -211,9 +193,6 @@ inline fn add_figures(
   start = (months.start - period).clamp(ages.start, ages.end)
   listed = Span { start, end: (months.end - period).clamp(start, ages.end) }
   cells = changes.row(period)[listed.offset_in(changes.columns)..][..listed.size()]
-  prove every index in 0..cells.size { cells[index] == changes.at(period, start + index) } by {
-    prove changes.cells_of(period)[start + index - changes.columns.start] == cells[index]
-  }
 
   end = write_cells(
     cells,

@@ -38,7 +38,6 @@ pub fn add_rows(edit out: Buffer, source: Series, periods: Span) {
     start = youngest.clamp(months.start, months.end)
     published = shear.in_whole_tiles(Span { start, end: months.end })
     if published.is_empty() { continue }
-    proof schedule_is_cut(upcoming, months, published, editions)
     changes = changes_in(
       strip,
       published,
@@ -71,11 +70,6 @@ fn upcoming_editions(editions: [Reprint], months: Span) -> List<Int> {
     invariant upcoming.size == if at == 0 { 0 } else { editions[at - 1].month() + 1 - months.start }
     invariant every index, next in upcoming {
       next < months.end and is_upcoming(next, months.start + index, months.end, editions)
-    }
-
-    prove has_edition(editions, each.month())
-    prove every month in months.start + upcoming.size..each.month() {
-      not has_edition(editions, month)
     }
 
     upcoming.grow_to(each.month() + 1 - months.start, each.month())
@@ -167,7 +161,6 @@ inline fn add_changes(
   var previous = blank, resumed = 0, all = row.runs()
   found.make_room(months.size())
   loop {
-    invariant all.row == row and (old found).list().is_prefix_of(found.list())
     invariant if is_accepted {
       has_reached(by_month, found.list(), row, editions, months, all.month, previous, resumed)
     }
@@ -195,7 +188,6 @@ inline fn add_changes(
       has_reached(by_month, found.list(), row, editions, months, run.end, run.figure, next)
     } by {
       blanks_are_passed(before, listed, row, editions, months, passed, run.start, previous, resumed)
-      run_is_added(before, by_month, listed, found.list(), row, editions, months, run, next)
     }
 
     (previous, resumed) = (run.figure, next)
@@ -257,9 +249,6 @@ simd fn write_editions(
   var offsets = List<Size>.filled(periods.size() + 1, 0)
   for index, reprint in editions {
     invariant add_line.calls.size == index
-    invariant cells.size == periods.size()
-      and is_left_out_from(cells, end)
-      and has_text(text, offsets, cells, texts.figures, end)
     invariant every column, cell in cells {
       cell == latest(strips, editions, index, periods.start + column)
     }
@@ -270,7 +259,6 @@ simd fn write_editions(
     size = rewrite(edit text, edit offsets, cells, start, end, texts)
 
     proof rest_is_blank(cells, texts.figures, end, cells.size)
-    prove text[..size] + blanks[end..] == text_of(cells, texts.figures, cells.size)
     prove cells == latest_cells(strips, editions, index + 1, periods)
     add_line(edit out, label, reprint.heading.edition, text[..size], blanks[end..])
   }
@@ -308,13 +296,7 @@ inline fn apply_changes(
     if not strip.rows.has(month) { continue }
     before = strip.columns.offset_in(periods)
     var filled = Filled(strip.row(month))
-    spec changes = filled.cells
-    proof row_has_changes(strip, month, changes)
     loop {
-      invariant filled.cells == changes
-      invariant start <= old end <= end
-        and is_left_out_from(cells, end)
-        and every column in 0..start { cells[column] == (old cells)[column] }
       invariant has_applied(
         cells,
         old cells,

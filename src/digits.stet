@@ -33,7 +33,6 @@ inline fn spread(number: Int) -> u64 {
 
   proof group_is_spread(number / 10_000)
   proof group_is_spread(number % 10_000)
-  proof groups_join(groups[number / 10_000], groups[number % 10_000], number)
   u64(groups[number / 10_000]) | (u64(groups[number % 10_000]) << 32)
 }
 

@@ -126,11 +126,7 @@ inline fn Reader.common_prefix(self, text: [u8], start: Size) -> Prefix {
   row = text[start..]
   limit = min(size, min(row.size, previous.size) - block_bytes)
   var at: Size = 0
-  while at < limit and figures.differences(row, at, previous, at) == 0 {
-    invariant buffer.start_alike(row, previous, at)
-
-    at += block_bytes
-  }
+  while at < limit and figures.differences(row, at, previous, at) == 0 { at += block_bytes }
 
   equal = min(at + masks.first_set_bit(figures.differences(row, at, previous, at)), size)
   if equal == 0 { return Prefix {} }
@@ -171,9 +167,6 @@ inline fn last_comma_before(text: [u8], end: Size) -> Size {
     commas = figures.matches(text, end - block_bytes, ',')
     if commas != 0 {
       proof last_bit_is_found(commas)
-      prove every at in end - commas.leading_zeros()..end { text[at] != ',' } by {
-        prove not has_bit(commas, at - end + block_bytes)
-      }
 
       return end - 1 - commas.leading_zeros()
     }
@@ -191,8 +184,6 @@ inline fn remember(edit previous: Buffer, text: [u8], start: Size, from: Size, s
 
   var at = from
   while at < size {
-    invariant is_copy(previous.bytes, text, start, min(at, size))
-
     previous.bytes[at..at + block_bytes].copy_from(text[start + at..start + at + block_bytes])
     at += block_bytes
   }
@@ -220,8 +211,6 @@ inline fn read_rest(
   if text[at] == ',' and stretches.read(text, at, edit cells[column..]) is some((count, after)) {
     prove every next in column..column + count + 1 {
       comma_of(text, row, next) == comma_of(text, at, next - column)
-    } by {
-      figures.columns_add_up(text, row, column, next - column)
     }
 
     (at, column) = (after, column + count)

@@ -87,13 +87,7 @@ pub proof fn cell_reads_back(text: [u8], comma: Int, figure: Figure) {
 
   claim figure_after(text, comma) == figure and cell_end(text, comma + 1) == end
 
-  if figure != blank {
-    int_reads_back(figure, 0)
-    prove text[comma + 1..end] == signed_decimal(figure)
-  }
-
-  prove every at in comma + 1..end { text[at] == '-' or '0' <= text[at] <= '9' }
-  prove cell_end(text, comma + 1) == end
+  if figure != blank { prove text[comma + 1..end] == signed_decimal(figure) }
 }
 
 // The number whose digits are the bytes of a little-endian word.
@@ -118,7 +112,6 @@ simd fn read_any(text: [u8], comma: Size) -> (Figure, Size)? {
 
   end += masks.first_set_bit(matches(text, end, ',') | matches(text, end, '\n'))
   prove every at in comma + 1..end { text[at] != ',' and text[at] != '\n' }
-  prove text[end] == ',' or text[end] == '\n'
   if is_line_end(text, end - 1) { end -= 1 }  // The CR of a CR LF isn't part of the cell.
   prove if text[comma] == ',' { end == cell_end(text, comma + 1) }
   (try parse(text[comma + 1..end]), end)
@@ -133,10 +126,7 @@ pub spec fn is_read(found: (Figure, Size)?, text: [u8], comma: Int) -> Bool {
 pub inline fn read(text: [u8], comma: Size) -> (Figure, Size)? {
   claim if text[comma] == ',' { is_read(result, text, comma) }
 
-  if read_digits(text, comma + 1) is some(found) {
-    proof number_is_read(text, comma, comma + 1, found.1, found.0)
-    return found
-  }
+  if read_digits(text, comma + 1) is some(found) { return found }
 
   if text[comma + 1] == '-' and read_digits(text, comma + 2) is some((size, end)) {
     proof number_is_read(text, comma, comma + 2, end, size)
@@ -179,7 +169,6 @@ pub inline fn read_exactly(text: [u8], comma: Size, stride: Size) -> Figure? {
   cell = text[comma..comma + 10]
   digits = (cell.load_le64(1) ^ (each_byte * '0')) <<% (72 - 8 * stride)
   if ((digits | (digits +% each_byte * 6)) & (each_byte * 0xf0)) != 0 { return none }
-  prove cell.load_le64(1) == text.load_le64(comma + 1)
   proof aligned_digits(text, comma + 1, stride - 1, digits)
   if cell[stride] == ',' { number_of(digits) } else { none }
 }
@@ -221,7 +210,6 @@ pub inline fn count_empty(text: [u8], comma: Size) -> Size {
   }
 
   end += masks.first_set_bit(~matches(text, end, ','))
-  prove text[end] != ',' and every at in comma + 1..end { text[at] == ',' }
   end - comma - Int(not is_line_end(text, end))
 }
 

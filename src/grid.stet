@@ -87,11 +87,7 @@ inline fn filled_mask(cells: [Cell], start: Size) -> u64 {
 
   if cells.size < 64 {
     var filled: u64 = 0
-    for index, cell in cells {
-      invariant every k in 0..64 { has_bit(filled, k) == (k < index and is_filled(cells, k)) }
-
-      filled |= u64(Int(cell != blank)) << index
-    }
+    for index, cell in cells { filled |= u64(Int(cell != blank)) << index }
 
     return filled
   }
@@ -104,15 +100,7 @@ inline fn filled_mask(cells: [Cell], start: Size) -> u64 {
   }
 
   prove every k in 0..64 { has_bit(filled, k) == (block[k] != blank) }
-  proof bits_are_shifted(filled, start - from)
   filled >> (start - from)
-}
-
-proof fn bits_are_shifted(bits: u64, count: Int) {
-  require 0 <= count < 64
-  claim every k in 0..64 {
-    has_bit(bits >> count, k) == (k + count < 64 and has_bit(bits, k + count))
-  }
 }
 
 // The cells of a row, for claims.
@@ -131,17 +119,6 @@ pub spec fn Grid.differs_only_in(self, other: Grid, changed: Int) -> Bool {
   @rows == other.rows
     and @columns == other.columns
     and every row: Int, column: Int { row == changed or @at(row, column) == other.at(row, column) }
-}
-
-pub proof fn other_rows_are_kept(before: Grid, after: Grid, changed: Position) {
-  spec start = before.offset(changed)
-
-  require before.rows == after.rows, before.columns == after.columns, before.rows.has(changed)
-  require every index in 0..after.cells.size {
-    start <= index < start + before.columns.size() or after.cells[index] == before.cells[index]
-  }
-
-  claim after.differs_only_in(before, changed)
 }
 
 pub spec fn Grid.agrees_with(self, other: Grid) -> Bool {

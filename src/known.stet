@@ -130,8 +130,6 @@ simd fn add_latest(edit out: Buffer, label: [u8], editions: [Reprint], periods: 
       }
     }
 
-    invariant every add_row(_, _, earlier, _, _) returned _ { earlier < periods.start + index }
-
     if latest.figure == blank { continue }
     published = editions[(latest.dropped_by else editions.size) - 1].heading.edition
     add_row(edit out, label, periods.start + index, latest.figure, published)

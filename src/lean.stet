@@ -50,7 +50,6 @@ fn outcomes_up_to(tosses: Size, most_heads: Size) -> Nat {
   var ways = Nat.from_u64(1), tail = Nat.zero()
   for heads in 0..most_heads + 1 {
     invariant ways.value() == outcomes(tosses, heads)
-    invariant tail.value() == range_list(0, heads).sum(fewer => outcomes(tosses, fewer))
 
     proof one_more_head(tosses, heads)
     tail = tail.add(ways)

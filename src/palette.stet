@@ -117,11 +117,6 @@ proof fn repeats_in_turn(text: [u8], count: Int) {
 proof fn size_of_short(word: u64, figure: Figure) {
   require digits.spells(word, cell_text(figure))
   claim digits.text_size(word) == cell_text(figure).size
-
-  spec size = cell_text(figure).size
-  prove 1 <= size <= 8 and byte_of(word, size - 1) != 0
-  prove every k in 0..8 { k < size or byte_of(word, k) == 0 }
-  prove digits.text_size(word) == size by { cases size }
 }
 
 // Writes a cell's text, and returns where that ends. It may spoil the next block.
@@ -131,7 +126,6 @@ pub inline fn Palette.write(self, cell: Cell, edit out: [u8], start: Size) -> Si
   word = @words[cell]
   if is_short(word) {
     out.store_le64(start, word)
-    proof figures.bytes_are_loaded(out, start)
     proof size_of_short(word, @figures[cell])
     return start + digits.text_size(word)
   }
@@ -151,9 +145,7 @@ const whole_lanes: [u8; 9] = [64, 64, 64, 63, 64, 60, 60, 63, 64]
 proof fn lanes_repeat(size: Int) {
   require 1 <= size <= 8
   claim whole_lanes[size] % size == 0 and 0 < whole_lanes[size] <= block_bytes
-  claim every k in 0..block_bytes { lane_sources[size * block_bytes + k] == k % size } by {
-    cases size
-  }
+  claim every k in 0..block_bytes { lane_sources[size * block_bytes + k] == k % size }
 }
 
 proof fn copies_line_up(out: [u8], before: [u8], block: [u8], text: [u8], start: Int, at: Int) {
@@ -161,11 +153,7 @@ proof fn copies_line_up(out: [u8], before: [u8], block: [u8], text: [u8], start:
   require block.size == block_bytes, every k in 0..block_bytes { block[k] == text[k % text.size] }
   require start_alike(out, before, at), appears_at(out, block, at)
   require every place in start..at { before[place] == text[(place - start) % text.size] }
-  claim every place in start..at + block_bytes {
-    out[place] == text[(place - start) % text.size]
-  } by {
-    cases text.size
-  }
+  claim every place in start..at + block_bytes { out[place] == text[(place - start) % text.size] }
 }
 
 // Writes a cell's text `count` times, and returns where that ends. It may spoil the next two
@@ -198,7 +186,6 @@ pub inline fn Palette.write_run(self, cell: Cell, count: Int, edit out: [u8], st
   proof lanes_repeat(size)
   for k in 0..block_bytes { block[k] = text[lane_sources[size * block_bytes + k] % 16] }
 
-  prove every k in 0..block_bytes { block[k] == wanted[k % size] }
   proof repeats_in_turn(wanted, count)
 
   // Most runs fit in two blocks, so the loop's branch is seldom taken.
@@ -207,7 +194,6 @@ pub inline fn Palette.write_run(self, cell: Cell, count: Int, edit out: [u8], st
     invariant start <= at
       and (at - start) % size == 0
       and start_alike(out, old out, min(start, out.size))
-    invariant every place in start..at { out.get(place) == wanted[(place - start) % size] }
 
     spec before = out
     add_two_blocks(edit out, at, step, block)

@@ -183,7 +183,6 @@ pub fn are_orderly(logs: [Log]) -> Bool {
     invariant are_in_order(done)
       and last == if done.is_empty() { none } else { some(done[done.size - 1].heading.edition) }
 
-    prove entries_in(logs[..at + 1]) == done + log.entries
     if log.count == 0 { continue }
     if not log.is_orderly { return false }
     if last is some(earlier) and not log.first.may_follow(earlier) { return false }
@@ -198,12 +197,7 @@ inline fn width_of(cells: [Figure]) -> Width {
 
   // The shift makes room for a sign, and drops a blank's only bit.
   var bits: u64 = 1
-  for at, figure in cells {
-    invariant bits >= 1
-      and every earlier in cells[..at] { earlier == blank or 2 * max(earlier, -earlier) <= bits }
-
-    bits |= u64.wrap(max(figure, 0 -% figure)) <<% 1
-  }
+  for figure in cells { bits |= u64.wrap(max(figure, 0 -% figure)) <<% 1 }
 
   (bits.bit_width() + 7) / 8
 }
@@ -226,7 +220,6 @@ inline fn add_heading(edit out: Buffer, last: Heading, heading: Heading, width: 
     word = u64(common) | (months << 9) | (shift << 12) | (count << 20) | (rows << 28)
     proof short_fields(word, width, published.date.day, months, shift, count, rows)
     out.add_word(word, short_bytes)
-    proof buffer.word_is_loaded(out.bytes, old out.size, 5)
   } else {
     base = published.base.map(year => year + 1) else 0
     word = u64(1 | common | (published.month() << 9) | (base << 26))
@@ -237,12 +230,9 @@ inline fn add_heading(edit out: Buffer, last: Heading, heading: Heading, width: 
     places = u64(kept | (periods.start << 20) | (periods.end << 40))
     proof place_fields(places, kept, periods.start, periods.end)
     out.add_word(places, 8)
-    prove out.bytes.load_le64(old out.size + 5) == places
     out.add_word(u64(row), 8)
     proof buffer.word_is_kept(begun, out.bytes, old out.size, 5)
     proof buffer.word_is_loaded(out.bytes, old out.size + 5, 8)
-    proof buffer.word_is_loaded(out.bytes, old out.size + 13, 8)
-    prove word_at(out.bytes, old out.size + 5, 8) == places
   }
 }
 
@@ -264,8 +254,6 @@ inline fn add_cells(edit out: Buffer, cells: [Figure], width: Width) {
     proof figure_is_loaded(room, index * width, width)
   }
 
-  spec filled = room
-  proof cells_are_moved(filled, out.bytes, out.size, width, cells)
   out.size += width * cells.size
 }
 
@@ -341,12 +329,7 @@ pub fn all_in(logs: [Log]) -> List<Reprint> {
 
   if logs is [only] { return only.reprints() }
   var all = List<Reprint>()
-  for at, log in logs {
-    invariant are_given(all, entries_in(logs[..at]))
-
-    prove entries_in(logs[..at + 1]) == entries_in(logs[..at]) + log.entries
-    all.append(log.reprints())
-  }
+  for log in logs { all.append(log.reprints()) }
 
   all
 }
@@ -506,7 +489,6 @@ inline fn Replay.turn_to(edit self, index: Size, first_period: Int) -> (Int, Int
   while source is some(at) and unknown_end > first_period + start {
     invariant source is none
       or (0 <= (source else 0) < @all.size and @all[source else 0].heading.kept <= unknown_end)
-    invariant unknown_end <= first_period + end
     invariant start == 0 or source == index or unknown_end <= first_period + start
     invariant every place in 0..end {
       spec wanted = printed(@all, index, first_period + place)
@@ -518,17 +500,7 @@ inline fn Replay.turn_to(edit self, index: Size, first_period: Int) -> (Int, Int
     }
 
     reprint = @all[at]
-    spec before = @row
     for period in reprint.heading.periods.start..min(reprint.heading.periods.end, unknown_end) {
-      invariant every place in 0..end {
-        @row[place]
-          == if reprint.heading.periods.start <= first_period + place < min(period, unknown_end) {
-            printed(@all, at, first_period + place)
-          } else {
-            before[place]
-          }
-      }
-
       @row[period - first_period] = reprint.figure(period)
     }
 

@@ -108,13 +108,7 @@ pub fn History.new() -> History {
   History {}
 }
 
-// A history needn't hear of an edition that leaves its figure out.
-pub proof fn blank_changes_nothing(history: History, column: [Estimate], index: Int) {
-  require 0 <= index < column.size, history.sums_up(column, index), column[index].figure == blank
-  claim history.sums_up(column, index + 1)
-}
-
-// Nor of one that reprints it on the same base, unless it's the period's only figure so far.
+// A history needn't hear of a reprint on the same base, unless it has only one figure so far.
 pub proof fn reprint_changes_nothing(history: History, column: [Estimate], index: Int) {
   require 0 < index < column.size, history.sums_up(column, index)
   require column[index] == column[index - 1], history.debut != index - 1

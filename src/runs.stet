@@ -51,7 +51,6 @@ pub fn Log.shrink(edit self) {
   claim @entries == old @entries
 
   @buffer.shrink()
-  proof entries_are_kept(old @buffer, @buffer, @entries, @places)
 }
 
 // Whether the logs would be orderly if they were put end to end.
@@ -115,7 +114,6 @@ pub inline fn Log.read(
     Entry { heading, cells: writer.cells },
     Place { start: top, runs: headed.size, code, steps: writer.steps },
   )
-  prove has_entry(@buffer.bytes, place, @last, entry)
   proof one_more_entry(old @buffer, @buffer, @entries, @places, entry, place)
   (@entries, @places) = (proof_only(@entries + [entry]), proof_only(@places + [place]))
 
@@ -134,7 +132,6 @@ inline fn add_heading(edit out: Buffer, heading: Heading) {
 
   word = u64.wrap(heading.period | (heading.first_age <<% 32))
   out.add_word(word, 8)
-  proof halves_are_loaded(out.bytes, old out.size, heading)
   out.add_word(u64(heading.row), 8)
 }
 
@@ -196,7 +193,6 @@ inline fn read_runs(
       }
     }
 
-    prove is_cell(text, at, stride, figure)
     length = count_copies(text, at, stride)
     proof copies_are_cells(text, start, writer.column, stride, figure, length)
     if figure == blank {
@@ -214,7 +210,7 @@ inline fn read_runs(
 // Divides by multiplying, since the inverse is the same for a whole search.
 inline fn short_quotient(distance: Int, stride: Int) -> Int {
   proved require -9 <= distance <= u16.max_value(), 2 <= stride <= 9
-  claim distance < 0 or result == distance / stride by { cases stride }
+  claim distance < 0 or result == distance / stride
 
   (distance * ((1 << 32) / stride + 1)) >> 32
 }
@@ -245,8 +241,6 @@ inline fn count_copies(text: [u8], comma: Size, stride: Size) -> Int {
     same += block_bytes
   }
 
-  prove repeats(text, comma, stride, same)
-  prove same / stride * stride <= same and (min(1 + same / stride, max_length) - 1) * stride <= same
   if same < stride { 1 } else { min(1 + same / stride, max_length) }
 }
 
@@ -287,8 +281,6 @@ inline fn Writer.add(
       @cells[column] == ((old @cells).get(column) else blank)
     }
 
-    invariant @cells.size >= old @cells.size
-
     spec before = out
     blanks = min(@column - @logged, max_gap)
     token = u16(gap | (blanks << 4))
@@ -300,8 +292,6 @@ inline fn Writer.add(
       figure: @previous,
     }
 
-    proof token_is_loaded(out, @size)
-    prove (Int(token) & 15) == gap and Int(token) >> 4 == blanks
     proof one_more_step(before, out, @steps, @cells, step)
     (@steps, @cells) = (proof_only(@steps + [step]), proof_only(extended(@cells, step)))
     (@size, @logged) = (@size + token_bytes, @logged + blanks)
@@ -334,13 +324,9 @@ inline fn add_run(
   token = u16(width | (blanks << 4) | (length << 7))
   out.store_le16(start, token)
   out.store_le64(start + token_bytes, zigzag)
-  prove out.load_le16(start) == token
   proof token_is_loaded(out, start)
   proof buffer.word_is_loaded(out, start + token_bytes, width)
   prove low_part(zigzag, width) == zigzag and difference_of(zigzag) == difference
-  prove (Int(token) & 15) == width
-    and ((Int(token) >> 4) & max_blanks) == blanks
-    and Int(token) >> 7 == length
   start + token_bytes + width
 }
 
@@ -371,7 +357,6 @@ pub fn Log.rows(self) -> List<Row> {
     invariant all.size <= @entries.size
       and at == end_before(@places, all.size)
       and heading == heading_before(@entries, all.size)
-    invariant every index, row in all { row.entry == @entries[index] }
 
     spec (entry, place) = (@entries[all.size], @places[all.size])
     prove has_entry(bytes, place, heading, entry)

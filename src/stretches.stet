@@ -17,9 +17,6 @@ pub inline fn read(text: [u8], comma: Size, edit cells: [Figure]) -> (Size, Size
 
   var count: Size = 0, at = comma
   while at >= 8 and count + batch <= cells.size {
-    invariant count % batch == 0 and count <= cells.size and at == nth_comma(text, comma, count)
-    invariant are_gathered(cells, text, comma, count)
-
     window = text[at - 7..at + 1 + block_bytes]
     commas = figures.matches(window, 8, ',')
     if not are_short_cells(commas) { break }
@@ -28,8 +25,6 @@ pub inline fn read(text: [u8], comma: Size, edit cells: [Figure]) -> (Size, Size
       gather(window, commas, edit cells[count..count + batch], proof_only(text), proof_only(at))
     prove every column in count..count + batch + 1 {
       nth_comma(text, at, column - count) == nth_comma(text, comma, column)
-    } by {
-      commas_add_up(text, comma, count, column - count)
     }
 
     (count, at) = (count + batch, at + size)
@@ -67,7 +62,6 @@ inline fn gather(
   var commas = all_commas, end = -1
   for k in 0..batch {
     invariant -1 <= end < block_bytes and at + 1 + end == nth_comma(text, at, k)
-    invariant are_left(commas, all_commas, end) and commas.count_ones() >= batch - k
     invariant are_gathered(words, text, at, k)
 
     proof next_is_near(commas, all_commas, end)

@@ -100,28 +100,6 @@ spec fn Replay.keeps(self, index: Int, end: Int) -> Bool {
     and (end == 0 or @origin + end <= @editions[index].heading.kept)
 }
 
-proof fn kept_levels(replay: Replay, index: Int, end: Int) {
-  require 0 <= end, replay.keeps(index, end), replay.has_levels(index - 1, end)
-  claim replay.has_levels(index, end)
-
-  (all, origin) = (replay.editions, replay.origin)
-  prove every period in 0..end + 1 {
-    count_in(all, index, origin, origin + period)
-        == count_in(all, index - 1, origin, origin + period)
-      and total_in(all, index, origin, origin + period)
-        == total_in(all, index - 1, origin, origin + period)
-  }
-}
-
-proof fn blank_levels(all: [Reprint], index: Int, origin: Int, start: Int, end: Int) {
-  require 0 <= start, every period in start..end { printed(all, index, origin + period) == blank }
-  claim every period in start..end + 1 {
-    count_in(all, index, origin, origin + period) == count_in(all, index, origin, origin + start)
-      and total_in(all, index, origin, origin + period)
-        == total_in(all, index, origin, origin + start)
-  }
-}
-
 // Passes over periods that have no revision, or none of an age that has a tally.
 proof fn count_nothing(replay: Replay, index: Int, start: Int, end: Int) {
   require 0 <= index < replay.editions.size, 0 <= start <= end, replay.has_counted(index, start)
@@ -143,13 +121,6 @@ proof fn pass_blanks(replay: Replay, index: Int, start: Int, end: Int) {
   }
 
   claim replay.has_counted(index, end) and replay.has_followed(index, end)
-
-  count_nothing(replay, index, start, end)
-  prove every period in start..min(end, replay.histories.size) {
-    replay.histories[period].sums_up(replay.column(period), index + 1)
-  } by {
-    revision.blank_changes_nothing(replay.histories[period], replay.column(period), index)
-  }
 }
 
 // A figure that's kept on the same base is a revision of zero.
@@ -194,10 +165,7 @@ proof fn pooled_reprints(replay: Replay, index: Int, end: Int) {
     }
   }
 
-  if end > 0 {
-    pooled_reprints(replay, index, end - 1)
-    one_reprint(replay, index, end - 1)
-  }
+  if end > 0 { pooled_reprints(replay, index, end - 1) }
 }
 
 proof fn follow_old_reprints(replay: Replay, index: Int, end: Int) {
@@ -205,30 +173,13 @@ proof fn follow_old_reprints(replay: Replay, index: Int, end: Int) {
   require replay.has_followed(index, 0), replay.has_no_debut(index - 1, end)
   claim replay.has_followed(index, end)
 
+  // This is why the replay may leave these histories alone.
   prove every period in 0..end {
     replay.histories[period].sums_up(replay.column(period), index + 1)
   } by {
-    if replay.column(period)[index].figure == blank {
-      revision.blank_changes_nothing(replay.histories[period], replay.column(period), index)
-    } else {
+    if replay.column(period)[index].figure != blank {
       revision.reprint_changes_nothing(replay.histories[period], replay.column(period), index)
     }
-  }
-}
-
-proof fn no_figure_is_revised(
-  question: Question,
-  editions: [Reprint],
-  index: Int,
-  periods: Span,
-  end: Int,
-) {
-  require was_only_rebased(editions), question.measure is :size, end <= periods.end
-  decreases end - periods.start
-  claim question.of_edition(editions, index, periods.start, end) == 0
-
-  if end > periods.start {
-    no_figure_is_revised(question, editions, index, periods, end - 1)
   }
 }
 
@@ -237,10 +188,7 @@ proof fn no_edition_revises(question: Question, editions: [Reprint], count: Int,
   decreases count
   claim question.of_editions(editions, count, periods.start, periods.end) == 0
 
-  if count > 0 {
-    no_edition_revises(question, editions, count - 1, periods)
-    no_figure_is_revised(question, editions, count - 1, periods, periods.end)
-  }
+  if count > 0 { no_edition_revises(question, editions, count - 1, periods) }
 }
 
 proof fn no_first_estimate_moves(editions: [Reprint], periods: Span, start: Int) {

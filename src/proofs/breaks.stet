@@ -89,14 +89,7 @@ proof fn bit_is_found(commas: u64, changes: u64, was: Carried, k: Int) {
 
   spec found = breaks_in(commas, changes, was).found
   spec second_empty = breaks_in(commas, changes, was).second_empty
-  claim has_bit(found, k) or (second_empty != 0 and found >> k == 0) by { cases k }
-}
-
-proof fn none_is_later(bits: u64, k: Int) {
-  require 0 <= k < 64
-  claim if bits >> k == 0 {
-    every later in 0..64 { later < k or not has_bit(bits, later) }
-  }
+  claim has_bit(found, k) or (second_empty != 0 and found >> k == 0)
 }
 
 proof fn block_is_searched(search: Search, at: Int, commas: u64, changes: u64, was: Carried) {
@@ -119,10 +112,7 @@ proof fn block_is_searched(search: Search, at: Int, commas: u64, changes: u64, w
       or has_bit(found, place - at - 1)
       or (second_empty != 0 and every later in place - at..64 { not has_bit(found, later) })
   } by {
-    if search.is_break(place) {
-      bit_is_found(commas, changes, was, place - at - 1)
-      none_is_later(found, place - at - 1)
-    }
+    if search.is_break(place) { bit_is_found(commas, changes, was, place - at - 1) }
   }
 }
 
@@ -214,9 +204,5 @@ pub proof fn what_follows(search: Search, start: Int, limit: Int) {
     spec first = start + Int(search.is_comma(start + 1))
     spec end = search.next_comma(first + 1, limit)
     prove not search.is_break(end) and not search.is_comma(end - 1)
-    cell_is_unchanged(search, first, end)
-    prove not search.is_comma(start + 1 - search.stride) and not search.differs(start + 1)
-    prove first == start and not search.differs(end) and search.is_comma(end - search.stride)
-    prove end >= start + search.stride
   }
 }

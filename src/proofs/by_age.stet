@@ -81,12 +81,6 @@ proof fn row_is_blank(changes: Grid, list: [Figure], all: [Reprint], month: Int)
   prove every period in changes.columns.start..changes.columns.end {
     changes.at(month, period) == grid.blank
   }
-
-  prove every index in 0..changes.columns.size() {
-    changes.cells_of(month)[index] == grid.blank
-  } by {
-    prove changes.at(month, changes.columns.start + index) == grid.blank
-  }
 }
 
 proof fn month_is_added(
@@ -240,7 +234,6 @@ proof fn blanks_change_nothing(
     blanks_change_nothing(line, cells, blanks, list, figure, start, passed, end - 1)
   }
 
-  prove line.stands(figure, blanks + start, blanks + end)
   run_is_repeated(
     line.all,
     line.period,

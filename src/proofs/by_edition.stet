@@ -13,12 +13,6 @@ spec fn is_schedule(upcoming: [Int], months: Span, editions: [Reprint]) -> Bool 
   }
 }
 
-proof fn schedule_is_cut(upcoming: [Int], months: Span, later: Span, editions: [Reprint]) {
-  require is_schedule(upcoming, months, editions), later.end == months.end
-  claim later.start < months.start
-    or is_schedule(upcoming[later.start - months.start..], later, editions)
-}
-
 // Whether the cells are filled in before `end`. After it, only the next edition's is, if that has
 // to say that `previous` is left out.
 spec fn has_reached(
@@ -72,48 +66,6 @@ proof fn blanks_are_passed(
   }
 }
 
-proof fn run_is_added(
-  before: [Cell],
-  after: [Cell],
-  listed: [Figure],
-  list: [Figure],
-  row: runs.Row,
-  editions: [Reprint],
-  months: Span,
-  run: runs.Run,
-  next: Int,
-) {
-  require months.start <= run.start < run.end <= months.end,
-    run.start - months.start < after.size,
-    after.size == before.size
-  require has_changes(before, listed, row, editions, months.start, run.start),
-    listed.is_prefix_of(list),
-    list.get(left_out) == blank
-  require run.figure != blank,
-    every month in run.start..run.end {
-      has_edition(editions, month) and row.figure(month) == run.figure
-    }
-
-  require is_upcoming(next, run.end, months.end, editions)
-  require every month in months.start..min(months.end, months.start + after.size) {
-    cell = after[month - months.start]
-    if month < run.start {
-      cell == before[month - months.start]
-    } else if month == run.start {
-      run.figure
-        == if cell == grid.blank {
-          some(standing(row, editions, months.start, month))
-        } else {
-          list.get(cell)
-        }
-    } else {
-      cell == if month == next { left_out } else { grid.blank }
-    }
-  }
-
-  claim has_reached(after, list, row, editions, months, run.end, run.figure, next)
-}
-
 spec fn is_left_out_from(cells: [Cell], end: Int) -> Bool {
   0 <= end <= cells.size and every column in end..cells.size { cells[column] == left_out }
 }
@@ -132,13 +84,6 @@ spec fn has_applied(
   cells.size == before.size and every column in 0..cells.size {
     change = change_in(strips, if column < end { count + 1 } else { count }, month, first + column)
     cells[column] == if change == grid.blank { before[column] } else { change }
-  }
-}
-
-proof fn row_has_changes(strip: Grid, month: Int, cells: [Cell]) {
-  require strip.rows.has(month), cells == strip.cells_of(month)
-  claim every period: Int {
-    strip.at(month, period) == (cells.get(period - strip.columns.start) else grid.blank)
   }
 }
 

@@ -18,11 +18,6 @@ proof fn group_is_spread(number: Int) {
 proof fn groups_join(high: u32, low: u32, number: Int) {
   require is_group(high, number / 10_000), is_group(low, number % 10_000)
   claim is_spread(u64(high) | (u64(low) << 32), number)
-
-  spec word = u64(high) | (u64(low) << 32)
-  prove every k in 0..4 {
-    byte_of(word, k) == byte_of(high, k) and byte_of(word, k + 4) == byte_of(low, k)
-  }
 }
 
 // Whether the first `count` digits are all the leading zeros.
@@ -39,9 +34,7 @@ proof fn digits_become_text(word: u64) {
 
 proof fn bytes_are_shifted(word: u64, count: Int) {
   require 0 <= count <= 7
-  claim every k in 0..8 { byte_of(word >> (8 * count), k) == byte_of(word, k + count) } by {
-    cases count
-  }
+  claim every k in 0..8 { byte_of(word >> (8 * count), k) == byte_of(word, k + count) }
 }
 
 proof fn shifted_digits(word: u64, unused: Int, number: Int) {
@@ -58,7 +51,6 @@ proof fn shifted_digits(word: u64, unused: Int, number: Int) {
 
   figures.digits_add_up(text, unused, 8, number)
   one_decimal(text[unused..8])
-  prove text[unused..8] == decimal(number)
 }
 
 proof fn one_byte_before(word: u64, text: [u8], byte: u8) {
@@ -100,7 +92,5 @@ proof fn eight_more_digits(number: Int, low: u64) {
 
   digits_become_text(low)
   more_digits(number / eight_digits, low, 8)
-  prove with_digits(number / eight_digits, low, 8) == number by {
-    unfold with_digits(number / eight_digits, low, 8) 9
-  }
+  prove with_digits(number / eight_digits, low, 8) == number
 }

@@ -77,7 +77,6 @@ proof fn last_bits_are_commas(commas: u64, text: [u8], start: Int, from: Int, co
   spec low = commas & ((u64(1) << count) - 1)
   claim commas_in(text, start, from + count) == commas_in(text, start, from) + low.count_ones()
 
-  prove every k in 0..64 { has_bit(low, k) == (k < count and has_bit(commas, k)) }
   bits_are_commas(low, text, start, from, count)
   prove every bits in count..65 { count_ones(low, bits) == count_ones(low, count) }
 }
@@ -123,7 +122,6 @@ proof fn comma_has_column(text: [u8], start: Int, count: Int, comma: Int) {
   claim 0 <= column < count and comma_of(text, start, column) == comma
 
   spec last = comma_of(text, start, count - 1)
-  prove count > 0 and figure_of(text, start, count - 1) is not none
   only_one_comma(text, last, end)
   if comma < last {
     comma_has_column(text, start, count - 1, comma)
@@ -145,17 +143,7 @@ proof fn cells_are_shared(line: [u8], line_start: Int, text: [u8], start: Int, c
     figure_of(text, start, column) == figure_of(line, line_start, column)
   }
 
-  if count > 0 {
-    cells_are_shared(line, line_start, text, start, count - 1)
-    prove figure_of(line, line_start, count) is not none
-      and figure_of(line, line_start, count - 1) is not none
-    figures.cell_is_copied(
-      line,
-      comma_of(line, line_start, count - 1),
-      text,
-      comma_of(text, start, count - 1),
-    )
-  }
+  if count > 0 { cells_are_shared(line, line_start, text, start, count - 1) }
 }
 
 proof fn prefix_is_shared(
@@ -179,13 +167,6 @@ proof fn prefix_is_shared(
   claim cells >= 0 and reader.is_prefix(Prefix { bytes, cells }, text, start)
 
   spec (line, from) = (reader.line, reader.line_start)
-  prove every at in start..start + equal { text.get(at) == line.get(from + at - start) } by {
-    prove text[start..][at - start] == reader.previous.bytes[at - start]
-  }
-
-  prove every at in from + bytes + 1..from + equal { line.get(at) != ',' } by {
-    prove text.get(start + at - from) == line.get(at)
-  }
 
   copies_count_alike(reader.previous.bytes, line, from, equal, reader.previous.size)
   only_one_comma(line, from + bytes, from + equal)

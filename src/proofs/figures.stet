@@ -49,18 +49,7 @@ pub proof fn digits_add_up(text: [u8], start: Int, end: Int, number: Int) {
       + 10_000_000 * digit_before(text, start, end, 7)
   claim is_number(text, start, end, number)
 
-  prove every at in start..end { '0' <= text[at] <= '9' } by {
-    prove 0 <= digit_before(text, start, end, end - 1 - at) <= 9
-  }
-
-  last_digit(text, start, end, 0)
-  last_digit(text, start, end, 1)
   last_digit(text, start, end, 2)
-  last_digit(text, start, end, 3)
-  last_digit(text, start, end, 4)
-  last_digit(text, start, end, 5)
-  last_digit(text, start, end, 6)
-  last_digit(text, start, end, 7)
 }
 
 proof fn last_digit(text: [u8], start: Int, end: Int, places: Int) {
@@ -77,8 +66,6 @@ proof fn aligned_bytes(word: u64, count: Int, aligned: u64) {
   require every k in 0..8 { byte_of(aligned, k) <= 9 }
   claim every k in 0..8 {
     byte_of(aligned, k) == if k < 8 - count { 0 } else { byte_of(word, k + count - 8) - '0' }
-  } by {
-    cases count
   }
 }
 
@@ -88,8 +75,6 @@ proof fn aligned_digits(text: [u8], start: Int, count: Int, aligned: u64) {
   require ((aligned | (aligned +% each_byte * 6)) & (each_byte * 0xf0)) == 0
   claim every k in 0..8 { byte_of(aligned, k) <= 9 }
   claim is_number(text, start, start + count, value_of(aligned))
-
-  prove every k in 0..8 { byte_of(aligned, k) <= 9 }
 
   aligned_bytes(text.load_le64(start), count, aligned)
   bytes_are_loaded(text, start)
@@ -111,18 +96,6 @@ pub proof fn number_is_read(text: [u8], comma: Int, start: Int, end: Int, size: 
   claim if text[comma] == ',' {
     figure_after(text, comma) == if start == comma + 1 { size } else { -size }
   }
-
-  prove cell_end(text, comma + 1) == end
-  prove text[comma + 1..end][start - comma - 1..] == text[start..end]
-  prove parsed_int(text[comma + 1..end]) == if start == comma + 1 { size } else { -size }
-}
-
-pub proof fn columns_add_up(text: [u8], start: Int, first: Int, more: Int) {
-  require first >= 0, more >= 0
-  decreases more
-  claim comma_of(text, comma_of(text, start, first), more) == comma_of(text, start, first + more)
-
-  if more > 0 { columns_add_up(text, start, first, more - 1) }
 }
 
 // Passes over what `count_empty` found.
@@ -136,28 +109,5 @@ pub proof fn cells_are_empty(text: [u8], start: Int, column: Int, count: Int) {
   claim comma_of(text, start, column + count) == comma + count
   claim every empty in column..column + count { figure_of(text, start, empty) == blank }
 
-  if count > 0 {
-    cells_are_empty(text, start, column, count - 1)
-    cell_reads_back(text, comma + count - 1, blank)
-  }
-}
-
-// A cell that's copied, with the commas on both sides, means the same.
-pub proof fn cell_is_copied(source: [u8], from: Int, text: [u8], comma: Int) {
-  spec size = cell_end(source, from + 1) - from
-
-  require source.get(from) == ',', source.get(from + size) == ','
-  require source.size <= Size.max_items(), text.size <= Size.max_items()
-  require every at in comma..comma + size + 1 { text.get(at) == source.get(from + at - comma) }
-
-  claim cell_end(text, comma + 1) == comma + size
-    and figure_after(text, comma) == figure_after(source, from)
-
-  prove text.get(comma) == ',' and text.get(comma + size) == ','
-  prove every at in comma + 1..comma + size { not ends_cell(text, at) } by {
-    prove not ends_cell(source, from + at - comma)
-  }
-
-  prove cell_end(text, comma + 1) == comma + size
-  prove text[comma + 1..comma + size] == source[from + 1..from + size]
+  if count > 0 { cells_are_empty(text, start, column, count - 1) }
 }

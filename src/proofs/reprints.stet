@@ -117,10 +117,6 @@ proof fn heading_is_kept(
   claim has_heading(others, start, end, last, heading, width)
 
   buffer.word_is_kept(bytes, others, start, 5)
-  if end - start == long_bytes {
-    buffer.word_is_kept(bytes, others, start + 5, 8)
-    buffer.word_is_kept(bytes, others, start + 13, 8)
-  }
 }
 
 proof fn heading_is_loaded(
@@ -146,7 +142,6 @@ proof fn heading_is_loaded(
       and word_at(bytes, start + 13, 8) == bytes.load_le64(start + 13)
   }
 
-  buffer.word_is_loaded(bytes, start, 5)
   if end - start == long_bytes {
     buffer.word_is_loaded(bytes, start + 5, 8)
     buffer.word_is_loaded(bytes, start + 13, 8)
@@ -159,9 +154,7 @@ spec fn fits(figure: Int, width: Int) -> Bool {
 
 proof fn figure_reads_back(figure: Int, width: Width) {
   require fits(figure, width)
-  claim figure_in(u64.wrap(max(figure, blank >> (64 - 8 * width))), width) == figure by {
-    cases width
-  }
+  claim figure_in(u64.wrap(max(figure, blank >> (64 - 8 * width))), width) == figure
 }
 
 spec fn figure_at(bytes: [u8], at: Int, width: Int) -> Figure {
@@ -179,7 +172,7 @@ proof fn figure_is_loaded(bytes: [u8], at: Int, width: Width) {
 }
 
 proof fn high_bytes_are_ignored(word: u64, width: Width) {
-  claim figure_in(low_part(word, width), width) == figure_in(word, width) by { cases width }
+  claim figure_in(low_part(word, width), width) == figure_in(word, width)
 }
 
 spec fn has_cells(bytes: [u8], start: Int, width: Int, cells: [Figure], count: Int) -> Bool {
@@ -204,21 +197,6 @@ proof fn cells_are_kept(
     figure_at(others, start + index * width, width) == cells[index]
   } by {
     prove index * width + width <= count * width
-    buffer.word_is_kept(bytes, others, start + index * width, width)
-  }
-}
-
-proof fn cells_are_moved(room: [u8], bytes: [u8], start: Int, width: Int, cells: [Figure]) {
-  require 0 <= start <= bytes.size,
-    room == bytes[start..],
-    width >= 1,
-    has_cells(room, 0, width, cells, cells.size)
-  claim has_cells(bytes, start, width, cells, cells.size)
-
-  prove every index in 0..cells.size {
-    figure_at(bytes, start + index * width, width) == cells[index]
-  } by {
-    prove word_at(room, index * width, width) == word_at(bytes, start + index * width, width)
   }
 }
 
@@ -233,9 +211,7 @@ proof fn cells_are_loaded(reprint: Reprint, bytes: [u8], start: Int, entry: Entr
   Span { start: first, end } = entry.heading.periods
   prove every period in first..end { reprint.logged(period) == entry.cells[period - first] } by {
     spec at = (period - first) * reprint.width
-    prove 0 <= at <= entry.cells.size * reprint.width
     figure_is_loaded(bytes, start + at, reprint.width)
-    prove reprint.bytes.load_le64(at) == bytes.load_le64(start + at)
   }
 }
 
@@ -329,31 +305,6 @@ pub proof fn only_one_entry_is_new(before: [Entry], after: [Entry]) {
       entered(after, index, period) == entered(before, index, period)
     }
   }
-
-  prove after == before + [after[before.size]]
-  prove every index in -1..before.size {
-    every period: Int {
-      entered(after, index, period) == entered(before, index, period)
-    }
-  } by {
-    later_entry_changes_nothing(before, after[before.size], index)
-  }
-}
-
-// Logs that are put end to end keep their figures.
-proof fn joined_entries(first: [Entry], second: [Entry], index: Int) {
-  require are_chained(second), index < first.size + second.size
-  decreases index
-  claim every period: Size {
-    entered(first + second, index, period)
-      == if index < first.size {
-        entered(first, index, period)
-      } else {
-        entered(second, index - first.size, period)
-      }
-  }
-
-  if index >= 0 { joined_entries(first, second, index - 1) }
 }
 
 pub proof fn both_lie_within(first: [Entry], second: [Entry], periods: Span, ages: Span) {
@@ -361,28 +312,10 @@ pub proof fn both_lie_within(first: [Entry], second: [Entry], periods: Span, age
   claim lie_within(first + second, periods, ages)
     == (lie_within(first, periods, ages) and lie_within(second, periods, ages))
 
-  prove every index in 0..first.size {
-    every period: Size {
-      entered(first + second, index, period) == entered(first, index, period)
-    }
-  } by {
-    joined_entries(first, second, index)
-  }
-
   prove every index in 0..second.size {
     every period: Size {
       entered(first + second, first.size + index, period) == entered(second, index, period)
     }
-  } by {
-    joined_entries(first, second, first.size + index)
-  }
-
-  prove every index in first.size..first.size + second.size {
-    every period: Size {
-      entered(first + second, index, period) == entered(second, index - first.size, period)
-    }
-  } by {
-    joined_entries(first, second, index)
   }
 }
 
@@ -394,7 +327,6 @@ proof fn each_lies_within(logs: [Log], periods: Span, ages: Span) {
 
   if logs.last() is some(last) {
     spec earlier = logs[..logs.size - 1]
-    prove entries_in(logs) == entries_in(earlier) + last.entries
     both_lie_within(entries_in(earlier), last.entries, periods, ages)
     each_lies_within(earlier, periods, ages)
   }
@@ -510,8 +442,6 @@ proof fn one_more_row(
   require entry.heading.kept == entry.heading.periods.start == periods.start + start
   require entry.heading.periods.end == periods.start + end, entry.cells == row[start..end]
   claim has_row(entries + [entry], row, end, periods)
-
-  later_entry_changes_nothing(entries, entry, entries.size - 1)
 }
 
 proof fn all_are_merged(entries: [Entry], order: [(Size, Size)], logs: [Log], periods: Span) {
@@ -535,21 +465,7 @@ proof fn all_are_merged(entries: [Entry], order: [(Size, Size)], logs: [Log], pe
   } by {
     spec source = logs[order[index].0].entries
     prove is_same_edition(source, order[index].1, entries, index, periods)
-    prove has_edition(source, entries, index, periods)
   }
-}
-
-proof fn blank_outside(entries: [Entry], index: Int, periods: Span) {
-  require every entry in entries {
-    periods.start <= entry.heading.periods.start and entry.heading.periods.end <= periods.end
-  }
-
-  decreases index
-  claim every period: Int {
-    periods.start <= period < periods.end or entered(entries, index, period) == blank
-  }
-
-  if index >= 0 { blank_outside(entries, index - 1, periods) }
 }
 
 proof fn merged_lie_within(
@@ -568,13 +484,6 @@ proof fn merged_lie_within(
   claim lie_within(entries, periods, ages)
 
   each_lies_within(logs, periods, ages)
-  prove every index in 0..entries.size {
-    every period: Int {
-      periods.start <= period < periods.end or entered(entries, index, period) == blank
-    }
-  } by {
-    blank_outside(entries, index, periods)
-  }
 }
 
 pub spec fn are_rising(all: [Reprint]) -> Bool {

@@ -79,7 +79,6 @@ proof fn steps_are_kept(bytes: [u8], others: [u8], size: Int, steps: [Step], cel
     is_step(others, step_before(steps, index), steps[index])
   } by {
     spec at = step_before(steps, index).size
-    prove is_step(bytes, step_before(steps, index), steps[index])
     buffer.word_is_kept(bytes, others, at, token_bytes)
     buffer.word_is_kept(bytes, others, at + token_bytes, steps[index].size - at - token_bytes)
   }
@@ -147,19 +146,6 @@ spec fn has_heading_at(bytes: [u8], at: Int, heading: Heading) -> Bool {
     and bytes.load_le64(at + 8) == heading.row
 }
 
-proof fn halves_are_loaded(bytes: [u8], at: Int, heading: Heading) {
-  require 0 <= heading.period < calendar_months,
-    -calendar_months <= heading.first_age <= calendar_months
-  require 0 <= at <= bytes.size - 8,
-    bytes.load_le64(at) == u64.wrap(heading.period | (heading.first_age <<% 32))
-  claim bytes.load_le32(at) == heading.period
-    and i32.wrap(bytes.load_le32(at + 4)) == heading.first_age
-
-  spec word = bytes.load_le64(at)
-  prove word == bytes.load_le32(at) + 0x1_0000_0000 * bytes.load_le32(at + 4)
-  prove word == heading.period + 0x1_0000_0000 * u32.wrap(heading.first_age)
-}
-
 spec fn has_entry(bytes: [u8], place: Place, last: Heading, entry: Entry) -> Bool {
   0 <= place.start <= bytes.size - size_bytes
     and bytes.load_le32(place.start) / 2 == place.code.size
@@ -190,27 +176,9 @@ spec fn holds(out: Buffer, entries: [Entry], places: [Place]) -> Bool {
     and has_entries(out.bytes, out.size, entries, places)
 }
 
-proof fn entry_is_kept(bytes: [u8], others: [u8], place: Place, last: Heading, entry: Entry) {
-  require has_entry(bytes, place, last, entry),
-    start_alike(bytes, others, place.runs + place.code.size)
-  claim has_entry(others, place, last, entry)
-}
-
 proof fn entries_are_kept(before: Buffer, after: Buffer, entries: [Entry], places: [Place]) {
   require holds(before, entries, places), after.extends(before)
   claim has_entries(after.bytes, before.size, entries, places)
-
-  prove every index in 0..entries.size {
-    has_entry(after.bytes, places[index], heading_before(entries, index), entries[index])
-  } by {
-    entry_is_kept(
-      before.bytes,
-      after.bytes,
-      places[index],
-      heading_before(entries, index),
-      entries[index],
-    )
-  }
 }
 
 proof fn one_more_entry(
@@ -263,16 +231,6 @@ spec fn is_run(
     and every each in column..column + count { figure_of(text, start, each) == figure }
 }
 
-proof fn copy_is_cell(text: [u8], comma: Int, stride: Int, figure: Figure) {
-  require is_cell(text, comma, stride, figure),
-    text.get(comma + stride) == ',',
-    repeats(text, comma, stride, stride),
-    text.size <= Size.max_items()
-  claim is_cell(text, comma + stride, stride, figure) and text.get(comma + 2 * stride) == ','
-
-  figures.cell_is_copied(text, comma, text, comma + stride)
-}
-
 proof fn copies_are_cells(
   text: [u8],
   start: Int,
@@ -292,10 +250,7 @@ proof fn copies_are_cells(
 
   claim is_run(text, start, column, stride, figure, count)
 
-  prove comma_of(text, start, column + 1) == comma + stride
   if count > 1 {
-    prove (count - 1) * stride >= stride and (count - 1) * stride == (count - 2) * stride + stride
-    copy_is_cell(text, comma, stride, figure)
     copies_are_cells(text, start, column + 1, stride, figure, count - 1)
   }
 }
@@ -324,20 +279,8 @@ proof fn copies_then_blank(
   prove comma_of(text, start, column + 1) == comma + stride
   if limit > comma + stride {
     breaks.what_follows(search, comma + stride - search.comma, limit - search.comma)
-    if limit == comma + stride + 1 {
-      figures.cells_are_empty(text, start, column + 1, 1)
-    } else {
-      prove repeats(text, comma, stride, stride) by {
-        prove every at in comma + 1 + stride..comma + 1 + 2 * stride {
-          text.get(at) == text.get(at - stride)
-        } by {
-          prove not search.differs(at - search.comma)
-        }
-      }
-
-      copy_is_cell(text, comma, stride, figure)
+    if limit == comma + stride + 1 {} else {
       copies_then_blank(search, start, column + 1, figure, limit)
-      prove (limit - comma) / stride == (limit - comma - stride) / stride + 1 by { cases stride }
     }
   }
 }
@@ -390,6 +333,5 @@ proof fn only_copies_between(
     and is_plain_cell(text, limit, stride, next)
 
   figures.number_is_read(text, limit, limit + 1, limit + stride, next)
-  prove limit >= comma + stride
   copies_then_blank(search, start, column, figure, limit)
 }

@@ -15,14 +15,6 @@ spec fn nth_comma(text: [u8], comma: Int, count: Int) -> Int {
   if count <= 0 { comma } else { next_comma(text, nth_comma(text, comma, count - 1) + 1) }
 }
 
-proof fn commas_add_up(text: [u8], comma: Int, first: Int, more: Int) {
-  require first >= 0, more >= 0
-  decreases more
-  claim nth_comma(text, nth_comma(text, comma, first), more) == nth_comma(text, comma, first + more)
-
-  if more > 0 { commas_add_up(text, comma, first, more - 1) }
-}
-
 // Whether the cell after this comma is short, and the word has its last eight bytes.
 spec fn is_gathered(word: Int, text: [u8], comma: Int) -> Bool {
   opaque
@@ -94,12 +86,10 @@ proof fn digits_are_found(word: u64, size: Int, digits: u64, is_negative: Bool) 
   require every k in 0..8 { k > size or (byte_of(word, k) == ',') == (k == size) }
 
   spec count = size - Int(is_negative)
-  claim count >= 1 and (not is_negative or byte_of(word, count) == '-') by { cases size }
+  claim count >= 1 and (not is_negative or byte_of(word, count) == '-')
   claim every k in 0..8 {
     byte_of(digits, k) <= 9
       and byte_of(digits, k) == if k < count { byte_of(word, k) - '0' } else { 0 }
-  } by {
-    cases size
   }
 }
 
