@@ -129,6 +129,8 @@ pub fn read(kind: Kind, request: Request) -> List<Series> {
         and if index < at { each.is_settled() } else { each.can_be_merged() }
     }
 
+    // Without this step, the proof needs the longer search.
+    prove identical(series, all[at]) and all[at].can_be_merged()
     series.put_in_order(origins)
     series.check_periods(origins)
   })

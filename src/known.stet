@@ -94,6 +94,11 @@ spec fn are_updated(
 
 // Adds a line of CSV for each period that has a figure.
 pub fn add_rows(edit out: Buffer, source: Series) {
+  claim add_latest.calls.size == 1
+  claim before add_latest(_, _, editions, periods) {
+    reprints.are_given(editions, source.entries()) and periods == source.periods
+  }
+
   add_latest(edit out, sheet.label_of(source.name), source.reprints(), source.periods)
 }
 

@@ -20,6 +20,12 @@ pub fn add_section(
   max_age: Size,
   significance: Significance,
 ) -> Flag? {
+  // The analysis gets the whole series.
+  claim before Analysis.of(editions, periods, ages, oldest) {
+    reprints.are_given(editions, source.entries())
+      and (periods, ages, oldest) == (source.periods, source.ages, max_age)
+  }
+
   // The verdict rests on how many first estimates were revised up, and how many down.
   claim before lean.judge(up, down, threshold) {
     threshold == significance
