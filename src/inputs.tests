@@ -37,3 +37,13 @@ test "a file that was replaced since its header was read is refused" {
     ..,
   }
 }
+
+test "a file that has changed since it was opened is refused, however it's read" {
+  Fs.write_file("in", text)
+  Process.limits[:files] = (each(8, 8192), 8192)
+
+  // A file that was empty then is read in order, like a pipe.
+  Disk.stat_file.answer_next(:ok(io.Stat { ..io.open("in").stat(), size: each(0, text.size - 1) }))
+  request = Request { inputs: [Input { name: "in", path: "in" }], wanted: Selection {} }
+  expect scan(:editions, request) fails io.Error { reason: :changed, .. }
+}

@@ -1,5 +1,7 @@
 // These tests run the real main on a simulated machine.
-import server/scenarios { CommandResult, run_command }
+import sim
+import tasks
+import server/scenarios { CommandResult, run_command, write_file }
 
 // April's edition of output is skipped, and June's is on a new base.
 const editions = """
@@ -186,5 +188,44 @@ test "--base keeps the editions on one base year" with scenarios {
   with_tool(() => {
     expect run_command("known editions.csv --base 2015")
       == printed(run_command("known editions.csv --series output --as-of 2024-05-15").stdout)
+  })
+}
+
+// What a file holds when a run starts. Its writer then saves the whole table.
+type Draft = last_year | shorter | longer | half_written | emptied
+
+fn Draft.of(self, table: Str) -> Text {
+  match self {
+    :last_year => table.replace("2024", "2023")
+    :shorter => table.replace("1004", "4")
+    :longer => table.replace("1004", "100400")
+    :half_written => table.first_bytes(table.size - 2)
+    :emptied => ""
+  }
+}
+
+const most_file_operations = 20
+
+test "a file that's saved during a run gives its final answer, or none" with scenarios {
+  (command, both_series) = each(("known", editions), ("unshear", sheared))
+  table = both_series.cut_text("\"trade").0  // These editions end in a figure, which could be cut.
+  (draft, operation) = (each(Draft.all), each(1..=most_file_operations))
+  with_tool(() => {
+    answer = run_command("{command} -", input: table)
+    write_file("live.csv", draft.of(table))
+    _ = tasks.sleep(1s)
+    (result, saved) = sim.pause_at_file_operation(
+      operation,
+      1m,
+      () => run_command("{command} live.csv"),
+      _ => write_file("live.csv", table),
+    )
+
+    if saved is none {
+      expect result == run_command("{command} live.csv")
+    } else {
+      expect operation < most_file_operations  // So no operation was left out.
+      expect result == answer or (result.exit_code is 1 | 2 and result.stdout.is_empty())
+    }
   })
 }
