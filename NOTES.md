@@ -28,4 +28,4 @@
 - Output has the series in the order in which they first appear, editions by date, and plain integers. Several files come back as one table, padded with blanks.
 - `unshear` refuses a figure that belongs to no listed edition.
 - Statistics are rounded to two places, with halves going away from zero.
-- A file that shrinks while it's being read is a failure to read. So is one that's replaced meanwhile, if there are too many files to keep them all open.
+- A file that's written to while the input is being read is a failure to read, even if rows were only added. That's judged by its size and its time of change. If another file is renamed over it, the old one is still read whole, unless there are too many files to keep them all open, when that's a failure too.

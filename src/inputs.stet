@@ -60,21 +60,22 @@ pub fn scan(kind: Kind, request: Request) -> (List<Scan>, (Spot, Problem)?) {
     invariant every each in scans { each.is_sound(kind, request.wanted) }
 
     var file = if input.path is some(path) { some(io.open(path)) } else { io.open_stdin() }
-    stat = if file is some(open) { stat_if_regular(open) } else { none }
-    var stream = reader_of(edit file, stat is not none)
+    stat = if file is some(open) { some(open.stat()) } else { none }
+    var stream = if file is some(open) { open.reader() } else { io.stdin() }
     columns = read_header(kind, edit stream) catch Problem(problem) {
       if bad_header is none { bad_header = (Spot { file: index, line: 1 }, problem) }
 
       // A pipe's writer is left to finish.
-      if stat is none {
+      if regular_only(stat) is none {
         blocks.read_stream(edit stream, (_, _, _) => {})
       }
 
       continue
     }
 
-    regular = stat else {
+    regular = regular_only(stat) else {
       scans.push(scan_stream(Scanner(kind, request.wanted), columns, index, edit stream))
+      if file is some(open) and stat is some(was) { check_unchanged(open, was) }
       continue
     }
 
@@ -91,6 +92,10 @@ pub fn scan(kind: Kind, request: Request) -> (List<Scan>, (Spot, Problem)?) {
 
   jobs = plan.jobs(by_series, by_edition, cores.count(), request.block_bytes)
   scans.append(scan_jobs(kind, request, sources, jobs))
+  for index, source in sources {
+    with_open(source, request.inputs[index], file => check_unchanged(file, source.stat))
+  }
+
   number_lines(edit scans)
   (scans, bad_header)
 }
@@ -102,14 +107,14 @@ fn max_open_files() -> Int {
 }
 
 // Returns none for a pipe, a device or a file that reports no size, which have to be read in order.
-fn stat_if_regular(file: io.File) -> io.Stat? {
-  stat = file.stat()
-  if stat.kind is :file and stat.size > 0 { stat } else { none }
+fn regular_only(stat: io.Stat?) -> io.Stat? {
+  if stat is some(found) and found.kind is :file and found.size > 0 { stat } else { none }
 }
 
-fn reader_of(edit file: io.File?, is_regular: Bool) -> io.Reader {
-  if is_regular and file is some(regular) { return regular.reader() }
-  if file.take() is some(pipe) { pipe.into_reader() } else { io.stdin() }
+// A file's header and blocks are read at different times, so they only belong together if it's
+// still as it was before the first of them.
+fn check_unchanged(file: io.File, was: io.Stat) {
+  if was.kind is :file and file.stat() != was { fail file.error(:changed) }
 }
 
 fn read_header(kind: Kind, edit stream: io.Reader) -> Span {
