@@ -5,6 +5,9 @@
 - **Should figures be linked across a change of base?** They aren't, since the overlap can't tell a rebasing from a revision that came with it. So a real revision in the rebasing edition isn't counted. Medians and means pool the revisions of all bases, each in its own units, unless `--base` picks one.
 - **Is a sign test at 0.05 the right meaning of "lean"?** It treats periods as independent, though one benchmark revision can move many at once, and it isn't corrected for the number of series. Up to one unbiased series in 20 is flagged by chance, or more if its revisions move together.
 - **Can a series have two editions in one month?** That's refused, since both would have the same ages.
+- **Should a file that was cut short be refused?** It's only noticed if a row that's used lacks cells. A last line needs no line ending, so 1126 cut to 11 is read as 11. Whole rows that are lost leave no sign, so `unshear` of half a file gives fewer periods. Requiring a final line ending would catch the first, but refuse some valid CSV. The second needs a count of rows in the format.
+- **Should a figure for a future period count as a first estimate?** It does. So one stray 0 in a far column means that no period before it gets a first estimate from then on, and a series that leans goes unflagged. Such figures could be refused, or left out of that choice.
+- **Should a bad label in a later edition stop `--as-of`?** It does, so a mistake in this month's file can refuse a question about last year, though it can't change the answer. Only the date of such a row need be checked.
 
 ## Rules that must always hold
 1. Shearing a table and shearing it back restores every integer and every blank.
@@ -17,14 +20,16 @@
 
 ## Other rules
 - A revision across a skipped edition or a blank counts at the age of the later figure.
+- If a series goes back to an earlier base year, a period that had no figure on the base between is compared as if the base had never changed.
 - A figure that's reprinted unchanged is a revision of zero in the medians and means, and is left out of the sign test.
 - A first estimate is a figure for a later period than any earlier edition had reached. In the oldest edition that has figures, only the newest is one.
 - An edition that's dated on the `--as-of` day is known on that day. With `--as-of`, `shear` leaves out the periods at either end that had no figure yet.
 - An edition that an option leaves out still has its labels checked, but not its figures.
+- If an option is given twice, only the last counts, so `--series a --series b` gives just b.
 - If an edition leaves a figure blank, `known` gives the last one that was published, with its own edition and base.
 - A figure for a period after its edition's month has a negative age, and is treated like any other.
 - A series gives a base year in all of its editions or in none.
-- `NA` and `#N/A` are read as blanks. Cells may be quoted or have spaces around them, but can't hold a line break.
+- A figure of `NA` or `#N/A` is read as a blank, but a base of `NA` is refused. Cells may be quoted or have spaces around them, but can't hold a line break.
 - Output has the series in the order in which they first appear, editions by date, and plain integers. Several files come back as one table, padded with blanks.
 - `unshear` refuses a figure that belongs to no listed edition.
 - Statistics are rounded to two places, with halves going away from zero.
