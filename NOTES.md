@@ -1,11 +1,6 @@
 # Notes
 
 ## Open questions
-- **Is this the bank's file layout?** SPEC.md gives none, so README.md defines one. SPEC.md speaks of integers, so a figure with a decimal point is refused.
-- **Should figures be linked across a change of base?** They aren't, since the overlap can't tell a rebasing from a revision that came with it. So a real revision in the rebasing edition isn't counted. Medians and means pool the revisions of all bases, each in its own units, unless `--base` picks one.
-- **Is a sign test at 0.05 the right meaning of "lean"?** It treats periods as independent, though one benchmark revision can move many at once, and it isn't corrected for the number of series. Up to one unbiased series in 20 is flagged by chance, or more if its revisions move together.
-- **Can a series have two editions in one month?** That's refused, since both would have the same ages.
-- **Should a file that was cut short be refused?** It's only noticed if a row that's used lacks cells. A last line needs no line ending, so 1126 cut to 11 is read as 11. Whole rows that are lost leave no sign, so `unshear` of half a file gives fewer periods. Requiring a final line ending would catch the first, but refuse some valid CSV. The second needs a count of rows in the format.
 - **Should a figure for a future period count as a first estimate?** It does. So one stray 0 in a far column means that no period before it gets a first estimate from then on, and a series that leans goes unflagged. Such figures could be refused, or left out of that choice.
 - **Should a bad label in a later edition stop `--as-of`?** It does, so a mistake in this month's file can refuse a question about last year, though it can't change the answer. Only the date of such a row need be checked.
 
@@ -20,7 +15,8 @@
 
 ## Other rules
 - A revision across a skipped edition or a blank counts at the age of the later figure.
-- If a series goes back to an earlier base year, a period that had no figure on the base between is compared as if the base had never changed.
+- Figures aren't linked across bases, so a real revision in the rebasing edition isn't counted. Medians and means pool the revisions of all bases, each in its own units, unless `--base` picks one.
+- If a period's next figure is on the same base, it's compared, even if editions on another base came between.
 - A figure that's reprinted unchanged is a revision of zero in the medians and means, and is left out of the sign test.
 - A first estimate is a figure for a later period than any earlier edition had reached. In the oldest edition that has figures, only the newest is one.
 - An edition that's dated on the `--as-of` day is known on that day. With `--as-of`, `shear` leaves out the periods at either end that had no figure yet.
