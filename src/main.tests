@@ -164,6 +164,60 @@ test "report ends with the series that lean" with scenarios {
   })
 }
 
+test "a stray figure for a future period doesn't hide a lean" with scenarios {
+  stray = """
+    series,edition,base,2024-01,2024-02,2024-03,2024-04,2024-05,2024-06,2024-07,2024-08,2024-09
+    output,2024-02-15,,100,,,,,,,,0
+    output,2024-03-15,,101,100,,,,,,,
+    output,2024-04-15,,101,101,100,,,,,,
+    output,2024-05-15,,101,101,101,100,,,,,
+    output,2024-06-15,,101,101,101,101,100,,,,
+    output,2024-07-15,,101,101,101,101,101,100,,,
+    output,2024-08-15,,101,101,101,101,101,101,100,,
+
+    """
+  with_tool(() => {
+    expect run_command("report - --max-age 2", input: stray) == printed("""
+      output: 7 editions, 2024-02-15 to 2024-08-15
+        age            compared  up  down  median   mean  mean size  relative
+        2                     6   6     0   +1.00  +1.00       1.00     1.00%
+        over 2               15   0     0    0.00   0.00       0.00     0.00%
+        first to last         6   6     0   +1.00  +1.00       1.00     1.00%
+        First estimates LEAN LOW: 6 revised up, 0 down, p = 0.0313.
+
+      First estimates lean in 1 of 1 series, at p <= 0.05.
+        series  lean  up  down   sign test
+        output   low   6     0  p = 0.0313
+
+      """)
+  })
+}
+
+test "a forecast is revised by age, but the first estimate is that of its own month"
+    with scenarios {
+  forecasts = """
+    series,edition,base,2024-01,2024-02,2024-03,2024-04
+    orders,2024-01-25,,100,108,,
+    orders,2024-02-25,,102,100,106,
+    orders,2024-03-25,,103,104,100,109
+
+    """
+  with_tool(() => {
+    expect run_command("report -", input: forecasts) == printed("""
+      orders: 3 editions, 2024-01-25 to 2024-03-25
+        age            compared  up  down  median   mean  mean size  relative
+        0                     2   0     2   -7.00  -7.00       7.00     6.54%
+        1                     2   2     0   +3.00  +3.00       3.00     3.00%
+        2                     1   1     0   +1.00  +1.00       1.00     0.98%
+        first to last         2   2     0   +3.50  +3.50       3.50     3.50%
+        First estimates show no clear lean: 2 revised up, 0 down, p = 0.5000.
+
+      First estimates lean in 0 of 1 series, at p <= 0.05.
+
+      """)
+  })
+}
+
 test "one edition has nothing to compare" with scenarios {
   with_tool(() => {
     expect run_command("report editions.csv --as-of 2024-02-15").stdout.starts_with("""
