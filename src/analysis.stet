@@ -98,6 +98,26 @@ pub spec fn first_to_last(measure: Measure, editions: [Reprint], periods: Span, 
   later + measure.of(column[first].figure, column[last].figure)
 }
 
+// Figures for periods after their editions' months make no difference to `first to last`, or so to
+// the lean. They may be anything, or blank.
+pub proof fn future_figures_are_ignored(
+  measure: Measure,
+  editions: [Reprint],
+  others: [Reprint],
+  periods: Span,
+) {
+  require editions.size == others.size
+  require every index in 0..editions.size {
+    editions[index].heading.edition == others[index].heading.edition and every period: Int {
+      period > editions[index].month()
+        or printed(editions, index, period) == printed(others, index, period)
+    }
+  }
+
+  claim first_to_last(measure, editions, periods, periods.start)
+    == first_to_last(measure, others, periods, periods.start)
+}
+
 // Whether figures only ever changed along with the base year.
 pub spec fn was_only_rebased(editions: [Reprint]) -> Bool {
   every a in 0..editions.size {

@@ -231,6 +231,30 @@ test "an answer as of a date is the one that the archive of that date gave" (see
     == Trial.saved([model.archive_text(earlier, model.width_of(earlier))], options).answers()
 }
 
+// The report's words, without its rows by age.
+fn on_first_estimates(releases: [Release], options: Options) -> List<Text> {
+  report = Trial.saved([model.archive_text(releases)], options).answers(significance: 0.5)[0]
+  report.lines()
+    .map(line => line.words().list().join(" "))
+    .filter(line => not line.starts_with("age ") and line.cut(' ').0.to_int() is none)
+}
+
+test "figures for future periods never affect `first to last` or the lean" (seed: u64) {
+  var rng = random.new(seed)
+  releases = model.any_archive(edit rng)
+  options = any_options(edit rng, releases[rng.below(releases.size)])
+  rarity = [1, 3, 40][rng.below(3)]
+  var with_future = copy releases, without = copy releases
+  for index, release in releases {
+    for period in release.month + 1..model.periods {
+      if rng.below(rarity) == 0 { with_future[index].figures[period] = rng.below(2) }
+      without[index].figures[period] = none
+    }
+  }
+
+  expect on_first_estimates(with_future, options) == on_first_estimates(without, options)
+}
+
 test "it makes no difference how the editions are split into files, or ordered" (seed: u64) {
   var rng = random.new(seed)
   releases = model.any_archive(edit rng)
