@@ -1,7 +1,6 @@
 # Notes
 
 ## Open questions
-- **Should a figure for a future period count as a first estimate?** It does. So one stray 0 in a far column means that no period before it gets a first estimate from then on, and a series that leans goes unflagged. Such figures could be refused, or left out of that choice.
 - **Should a bad label in a later edition stop `--as-of`?** It does, so a mistake in this month's file can refuse a question about last year, though it can't change the answer. Only the date of such a row need be checked.
 
 ## Rules that must always hold
@@ -12,18 +11,19 @@
 5. Every other change from one published figure to the next is counted, once.
 6. A series is never said to lean against the way that most of its first estimates were revised.
 7. If an edition that a command uses can't be read exactly, the input is refused and nothing is printed.
+8. A figure for a period after its edition's month never affects `first to last` or the lean.
 
 ## Other rules
 - A revision across a skipped edition or a blank counts at the age of the later figure.
 - Figures aren't linked across bases, so a real revision in the rebasing edition isn't counted. Medians and means pool the revisions of all bases, each in its own units, unless `--base` picks one.
 - If a period's next figure is on the same base, it's compared, even if editions on another base came between.
 - A figure that's reprinted unchanged is a revision of zero in the medians and means, and is left out of the sign test.
-- A first estimate is a figure for a later period than any earlier edition had reached. In the oldest edition that has figures, only the newest is one.
+- A first estimate is a figure for a later period than any earlier edition had reached. In the oldest edition that has figures, only the newest is one. For all of that, a figure for a period after its edition's month is a blank.
 - An edition that's dated on the `--as-of` day is known on that day. With `--as-of`, `shear` leaves out the periods at either end that had no figure yet.
 - An edition that an option leaves out still has its labels checked, but not its figures.
 - If an option is given twice, only the last counts, so `--series a --series b` gives just b.
 - If an edition leaves a figure blank, `known` gives the last one that was published, with its own edition and base.
-- A figure for a period after its edition's month has a negative age, and is treated like any other.
+- A figure for a period after its edition's month has a negative age. The rows by age, `known`, `shear` and `unshear` treat it like any other.
 - A series gives a base year in all of its editions or in none.
 - A figure of `NA` or `#N/A` is read as a blank, but a base of `NA` is refused. Cells may be quoted or have spaces around them, but can't hold a line break.
 - Output has the series in the order in which they first appear, editions by date, and plain integers. Several files come back as one table, padded with blanks.

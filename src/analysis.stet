@@ -27,6 +27,23 @@ pub spec fn column_of(editions: [Reprint], period: Int) -> [Estimate] {
   })
 }
 
+// The same, as if a figure were blank whenever its period is after its edition's month.
+pub spec fn timely_column_of(editions: [Reprint], period: Int) -> [Estimate] {
+  opaque
+
+  claim result.size == editions.size
+  claim every index in 0..editions.size {
+    result[index].base == column_of(editions, period)[index].base
+      and result[index].figure
+        == if period > editions[index].month() { blank } else { printed(editions, index, period) }
+  }
+
+  range_list(0, editions.size).map(index => Estimate {
+    figure: if period > editions[index].month() { blank } else { printed(editions, index, period) },
+    base: column_of(editions, period)[index].base,
+  })
+}
+
 // A measure of the revisions that were made at one age, or from that age on.
 pub spec data Question { measure: Measure, age: Int, is_pooled: Bool }
 
@@ -65,9 +82,9 @@ pub spec fn Question.of_editions(
   @of_editions(editions, count - 1, start, end) + @of_edition(editions, count - 1, start, end)
 }
 
-// The edition that gave a period its first figure.
+// The edition that gave a period its first timely figure.
 pub spec fn debut_of(editions: [Reprint], period: Int) -> Int? {
-  column_of(editions, period).find_where(estimate => estimate.figure != blank)
+  timely_column_of(editions, period).find_where(estimate => estimate.figure != blank)
 }
 
 // No earlier edition had reached this period. In the oldest, it also has to be the newest figure.
@@ -91,7 +108,7 @@ pub spec fn first_to_last(measure: Measure, editions: [Reprint], periods: Span, 
 
   if start >= periods.end { return 0 }
   later = first_to_last(measure, editions, periods, start + 1)
-  column = column_of(editions, start)
+  column = timely_column_of(editions, start)
   first = debut_of(editions, start) else return later
   last = revision.end_of_first_base(column, column.size)
   if last <= first or not has_first_estimate(editions, periods, start) { return later }
@@ -116,6 +133,12 @@ pub proof fn future_figures_are_ignored(
 
   claim first_to_last(measure, editions, periods, periods.start)
     == first_to_last(measure, others, periods, periods.start)
+
+  prove every period: Int {
+    timely_column_of(editions, period) == timely_column_of(others, period)
+  }
+
+  timely_columns_decide(measure, editions, others, periods, periods.start)
 }
 
 // Whether figures only ever changed along with the base year.
@@ -134,6 +157,8 @@ pub spec fn was_only_rebased(editions: [Reprint]) -> Bool {
 }
 
 pub simd fn Analysis.of(editions: [Reprint], periods: Span, ages: Span, max_age: Size) -> Analysis {
+  proved require reprints.are_rising(editions)
+
   // Each age up to `max_age` has a tally of its own.
   claim result.youngest == ages.start
   claim result.by_age.size - 1 == max(min(max_age + 1, ages.end) - ages.start, 0)
@@ -193,7 +218,8 @@ pub simd fn Analysis.of(editions: [Reprint], periods: Span, ages: Span, max_age:
 }
 
 // The state after some editions. Periods are counted from `origin`.
-// - `first_debut` is the earliest period to get its first figure in the last edition, or `end`.
+// - No period before `first_debut` was in the last edition's future, or got its first timely figure
+//   in it.
 // - `levels[n]` covers the last edition's figures for the periods before n, for n up to `end`. That
 //   edition has no figure from `end` on.
 data Replay {
@@ -219,8 +245,11 @@ inline fn Replay.add(edit self, index: Size) {
 
   // Period n has the tally `newest - n`, unless that's pooled.
   newest = heading.edition.month() - @origin - @youngest
-  if base == @base { @reprint(index, kept, newest) } else { @rebase(index, kept, base) }
-  (@end, @first_debut, @base) = (end, end, base)
+  if base == @base { @reprint(index, kept, newest) } else { @rebase(index, kept, base, newest) }
+
+  // A future figure that's reprinted may now be a debut, though it hasn't changed.
+  was_future = if index == 0 { 0 } else { max(@editions[index - 1].month() + 1 - @origin, 0) }
+  (@end, @first_debut, @base) = (end, min(end, was_future), base)
 
   spec before = self
   var level = @levels[kept]
@@ -243,13 +272,14 @@ inline fn Replay.add(edit self, index: Size) {
 inline fn Replay.compare(edit self, index: Size, period: Size, estimate: Estimate, newest: Int) {
   proved require index < @editions.size, @has_followed(index, period), @has_counted(index, period)
   proved require estimate == @column(period)[index], newest == @newest(index)
+  proved require reprints.are_rising(@editions)
   claim @is_same_job(old self)
     and @levels == old @levels
     and @end == old @end
     and @base == old @base
   claim @has_followed(index, period + 1) and @has_counted(index, period + 1)
   claim @first_debut
-    == if revision.is_debut(@column(period), index) {
+    == if revision.is_debut(@timely(period), index) {
       min(old @first_debut, period)
     } else {
       old @first_debut
@@ -257,12 +287,15 @@ inline fn Replay.compare(edit self, index: Size, period: Size, estimate: Estimat
 
   if estimate.figure == blank { return }
 
-  if @histories[period].add(estimate, index) is some(change) {
+  if @histories[period].add(estimate, index, @is_future(period, newest)) is some(change) {
     @by_age[min(newest - period, @by_age.size - 1)].add(change)
-  } else if @histories[period].debut == index {
-    @first_debut = min(@first_debut, period)
   }
+
+  if @histories[period].debut == index { @first_debut = min(@first_debut, period) }
 }
+
+// Whether a figure's age would be negative.
+inline fn Replay.is_future(self, period: Size, newest: Int) -> Bool { period > newest + @youngest }
 
 inline fn Replay.was_printed(self, period: Size) -> Bool {
   @levels[period + 1].count > @levels[period].count
@@ -288,36 +321,40 @@ inline fn Replay.reprint(edit self, index: Size, kept: Size, newest: Int) {
 
   proof count_nothing(self, index, max(first_single, min(kept, newest + 1)), kept)
 
-  // A history only needs to hear of the first time that a figure is reprinted.
+  // A history only needs to hear of reprints until the one that follows its debut.
   proof follow_old_reprints(old self, index, min(@first_debut, kept))
   for period in @first_debut..kept {
     invariant @is_same_job(old self) and @has_followed(index, min(period, kept))
 
-    @repeat(index, period, @base)
+    @repeat(index, period, @base, newest)
   }
 }
 
 // Moves the figures that an edition keeps from the last one to its new base.
-fn Replay.rebase(edit self, index: Size, kept: Size, base: BaseCode) {
+fn Replay.rebase(edit self, index: Size, kept: Size, base: BaseCode, newest: Int) {
   proved require index < @editions.size, @has_replayed(index), @keeps(index, kept)
-  proved require base == @base_of(index), base != @base
+  proved require base == @base_of(index), base != @base, newest == @newest(index)
   claim @is_same_job(old self) and @levels == old @levels
   claim @has_followed(index, kept) and @has_counted(index, kept)
 
   proof count_nothing(self, index, 0, kept)
-  for period in 0..kept { @repeat(index, period, base) }
+  for period in 0..kept { @repeat(index, period, base, newest) }
 }
 
-inline fn Replay.repeat(edit self, index: Size, period: Size, base: BaseCode) {
+inline fn Replay.repeat(edit self, index: Size, period: Size, base: BaseCode, newest: Int) {
   proved require index < @editions.size, base == @base_of(index), @keeps(index, period + 1)
   proved require @has_followed(index, period), @has_levels(index - 1, period + 1)
+  proved require reprints.are_rising(@editions), newest == @newest(index)
   claim @is_same_job(old self) and @has_followed(index, period + 1)
 
-  if @was_printed(period) { @histories[period].repeat(base) }
+  if @was_printed(period) {
+    @histories[period].repeat(base, index, @is_future(period, newest))
+  }
 }
 
-// A period's earliest figure is a first estimate only if it took the series forward. The history in
-// the oldest edition has been revised already, and history that's added later was never news.
+// A period's earliest timely figure is a first estimate only if it took the series forward. The
+// history in the oldest edition has been revised already, and history that's added later was never
+// news.
 fn tally_first_estimates(
   histories: [History],
   editions: ProofOnly<[Reprint]>,
@@ -325,7 +362,8 @@ fn tally_first_estimates(
 ) -> Tally {
   proved require histories.size == periods.size()
   proved require every at, history in histories {
-    history.sums_up(column_of(editions, periods.start + at), editions.size)
+    period = periods.start + at
+    history.sums_up(column_of(editions, period), timely_column_of(editions, period), editions.size)
   }
 
   claim every measure: Measure {

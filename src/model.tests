@@ -259,7 +259,8 @@ pub fn report(releases: [Release], max_age: Int, significance: F64) -> Text {
   var text = "", flags = List<Text>()
   all = by_series(releases)
   for series in all {
-    (steps, totals) = changes_in(published(series))
+    steps = changes_in(published(series)).0
+    totals = changes_in(published(series).filter(figure => figure.period <= figure.month)).1
     text.add(heading(series) + revision_table(steps, totals, max_age))
     if totals.is_empty() {
       text.add("No first estimate has a later figure to compare with.\n\n")

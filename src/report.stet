@@ -20,6 +20,8 @@ pub fn add_section(
   max_age: Size,
   significance: Significance,
 ) -> Flag? {
+  proved require source.is_whole()
+
   // The analysis gets the whole series.
   claim before Analysis.of(editions, periods, ages, oldest) {
     reprints.are_given(editions, source.entries())
@@ -51,6 +53,7 @@ pub fn add_section(
   }
 
   editions = source.reprints()
+  proof archive.series_has_ages(source, editions)
   name = printf.replace_control_chars(source.name)
   out.add(heading(name, editions))
 

@@ -78,8 +78,10 @@ pub spec fn end_of_first_base(column: [Estimate], count: Int) -> Int {
   }
 }
 
-// What has to be remembered of a period's estimates. `debut` is the edition that gave the first.
-// `settled` is the last that came after it and before any change of base, once there's been one.
+// What has to be remembered of a period's estimates. `latest` may be a future figure, which was
+// published before the period's month, but the rest leave those out. `debut` is the edition that
+// gave the first. `settled` is the last that came after it and before any change of base, once
+// there's been one.
 pub type History {
   latest: Estimate = nothing,
   was_compared: Bool = false,
@@ -88,31 +90,52 @@ pub type History {
   settled: Estimate? = none,
 }
 
-// Whether this is what should be remembered after the first `count` editions.
-pub spec fn History.sums_up(self, column: [Estimate], count: Int) -> Bool {
+// Whether this is what should be remembered after the first `count` editions. `timely` is the
+// column with blanks for its future figures.
+pub spec fn History.sums_up(self, column: [Estimate], timely: [Estimate], count: Int) -> Bool {
   opaque
 
-  (last, end) = (last_before(column, count), end_of_first_base(column, count))
-  first = @debut else return last == -1 and self == History {}
-  is_debut(column, first)
+  (last, end) = (last_before(column, count), end_of_first_base(timely, count))
+  latest = if last == -1 { nothing } else { column[last] }
+  first = @debut else return end == -1 and self == History { latest }
+  is_debut(timely, first)
     and first <= end
-    and @first == column[first]
-    and @latest == column[last]
+    and last == last_before(timely, count)
+    and @first == timely[first]
+    and @latest == latest
+    and @latest == timely[last]
     and (@settled is none) == (end == last)
-    and @last_on_first_base() == if end == first { nothing } else { column[end] }
+    and @last_on_first_base() == if end == first { nothing } else { timely[end] }
+}
+
+// `timely` starts with the first edition for which the period isn't in the future.
+pub spec fn agree_at(column: [Estimate], timely: [Estimate], index: Int, is_future: Bool) -> Bool {
+  0 <= index < column.size
+    and timely.size == column.size
+    and if is_future {
+      last_before(timely, index + 1) == -1
+    } else {
+      timely[index] == column[index]
+    }
 }
 
 pub fn History.new() -> History {
-  claim every column: List<Estimate> { result.sums_up(column, 0) }
+  claim every column: List<Estimate>, timely: List<Estimate> { result.sums_up(column, timely, 0) }
 
   History {}
 }
 
-// A history needn't hear of a reprint on the same base, unless it has only one figure so far.
-pub proof fn reprint_changes_nothing(history: History, column: [Estimate], index: Int) {
-  require 0 < index < column.size, history.sums_up(column, index)
-  require column[index] == column[index - 1], history.debut != index - 1
-  claim history.sums_up(column, index + 1)
+// A history needn't hear of a reprint on the same base, once it has two timely figures.
+pub proof fn reprint_changes_nothing(
+  history: History,
+  column: [Estimate],
+  timely: [Estimate],
+  index: Int,
+) {
+  require agree_at(column, timely, index - 1, false), agree_at(column, timely, index, false)
+  require history.sums_up(column, timely, index)
+  require column[index] == column[index - 1], not is_debut(timely, index - 1)
+  claim history.sums_up(column, timely, index + 1)
 }
 
 // Whether this edition's figure revises the last one that was published.
@@ -135,16 +158,23 @@ spec fn History.stays_settled(self, earlier: History) -> Bool {
 }
 
 // Returns the change from the last figure that was published, if it's a revision.
-pub inline fn History.add(edit self, estimate: Estimate, edition: Size) -> Revision? {
+pub inline fn History.add(
+  edit self,
+  estimate: Estimate,
+  edition: Size,
+  is_future: Bool,
+) -> Revision? {
   require estimate.figure != blank
   claim result == Revision.between(old @latest, estimate)
   claim @latest == estimate
   claim if (old self).is_past_first_base(estimate.base) { @stays_settled(old self) }
 
   // The figure is compared with the last one that was published, unless the base has changed.
-  claim every column: List<Estimate> {
-    if (old self).sums_up(column, edition) and column.get(edition) == estimate {
-      @sums_up(column, edition + 1)
+  claim every column: List<Estimate>, timely: List<Estimate> {
+    if (old self).sums_up(column, timely, edition)
+        and agree_at(column, timely, edition, is_future)
+        and column[edition] == estimate {
+      @sums_up(column, timely, edition + 1)
         and (result is not none) == is_revised(column, edition)
         and if result is some(found) {
           found.before == column[last_before(column, edition)].figure
@@ -153,31 +183,43 @@ pub inline fn History.add(edit self, estimate: Estimate, edition: Size) -> Revis
     }
   }
 
-  if Revision.between(@latest, estimate) is some(change) {
+  change = Revision.between(@latest, estimate)
+  if change is not none and @debut is not none {  // This usual case is quicker by itself.
     (@latest.figure, @was_compared) = (estimate.figure, true)
     return change
   }
 
-  if @debut is none { (@debut, @first) = (edition, estimate) } else { @settle() }
-  @latest = estimate
-  none
+  @move_to(estimate, edition, is_future)
+  change
 }
 
 // Notes that the latest figure was printed again, on this base.
-pub inline fn History.repeat(edit self, base: BaseCode) {
+pub inline fn History.repeat(edit self, base: BaseCode, edition: Size, is_future: Bool) {
   claim @latest == Estimate { figure: old @latest.figure, base }
   claim if (old self).is_past_first_base(base) { @stays_settled(old self) }
-  claim every column: List<Estimate>, index: Size {
-    if (old self).sums_up(column, index)
-        and 0 < index < column.size
-        and column[index - 1].figure != blank
-        and column[index] == Estimate { figure: column[index - 1].figure, base } {
-      @sums_up(column, index + 1)
+  claim every column: List<Estimate>, timely: List<Estimate> {
+    if (old self).sums_up(column, timely, edition)
+        and agree_at(column, timely, edition, is_future)
+        and edition > 0
+        and column[edition - 1].figure != blank
+        and column[edition] == Estimate { figure: column[edition - 1].figure, base } {
+      @sums_up(column, timely, edition + 1)
     }
   }
 
-  if base == @latest.base { @was_compared = true } else { @settle() }
-  @latest.base = base
+  @move_to(Estimate { figure: @latest.figure, base }, edition, is_future)
+}
+
+inline fn History.move_to(edit self, estimate: Estimate, edition: Size, is_future: Bool) {
+  if @debut is none {
+    if not is_future { (@debut, @first) = (edition, estimate) }
+  } else if estimate.base == @latest.base {
+    @was_compared = true
+  } else {
+    @settle()
+  }
+
+  @latest = estimate
 }
 
 inline fn History.settle(edit self) {
@@ -188,17 +230,17 @@ inline fn History.last_on_first_base(self) -> Estimate {
   @settled else if @was_compared { @latest } else { nothing }
 }
 
-// The change from the first figure to the last one before any change of base year.
+// The change from the first timely figure to the last one before any change of base year.
 pub inline fn History.total_revision(self) -> Revision? {
-  claim every column: List<Estimate> {
-    if @sums_up(column, column.size) {
-      end = end_of_first_base(column, column.size)
-      (result is not none) == (end >= 0 and not is_debut(column, end))
+  claim every column: List<Estimate>, timely: List<Estimate> {
+    if @sums_up(column, timely, timely.size) {
+      end = end_of_first_base(timely, timely.size)
+      (result is not none) == (end >= 0 and not is_debut(timely, end))
         and if result is some(found) {
           @debut is some(first)
-            and is_debut(column, first)
-            and found.before == column[first].figure
-            and found.after == column[end].figure
+            and is_debut(timely, first)
+            and found.before == timely[first].figure
+            and found.after == timely[end].figure
         }
     }
   }

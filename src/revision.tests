@@ -2,7 +2,7 @@
 fn amounts(estimates: [(Figure, BaseCode)]) -> (List<i128?>, i128?) {
   var history = History(), found = List<i128?>()
   for index, (figure, base) in estimates {
-    found.push(history.add(Estimate { figure, base }, index)?.amount())
+    found.push(history.add(Estimate { figure, base }, index, false)?.amount())
   }
 
   (found, history.total_revision()?.amount())

@@ -22,7 +22,12 @@ pub fn Analysis.of(source: Triangle) -> Analysis {
 
   var by_age = List.filled(ages.size(), Tally())
   for each in histories { tally_by_age(each, edit by_age) }
-  Analysis { ages, by_age, first_estimates: tally_first_estimates(histories) }
+
+  // A figure of negative age is for a future period, and has no part in the first estimates.
+  future = (-ages.start).clamp(0, ages.size())
+  timely =
+    histories.map(each => History { figures: each.figures[future..], bases: each.bases[future..] })
+  Analysis { ages, by_age, first_estimates: tally_first_estimates(timely) }
 }
 
 fn tally_by_age(period: History, edit by_age: [Tally]) {

@@ -3,6 +3,10 @@ part of analysis
 
 spec fn Replay.column(self, period: Int) -> [Estimate] { column_of(@editions, @origin + period) }
 
+spec fn Replay.timely(self, period: Int) -> [Estimate] {
+  timely_column_of(@editions, @origin + period)
+}
+
 spec fn Replay.base_of(self, index: Int) -> Int {
   if 0 <= index < @editions.size {
     @editions[index].heading.edition.base else no_base
@@ -45,7 +49,11 @@ spec fn Replay.has_counted(self, index: Int, end: Int) -> Bool {
 // So have the histories.
 spec fn Replay.has_followed(self, index: Int, end: Int) -> Bool {
   every period in 0..@histories.size {
-    @histories[period].sums_up(@column(period), if period < end { index + 1 } else { index })
+    @histories[period].sums_up(
+      @column(period),
+      @timely(period),
+      if period < end { index + 1 } else { index },
+    )
   }
 }
 
@@ -74,11 +82,12 @@ spec fn Replay.has_levels(self, index: Int, end: Int) -> Bool {
 }
 
 spec fn Replay.has_no_debut(self, index: Int, end: Int) -> Bool {
-  every period in 0..end { not revision.is_debut(@column(period), index) }
+  every period in 0..end { not revision.is_debut(@timely(period), index) }
 }
 
 spec fn Replay.has_replayed(self, count: Int) -> Bool {
   @by_age.size > 0
+    and reprints.are_rising(@editions)
     and @levels.size == @histories.size + 1
     and @base == @base_of(count - 1)
     and @has_followed(count, 0)
@@ -87,6 +96,7 @@ spec fn Replay.has_replayed(self, count: Int) -> Bool {
     and @has_no_debut(count - 1, @first_debut)
     and if 0 < count <= @editions.size {
       @end == max(@editions[count - 1].heading.periods.end - @origin, 0)
+        and @first_debut <= max(@editions[count - 1].month() + 1 - @origin, 0)
     } else {
       @end == 0
     }
@@ -171,14 +181,21 @@ proof fn pooled_reprints(replay: Replay, index: Int, end: Int) {
 proof fn follow_old_reprints(replay: Replay, index: Int, end: Int) {
   require 0 <= end, replay.keeps(index, end), replay.base_of(index) == replay.base_of(index - 1)
   require replay.has_followed(index, 0), replay.has_no_debut(index - 1, end)
+  require reprints.are_rising(replay.editions)
+  require end == 0 or (index > 0 and replay.origin + end <= replay.editions[index - 1].month() + 1)
   claim replay.has_followed(index, end)
 
   // This is why the replay may leave these histories alone.
   prove every period in 0..end {
-    replay.histories[period].sums_up(replay.column(period), index + 1)
+    replay.histories[period].sums_up(replay.column(period), replay.timely(period), index + 1)
   } by {
     if replay.column(period)[index].figure != blank {
-      revision.reprint_changes_nothing(replay.histories[period], replay.column(period), index)
+      revision.reprint_changes_nothing(
+        replay.histories[period],
+        replay.column(period),
+        replay.timely(period),
+        index,
+      )
     }
   }
 }
@@ -197,4 +214,27 @@ proof fn no_first_estimate_moves(editions: [Reprint], periods: Span, start: Int)
   claim first_to_last(:size, editions, periods, start) == 0
 
   if start < periods.end { no_first_estimate_moves(editions, periods, start + 1) }
+}
+
+proof fn timely_columns_decide(
+  measure: Measure,
+  editions: [Reprint],
+  others: [Reprint],
+  periods: Span,
+  start: Int,
+) {
+  require every period: Int {
+    timely_column_of(editions, period) == timely_column_of(others, period)
+  }
+
+  decreases periods.end - start
+  claim first_to_last(measure, editions, periods, start)
+    == first_to_last(measure, others, periods, start)
+
+  prove every period: Int { debut_of(editions, period) == debut_of(others, period) }
+  prove has_first_estimate(editions, periods, start) == has_first_estimate(others, periods, start)
+
+  if start < periods.end {
+    timely_columns_decide(measure, editions, others, periods, start + 1)
+  }
 }
