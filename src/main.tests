@@ -238,6 +238,22 @@ test "a later edition's figures aren't even read" with scenarios {
   })
 }
 
+test "a later edition's typo doesn't refuse a question about the past" with scenarios {
+  typos = """
+    series,edition,base,2024-01,2024-02
+    output,2024-02-15,2015,1120,
+    output,2024-03-15,20x5,1124,1126
+    ,2024-03-08,,150,152
+
+    """
+  with_tool(() => {
+    expect run_command("known - --as-of 2024-02-29", input: typos)
+      == printed("series,period,figure,edition,base,age\noutput,2024-01,1120,2024-02-15,2015,1\n")
+    expect run_command("known - --as-of 2024-03-08", input: typos)
+      == refused(1, "-:4: the series has no name")
+  })
+}
+
 test "--base keeps the editions on one base year" with scenarios {
   with_tool(() => {
     expect run_command("known editions.csv --base 2015")
