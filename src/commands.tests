@@ -152,9 +152,13 @@ test "every command agrees with the plain version at the ends of the calendar" {
 
 // Saves some well-formed files, none of which goes to standard input.
 fn Trial.saved(texts: [Text], options: Options = Options {}) -> Trial {
-  files = List.filled_by(texts.size, index => sheets.Input {
+  Trial.saved_bytes(texts.map(text => copy text.bytes), options)
+}
+
+fn Trial.saved_bytes(contents: [List<u8>], options: Options) -> Trial {
+  files = List.filled_by(contents.size, index => sheets.Input {
     name: "in{index}",
-    bytes: texts[index].bytes,
+    bytes: contents[index],
   })
 
   for file in files { Fs.write_file(file.name, file.bytes) }
@@ -229,6 +233,23 @@ test "an answer as of a date is the one that the archive of that date gave" (see
   earlier = model.chosen(releases, Options { as_of: last.date() })
   expect Trial.saved([model.archive_text(releases)], options).answers()
     == Trial.saved([model.archive_text(earlier, model.width_of(earlier))], options).answers()
+}
+
+test "a row dated after --as-of neither changes the answer nor prevents it" (seed: u64) {
+  var rng = random.new(seed)
+  releases = model.any_archive(edit rng)
+  last = releases[rng.below(releases.size)]
+  options = Options { ..any_options(edit rng, last), as_of: last.date() }
+  text = model.archive_text(releases)
+
+  var lines = text.lines().map(line => copy line.bytes)
+  for _ in 0..20 {
+    later = Release { ..last, month: last.month + rng.below(3), day: last.day + 1 }
+    lines.insert(1 + rng.below(lines.size), samples.any_row_dated(edit rng, later.date()))
+  }
+
+  expect Trial.saved_bytes([lines.join("\n".bytes)], options).answers()
+    == Trial.saved([text], options).answers()
 }
 
 // The report's words, without its rows by age.

@@ -141,3 +141,29 @@ pub fn damage(edit rng: Rng, edit file: List<u8>) {
 
   file = lines.flatten()
 }
+
+fn any_junk(edit rng: Rng, bytes: [u8]) -> List<u8> {
+  List.filled_by(rng.below(6), _ => if one_in(edit rng, 10) {
+    0xff
+  } else {
+    bytes[rng.below(bytes.size)]
+  })
+}
+
+// A row whose second cell is this date. The rest is nearly always wrong, and may not be CSV.
+pub fn any_row_dated(edit rng: Rng, date: Str) -> List<u8> {
+  name = match rng.below(4) {
+    0 => concat([["", "x"][rng.below(2)]])
+    1 => concat(["x", any_junk(edit rng, "y \"\r")])
+    else => {
+      before = ["", "", " ", "\u{feff}"][rng.below(4)]
+      inside = any_junk(edit rng, "x ,\"\r").replace("\"", "\"\"")
+      concat([before, "\"", inside, "\"", ["", "", " ", "x\""][rng.below(4)]])
+    }
+  }
+
+  around = ["", "", " ", "\""][rng.below(4)]
+  var row = concat([name, ",", around, date, around])
+  for _ in 0..rng.below(4) { row.extend(concat([",", any_junk(edit rng, "20x ,\"\r")])) }
+  row
+}

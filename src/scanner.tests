@@ -1,3 +1,4 @@
+import time { Date }
 import ./buffer { slack }
 
 fn scanned(rows: Str, wanted: Selection = Selection {}) -> Scanner {
@@ -17,6 +18,24 @@ test "a row that's left out has its labels checked, but not its figures" {
   wanted = Selection { series: "b" }
   expect scanned("a,2024-02-15,,oops\n", wanted).into_tracks().is_empty()
   expect scanned("a,2024-02-15,,oops\na,2024-02-30,,1,,\n", wanted).fault?.row == 1
+}
+
+test "a bad row is still refused unless its date can be read, and is after --as-of" {
+  row = each(
+    "a,2024-02-15,20x5,1,,",
+    ",2024-02-14,,1,,",
+    "a,2024-13-15,,1,,",
+    "a,2024-03-15x,,1,,",
+    "2024-03-15",
+    "a,,2024-03-15,1,,",
+    "a,\"2024-03-15,,1,,",
+    "\"a,2024-03-15,,1,,",
+    "\"a,2024-03-15,\",2024-02-15,20x5,1,,",
+    "\"a\"\",2024-03-15,\",2024-02-15,20x5,1,,",
+  )
+  fault = scanned("{row}\n").fault
+  expect fault is not none
+  expect scanned("{row}\n", Selection { as_of: Date.parse("2024-02-15") }).fault == fault
 }
 
 test "the first fault of the earliest stage is kept" {
