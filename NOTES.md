@@ -1,7 +1,7 @@
 # Notes
 
 ## Open questions
-- **Should a bad label in a later edition stop `--as-of`?** It does, so a mistake in this month's file can refuse a question about last year, though it can't change the answer. Only the date of such a row need be checked.
+None.
 
 ## Rules that must always hold
 1. Shearing a table and shearing it back restores every integer and every blank.
@@ -12,6 +12,7 @@
 6. A series is never said to lean against the way that most of its first estimates were revised.
 7. If an edition that a command uses can't be read exactly, the input is refused and nothing is printed.
 8. A figure for a period after its edition's month never affects `first to last` or the lean.
+9. A row dated after the `--as-of` day neither changes the answer nor prevents it.
 
 ## Other rules
 - A revision across a skipped edition or a blank counts at the age of the later figure.
@@ -20,7 +21,8 @@
 - A figure that's reprinted unchanged is a revision of zero in the medians and means, and is left out of the sign test.
 - A first estimate is a figure for a later period than any earlier edition had reached. In the oldest edition that has figures, only the newest is one. For all of that, a figure for a period after its edition's month is a blank.
 - An edition that's dated on the `--as-of` day is known on that day. With `--as-of`, `shear` leaves out the periods at either end that had no figure yet.
-- An edition that an option leaves out still has its labels checked, but not its figures.
+- In a row dated after the `--as-of` day, only the date has to be readable. It isn't if the name opens a quote that's never closed, so that row is refused. A bad header is refused even if all its rows are later.
+- Any other edition that an option leaves out still has its labels checked, but not its figures.
 - If an option is given twice, only the last counts, so `--series a --series b` gives just b.
 - If an edition leaves a figure blank, `known` gives the last one that was published, with its own edition and base.
 - A figure for a period after its edition's month has a negative age. The rows by age, `known`, `shear` and `unshear` treat it like any other.

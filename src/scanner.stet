@@ -197,6 +197,9 @@ inline fn Scanner.add_edition(edit self, columns: Span, text: [u8], at: Size) ->
     if (old self).wanted.as_of is some(date) { selection.is_out_by(logged.edition.date, date) }
   }
 
+  // Nor can a later row refuse the input by its labels.
+  claim if @wanted.is_too_late(figures.rest_of_line(text, at)) { @fault == old @fault }
+
   // An edition that was asked for goes to its own series, and any other leaves no trace.
   claim Scanner.read_labels.calls.size == 1
   claim every Scanner.read_labels(_, _, _, _) returned labels {
@@ -391,7 +394,7 @@ inline fn Scanner.read_bare_labels(edit self, text: [u8], at: Size) -> (Edition,
 fn Scanner.read_any_labels(edit self, columns: Span, text: [u8], at: Size) -> (Edition, Size)? {
   (labels, end) = try @split_labels(columns, text, at)
   published = Edition.parse(labels[1], labels[2]) catch problem {
-    note(edit @fault, :editions, @row, problem)
+    @refuse(figures.rest_of_line(text, at), :editions, problem)
     return none
   }
 
@@ -404,7 +407,7 @@ fn Scanner.split_labels(edit self, columns: Span, text: [u8], at: Size) -> (List
   line = figures.rest_of_line(text, at)
   if line.is_empty() { return none }
   (labels, end) = sheet.parse_labels(@kind, columns, line) catch problem {
-    note(edit @fault, :labels, @row, problem)
+    @refuse(line, :labels, problem)
     return none
   }
 
@@ -416,4 +419,9 @@ fn Scanner.split_labels(edit self, columns: Span, text: [u8], at: Size) -> (List
 
   @turn_to(index)
   (labels, at + end)
+}
+
+// The date is only read by itself once a row's labels have failed, so good rows don't pay for it.
+fn Scanner.refuse(edit self, line: [u8], stage: Stage, problem: Problem) {
+  if not @wanted.is_too_late(line) { note(edit @fault, stage, @row, problem) }
 }

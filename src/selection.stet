@@ -3,6 +3,7 @@
 import cli
 import time { Date }
 import ./edition { Edition }
+import ./sheet
 
 pub data Selection {
   as_of: Date? = none,      // use only the editions published on or before this date
@@ -37,4 +38,9 @@ pub inline fn Selection.allows(self, series: Str, published: Edition) -> Bool {
   if @as_of is some(date) and published.date > date { return false }
   if @series is some(name) and series != name { return false }
   @base is none or published.base == @base
+}
+
+// Whether a row is dated after `as_of`. If so, nothing else in it may refuse the input.
+pub fn Selection.is_too_late(self, line: [u8]) -> Bool {
+  @as_of is some(date) and sheet.date_of(line) is some(published) and published > date
 }

@@ -1,6 +1,7 @@
 // The CSV that both kinds of table share. A few columns of labels come first, and then a column of
 // figures for each of a run of months or ages.
 import csv
+import time { Date }
 import ./calendar
 import ./span { Position, Span, calendar_months }
 
@@ -111,6 +112,17 @@ pub fn parse_labels(kind: Kind, columns: Span, line: [u8]) -> (List<Text>, Size)
   if labels.size != kind.label_count { fail kind.wrong_count(labels.size, columns) }
   if labels[0].is_empty() { fail Problem("the series has no name") }
   (labels, end)
+}
+
+// The date in a row's second cell, whatever is wrong with the others. A quote only hides commas if
+// it opens the name, and if it's never closed there is no second cell.
+pub fn date_of(line: [u8]) -> Date? {
+  var rest = (line.strip_prefix("\u{feff}") else line).trim_start()
+  while rest.strip_prefix("\"") is some(quoted) { rest = try quoted.cut('"').1 }
+
+  from_comma = rest[try rest.find(',')..]
+  cells = split_cells(from_comma[..end_of_cells(from_comma, 2)]) catch _ { return none }
+  Date.parse(cells[1])
 }
 
 // A series' name as the first cell of a row, with the comma after it.

@@ -30,8 +30,8 @@ fn grouped<T>(take items: List<T>, name: fn(T) -> Text) -> List<List<T>> {
   groups
 }
 
-fn read_rows(kind: Kind, inputs: [Input]) -> List<Row> {
-  joined(parallel.map(inputs, input => sheets.read(kind, input)))
+fn read_rows(kind: Kind, inputs: [Input], wanted: Selection) -> List<Row> {
+  joined(parallel.map(inputs, input => sheets.read(kind, input, wanted)))
 }
 
 fn is_wanted(wanted: Selection, entry: Entry) -> Bool {
@@ -66,7 +66,7 @@ fn selected_entries(inputs: [Input], wanted: Selection) -> List<Entry> {
   }
 
   var all = List<Entry>()
-  for row in take read_rows(:editions, inputs) { all.push(Entry.parse(row)) }
+  for row in take read_rows(:editions, inputs, wanted) { all.push(Entry.parse(row)) }
 
   entries = selected(wanted, all)
   if entries.is_empty() {
@@ -92,7 +92,7 @@ pub fn shear(inputs: [Input], wanted: Selection) -> List<Line> {
 }
 
 pub fn unshear(inputs: [Input]) -> List<Line> {
-  groups = grouped(read_rows(:sheared, inputs), row => row.series())
+  groups = grouped(read_rows(:sheared, inputs, Selection {}), row => row.series())
   joined(parallel.map(groups, rows => Triangle.read(rows).to_series().lines()))
 }
 

@@ -3,6 +3,7 @@ import csv
 import parallel
 import ./figures
 import ./grid { Cell, Grid }
+import ../selection { Selection }
 import ../sheet { Kind, Place }
 import ../span { Position, Span }
 
@@ -38,7 +39,9 @@ fn parse_row(kind: Kind, columns: Span, line: [u8], place: Place) -> Row {
   Row { kind, place, labels, columns, figures: line[end..] }
 }
 
-pub fn read(kind: Kind, input: Input) -> List<Row> {
+pub fn read(kind: Kind, input: Input, wanted: Selection = Selection {}) -> List<Row> {
+  from input
+
   lines = input.bytes.lines()
   top = Place { file: input.name, line: 1 }
   header = lines.first() else fail top.error("the file is empty")
@@ -46,7 +49,7 @@ pub fn read(kind: Kind, input: Input) -> List<Row> {
 
   var indexes = List<Size>()
   for index in 1..lines.size {
-    if not lines[index].is_empty() { indexes.push(index) }
+    if not lines[index].is_empty() and not wanted.is_too_late(lines[index]) { indexes.push(index) }
   }
 
   parallel.map(indexes, index => {
