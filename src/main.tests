@@ -261,6 +261,29 @@ test "--base keeps the editions on one base year" with scenarios {
   })
 }
 
+test "a base of NA is empty, but a series may be named NA" with scenarios {
+  from_r = """
+    "series","edition","base","2024-01","2024-02"
+    "jobs","2024-02-08",NA,150,NA
+    "jobs","2024-03-08",,155,160
+    "NA","2024-03-15",#N/A,7,8
+
+    """
+  with_tool(() => {
+    expect run_command("shear -", input: from_r) == printed("""
+      series,edition,base,period,1,2
+      jobs,2024-02-08,,,,
+      jobs,2024-03-08,,,,
+      jobs,,,2024-01,150,155
+      jobs,,,2024-02,160,
+      NA,2024-03-15,,,,
+      NA,,,2024-01,,7
+      NA,,,2024-02,8,
+
+      """)
+  })
+}
+
 // What a file holds when a run starts. Its writer then saves the whole table.
 type Draft = last_year | shorter | longer | half_written | emptied
 
