@@ -276,6 +276,31 @@ test "figures for future periods never affect `first to last` or the lean" (seed
   expect on_first_estimates(with_future, options) == on_first_estimates(without, options)
 }
 
+// The table with each empty base written in any of the ways that mean the same.
+fn with_bases_respelled(edit rng: Rng, table: Str) -> Text {
+  spellings = ["", "NA", "#N/A", " NA ", "\"NA\"", "\"#N/A\""]
+  var text = ""
+  for line in table.lines() {
+    var cells = line.split(',').list()
+    if cells[2].is_empty() { cells[2] = spellings[rng.below(spellings.size)] }
+    text.add("{cells.join(",")}\n")
+  }
+
+  text
+}
+
+test "a base of NA or #N/A is an empty one, in any row of any command's input" (seed: u64) {
+  var rng = random.new(seed)
+  releases = model.any_archive(edit rng)
+    .map(release => if release.name == "x" { Release { ..release, base: none } } else { release })
+  original = model.archive_text(releases)
+  answers = Trial.saved([original]).answers()
+  expect Trial.saved([with_bases_respelled(edit rng, original)]).answers() == answers
+
+  Trial.saved([with_bases_respelled(edit rng, answers[2])]).check_unshear()
+  expect Stdout.out == original
+}
+
 test "it makes no difference how the editions are split into files, or ordered" (seed: u64) {
   var rng = random.new(seed)
   releases = model.any_archive(edit rng)
