@@ -17,7 +17,6 @@ pub const blank: Figure = Int.min_value()
 pub const block_bytes = 64
 pub const each_byte: u64 = 0x0101_0101_0101_0101
 
-// R writes a blank as NA, and Excel as #N/A.
 fn parse(text: [u8]) -> Figure? {
   claim never panics
   claim terminates
@@ -27,7 +26,7 @@ fn parse(text: [u8]) -> Figure? {
   }
 
   bare = (text.strip_prefix("\"")?.strip_suffix("\"") else text).trim()
-  if bare.is_empty() or bare == "NA" or bare == "#N/A" { return blank }
+  if sheet.is_blank(bare) { return blank }
   figure = try bare.to_int()
   if figure == blank { none } else { figure }
 }

@@ -105,12 +105,16 @@ fn parse_headings(kind: Kind, cells: [Str]) -> Span {
   columns
 }
 
-// Returns a row's labels, and where they end in its line.
+// R writes an empty figure or base as NA, and Excel as #N/A.
+pub inline fn is_blank(cell: [u8]) -> Bool { cell.is_empty() or cell == "NA" or cell == "#N/A" }
+
+// Returns a row's labels, and where they end in its line. A blank base is returned as empty.
 pub fn parse_labels(kind: Kind, columns: Span, line: [u8]) -> (List<Text>, Size) {
   end = end_of_cells(line, kind.label_count)
-  labels = split_cells(line[..end])
+  var labels = split_cells(line[..end])
   if labels.size != kind.label_count { fail kind.wrong_count(labels.size, columns) }
   if labels[0].is_empty() { fail Problem("the series has no name") }
+  if is_blank(labels[2]) { labels[2].clear() }
   (labels, end)
 }
 
