@@ -62,6 +62,26 @@ test "a mistake has an exit code and a message, and nothing is printed" with sce
   })
 }
 
+test "an option that's given twice is a wrong command line" with scenarios {
+  (command, option, first, second) = each(
+    ("known", "--series", "a", "b"),
+    ("shear", "--series", "a", "b"),
+    ("known", "--as-of", "2024-02-15", "2024-03-15"),
+    ("shear", "--base", "2015", "2020"),
+    ("report", "--series", "a", "b"),
+    ("report", "--max-age", "12", "2"),
+    ("report", "--significance", "0.05", "0.5"),
+  )
+  again = option + each(" ", "=") + each(first, second)
+  two_series = "series,edition,base,2024-01\na,2024-02-15,2015,1\nb,2024-02-15,2020,2\n"
+  with_tool(() => {
+    expect run_command("{command} - {again}", input: two_series).exit_code == 0
+    result = run_command("{command} - {option} {first} {again}", input: two_series)
+    expect (result.exit_code, result.stdout) == (2, "")
+    expect result.stderr.contains("{option} was given twice")
+  })
+}
+
 test "unshear restores the editions" with scenarios {
   with_tool(() => {
     expect run_command("unshear -", input: sheared) == printed(editions)
