@@ -23,7 +23,6 @@ None.
 - An edition that's dated on the `--as-of` day is known on that day. With `--as-of`, `shear` leaves out the periods at either end that had no figure yet.
 - In a row dated after the `--as-of` day, only the date has to be readable. It isn't if the name opens a quote that's never closed, so that row is refused. A bad header is refused even if all its rows are later.
 - Any other edition that an option leaves out still has its labels checked, but not its figures.
-- If an option is given twice, only the last counts, so `--series a --series b` gives just b.
 - If an edition leaves a figure blank, `known` gives the last one that was published, with its own edition and base.
 - A figure for a period after its edition's month has a negative age. The rows by age, `known`, `shear` and `unshear` treat it like any other.
 - A series gives a base year in all of its editions or in none.

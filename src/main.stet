@@ -52,7 +52,7 @@ fn report_error(exit_code: u8, message: Str) -> u8 {
 }
 
 fn main() -> u8 {
-  command = cli.read<Command>("triangles") catch e { return cli.report(e) }
+  command = cli.read<Command>("triangles", reject_repeats: true) catch e { return cli.report(e) }
   run(command) catch failure {
     return match failure {
       InputError(e) => report_error(1, e.message)
