@@ -4,6 +4,7 @@ import sim
 import system { FakeDisk, FakeStdin, FakeStdout }
 import time { Date, Year }
 import unix { FakeProcess, Process }
+import ./calendar
 import ./inputs { Input }
 import ./model { Options, Release }
 import ./plain/commands as plain
@@ -211,6 +212,43 @@ test "a file that's sheared and unsheared is the same, byte for byte" (seed: u64
   Trial.saved([original]).check_shear()
   Trial.saved([Stdout.out.utf8_lossy()]).check_unshear()
   expect Stdout.out == original
+}
+
+fn month_after_may_1981(months: Int) -> Text { calendar.month_text(1981 * 12 + 4 + months) }
+
+test "a series of 513 months, which is written in two parts, has a row for each" {
+  var editions = "series,edition,base", row = "prices,2024-02-15,2015"
+  var header = "series,edition,base,period", rows = "prices,2024-02-15,2015,{",".repeat(513)}\n"
+  for period in 0..513 {
+    (month, figure) = (month_after_may_1981(period), 100 + period)
+    editions.add(",{month}")
+    row.add(",{figure}")
+    header.add(",{period + 1}")
+    rows.add("prices,,,{month}{",".repeat(513 - period)}{figure}{",".repeat(period)}\n")
+  }
+
+  request = Trial.saved(["{editions}\n{row}\n"]).request
+  expect printed(() => shear(request)) == "{header}\n{rows}"
+}
+
+test "series that are written in several parts come back whole" (seed: u64) {
+  var rng = random.new(seed), original = "series,edition,base"
+  periods = 64 * (9 + rng.below(10)) + [-1, 0, 1, rng.below(64)][rng.below(4)]
+  expect periods * (periods - 64) > cells_per_part  // So there is more than one part.
+
+  for period in 0..periods { original.add(",{month_after_may_1981(period)}") }
+  for name in ["a", "b"] {
+    for month in [rng.below(periods), periods + rng.below(3), periods + 3 + rng.below(100)] {
+      original.add("\n{name},{month_after_may_1981(month)}-15,")
+      for period in 0..periods {
+        original.add(if period >= month or rng.below(9) == 0 { "," } else { ",{rng.below(999)}" })
+      }
+    }
+  }
+
+  there = Trial.saved(["{original}\n"]).request
+  back = Trial.saved([printed(() => shear(there))]).request
+  expect printed(() => unshear(back)) == "{original}\n"
 }
 
 test "series that were sheared apart, each with its own ages, come back as one table" (seed: u64) {

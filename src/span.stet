@@ -26,6 +26,10 @@ pub fn Span.is_empty(self) -> Bool { @start == @end }
 
 pub fn Span.has(self, position: Int) -> Bool { @start <= position < @end }
 
+pub spec fn Span.covers(self, other: Span) -> Bool {
+  other.start == other.end or (@start <= other.start and other.end <= @end)
+}
+
 // How many positions come before this span, in one that contains it.
 pub fn Span.offset_in(self, whole: Span) -> Size {
   if @is_empty() { 0 } else { @start - whole.start }

@@ -81,3 +81,15 @@ os.environ["STET_CORES"] = "4"
 for files, piped in (months, None), (["by_edition.csv"], None), (["-"], header + "".join(lines)):
     run("again.csv", "shear", *files, piped=piped)
     assert filecmp.cmp("sheared.csv", "again.csv", shallow=False)
+
+# One series of five centuries, whose sheared table is written in many parts.
+rng = random.Random(2)
+with open("long.csv", "w") as file:
+    file.write(f"series,edition,base,{','.join(map(month_text, range(6001)))}\n")
+    for month in range(1, 6002, 60):
+        cells = [rng.choice(["", "7", str(period)]) for period in range(month)]
+        file.write(f"long,{month_text(month)}-15,,{','.join(cells)}{',' * (6001 - month)}\n")
+
+run("sheared.csv", "shear", "long.csv")
+run("restored.csv", "unshear", "sheared.csv")
+assert filecmp.cmp("long.csv", "restored.csv", shallow=False)
