@@ -120,6 +120,41 @@ test "unshear agrees with the plain version" (seed: u64) {
   Trial.of(edit rng, texts, faults).check_unshear()
 }
 
+fn month_after_may_1981(months: Int) -> Text { calendar.month_text(1981 * 12 + 4 + months) }
+
+// The runs of equal figures overlap in any way, and often just one passes through the missing
+// month.
+test "unshear refuses a table exactly when a figure has no edition" (seed: u64) {
+  var rng = random.new(seed)
+  for _ in 0..10 {
+    ages = [4, 12, 12, 40, 600][rng.below(5)]
+    (missing, periods) = (rng.below(ages + 4), 1 + rng.below(4))
+    var sheet = "series,edition,base,period", is_stray = false
+    for age in 0..ages { sheet.add(",{age}") }
+    for month in 0..ages + 4 {
+      if month != missing {
+        sheet.add("\na,{month_after_may_1981(month)}-15,,{",".repeat(ages)}")
+      }
+    }
+
+    for period in 0..periods {
+      var cells = List<Text>.filled(ages, ",")
+      for _ in 0..1 + rng.below(2) {
+        cells[rng.below(ages)..].first_items(1 + rng.below(ages)).fill(",{rng.below(2)}")
+      }
+
+      if (cells.get(missing - period) else ",") != "," { is_stray = true }
+      sheet.add("\na,,,{month_after_may_1981(period)}{cells.join("")}")
+    }
+
+    saved = Trial.saved(samples.rearranged(edit rng, sheet))
+    request = Request { ..saved.request, block_bytes: [50, 50_000][rng.below(2)] }
+    answer = printed(() => unshear(request))
+    expect answer.ends_with("is from a month that has no edition") == is_stray
+    expect answer.starts_with("series,") == not is_stray
+  }
+}
+
 fn check_every_command(text: Str) {
   var rng = random.new(1)
   saved = Trial.of(edit rng, [text], 0)
@@ -213,8 +248,6 @@ test "a file that's sheared and unsheared is the same, byte for byte" (seed: u64
   Trial.saved([Stdout.out.utf8_lossy()]).check_unshear()
   expect Stdout.out == original
 }
-
-fn month_after_may_1981(months: Int) -> Text { calendar.month_text(1981 * 12 + 4 + months) }
 
 test "a series of 513 months, which is written in two parts, has a row for each" {
   var editions = "series,edition,base", row = "prices,2024-02-15,2015"

@@ -21,10 +21,26 @@ fn Coverage.widen(edit self, start: Int, count: Size) {
   @reach.grow_to(start + count - @first, 0)
 }
 
+// Whether one of the first `count` runs has a figure in this month.
+spec fn Coverage.has(self, month: Int, count: Int) -> Bool {
+  any index in 0..min(count, @reach.size) {
+    @first + index <= month < @first + index + @reach[index]
+  }
+}
+
+spec fn is_in_any(stretches: [(Int, Int)], month: Int) -> Bool {
+  any stretch in stretches { stretch.0 <= month < stretch.1 }
+}
+
 // Where each stretch of covered months starts and ends. They may lie outside the calendar.
 pub fn Coverage.stretches(self) -> List<(Int, Int)> {
+  claim every month: Int { is_in_any(result, month) == @has(month, @reach.size) }
+
   var all = List<(Int, Int)>()
   for index, length in @reach {
+    invariant every each: Int { is_in_any(all, each) == @has(each, index) }
+    invariant every stretch in all { stretch.0 < @first + index }
+
     if length == 0 { continue }
     month = @first + index
     if edit all.last() is some(stretch) and stretch.1 >= month {

@@ -105,6 +105,22 @@ test "unshear refuses a row that it would have to drop" with scenarios {
   })
 }
 
+test "unshear refuses a skipped month's figure within a run of equal ones" with scenarios {
+  reprinted = """
+    series,edition,base,period,1,2,3,4
+    jobs,2024-02-08,,,,,,
+    jobs,2024-03-08,,,,,,
+    jobs,2024-05-08,,,,,,
+    jobs,,,2024-01,150,150,150,150
+    jobs,,,2024-02,160,,,
+
+    """
+  with_tool(() => {
+    expect run_command("unshear -", input: reprinted)
+      == refused(1, "-:5: the figure of age 3 is from a month that has no edition")
+  })
+}
+
 test "--as-of takes in that day's edition, and shows no trace of a later one" with scenarios {
   with_tool(() => {
     expect run_command("shear editions.csv --series output --as-of 2024-03-15") == printed("""

@@ -1,3 +1,4 @@
+import random
 import time { Date }
 import ./buffer { slack }
 
@@ -36,6 +37,29 @@ test "a bad row is still refused unless its date can be read, and is after --as-
   fault = scanned("{row}\n").fault
   expect fault is not none
   expect scanned("{row}\n", Selection { as_of: Date.parse("2024-02-15") }).fault == fault
+}
+
+test "a sheared series covers just the months that have figures" (seed: u64) {
+  var rng = random.new(seed), scanner = Scanner(:sheared, Selection {}), months = Set<Int>()
+  width = [3, 10, 1200][rng.below(3)]
+  for _ in 0..1 + rng.below(6) {
+    (period, first_age) = (24_288 + rng.below(6), rng.below(6) - 2)
+    var cells = List<Text>.filled(width, ",")
+    for _ in 0..rng.below(3) {
+      start = rng.below([min(width, 4), width][rng.below(2)])
+      end = start + 1 + rng.below(width - start)
+      cells[start..end].fill(",{rng.below(2)}")
+      for column in start..end { months.add(period + first_age + column) }
+    }
+
+    row = "a,,,{calendar.month_text(period)}{cells.join("")}\n"
+    ages = Span { start: first_age, end: first_age + width }
+    scanner.add_lines(ages, concat([row, " ".repeat(slack)]), 0, row.size)
+  }
+
+  covered = scanner.into_tracks()[0].covered
+    .flat_map(((start, end)) => List.filled_by(end - start, index => start + index))
+  expect covered == months.keys().sorted()
 }
 
 test "the first fault of the earliest stage is kept" {
