@@ -17,6 +17,21 @@ pub const blank: Figure = Int.min_value()
 pub const block_bytes = 64
 pub const each_byte: u64 = 0x0101_0101_0101_0101
 
+// Whether `start..end` is all of this figure's text, and the cell has only quotes and spaces
+// besides.
+spec fn stands_alone(figure: Int, cell: [u8], start: Int, end: Int) -> Bool {
+  if not (0 <= start <= end <= cell.size) { return false }
+  word = cell[start..end]
+  is_spelled = if figure == blank {
+    word == "" or word == "NA" or word == "#N/A"
+  } else {
+    parsed_int(word) == figure
+  }
+
+  is_spelled
+    and every at in 0..cell.size { start <= at < end or cell[at] == '"' or cell[at].is_space() }
+}
+
 fn parse(text: [u8]) -> Figure? {
   claim never panics
   claim terminates
@@ -25,7 +40,15 @@ fn parse(text: [u8]) -> Figure? {
     result == number
   }
 
+  // No part of a cell is ever ignored or rounded away.
+  claim if result is some(found) {
+    any start in 0..text.size + 1 {
+      any end in 0..text.size + 1 { stands_alone(found, text, start, end) }
+    }
+  }
+
   bare = (text.strip_prefix("\"")?.strip_suffix("\"") else text).trim()
+  proof only_the_margins_are_dropped(text, bare)
   if sheet.is_blank(bare) { return blank }
   figure = try bare.to_int()
   if figure == blank { none } else { figure }

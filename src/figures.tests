@@ -26,6 +26,23 @@ test "any figure is read exactly" (figure: Int) {
   expect read(padded(text), 0) == if figure == blank { none } else { (figure, text.size) }
 }
 
+test "a cell is refused if any other byte is put before, inside or after its digits" {
+  (quote, sign, digits) = (each("", "\""), each("", "-"), each("105", "1050000005"))
+  for place in 0..=digits.size {
+    for byte in 0..256 {
+      extra = u8(byte)
+      is_outside = place == digits.size or (place == 0 and sign.is_empty())
+      is_sign = place == 0 and sign.is_empty() and extra is '+' | '-'
+      if extra is '0'..='9' | ',' | '\n' or is_sign or (is_outside and extra.is_space()) {
+        continue
+      }
+
+      cell = concat([",", quote, sign, digits[..place], [extra], digits[place..], quote])
+      expect read(padded(cell), 0) is none
+    }
+  }
+}
+
 test "empty cells are counted up to a figure or the end of the line" {
   ending = each("", "\r", ",5", ", ")
   for count in 1..140 {

@@ -62,6 +62,41 @@ test "a mistake has an exit code and a message, and nothing is printed" with sce
   })
 }
 
+table Inexact       | text: Str {
+  exponent          | "1e+05"
+  capital_exponent  | "1E5"
+  fraction          | "112.4"
+  whole_decimal     | "112.0"
+  grouped           | "100 200"
+  grouped_by_commas | "\"100,200\""
+  underscored       | "100_200"
+  hexadecimal       | "0x10"
+  percentage        | "5%"
+  footnoted         | "112p"
+  bracketed         | "(5)"
+  not_a_number      | "NaN"
+  infinite          | "Inf"
+  dots              | ".."
+  too_large         | "9223372036854775808"
+  too_small         | "-9223372036854775808"
+}
+
+test "every command refuses a figure that it can't read exactly" with scenarios {
+  figure = each(Inexact.all).text
+  jobs = "series,edition,base,2024-01,2024-02\njobs,2024-02-08,,99800,\njobs,2024-03-08,,{figure},100200\n"
+  with_tool(() => {
+    for (command, input) in [
+      ("known", jobs),
+      ("report", jobs),
+      ("shear", jobs),
+      ("unshear", sheared.replace("1004", figure)),
+    ] {
+      result = run_command("{command} -", input: input)
+      expect (result.exit_code, result.stdout) == (1, "")
+    }
+  })
+}
+
 test "an option that's given twice is a wrong command line" with scenarios {
   (command, option, first, second) = each(
     ("known", "--series", "a", "b"),

@@ -85,6 +85,22 @@ proof fn aligned_digits(text: [u8], start: Int, count: Int, aligned: u64) {
   digits_add_up(text, start, start + count, value_of(aligned))
 }
 
+proof fn only_the_margins_are_dropped(cell: [u8], bare: [u8]) {
+  require bare == (cell.strip_prefix("\"")?.strip_suffix("\"") else cell).trim()
+
+  spec quotes = Int(cell.strip_prefix("\"")?.strip_suffix("\"") is not none)
+  spec start = quotes + spaces_from(cell[quotes..cell.size - quotes], 0)
+  spec end = start + bare.size
+  claim if bare == "" or bare == "NA" or bare == "#N/A" { stands_alone(blank, cell, start, end) }
+  claim if parsed_int(bare) is some(number) and number != blank {
+    stands_alone(number, cell, start, end)
+  }
+
+  prove bare == cell[quotes..cell.size - quotes].trim()
+  prove bare == cell[start..end]
+  prove every at in 0..cell.size { start <= at < end or cell[at] == '"' or cell[at].is_space() }
+}
+
 // A cell that's only digits, perhaps after a minus, means what they say.
 pub proof fn number_is_read(text: [u8], comma: Int, start: Int, end: Int, size: Int) {
   require is_number(text, start, end, size),
