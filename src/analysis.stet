@@ -134,10 +134,6 @@ pub proof fn future_figures_are_ignored(
   claim first_to_last(measure, editions, periods, periods.start)
     == first_to_last(measure, others, periods, periods.start)
 
-  prove every period: Int {
-    timely_column_of(editions, period) == timely_column_of(others, period)
-  }
-
   timely_columns_decide(measure, editions, others, periods, periods.start)
 }
 

@@ -38,6 +38,7 @@ pub fn Coverage.stretches(self) -> List<(Int, Int)> {
 
   var all = List<(Int, Int)>()
   for index, length in @reach {
+    // The stretches so far have just the months of the runs so far.
     invariant every each: Int { is_in_any(all, each) == @has(each, index) }
     invariant every stretch in all { stretch.0 < @first + index }
 

@@ -231,7 +231,6 @@ proof fn timely_columns_decide(
   claim first_to_last(measure, editions, periods, start)
     == first_to_last(measure, others, periods, start)
 
-  prove every period: Int { debut_of(editions, period) == debut_of(others, period) }
   prove has_first_estimate(editions, periods, start) == has_first_estimate(others, periods, start)
 
   if start < periods.end {

@@ -95,10 +95,6 @@ proof fn only_the_margins_are_dropped(cell: [u8], bare: [u8]) {
   claim if parsed_int(bare) is some(number) and number != blank {
     stands_alone(number, cell, start, end)
   }
-
-  prove bare == cell[quotes..cell.size - quotes].trim()
-  prove bare == cell[start..end]
-  prove every at in 0..cell.size { start <= at < end or cell[at] == '"' or cell[at].is_space() }
 }
 
 // A cell that's only digits, perhaps after a minus, means what they say.
