@@ -1,10 +1,10 @@
 # Notes
 
 ## Open questions
-None.
+- **Can a row's date be read if its name opens a quote that's never closed?** It's taken that it can't, since in CSV the name then takes in the whole line. So `"output,2024-03-15,…` is refused under any `--as-of`. Guessing where the name ends could drop a row that should have been used.
 
 ## Rules that must always hold
-1. Shearing a table and shearing it back restores every integer and every blank.
+1. Shearing a table and shearing it back restores every integer and every blank, however long the series.
 2. Each figure stands under the age that it had when it was published. A skipped edition leaves a blank, and moves nothing.
 3. A question about what was known on some date never uses a later edition.
 4. A declared change of base year is never counted as a revision.
@@ -21,7 +21,7 @@ None.
 - A figure that's reprinted unchanged is a revision of zero in the medians and means, and is left out of the sign test.
 - A first estimate is a figure for a later period than any earlier edition had reached. In the oldest edition that has figures, only the newest is one. For all of that, a figure for a period after its edition's month is a blank.
 - An edition that's dated on the `--as-of` day is known on that day. With `--as-of`, `shear` leaves out the periods at either end that had no figure yet.
-- In a row dated after the `--as-of` day, only the date has to be readable. It isn't if the name opens a quote that's never closed, so that row is refused. A bad header is refused even if all its rows are later.
+- In a row dated after the `--as-of` day, only the date has to be readable. A bad header is refused even if all its rows are later.
 - Any other edition that an option leaves out still has its labels checked, but not its figures.
 - If an edition leaves a figure blank, `known` gives the last one that was published, with its own edition and base.
 - A figure for a period after its edition's month has a negative age. The rows by age, `known`, `shear` and `unshear` treat it like any other.
