@@ -101,7 +101,7 @@ pub spec fn Hundredths.is_nearest(self, numerator: Int, denominator: Int) -> Boo
   }
 }
 
-fn Hundredths.of_ratio(numerator: i128, denominator: i128) -> Hundredths {
+pub fn Hundredths.of_ratio(numerator: i128, denominator: i128) -> Hundredths {
   require denominator >= 1
   claim result.is_nearest(numerator, denominator)
 
