@@ -5,6 +5,7 @@ import ./archive { Series }
 import ./buffer { Buffer }
 import ./by_age
 import ./by_edition
+import ./growth
 import ./inputs { Request }
 import ./known
 import ./lean { Significance }
@@ -12,9 +13,10 @@ import ./report { Flag }
 import ./selection
 import ./sheet { InputError, Kind }
 import ./span { Span }
+import ./studies { Timing }
 
 fn selected_series(request: Request) -> List<Series> {
-  // These are all that `report`, `known` and `shear` work from.
+  // These are all that `report`, `growth`, `known` and `shear` work from.
   claim if succeeds {
     every series in result { series.is_whole() }
   }
@@ -94,6 +96,16 @@ pub fn revision_report(request: Request, max_age: Size, significance: Significan
   )
 
   print(report.closing(flags, all.size, significance))
+}
+
+pub fn growth_details(request: Request, timing: Timing) {
+  claim before print(_) { archive.read returned _ }
+  claim never uses Stdout except [print]
+
+  all = selected_series(request)
+  print(growth.detail_header)
+  bytes = most_periods(all) * 12 * typical_cell_bytes
+  print_parts(all, bytes, (edit out, series) => growth.add_details(edit out, series, timing))
 }
 
 // About this many cells of a sheared table are written at a time.

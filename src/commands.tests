@@ -380,3 +380,57 @@ test "it makes no difference how the editions are split into files, or ordered" 
     .flat_map(series => series.reversed().map(release => model.archive_text([release])))
   expect Trial.saved(files).answers() == Trial.saved([model.archive_text(releases)]).answers()
 }
+
+fn any_timing(edit rng: Rng) -> Timing {
+  months = [1, 1, 1, 1, 2, 2, 3, 3, 5, 12, 15, Int.max_value()]
+  Timing { lag: months[rng.below(months.size)], after: months[rng.below(months.size)] }
+}
+
+fn details_of(texts: [Text], options: Options, timing: Timing) -> Text {
+  request = Trial.saved(texts, options).request
+  printed(() => growth_details(request, timing))
+}
+
+// One file, or a file for each edition in any order, with only the columns that it needs.
+fn any_layout(edit rng: Rng, releases: [Release]) -> List<Text> {
+  if rng.below(2) == 0 { return [model.archive_text(releases)] }
+
+  var files = List<Text>()
+  for series in releases.chunks_by(release => release.name) {
+    var own = series.map(release => model.archive_text([release], model.width_of([release])))
+    if rng.below(2) == 0 { rng.shuffle(edit own) }
+    files.append(own)
+  }
+
+  files
+}
+
+test "growth's detail rows agree with the model, under any options" (seed: u64) {
+  var rng = random.new(seed)
+  releases = model.any_archive(edit rng)
+  options = any_options(edit rng, releases[rng.below(releases.size)])
+  timing = any_timing(edit rng)
+  expect details_of(any_layout(edit rng, releases), options, timing)
+    == model.growth_details(model.chosen(releases, options), timing.lag, timing.after)
+}
+
+test "once a period isn't pending, no later edition changes its detail row" (seed: u64) {
+  var rng = random.new(seed)
+  releases = model.any_archive(edit rng)
+  earlier = model.chosen(releases, Options { as_of: releases[rng.below(releases.size)].date() })
+  timing = any_timing(edit rng)
+  then = details_of([model.archive_text(earlier, model.width_of(earlier))], Options {}, timing)
+  now = details_of([model.archive_text(releases)], Options {}, timing)
+  for row in then.lines() { expect row.ends_with(",pending") or now.lines().has(row) }
+}
+
+test "growth refuses just what report does, in the same words" (seed: u64) {
+  trial = any_trial(seed, 30)
+  answer = printed(() => growth_details(trial.request, Timing { lag: 1, after: 1 }))
+  _ = plain.revision_report(trial.files, trial.request.wanted, 12, 0.05) catch e {
+    expect answer == e.message
+    return
+  }
+
+  expect answer.starts_with("series,")
+}

@@ -1,13 +1,18 @@
 // Writes numbers and dates a word at a time. The caller makes room for them.
 part proofs/digits
 
+import time { Date }
 import ./buffer { Buffer }
 import ./calendar { Month }
 import ./edition { Edition }
 import ./figures { Figure, blank, byte_of, cell_text, value_of }
+import ./tally { Hundredths }
 
 // A comma, a sign and 19 digits.
 pub const max_cell_bytes = 21
+
+// A comma, a sign, a point and the 39 digits of an i128.
+pub const max_hundredths_bytes = 42
 
 const zeros: u64 = 0x3030_3030_3030_3030
 const eight_digits = 100_000_000
@@ -123,6 +128,16 @@ fn add_long_number(edit out: Buffer, number: Int) {
   out.add_word(low ^ zeros, 8)
 }
 
+// Adds an amount with its two places, and without its sign.
+pub fn add_size(edit out: Buffer, amount: Hundredths) {
+  if Int.of(amount.units.abs()) is some(size) {
+    add_number(edit out, size / 100)
+    out.add_word(u64('.' | (('0' + size / 10 % 10) << 8) | (('0' + size % 10) << 16)), 3)
+  } else {
+    out.add("{amount.units.abs() / 100}.{Int(amount.units.abs() % 100).zero_pad(2)}")
+  }
+}
+
 // The text "2024-01-".
 inline fn month_word(year: Int, month: Int) -> u64 {
   (u64(groups[year]) | (u64(groups[month * 10]) << 32)) ^ "0000-00-".bytes.load_le64(0)
@@ -130,6 +145,11 @@ inline fn month_word(year: Int, month: Int) -> u64 {
 
 pub inline fn add_month(edit out: Buffer, month: Month) {
   out.add_word(month_word(month / 12, month % 12 + 1), 7)
+}
+
+pub inline fn add_date(edit out: Buffer, date: Date) {
+  out.add_word(month_word(date.year, date.month), 8)
+  out.add_word(u64(groups[date.day * 100]) ^ zeros, 2)
 }
 
 // Adds the date, a comma and the base.

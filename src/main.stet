@@ -7,12 +7,14 @@ import ./inputs { Request }
 import ./lean { Significance }
 import ./selection { Selection }
 import ./sheet { InputError }
+import ./studies { Interval, Timing }
 
 // Lines up the editions of monthly series by how old each estimate was when it was published.
 // Each FILE is CSV, or - for standard input. A table of editions has a row for each edition of each
 // series, under a header such as series,edition,base,2024-01,2024-02
 type Command =
   | report(file: Files, Selection, ReportOptions)  // print typical revisions, and flag leans
+  | growth(file: Files, Selection, GrowthOptions)  // print revisions to growth rates, as CSV
   | known(file: Files, Selection)  // print the latest figure for each period, as CSV
   | shear(file: Files, Selection)  // print each period's estimates by age, as CSV
   | unshear(file: Files)  // turn what shear printed back into editions
@@ -22,6 +24,11 @@ data ReportOptions {
   significance: Significance = 0.05,  // flag a series whose p-value is at most this
 }
 
+data GrowthOptions {
+  lag: Interval = 12,   // a rate is the growth over this many months
+  after: Interval = 3,  // compare each first rate with the one this many months later
+}
+
 type Files = List<cli.FileOrDash> where it.size > 0
 
 Command is cli.Cli
@@ -29,6 +36,8 @@ Command is cli.Cli
 ReportOptions is cli.Cli {
   max_age as "--max-age MONTHS", significance as "--significance P"
 }
+
+GrowthOptions is cli.Cli { lag as "--lag MONTHS", after as "--after MONTHS" }
 
 fn request(files: Files, wanted: Selection) -> Request {
   Request {
@@ -41,6 +50,10 @@ fn run(command: Command) {
   match command {
     :report(files, wanted, options) =>
       commands.revision_report(request(files, wanted), options.max_age, options.significance)
+    :growth(files, wanted, options) => {
+      timing = Timing { lag: options.lag, after: options.after }
+      commands.growth_details(request(files, wanted), timing)
+    }
     :known(files, wanted) => commands.latest_figures(request(files, wanted))
     :shear(files, wanted) => commands.shear(request(files, wanted))
     :unshear(files) => commands.unshear(request(files, Selection {}))

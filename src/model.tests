@@ -278,3 +278,42 @@ pub fn report(releases: [Release], max_age: Int, significance: F64) -> Text {
   text.add("First estimates lean in {flags.size} of {all.size} series, at p <= {significance}.\n")
   if flags.is_empty() { text } else { "{text}series lean up down sign test\n{flags.join("")}" }
 }
+
+// A period's rate in an edition, in hundredths.
+fn rate_in(release: Release, period: Int, lag: Int) -> i128? {
+  if period > release.month or period < lag { return none }
+  (earlier, figure) = (i128(try release.figures[period - lag]), i128(try release.figures[period]))
+  if earlier <= 0 or figure <= 0 { return none }
+  size = (20_000 * (figure - earlier).abs() + earlier) / (2 * earlier)
+  if figure < earlier { -size } else { size }
+}
+
+fn hundredths(units: i128?) -> Text { units.map(found => rounded(found, 100)) else "" }
+
+pub fn growth_details(releases: [Release], lag: Int, after: Int) -> Text {
+  var text = "series,period,first_edition,first_rate,later_edition,later_rate,revision,status\n"
+  for series in by_series(releases) {
+    all = published(series).filter(figure => figure.period <= figure.month)
+    for figure in all.filter(each => is_first_estimate(each, all)).sorted_by(each => each.period) {
+      first = series.first_where(each => each.month == figure.month) else panic("it was published")
+      first_rate = rate_in(first, figure.period, lag)
+      text.add("{first.name},{month_name(figure.period)},{first.date()},{hundredths(first_rate)},")
+      later = series.first_where(each => each.month - first.month >= after) else {
+        text.add(",,,pending\n")
+        continue
+      }
+
+      later_rate = rate_in(later, figure.period, lag)
+      text.add("{later.date()},{hundredths(later_rate)},")
+      if first.base != later.base {
+        text.add(",rebased\n")
+      } else if first_rate is some(before) and later_rate is some(now) {
+        text.add("{hundredths(now - before)},compared\n")
+      } else {
+        text.add(",no_rate\n")
+      }
+    }
+  }
+
+  text
+}

@@ -1,7 +1,7 @@
 // A series' table of revisions. Its cells are all ASCII, so they can be lined up by their sizes.
 import ./buffer { Buffer }
 import ./digits
-import ./tally { Hundredths, Summary }
+import ./tally { Summary }
 
 const headings = ["age", "compared", "up", "down", "median", "mean", "mean size", "relative"]
 const columns = headings.size
@@ -28,14 +28,14 @@ pub fn Table.add(edit self, label: Str, row: Summary) {
 
   for amount in [row.median, row.mean] {
     @text.add_word(if amount.units < 0 { '-' } else { '+' }, Int(amount.units != 0))
-    @add_size(amount)
+    digits.add_size(edit @text, amount)
     @end_cell()
   }
 
-  @add_size(row.mean_size)
+  digits.add_size(edit @text, row.mean_size)
   @end_cell()
   if row.relative_size is some(percent) {
-    @add_size(percent)
+    digits.add_size(edit @text, percent)
     @add_text("%")
   } else {
     @add_text("-")
@@ -47,15 +47,6 @@ fn Table.end_cell(edit self) { @bounds.push(@text.size) }
 fn Table.add_text(edit self, cell: Str) {
   @text.add(cell)
   @end_cell()
-}
-
-fn Table.add_size(edit self, amount: Hundredths) {
-  if Int.of(amount.units.abs()) is some(size) {
-    digits.add_number(edit @text, size / 100)
-    @text.add_word(u64('.' | (('0' + size / 10 % 10) << 8) | (('0' + size % 10) << 16)), 3)
-  } else {
-    @text.add("{amount.units.abs() / 100}.{Int(amount.units.abs() % 100).zero_pad(2)}")
-  }
 }
 
 // Adds the table, unless it has only its headings. The first column is aligned left.

@@ -1,0 +1,50 @@
+// The CSV that `growth` prints.
+import ./archive { Series }
+import ./buffer { Buffer }
+import ./digits { max_cell_bytes, max_hundredths_bytes }
+import ./rates { Reading, Study }
+import ./sheet
+import ./studies { Timing }
+import ./tally { Hundredths }
+
+pub const detail_header =
+  "series,period,first_edition,first_rate,later_edition,later_rate,revision,status\n"
+
+// Adds a row for each period that has a first estimate.
+pub fn add_details(edit out: Buffer, source: Series, timing: Timing) {
+  label = sheet.label_of(source.name)
+  for study in studies.of(source.reprints(), source.periods, timing) {
+    add_detail(edit out, label, study)
+  }
+}
+
+inline fn add_detail(edit out: Buffer, label: [u8], study: Study) {
+  out.add(label)
+  out.make_room(3 * (max_cell_bytes + max_hundredths_bytes))
+  digits.add_month(edit out, study.period)
+  add_reading(edit out, study.first)
+  if study.later is some(later) { add_reading(edit out, later) } else { out.add(",,") }
+  match study.status() {
+    :pending => out.add(",,pending\n")
+    :rebased => out.add(",,rebased\n")
+    :no_rate => out.add(",,no_rate\n")
+    :compared(both) => {
+      add_amount(edit out, both.revision())
+      out.add(",compared\n")
+    }
+  }
+}
+
+inline fn add_reading(edit out: Buffer, reading: Reading) {
+  out.add_word(',', 1)
+  digits.add_date(edit out, reading.edition.date)
+  add_amount(edit out, reading.rate)
+}
+
+// Adds a comma, and the amount if there is one.
+inline fn add_amount(edit out: Buffer, amount: Hundredths?) {
+  out.add_word(',', 1)
+  found = amount else return
+  out.add_word('-', Int(found.units < 0))
+  digits.add_size(edit out, found)
+}
