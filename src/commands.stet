@@ -6,6 +6,7 @@ import ./buffer { Buffer }
 import ./by_age
 import ./by_edition
 import ./growth
+import ./growth_tally { Totals }
 import ./inputs { Request }
 import ./known
 import ./lean { Significance }
@@ -96,6 +97,20 @@ pub fn revision_report(request: Request, max_age: Size, significance: Significan
   )
 
   print(report.closing(flags, all.size, significance))
+}
+
+pub fn growth_summary(request: Request, timing: Timing) {
+  claim before print(_) { archive.read returned _ }
+  claim never uses Stdout except [print]
+
+  all = selected_series(request)
+  var totals = List.filled(all.size, Totals {})
+  totals.parallel_each((at, edit each) => { each = growth.totals_of(all[at], timing) })
+
+  print(growth.summary_header)
+  print_parts(List.filled_by(all.size, at => at), 12 * typical_cell_bytes, (edit out, at) => {
+    growth.add_summary(edit out, all[at].name, totals[at])
+  })
 }
 
 pub fn growth_details(request: Request, timing: Timing) {

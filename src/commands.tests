@@ -425,12 +425,27 @@ test "once a period isn't pending, no later edition changes its detail row" (see
 }
 
 test "growth refuses just what report does, in the same words" (seed: u64) {
-  trial = any_trial(seed, 30)
-  answer = printed(() => growth_details(trial.request, Timing { lag: 1, after: 1 }))
+  (trial, timing) = (any_trial(seed, 30), Timing { lag: 1, after: 1 })
+  answer = if each(true, false) {
+    printed(() => growth_details(trial.request, timing))
+  } else {
+    printed(() => growth_summary(trial.request, timing))
+  }
+
   _ = plain.revision_report(trial.files, trial.request.wanted, 12, 0.05) catch e {
     expect answer == e.message
     return
   }
 
   expect answer.starts_with("series,")
+}
+
+test "a series' counts and means are those of its detail rows" (seed: u64) {
+  var rng = random.new(seed)
+  releases = model.any_archive(edit rng)
+  options = any_options(edit rng, releases[rng.below(releases.size)])
+  (files, timing) = (any_layout(edit rng, releases), any_timing(edit rng))
+  request = Trial.saved(files, options).request
+  expect printed(() => growth_summary(request, timing))
+    == model.growth_summary(model.chosen(releases, options), details_of(files, options, timing))
 }

@@ -2,6 +2,7 @@
 import ./archive { Series }
 import ./buffer { Buffer }
 import ./digits { max_cell_bytes, max_hundredths_bytes }
+import ./growth_tally { Totals }
 import ./rates { Reading, Study }
 import ./sheet
 import ./studies { Timing }
@@ -10,12 +11,30 @@ import ./tally { Hundredths }
 pub const detail_header =
   "series,period,first_edition,first_rate,later_edition,later_rate,revision,status\n"
 
+pub const summary_header =
+  "series,compared,pending,rebased,no_rate,up,down,reversed,mean,mean_size\n"
+
+fn studies_of(source: Series, timing: Timing) -> List<Study> {
+  studies.of(source.reprints(), source.periods, timing)
+}
+
+pub fn totals_of(source: Series, timing: Timing) -> Totals { Totals.of(studies_of(source, timing)) }
+
+pub fn add_summary(edit out: Buffer, name: Str, totals: Totals) {
+  out.add(sheet.label_of(name))
+  out.make_room(7 * max_cell_bytes + 2 * max_hundredths_bytes)
+  digits.add_number(edit out, totals.compared)
+  Totals { pending, rebased, no_rate, up, down, reversed, .. } = totals
+  for count in [pending, rebased, no_rate, up, down, reversed] { digits.add_cell(edit out, count) }
+  add_amount(edit out, totals.mean())
+  add_amount(edit out, totals.mean_size())
+  out.add("\n")
+}
+
 // Adds a row for each period that has a first estimate.
 pub fn add_details(edit out: Buffer, source: Series, timing: Timing) {
   label = sheet.label_of(source.name)
-  for study in studies.of(source.reprints(), source.periods, timing) {
-    add_detail(edit out, label, study)
-  }
+  for study in studies_of(source, timing) { add_detail(edit out, label, study) }
 }
 
 inline fn add_detail(edit out: Buffer, label: [u8], study: Study) {

@@ -25,6 +25,7 @@ data ReportOptions {
 }
 
 data GrowthOptions {
+  detail: Bool,         // print a row for each period, and not for each series
   lag: Interval = 12,   // a rate is the growth over this many months
   after: Interval = 3,  // compare each first rate with the one this many months later
 }
@@ -52,7 +53,11 @@ fn run(command: Command) {
       commands.revision_report(request(files, wanted), options.max_age, options.significance)
     :growth(files, wanted, options) => {
       timing = Timing { lag: options.lag, after: options.after }
-      commands.growth_details(request(files, wanted), timing)
+      if options.detail {
+        commands.growth_details(request(files, wanted), timing)
+      } else {
+        commands.growth_summary(request(files, wanted), timing)
+      }
     }
     :known(files, wanted) => commands.latest_figures(request(files, wanted))
     :shear(files, wanted) => commands.shear(request(files, wanted))

@@ -317,3 +317,33 @@ pub fn growth_details(releases: [Release], lag: Int, after: Int) -> Text {
 
   text
 }
+
+// A series' counts and means, from the text of its detail rows.
+fn growth_totals(name: Str, details: Str) -> (Text, Int, Int) {
+  rows = details.lines()[1..].map(line => line.split(',').list()).filter(cells => cells[0] == name)
+  var text = "{name}"
+  for status in ["compared", "pending", "rebased", "no_rate"] {
+    text.add(",{rows.count(cells => cells[7] == status)}")
+  }
+
+  compared = rows.filter(cells => cells[7] == "compared")
+  revisions = compared.map(cells => units_in(cells[6]))
+  (up, down) = (revisions.count(units => units > 0), revisions.count(units => units < 0))
+  reversed = compared.count(cells => units_in(cells[3]).sign() * units_in(cells[5]).sign() < 0)
+  text.add(",{up},{down},{reversed}")
+  for total in [revisions.sum(), revisions.sum(units => units.abs())] {
+    text.add(if revisions.is_empty() { "," } else { ",{rounded(total, 100 * revisions.size)}" })
+  }
+
+  (text, up, down)
+}
+
+fn units_in(amount: Str) -> i128 {
+  i128.parse(amount.replace(".", "")) catch _ { panic("it is a number") }
+}
+
+pub fn growth_summary(releases: [Release], details: Str) -> Text {
+  var text = "series,compared,pending,rebased,no_rate,up,down,reversed,mean,mean_size\n"
+  for series in by_series(releases) { text.add("{growth_totals(series[0].name, details).0}\n") }
+  text
+}
