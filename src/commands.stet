@@ -5,8 +5,7 @@ import ./archive { Series }
 import ./buffer { Buffer }
 import ./by_age
 import ./by_edition
-import ./growth
-import ./growth_tally { Totals }
+import ./growth { Summary }
 import ./inputs { Request }
 import ./known
 import ./lean { Significance }
@@ -104,12 +103,12 @@ pub fn growth_summary(request: Request, timing: Timing) {
   claim never uses Stdout except [print]
 
   all = selected_series(request)
-  var totals = List.filled(all.size, Totals {})
-  totals.parallel_each((at, edit each) => { each = growth.totals_of(all[at], timing) })
+  var summaries = List.filled(all.size, Summary {})
+  summaries.parallel_each((at, edit each) => { each = Summary.of(all[at], timing) })
 
   print(growth.summary_header)
   print_parts(List.filled_by(all.size, at => at), 12 * typical_cell_bytes, (edit out, at) => {
-    growth.add_summary(edit out, all[at].name, totals[at])
+    growth.add_summary(edit out, all[at].name, summaries[at])
   })
 }
 

@@ -1,8 +1,10 @@
 // The CSV that `growth` prints.
+import decimal
 import ./archive { Series }
 import ./buffer { Buffer }
 import ./digits { max_cell_bytes, max_hundredths_bytes }
 import ./growth_tally { Totals }
+import ./lean { Chance }
 import ./rates { Reading, Study }
 import ./sheet
 import ./studies { Timing }
@@ -12,15 +14,22 @@ pub const detail_header =
   "series,period,first_edition,first_rate,later_edition,later_rate,revision,status\n"
 
 pub const summary_header =
-  "series,compared,pending,rebased,no_rate,up,down,reversed,mean,mean_size\n"
+  "series,compared,pending,rebased,no_rate,up,down,reversed,mean,mean_size,p\n"
 
 fn studies_of(source: Series, timing: Timing) -> List<Study> {
   studies.of(source.reprints(), source.periods, timing)
 }
 
-pub fn totals_of(source: Series, timing: Timing) -> Totals { Totals.of(studies_of(source, timing)) }
+// All that a series' row needs, apart from the other series.
+pub data Summary { totals: Totals = Totals {}, chance: Chance? = none }
 
-pub fn add_summary(edit out: Buffer, name: Str, totals: Totals) {
+pub fn Summary.of(source: Series, timing: Timing) -> Summary {
+  totals = Totals.of(studies_of(source, timing))
+  Summary { totals, chance: Chance.of(totals.up, totals.down) }
+}
+
+pub fn add_summary(edit out: Buffer, name: Str, summary: Summary) {
+  totals = summary.totals
   out.add(sheet.label_of(name))
   out.make_room(7 * max_cell_bytes + 2 * max_hundredths_bytes)
   digits.add_number(edit out, totals.compared)
@@ -28,6 +37,8 @@ pub fn add_summary(edit out: Buffer, name: Str, totals: Totals) {
   for count in [pending, rebased, no_rate, up, down, reversed] { digits.add_cell(edit out, count) }
   add_amount(edit out, totals.mean())
   add_amount(edit out, totals.mean_size())
+  out.add(",")
+  if summary.chance is some(p) { out.add(decimal.text(p.millionths(), 6)) }
   out.add("\n")
 }
 

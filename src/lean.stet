@@ -76,6 +76,22 @@ pub fn p_value(up: Size, down: Size) -> F64 {
   tail.to_integer().divide_to_float(half_of_outcomes.to_integer()) else panic("it's at most 1")
 }
 
+// A p-value as the exact fraction `tail / 2^bits`.
+pub data Chance { tail: Nat, bits: Size }
+
+// Like `p_value`, but not rounded. Returns none if nothing went up or down.
+pub fn Chance.of(up: Size, down: Size) -> Chance? {
+  if up + down == 0 { return none }
+  if up == down { return Chance { tail: Nat.from_u64(1), bits: 0 } }
+  Chance { tail: outcomes_up_to(up + down, min(up, down)), bits: up + down - 1 }
+}
+
+// A half goes up.
+pub fn Chance.millionths(self) -> Int {
+  halves = @tail.mul(Nat.from_u64(2_000_000)).shr(@bits).to_u64() else panic("it's at most 1")
+  (Int(halves) + 1) / 2
+}
+
 // Floats can count the outcomes of this many tosses, with a relative error well under `tolerance`.
 const max_float_tosses = 1000
 const tolerance = 1e-10

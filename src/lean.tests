@@ -66,3 +66,22 @@ test "more tosses than floats can count" {
   expect (judge(531, 470, 0.05), judge(532, 469, 0.05)) == (none, :low)
   expect (judge(957, 1043, 0.05), judge(955, 1045, 0.05)) == (none, :high)
 }
+
+fn millionths(up: Size, down: Size) -> Int? { Chance.of(up, down)?.millionths() }
+
+test millionths {
+  0, 0    => none
+  1, 0    => 1_000_000
+  4, 4    => 1_000_000
+  8, 0    => 7813
+  60, 40  => 56_888
+  0, 21   => 1
+  0, 22   => 0
+  0, 2000 => 0
+}
+
+test "the exact p-value is the report's" (up: u8, down: u8) {
+  Chance { tail, bits } = Chance.of(Int(up) + 1, down) else panic("one went up")
+  expect tail.to_integer().divide_to_float(Nat.from_u64(1).shl(bits).to_integer())
+    == p_value(Int(up) + 1, down)
+}

@@ -343,7 +343,11 @@ fn units_in(amount: Str) -> i128 {
 }
 
 pub fn growth_summary(releases: [Release], details: Str) -> Text {
-  var text = "series,compared,pending,rebased,no_rate,up,down,reversed,mean,mean_size\n"
-  for series in by_series(releases) { text.add("{growth_totals(series[0].name, details).0}\n") }
+  var text = "series,compared,pending,rebased,no_rate,up,down,reversed,mean,mean_size,p\n"
+  for series in by_series(releases) {
+    (totals, up, down) = growth_totals(series[0].name, details)
+    text.add("{totals},{if up + down == 0 { "" } else { sign_test(up, down).to_fixed(6) }}\n")
+  }
+
   text
 }
