@@ -342,6 +342,27 @@ fn units_in(amount: Str) -> i128 {
   i128.parse(amount.replace(".", "")) catch _ { panic("it is a number") }
 }
 
+// Which splits lean by Benjamini and Hochberg's rule, at a significance in thousandths. It's exact
+// for up to 53 tosses.
+pub fn leaning(splits: [(Size, Size)], thousandths: Int) -> List<Bool> {
+  certain = 2.pow(53)
+  var tested = List<(Int, Int)>()
+  for index, (up, down) in splits {
+    p = (sign_test(up, down) * F64(certain)).to_int() else panic("it's at most 1")
+    if up + down > 0 { tested.push((p, index)) }
+  }
+
+  tested.sort()
+  var flags = List.filled(splits.size, false)
+  for k in 1..=tested.size {
+    if i128(tested[k - 1].0) * tested.size * 1000 <= i128(certain) * thousandths * k {
+      for (_, index) in tested[..k] { flags[index] = true }
+    }
+  }
+
+  flags
+}
+
 pub fn growth_summary(releases: [Release], details: Str) -> Text {
   var text = "series,compared,pending,rebased,no_rate,up,down,reversed,mean,mean_size,p\n"
   for series in by_series(releases) {
