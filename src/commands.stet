@@ -10,6 +10,7 @@ import ./inputs { Request }
 import ./known
 import ./lean { Significance }
 import ./report { Flag }
+import ./screen { Threshold }
 import ./selection
 import ./sheet { InputError, Kind }
 import ./span { Span }
@@ -98,17 +99,18 @@ pub fn revision_report(request: Request, max_age: Size, significance: Significan
   print(report.closing(flags, all.size, significance))
 }
 
-pub fn growth_summary(request: Request, timing: Timing) {
+pub fn growth_summary(request: Request, timing: Timing, significance: Threshold) {
   claim before print(_) { archive.read returned _ }
   claim never uses Stdout except [print]
 
   all = selected_series(request)
   var summaries = List.filled(all.size, Summary {})
   summaries.parallel_each((at, edit each) => { each = Summary.of(all[at], timing) })
+  leans = growth.leans(summaries, significance)
 
   print(growth.summary_header)
   print_parts(List.filled_by(all.size, at => at), 12 * typical_cell_bytes, (edit out, at) => {
-    growth.add_summary(edit out, all[at].name, summaries[at])
+    growth.add_summary(edit out, all[at].name, summaries[at], leans[at])
   })
 }
 

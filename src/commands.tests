@@ -429,7 +429,7 @@ test "growth refuses just what report does, in the same words" (seed: u64) {
   answer = if each(true, false) {
     printed(() => growth_details(trial.request, timing))
   } else {
-    printed(() => growth_summary(trial.request, timing))
+    printed(() => growth_summary(trial.request, timing, screen.usual_threshold))
   }
 
   _ = plain.revision_report(trial.files, trial.request.wanted, 12, 0.05) catch e {
@@ -440,12 +440,15 @@ test "growth refuses just what report does, in the same words" (seed: u64) {
   expect answer.starts_with("series,")
 }
 
-test "a series' counts and means are those of its detail rows" (seed: u64) {
+test "a series' counts, means and lean follow from its detail rows" (seed: u64) {
   var rng = random.new(seed)
   releases = model.any_archive(edit rng)
   options = any_options(edit rng, releases[rng.below(releases.size)])
   (files, timing) = (any_layout(edit rng, releases), any_timing(edit rng))
   request = Trial.saved(files, options).request
-  expect printed(() => growth_summary(request, timing))
-    == model.growth_summary(model.chosen(releases, options), details_of(files, options, timing))
+  details = details_of(files, options, timing)
+  thousandths = 125 * (1 + rng.below(7))
+  significance = Threshold.read("0.{thousandths}") else panic("it's below 1")
+  expect printed(() => growth_summary(request, timing, significance))
+    == model.growth_summary(model.chosen(releases, options), details, thousandths)
 }

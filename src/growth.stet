@@ -4,8 +4,9 @@ import ./archive { Series }
 import ./buffer { Buffer }
 import ./digits { max_cell_bytes, max_hundredths_bytes }
 import ./growth_tally { Totals }
-import ./lean { Chance }
+import ./lean { Chance, Lean }
 import ./rates { Reading, Study }
+import ./screen { Threshold }
 import ./sheet
 import ./studies { Timing }
 import ./tally { Hundredths }
@@ -14,7 +15,7 @@ pub const detail_header =
   "series,period,first_edition,first_rate,later_edition,later_rate,revision,status\n"
 
 pub const summary_header =
-  "series,compared,pending,rebased,no_rate,up,down,reversed,mean,mean_size,p\n"
+  "series,compared,pending,rebased,no_rate,up,down,reversed,mean,mean_size,p,lean\n"
 
 fn studies_of(source: Series, timing: Timing) -> List<Study> {
   studies.of(source.reprints(), source.periods, timing)
@@ -28,7 +29,13 @@ pub fn Summary.of(source: Series, timing: Timing) -> Summary {
   Summary { totals, chance: Chance.of(totals.up, totals.down) }
 }
 
-pub fn add_summary(edit out: Buffer, name: Str, summary: Summary) {
+// Which way each series leans, if it does.
+pub fn leans(all: [Summary], significance: Threshold) -> List<Lean?> {
+  flags = screen.flags(all.map(summary => summary.chance), significance)
+  List.filled_by(all.size, at => if flags[at] { all[at].totals.way() } else { none })
+}
+
+pub fn add_summary(edit out: Buffer, name: Str, summary: Summary, verdict: Lean?) {
   totals = summary.totals
   out.add(sheet.label_of(name))
   out.make_room(7 * max_cell_bytes + 2 * max_hundredths_bytes)
@@ -39,6 +46,8 @@ pub fn add_summary(edit out: Buffer, name: Str, summary: Summary) {
   add_amount(edit out, totals.mean_size())
   out.add(",")
   if summary.chance is some(p) { out.add(decimal.text(p.millionths(), 6)) }
+  out.add(",")
+  if verdict is some(way) { out.add(way.name) }
   out.add("\n")
 }
 

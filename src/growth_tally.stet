@@ -1,4 +1,5 @@
 // The counts and means of a series' studies.
+import ./lean { Lean }
 import ./rates { Study }
 import ./tally { Hundredths }
 
@@ -35,6 +36,11 @@ pub fn Totals.of(all: [Study]) -> Totals {
   }
 
   totals
+}
+
+// The only way that the series could lean.
+pub fn Totals.way(self) -> Lean? {
+  if @up > @down { :low } else if @down > @up { :high } else { none }
 }
 
 pub fn Totals.mean(self) -> Hundredths? { @average(@sum) }

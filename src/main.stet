@@ -5,6 +5,7 @@ import system
 import ./commands
 import ./inputs { Request }
 import ./lean { Significance }
+import ./screen { Threshold }
 import ./selection { Selection }
 import ./sheet { InputError }
 import ./studies { Interval, Timing }
@@ -25,9 +26,10 @@ data ReportOptions {
 }
 
 data GrowthOptions {
-  detail: Bool,         // print a row for each period, and not for each series
-  lag: Interval = 12,   // a rate is the growth over this many months
+  detail: Bool,  // print a row for each period, and not for each series
+  lag: Interval = 12,  // a rate is the growth over this many months
   after: Interval = 3,  // compare each first rate with the one this many months later
+  significance: Threshold = screen.usual_threshold,  // the false discovery rate for leans
 }
 
 type Files = List<cli.FileOrDash> where it.size > 0
@@ -38,7 +40,9 @@ ReportOptions is cli.Cli {
   max_age as "--max-age MONTHS", significance as "--significance P"
 }
 
-GrowthOptions is cli.Cli { lag as "--lag MONTHS", after as "--after MONTHS" }
+GrowthOptions is cli.Cli {
+  lag as "--lag MONTHS", after as "--after MONTHS", significance as "--significance P"
+}
 
 fn request(files: Files, wanted: Selection) -> Request {
   Request {
@@ -56,7 +60,7 @@ fn run(command: Command) {
       if options.detail {
         commands.growth_details(request(files, wanted), timing)
       } else {
-        commands.growth_summary(request(files, wanted), timing)
+        commands.growth_summary(request(files, wanted), timing, options.significance)
       }
     }
     :known(files, wanted) => commands.latest_figures(request(files, wanted))

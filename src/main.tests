@@ -108,6 +108,7 @@ test "an option that's given twice is a wrong command line" with scenarios {
     ("report", "--series", "a", "b"),
     ("report", "--max-age", "12", "2"),
     ("report", "--significance", "0.05", "0.5"),
+    ("growth", "--significance", "0.05", "0.5"),
     ("growth", "--lag", "12", "1"),
     ("growth", "--after", "3", "1"),
   )
@@ -503,5 +504,105 @@ test "growth refuses a bad figure in an edition that it doesn't compare" with sc
   with_tool(() => {
     expect run_command("growth - --detail --lag 1 --after 1", input: table)
       == refused(1, "-:4: the figure under 2024-02 isn't an integer below 2^63 in size")
+  })
+}
+
+test "growth sums up each series" with scenarios {
+  with_tool(() => {
+    expect run_command("growth - --lag 1 --after 2", input: monthly_growth) == printed("""
+      series,compared,pending,rebased,no_rate,up,down,reversed,mean,mean_size,p,lean
+      output,3,2,2,1,1,1,1,0.03,0.37,1.000000,
+      "trade, net",0,0,0,2,0,0,0,,,,
+
+      """)
+  })
+}
+
+test "growth only counts the series that have a p-value" with scenarios {
+  table = """
+    series,edition,base,2024-01,2024-02,2024-03,2024-04,2024-05,2024-06,2024-07,2024-08,2024-09
+    up,2024-03-15,,1000,1000,,,,,,,
+    up,2024-04-15,,1000,1010,1010,,,,,,
+    up,2024-05-15,,1000,1010,1020,1020,,,,,
+    up,2024-06-15,,1000,1010,1020,1030,1030,,,,
+    up,2024-07-15,,1000,1010,1020,1030,1040,1040,,,
+    up,2024-08-15,,1000,1010,1020,1030,1040,1050,1050,,
+    up,2024-09-15,,1000,1010,1020,1030,1040,1050,1060,,
+    down,2024-03-15,,1000,1000,,,,,,,
+    down,2024-04-15,,1000,990,990,,,,,,
+    down,2024-05-15,,1000,990,980,980,,,,,
+    down,2024-06-15,,1000,990,980,970,970,,,,
+    down,2024-07-15,,1000,990,980,970,960,960,,,
+    down,2024-08-15,,1000,990,980,970,960,950,950,,
+    down,2024-09-15,,1000,990,980,970,960,950,940,,
+    mixed,2024-03-15,,1000,1000,,,,,,,
+    mixed,2024-04-15,,1000,1010,1010,,,,,,
+    mixed,2024-05-15,,1000,1010,1000,1000,,,,,
+    mixed,2024-06-15,,1000,1010,1000,1000,,,,,
+    never,2024-03-15,,1000,1000,,,,,,,
+    never,2024-04-15,,1000,1000,1000,,,,,,
+    never,2024-05-15,,1000,1000,1000,,,,,,
+    new,2024-03-15,,,,,,,,,,
+
+    """
+  with_tool(() => {
+    expect run_command("growth - --lag 1 --after 1", input: table) == printed("""
+      series,compared,pending,rebased,no_rate,up,down,reversed,mean,mean_size,p,lean
+      up,6,0,0,0,6,0,0,0.98,0.98,0.031250,low
+      down,6,0,0,0,0,6,0,-1.03,1.03,0.031250,high
+      mixed,3,0,0,0,1,1,0,0.00,0.66,1.000000,
+      never,2,0,0,0,0,0,0,0.00,0.00,,
+      new,0,0,0,0,0,0,0,,,,
+
+      """)
+  })
+}
+
+test "growth allows for the number of series" with scenarios {
+  table = """
+    series,edition,base,2024-01,2024-02,2024-03,2024-04,2024-05,2024-06,2024-07,2024-08,2024-09
+    four,2024-03-15,,1000,1000,,,,,,,
+    four,2024-04-15,,1000,1010,1010,,,,,,
+    four,2024-05-15,,1000,1010,1020,1020,,,,,
+    four,2024-06-15,,1000,1010,1020,1030,1030,,,,
+    four,2024-07-15,,1000,1010,1020,1030,1040,,,,
+    five,2024-03-15,,1000,1000,,,,,,,
+    five,2024-04-15,,1000,990,990,,,,,,
+    five,2024-05-15,,1000,990,980,980,,,,,
+    five,2024-06-15,,1000,990,980,970,970,,,,
+    five,2024-07-15,,1000,990,980,970,960,960,,,
+    five,2024-08-15,,1000,990,980,970,960,950,,,
+    eight,2024-03-15,,1000,1000,,,,,,,
+    eight,2024-04-15,,1000,1010,1010,,,,,,
+    eight,2024-05-15,,1000,1010,1020,1020,,,,,
+    eight,2024-06-15,,1000,1010,1020,1030,1030,,,,
+    eight,2024-07-15,,1000,1010,1020,1030,1040,1040,,,
+    eight,2024-08-15,,1000,1010,1020,1030,1040,1050,1050,,
+    eight,2024-09-15,,1000,1010,1020,1030,1040,1050,1060,1060,
+    eight,2024-10-15,,1000,1010,1020,1030,1040,1050,1060,1070,1070
+    eight,2024-11-15,,1000,1010,1020,1030,1040,1050,1060,1070,1080
+    one,2024-03-15,,1000,1000,,,,,,,
+    one,2024-04-15,,1000,1010,,,,,,,
+
+    """
+  with_tool(() => {
+    expect run_command("growth - --lag 1 --after 1 --significance 0.125", input: table)
+      == printed("""
+        series,compared,pending,rebased,no_rate,up,down,reversed,mean,mean_size,p,lean
+        four,4,0,0,0,4,0,0,0.99,0.99,0.125000,
+        five,5,0,0,0,0,5,0,-1.02,1.02,0.062500,high
+        eight,8,0,0,0,8,0,0,0.97,0.97,0.007813,low
+        one,1,0,0,0,1,0,0,1.00,1.00,1.000000,
+
+        """)
+  })
+}
+
+test "growth takes the same significances as report" with scenarios {
+  (value, exit_code) = each((".5", 0), ("1e-8", 0), ("0", 2), ("1", 2), ("5%", 2), ("nan", 2))
+  with_tool(() => {
+    for command in ["report", "growth", "growth --detail"] {
+      expect run_command("{command} editions.csv --significance {value}").exit_code == exit_code
+    }
   })
 }

@@ -363,11 +363,14 @@ pub fn leaning(splits: [(Size, Size)], thousandths: Int) -> List<Bool> {
   flags
 }
 
-pub fn growth_summary(releases: [Release], details: Str) -> Text {
-  var text = "series,compared,pending,rebased,no_rate,up,down,reversed,mean,mean_size,p\n"
-  for series in by_series(releases) {
-    (totals, up, down) = growth_totals(series[0].name, details)
-    text.add("{totals},{if up + down == 0 { "" } else { sign_test(up, down).to_fixed(6) }}\n")
+pub fn growth_summary(releases: [Release], details: Str, thousandths: Int) -> Text {
+  var text = "series,compared,pending,rebased,no_rate,up,down,reversed,mean,mean_size,p,lean\n"
+  all = by_series(releases).map(series => growth_totals(series[0].name, details))
+  flags = leaning(all.map(((_, up, down)) => (Size(up), Size(down))), thousandths)
+  for index, (totals, up, down) in all {
+    p = if up + down == 0 { "" } else { sign_test(up, down).to_fixed(6) }
+    way = if not flags[index] { "" } else if up > down { "low" } else { "high" }
+    text.add("{totals},{p},{way}\n")
   }
 
   text

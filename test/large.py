@@ -4,6 +4,8 @@
 Each series has 30 years of monthly editions and 40 years of periods. Pass a number of series to
 try more than the default. The files are left in the working folder.
 """
+import collections
+import csv
 import filecmp
 import os
 import random
@@ -61,6 +63,20 @@ flags = open("report.txt").read().split("sign test\n")[1].splitlines()
 assert dict(line.split()[:2] for line in flags) == {
     name: kind for name, kind in kinds.items() if kind != "rebased"
 }
+
+# With a lag of one month, only the two kinds that are revised have any revision to growth.
+run("growth.csv", "growth", "--lag", "1", "editions.csv")
+run("details.csv", "growth", "--lag", "1", "--detail", "editions.csv")
+details = collections.Counter(
+    (row["series"], row["status"]) for row in csv.DictReader(open("details.csv"))
+)
+summaries = list(csv.DictReader(open("growth.csv")))
+assert [row["series"] for row in summaries] == list(kinds)
+for row in summaries:
+    counts = {status: int(row[status]) for status in ("compared", "pending", "rebased", "no_rate")}
+    assert counts == {status: details[row["series"], status] for status in counts}
+    assert sum(counts.values()) == len(EDITIONS)
+    assert (row["p"] == "") == (kinds[row["series"]] == "rebased")
 
 run("known.csv", "known", "--as-of", "2020-06-14", "editions.csv")
 assert {line.split(",")[3] for line in open("known.csv")} == {"edition", "2020-05-15"}
