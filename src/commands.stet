@@ -115,10 +115,15 @@ pub fn growth_summary(request: Request, timing: Timing, significance: Threshold)
 }
 
 pub fn growth_details(request: Request, timing: Timing) {
-  claim before print(_) { archive.read returned _ }
-  claim never uses Stdout except [print]
+  claim before print_details(_, _) { archive.read returned _ }
+  claim never uses Stdout except [print_details]
 
-  all = selected_series(request)
+  print_details(selected_series(request), timing)
+}
+
+fn print_details(all: [Series], timing: Timing) {
+  proved require every series in all { series.is_whole() }
+
   print(growth.detail_header)
   bytes = most_periods(all) * 12 * typical_cell_bytes
   print_parts(all, bytes, (edit out, series) => growth.add_details(edit out, series, timing))

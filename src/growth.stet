@@ -6,6 +6,7 @@ import ./digits { max_cell_bytes, max_hundredths_bytes }
 import ./growth_tally { Totals }
 import ./lean { Chance, Lean }
 import ./rates { Reading, Study }
+import ./reprints
 import ./screen { Threshold }
 import ./sheet
 import ./studies { Timing }
@@ -18,13 +19,28 @@ pub const summary_header =
   "series,compared,pending,rebased,no_rate,up,down,reversed,mean,mean_size,p,lean\n"
 
 fn studies_of(source: Series, timing: Timing) -> List<Study> {
-  studies.of(source.reprints(), source.periods, timing)
+  proved require source.is_whole()
+  claim any Series.reprints(_) returned editions {
+    reprints.are_given(editions, source.entries())
+      and studies.are_studies(result, editions, source.periods, timing)
+  }
+
+  editions = source.reprints()
+  proof archive.series_has_ages(source, editions)
+  studies.of(editions, source.periods, timing)
 }
 
 // All that a series' row needs, apart from the other series.
 pub data Summary { totals: Totals = Totals {}, chance: Chance? = none }
 
 pub fn Summary.of(source: Series, timing: Timing) -> Summary {
+  proved require source.is_whole()
+
+  // It sums up the studies that `add_details` gives rows to.
+  claim any studies_of(given, spacing) returned all {
+    identical(given, source) and spacing == timing and result.totals.cover(all)
+  }
+
   totals = Totals.of(studies_of(source, timing))
   Summary { totals, chance: Chance.of(totals.up, totals.down) }
 }
@@ -53,8 +69,28 @@ pub fn add_summary(edit out: Buffer, name: Str, summary: Summary, verdict: Lean?
 
 // Adds a row for each period that has a first estimate.
 pub fn add_details(edit out: Buffer, source: Series, timing: Timing) {
-  label = sheet.label_of(source.name)
-  for study in studies_of(source, timing) { add_detail(edit out, label, study) }
+  proved require source.is_whole()
+
+  claim add_rows.calls.size == 1
+  claim before add_rows(_, _, given) {
+    any studies_of(series, spacing) returned all {
+      identical(series, source) and spacing == timing and given == all
+    }
+  }
+
+  add_rows(edit out, sheet.label_of(source.name), studies_of(source, timing))
+}
+
+fn add_rows(edit out: Buffer, label: [u8], all: [Study]) {
+  // Each study gets one row, in order.
+  claim add_detail.calls.size == all.size
+  claim before add_detail(_, _, study) { all.get(add_detail.calls.size) == study }
+
+  for done, study in all {
+    invariant add_detail.calls.size == done
+
+    add_detail(edit out, label, study)
+  }
 }
 
 inline fn add_detail(edit out: Buffer, label: [u8], study: Study) {

@@ -4,9 +4,25 @@ import ./edition { Edition }
 import ./figures { Figure }
 import ./tally { Hundredths }
 
-// The percentage change between two figures. There's none unless both are above zero, which a blank
-// isn't.
+// Whether this is the percentage change between two figures. There's none unless both are above
+// zero, which a blank isn't.
+pub spec fn is_rate(found: Hundredths?, earlier: Int, figure: Int) -> Bool {
+  if found is some(percent) {
+    earlier > 0 and figure > 0 and percent.is_nearest(100 * (figure - earlier), earlier)
+  } else {
+    earlier <= 0 or figure <= 0
+  }
+}
+
+// Only one number is the nearest.
+pub proof fn rates_agree(one: Hundredths?, other: Hundredths?, earlier: Int, figure: Int) {
+  require is_rate(one, earlier, figure), is_rate(other, earlier, figure)
+  claim one == other
+}
+
 pub inline fn rate(earlier: Figure, figure: Figure) -> Hundredths? {
+  claim is_rate(result, earlier, figure)
+
   if earlier <= 0 or figure <= 0 { return none }
   Hundredths.of_ratio(100 * i128(figure - earlier), earlier)
 }
@@ -22,6 +38,18 @@ pub data Comparison { first: Hundredths, later: Hundredths }
 pub type Status = pending | rebased | no_rate | compared(Comparison)
 
 pub inline fn Study.status(self) -> Status {
+  claim (result is :pending) == (@later is none)
+  claim if @later is some(second) {
+    // A change of base year is never a revision, and nothing else stops two rates being compared.
+    if second.edition.base != @first.edition.base {
+      result is :rebased
+    } else if @first.rate is some(before) and second.rate is some(after) {
+      result is :compared(both) and both.first == before and both.later == after
+    } else {
+      result is :no_rate
+    }
+  }
+
   later = @later else return :pending
   if later.edition.base != @first.edition.base { return :rebased }
   (some(first_rate), some(later_rate)) = (@first.rate, later.rate) else return :no_rate

@@ -1,8 +1,12 @@
 // Finds each period that has a first estimate, and its rates in its first and later editions. It
 // replays the editions in order, and only visits the figures that one changes.
+part proofs/studies
+
+import ./analysis
+import ./calendar { Month }
 import ./figures { Figure, blank }
 import ./rates { Reading, Study }
-import ./reprints { Reprint }
+import ./reprints { Reprint, printed }
 import ./span { Span }
 
 pub type Interval = Int where it >= 1, "has to be at least 1"
@@ -10,62 +14,281 @@ pub type Interval = Int where it >= 1, "has to be at least 1"
 // A rate is the growth over `lag` months, and is looked at again `after` months later.
 pub data Timing { lag: Interval, after: Interval }
 
-// One edition's figures, for the periods from `origin` on. Those from index `end` on are blank.
-data Row { origin: Int, cells: List<Figure>, end: Size = 0 }
+// Whether an edition printed a figure for a period that wasn't in its future.
+pub spec fn is_timely(editions: [Reprint], index: Int, period: Int) -> Bool {
+  0 <= index < editions.size
+    and period <= editions[index].month()
+    and printed(editions, index, period) != blank
+}
 
-// Turns the row of one edition into that of the next.
-inline fn Row.advance(edit self, next: Reprint) {
-  heading = next.heading
-  kept = min(max(heading.kept - @origin, 0), @end)
-  @cells[kept..@end].fill(blank)
-  for period in heading.periods.start..heading.periods.end {
-    @cells[period - @origin] = next.figure(period)
+// Whether an edition gave a period's first estimate. Only the editions up to it have a say.
+pub spec fn is_first_edition(editions: [Reprint], periods: Span, index: Int, period: Int) -> Bool {
+  is_news = every earlier in 0..index {
+    every other in period..periods.end { not is_timely(editions, earlier, other) }
   }
 
-  @end = max(heading.periods.end - @origin, kept)
+  is_oldest = every earlier in 0..index {
+    every other in periods.start..periods.end { not is_timely(editions, earlier, other) }
+  }
+
+  is_newest = every other in period + 1..periods.end { not is_timely(editions, index, other) }
+  periods.has(period)
+    and is_timely(editions, index, period)
+    and is_news
+    and (is_newest or not is_oldest)
 }
 
-inline fn Row.figure(self, period: Int) -> Figure {
-  if @origin <= period < @origin + @end { @cells[period - @origin] } else { blank }
+pub spec fn figure_in(editions: [Reprint], periods: Span, index: Int, period: Int) -> Int {
+  if periods.start <= period < periods.end { printed(editions, index, period) } else { blank }
 }
 
-inline fn Row.reading(self, source: Reprint, period: Int, lag: Interval) -> Reading {
-  rate = rates.rate(@figure(period - lag), @figure(period))
-  Reading { edition: source.heading.edition, rate }
+// Whether this is a period's rate in an edition, from two figures that the edition itself printed.
+pub spec fn is_reading(
+  reading: Reading,
+  editions: [Reprint],
+  periods: Span,
+  index: Int,
+  period: Int,
+  lag: Int,
+) -> Bool {
+  0 <= index < editions.size
+    and reading.edition == editions[index].heading.edition
+    and rates.is_rate(
+      reading.rate,
+      figure_in(editions, periods, index, period - lag),
+      figure_in(editions, periods, index, period),
+    )
 }
 
-// The studies are in order of period, and so also of first edition.
+// Whether the first `count` editions all came out before this month.
+pub spec fn are_before(editions: [Reprint], count: Int, month: Int) -> Bool {
+  count <= editions.size and every index in 0..count { editions[index].month() < month }
+}
+
+pub spec fn has_first(
+  period: Int,
+  first: Reading,
+  editions: [Reprint],
+  periods: Span,
+  timing: Timing,
+) -> Bool {
+  opaque
+
+  any index in 0..editions.size {
+    is_first_edition(editions, periods, index, period)
+      and is_reading(first, editions, periods, index, period, timing.lag)
+  }
+}
+
+// The later edition is the earliest that's at least `after` months after the first, if any is.
+pub spec fn has_later(study: Study, editions: [Reprint], periods: Span, timing: Timing) -> Bool {
+  opaque
+
+  due = study.first.edition.month() + timing.after
+  later = study.later else return are_before(editions, editions.size, due)
+  any index in 0..editions.size {
+    are_before(editions, index, due)
+      and editions[index].month() >= due
+      and is_reading(later, editions, periods, index, study.period, timing.lag)
+  }
+}
+
+// Whether these are the studies of just the periods that have first estimates, in order.
+pub spec fn are_studies(all: [Study], editions: [Reprint], periods: Span, timing: Timing) -> Bool {
+  every study in all {
+    has_first(study.period, study.first, editions, periods, timing)
+      and has_later(study, editions, periods, timing)
+  }
+    and are_in_order(all)
+    and lack_none(all, editions, periods, editions.size)
+}
+
+pub spec fn are_in_order(all: [Study]) -> Bool {
+  every later in 0..all.size {
+    every earlier in 0..later { all[earlier].period < all[later].period }
+  }
+}
+
+pub spec fn has_period(all: [Study], period: Int) -> Bool {
+  any at in 0..all.size { all[at].period == period }
+}
+
+pub spec fn lack_none(all: [Study], editions: [Reprint], periods: Span, count: Int) -> Bool {
+  every index in 0..count {
+    every period in periods.start..periods.end {
+      if is_first_edition(editions, periods, index, period) { has_period(all, period) }
+    }
+  }
+}
+
+// The periods that are studied are those that have a first estimate in the report.
+pub proof fn first_estimates_are_the_reports(
+  editions: [Reprint],
+  periods: Span,
+  index: Int,
+  period: Int,
+) {
+  require periods.start <= period < periods.end
+  claim is_first_edition(editions, periods, index, period)
+    == (analysis.has_first_estimate(editions, periods, period)
+      and analysis.debut_of(editions, period) is some(debut)
+      and debut == index)
+
+  prove every other in periods.start..periods.end { is_debut_of(editions, other) } by {
+    debut_is_first_timely(editions, other)
+  }
+}
+
+// Whether `longer` has these editions and then later ones, and each span has all the figures that
+// these printed. The spans may differ, since later editions bring more periods.
+pub spec fn is_continued(
+  editions: [Reprint],
+  periods: Span,
+  longer: [Reprint],
+  wider: Span,
+) -> Bool {
+  editions.size <= longer.size and every index in 0..editions.size {
+    editions[index].heading.edition == longer[index].heading.edition and every period: Int {
+      printed(editions, index, period) == printed(longer, index, period)
+        and (printed(editions, index, period) == blank
+          or (periods.has(period) and wider.has(period)))
+    }
+  }
+}
+
+// Once a period isn't pending, no edition that's published afterwards changes its study.
+pub proof fn later_editions_change_nothing(
+  then: [Study],
+  editions: [Reprint],
+  periods: Span,
+  now: [Study],
+  longer: [Reprint],
+  wider: Span,
+  timing: Timing,
+) {
+  require are_studies(then, editions, periods, timing), are_studies(now, longer, wider, timing)
+  require is_continued(editions, periods, longer, wider)
+  claim every study in then { study.later is none or now.has(study) } by {
+    if study.later is not none {
+      study_is_kept(study, editions, periods, now, longer, wider, timing)
+    }
+  }
+}
+
 pub simd fn of(editions: [Reprint], periods: Span, timing: Timing) -> List<Study> {
-  var row = Row { origin: periods.start, cells: List.filled(periods.size(), blank) }
-  var all = List<Study>(), first_pending: Size = 0
-  all.reserve(min(editions.size, periods.size()))
-  for reprint in editions {
-    row.advance(reprint)
-    month = reprint.month()
-    while first_pending < all.size {
-      edit study = all[first_pending]
-      if month - study.first.edition.month() < timing.after { break }
-      study.later = row.reading(reprint, study.period, timing.lag)
-      first_pending += 1
-    }
+  proved require reprints.are_rising(editions)
+  claim are_studies(result, editions, periods, timing)
 
-    // A first estimate takes the series forward, but not past its edition's month. The oldest
-    // edition that has figures gives just one, its newest.
-    end = min(row.origin + row.end, month + 1)
-    start = all.last().map(newest => newest.period + 1) else row.newest_before(end)
-    for period in start..end {
-      if row.figure(period) != blank {
-        all.push(Study { period, first: row.reading(reprint, period, timing.lag) })
-      }
-    }
+  var replay = Replay { editions, periods, timing, row: List.filled(periods.size(), blank) }
+  replay.all.reserve(min(editions.size, periods.size()))
+  for index in 0..editions.size {
+    invariant replay.is_job(editions, periods, timing) and replay.shows(index - 1)
+    invariant replay.has_found(index) and replay.has_followed(index)
+
+    replay.turn_to(index)
+    replay.add_later_readings(index)
+    replay.add_first_estimates(index)
   }
 
-  all
+  prove every at in 0..replay.all.size { has_later(replay.all[at], editions, periods, timing) }
+  take replay.all
+}
+
+// `row` has the current edition's figure for each of the periods, and is blank from index `end` on.
+// The studies are in order of first edition too, so those that are pending come last.
+data Replay {
+  editions: [Reprint],
+  periods: Span,
+  timing: Timing,
+  row: List<Figure>,
+  end: Size = 0,
+  all: List<Study> = [],
+  first_pending: Size = 0,
+}
+
+inline fn Replay.turn_to(edit self, index: Size) {
+  proved require index < @editions.size, @shows(index - 1)
+  claim identical(self, Replay { ..old self, row: @row, end: @end }) and @shows(index)
+
+  (reprint, origin) = (@editions[index], @periods.start)
+  given = reprint.heading.periods
+  kept = min(max(reprint.heading.kept - origin, 0), @end)
+  @row[kept..@end].fill(blank)
+  for period in given.start..given.end {
+    invariant @row.size == @periods.size() and every at in 0..@row.size {
+      @row[at] == if origin + at < period { printed(@editions, index, origin + at) } else { blank }
+    }
+
+    @row[period - origin] = reprint.figure(period)
+  }
+
+  @end = max(given.end - origin, 0)
+}
+
+inline fn Replay.figure(self, period: Int) -> Figure {
+  if @periods.has(period) { @row[period - @periods.start] } else { blank }
+}
+
+inline fn Replay.reading(self, index: Size, period: Month) -> Reading {
+  proved require index < @editions.size, @shows(index)
+  claim is_reading(result, @editions, @periods, index, period, @timing.lag)
+
+  rate = rates.rate(@figure(period - @timing.lag), @figure(period))
+  Reading { edition: @editions[index].heading.edition, rate }
+}
+
+inline fn Replay.add_later_readings(edit self, index: Size) {
+  proved require index < @editions.size, @shows(index), @has_found(index), @has_followed(index)
+  proved require reprints.are_rising(@editions)
+  claim identical(self, Replay { ..old self, all: @all, first_pending: @first_pending })
+  claim @has_found(index) and @has_followed(index + 1)
+
+  month = @editions[index].month()
+  while @first_pending < @all.size {
+    invariant @has_followed(index) and begin_alike(@all, old @all)
+
+    Study { period, first, .. } = @all[@first_pending]
+    if month - first.edition.month() < @timing.after { break }
+    @all[@first_pending].later = @reading(index, period)
+    prove has_later(@all[@first_pending], @editions, @periods, @timing)
+    @first_pending += 1
+  }
+
+  proof nothing_is_lost(old self, self, index)
+}
+
+// A first estimate takes the series forward, but not past its edition's month. The oldest edition
+// that has figures gives just one, its newest.
+inline fn Replay.add_first_estimates(edit self, index: Size) {
+  proved require index < @editions.size, reprints.are_rising(@editions)
+  proved require @shows(index), @has_found(index), @has_followed(index + 1)
+  claim identical(self, Replay { ..old self, all: @all })
+  claim @has_found(index + 1) and @has_followed(index + 1)
+
+  end = min(@periods.start + @end, @editions[index].month() + 1)
+  start = if @all.last() is some(newest) { newest.period + 1 } else { @newest_before(end) }
+  prove every period: Int {
+    is_first_edition(@editions, @periods, index, period)
+      == (start <= period < end and @figure(period) != blank)
+  } by {
+    first_estimates_are_new(self, index, start, end, period)
+  }
+
+  for period in start..end {
+    invariant @has_followed(index + 1) and @has_added(old @all, index, start, period)
+
+    if @figure(period) != blank { @all.push(Study { period, first: @reading(index, period) }) }
+  }
+
+  proof all_are_found(old self, self, index, start, end)
 }
 
 // The last period before `end` that has a figure, or `end` if none has.
-fn Row.newest_before(self, end: Int) -> Int {
-  for period in reverse @origin..end {
+fn Replay.newest_before(self, end: Int) -> Int {
+  proved require @row.size == @periods.size()
+  claim @is_newest_before(result, end)
+
+  for period in reverse @periods.start..end {
     if @figure(period) != blank { return period }
   }
 

@@ -1,0 +1,305 @@
+// Why one pass over the editions finds every first estimate, and each one's later edition.
+part of studies
+
+spec fn Replay.is_job(self, editions: [Reprint], periods: Span, timing: Timing) -> Bool {
+  identical(@editions, editions) and @periods == periods and @timing == timing
+}
+
+spec fn Replay.shows(self, index: Int) -> Bool {
+  @row.size == @periods.size() and every at in 0..@row.size {
+    @row[at] == printed(@editions, index, @periods.start + at) and (at < @end or @row[at] == blank)
+  }
+}
+
+// Whether none of the first `count` editions had a timely figure from this period on.
+spec fn stop_before(editions: [Reprint], periods: Span, count: Int, start: Int) -> Bool {
+  every index in 0..count {
+    every period in start..periods.end { not is_timely(editions, index, period) }
+  }
+}
+
+// The last study is of the latest period that the first `count` editions reached.
+spec fn Replay.has_reached(self, count: Int) -> Bool {
+  if @all.size == 0 {
+    return stop_before(@editions, @periods, count, @periods.start)
+  }
+
+  newest = @all[@all.size - 1].period
+  @periods.start <= newest < @periods.end
+    and stop_before(@editions, @periods, count, newest + 1)
+    and any index in 0..count { is_timely(@editions, index, newest) }
+}
+
+spec fn Replay.have_firsts(self) -> Bool {
+  every at in 0..@all.size {
+    has_first(@all[at].period, @all[at].first, @editions, @periods, @timing)
+  }
+}
+
+// There's a study for each first estimate in the first `count` editions.
+spec fn Replay.has_found(self, count: Int) -> Bool {
+  @have_firsts()
+    and are_in_order(@all)
+    and lack_none(@all, @editions, @periods, count)
+    and @has_reached(count)
+}
+
+// Each study has its later edition, if that's among the first `count`.
+spec fn Replay.has_followed(self, count: Int) -> Bool {
+  @first_pending <= @all.size
+    and 0 <= count <= @editions.size
+    and every at in 0..@all.size {
+      month = @all[at].first.edition.month()
+      count > 0
+        and month <= @editions[count - 1].month()
+        and if at < @first_pending {
+          has_later(@all[at], @editions, @periods, @timing)
+        } else {
+          @all[at].later is none and are_before(@editions, count, month + @timing.after)
+        }
+    }
+    and every later in 0..@all.size {
+      every earlier in 0..later {
+        @all[earlier].first.edition.month() <= @all[later].first.edition.month()
+      }
+    }
+}
+
+spec fn begin_alike(all: [Study], others: [Study]) -> Bool {
+  all.size == others.size and every at in 0..all.size {
+    all[at].period == others[at].period and all[at].first == others[at].first
+  }
+}
+
+proof fn nothing_is_lost(before: Replay, after: Replay, count: Int) {
+  require after.is_job(before.editions, before.periods, before.timing)
+  require before.has_found(count), begin_alike(after.all, before.all)
+  claim after.has_found(count)
+}
+
+spec fn Replay.is_newest_before(self, newest: Int, end: Int) -> Bool {
+  @row.size == @periods.size()
+    and (newest == end
+      or (@periods.start <= newest < min(end, @periods.end)
+        and @row[newest - @periods.start] != blank))
+    and every period in @periods.start..min(end, @periods.end) {
+      @row[period - @periods.start] == blank or period <= newest < end
+    }
+}
+
+// Whether `start..end` is where `add_first_estimates` looks.
+spec fn Replay.is_window(self, index: Int, start: Int, end: Int) -> Bool {
+  0 <= index < @editions.size
+    and @shows(index)
+    and @has_reached(index)
+    and end == min(@periods.start + @end, @editions[index].month() + 1)
+    and if @all.size > 0 {
+      start == @all[@all.size - 1].period + 1
+    } else {
+      @is_newest_before(start, end)
+    }
+}
+
+proof fn first_estimates_are_new(replay: Replay, index: Int, start: Int, end: Int, period: Int) {
+  require replay.is_window(index, start, end)
+  claim is_first_edition(replay.editions, replay.periods, index, period)
+    == (start <= period < end
+      and figure_in(replay.editions, replay.periods, index, period) != blank)
+
+  prove every other in replay.periods.start..replay.periods.end {
+    is_timely(replay.editions, index, other)
+      == (other < end and replay.row[other - replay.periods.start] != blank)
+  }
+
+  if replay.all.size == 0 and start < end { prove is_timely(replay.editions, index, start) }
+}
+
+// The studies are the earlier ones, and those of this edition's periods in `start..end`.
+spec fn Replay.has_added(self, before: [Study], index: Int, start: Int, end: Int) -> Bool {
+  before.size <= @all.size
+    and @have_firsts()
+    and are_in_order(@all)
+    and every at in 0..@all.size {
+      if at < before.size {
+        @all[at].period == before[at].period and @all[at].period < start
+      } else {
+        start <= @all[at].period < end
+          and is_first_edition(@editions, @periods, index, @all[at].period)
+      }
+    }
+    and every period in start..end {
+      if is_first_edition(@editions, @periods, index, period) { has_period(@all, period) }
+    }
+}
+
+proof fn all_are_found(before: Replay, after: Replay, index: Int, start: Int, end: Int) {
+  require after.is_job(before.editions, before.periods, before.timing)
+  require before.has_found(index), before.is_window(index, start, end)
+  require after.has_added(before.all, index, start, max(start, end))
+  claim after.has_found(index + 1)
+
+  spec editions = before.editions
+  spec periods = before.periods
+  prove every period: Int {
+    is_first_edition(editions, periods, index, period)
+      == (start <= period < end and figure_in(editions, periods, index, period) != blank)
+  } by {
+    first_estimates_are_new(before, index, start, end, period)
+  }
+
+  prove every period: Int {
+    if has_period(before.all, period) { has_period(after.all, period) }
+  }
+
+  prove lack_none(after.all, editions, periods, index + 1)
+  prove every period in periods.start..periods.end {
+    if is_timely(editions, index, period) {
+      period < end and before.row[period - periods.start] != blank
+    }
+  }
+
+  prove every period in periods.start..periods.end {
+    if is_timely(editions, index, period) {
+      after.all.size > 0 and period <= after.all[after.all.size - 1].period
+    }
+  }
+
+  prove after.has_reached(index + 1)
+}
+
+spec fn is_debut_of(editions: [Reprint], period: Int) -> Bool {
+  debut = analysis.debut_of(editions, period) else editions.size
+  (analysis.debut_of(editions, period) is none or is_timely(editions, debut, period))
+    and every index in 0..debut { not is_timely(editions, index, period) }
+}
+
+proof fn debut_is_first_timely(editions: [Reprint], period: Int) {
+  claim is_debut_of(editions, period)
+
+  prove every index in 0..editions.size {
+    is_timely(editions, index, period)
+      == (analysis.timely_column_of(editions, period)[index].figure != blank)
+  }
+}
+
+proof fn first_edition_is_kept(
+  editions: [Reprint],
+  periods: Span,
+  longer: [Reprint],
+  wider: Span,
+  index: Int,
+  period: Int,
+) {
+  require is_continued(editions, periods, longer, wider)
+  require is_first_edition(editions, periods, index, period)
+  claim is_first_edition(longer, wider, index, period)
+
+  prove every earlier in 0..index + 1 {
+    every other: Int {
+      is_timely(longer, earlier, other) == is_timely(editions, earlier, other)
+        and if is_timely(editions, earlier, other) { periods.has(other) and wider.has(other) }
+    }
+  }
+}
+
+proof fn readings_agree(
+  one: Reading,
+  editions: [Reprint],
+  periods: Span,
+  other: Reading,
+  longer: [Reprint],
+  wider: Span,
+  index: Int,
+  period: Month,
+  lag: Interval,
+) {
+  require is_continued(editions, periods, longer, wider)
+  require is_reading(one, editions, periods, index, period, lag)
+  require is_reading(other, longer, wider, index, period, lag)
+  claim one == other
+
+  spec earlier = figure_in(editions, periods, index, period - lag)
+  spec figure = figure_in(editions, periods, index, period)
+  prove earlier == figure_in(longer, wider, index, period - lag)
+  prove figure == figure_in(longer, wider, index, period)
+  rates.rates_agree(one.rate, other.rate, earlier, figure)
+}
+
+proof fn studies_agree(
+  study: Study,
+  editions: [Reprint],
+  periods: Span,
+  other: Study,
+  longer: [Reprint],
+  wider: Span,
+  timing: Timing,
+) {
+  require is_continued(editions, periods, longer, wider)
+  require study.period == other.period, study.later is not none
+  require has_first(study.period, study.first, editions, periods, timing)
+  require has_first(other.period, other.first, longer, wider, timing)
+  require has_later(study, editions, periods, timing), has_later(other, longer, wider, timing)
+  claim study == other
+
+  spec period = study.period
+  spec lag = timing.lag
+  prove every index in 0..editions.size {
+    if is_first_edition(editions, periods, index, period)
+        and is_reading(study.first, editions, periods, index, period, lag) {
+      study.first == other.first
+    }
+  } by {
+    first_edition_is_kept(editions, periods, longer, wider, index, period)
+    prove every at in 0..longer.size {
+      at == index or not is_first_edition(longer, wider, at, period)
+    }
+
+    readings_agree(study.first, editions, periods, other.first, longer, wider, index, period, lag)
+  }
+
+  prove study.first == other.first
+  spec due = study.first.edition.month() + timing.after
+  if study.later is some(later) {
+    prove every index in 0..editions.size {
+      if are_before(editions, index, due)
+          and editions[index].month() >= due
+          and is_reading(later, editions, periods, index, period, lag) {
+        other.later == study.later
+      }
+    } by {
+      prove are_before(longer, index, due) and longer[index].month() >= due
+      prove other.later is not none
+      if other.later is some(again) {
+        readings_agree(later, editions, periods, again, longer, wider, index, period, lag)
+      }
+    }
+  }
+}
+
+proof fn study_is_kept(
+  study: Study,
+  editions: [Reprint],
+  periods: Span,
+  now: [Study],
+  longer: [Reprint],
+  wider: Span,
+  timing: Timing,
+) {
+  require is_continued(editions, periods, longer, wider), are_studies(now, longer, wider, timing)
+  require has_first(study.period, study.first, editions, periods, timing)
+  require study.later is not none, has_later(study, editions, periods, timing)
+  claim now.has(study)
+
+  prove every index in 0..editions.size {
+    if is_first_edition(editions, periods, index, study.period) { has_period(now, study.period) }
+  } by {
+    first_edition_is_kept(editions, periods, longer, wider, index, study.period)
+  }
+
+  prove has_period(now, study.period)
+  prove every at in 0..now.size {
+    if now[at].period == study.period { now[at] == study }
+  } by {
+    studies_agree(study, editions, periods, now[at], longer, wider, timing)
+  }
+}
