@@ -41,12 +41,32 @@ pub fn Summary.of(source: Series, timing: Timing) -> Summary {
     identical(given, source) and spacing == timing and result.totals.cover(all)
   }
 
+  claim (result.chance is none) == (result.totals.up + result.totals.down == 0)
+  claim if result.chance is some(p) { p.is_sign_test(result.totals.up, result.totals.down) }
+
   totals = Totals.of(studies_of(source, timing))
   Summary { totals, chance: Chance.of(totals.up, totals.down) }
 }
 
 // Which way each series leans, if it does.
 pub fn leans(all: [Summary], significance: Threshold) -> List<Lean?> {
+  claim result.size == all.size
+
+  // No series leans against the way that most of its rates went.
+  claim every at, way in result {
+    Totals { up, down, .. } = all[at].totals
+    (way != :low or up > down) and (way != :high or down > up)
+  }
+
+  // An uneven split leans exactly when the rule flags it.
+  claim any screen.flags(chances, threshold) returned flagged {
+    chances == all.map(summary => summary.chance)
+      and threshold == significance
+      and every at, way in result {
+        (way is not none) == (flagged[at] and all[at].totals.up != all[at].totals.down)
+      }
+  }
+
   flags = screen.flags(all.map(summary => summary.chance), significance)
   List.filled_by(all.size, at => if flags[at] { all[at].totals.way() } else { none })
 }

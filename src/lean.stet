@@ -79,8 +79,17 @@ pub fn p_value(up: Size, down: Size) -> F64 {
 // A p-value as the exact fraction `tail / 2^bits`.
 pub data Chance { tail: Nat, bits: Size }
 
+pub spec fn Chance.is_sign_test(self, up: Int, down: Int) -> Bool {
+  if up == down { return @tail.value() == 1 and @bits == 0 }
+  @tail.value() == range_list(0, min(up, down) + 1).sum(heads => outcomes(up + down, heads))
+    and @bits == up + down - 1
+}
+
 // Like `p_value`, but not rounded. Returns none if nothing went up or down.
 pub fn Chance.of(up: Size, down: Size) -> Chance? {
+  claim (result is none) == (up + down == 0)
+  claim if result is some(p) { p.is_sign_test(up, down) }
+
   if up + down == 0 { return none }
   if up == down { return Chance { tail: Nat.from_u64(1), bits: 0 } }
   Chance { tail: outcomes_up_to(up + down, min(up, down)), bits: up + down - 1 }
@@ -88,6 +97,9 @@ pub fn Chance.of(up: Size, down: Size) -> Chance? {
 
 // A half goes up.
 pub fn Chance.millionths(self) -> Int {
+  spec whole = big.power(2, @bits)
+  claim -whole < 2 * (result * whole - 1_000_000 * @tail.value()) <= whole
+
   halves = @tail.mul(Nat.from_u64(2_000_000)).shr(@bits).to_u64() else panic("it's at most 1")
   (Int(halves) + 1) / 2
 }
