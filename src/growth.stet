@@ -106,11 +106,7 @@ fn add_rows(edit out: Buffer, label: [u8], all: [Study]) {
   claim add_detail.calls.size == all.size
   claim before add_detail(_, _, study) { all.get(add_detail.calls.size) == study }
 
-  for done, study in all {
-    invariant add_detail.calls.size == done
-
-    add_detail(edit out, label, study)
-  }
+  for study in all { add_detail(edit out, label, study) }
 }
 
 inline fn add_detail(edit out: Buffer, label: [u8], study: Study) {

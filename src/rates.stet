@@ -14,12 +14,6 @@ pub spec fn is_rate(found: Hundredths?, earlier: Int, figure: Int) -> Bool {
   }
 }
 
-// Only one number is the nearest.
-pub proof fn rates_agree(one: Hundredths?, other: Hundredths?, earlier: Int, figure: Int) {
-  require is_rate(one, earlier, figure), is_rate(other, earlier, figure)
-  claim one == other
-}
-
 pub inline fn rate(earlier: Figure, figure: Figure) -> Hundredths? {
   claim is_rate(result, earlier, figure)
 

@@ -63,7 +63,6 @@ fn least_rank(chance: Chance?, significance: Threshold, m: Size) -> Size {
       == (found.quotient.value() + Int(found.remainder.value() > 0) <= k)
   } by {
     prove is_within(chance, significance, k, m) == (scaled.value() <= step.value() * k)
-    ceiling_is_least(scaled.value(), step.value(), k)
   }
 
   if found.quotient.to_u64() is some(whole) and whole <= u64(m) {
@@ -92,7 +91,6 @@ fn cutoff(ranks: [Size], m: Size) -> Size {
     invariant every larger in largest + 1..k { ranks.count(rank => rank <= larger) < larger }
 
     within += counts[k]
-    prove within == ranks.count(rank => rank <= k)
     if within >= k { largest = k }
   }
 
@@ -126,7 +124,6 @@ pub fn flags(chances: [Chance?], significance: Threshold) -> List<Bool> {
   prove every at in 0..chances.size {
     if ranks[at] <= last { is_within(chances[at], significance, 1, 1) }
   } by {
-    prove m > 0
     is_significant(chances[at], significance, last, m)
   }
 

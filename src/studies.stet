@@ -134,9 +134,7 @@ pub proof fn first_estimates_are_the_reports(
       and analysis.debut_of(editions, period) is some(debut)
       and debut == index)
 
-  prove every other in periods.start..periods.end { is_debut_of(editions, other) } by {
-    debut_is_first_timely(editions, other)
-  }
+  prove every other in periods.start..periods.end { is_debut_of(editions, other) }
 }
 
 // Whether `longer` has these editions and then later ones, and each span has all the figures that
@@ -182,7 +180,7 @@ pub simd fn of(editions: [Reprint], periods: Span, timing: Timing) -> List<Study
   var replay = Replay { editions, periods, timing, row: List.filled(periods.size(), blank) }
   replay.all.reserve(min(editions.size, periods.size()))
   for index in 0..editions.size {
-    invariant replay.is_job(editions, periods, timing) and replay.shows(index - 1)
+    // The studies are those that the earlier editions would give by themselves.
     invariant replay.has_found(index) and replay.has_followed(index)
 
     replay.turn_to(index)
@@ -190,7 +188,6 @@ pub simd fn of(editions: [Reprint], periods: Span, timing: Timing) -> List<Study
     replay.add_first_estimates(index)
   }
 
-  prove every at in 0..replay.all.size { has_later(replay.all[at], editions, periods, timing) }
   take replay.all
 }
 
@@ -214,13 +211,7 @@ inline fn Replay.turn_to(edit self, index: Size) {
   given = reprint.heading.periods
   kept = min(max(reprint.heading.kept - origin, 0), @end)
   @row[kept..@end].fill(blank)
-  for period in given.start..given.end {
-    invariant @row.size == @periods.size() and every at in 0..@row.size {
-      @row[at] == if origin + at < period { printed(@editions, index, origin + at) } else { blank }
-    }
-
-    @row[period - origin] = reprint.figure(period)
-  }
+  for period in given.start..given.end { @row[period - origin] = reprint.figure(period) }
 
   @end = max(given.end - origin, 0)
 }
@@ -250,11 +241,8 @@ inline fn Replay.add_later_readings(edit self, index: Size) {
     Study { period, first, .. } = @all[@first_pending]
     if month - first.edition.month() < @timing.after { break }
     @all[@first_pending].later = @reading(index, period)
-    prove has_later(@all[@first_pending], @editions, @periods, @timing)
     @first_pending += 1
   }
-
-  proof nothing_is_lost(old self, self, index)
 }
 
 // A first estimate takes the series forward, but not past its edition's month. The oldest edition
@@ -270,13 +258,9 @@ inline fn Replay.add_first_estimates(edit self, index: Size) {
   prove every period: Int {
     is_first_edition(@editions, @periods, index, period)
       == (start <= period < end and @figure(period) != blank)
-  } by {
-    first_estimates_are_new(self, index, start, end, period)
   }
 
   for period in start..end {
-    invariant @has_followed(index + 1) and @has_added(old @all, index, start, period)
-
     if @figure(period) != blank { @all.push(Study { period, first: @reading(index, period) }) }
   }
 

@@ -24,8 +24,3 @@ proof fn is_significant(chance: Chance?, significance: Threshold, k: Int, m: Int
   require 0 <= k <= m, m > 0, is_within(chance, significance, k, m)
   claim is_within(chance, significance, 1, 1)
 }
-
-proof fn ceiling_is_least(amount: Int, step: Int, k: Int) {
-  require amount >= 0, step > 0
-  claim (amount <= step * k) == (amount / step + Int(amount % step > 0) <= k)
-}

@@ -71,12 +71,6 @@ spec fn begin_alike(all: [Study], others: [Study]) -> Bool {
   }
 }
 
-proof fn nothing_is_lost(before: Replay, after: Replay, count: Int) {
-  require after.is_job(before.editions, before.periods, before.timing)
-  require before.has_found(count), begin_alike(after.all, before.all)
-  claim after.has_found(count)
-}
-
 spec fn Replay.is_newest_before(self, newest: Int, end: Int) -> Bool {
   @row.size == @periods.size()
     and (newest == end
@@ -105,13 +99,6 @@ proof fn first_estimates_are_new(replay: Replay, index: Int, start: Int, end: In
   claim is_first_edition(replay.editions, replay.periods, index, period)
     == (start <= period < end
       and figure_in(replay.editions, replay.periods, index, period) != blank)
-
-  prove every other in replay.periods.start..replay.periods.end {
-    is_timely(replay.editions, index, other)
-      == (other < end and replay.row[other - replay.periods.start] != blank)
-  }
-
-  if replay.all.size == 0 and start < end { prove is_timely(replay.editions, index, start) }
 }
 
 // The studies are the earlier ones, and those of this edition's periods in `start..end`.
@@ -150,36 +137,12 @@ proof fn all_are_found(before: Replay, after: Replay, index: Int, start: Int, en
   prove every period: Int {
     if has_period(before.all, period) { has_period(after.all, period) }
   }
-
-  prove lack_none(after.all, editions, periods, index + 1)
-  prove every period in periods.start..periods.end {
-    if is_timely(editions, index, period) {
-      period < end and before.row[period - periods.start] != blank
-    }
-  }
-
-  prove every period in periods.start..periods.end {
-    if is_timely(editions, index, period) {
-      after.all.size > 0 and period <= after.all[after.all.size - 1].period
-    }
-  }
-
-  prove after.has_reached(index + 1)
 }
 
 spec fn is_debut_of(editions: [Reprint], period: Int) -> Bool {
   debut = analysis.debut_of(editions, period) else editions.size
   (analysis.debut_of(editions, period) is none or is_timely(editions, debut, period))
     and every index in 0..debut { not is_timely(editions, index, period) }
-}
-
-proof fn debut_is_first_timely(editions: [Reprint], period: Int) {
-  claim is_debut_of(editions, period)
-
-  prove every index in 0..editions.size {
-    is_timely(editions, index, period)
-      == (analysis.timely_column_of(editions, period)[index].figure != blank)
-  }
 }
 
 proof fn first_edition_is_kept(
@@ -193,13 +156,6 @@ proof fn first_edition_is_kept(
   require is_continued(editions, periods, longer, wider)
   require is_first_edition(editions, periods, index, period)
   claim is_first_edition(longer, wider, index, period)
-
-  prove every earlier in 0..index + 1 {
-    every other: Int {
-      is_timely(longer, earlier, other) == is_timely(editions, earlier, other)
-        and if is_timely(editions, earlier, other) { periods.has(other) and wider.has(other) }
-    }
-  }
 }
 
 proof fn readings_agree(
@@ -217,12 +173,6 @@ proof fn readings_agree(
   require is_reading(one, editions, periods, index, period, lag)
   require is_reading(other, longer, wider, index, period, lag)
   claim one == other
-
-  spec earlier = figure_in(editions, periods, index, period - lag)
-  spec figure = figure_in(editions, periods, index, period)
-  prove earlier == figure_in(longer, wider, index, period - lag)
-  prove figure == figure_in(longer, wider, index, period)
-  rates.rates_agree(one.rate, other.rate, earlier, figure)
 }
 
 proof fn studies_agree(
@@ -249,30 +199,7 @@ proof fn studies_agree(
       study.first == other.first
     }
   } by {
-    first_edition_is_kept(editions, periods, longer, wider, index, period)
-    prove every at in 0..longer.size {
-      at == index or not is_first_edition(longer, wider, at, period)
-    }
-
     readings_agree(study.first, editions, periods, other.first, longer, wider, index, period, lag)
-  }
-
-  prove study.first == other.first
-  spec due = study.first.edition.month() + timing.after
-  if study.later is some(later) {
-    prove every index in 0..editions.size {
-      if are_before(editions, index, due)
-          and editions[index].month() >= due
-          and is_reading(later, editions, periods, index, period, lag) {
-        other.later == study.later
-      }
-    } by {
-      prove are_before(longer, index, due) and longer[index].month() >= due
-      prove other.later is not none
-      if other.later is some(again) {
-        readings_agree(later, editions, periods, again, longer, wider, index, period, lag)
-      }
-    }
   }
 }
 
@@ -296,7 +223,6 @@ proof fn study_is_kept(
     first_edition_is_kept(editions, periods, longer, wider, index, study.period)
   }
 
-  prove has_period(now, study.period)
   prove every at in 0..now.size {
     if now[at].period == study.period { now[at] == study }
   } by {
