@@ -452,3 +452,36 @@ test "a series' counts, means and lean follow from its detail rows" (seed: u64) 
   expect printed(() => growth_summary(request, timing, significance))
     == model.growth_summary(model.chosen(releases, options), details, thousandths)
 }
+
+test "figures for future periods never affect growth" (seed: u64) {
+  var rng = random.new(seed)
+  releases = model.any_archive(edit rng)
+  var with_future = copy releases
+  for index, release in releases {
+    for period in release.month + 1..model.periods {
+      with_future[index].figures[period] = if rng.below(2) == 0 { rng.below(99) } else { none }
+    }
+  }
+
+  timing = any_timing(edit rng)
+  expect details_of([model.archive_text(with_future)], Options {}, timing)
+    == details_of([model.archive_text(releases)], Options {}, timing)
+}
+
+test "one benchmark revision triggers a lean in growth only with a long --after" {
+  // The series is flat, until the edition of month 8 gives it a trend.
+  releases = List.filled_by(model.periods, month => Release {
+    name: "x",
+    month,
+    day: 15,
+    base: none,
+    figures: List<Int?>.filled_by(model.periods, period => {
+      if period > month { none } else if month < 8 { 1000 } else { 1000 + 10 * period }
+    }),
+  })
+
+  (after, ending) = each((3, ",0.250000,\n"), (6, ",0.031250,low\n"))
+  request = Trial.saved([model.archive_text(releases)]).request
+  expect printed(() => growth_summary(request, Timing { lag: 1, after }, screen.usual_threshold))
+    .ends_with(ending)
+}
