@@ -29,7 +29,10 @@ if not os.path.exists("sheared.csv"):
     with open("sheared.csv", "w") as file:
         subprocess.run([program, "shear", "by_series.csv"], stdout=file, check=True)
 
-commands = ["report", "report --series series1501", "known --as-of 2020-01-31", "shear"]
+commands = [
+    "report", "report --series series1501", "growth", "growth --detail",
+    "known --as-of 2020-01-31", "shear",
+]
 layouts = ["monthly/*.csv", "by_series.csv", "by_edition.csv"]
 for command, files in [(c, f) for c in commands for f in layouts] + [("unshear", "sheared.csv")]:
     if word in f"{command} {files}":
