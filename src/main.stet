@@ -73,8 +73,19 @@ fn report_error(exit_code: u8, message: Str) -> u8 {
   io.report(exit_code, "triangles: {system.unquoted_line(message)}")
 }
 
+// `reject_repeats` only covers the options that take a value.
+fn is_detail_repeated() -> Bool {
+  words = Env.args()
+  options = words[..words.find_where(word => word == "--") else words.size]
+  options.count(word => word == "--detail") > 1
+}
+
 fn main() -> u8 {
   command = cli.read<Command>("triangles", reject_repeats: true) catch e { return cli.report(e) }
+  if is_detail_repeated() {
+    return cli.report(cli.invalid("triangles", "--detail was given twice"))
+  }
+
   run(command) catch failure {
     return match failure {
       InputError(e) => report_error(1, e.message)

@@ -122,6 +122,14 @@ test "an option that's given twice is a wrong command line" with scenarios {
   })
 }
 
+test "--detail can't be given twice either" with scenarios {
+  with_tool(() => {
+    result = run_command("growth editions.csv --detail --detail")
+    expect (result.exit_code, result.stdout) == (2, "")
+    expect result.stderr.contains("--detail was given twice")
+  })
+}
+
 test "unshear restores the editions" with scenarios {
   with_tool(() => {
     expect run_command("unshear -", input: sheared) == printed(editions)
