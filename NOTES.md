@@ -1,7 +1,7 @@
 # Notes
 
 ## Open questions
-None.
+- Should `growth --carry` ever take a figure from another base year? The ticket names no exception, but that could count a change of base as a revision, against rule 4. So it takes none, even for a `pending` or `rebased` row. After a rebasing that doesn't reprint older figures, about `--lag` periods have no rate.
 
 ## Rules that must always hold
 1. Shearing a table and shearing it back restores every integer and every blank, however long the series.
@@ -15,6 +15,8 @@ None.
 9. A row dated after the `--as-of` day neither changes the answer nor prevents it.
 10. Once a period isn't pending, no edition published afterwards changes its row in `growth --detail`.
 11. A series' counts and means in `growth` are exactly those of its detail rows.
+12. `--carry` changes neither the periods that are studied nor their first and later editions, and a detail row that has both its rates without it is the same with it.
+13. No figure is carried from a later edition, or from another series.
 
 ## Other rules
 - A revision across a skipped edition or a blank counts at the age of the later figure.
@@ -32,7 +34,10 @@ None.
 - Output has the series in the order in which they first appear, editions by date, and plain integers. Several files come back as one table, padded with blanks.
 - `unshear` refuses a figure that belongs to no listed edition.
 - Statistics are rounded to two places, with halves going away from zero.
-- `growth` takes both of a rate's figures from one edition, and never from an earlier one that printed what this one leaves blank. If the later edition has no rate, no other is tried.
+- Without `--carry`, `growth` takes both of a rate's figures from one edition. With it, one that the edition leaves blank, or has no column for, comes from the latest earlier edition that printed it, however long ago.
+- If that edition is on another base year, or its figure is zero or below, there's no rate, and no older figure is tried. Editions on another base that came between, and left the figure blank, don't matter.
+- A figure for a period after its edition's month is never carried. Once an edition of that month or later reprints it, it can be.
+- If a period's later edition has no rate, no other is tried.
 - `growth` rounds each rate before it's used, so a revision is the difference of the two rates as they're printed, and a rate that rounds to 0.00 is neither above nor below zero.
 - `growth` takes `--significance` as the exact decimal that was written, so a p-value that's just on its threshold leans.
 - A file that's written to while the input is being read is a failure to read, even if rows were only added. That's judged by its size and its time of change. If another file is renamed over it, the old one is still read whole, unless there are too many files to keep them all open, when that's a failure too.
