@@ -27,6 +27,7 @@ data ReportOptions {
 
 data GrowthOptions {
   detail: Bool,  // print a row for each period, and not for each series
+  carry: Bool,  // take a figure that an edition leaves blank from the last one that printed it
   lag: Interval = 12,  // a rate is the growth over this many months
   after: Interval = 3,  // compare each first rate with the one this many months later
   significance: Threshold = screen.usual_threshold,  // the false discovery rate for leans
@@ -56,7 +57,7 @@ fn run(command: Command) {
     :report(files, wanted, options) =>
       commands.revision_report(request(files, wanted), options.max_age, options.significance)
     :growth(files, wanted, options) => {
-      timing = Timing { lag: options.lag, after: options.after }
+      timing = Timing { lag: options.lag, after: options.after, carry: options.carry }
       if options.detail {
         commands.growth_details(request(files, wanted), timing)
       } else {
@@ -74,16 +75,18 @@ fn report_error(exit_code: u8, message: Str) -> u8 {
 }
 
 // `reject_repeats` only covers the options that take a value.
-fn is_detail_repeated() -> Bool {
+fn is_repeated(flag: Str) -> Bool {
   words = Env.args()
   options = words[..words.find_where(word => word == "--") else words.size]
-  options.count(word => word == "--detail") > 1
+  options.count(word => word == flag) > 1
 }
 
 fn main() -> u8 {
   command = cli.read<Command>("triangles", reject_repeats: true) catch e { return cli.report(e) }
-  if is_detail_repeated() {
-    return cli.report(cli.invalid("triangles", "--detail was given twice"))
+  for flag in ["--detail", "--carry"] {
+    if is_repeated(flag) {
+      return cli.report(cli.invalid("triangles", "{system.unquoted_line(flag)} was given twice"))
+    }
   }
 
   run(command) catch failure {

@@ -4,6 +4,7 @@ part proofs/studies
 
 import ./analysis
 import ./calendar { Month }
+import ./edition { Base }
 import ./figures { Figure, blank }
 import ./rates { Reading, Study }
 import ./reprints { Reprint, printed }
@@ -11,8 +12,9 @@ import ./span { Span }
 
 pub type Interval = Int where it >= 1, "has to be at least 1"
 
-// A rate is the growth over `lag` months, and is looked at again `after` months later.
-pub data Timing { lag: Interval, after: Interval }
+// A rate is the growth over `lag` months, and is looked at again `after` months later. With
+// `carry`, a figure still stands in the later editions that leave it blank.
+pub data Timing { lag: Interval, after: Interval, carry: Bool = false }
 
 // Whether an edition printed a figure for a period that wasn't in its future.
 pub spec fn is_timely(editions: [Reprint], index: Int, period: Int) -> Bool {
@@ -178,6 +180,7 @@ pub simd fn of(editions: [Reprint], periods: Span, timing: Timing) -> List<Study
   claim are_studies(result, editions, periods, timing)
 
   var replay = Replay { editions, periods, timing, row: List.filled(periods.size(), blank) }
+  if timing.carry { replay.standing = List.filled(periods.size(), Standing {}) }
   replay.all.reserve(min(editions.size, periods.size()))
   for index in 0..editions.size {
     // The studies are those that the earlier editions would give by themselves.
@@ -191,14 +194,20 @@ pub simd fn of(editions: [Reprint], periods: Span, timing: Timing) -> List<Study
   take replay.all
 }
 
-// `row` has the current edition's figure for each of the periods, and is blank from index `end` on.
+// A period's last timely figure, and the base year of the edition that printed it.
+data Standing { figure: Figure = blank, base: Base = none }
+
+// `row` has the current edition's figure for each of the periods, and is blank outside the indexes
+// `start..end`. If figures are carried, `standing` is up to date wherever `row` is blank.
 // The studies are in order of first edition too, so those that are pending come last.
 data Replay {
   editions: [Reprint],
   periods: Span,
   timing: Timing,
   row: List<Figure>,
+  start: Size = 0,
   end: Size = 0,
+  standing: List<Standing> = [],
   all: List<Study> = [],
   first_pending: Size = 0,
 }
@@ -210,22 +219,45 @@ inline fn Replay.turn_to(edit self, index: Size) {
   (reprint, origin) = (@editions[index], @periods.start)
   given = reprint.heading.periods
   kept = min(max(reprint.heading.kept - origin, 0), @end)
+  if @timing.carry and index > 0 { @leave_standing(index - 1, max(kept, @start)) }
   @row[kept..@end].fill(blank)
   for period in given.start..given.end { @row[period - origin] = reprint.figure(period) }
 
+  if kept <= @start { @start = max(given.start - origin, 0) }
   @end = max(given.end - origin, 0)
+}
+
+// Saves this edition's timely figures from index `from` on, before the next one overwrites them.
+// That can't be done as they're first read, since an edition that keeps a figure may make it timely
+// or put it on another base.
+inline fn Replay.leave_standing(edit self, index: Size, from: Size) {
+  published = @editions[index].heading.edition
+  for at in from..min(@end, published.month() + 1 - @periods.start) {
+    if @row[at] != blank {
+      @standing[at] = Standing { figure: @row[at], base: published.base }
+    }
+  }
 }
 
 inline fn Replay.figure(self, period: Int) -> Figure {
   if @periods.has(period) { @row[period - @periods.start] } else { blank }
 }
 
+inline fn Replay.figure_or_carried(self, period: Int, base: Base) -> Figure {
+  own = @figure(period)
+  if own != blank or not @timing.carry or not @periods.has(period) { return own }
+  last = @standing[period - @periods.start]
+  if last.base == base { last.figure } else { blank }
+}
+
 inline fn Replay.reading(self, index: Size, period: Month) -> Reading {
   proved require index < @editions.size, @shows(index)
   claim is_reading(result, @editions, @periods, index, period, @timing.lag)
 
-  rate = rates.rate(@figure(period - @timing.lag), @figure(period))
-  Reading { edition: @editions[index].heading.edition, rate }
+  published = @editions[index].heading.edition
+  earlier = @figure_or_carried(period - @timing.lag, published.base)
+  figure = @figure_or_carried(period, published.base)
+  Reading { edition: published, rate: rates.rate(earlier, figure) }
 }
 
 inline fn Replay.add_later_readings(edit self, index: Size) {
