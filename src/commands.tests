@@ -383,7 +383,12 @@ test "it makes no difference how the editions are split into files, or ordered" 
 
 fn any_timing(edit rng: Rng) -> Timing {
   months = [1, 1, 1, 1, 2, 2, 3, 3, 5, 12, 15, Int.max_value()]
-  Timing { lag: months[rng.below(months.size)], after: months[rng.below(months.size)] }
+  (lag, after) = (months[rng.below(months.size)], months[rng.below(months.size)])
+  Timing { lag, after, carry: each(false, true) }
+}
+
+fn any_releases(edit rng: Rng) -> List<Release> {
+  if each(false, true) { model.any_press_archive(edit rng) } else { model.any_archive(edit rng) }
 }
 
 fn details_of(texts: [Text], options: Options, timing: Timing) -> Text {
@@ -397,7 +402,12 @@ fn any_layout(edit rng: Rng, releases: [Release]) -> List<Text> {
 
   var files = List<Text>()
   for series in releases.chunks_by(release => release.name) {
-    var own = series.map(release => model.archive_text([release], model.width_of([release])))
+    starts_late = rng.below(2) == 0
+    var own = series.map(release => {
+      first = release.figures.find_where(figure => figure is not none) else 0
+      model.archive_text([release], model.width_of([release]), if starts_late { first } else { 0 })
+    })
+
     if rng.below(2) == 0 { rng.shuffle(edit own) }
     files.append(own)
   }
@@ -407,16 +417,16 @@ fn any_layout(edit rng: Rng, releases: [Release]) -> List<Text> {
 
 test "growth's detail rows agree with the model, under any options" (seed: u64) {
   var rng = random.new(seed)
-  releases = model.any_archive(edit rng)
+  releases = any_releases(edit rng)
   options = any_options(edit rng, releases[rng.below(releases.size)])
   timing = any_timing(edit rng)
   expect details_of(any_layout(edit rng, releases), options, timing)
-    == model.growth_details(model.chosen(releases, options), timing.lag, timing.after)
+    == model.growth_details(model.chosen(releases, options), timing.lag, timing.after, timing.carry)
 }
 
 test "once a period isn't pending, no later edition changes its detail row" (seed: u64) {
   var rng = random.new(seed)
-  releases = model.any_archive(edit rng)
+  releases = any_releases(edit rng)
   earlier = model.chosen(releases, Options { as_of: releases[rng.below(releases.size)].date() })
   timing = any_timing(edit rng)
   then = details_of([model.archive_text(earlier, model.width_of(earlier))], Options {}, timing)
@@ -425,7 +435,7 @@ test "once a period isn't pending, no later edition changes its detail row" (see
 }
 
 test "growth refuses just what report does, in the same words" (seed: u64) {
-  (trial, timing) = (any_trial(seed, 30), Timing { lag: 1, after: 1 })
+  (trial, timing) = (any_trial(seed, 30), Timing { lag: 1, after: 1, carry: each(false, true) })
   answer = if each(true, false) {
     printed(() => growth_details(trial.request, timing))
   } else {
@@ -442,7 +452,7 @@ test "growth refuses just what report does, in the same words" (seed: u64) {
 
 test "a series' counts, means and lean follow from its detail rows" (seed: u64) {
   var rng = random.new(seed)
-  releases = model.any_archive(edit rng)
+  releases = any_releases(edit rng)
   options = any_options(edit rng, releases[rng.below(releases.size)])
   (files, timing) = (any_layout(edit rng, releases), any_timing(edit rng))
   request = Trial.saved(files, options).request
@@ -455,7 +465,7 @@ test "a series' counts, means and lean follow from its detail rows" (seed: u64) 
 
 test "figures for future periods never affect growth" (seed: u64) {
   var rng = random.new(seed)
-  releases = model.any_archive(edit rng)
+  releases = any_releases(edit rng)
   var with_future = copy releases
   for index, release in releases {
     for period in release.month + 1..model.periods {
@@ -484,4 +494,47 @@ test "one benchmark revision triggers a lean in growth only with a long --after"
   request = Trial.saved([model.archive_text(releases)]).request
   expect printed(() => growth_summary(request, Timing { lag: 1, after }, screen.usual_threshold))
     .ends_with(ending)
+}
+
+test "--carry only fills in rates, and changes no row that has both" (seed: u64) {
+  var rng = random.new(seed)
+  releases = any_releases(edit rng)
+  files = any_layout(edit rng, releases)
+  timing = Timing { lag: 1 + rng.below(3), after: 1 + rng.below(3) }
+  without = details_of(files, Options {}, timing)
+  carried = details_of(files, Options {}, Timing { ..timing, carry: true })
+  rows = carried.lines()
+  expect rows.size == without.lines().size
+  for index, row in without.lines() {
+    (before, now) = (row.split(',').list(), rows[index].split(',').list())
+    for column in 0..6 {
+      expect now[column] == before[column] or (column is 3 | 5 and before[column] == "")
+    }
+
+    if before[3] != "" and before[5] != "" { expect now == before }
+  }
+}
+
+test "a series that's only rebased shows no revision to growth" (seed: u64) {
+  var rng = random.new(seed)
+  var releases = any_releases(edit rng)
+  for edit release in releases {
+    scale = (release.base else 2000) - 1999
+    for period, edit figure in release.figures { figure = figure.map(_ => 100 * scale + period) }
+  }
+
+  details = details_of([model.archive_text(releases)], Options {}, any_timing(edit rng))
+  for row in details.lines() {
+    expect row.ends_with(",compared") == row.ends_with(",0.00,compared")
+  }
+}
+
+test "no figure is carried from another series" (seed: u64) {
+  var rng = random.new(seed)
+  releases = model.any_press_archive(edit rng).sorted_by(release => release.month)
+  (name, timing) = (releases[0].name, any_timing(edit rng))
+  own = model.chosen(releases, Options { series: name })
+  together = details_of([model.archive_text(releases)], Options {}, timing)
+  alone = details_of([model.archive_text(own)], Options {}, timing)
+  expect together.lines().filter(row => row.starts_with("{name},")) == alone.lines()[1..]
 }

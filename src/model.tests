@@ -49,11 +49,29 @@ pub fn any_archive(edit rng: Rng) -> List<Release> {
   releases
 }
 
-pub fn archive_text(releases: [Release], width: Int = periods) -> Text {
+// The same, but most editions print only their last few months, and many figures are forecasts.
+pub fn any_press_archive(edit rng: Rng) -> List<Release> {
+  var releases = any_archive(edit rng)
+  (months, ahead) = (1 + rng.below(6), rng.below(3))
+  for edit release in releases {
+    if rng.below(6) != 0 {
+      release.figures.first_items(max(release.month - months, 0)).fill(none)
+    }
+
+    for period in release.month..min(release.month + ahead, periods) {
+      release.figures[period] = if rng.below(4) == 0 { none } else { 100 + period }
+    }
+  }
+
+  releases
+}
+
+pub fn archive_text(releases: [Release], width: Int = periods, start: Int = 0) -> Text {
   var text = "series,edition,base"
-  for period in 0..width { text.add(",{month_name(period)}") }
+  for period in start..width { text.add(",{month_name(period)}") }
   for release in releases {
-    text.add("\n{release.labels()}{release.figures[..width].map(figure => cell(figure)).join("")}")
+    cells = release.figures[start..width].map(figure => cell(figure))
+    text.add("\n{release.labels()}{cells.join("")}")
   }
 
   text + "\n"
@@ -279,6 +297,19 @@ pub fn report(releases: [Release], max_age: Int, significance: F64) -> Text {
   if flags.is_empty() { text } else { "{text}series lean up down sign test\n{flags.join("")}" }
 }
 
+// The edition with each blank filled in from the latest earlier one that printed the figure, if
+// that's on the same base. A forecast isn't such a figure.
+fn filled_in(release: Release, series: [Release]) -> Release {
+  earlier = published(series).filter(each => each.period <= each.month < release.month)
+  figures = List<Int?>.filled_by(periods, period => {
+    if release.figures[period] is some(own) { return own }
+    last = try earlier.last_where(each => each.period == period)
+    if last.base == release.base { last.value } else { none }
+  })
+
+  Release { ..release, figures }
+}
+
 // A period's rate in an edition, in hundredths.
 fn rate_in(release: Release, period: Int, lag: Int) -> i128? {
   if period > release.month or period < lag { return none }
@@ -290,15 +321,17 @@ fn rate_in(release: Release, period: Int, lag: Int) -> i128? {
 
 fn hundredths(units: i128?) -> Text { units.map(found => rounded(found, 100)) else "" }
 
-pub fn growth_details(releases: [Release], lag: Int, after: Int) -> Text {
+pub fn growth_details(releases: [Release], lag: Int, after: Int, carry: Bool) -> Text {
   var text = "series,period,first_edition,first_rate,later_edition,later_rate,revision,status\n"
   for series in by_series(releases) {
     all = published(series).filter(figure => figure.period <= figure.month)
+    editions = series.map(each => if carry { filled_in(each, series) } else { each })
     for figure in all.filter(each => is_first_estimate(each, all)).sorted_by(each => each.period) {
-      first = series.first_where(each => each.month == figure.month) else panic("it was published")
+      first =
+        editions.first_where(each => each.month == figure.month) else panic("it was published")
       first_rate = rate_in(first, figure.period, lag)
       text.add("{first.name},{month_name(figure.period)},{first.date()},{hundredths(first_rate)},")
-      later = series.first_where(each => each.month - first.month >= after) else {
+      later = editions.first_where(each => each.month - first.month >= after) else {
         text.add(",,,pending\n")
         continue
       }
