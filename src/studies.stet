@@ -44,21 +44,48 @@ pub spec fn figure_in(editions: [Reprint], periods: Span, index: Int, period: In
   if periods.start <= period < periods.end { printed(editions, index, period) } else { blank }
 }
 
-// Whether this is a period's rate in an edition, from two figures that the edition itself printed.
+// The last of the first `count` editions to print a timely figure for a period, or -1 if none did.
+pub spec fn source_of(editions: [Reprint], count: Int, period: Int) -> Int {
+  claim result == -1 or (result < count and is_timely(editions, result, period))
+  claim every later in result + 1..count { not is_timely(editions, later, period) }
+
+  if count <= 0 { return -1 }
+  if is_timely(editions, count - 1, period) { return count - 1 }
+  source_of(editions, count - 1, period)
+}
+
+// An edition's own figure, or else the one that's carried into it.
+pub spec fn figure_for(
+  editions: [Reprint],
+  periods: Span,
+  index: Int,
+  period: Int,
+  carry: Bool,
+) -> Int {
+  own = figure_in(editions, periods, index, period)
+  if own != blank or not carry { return own }
+
+  source = source_of(editions, index, period)
+  is_carried = 0 <= source < index < editions.size
+    and editions[source].heading.edition.base == editions[index].heading.edition.base
+  if is_carried { figure_in(editions, periods, source, period) } else { blank }
+}
+
+// Whether this is a period's rate in an edition.
 pub spec fn is_reading(
   reading: Reading,
   editions: [Reprint],
   periods: Span,
   index: Int,
   period: Int,
-  lag: Int,
+  timing: Timing,
 ) -> Bool {
   0 <= index < editions.size
     and reading.edition == editions[index].heading.edition
     and rates.is_rate(
       reading.rate,
-      figure_in(editions, periods, index, period - lag),
-      figure_in(editions, periods, index, period),
+      figure_for(editions, periods, index, period - timing.lag, timing.carry),
+      figure_for(editions, periods, index, period, timing.carry),
     )
 }
 
@@ -78,7 +105,7 @@ pub spec fn has_first(
 
   any index in 0..editions.size {
     is_first_edition(editions, periods, index, period)
-      and is_reading(first, editions, periods, index, period, timing.lag)
+      and is_reading(first, editions, periods, index, period, timing)
   }
 }
 
@@ -91,7 +118,7 @@ pub spec fn has_later(study: Study, editions: [Reprint], periods: Span, timing: 
   any index in 0..editions.size {
     are_before(editions, index, due)
       and editions[index].month() >= due
-      and is_reading(later, editions, periods, index, study.period, timing.lag)
+      and is_reading(later, editions, periods, index, study.period, timing)
   }
 }
 
@@ -175,6 +202,91 @@ pub proof fn later_editions_change_nothing(
   }
 }
 
+// Whether a study has another's period and editions, and every rate that the other has.
+pub spec fn fills_in(study: Study, other: Study) -> Bool {
+  study.period == other.period
+    and keeps_rate(study.first, other.first)
+    and if other.later is some(later) {
+      study.later is some(found) and keeps_rate(found, later)
+    } else {
+      study.later is none
+    }
+}
+
+pub spec fn keeps_rate(reading: Reading, other: Reading) -> Bool {
+  reading.edition == other.edition and (other.rate is none or reading.rate == other.rate)
+}
+
+// Carrying studies the same periods in the same editions, and changes no rate that there was.
+pub proof fn carrying_only_fills_in(
+  without: [Study],
+  carried: [Study],
+  editions: [Reprint],
+  periods: Span,
+  timing: Timing,
+) {
+  require are_studies(without, editions, periods, Timing { ..timing, carry: false })
+  require are_studies(carried, editions, periods, timing)
+  claim every study in without { has_period(carried, study.period) }
+  claim every study in carried { has_period(without, study.period) }
+  claim every study in carried {
+    every other in without { study.period != other.period or fills_in(study, other) }
+  } by {
+    if study.period == other.period { study_is_filled_in(study, other, editions, periods, timing) }
+  }
+}
+
+// Whether an edition up to this one, and on its base, printed this figure, and not as a forecast.
+pub spec fn was_published(figure: Int, editions: [Reprint], index: Int, period: Int) -> Bool {
+  index < editions.size and any source in 0..index + 1 {
+    printed(editions, source, period) == figure
+      and period <= editions[source].month()
+      and editions[source].heading.edition.base == editions[index].heading.edition.base
+  }
+}
+
+// No figure is carried from a later edition, from another base year or from a forecast.
+pub proof fn carried_figures_were_published(
+  editions: [Reprint],
+  periods: Span,
+  index: Int,
+  period: Int,
+) {
+  require printed(editions, index, period) == blank
+
+  spec figure = figure_for(editions, periods, index, period, true)
+  claim figure == blank or was_published(figure, editions, index, period)
+}
+
+// Whether no two editions on the same base print different figures for a period.
+pub spec fn is_only_rebased(editions: [Reprint]) -> Bool {
+  every one in 0..editions.size {
+    every other in 0..editions.size {
+      every period: Int {
+        editions[one].heading.edition.base != editions[other].heading.edition.base
+          or printed(editions, one, period) == blank
+          or printed(editions, other, period) == blank
+          or printed(editions, one, period) == printed(editions, other, period)
+      }
+    }
+  }
+}
+
+// A series that was only rebased shows no revision to growth, whichever figures it left blank.
+pub proof fn rebasing_revises_nothing(
+  all: [Study],
+  editions: [Reprint],
+  periods: Span,
+  timing: Timing,
+) {
+  require are_studies(all, editions, periods, timing), is_only_rebased(editions)
+  claim every study in all {
+    if study.status() is :compared(both) { both.first == both.later }
+  } by {
+    study_is_unrevised(study, editions, periods, timing)
+  }
+}
+
 pub simd fn of(editions: [Reprint], periods: Span, timing: Timing) -> List<Study> {
   proved require reprints.are_rising(editions)
   claim are_studies(result, editions, periods, timing)
@@ -185,6 +297,7 @@ pub simd fn of(editions: [Reprint], periods: Span, timing: Timing) -> List<Study
   for index in 0..editions.size {
     // The studies are those that the earlier editions would give by themselves.
     invariant replay.has_found(index) and replay.has_followed(index)
+    invariant replay.shows(index - 1) and replay.has_standing(index - 1)
 
     replay.turn_to(index)
     replay.add_later_readings(index)
@@ -213,8 +326,17 @@ data Replay {
 }
 
 inline fn Replay.turn_to(edit self, index: Size) {
-  proved require index < @editions.size, @shows(index - 1)
-  claim identical(self, Replay { ..old self, row: @row, end: @end }) and @shows(index)
+  proved require index < @editions.size, @shows(index - 1), @has_standing(index - 1)
+  proved require reprints.are_rising(@editions)
+  claim identical(self, Replay {
+    ..old self,
+    row: @row,
+    start: @start,
+    end: @end,
+    standing: @standing,
+  })
+
+  claim @shows(index) and @has_standing(index)
 
   (reprint, origin) = (@editions[index], @periods.start)
   given = reprint.heading.periods
@@ -231,6 +353,10 @@ inline fn Replay.turn_to(edit self, index: Size) {
 // That can't be done as they're first read, since an edition that keeps a figure may make it timely
 // or put it on another base.
 inline fn Replay.leave_standing(edit self, index: Size, from: Size) {
+  proved require index < @editions.size, @shows(index), @timing.carry, @has_standing(index)
+  claim identical(self, Replay { ..old self, standing: @standing }) and @has_standing(index)
+  claim every at in from..@row.size { @stands(index, at) }
+
   published = @editions[index].heading.edition
   for at in from..min(@end, published.month() + 1 - @periods.start) {
     if @row[at] != blank {
@@ -251,8 +377,8 @@ inline fn Replay.figure_or_carried(self, period: Int, base: Base) -> Figure {
 }
 
 inline fn Replay.reading(self, index: Size, period: Month) -> Reading {
-  proved require index < @editions.size, @shows(index)
-  claim is_reading(result, @editions, @periods, index, period, @timing.lag)
+  proved require index < @editions.size, @shows(index), @has_standing(index)
+  claim is_reading(result, @editions, @periods, index, period, @timing)
 
   published = @editions[index].heading.edition
   earlier = @figure_or_carried(period - @timing.lag, published.base)
@@ -262,7 +388,7 @@ inline fn Replay.reading(self, index: Size, period: Month) -> Reading {
 
 inline fn Replay.add_later_readings(edit self, index: Size) {
   proved require index < @editions.size, @shows(index), @has_found(index), @has_followed(index)
-  proved require reprints.are_rising(@editions)
+  proved require reprints.are_rising(@editions), @has_standing(index)
   claim identical(self, Replay { ..old self, all: @all, first_pending: @first_pending })
   claim @has_found(index) and @has_followed(index + 1)
 
@@ -280,7 +406,7 @@ inline fn Replay.add_later_readings(edit self, index: Size) {
 // A first estimate takes the series forward, but not past its edition's month. The oldest edition
 // that has figures gives just one, its newest.
 inline fn Replay.add_first_estimates(edit self, index: Size) {
-  proved require index < @editions.size, reprints.are_rising(@editions)
+  proved require index < @editions.size, reprints.are_rising(@editions), @has_standing(index)
   proved require @shows(index), @has_found(index), @has_followed(index + 1)
   claim identical(self, Replay { ..old self, all: @all })
   claim @has_found(index + 1) and @has_followed(index + 1)

@@ -7,8 +7,24 @@ spec fn Replay.is_job(self, editions: [Reprint], periods: Span, timing: Timing) 
 
 spec fn Replay.shows(self, index: Int) -> Bool {
   @row.size == @periods.size() and every at in 0..@row.size {
-    @row[at] == printed(@editions, index, @periods.start + at) and (at < @end or @row[at] == blank)
+    @row[at] == printed(@editions, index, @periods.start + at)
+      and (@start <= at < @end or @row[at] == blank)
   }
+}
+
+// Whether `standing` has a period's last timely figure, up to and including this edition's.
+spec fn Replay.stands(self, index: Int, at: Int) -> Bool {
+  source = source_of(@editions, index + 1, @periods.start + at)
+  0 <= at < @standing.size
+    and @standing[at].figure == printed(@editions, source, @periods.start + at)
+    and (source < 0 or @standing[at].base == @editions[source].heading.edition.base)
+}
+
+spec fn Replay.has_standing(self, index: Int) -> Bool {
+  not @timing.carry
+    or (@standing.size == @periods.size() and every at in 0..@standing.size {
+      is_timely(@editions, index, @periods.start + at) or @stands(index, at)
+    })
 }
 
 // Whether none of the first `count` editions had a timely figure from this period on.
@@ -158,6 +174,22 @@ proof fn first_edition_is_kept(
   claim is_first_edition(longer, wider, index, period)
 }
 
+proof fn figures_agree(
+  editions: [Reprint],
+  periods: Span,
+  longer: [Reprint],
+  wider: Span,
+  index: Int,
+  period: Int,
+  carry: Bool,
+) {
+  require is_continued(editions, periods, longer, wider), 0 <= index < editions.size
+  claim figure_for(editions, periods, index, period, carry)
+    == figure_for(longer, wider, index, period, carry)
+
+  prove source_of(editions, index, period) == source_of(longer, index, period)
+}
+
 proof fn readings_agree(
   one: Reading,
   editions: [Reprint],
@@ -167,12 +199,15 @@ proof fn readings_agree(
   wider: Span,
   index: Int,
   period: Month,
-  lag: Interval,
+  timing: Timing,
 ) {
   require is_continued(editions, periods, longer, wider)
-  require is_reading(one, editions, periods, index, period, lag)
-  require is_reading(other, longer, wider, index, period, lag)
+  require is_reading(one, editions, periods, index, period, timing)
+  require is_reading(other, longer, wider, index, period, timing)
   claim one == other
+
+  figures_agree(editions, periods, longer, wider, index, period, timing.carry)
+  figures_agree(editions, periods, longer, wider, index, period - timing.lag, timing.carry)
 }
 
 proof fn studies_agree(
@@ -192,14 +227,15 @@ proof fn studies_agree(
   claim study == other
 
   spec period = study.period
-  spec lag = timing.lag
   prove every index in 0..editions.size {
     if is_first_edition(editions, periods, index, period)
-        and is_reading(study.first, editions, periods, index, period, lag) {
+        and is_reading(study.first, editions, periods, index, period, timing) {
       study.first == other.first
     }
   } by {
-    readings_agree(study.first, editions, periods, other.first, longer, wider, index, period, lag)
+    readings_agree(
+      study.first, editions, periods, other.first, longer, wider, index, period, timing,
+    )
   }
 }
 
@@ -228,4 +264,25 @@ proof fn study_is_kept(
   } by {
     studies_agree(study, editions, periods, now[at], longer, wider, timing)
   }
+}
+
+proof fn study_is_filled_in(
+  study: Study,
+  other: Study,
+  editions: [Reprint],
+  periods: Span,
+  timing: Timing,
+) {
+  require study.period == other.period
+  require has_first(study.period, study.first, editions, periods, timing)
+  require has_later(study, editions, periods, timing)
+  require has_first(other.period, other.first, editions, periods, Timing { ..timing, carry: false })
+  require has_later(other, editions, periods, Timing { ..timing, carry: false })
+  claim fills_in(study, other)
+}
+
+proof fn study_is_unrevised(study: Study, editions: [Reprint], periods: Span, timing: Timing) {
+  require has_first(study.period, study.first, editions, periods, timing)
+  require has_later(study, editions, periods, timing), is_only_rebased(editions)
+  claim if study.status() is :compared(both) { both.first == both.later }
 }
