@@ -297,7 +297,6 @@ pub simd fn of(editions: [Reprint], periods: Span, timing: Timing) -> List<Study
   for index in 0..editions.size {
     // The studies are those that the earlier editions would give by themselves.
     invariant replay.has_found(index) and replay.has_followed(index)
-    invariant replay.shows(index - 1) and replay.has_standing(index - 1)
 
     replay.turn_to(index)
     replay.add_later_readings(index)

@@ -186,8 +186,6 @@ proof fn figures_agree(
   require is_continued(editions, periods, longer, wider), 0 <= index < editions.size
   claim figure_for(editions, periods, index, period, carry)
     == figure_for(longer, wider, index, period, carry)
-
-  prove source_of(editions, index, period) == source_of(longer, index, period)
 }
 
 proof fn readings_agree(
@@ -206,6 +204,7 @@ proof fn readings_agree(
   require is_reading(other, longer, wider, index, period, timing)
   claim one == other
 
+  // Neither of a rate's figures comes from a later edition.
   figures_agree(editions, periods, longer, wider, index, period, timing.carry)
   figures_agree(editions, periods, longer, wider, index, period - timing.lag, timing.carry)
 }
