@@ -30,7 +30,7 @@ if not os.path.exists("sheared.csv"):
         subprocess.run([program, "shear", "by_series.csv"], stdout=file, check=True)
 
 commands = [
-    "report", "report --series series1501", "growth", "growth --detail",
+    "report", "report --series series1501", "growth", "growth --detail", "growth --carry",
     "known --as-of 2020-01-31", "shear",
 ]
 layouts = ["monthly/*.csv", "by_series.csv", "by_edition.csv"]

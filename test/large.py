@@ -78,6 +78,21 @@ for row in summaries:
     assert sum(counts.values()) == len(EDITIONS)
     assert (row["p"] == "") == (kinds[row["series"]] == "rebased")
 
+# Press releases print just the seven months that may have changed, unless they're on a new base.
+with open("press.csv", "w") as file:
+    bases = {}
+    for line in open("editions.csv"):
+        name, edition, base, *cells = line.rstrip(",\n").split(",")
+        if bases.get(name) == base:
+            before, after = "," * (len(cells) - 7), "," * (PERIODS - len(cells))
+            line = f"{name},{edition},{base},{before}{','.join(cells[-7:])}{after}\n"
+        bases[name] = base
+        file.write(line)
+
+run("details.csv", "growth", "--detail", "editions.csv")
+run("carried.csv", "growth", "--detail", "--carry", "press.csv")
+assert filecmp.cmp("details.csv", "carried.csv", shallow=False)
+
 run("known.csv", "known", "--as-of", "2020-06-14", "editions.csv")
 assert {line.split(",")[3] for line in open("known.csv")} == {"edition", "2020-05-15"}
 
