@@ -1,7 +1,7 @@
 # Notes
 
 ## Open questions
-- Should `growth --carry` ever take a figure from another base year? The ticket names no exception, but that could count a change of base as a revision, against rule 4. So it takes none, even for a `pending` or `rebased` row. After a rebasing that doesn't reprint older figures, about `--lag` periods have no rate.
+- Should `growth --carry` ever take a figure from another base year? The ticket names no exception, but that could count a change of base as a revision, against rule 4. So it takes none, even for a `pending` or `rebased` row. After a rebasing that doesn't reprint older figures, up to `--lag` new periods have no rate.
 
 ## Rules that must always hold
 1. Shearing a table and shearing it back restores every integer and every blank, however long the series.
