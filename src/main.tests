@@ -792,3 +792,46 @@ test "--carry takes no forecast, unless it was reprinted once its month had come
       """)
   })
 }
+
+test "a row that --series or --base leaves out still needs the header's cells" with scenarios {
+  run_together = """
+    series,edition,base,2024-01,2024-02
+    a,2024-02-15,,10,
+    b,2024-02-15,,20,a,2024-03-15,,11,12
+
+    """
+  cut_short = """
+    series,edition,base,2024-01,2024-02
+    a,2024-02-15,2015,10,
+    a,2024-03-15,2015,11,12
+    a,2024-04-15,2020,20
+
+    """
+  with_tool(() => {
+    expect run_command("known - --series a", input: run_together)
+      == refused(1, "-:3: the row has 9 cells, but the header has 5")
+    expect run_command("report - --base 2015", input: cut_short)
+      == refused(1, "-:4: the row has 4 cells, but the header has 5")
+  })
+}
+
+test "a row that's left out may have bad figures, and a later one any cells" with scenarios {
+  table = """
+    series,edition,base,2024-01,2024-02
+    a,2024-02-15,,10,
+    b,2024-02-15,,"1,000",
+    a,2024-03-15,,11,12
+    b,2024-03-15,,2.5,x
+    b,2024-04-15,,1,2,3
+    a,2024-04-15,,13
+
+    """
+  with_tool(() => {
+    expect run_command("known - --series a --as-of 2024-03-31", input: table) == printed("""
+      series,period,figure,edition,base,age
+      a,2024-01,11,2024-03-15,,2
+      a,2024-02,12,2024-03-15,,1
+
+      """)
+  })
+}
