@@ -323,6 +323,31 @@ test "a row dated after --as-of neither changes the answer nor prevents it" (see
     == Trial.saved([text], options).answers()
 }
 
+test "a row with too many or too few cells is refused, unless it's after --as-of" (seed: u64) {
+  var rng = random.new(seed)
+  releases = model.any_archive(edit rng)
+  text = model.archive_text(releases)
+  for _ in 0..5 {
+    options = any_options(edit rng, releases[rng.below(releases.size)])
+    extra = Release { ..releases[rng.below(releases.size)], name: "z", base: 1999 }
+    count = model.periods + [0, 0, -1, 1, -model.periods, rng.below(99)][rng.below(6)]
+    var row = concat(["{extra.name},{extra.date()},1999"])
+    for _ in 0..count { row.extend(concat([",", samples.any_cell(edit rng)])) }
+
+    var lines = text.lines().map(line => copy line.bytes)
+    at = 1 + rng.below(lines.size)
+    lines.insert(at, row)
+    request = Trial.saved_bytes([lines.join(["\n", "\r\n"][rng.below(2)].bytes)], options).request
+    answer = printed(() => latest_figures(request))
+    is_late = extra.date() > (options.as_of else "9999")
+    if count != model.periods and not is_late {
+      expect answer.starts_with("in0:{at + 1}: ")
+    } else if model.chosen([extra], options).is_empty() {
+      expect answer == model.known(model.chosen(releases, options))
+    }
+  }
+}
+
 // The report's words, without its rows by age.
 fn on_first_estimates(releases: [Release], options: Options) -> List<Text> {
   report = Trial.saved([model.archive_text(releases)], options).answers(significance: 0.5)[0]

@@ -167,3 +167,17 @@ pub fn any_row_dated(edit rng: Rng, date: Str) -> List<u8> {
   for _ in 0..rng.below(4) { row.extend(concat([",", any_junk(edit rng, "20x ,\"\r")])) }
   row
 }
+
+// One cell of CSV, which is seldom a figure. A quote only hides commas if it opens the cell.
+pub fn any_cell(edit rng: Rng) -> List<u8> {
+  match rng.below(6) {
+    0 => concat([""])
+    1 => concat(["7", any_junk(edit rng, "0. \"")])
+    2 => {
+      inside = any_junk(edit rng, "1,,\"").repeat(1 + rng.below(20)).replace("\"", "\"\"")
+      concat([" ".repeat(rng.below(2)), "\"", inside, "\"", ["", "", " ", "x\""][rng.below(4)]])
+    }
+    3 => concat(["\"{rng.below(1000)}\""])
+    else => concat(["{rng.below(1000)}"])
+  }
+}
