@@ -17,6 +17,7 @@
 11. A series' counts and means in `growth` are exactly those of its detail rows.
 12. `--carry` changes neither the periods that are studied nor their first and later editions, and a detail row that has both its rates without it is the same with it.
 13. No figure is carried from a later edition, or from another series.
+14. A row with too many or too few cells is always refused, unless it's dated after `--as-of`.
 
 ## Other rules
 - A revision across a skipped edition or a blank counts at the age of the later figure.
@@ -26,7 +27,7 @@
 - A first estimate is a figure for a later period than any earlier edition had reached. In the oldest edition that has figures, only the newest is one. For all of that, a figure for a period after its edition's month is a blank.
 - An edition that's dated on the `--as-of` day is known on that day. With `--as-of`, `shear` leaves out the periods at either end that had no figure yet.
 - In a row dated after the `--as-of` day, only the date has to be readable. A bad header is refused even if all its rows are later. So is a row whose name opens a quote and never closes it, since that name takes in the date.
-- Any other edition that an option leaves out still has its labels checked, but not its figures.
+- Any other edition that an option leaves out still has its labels checked and its cells counted, but its figures aren't checked. There a quote only hides commas if it opens its cell. If one is never closed and a comma follows it, the cells can't be counted, and the row is refused.
 - If an edition leaves a figure blank, `known` gives the last one that was published, with its own edition and base.
 - A figure for a period after its edition's month has a negative age. The rows by age, `known`, `shear` and `unshear` treat it like any other.
 - A series gives a base year in all of its editions or in none.

@@ -2,6 +2,7 @@
 import cpu/simd512
 import ./breaks
 import ./calendar { Month }
+import ./cell_count
 import ./coverage { Coverage }
 import ./edition { Edition }
 import ./edition_rows
@@ -13,9 +14,9 @@ import ./selection { Selection }
 import ./sheet { Kind, Problem }
 import ./span { Span }
 
-// If the input has several faults, one of the earliest stage is reported. The first two stages
+// If the input has several faults, one of the earliest stage is reported. The first three stages
 // cover the whole input, and the rest cover one series at a time.
-pub type Stage = labels | editions | rows | schedule | figures
+pub type Stage = labels | editions | left_out | rows | schedule | figures
 
 // A scanner numbers its rows in the order in which it reads them.
 pub data Fault { stage: Stage, row: Size, problem: Problem }
@@ -215,8 +216,29 @@ inline fn Scanner.add_edition(edit self, columns: Span, text: [u8], at: Size) ->
 
   (published, start) = try @read_labels(columns, text, at)
   edit cursor = @cursors[@current]
-  if not @wanted.allows(cursor.track.name, published) { return none }
+  if not @wanted.allows(cursor.track.name, published) {
+    return @pass_over(published, columns, text, at, start)
+  }
+
   cursor.add_row(published, @row, columns, text, start, edit @cells, proof_only(@wanted))
+}
+
+// A row that's left out still needs the header's cells, since another may have run into it.
+inline fn Scanner.pass_over(
+  edit self,
+  published: Edition,
+  columns: Span,
+  text: [u8],
+  at: Size,
+  start: Size,
+) -> Size? {
+  if @wanted.as_of is some(date) and published.date > date { return none }
+  if cell_count.skip_plain_row(text, start, columns.size()) is some(next_line) { return next_line }
+  if cell_count.problem(@kind, columns, text, start) is some(problem) {
+    @refuse(figures.rest_of_line(text, at), :left_out, problem)
+  }
+
+  none
 }
 
 // Returns where the next line starts.
@@ -421,7 +443,7 @@ fn Scanner.split_labels(edit self, columns: Span, text: [u8], at: Size) -> (List
   (labels, at + end)
 }
 
-// The date is only read by itself once a row's labels have failed, so good rows don't pay for it.
+// The date is only read by itself once a row has a fault, so good rows don't pay for it.
 fn Scanner.refuse(edit self, line: [u8], stage: Stage, problem: Problem) {
   if not @wanted.is_too_late(line) { note(edit @fault, stage, @row, problem) }
 }

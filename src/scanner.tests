@@ -15,10 +15,11 @@ test "a series has one track, however its labels are written" {
     == [("a", 2, Span { start: 1, end: 4 }), ("b", 1, Span.only(1))]
 }
 
-test "a row that's left out has its labels checked, but not its figures" {
+test "a row that's left out has its labels checked and its cells counted, but not read" {
   wanted = Selection { series: "b" }
-  expect scanned("a,2024-02-15,,oops\n", wanted).into_tracks().is_empty()
-  expect scanned("a,2024-02-15,,oops\na,2024-02-30,,1,,\n", wanted).fault?.row == 1
+  expect scanned("a,2024-02-15,,oops,,\n", wanted).into_tracks().is_empty()
+  expect scanned("a,2024-02-15,,oops,,\na,2024-02-30,,1,,\n", wanted).fault?.row == 1
+  expect scanned("a,2024-02-15,,oops,,\na,2024-03-15,,1,\n", wanted).fault?.row == 1
 }
 
 test "a bad row is still refused unless its date can be read, and is after --as-of" {

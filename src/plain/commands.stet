@@ -68,6 +68,10 @@ fn selected_entries(inputs: [Input], wanted: Selection) -> List<Entry> {
   var all = List<Entry>()
   for row in take read_rows(:editions, inputs, wanted) { all.push(Entry.parse(row)) }
 
+  for entry in all {
+    if not is_wanted(wanted, entry) { entry.row.check_count() }
+  }
+
   entries = selected(wanted, all)
   if entries.is_empty() {
     fail InputError { message: "no edition was found for that request" }

@@ -34,6 +34,31 @@ pub fn Row.read_figures(self, edit cells: [Cell]) {
   }
 }
 
+// How far a cell has got. A quote opens it only at its start, and reopens it just after it closed.
+type Quoting = not_begun | open | just_closed | over
+
+// Fails unless the row has the header's cells, whatever is in them.
+pub fn Row.check_count(self) {
+  var found = @labels.size, state = Quoting.over, hides_comma = false
+  for byte in @figures {
+    if state is :open {
+      if byte == ',' { hides_comma = true }
+      if byte == '"' { (state, hides_comma) = (:just_closed, false) }
+    } else if byte == ',' {
+      (found, state) = (found + 1, :not_begun)
+    } else if byte == '"' and state is not :over {
+      state = :open
+    } else if not (state is :not_begun and byte.is_space()) {
+      state = :over
+    }
+  }
+
+  if hides_comma { fail @place.error("a quote isn't closed") }
+  if found != @labels.size + @columns.size() {
+    fail @place.error(@kind.wrong_count(found, @columns).message)
+  }
+}
+
 fn parse_row(kind: Kind, columns: Span, line: [u8], place: Place) -> Row {
   (labels, end) = sheet.parse_labels(kind, columns, line) catch e { fail place.error(e.message) }
   Row { kind, place, labels, columns, figures: line[end..] }
