@@ -835,3 +835,45 @@ test "a row that's left out may have bad figures, and a later one any cells" wit
       """)
   })
 }
+
+test "a no-break space at either end of a name is ignored, but one inside is kept" with scenarios {
+  top = "series,edition,base,2024-01,2024-02\n"
+  pasted = "{top}GDP,2024-02-15,,10,\nGDP\u{a0},2024-03-15,,11,12\n"
+  padded = """
+    {top}"\u{a0} real GDP\u{a0}\u{a0}",2024-02-15,,10,
+    real GDP,2024-03-15,,11,12
+    real\u{a0}GDP,2024-03-15,,21,22
+
+    """
+  with_tool(() => {
+    expect run_command("known - --series GDP", input: pasted) == printed("""
+      series,period,figure,edition,base,age
+      GDP,2024-01,11,2024-03-15,,2
+      GDP,2024-02,12,2024-03-15,,1
+
+      """)
+    expect run_command("shear -", input: padded) == printed("""
+      series,edition,base,period,1,2
+      real GDP,2024-02-15,,,,
+      real GDP,2024-03-15,,,,
+      real GDP,,,2024-01,10,11
+      real GDP,,,2024-02,12,
+      real\u{a0}GDP,2024-03-15,,,,
+      real\u{a0}GDP,,,2024-01,,21
+      real\u{a0}GDP,,,2024-02,22,
+
+      """)
+    expect run_command("known -", input: pasted.replace("GDP\u{a0}", "\u{a0}"))
+      == refused(1, "-:3: the series has no name")
+  })
+}
+
+test "a no-break space is refused in any cell but a name" with scenarios {
+  (command, table) = each(("known", editions), ("unshear", sheared))
+  cell = each("series", "2024-01", "2024-03-15", "2020", "1004")
+  padded = table.replace(cell, each("\u{a0}{cell}", "{cell}\u{a0}"))
+  with_tool(() => {
+    result = run_command("{command} -", input: padded)
+    expect (result.exit_code, result.stdout) == (1, "")
+  })
+}
