@@ -372,6 +372,51 @@ test "figures for future periods never affect `first to last` or the lean" (seed
   expect on_first_estimates(with_future, options) == on_first_estimates(without, options)
 }
 
+// The table with each cell rewritten, given its line and its column. No cell may hold a comma.
+fn respelled(table: Str, respell: fn(Str, Int, Int) -> Text) -> Text {
+  var text = ""
+  for row, line in table.lines() {
+    var cells = List<Text>()
+    for column, cell in line.split(',').list() { cells.push(respell(cell, row, column)) }
+    text.add("{cells.join(",")}\n")
+  }
+
+  text
+}
+
+// Rewriting the cells in this way mustn't change any command's answer.
+fn check_respelling(releases: [Release], options: Options, respell: fn(Str, Int, Int) -> Text) {
+  original = model.archive_text(releases)
+  answers = Trial.saved([original], options).answers()
+  expect Trial.saved([respelled(original, respell)], options).answers() == answers
+
+  Trial.saved([original]).check_shear()
+  Trial.saved([respelled(Stdout.out.utf8_lossy(), respell)]).check_unshear()
+  expect Stdout.out == original
+}
+
+fn any_padding(edit rng: Rng, spaces: [Str]) -> Text {
+  List.filled_by(rng.below(2) * rng.below(4), _ => spaces[rng.below(spaces.size)]).join("")
+}
+
+test "no mix of plain and no-break spaces around a name changes an answer" (seed: u64) {
+  var rng = random.new(seed)
+
+  // In UTF-8, à ends as a no-break space does, and £ begins as one does.
+  names = Map<Text, Text>.of_pairs([("x", "£ à"), ("y", "£\u{a0}à"), ("xy", "y")])
+  var releases = model.any_archive(edit rng)
+  for edit release in releases {
+    release.name = names.get(release.name) else panic("it's listed")
+  }
+
+  options = any_options(edit rng, releases[rng.below(releases.size)])
+  check_respelling(releases, options, (cell, row, column) => {
+    if row == 0 or column > 0 { return cell }
+    (quote, spaces) = (["", "\""][rng.below(2)], [" ", "\u{a0}"])
+    "{quote}{any_padding(edit rng, spaces)}{cell}{any_padding(edit rng, spaces)}{quote}"
+  })
+}
+
 // The table with each empty base written in any of the ways that mean the same.
 fn with_bases_respelled(edit rng: Rng, table: Str) -> Text {
   spellings = ["", "NA", "#N/A", " NA ", "\"NA\"", "\"#N/A\""]
