@@ -32,6 +32,7 @@
 - A figure for a period after its edition's month has a negative age. The rows by age, `known`, `shear` and `unshear` treat it like any other.
 - A series gives a base year in all of its editions or in none.
 - A figure or a base of `NA` or `#N/A` is read as an empty one, and printed as empty. In any other cell they're just text, so a series may be named NA. Cells may be quoted or have spaces around them, but can't hold a line break.
+- A no-break space is refused in any cell but a name. The value of `--series` isn't trimmed of either kind of space.
 - Output has the series in the order in which they first appear, editions by date, and plain integers. Several files come back as one table, padded with blanks.
 - `unshear` refuses a figure that belongs to no listed edition.
 - Statistics are rounded to two places, with halves going away from zero.

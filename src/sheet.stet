@@ -108,11 +108,24 @@ fn parse_headings(kind: Kind, cells: [Str]) -> Span {
 // R writes an empty figure or base as NA, and Excel as #N/A.
 pub inline fn is_blank(cell: [u8]) -> Bool { cell.is_empty() or cell == "NA" or cell == "#N/A" }
 
+const no_break_space = "\u{a0}"
+
+// A name that was pasted may have no-break spaces among the plain ones at its ends.
+fn trim_name(cell: Str) -> Str {
+  var name = cell
+  while (name.strip_prefix(no_break_space) else name.strip_suffix(no_break_space)) is some(rest) {
+    name = rest.trim()
+  }
+
+  name
+}
+
 // Returns a row's labels, and where they end in its line. A blank base is returned as empty.
 pub fn parse_labels(kind: Kind, columns: Span, line: [u8]) -> (List<Text>, Size) {
   end = end_of_cells(line, kind.label_count)
   var labels = split_cells(line[..end])
   if labels.size != kind.label_count { fail kind.wrong_count(labels.size, columns) }
+  if labels[0].contains(no_break_space) { labels[0] = "{trim_name(labels[0])}" }
   if labels[0].is_empty() { fail Problem("the series has no name") }
   if is_blank(labels[2]) { labels[2].clear() }
   (labels, end)
