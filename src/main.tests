@@ -877,3 +877,42 @@ test "a no-break space is refused in any cell but a name" with scenarios {
     expect (result.exit_code, result.stdout) == (1, "")
   })
 }
+
+test "a cell may have spaces outside its quotes, in either kind of table" with scenarios {
+  spaced_editions = [
+    `"series", "edition", "base", "2024-01" , "2024-02"`,
+    ` "GDP, real" , "2024-02-15", "2015", "10", ""`,
+    `"GDP, real",2024-03-15,2015, "NA" , " -12 " `,
+  ]
+  spaced_ages = [
+    `"series", "edition", "base", "period", "1", "2"`,
+    `"GDP", "2024-02-15", "2015", "", "", ""`,
+    `"GDP" , "2024-03-15" , "2015" ,,,`,
+    ` "GDP", "", "", "2024-01", "10", "11" `,
+    "GDP\u{a0},,, \"2024-02\" ,12,",
+  ]
+  with_tool(() => {
+    expect run_command("known -", input: spaced_editions.join("\n") + "\n") == printed("""
+      series,period,figure,edition,base,age
+      "GDP, real",2024-01,10,2024-02-15,2015,1
+      "GDP, real",2024-02,-12,2024-03-15,2015,1
+
+      """)
+    expect run_command("unshear -", input: spaced_ages.join("\n") + "\n") == printed("""
+      series,edition,base,2024-01,2024-02
+      GDP,2024-02-15,2015,10,
+      GDP,2024-03-15,2015,11,12
+
+      """)
+  })
+}
+
+test "any other text outside a cell's quotes is refused" with scenarios {
+  (command, table) = each(("known", editions), ("unshear", sheared))
+  (cell, other) = (each("base", "output", "2020", "1004"), each("x", "\t", "\u{a0}", "\"\""))
+  changed = table.replace(cell, each("{other} \"{cell}\"", "\"{cell}\" {other}"))
+  with_tool(() => {
+    result = run_command("{command} -", input: changed)
+    expect (result.exit_code, result.stdout) == (1, "")
+  })
+}
