@@ -417,6 +417,21 @@ test "no mix of plain and no-break spaces around a name changes an answer" (seed
   })
 }
 
+test "plain spaces around a cell, inside or outside its quotes, never change an answer" (
+  seed: u64,
+) {
+  var rng = random.new(seed)
+  releases = model.any_archive(edit rng)
+  options = any_options(edit rng, releases[rng.below(releases.size)])
+  rarity = [1, 3, 50][rng.below(3)]
+  check_respelling(releases, options, (cell, row, column) => {
+    mark = if row == 0 and column == 0 and rng.below(4) == 0 { "\u{feff}" } else { "" }
+    if rng.below(rarity) != 0 { return mark + cell }
+    (quote, pads) = (["", "\""][rng.below(2)], List.filled_by(4, _ => any_padding(edit rng, [" "])))
+    "{mark}{pads[0]}{quote}{pads[1]}{cell}{pads[2]}{quote}{pads[3]}"
+  })
+}
+
 // The table with each empty base written in any of the ways that mean the same.
 fn with_bases_respelled(edit rng: Rng, table: Str) -> Text {
   spellings = ["", "NA", "#N/A", " NA ", "\"NA\"", "\"#N/A\""]

@@ -162,8 +162,8 @@ pub fn any_row_dated(edit rng: Rng, date: Str) -> List<u8> {
     }
   }
 
-  around = ["", "", " ", "\""][rng.below(4)]
-  var row = concat([name, ",", around, date, around])
+  (space, quote) = (["", "", " "][rng.below(3)], ["", "", "\""][rng.below(3)])
+  var row = concat([name, ",", space, quote, date, quote, space])
   for _ in 0..rng.below(4) { row.extend(concat([",", any_junk(edit rng, "20x ,\"\r")])) }
   row
 }
