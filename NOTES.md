@@ -18,6 +18,7 @@
 12. `--carry` changes neither the periods that are studied nor their first and later editions, and a detail row that has both its rates without it is the same with it.
 13. No figure is carried from a later edition, or from another series.
 14. A row with too many or too few cells is always refused, unless it's dated after `--as-of`.
+15. Plain spaces around a cell, inside or outside its quotes, never change an answer.
 
 ## Other rules
 - A revision across a skipped edition or a blank counts at the age of the later figure.
@@ -31,7 +32,7 @@
 - If an edition leaves a figure blank, `known` gives the last one that was published, with its own edition and base.
 - A figure for a period after its edition's month has a negative age. The rows by age, `known`, `shear` and `unshear` treat it like any other.
 - A series gives a base year in all of its editions or in none.
-- A figure or a base of `NA` or `#N/A` is read as an empty one, and printed as empty. In any other cell they're just text, so a series may be named NA. Cells may be quoted or have spaces around them, but can't hold a line break.
+- A figure or a base of `NA` or `#N/A` is read as an empty one, and printed as empty. In any other cell they're just text, so a series may be named NA. A cell can't hold a line break, and a line of nothing but spaces is a row of one cell.
 - A no-break space is refused in any cell but a name. The value of `--series` isn't trimmed of either kind of space.
 - Output has the series in the order in which they first appear, editions by date, and plain integers. Several files come back as one table, padded with blanks.
 - `unshear` refuses a figure that belongs to no listed edition.

@@ -47,7 +47,7 @@ fn parse(text: [u8]) -> Figure? {
     }
   }
 
-  bare = (text.strip_prefix("\"")?.strip_suffix("\"") else text).trim()
+  bare = (text.trim_chars(" ").strip_prefix("\"")?.strip_suffix("\"") else text).trim()
   proof only_the_margins_are_dropped(text, bare)
   if sheet.is_blank(bare) { return blank }
   figure = try bare.to_int()

@@ -57,9 +57,27 @@ pub fn Kind.not_an_integer(self, column: Position) -> Problem {
 }
 
 fn split_cells(text: [u8]) -> List<Text> {
-  var reader = csv.reader(text.utf8() else fail Problem("the line isn't UTF-8"), ',')
+  line = text.utf8() else fail Problem("the line isn't UTF-8")
+  split_strictly(line) catch _ { split_strictly(without_spaces_around_quotes(line)) }
+}
+
+fn split_strictly(line: Str) -> List<Text> {
+  var reader = csv.reader(line, ',')
   _ = reader.next() catch e { fail Problem("{e.kind.message()}") }
   reader.row.map(cell => "{cell.trim()}")
+}
+
+const byte_order_mark = "\u{feff}"
+
+// `csv.repair` would drop tabs too.
+fn without_spaces_around_quotes(line: Str) -> Text {
+  var rest = line.trim_prefix(byte_order_mark), cells = List<Str>()
+  loop {
+    cell = rest[..end_of_cells(rest, 1)]
+    bare = cell.trim_chars(" ")
+    cells.push(if bare.starts_with("\"") { bare } else { cell })
+    rest = rest[cell.size..].strip_prefix(",") else return cells.join(",")
+  }
 }
 
 // Where the first `count` cells of a line end.
@@ -134,7 +152,7 @@ pub fn parse_labels(kind: Kind, columns: Span, line: [u8]) -> (List<Text>, Size)
 // The date in a row's second cell, whatever is wrong with the others. A quote only hides commas if
 // it opens the name, and if it's never closed there is no second cell.
 pub fn date_of(line: [u8]) -> Date? {
-  var rest = (line.strip_prefix("\u{feff}") else line).trim_start()
+  var rest = (line.strip_prefix(byte_order_mark) else line).trim_start()
   while rest.strip_prefix("\"") is some(quoted) { rest = try quoted.cut('"').1 }
 
   from_comma = rest[try rest.find(',')..]

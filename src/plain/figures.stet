@@ -10,7 +10,7 @@ const each_byte: u64 = 0x0101_0101_0101_0101
 
 // R writes a blank as NA, and Excel as #N/A.
 fn parse_cell(text: [u8]) -> Cell? {
-  bare = (text.strip_prefix("\"")?.strip_suffix("\"") else text).trim()
+  bare = (text.trim_chars(" ").strip_prefix("\"")?.strip_suffix("\"") else text).trim()
   if bare.is_empty() or bare == "NA" or bare == "#N/A" { return blank }
   figure = try bare.to_int()
   if figure == blank { none } else { figure }

@@ -86,15 +86,31 @@ proof fn aligned_digits(text: [u8], start: Int, count: Int, aligned: u64) {
 }
 
 proof fn only_the_margins_are_dropped(cell: [u8], bare: [u8]) {
-  require bare == (cell.strip_prefix("\"")?.strip_suffix("\"") else cell).trim()
+  spec quoted = cell.trim_chars(" ").strip_prefix("\"")?.strip_suffix("\"")
 
-  spec quotes = Int(cell.strip_prefix("\"")?.strip_suffix("\"") is not none)
-  spec start = quotes + spaces_from(cell[quotes..cell.size - quotes], 0)
+  require bare == (quoted else cell).trim()
+
+  spec before = if quoted is some(inside) {
+    cell.trim_end_chars(" ").size - inside.size - 1
+  } else {
+    0
+  }
+
+  spec start = before + spaces_from(quoted else cell, 0)
   spec end = start + bare.size
   claim if bare == "" or bare == "NA" or bare == "#N/A" { stands_alone(blank, cell, start, end) }
   claim if parsed_int(bare) is some(number) and number != blank {
     stands_alone(number, cell, start, end)
   }
+
+  spec inside = quoted else cell
+  prove cell[before..before + inside.size] == inside
+  prove every at in 0..cell.size {
+    before <= at < before + inside.size or cell[at] == '"' or cell[at] == ' '
+  }
+
+  prove every at in 0..inside.size { start <= before + at < end or inside[at].is_space() }
+  prove every at in before..before + inside.size { cell[at] == inside[at - before] }
 }
 
 // A cell that's only digits, perhaps after a minus, means what they say.
