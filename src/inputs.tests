@@ -1,5 +1,8 @@
+import random
 import system { FakeDisk, FakeStdin }
 import unix { FakeProcess }
+import ./calendar
+import ./pipes { Pipes }
 
 const text = "series,edition,base,2024-01\na,2024-02-15,,1\n\nb,2024-02-15,,2\nc,2024-02-15,,3"
 
@@ -46,4 +49,49 @@ test "a file that has changed since it was opened is refused, however it's read"
   Disk.stat_file.answer_next(:ok(io.Stat { ..io.open("in").stat(), size: each(0, text.size - 1) }))
   request = Request { inputs: [Input { name: "in", path: "in" }], wanted: Selection {} }
   expect scan(:editions, request) fails io.Error { reason: :changed, .. }
+}
+
+const series_count = 300
+
+// A row of each series for one edition.
+fn edition_lines(month: Int, name: fn(Int) -> Text) -> List<Text> {
+  date = "{calendar.month_text(24_288 + month)}-15"
+  List.filled_by(series_count, number => "{name(number)},{date},,{number}\n")
+}
+
+// Each track takes about 1 KB, so they're most of the memory that short rows need.
+fn tracks_for(files: [List<Text>], is_piped: fn(Int) -> Bool) -> Int {
+  var all = List<Input>(), piped = Pipes {}
+  for index, lines in files {
+    (name, content) = ("in{index}", "series,edition,base,2024-01\n{lines.join("")}")
+    if is_piped(index) {
+      piped.waiting.push(content.into_bytes())
+      all.push(Input { name, path: none })
+    } else {
+      Fs.write_file(name, content)
+      all.push(Input { name, path: "./{name}" })
+    }
+  }
+
+  request = Request { inputs: all, wanted: Selection {}, block_bytes: 256 }
+  (scans, _) = with Stdin = take piped { scan(:editions, request) }
+  expect scans.sum(each => each.tracks.sum(track => track.editions.count))
+    == files.sum(lines => lines.size)
+  scans.sum(each => each.tracks.size)
+}
+
+test "a series isn't kept once an edition because the first name has a comma" {
+  months = List.filled_by(36, month => edition_lines(month, number => "\"GDP, region {number}\""))
+  expect tracks_for([months.flatten()], _ => false) <= 2 * series_count
+}
+
+test "a series isn't kept once an edition because monthly files are shuffled or piped" {
+  var rng = random.new(1)
+  var months = List.filled_by(36, month => edition_lines(month, number => "s{number}"))
+  is_piped = each(false, true)
+  if not is_piped {
+    for edit lines in months { rng.shuffle(edit lines) }
+  }
+
+  expect tracks_for(months, _ => is_piped) <= 2 * series_count
 }
