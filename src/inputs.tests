@@ -95,3 +95,31 @@ test "a series isn't kept once an edition because monthly files are shuffled or 
 
   expect tracks_for(months, _ => is_piped) <= 2 * series_count
 }
+
+test "a series has only a few tracks, however its rows are ordered, split or piped" (seed: u64) {
+  var rng = random.new(seed)
+  prefix = ["s", "\"GDP, ", " \"a \"\"b\"\","][rng.below(3)]
+  var rows = List<(Int, Int, Text)>()
+  for month in 0..12 {
+    lines =
+      edition_lines(month, number => "{prefix}{number}{if prefix == "s" { "" } else { "\"" }}")
+    for number, line in lines { rows.push((month, number, line)) }
+  }
+
+  // The groups are of one series, of one country's series, or of all.
+  group = [1, 50, series_count][rng.below(3)]
+  rows.sort_by_int(row => row.1 / group)
+  for start in 0..rows.size by series_count {
+    if seed % 3 == 0 { rng.shuffle(edit rows[start..start + series_count]) }
+  }
+
+  if seed % 5 == 0 { rng.shuffle(edit rows) }
+
+  // The first two rows may suggest another order.
+  if rng.below(2) == 0 { rows.swap(1, series_count) }
+
+  lines = rows.map(row => row.2)
+  files = lines.chunks(series_count * [1, 2, 4, 12][rng.below(4)]).map(chunk => copy chunk)
+  share_piped = [0, 0, 1, 2][rng.below(4)]
+  expect tracks_for(files, _ => rng.below(2) < share_piped) < 3 * series_count
+}
