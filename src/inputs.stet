@@ -124,7 +124,7 @@ fn read_header(kind: Kind, edit stream: io.Reader) -> Span {
 // Guesses from its first two rows whether a file has an edition's series together.
 fn mixes_series(edit stream: io.Reader) -> Bool {
   first = blocks.read_line(edit stream) else return false
-  name = first.cut(',').0
+  name = first[..sheet.end_of_cells(first, 1)]
   stream.fill(name.size + 1) > name.size and not stream.buffered().starts_with(concat([name, ","]))
 }
 

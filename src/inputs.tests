@@ -123,3 +123,10 @@ test "a series has only a few tracks, however its rows are ordered, split or pip
   share_piped = [0, 0, 1, 2][rng.below(4)]
   expect tracks_for(files, _ => rng.below(2) < share_piped) < 3 * series_count
 }
+
+test "a file's order is guessed from its first two names, commas and all" {
+  (second, is_mixed) = each(("0", false), ("1", true), ("01", true))
+  Fs.write_file("in", "\"GDP, region 0\",2024-02-15,\n\"GDP, region {second}\",2024-03-15,\n")
+  var stream = io.reader("in")
+  expect mixes_series(edit stream) == is_mixed
+}
