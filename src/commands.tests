@@ -7,6 +7,7 @@ import unix { FakeProcess, Process }
 import ./calendar
 import ./inputs { Input }
 import ./model { Options, Release }
+import ./pipes { Pipes }
 import ./plain/commands as plain
 import ./plain/sheets
 import ./samples
@@ -74,6 +75,18 @@ fn Trial.check_known(self) {
 }
 
 test "known agrees with the plain version" (seed: u64) { any_trial(seed, 30).check_known() }
+
+test "known agrees with the plain version when several inputs are pipes" (seed: u64) {
+  var rng = random.new(seed), trial = any_trial(seed, 30), piped = Pipes {}
+  for index, edit input in trial.request.inputs {
+    if input.path is none or rng.below(4) != 0 {
+      piped.waiting.push(trial.files[index].bytes)
+      input.path = none
+    }
+  }
+
+  with Stdin = take piped { trial.check_known() }
+}
 
 fn Trial.check_report(self, max_age: Size, significance: Significance) {
   expected = plain.revision_report(@files, @request.wanted, max_age, significance) catch e {

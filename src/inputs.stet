@@ -53,11 +53,14 @@ pub fn scan(kind: Kind, request: Request) -> (List<Scan>, (Spot, Problem)?) {
     every each in result.0 { each.is_sound(kind, request.wanted) }
   }
 
-  var scans = List<Scan>(), bad_header: (Spot, Problem)? = none, sources = Map<Size, Source>()
+  var bad_header: (Spot, Problem)? = none, sources = Map<Size, Source>()
   var by_series = List<Piece>(), by_edition = List<Piece>()
+
+  // The streams share a scanner, since each may have every series.
+  var streamed = Scanner(kind, request.wanted), parts = List<Part>()
   max_open = max_open_files()
   for index, input in request.inputs {
-    invariant every each in scans { each.is_sound(kind, request.wanted) }
+    invariant streamed.kind == kind and streamed.wanted == request.wanted
 
     var file = if input.path is some(path) { some(io.open(path)) } else { io.open_stdin() }
     stat = if file is some(open) { some(open.stat()) } else { none }
@@ -74,7 +77,7 @@ pub fn scan(kind: Kind, request: Request) -> (List<Scan>, (Spot, Problem)?) {
     }
 
     regular = regular_only(stat) else {
-      scans.push(scan_stream(Scanner(kind, request.wanted), columns, index, edit stream))
+      parts.push(scan_stream(edit streamed, columns, index, edit stream))
       if file is some(open) and stat is some(was) { check_unchanged(open, was) }
       continue
     }
@@ -90,6 +93,7 @@ pub fn scan(kind: Kind, request: Request) -> (List<Scan>, (Spot, Problem)?) {
     sources[index] = Source { file, stat: regular, size: piece.end, columns }
   }
 
+  var scans: List<Scan> = [Scan.of(parts, streamed)]
   jobs = plan.jobs(by_series, by_edition, cores.count(), request.block_bytes)
   scans.append(scan_jobs(kind, request, sources, jobs))
   for index, source in sources {
@@ -128,11 +132,12 @@ fn mixes_series(edit stream: io.Reader) -> Bool {
   stream.fill(name.size + 1) > name.size and not stream.buffered().starts_with(concat([name, ","]))
 }
 
-fn scan_stream(take rows: Scanner, columns: Span, file: Size, edit stream: io.Reader) -> Scan {
-  claim if succeeds { result.is_sound(old rows.kind, old rows.wanted) }
+fn scan_stream(edit rows: Scanner, columns: Span, file: Size, edit stream: io.Reader) -> Part {
+  claim rows.kind == old rows.kind and rows.wanted == old rows.wanted
 
+  first_row = rows.row
   blocks.read_stream(edit stream, (text, start, end) => rows.add_lines(columns, text, start, end))
-  Scan.of([Part { piece: Piece { file, start: 0, end: 0 }, first_row: 0, end_row: rows.row }], rows)
+  Part { piece: Piece { file, start: 0, end: 0 }, first_row, end_row: rows.row }
 }
 
 fn scan_jobs(kind: Kind, request: Request, sources: Map<Size, Source>, jobs: [Job]) -> List<Scan> {
