@@ -9,14 +9,14 @@ import ./buffer { slack }
 const line_ending = "\r\n"
 
 // Passes on the lines that start in `start..end`, of a file that had this size when it was opened.
-pub fn read_part(
+pub fn read_part<E>(
   file: io.File,
   size: Size,
   start: Size,
   end: Size,
   block_bytes: Size,
   edit text: List<u8>,
-  handle: fn([u8], Size, Size),
+  handle: fn([u8], Size, Size) fails E,
 ) {
   require 0 < start <= end <= size, block_bytes > 0
 

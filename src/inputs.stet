@@ -3,9 +3,11 @@ import cores
 import io
 import unix { Process }
 import ./blocks
+import ./census { Census, Scattered }
 import ./plan { Job, Piece }
 import ./scanner { Fault, Scanner, Track }
 import ./selection { Selection }
+import ./share { Share }
 import ./sheet { Kind, Problem }
 import ./span { Span }
 import ./survey
@@ -21,8 +23,8 @@ pub data Spot { file: Size, line: Size }
 
 pub Spot is Ordered
 
-// The rows that a scanner found in one piece.
-data Part { piece: Piece, first_row: Size, end_row: Size, first_line: Size = 0 }
+// The rows that a scanner found in one piece. Each share counts the piece's lines for itself.
+data Part { piece: Piece, share: Size = 0, first_row: Size, end_row: Size, first_line: Size = 0 }
 
 // Where in the input a scanner's rows came from.
 pub type Origins { parts: List<Part> }
@@ -95,7 +97,10 @@ pub fn scan(kind: Kind, request: Request) -> (List<Scan>, (Spot, Problem)?) {
 
   var scans: List<Scan> = [Scan.of(parts, streamed)]
   jobs = plan.jobs(by_series, by_edition, cores.count(), request.block_bytes)
-  scans.append(scan_jobs(kind, request, sources, jobs))
+  scans.append(scan_jobs(kind, request, sources, jobs) catch Scattered(_) {
+    scan_shares(kind, request, sources, (by_series + by_edition).sorted_by(piece => piece.file))
+  })
+
   for index, source in sources {
     with_open(source, request.inputs[index], file => check_unchanged(file, source.stat))
   }
@@ -145,10 +150,34 @@ fn scan_jobs(kind: Kind, request: Request, sources: Map<Size, Source>, jobs: [Jo
     every each in result { each.is_sound(kind, request.wanted) }
   }
 
-  cores.map(jobs, job => scan_job(kind, request, sources, job))
+  with Census = census.Count(jobs.size, jobs.sum(job => plan.total_size(job))) {
+    cores.map(jobs, job => {
+      scan_job(kind, request, sources, job, share.whole, (rows, known) => {
+        Census.add(rows.name_hashes(known))
+      })
+    })
+  }
 }
 
-fn scan_job(kind: Kind, request: Request, sources: Map<Size, Source>, job: Job) -> Scan {
+// Reads all the pieces again, when their rows weren't in the order that the plan expected.
+fn scan_shares(kind: Kind, request: Request, sources: Map<Size, Source>, all: Job) -> List<Scan> {
+  claim if succeeds {
+    every each in result { each.is_sound(kind, request.wanted) }
+  }
+
+  shares = share.for_cores(cores.count())
+  cores.map(shares, own => scan_job(kind, request, sources, all, own, (_, _) => {}))
+}
+
+// After each block, `watch` is given the scanner, and how many series it had met before.
+fn scan_job<E>(
+  kind: Kind,
+  request: Request,
+  sources: Map<Size, Source>,
+  job: Job,
+  own: Share,
+  watch: fn(Scanner, Size) fails E,
+) -> Scan {
   claim if succeeds { result.is_sound(kind, request.wanted) }
 
   var rows = Scanner(kind, request.wanted), parts = List<Part>(), text = List<u8>()
@@ -163,17 +192,21 @@ fn scan_job(kind: Kind, request: Request, sources: Map<Size, Source>, job: Job) 
         piece.end,
         request.block_bytes,
         edit text,
-        (block, start, end) => rows.add_lines(source.columns, block, start, end),
+        (block, start, end) => {
+          known = rows.series_count()
+          own.add_lines(edit rows, source.columns, block, start, end)
+          watch(rows, known)
+        },
       )
     })
 
-    parts.push(Part { piece, first_row, end_row: rows.row })
+    parts.push(Part { piece, share: own.index, first_row, end_row: rows.row })
   }
 
   Scan.of(parts, rows)
 }
 
-fn with_open(source: Source, input: Input, use: fn(io.File) fails io.Error) {
+fn with_open<E>(source: Source, input: Input, use: fn(io.File) fails E) {
   if source.file is some(file) { return use(file) }
   again = io.open(input.path else panic("standard input is kept open"))
   if not again.stat().is_same_file(source.stat) { fail again.error(:changed) }
@@ -189,11 +222,11 @@ fn number_lines(edit scans: [Scan]) {
     for at in 0..each.origins.parts.size { order.push((index, at)) }
   }
 
-  var lines_read = Map<Size, Size>()
+  var lines_read = Map<(Size, Size), Size>()
   order.sort_by_int(((index, at)) => scans[index].origins.parts[at].piece.start)
   for (index, at) in order {
     edit part = scans[index].origins.parts[at]
-    edit lines = lines_read.get_or_insert(part.piece.file, 1)
+    edit lines = lines_read.get_or_insert((part.piece.file, part.share), 1)
     part.first_line = lines + 1
     lines += part.end_row - part.first_row
   }

@@ -31,7 +31,7 @@ pub fn jobs(by_series: [Piece], by_edition: [Piece], cores: Size, block_bytes: S
   all
 }
 
-fn total_size(pieces: [Piece]) -> Size { pieces.sum(piece => piece.size()) }
+pub fn total_size(pieces: [Piece]) -> Size { pieces.sum(piece => piece.size()) }
 
 // Gives each job the same part of every piece.
 fn across(pieces: [Piece], count: Size) -> List<Job> {

@@ -1,4 +1,5 @@
 // Reads one core's share of the input's rows, and keeps a track for each series that it meets.
+import xxh
 import cpu/simd512
 import ./breaks
 import ./calendar { Month }
@@ -119,6 +120,17 @@ pub fn Scanner.add_lines(edit self, columns: Span, text: [u8], start: Size, end:
     :editions => @add_edition_lines(columns, text, start, end)
     :sheared => @add_sheared_lines(columns, text, start, end)
   }
+}
+
+// Counts a line that another scanner reads.
+pub fn Scanner.skip_line(edit self) { @row += 1 }
+
+// How many series it has met, including those that were left out.
+pub fn Scanner.series_count(self) -> Size { @cursors.size }
+
+// The hashes of their names, in the order in which it met them.
+pub fn Scanner.name_hashes(self, first: Size) -> List<u64> {
+  @cursors[first..].map(cursor => xxh.xxh64(cursor.label))
 }
 
 simd fn Scanner.add_edition_lines(edit self, columns: Span, text: [u8], start: Size, end: Size) {
