@@ -68,12 +68,12 @@ pub proof fn word_is_kept(bytes: [u8], others: [u8], at: Int, count: Int) {
 }
 
 // Makes room to write this many more bytes, with `slack` after them. It adds a little more, so that
-// most calls have nothing to do.
+// most calls have nothing to do, but not much, since every series may have a buffer at once.
 pub inline fn Buffer.make_room(edit self, count: Size) {
   claim @size == old @size and @extends(old self) and @size + count + slack <= @bytes.size
 
   needed = @size + count + slack
-  if needed > @bytes.size { @bytes.grow_to(needed + min(@size + 32, 512), 0) }
+  if needed > @bytes.size { @bytes.grow_to(needed + min(@size / 8 + 32, 512), 0) }
 }
 
 pub inline fn Buffer.add(edit self, more: [u8]) {
