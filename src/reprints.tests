@@ -61,3 +61,17 @@ test "merging puts the editions in order, and keeps every figure" (seed: u64) {
   expect replayed([merged(logs, Span { start: 0, end: width })])
     == replayed(logs).sorted_by(each => each.0.date)
 }
+
+// What the log takes for a row that it holds in full, and what the row took as text.
+fn logged_and_text_bytes(cells: [Figure]) -> (Int, Int) {
+  var log = Log()
+  log.add(Heading { ..origin, periods: Span { start: 0, end: cells.size } }, cells)
+  (log.buffer.size, cells.sum(figure => if figure == blank { 1 } else { ",{figure}".size }))
+}
+
+test "annual or quarterly figures take less room in the log than they did as text" {
+  step = each(12, 3)
+  cells = List.filled_by(469, at => if at % step == 0 { 2_500_000_000 + at } else { blank })
+  (logged, text) = logged_and_text_bytes(cells)
+  expect logged < text
+}
