@@ -75,3 +75,19 @@ test "annual or quarterly figures take less room in the log than they did as tex
   (logged, text) = logged_and_text_bytes(cells)
   expect logged < text
 }
+
+test "a row takes about half its text's size, wherever its blanks are" (seed: u64) {
+  var rng = random.new(seed), cells = List<Figure>()
+  least = 10.pow(rng.below(18))
+  for _ in 0..rng.below(5) {
+    (rarity, is_regular) = ([1, 2, 3, 12, 1000][rng.below(5)], rng.below(2) == 0)
+    for at in 0..rng.below(300) {
+      has_figure = if is_regular { at % rarity == 0 } else { rng.below(rarity) == 0 }
+      cells.push(if has_figure { least + rng.below(9 * least) } else { blank })
+    }
+  }
+
+  // At worst a figure takes two bytes for its four characters, and a quarter of a byte to find.
+  (logged, text) = logged_and_text_bytes(cells)
+  expect logged <= text * 5 / 8 + 64
+}
