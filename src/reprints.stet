@@ -7,17 +7,23 @@ import ./buffer { Buffer, low_part, prefetch_bytes, start_alike, word_at }
 import ./calendar { Month }
 import ./edition { Base, Edition }
 import ./figures { Figure, blank }
+import ./marks { cells_per_mark }
 import ./span { Position, Span }
 
 // How many bytes each of an edition's figures takes. The lowest number of that size is a blank.
 type Width = Int where 1 <= it <= 8
+
+// A sparse edition has marks, and then just the figures that aren't blank.
+data Layout { width: Width, is_sparse: Bool }
+
+const mark_width = 7
 
 // The periods before `kept` are as in the log's previous edition, those in `periods` have their
 // figures in the log, and all others are blank. `row` is where the input had the edition.
 pub data Heading { edition: Edition, row: Size, kept: Position, periods: Span }
   where kept <= periods.start
 
-pub type Reprint { pub readonly heading: Heading, width: Width, bytes: [u8] }
+pub type Reprint { pub readonly heading: Heading, layout: Layout, bytes: [u8] }
 
 pub inline fn Reprint.month(self) -> Month { @heading.edition.month() }
 
@@ -28,20 +34,52 @@ inline fn figure_in(word: u64, width: Width) -> Figure {
   if high == blank { blank } else { high >> spare_bits }
 }
 
+spec fn loaded(bytes: [u8], at: Int, width: Width) -> Figure {
+  opaque
+
+  claim blank <= result <= Int.max_value()
+
+  if 0 <= at <= bytes.size - 8 { figure_in(bytes.load_le64(at), width) } else { blank }
+}
+
+inline fn load(bytes: [u8], at: Int, width: Width) -> Figure {
+  claim result == loaded(bytes, at, width)
+
+  figure_in(bytes.load_le64(at), width)
+}
+
+inline fn Reprint.mark(self, at: Size) -> Int {
+  load(@bytes, at / cells_per_mark * mark_width, mark_width)
+}
+
+// Where a cell's figure is in the bytes, or would be if it had one.
+inline fn Reprint.offset(self, at: Size) -> Int {
+  if not @layout.is_sparse { return at * @layout.width }
+  marks.count_for(@heading.periods.size()) * mark_width
+    + marks.figures_before(@mark(at), at) * @layout.width
+}
+
 // What the log holds for one of the heading's periods.
 pub spec fn Reprint.logged(self, period: Int) -> Figure {
   opaque
 
   claim blank <= result <= Int.max_value()
 
-  at = (period - @heading.periods.start) * @width
-  if 0 <= at <= @bytes.size - 8 { figure_in(@bytes.load_le64(at), @width) } else { blank }
+  at = period - @heading.periods.start
+  if not @layout.is_sparse { return loaded(@bytes, at * @layout.width, @layout.width) }
+  if not (0 <= at <= Size.largest()) { return blank }
+  mark = loaded(@bytes, at / cells_per_mark * mark_width, mark_width)
+  if not marks.has_figure(mark, at) { return blank }
+  start = marks.count_for(@heading.periods.size()) * mark_width
+  loaded(@bytes, start + marks.figures_before(mark, at) * @layout.width, @layout.width)
 }
 
 pub inline fn Reprint.figure(self, period: Int) -> Figure {
   claim result == @logged(period)
 
-  figure_in(@bytes.load_le64((period - @heading.periods.start) * @width), @width)
+  at = period - @heading.periods.start
+  if @layout.is_sparse and not marks.has_figure(@mark(at), at) { return blank }
+  load(@bytes, @offset(at), @layout.width)
 }
 
 // The figure that one of these editions printed for a period, whether it changed or was kept.
@@ -66,7 +104,8 @@ const origin = Heading {
 }
 
 // A heading is usually short, and holds the small steps from the one before. The rest are long.
-// Both begin with a bit that says which, then the width and then the day.
+// Both begin with a bit that says which, then the width and then the day. Only a long one
+// can say that its edition is sparse.
 const short_bytes = 5
 const long_bytes = 21
 
@@ -147,14 +186,56 @@ pub inline fn Log.add(edit self, heading: Heading, cells: [Figure]) {
   claim @entries == old @entries + [Entry { heading, cells }]
 
   width = width_of(cells)
-  @buffer.make_room(long_bytes + width * cells.size)
-  add_heading(edit @buffer, @last, heading, width)
-  spec headed = @buffer
-  add_cells(edit @buffer, cells, width)
+  if is_worth_marking(cells, width) {
+    @write(heading, width, marks.of(cells), marks.without_blanks(cells), proof_only(cells))
+  } else {
+    @write(heading, width, [], cells, proof_only(cells))
+  }
+}
 
-  spec place = Place { start: old @buffer.size, cells: headed.size, end: @buffer.size, width }
+// Marks take time to follow, so they have to save a fifth of the cells as well as their own bytes.
+inline fn is_worth_marking(cells: [Figure], width: Width) -> Bool {
+  cost = long_bytes - short_bytes + marks.count_for(cells.size) * mark_width
+  if cells.size * width <= cost { return false }
+  blanks = cells.count(figure => figure == blank)
+  blanks * width > cost and 5 * blanks > cells.size
+}
+
+inline fn Log.write(
+  edit self,
+  heading: Heading,
+  width: Width,
+  all_marks: [Int],
+  stored: [Figure],
+  cells: ProofOnly<[Figure]>,
+) {
+  proved require cells.size == heading.periods.size(), stand_for(all_marks, stored, cells)
+  proved require every mark in all_marks { fits(mark, mark_width) }
+  proved require every figure in stored { fits(figure, width) }
+  claim @entries == old @entries + [Entry { heading, cells }]
+
+  layout = Layout { width, is_sparse: not all_marks.is_empty() }
+  @buffer.make_room(long_bytes + mark_width * all_marks.size + width * stored.size)
+  add_heading(edit @buffer, @last, heading, layout)
+  spec headed = @buffer
+  add_cells(edit @buffer, all_marks, mark_width)
+  spec marked = @buffer
+  add_cells(edit @buffer, stored, width)
+
+  spec place = Place {
+    start: old @buffer.size,
+    cells: headed.size,
+    end: @buffer.size,
+    layout,
+    all_marks,
+    stored,
+  }
+
   proof heading_is_kept(
-    headed.bytes, @buffer.bytes, place.start, place.cells, @last, heading, width,
+    headed.bytes, @buffer.bytes, place.start, place.cells, @last, heading, layout,
+  )
+  proof cells_are_kept(
+    marked.bytes, @buffer.bytes, place.cells, mark_width, all_marks, all_marks.size,
   )
   proof one_more_entry(old @buffer, @buffer, @entries, @places, Entry { heading, cells }, place)
   @entries = proof_only(@entries + [Entry { heading, cells }])
@@ -202,12 +283,13 @@ inline fn width_of(cells: [Figure]) -> Width {
   (bits.bit_width() + 7) / 8
 }
 
-inline fn add_heading(edit out: Buffer, last: Heading, heading: Heading, width: Width) {
+inline fn add_heading(edit out: Buffer, last: Heading, heading: Heading, layout: Layout) {
   claim out.extends(old out)
     and out.bytes.size == old out.bytes.size
     and out.size <= old out.size + long_bytes
-  claim has_heading(out.bytes, old out.size, out.size, last, heading, width)
+  claim has_heading(out.bytes, old out.size, out.size, last, heading, layout)
 
+  Layout { width, is_sparse } = layout
   Heading { edition: published, row, kept, periods } = heading
   common = ((width - 1) << 1) | (published.date.day << 4)
   months = u64.wrap(published.month() - last.edition.month() + 4)
@@ -215,7 +297,7 @@ inline fn add_heading(edit out: Buffer, last: Heading, heading: Heading, width: 
   rows = u64.wrap(row - last.row)
   count = u64(periods.size())
 
-  is_routine = published.base == last.edition.base and kept == periods.start
+  is_routine = published.base == last.edition.base and kept == periods.start and not is_sparse
   if is_routine and months < 8 and shift < 256 and count < 256 and rows < 4096 {
     word = u64(common) | (months << 9) | (shift << 12) | (count << 20) | (rows << 28)
     proof short_fields(word, width, published.date.day, months, shift, count, rows)
@@ -227,8 +309,8 @@ inline fn add_heading(edit out: Buffer, last: Heading, heading: Heading, width: 
     out.add_word(word, 5)
     spec begun = out.bytes
     proof buffer.word_is_loaded(begun, old out.size, 5)
-    places = u64(kept | (periods.start << 20) | (periods.end << 40))
-    proof place_fields(places, kept, periods.start, periods.end)
+    places = u64(kept | (periods.start << 20) | (periods.end << 40) | (Int(is_sparse) << 60))
+    proof place_fields(places, kept, periods.start, periods.end, is_sparse)
     out.add_word(places, 8)
     out.add_word(u64(row), 8)
     proof buffer.word_is_kept(begun, out.bytes, old out.size, 5)
@@ -291,11 +373,11 @@ pub fn Log.reprints(self) -> List<Reprint> {
 
     spec entry = @entries[all.size]
     spec place = @places[all.size]
-    prove has_heading(bytes, at, place.cells, last, entry.heading, place.width)
-    proof heading_is_loaded(bytes, at, place.cells, last, entry.heading, place.width)
+    prove has_heading(bytes, at, place.cells, last, entry.heading, place.layout)
+    proof heading_is_loaded(bytes, at, place.cells, last, entry.heading, place.layout)
     bytes.prefetch(at + prefetch_bytes)
     word = bytes.load_le64(at)
-    var kept = 0, end = 0
+    var kept = 0, end = 0, is_sparse = false
     if field(word, 0, 1) == 0 {
       month += field(word, 9, 3) - 4
       start += field(word, 12, 8) - 128
@@ -307,18 +389,19 @@ pub fn Log.reprints(self) -> List<Reprint> {
       base = time.Year.of(field(word, 26, 14) - 1)
       places = bytes.load_le64(at + 5)
       (kept, start, end) = (field(places, 0, 20), field(places, 20, 20), field(places, 40, 20))
+      is_sparse = field(places, 60, 1) == 1
       row = Int(bytes.load_le64(at + 13))
       at += long_bytes
     }
 
     date = Date { year: month / 12, month: month % 12 + 1, day: field(word, 4, 5) }
     heading = Heading { edition: Edition { date, base }, row, kept, periods: Span { start, end } }
-    width = field(word, 1, 3) + 1
-    prove heading == entry.heading and width == place.width and at == place.cells
-    reprint = Reprint { heading, width, bytes: bytes[at..] }
-    proof cells_are_loaded(reprint, bytes, at, entry)
+    layout = Layout { width: field(word, 1, 3) + 1, is_sparse }
+    prove heading == entry.heading and layout == place.layout and at == place.cells
+    reprint = Reprint { heading, layout, bytes: bytes[at..] }
+    proof cells_are_loaded(reprint, bytes, place, entry)
+    at += reprint.offset(end - start)
     all.push(reprint)
-    at += width * (end - start)
   }
 
   all

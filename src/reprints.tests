@@ -91,3 +91,22 @@ test "a row takes about half its text's size, wherever its blanks are" (seed: u6
   (logged, text) = logged_and_text_bytes(cells)
   expect logged <= text * 5 / 8 + 64
 }
+
+test "a row with many blanks reads back, and so does the one after it" (seed: u64) {
+  var rng = random.new(seed), log = Log(), rows = List<List<Figure>>()
+  for _ in 0..4 {
+    size = max(32 * rng.below(6) + [-1, 0, 1, rng.below(32)][rng.below(4)], 0)
+    (rarity, most) = ([1, 2, 12, 1000][rng.below(4)], 10.pow(rng.below(19)))
+    cells = List.filled_by(size, _ => {
+      if rng.below(rarity) == 0 { rng.below(2 * most) - most } else { blank }
+    })
+
+    log.add(Heading { ..origin, kept: 5, periods: Span { start: 5, end: 5 + size } }, cells)
+    rows.push(cells)
+  }
+
+  log.shrink()
+  expect log.reprints()
+      .map(each => List.filled_by(each.heading.periods.size(), at => each.figure(5 + at)))
+    == rows
+}

@@ -1,8 +1,25 @@
 // How a log's bytes hold its editions, and why they read back.
 part of reprints
 
-// Where an entry's heading starts, where its cells do, and where they end.
-spec data Place { start: Int, cells: Int, end: Int, width: Int }
+// Where an entry's heading starts, where its cells do, and where they end, and what was stored.
+spec data Place {
+  start: Int,
+  cells: Int,
+  end: Int,
+  layout: Layout,
+  all_marks: List<Int>,
+  stored: List<Figure>,
+}
+
+// Without marks, what's stored is the cells themselves.
+spec fn stand_for(all_marks: [Int], stored: [Figure], cells: [Figure]) -> Bool {
+  opaque
+
+  if all_marks.is_empty() { return stored == cells }
+  marks.are_marks(all_marks, cells)
+    and stored.size == marks.filled_in(cells, cells.size)
+    and marks.are_figures(stored, cells, cells.size)
+}
 
 spec fn heading_before(entries: [Entry], index: Int) -> Heading {
   if 0 < index <= entries.size { entries[index - 1].heading } else { origin }
@@ -20,13 +37,14 @@ spec fn spells(
   size: Int,
   last: Heading,
   heading: Heading,
-  width: Int,
+  layout: Layout,
 ) -> Bool {
   Heading { edition: published, kept, periods, .. } = heading
-  width == field(word, 1, 3) + 1
+  layout.width == field(word, 1, 3) + 1
     and published.date.day == field(word, 4, 5)
     and if field(word, 0, 1) == 0 {
       size == short_bytes
+        and not layout.is_sparse
         and published.month() == last.edition.month() + field(word, 9, 3) - 4
         and published.base == last.edition.base
         and periods.start == last.periods.start + field(word, 12, 8) - 128
@@ -40,6 +58,7 @@ spec fn spells(
         and kept == field(places, 0, 20)
         and periods.start == field(places, 20, 20)
         and periods.end == field(places, 40, 20)
+        and layout.is_sparse == (field(places, 60, 1) == 1)
         and heading.row == row
     }
 }
@@ -76,8 +95,9 @@ proof fn long_fields(word: u64, width: Width, day: Int, month: Month, base: Int)
   claim field(low, 9, 17) == month and field(low, 26, 14) == base
 }
 
-proof fn place_fields(word: u64, kept: Position, start: Position, end: Position) {
-  require word == kept | (start << 20) | (end << 40), kept <= start <= end
+proof fn place_fields(word: u64, kept: Position, start: Position, end: Position, is_sparse: Bool) {
+  require word == kept | (start << 20) | (end << 40) | (Int(is_sparse) << 60), kept <= start <= end
+  claim (field(word, 60, 1) == 1) == is_sparse
   claim field(word, 0, 20) == kept and field(word, 20, 20) == start and field(word, 40, 20) == end
 }
 
@@ -87,11 +107,11 @@ spec fn has_heading(
   end: Int,
   last: Heading,
   heading: Heading,
-  width: Int,
+  layout: Layout,
 ) -> Bool {
   opaque
 
-  claim if result { 1 <= width <= 8 and start < end }
+  claim if result { start < end }
 
   spells(
     word_at(bytes, start, 5),
@@ -100,7 +120,7 @@ spec fn has_heading(
     end - start,
     last,
     heading,
-    width,
+    layout,
   )
 }
 
@@ -111,10 +131,10 @@ proof fn heading_is_kept(
   end: Int,
   last: Heading,
   heading: Heading,
-  width: Int,
+  layout: Layout,
 ) {
-  require has_heading(bytes, start, end, last, heading, width), start_alike(bytes, others, end)
-  claim has_heading(others, start, end, last, heading, width)
+  require has_heading(bytes, start, end, last, heading, layout), start_alike(bytes, others, end)
+  claim has_heading(others, start, end, last, heading, layout)
 
   buffer.word_is_kept(bytes, others, start, 5)
 }
@@ -125,9 +145,9 @@ proof fn heading_is_loaded(
   end: Int,
   last: Heading,
   heading: Heading,
-  width: Int,
+  layout: Layout,
 ) {
-  require has_heading(bytes, start, end, last, heading, width), 0 <= start, end + 8 <= bytes.size
+  require has_heading(bytes, start, end, last, heading, layout), 0 <= start, end + 8 <= bytes.size
   claim spells(
     bytes.load_le64(start),
     word_at(bytes, start + 5, 8),
@@ -135,7 +155,7 @@ proof fn heading_is_loaded(
     end - start,
     last,
     heading,
-    width,
+    layout,
   )
   claim if end - start == long_bytes {
     word_at(bytes, start + 5, 8) == bytes.load_le64(start + 5)
@@ -200,27 +220,84 @@ proof fn cells_are_kept(
   }
 }
 
-proof fn cells_are_loaded(reprint: Reprint, bytes: [u8], start: Int, entry: Entry) {
-  require reprint.heading == entry.heading, entry.cells.size == entry.heading.periods.size()
-  require 0 <= start,
-    start + entry.cells.size * reprint.width + 8 <= bytes.size,
-    reprint.bytes == bytes[start..]
-  require has_cells(bytes, start, reprint.width, entry.cells, entry.cells.size)
+proof fn cell_is_loaded(
+  bytes: [u8],
+  from: Int,
+  start: Int,
+  width: Width,
+  cells: [Figure],
+  at: Int,
+) {
+  require has_cells(bytes, start, width, cells, cells.size), 0 <= at < cells.size
+  require 0 <= from <= start, start + cells.size * width + 8 <= bytes.size
+  claim loaded(bytes[from..], start - from + at * width, width) == cells[at]
+
+  prove 0 <= at * width <= cells.size * width
+
+  figure_is_loaded(bytes, start + at * width, width)
+}
+
+proof fn cells_are_loaded(reprint: Reprint, bytes: [u8], place: Place, entry: Entry) {
+  spec count = entry.cells.size
+
+  require reprint.heading == entry.heading, reprint.layout == place.layout
+  require has_body(bytes, place, entry), 0 <= place.cells, place.end + 8 <= bytes.size
+  require reprint.bytes == bytes[place.cells..]
+
   claim reprint.gives(entry)
+  claim not place.layout.is_sparse
+    or (place.all_marks.size == marks.count_for(count)
+      and place.stored.size == marks.figures_before(
+        loaded(reprint.bytes, count / cells_per_mark * mark_width, mark_width),
+        count,
+      ))
+  claim place.layout.is_sparse or place.stored.size == count
 
   Span { start: first, end } = entry.heading.periods
+  spec (width, start) = (place.layout.width, place.cells + place.all_marks.size * mark_width)
+  prove every at in 0..place.all_marks.size {
+    loaded(reprint.bytes, at * mark_width, mark_width) == place.all_marks[at]
+  } by {
+    cell_is_loaded(bytes, place.cells, place.cells, mark_width, place.all_marks, at)
+  }
+
   prove every period in first..end { reprint.logged(period) == entry.cells[period - first] } by {
-    spec at = (period - first) * reprint.width
-    figure_is_loaded(bytes, start + at, reprint.width)
+    spec at = period - first
+    if not place.layout.is_sparse {
+      cell_is_loaded(bytes, place.cells, start, width, place.stored, at)
+    } else {
+      spec mark = place.all_marks[at / cells_per_mark]
+      prove marks.is_right(mark, entry.cells, at)
+      prove loaded(reprint.bytes, at / cells_per_mark * mark_width, mark_width) == mark
+      if entry.cells[at] != blank {
+        cell_is_loaded(
+          bytes,
+          place.cells,
+          start,
+          width,
+          place.stored,
+          marks.filled_in(entry.cells, at),
+        )
+      }
+    }
   }
 }
 
+spec fn has_body(bytes: [u8], place: Place, entry: Entry) -> Bool {
+  Place { layout, all_marks, stored, .. } = place
+  start = place.cells + all_marks.size * mark_width
+  entry.cells.size == entry.heading.periods.size()
+    and layout.is_sparse == not all_marks.is_empty()
+    and stand_for(all_marks, stored, entry.cells)
+    and place.end == start + stored.size * layout.width
+    and place.end >= start
+    and has_cells(bytes, place.cells, mark_width, all_marks, all_marks.size)
+    and has_cells(bytes, start, layout.width, stored, stored.size)
+}
+
 spec fn has_entry(bytes: [u8], place: Place, last: Heading, entry: Entry) -> Bool {
-  has_heading(bytes, place.start, place.cells, last, entry.heading, place.width)
-    and entry.cells.size == entry.heading.periods.size()
-    and place.end == place.cells + entry.cells.size * place.width
-    and place.end >= place.cells
-    and has_cells(bytes, place.cells, place.width, entry.cells, entry.cells.size)
+  has_heading(bytes, place.start, place.cells, last, entry.heading, place.layout)
+    and has_body(bytes, place, entry)
 }
 
 spec fn has_entries(bytes: [u8], size: Int, entries: [Entry], places: [Place]) -> Bool {
@@ -254,11 +331,12 @@ proof fn entries_are_kept(before: Buffer, after: Buffer, entries: [Entry], place
       place.cells,
       heading_before(entries, index),
       entry.heading,
-      place.width,
+      place.layout,
     )
-    cells_are_kept(
-      before.bytes, after.bytes, place.cells, place.width, entry.cells, entry.cells.size,
-    )
+    Place { cells, layout, all_marks, stored, .. } = place
+    spec start = cells + all_marks.size * mark_width
+    cells_are_kept(before.bytes, after.bytes, cells, mark_width, all_marks, all_marks.size)
+    cells_are_kept(before.bytes, after.bytes, start, layout.width, stored, stored.size)
   }
 }
 
