@@ -133,6 +133,30 @@ test "unshear agrees with the plain version" (seed: u64) {
   Trial.of(edit rng, texts, faults).check_unshear()
 }
 
+// So many series are in so many jobs that the plan is given up.
+test "shuffled rows of many series give the plain version's answer, or its refusal" (seed: u64) {
+  var rng = random.new(seed), rows = List<Text>()
+  for month in 2..10 {
+    for number in 0..40 {
+      name = ["s{number}", "\"s{number}\"", "s{number} "][rng.below(3)]
+      rows.push("{name},2020-0{month}-15,2000,{rng.below(3)},{rng.below(3)}\n")
+    }
+  }
+
+  rng.shuffle(edit rows)
+  texts = rows.chunks([40, 320][rng.below(2)])
+    .map(chunk => "series,edition,base,2020-01,2020-02\n{chunk.join("")}")
+  faults = rng.below(3)
+  trial = Trial.of(edit rng, texts, faults)
+  request = Request { ..trial.request, wanted: Selection {}, block_bytes: 200 }
+  Trial { ..trial, request }.check_shear()
+
+  var sheared = Stdout.out.utf8_lossy().lines().map(line => "{line}\n")
+  if sheared.is_empty() { return }
+  rng.shuffle(edit sheared[1..])
+  Trial.of(edit rng, [sheared.join("")], 1).check_unshear()
+}
+
 fn month_after_may_1981(months: Int) -> Text { calendar.month_text(1981 * 12 + 4 + months) }
 
 // The runs of equal figures overlap in any way, and often just one passes through the missing

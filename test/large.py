@@ -113,6 +113,33 @@ for files, piped in (months, None), (["by_edition.csv"], None), (["-"], header +
     run("again.csv", "shear", *files, piped=piped)
     assert filecmp.cmp("sheared.csv", "again.csv", shallow=False)
 
+# Press releases of many series, whose rows are shuffled, so that all the cores meet the same ones.
+rng = random.Random(3)
+header = f"series,edition,base,{','.join(map(month_text, range(12)))}\n"
+lines = [
+    f'"GDP, {number}",{month_text(month)}-15,,{"," * (month - 1)}{number}{"," * (12 - month)}\n'
+    for number in range(20_000)
+    for month in range(1, 13)
+]
+shuffled = rng.sample(lines, len(lines))
+with open("shuffled.csv", "w") as file:
+    file.writelines([header] + shuffled)
+
+run("sheared.csv", "shear", "shuffled.csv")
+run("restored.csv", "unshear", "sheared.csv")
+assert sorted(open("restored.csv")) == sorted([header] + lines)
+
+# Annual figures, all of which every edition revises.
+with open("annual.csv", "w") as file:
+    file.write(f"series,edition,base,{','.join(map(month_text, range(PERIODS)))}\n")
+    for month in EDITIONS:
+        figures = (f"{2_500_000_000 + at + month}" * (at % 12 == 11) for at in range(month))
+        file.write(f"a,{month_text(month)}-15,,{','.join(figures)}{',' * (PERIODS - month)}\n")
+
+run("sheared.csv", "shear", "annual.csv")
+run("restored.csv", "unshear", "sheared.csv")
+assert filecmp.cmp("annual.csv", "restored.csv", shallow=False)
+
 # One series of five centuries, whose sheared table is written in many parts.
 rng = random.Random(2)
 with open("long.csv", "w") as file:
