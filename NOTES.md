@@ -1,7 +1,7 @@
 # Notes
 
 ## Open questions
-- Should `growth --carry` ever take a figure from another base year? The ticket names no exception, but that could count a change of base as a revision, against rule 4. So it takes none, even for a `pending` or `rebased` row. After a rebasing that doesn't reprint older figures, up to `--lag` new periods have no rate.
+- Should a no-break space be ignored outside a name's quotes? It's ignored at a name's ends "as a plain space is", but "any other text outside a cell's quotes is refused". So it's refused there, and ignored only inside the quotes or around a bare name.
 
 ## Rules that must always hold
 1. Shearing a table and shearing it back restores every integer and every blank, however long the series.
@@ -38,7 +38,7 @@
 - `unshear` refuses a figure that belongs to no listed edition.
 - Statistics are rounded to two places, with halves going away from zero.
 - Without `--carry`, `growth` takes both of a rate's figures from one edition. With it, one that the edition leaves blank, or has no column for, comes from the latest earlier edition that printed it, however long ago.
-- If that edition is on another base year, or its figure is zero or below, there's no rate, and no older figure is tried. Editions on another base that came between, and left the figure blank, don't matter.
+- If that edition is on another base year, or its figure is zero or below, there's no rate, even in a `pending` or `rebased` row, and no older figure is tried. Editions on another base that came between, and left the figure blank, don't matter.
 - A figure for a period after its edition's month is never carried. Once an edition of that month or later reprints it, it can be.
 - If a period's later edition has no rate, no other is tried.
 - `growth` rounds each rate before it's used, so a revision is the difference of the two rates as they're printed, and a rate that rounds to 0.00 is neither above nor below zero.
