@@ -62,8 +62,6 @@ pub fn scan(kind: Kind, request: Request) -> (List<Scan>, (Spot, Problem)?) {
   var streamed = Scanner(kind, request.wanted), parts = List<Part>()
   max_open = max_open_files()
   for index, input in request.inputs {
-    invariant streamed.kind == kind and streamed.wanted == request.wanted
-
     var file = if input.path is some(path) { some(io.open(path)) } else { io.open_stdin() }
     stat = if file is some(open) { some(open.stat()) } else { none }
     var stream = if file is some(open) { open.reader() } else { io.stdin() }

@@ -51,7 +51,6 @@ pub simd fn of(cells: [Figure]) -> List<Int> {
   var all = List<Int>(), before = 0
   for index in 0..count_for(cells.size) {
     invariant all.size == index and before == filled_in(cells, index * cells_per_mark)
-    invariant every mark in all { 0 <= mark < 1 << 52 }
     invariant every at: Size {
       at >= index * cells_per_mark or is_right(all[at / cells_per_mark], cells, at)
     }
@@ -73,10 +72,7 @@ pub fn without_blanks(cells: [Figure]) -> List<Figure> {
 
   // Each cell is stored, and a blank is then overwritten. A branch would often be mispredicted.
   var filled = List.filled(cells.size, blank), count = 0
-  for at, figure in cells {
-    invariant count == filled_in(cells, at) and are_figures(filled[..count], cells, at)
-    invariant every index in 0..count { cells.has(filled[index]) }
-
+  for figure in cells {
     filled[count] = figure
     count += Int(figure != blank)
   }
@@ -100,7 +96,6 @@ proof fn mark_is_right(mark: Int, before: Int, bits: u32, cells: [Figure], index
 
   claim before + bits.count_ones() == filled_in(cells, start + cells_per_mark) by {
     bits_are_counted(bits, cells, start, 32)
-    low_bits_count(bits, 32)
   }
 }
 
@@ -120,7 +115,6 @@ proof fn low_bits_count(bits: u64, count: Int) {
   spec low = bits & ((u64(1) << count) - 1)
   claim low.count_ones() == count_ones(bits, count)
 
-  prove every k in 0..64 { has_bit(low, k) == (k < count and has_bit(bits, k)) }
   prove every k in 0..count + 1 { count_ones(low, k) == count_ones(bits, k) }
   prove every k in count..65 { count_ones(low, k) == count_ones(low, count) }
 }

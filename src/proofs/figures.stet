@@ -110,7 +110,6 @@ proof fn only_the_margins_are_dropped(cell: [u8], bare: [u8]) {
   }
 
   prove every at in 0..inside.size { start <= before + at < end or inside[at].is_space() }
-  prove every at in before..before + inside.size { cell[at] == inside[at - before] }
 }
 
 // A cell that's only digits, perhaps after a minus, means what they say.

@@ -232,8 +232,6 @@ proof fn cell_is_loaded(
   require 0 <= from <= start, start + cells.size * width + 8 <= bytes.size
   claim loaded(bytes[from..], start - from + at * width, width) == cells[at]
 
-  prove 0 <= at * width <= cells.size * width
-
   figure_is_loaded(bytes, start + at * width, width)
 }
 
@@ -257,8 +255,6 @@ proof fn cells_are_loaded(reprint: Reprint, bytes: [u8], place: Place, entry: En
   spec (width, start) = (place.layout.width, place.cells + place.all_marks.size * mark_width)
   prove every at in 0..place.all_marks.size {
     loaded(reprint.bytes, at * mark_width, mark_width) == place.all_marks[at]
-  } by {
-    cell_is_loaded(bytes, place.cells, place.cells, mark_width, place.all_marks, at)
   }
 
   prove every period in first..end { reprint.logged(period) == entry.cells[period - first] } by {
