@@ -916,3 +916,165 @@ test "any other text outside a cell's quotes is refused" with scenarios {
     expect (result.exit_code, result.stdout) == (1, "")
   })
 }
+
+test "figures on one base are compared across an edition on another that left them blank"
+    with scenarios {
+  table = """
+    series,edition,base,2024-01,2024-02,2024-03
+    output,2024-02-15,2015,1000,,
+    output,2024-03-15,2015,1004,1010,
+    output,2024-05-15,2020,,,510
+    output,2024-06-14,2015,1003,1016,1020
+
+    """
+  with_tool(() => {
+    write_file("e.csv", table)
+    expect run_command("report e.csv --max-age 3") == printed("""
+      output: 4 editions, 2024-02-15 to 2024-06-14
+        Skipped: 2024-04
+        Base year: 2015, 2020 from 2024-05-15, 2015 from 2024-06-14
+        age            compared  up  down  median   mean  mean size  relative
+        2                     1   1     0   +4.00  +4.00       4.00     0.40%
+        over 3                2   1     1   +2.50  +2.50       3.50     0.35%
+        first to last         2   2     0   +4.50  +4.50       4.50     0.45%
+        First estimates show no clear lean: 2 revised up, 0 down, p = 0.5000.
+
+      First estimates lean in 0 of 1 series, at p <= 0.05.
+
+      """)
+  })
+}
+
+test "an edition that --base leaves out is sheared like a skipped one" with scenarios {
+  with_tool(() => {
+    write_file(
+      "e.csv",
+      """
+        series,edition,base,2024-01,2024-02,2024-03,2024-04
+        output,2024-02-15,2015,1000,,,
+        output,2024-03-15,2015,1004,1010,,
+        output,2024-05-15,2020,,,510,
+        output,2024-06-14,2015,1003,1016,1020,
+        output,2024-07-15,2015,1003,1016,1021,1030
+
+        """,
+    )
+    expect run_command("shear e.csv --base 2015 --as-of 2024-06-14") == printed("""
+      series,edition,base,period,1,2,3,4,5
+      output,2024-02-15,2015,,,,,,
+      output,2024-03-15,2015,,,,,,
+      output,2024-06-14,2015,,,,,,
+      output,,,2024-01,1000,1004,,,1003
+      output,,,2024-02,1010,,,1016,
+      output,,,2024-03,,,1020,,
+
+      """)
+  })
+}
+
+test "unshear joins files that have different ages, with their rows in any order" with scenarios {
+  with_tool(() => {
+    write_file(
+      "a.csv",
+      """
+        series,edition,base,period,-1,0,1
+        orders,2024-01-25,,,,,
+        orders,2024-02-25,,,,,
+        orders,,,2024-01,,100,102
+        orders,,,2024-02,108,9223372036854775807,
+
+        """,
+    )
+    write_file(
+      "b.csv",
+      """
+        series,edition,base,period,2
+        "trade, net",,,2024-03,-5
+        "trade, net",2024-05-08,2020,,
+
+        """,
+    )
+    expect run_command("unshear a.csv b.csv") == printed("""
+      series,edition,base,2024-01,2024-02,2024-03
+      orders,2024-01-25,,100,108,
+      orders,2024-02-25,,102,9223372036854775807,
+      "trade, net",2024-05-08,2020,,,-5
+
+      """)
+  })
+}
+
+test "a table may have a byte order mark, CR LF, empty lines and no last line ending"
+    with scenarios {
+  lines = [
+    "\u{feff}series,edition,base,2024-01,2024-02,2024-03,2024-04",
+    "jobs,2024-03-08,,NA,160,,170",
+    "",
+    "jobs,2024-02-08,,150,,,",
+  ]
+  with_tool(() => {
+    expect run_command("known -", input: lines.join("\r\n")) == printed("""
+      series,period,figure,edition,base,age
+      jobs,2024-01,150,2024-02-08,,1
+      jobs,2024-02,160,2024-03-08,,1
+      jobs,2024-04,170,2024-03-08,,-1
+
+      """)
+  })
+}
+
+test "a no-break space outside a name's quotes is refused" with scenarios {
+  with_tool(() => {
+    write_file(
+      "e.csv",
+      """
+        series,edition,base,2024-01,2024-02
+        GDP,2024-02-15,,10,
+        "GDP"\u{a0},2024-03-15,,11,12
+
+        """,
+    )
+    expect run_command("known e.csv")
+      == refused(1, "e.csv:3: there's text after a cell's closing quote")
+  })
+}
+
+test "in a row that's left out, a quote that's never closed only matters before a comma"
+    with scenarios {
+  with_tool(() => {
+    write_file(
+      "e.csv",
+      """
+        series,edition,base,2024-01,2024-02
+        a,2024-02-15,,10,
+        b,2024-02-15,,20,"21
+        b,2024-03-15,,"20,21
+
+        """,
+    )
+    expect run_command("known e.csv --series a") == refused(1, "e.csv:4: a quote isn't closed")
+  })
+}
+
+test "a later row's date is found among any other mistakes" with scenarios {
+  lines = [
+    `series,edition,base,2024-01,2024-02`,
+    `a,2024-02-15,,10,`,
+    `"b,2024-01-15,""x"""y, "2024-03-15" ,20x5,"1`,
+  ]
+  with_tool(() => {
+    write_file("e.csv", lines.join("\n") + "\n")
+    expect run_command("known e.csv --as-of 2024-02-29")
+      == printed("series,period,figure,edition,base,age\na,2024-01,10,2024-02-15,,1\n")
+  })
+}
+
+test "a second edition in a month is refused at its own file and line" with scenarios {
+  top = "series,edition,base,2024-01,2024-02\n"
+  with_tool(() => {
+    write_file("first.csv", "{top}a,2024-03-01,,10,11\n")
+    write_file("again.csv", "{top}b,2024-03-28,,5,6\na,2024-03-28,,10,12\n")
+    expect run_command("growth first.csv again.csv")
+      == refused(1, "again.csv:3: 'a' has two editions in 2024-03 (see first.csv:2)")
+  })
+}
