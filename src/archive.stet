@@ -1,7 +1,8 @@
 // Gathers the scans of the input into whole series, or refuses it for its first fault.
 import ./calendar
 import ./edition { Edition }
-import ./inputs { Origins, Request, Scan, Spot }
+import ./inputs { Request, Scan }
+import ./origins { Origins, Spot }
 import ./reprints { Reprint, are_chained, entries_in }
 import ./runs
 import ./scanner { Fault, Stage, Track }

@@ -4,6 +4,7 @@ import io
 import unix { Process }
 import ./blocks
 import ./census { Census, Scattered }
+import ./origins { Origins, Spot }
 import ./plan { Job, Piece }
 import ./scanner { Fault, Scanner, Track }
 import ./selection { Selection }
@@ -18,36 +19,20 @@ pub data Input { name: Text, path: Path? }
 // Tests use small blocks, so that a small input is cut in many places.
 pub data Request { inputs: List<Input>, wanted: Selection, block_bytes: Size = 128 * 1024 }
 
-// Spots are ordered as they come in the input.
-pub data Spot { file: Size, line: Size }
-
-pub Spot is Ordered
-
-// The rows that a scanner found in one piece. Each share counts the piece's lines for itself.
-data Part { piece: Piece, share: Size = 0, first_row: Size, end_row: Size, first_line: Size = 0 }
-
-// Where in the input a scanner's rows came from.
-pub type Origins { parts: List<Part> }
-
-pub fn Origins.spot(self, row: Size) -> Spot {
-  part = @parts[@parts.partition_point(each => each.end_row <= row)]
-  Spot { file: part.piece.file, line: part.first_line + row - part.first_row }
-}
-
 pub data Scan { origins: Origins, fault: Fault?, tracks: List<Box<Track>> }
 
 pub spec fn Scan.is_sound(self, kind: Kind, wanted: Selection) -> Bool {
   every track in @tracks { track.is_sound(kind, wanted) }
 }
 
-fn Scan.of(take parts: List<Part>, take rows: Scanner) -> Scan {
+fn Scan.of(take origins: Origins, take rows: Scanner) -> Scan {
   claim result.is_sound(old rows.kind, old rows.wanted)
 
-  Scan { origins: Origins { parts }, fault: rows.fault, tracks: rows.into_tracks() }
+  Scan { origins, fault: rows.fault, tracks: rows.into_tracks() }
 }
 
 // A regular file whose header has been read. If it isn't kept open, each piece opens it again.
-data Source { file: io.File?, stat: io.Stat, size: Size, columns: Span }
+data Source { file: io.File?, stat: io.Stat, body: Piece, columns: Span }
 
 // Returns the scans, and the first header that was refused.
 pub fn scan(kind: Kind, request: Request) -> (List<Scan>, (Spot, Problem)?) {
@@ -59,7 +44,7 @@ pub fn scan(kind: Kind, request: Request) -> (List<Scan>, (Spot, Problem)?) {
   var by_series = List<Piece>(), by_edition = List<Piece>()
 
   // The streams share a scanner, since each may have every series.
-  var streamed = Scanner(kind, request.wanted), parts = List<Part>()
+  var streamed = Scanner(kind, request.wanted), origins = Origins()
   max_open = max_open_files()
   for index, input in request.inputs {
     var file = if input.path is some(path) { some(io.open(path)) } else { io.open_stdin() }
@@ -77,7 +62,11 @@ pub fn scan(kind: Kind, request: Request) -> (List<Scan>, (Spot, Problem)?) {
     }
 
     regular = regular_only(stat) else {
-      parts.push(scan_stream(edit streamed, columns, index, edit stream))
+      blocks.read_stream(edit stream, (text, start, end) => {
+        streamed.add_lines(columns, text, start, end)
+      })
+
+      origins.add_part(index, streamed.row)
       if file is some(open) and stat is some(was) { check_unchanged(open, was) }
       continue
     }
@@ -90,20 +79,19 @@ pub fn scan(kind: Kind, request: Request) -> (List<Scan>, (Spot, Problem)?) {
     }
 
     if sources.size >= max_open and input.path is not none { file = none }
-    sources[index] = Source { file, stat: regular, size: piece.end, columns }
+    sources[index] = Source { file, stat: regular, body: piece, columns }
   }
 
-  var scans: List<Scan> = [Scan.of(parts, streamed)]
+  var scans: List<Scan> = [Scan.of(origins, streamed)]
   jobs = plan.jobs(by_series, by_edition, cores.count(), request.block_bytes)
   scans.append(scan_jobs(kind, request, sources, jobs) catch Scattered(_) {
-    scan_shares(kind, request, sources, (by_series + by_edition).sorted_by(piece => piece.file))
+    scan_shares(kind, request, sources)
   })
 
   for index, source in sources {
     with_open(source, request.inputs[index], file => check_unchanged(file, source.stat))
   }
 
-  number_lines(edit scans)
   (scans, bad_header)
 }
 
@@ -135,73 +123,99 @@ fn mixes_series(edit stream: io.Reader) -> Bool {
   stream.fill(name.size + 1) > name.size and not stream.buffered().starts_with(concat([name, ","]))
 }
 
-fn scan_stream(edit rows: Scanner, columns: Span, file: Size, edit stream: io.Reader) -> Part {
-  claim rows.kind == old rows.kind and rows.wanted == old rows.wanted
-
-  first_row = rows.row
-  blocks.read_stream(edit stream, (text, start, end) => rows.add_lines(columns, text, start, end))
-  Part { piece: Piece { file, start: 0, end: 0 }, first_row, end_row: rows.row }
-}
-
+// Returns a scan for each job. Fails if the jobs keep meeting the same series.
 fn scan_jobs(kind: Kind, request: Request, sources: Map<Size, Source>, jobs: [Job]) -> List<Scan> {
   claim if succeeds {
     every each in result { each.is_sound(kind, request.wanted) }
   }
 
-  with Census = census.Count(jobs.size, jobs.sum(job => plan.total_size(job))) {
-    cores.map(jobs, job => {
-      scan_job(kind, request, sources, job, share.whole, (rows, known) => {
-        Census.add(rows.name_hashes(known))
-      })
+  var scans = with Census = census.Count(jobs.size, jobs.sum(job => plan.total_size(job))) {
+    cores.map(jobs, job => scan_job(kind, request, sources, job))
+  }
+
+  number_lines(jobs, edit scans)
+  scans
+}
+
+fn scan_job(kind: Kind, request: Request, sources: Map<Size, Source>, job: Job) -> Scan {
+  claim if succeeds { result.is_sound(kind, request.wanted) }
+
+  var rows = Scanner(kind, request.wanted), origins = Origins(), text = List<u8>()
+  for piece in job {
+    read_piece(request, sources, piece, edit text, (columns, block, start, end) => {
+      known = rows.series_count()
+      rows.add_lines(columns, block, start, end)
+      Census.add(rows.name_hashes(known))
     })
+
+    origins.add_part(piece.file, rows.row)
+  }
+
+  Scan.of(origins, rows)
+}
+
+// A piece's first line isn't known until the pieces before it have been scanned.
+fn number_lines(jobs: [Job], edit scans: [Scan]) {
+  claim every index, each in scans { identical(each.tracks, (old scans)[index].tracks) }
+
+  var order = List<(Size, Size)>(), rows_by_file = Map<Size, Size>()
+  for index, job in jobs {
+    for part in 0..job.size { order.push((index, part)) }
+  }
+
+  order.sort_by_int(((index, part)) => jobs[index][part].start)
+  for (index, part) in order {
+    edit rows = rows_by_file.get_or_insert(jobs[index][part].file, 0)
+    scans[index].origins.move_down(part, rows)
+    rows += scans[index].origins.rows_in(part)
   }
 }
 
-// Reads all the pieces again, when their rows weren't in the order that the plan expected.
-fn scan_shares(kind: Kind, request: Request, sources: Map<Size, Source>, all: Job) -> List<Scan> {
+// Reads all the files again, when their rows weren't in the order that the plan expected.
+fn scan_shares(kind: Kind, request: Request, sources: Map<Size, Source>) -> List<Scan> {
   claim if succeeds {
     every each in result { each.is_sound(kind, request.wanted) }
   }
 
-  shares = share.for_cores(cores.count())
-  cores.map(shares, own => scan_job(kind, request, sources, all, own, (_, _) => {}))
+  cores.map(share.for_cores(cores.count()), own => scan_share(kind, request, sources, own))
 }
 
-// After each block, `watch` is given the scanner, and how many series it had met before.
-fn scan_job<E>(
-  kind: Kind,
-  request: Request,
-  sources: Map<Size, Source>,
-  job: Job,
-  own: Share,
-  watch: fn(Scanner, Size) fails E,
-) -> Scan {
+// A share counts every line of every file, so its lines need no numbering afterwards.
+fn scan_share(kind: Kind, request: Request, sources: Map<Size, Source>, own: Share) -> Scan {
   claim if succeeds { result.is_sound(kind, request.wanted) }
 
-  var rows = Scanner(kind, request.wanted), parts = List<Part>(), text = List<u8>()
-  for piece in job {
-    source = sources.get(piece.file) else panic("pieces are cut from sources")
-    first_row = rows.row
-    with_open(source, request.inputs[piece.file], file => {
-      blocks.read_part(
-        file,
-        source.size,
-        piece.start,
-        piece.end,
-        request.block_bytes,
-        edit text,
-        (block, start, end) => {
-          known = rows.series_count()
-          own.add_lines(edit rows, source.columns, block, start, end)
-          watch(rows, known)
-        },
-      )
+  var rows = Scanner(kind, request.wanted), origins = Origins(), text = List<u8>()
+  for index, source in sources {
+    read_piece(request, sources, source.body, edit text, (columns, block, start, end) => {
+      own.add_lines(edit rows, columns, block, start, end)
     })
 
-    parts.push(Part { piece, share: own.index, first_row, end_row: rows.row })
+    origins.add_part(index, rows.row)
   }
 
-  Scan.of(parts, rows)
+  Scan.of(origins, rows)
+}
+
+// Passes on a piece's lines as the module `blocks` does, with their file's columns.
+fn read_piece<E>(
+  request: Request,
+  sources: Map<Size, Source>,
+  piece: Piece,
+  edit text: List<u8>,
+  handle: fn(Span, [u8], Size, Size) fails E,
+) {
+  source = sources.get(piece.file) else panic("pieces are cut from sources")
+  with_open(source, request.inputs[piece.file], file => {
+    blocks.read_part(
+      file,
+      source.body.end,
+      piece.start,
+      piece.end,
+      request.block_bytes,
+      edit text,
+      (block, start, end) => handle(source.columns, block, start, end),
+    )
+  })
 }
 
 fn with_open<E>(source: Source, input: Input, use: fn(io.File) fails E) {
@@ -209,23 +223,4 @@ fn with_open<E>(source: Source, input: Input, use: fn(io.File) fails E) {
   again = io.open(input.path else panic("standard input is kept open"))
   if not again.stat().is_same_file(source.stat) { fail again.error(:changed) }
   use(again)
-}
-
-// A piece's first line isn't known until the pieces before it have been scanned.
-fn number_lines(edit scans: [Scan]) {
-  claim every index, each in scans { identical(each.tracks, (old scans)[index].tracks) }
-
-  var order = List<(Size, Size)>()
-  for index, each in scans {
-    for at in 0..each.origins.parts.size { order.push((index, at)) }
-  }
-
-  var lines_read = Map<(Size, Size), Size>()
-  order.sort_by_int(((index, at)) => scans[index].origins.parts[at].piece.start)
-  for (index, at) in order {
-    edit part = scans[index].origins.parts[at]
-    edit lines = lines_read.get_or_insert((part.piece.file, part.share), 1)
-    part.first_line = lines + 1
-    lines += part.end_row - part.first_row
-  }
 }

@@ -33,7 +33,13 @@ test "each row's place is known, in a pipe, an open file or one that was opened 
 
 test "a file that was replaced since its header was read is refused" {
   Fs.write_file("in", text)
-  source = Source { file: none, stat: io.open("in").stat(), size: text.size, columns: span.empty }
+  source = Source {
+    file: none,
+    stat: io.open("in").stat(),
+    body: Piece { file: 0, start: 0, end: text.size },
+    columns: span.empty,
+  }
+
   io.save("in", text)
   expect with_open(source, Input { name: "in", path: "in" }, _ => {}) fails io.Error {
     reason: :changed,

@@ -8,8 +8,6 @@ import ./span { Span }
 
 pub data Share { index: Size, count: Size } where index < count
 
-pub const whole = Share { index: 0, count: 1 }
-
 // With more, a job would spend nearly all its time on the others' rows.
 const most_shares = 8
 
