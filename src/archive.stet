@@ -1,9 +1,10 @@
 // Gathers the scans of the input into whole series, or refuses it for its first fault.
 import ./calendar
 import ./edition { Edition }
-import ./inputs { Request, Scan }
+import ./inputs { Scan }
 import ./origins { Origins, Spot }
 import ./reprints { Reprint, are_chained, entries_in }
+import ./request { Request }
 import ./runs
 import ./scanner { Fault, Stage, Track }
 import ./selection { Selection }

@@ -1,6 +1,6 @@
 import system { FakeDisk, FakeStdin }
 import unix { FakeProcess, Process }
-import ./inputs { Input }
+import ./request { Input }
 import ./selection { Selection }
 
 with Fs, Disk, FileInfo, FileControl = FakeDisk.new(), Stdin = FakeStdin.new("")

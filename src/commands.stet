@@ -6,10 +6,10 @@ import ./buffer { Buffer }
 import ./by_age
 import ./by_edition
 import ./growth { Summary }
-import ./inputs { Request }
 import ./known
 import ./lean { Significance }
 import ./report { Flag }
+import ./request { Request }
 import ./screen { Threshold }
 import ./selection
 import ./sheet { InputError, Kind }

@@ -5,7 +5,7 @@ import system { FakeDisk, FakeStdin, FakeStdout }
 import time { Date, Year }
 import unix { FakeProcess, Process }
 import ./calendar
-import ./inputs { Input }
+import ./request { Input }
 import ./model { Options, Release }
 import ./pipes { Pipes }
 import ./plain/commands as plain

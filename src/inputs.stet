@@ -1,23 +1,16 @@
-// Opens the input and scans it: files on all cores, and pipes as their lines arrive.
+// Scans the input: streams as their lines arrive, and then regular files on all cores.
 import cores
-import io
-import unix { Process }
 import ./blocks
 import ./census { Census, Scattered }
 import ./origins { Origins, Spot }
-import ./plan { Job, Piece }
+import ./plan { Job }
+import ./request { Request }
 import ./scanner { Fault, Scanner, Track }
 import ./selection { Selection }
 import ./share { Share }
 import ./sheet { Kind, Problem }
-import ./span { Span }
-import ./survey
-
-// The path is none for standard input.
-pub data Input { name: Text, path: Path? }
-
-// Tests use small blocks, so that a small input is cut in many places.
-pub data Request { inputs: List<Input>, wanted: Selection, block_bytes: Size = 128 * 1024 }
+import ./sources { Sources }
+import ./survey { Survey }
 
 pub data Scan { origins: Origins, fault: Fault?, tracks: List<Box<Track>> }
 
@@ -31,104 +24,40 @@ fn Scan.of(take origins: Origins, take rows: Scanner) -> Scan {
   Scan { origins, fault: rows.fault, tracks: rows.into_tracks() }
 }
 
-// A regular file whose header has been read. If it isn't kept open, each piece opens it again.
-data Source { file: io.File?, stat: io.Stat, body: Piece, columns: Span }
-
 // Returns the scans, and the first header that was refused.
 pub fn scan(kind: Kind, request: Request) -> (List<Scan>, (Spot, Problem)?) {
   claim if succeeds {
     every each in result.0 { each.is_sound(kind, request.wanted) }
   }
 
-  var bad_header: (Spot, Problem)? = none, sources = Map<Size, Source>()
-  var by_series = List<Piece>(), by_edition = List<Piece>()
-
   // The streams share a scanner, since each may have every series.
   var streamed = Scanner(kind, request.wanted), origins = Origins()
-  max_open = max_open_files()
-  for index, input in request.inputs {
-    var file = if input.path is some(path) { some(io.open(path)) } else { io.open_stdin() }
-    stat = if file is some(open) { some(open.stat()) } else { none }
-    var stream = if file is some(open) { open.reader() } else { io.stdin() }
-    columns = read_header(kind, edit stream) catch Problem(problem) {
-      if bad_header is none { bad_header = (Spot { file: index, line: 1 }, problem) }
+  sources = Sources.open(kind, request, (index, columns, edit stream) => {
+    blocks.read_stream(edit stream, (text, start, end) => {
+      streamed.add_lines(columns, text, start, end)
+    })
 
-      // A pipe's writer is left to finish.
-      if regular_only(stat) is none {
-        blocks.read_stream(edit stream, (_, _, _) => {})
-      }
-
-      continue
-    }
-
-    regular = regular_only(stat) else {
-      blocks.read_stream(edit stream, (text, start, end) => {
-        streamed.add_lines(columns, text, start, end)
-      })
-
-      origins.add_part(index, streamed.row)
-      if file is some(open) and stat is some(was) { check_unchanged(open, was) }
-      continue
-    }
-
-    piece = Piece { file: index, start: stream.position(), end: stream.size() else regular.size }
-    if mixes_series(edit stream) and file is some(open) {
-      by_edition.append(survey.editions_in(open, piece, request.block_bytes))
-    } else {
-      by_series.push(piece)
-    }
-
-    if sources.size >= max_open and input.path is not none { file = none }
-    sources[index] = Source { file, stat: regular, body: piece, columns }
-  }
+    origins.add_part(index, streamed.row)
+  })
 
   var scans: List<Scan> = [Scan.of(origins, streamed)]
-  jobs = plan.jobs(by_series, by_edition, cores.count(), request.block_bytes)
-  scans.append(scan_jobs(kind, request, sources, jobs) catch Scattered(_) {
+  scans.append(scan_jobs(kind, request, sources) catch Scattered(_) {
     scan_shares(kind, request, sources)
   })
 
-  for index, source in sources {
-    with_open(source, request.inputs[index], file => check_unchanged(file, source.stat))
-  }
-
-  (scans, bad_header)
+  sources.check_unchanged()
+  (scans, sources.first_bad_header)
 }
 
-// Leaves enough descriptors for the cores, and for the files that they open.
-fn max_open_files() -> Int {
-  :ok(limit, _) = Process.resource_limit(:files) else return 0
-  limit / 2 - 4 * cores.count()
-}
-
-// Returns none for a pipe, a device or a file that reports no size, which have to be read in order.
-fn regular_only(stat: io.Stat?) -> io.Stat? {
-  if stat is some(found) and found.kind is :file and found.size > 0 { stat } else { none }
-}
-
-// A file's header and blocks are read at different times, so they only belong together if it's
-// still as it was before the first of them.
-fn check_unchanged(file: io.File, was: io.Stat) {
-  if was.kind is :file and file.stat() != was { fail file.error(:changed) }
-}
-
-fn read_header(kind: Kind, edit stream: io.Reader) -> Span {
-  sheet.parse_header(kind, blocks.read_line(edit stream) else fail Problem("the file is empty"))
-}
-
-// Guesses from its first two rows whether a file has an edition's series together.
-fn mixes_series(edit stream: io.Reader) -> Bool {
-  first = blocks.read_line(edit stream) else return false
-  name = first[..sheet.end_of_cells(first, 1)]
-  stream.fill(name.size + 1) > name.size and not stream.buffered().starts_with(concat([name, ","]))
-}
-
-// Returns a scan for each job. Fails if the jobs keep meeting the same series.
-fn scan_jobs(kind: Kind, request: Request, sources: Map<Size, Source>, jobs: [Job]) -> List<Scan> {
+// Divides the files among jobs by their likely order. Fails if the jobs keep meeting the same
+// series.
+fn scan_jobs(kind: Kind, request: Request, sources: Sources) -> List<Scan> {
   claim if succeeds {
     every each in result { each.is_sound(kind, request.wanted) }
   }
 
+  Survey { by_series, by_edition } = sources.survey
+  jobs = plan.jobs(by_series, by_edition, cores.count(), request.block_bytes)
   var scans = with Census = census.Count(jobs.size, jobs.sum(job => plan.total_size(job))) {
     cores.map(jobs, job => scan_job(kind, request, sources, job))
   }
@@ -137,12 +66,12 @@ fn scan_jobs(kind: Kind, request: Request, sources: Map<Size, Source>, jobs: [Jo
   scans
 }
 
-fn scan_job(kind: Kind, request: Request, sources: Map<Size, Source>, job: Job) -> Scan {
+fn scan_job(kind: Kind, request: Request, sources: Sources, job: Job) -> Scan {
   claim if succeeds { result.is_sound(kind, request.wanted) }
 
   var rows = Scanner(kind, request.wanted), origins = Origins(), text = List<u8>()
   for piece in job {
-    read_piece(request, sources, piece, edit text, (columns, block, start, end) => {
+    sources.read(piece, edit text, (columns, block, start, end) => {
       known = rows.series_count()
       rows.add_lines(columns, block, start, end)
       Census.add(rows.name_hashes(known))
@@ -172,7 +101,7 @@ fn number_lines(jobs: [Job], edit scans: [Scan]) {
 }
 
 // Reads all the files again, when their rows weren't in the order that the plan expected.
-fn scan_shares(kind: Kind, request: Request, sources: Map<Size, Source>) -> List<Scan> {
+fn scan_shares(kind: Kind, request: Request, sources: Sources) -> List<Scan> {
   claim if succeeds {
     every each in result { each.is_sound(kind, request.wanted) }
   }
@@ -181,46 +110,17 @@ fn scan_shares(kind: Kind, request: Request, sources: Map<Size, Source>) -> List
 }
 
 // A share counts every line of every file, so its lines need no numbering afterwards.
-fn scan_share(kind: Kind, request: Request, sources: Map<Size, Source>, own: Share) -> Scan {
+fn scan_share(kind: Kind, request: Request, sources: Sources, own: Share) -> Scan {
   claim if succeeds { result.is_sound(kind, request.wanted) }
 
   var rows = Scanner(kind, request.wanted), origins = Origins(), text = List<u8>()
-  for index, source in sources {
-    read_piece(request, sources, source.body, edit text, (columns, block, start, end) => {
+  for body in sources.bodies() {
+    sources.read(body, edit text, (columns, block, start, end) => {
       own.add_lines(edit rows, columns, block, start, end)
     })
 
-    origins.add_part(index, rows.row)
+    origins.add_part(body.file, rows.row)
   }
 
   Scan.of(origins, rows)
-}
-
-// Passes on a piece's lines as the module `blocks` does, with their file's columns.
-fn read_piece<E>(
-  request: Request,
-  sources: Map<Size, Source>,
-  piece: Piece,
-  edit text: List<u8>,
-  handle: fn(Span, [u8], Size, Size) fails E,
-) {
-  source = sources.get(piece.file) else panic("pieces are cut from sources")
-  with_open(source, request.inputs[piece.file], file => {
-    blocks.read_part(
-      file,
-      source.body.end,
-      piece.start,
-      piece.end,
-      request.block_bytes,
-      edit text,
-      (block, start, end) => handle(source.columns, block, start, end),
-    )
-  })
-}
-
-fn with_open<E>(source: Source, input: Input, use: fn(io.File) fails E) {
-  if source.file is some(file) { return use(file) }
-  again = io.open(input.path else panic("standard input is kept open"))
-  if not again.stat().is_same_file(source.stat) { fail again.error(:changed) }
-  use(again)
 }

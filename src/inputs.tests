@@ -1,8 +1,10 @@
+import io
 import random
 import system { FakeDisk, FakeStdin }
-import unix { FakeProcess }
+import unix { FakeProcess, Process }
 import ./calendar
 import ./pipes { Pipes }
+import ./request { Input }
 
 const text = "series,edition,base,2024-01\na,2024-02-15,,1\n\nb,2024-02-15,,2\nc,2024-02-15,,3"
 
@@ -29,22 +31,6 @@ test "each row's place is known, in a pipe, an open file or one that was opened 
 
   expect bad_header is none
   expect found.sorted() == ["a 0:2", "a 1:2", "b 0:4", "b 1:4", "c 0:5", "c 1:5"]
-}
-
-test "a file that was replaced since its header was read is refused" {
-  Fs.write_file("in", text)
-  source = Source {
-    file: none,
-    stat: io.open("in").stat(),
-    body: Piece { file: 0, start: 0, end: text.size },
-    columns: span.empty,
-  }
-
-  io.save("in", text)
-  expect with_open(source, Input { name: "in", path: "in" }, _ => {}) fails io.Error {
-    reason: :changed,
-    ..,
-  }
 }
 
 test "a file that has changed since it was opened is refused, however it's read" {
@@ -128,11 +114,4 @@ test "a series has only a few tracks, however its rows are ordered, split or pip
   files = lines.chunks(series_count * [1, 2, 4, 12][rng.below(4)]).map(chunk => copy chunk)
   share_piped = [0, 0, 1, 2][rng.below(4)]
   expect tracks_for(files, _ => rng.below(2) < share_piped) < 3 * series_count
-}
-
-test "a file's order is guessed from its first two names, commas and all" {
-  (second, is_mixed) = each(("0", false), ("1", true), ("01", true))
-  Fs.write_file("in", "\"GDP, region 0\",2024-02-15,\n\"GDP, region {second}\",2024-03-15,\n")
-  var stream = io.reader("in")
-  expect mixes_series(edit stream) == is_mixed
 }

@@ -3,8 +3,8 @@ import cli
 import io
 import system
 import ./commands
-import ./inputs { Request }
 import ./lean { Significance }
+import ./request { Input, Request }
 import ./screen { Threshold }
 import ./selection { Selection }
 import ./sheet { InputError }
@@ -45,28 +45,25 @@ GrowthOptions is cli.Cli {
   lag as "--lag MONTHS", after as "--after MONTHS", significance as "--significance P"
 }
 
-fn request(files: Files, wanted: Selection) -> Request {
-  Request {
-    inputs: files.map(file => inputs.Input { name: file.text(), path: file.path() }),
-    wanted,
-  }
+fn request_for(files: Files, wanted: Selection) -> Request {
+  Request { inputs: files.map(file => Input { name: file.text(), path: file.path() }), wanted }
 }
 
 fn run(command: Command) {
   match command {
     :report(files, wanted, options) =>
-      commands.revision_report(request(files, wanted), options.max_age, options.significance)
+      commands.revision_report(request_for(files, wanted), options.max_age, options.significance)
     :growth(files, wanted, options) => {
       timing = Timing { lag: options.lag, after: options.after, carry: options.carry }
       if options.detail {
-        commands.growth_details(request(files, wanted), timing)
+        commands.growth_details(request_for(files, wanted), timing)
       } else {
-        commands.growth_summary(request(files, wanted), timing, options.significance)
+        commands.growth_summary(request_for(files, wanted), timing, options.significance)
       }
     }
-    :known(files, wanted) => commands.latest_figures(request(files, wanted))
-    :shear(files, wanted) => commands.shear(request(files, wanted))
-    :unshear(files) => commands.unshear(request(files, Selection {}))
+    :known(files, wanted) => commands.latest_figures(request_for(files, wanted))
+    :shear(files, wanted) => commands.shear(request_for(files, wanted))
+    :unshear(files) => commands.unshear(request_for(files, Selection {}))
   }
 }
 

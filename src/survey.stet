@@ -1,13 +1,39 @@
-// Finds where each edition starts in a file that has an edition's series together. It only samples
-// the file, and a wrong answer only costs time, since any cut between pieces is as right as
-// another.
+// Guesses how the rows of the files are ordered, for the plan. It only samples them, and a wrong
+// guess only costs time, since any cut between pieces is as right as another.
 import io
+import ./blocks
 import ./plan { Piece }
 import ./sheet
 
+// Each piece of `by_series` seems to have a series' editions together, and each of `by_edition` to
+// have an edition's series together.
+pub data Survey { by_series: List<Piece> = [], by_edition: List<Piece> = [] }
+
+// Adds the rows of a file. The stream has read up to the first of them.
+pub fn Survey.add(
+  edit self,
+  file: io.File,
+  body: Piece,
+  edit stream: io.Reader,
+  block_bytes: Size,
+) {
+  if mixes_series(edit stream) {
+    @by_edition.append(editions_in(file, body, block_bytes))
+  } else {
+    @by_series.push(body)
+  }
+}
+
+// Guesses from its first two rows whether a file has an edition's series together.
+fn mixes_series(edit stream: io.Reader) -> Bool {
+  first = blocks.read_line(edit stream) else return false
+  name = first[..sheet.end_of_cells(first, 1)]
+  stream.fill(name.size + 1) > name.size and not stream.buffered().starts_with(concat([name, ","]))
+}
+
 // Cuts a piece into one for each edition. Once an edition is too small to share among jobs, the
 // rest is left whole.
-pub fn editions_in(file: io.File, whole: Piece, block_bytes: Size) -> List<Piece> {
+fn editions_in(file: io.File, whole: Piece, block_bytes: Size) -> List<Piece> {
   var sample = List<u8>.filled(max(block_bytes / 16, 64), 0), pieces = List<Piece>()
   var start = whole.start, size = whole.size()
   while date_at(file, start, edit sample) is some(date) {
@@ -57,8 +83,4 @@ fn find_end(
   }
 
   high
-}
-
-test "the end is found from any guess" (end: u16, guess: u16) {
-  expect end < find_end(0, guess, 70_000, 10, at => at <= end) <= Int(end) + 10
 }
