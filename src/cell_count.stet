@@ -1,6 +1,7 @@
 // Counts the cells of a row whose figures aren't read. It takes text as the module `figures` does.
 import masks
 import ./figures { block_bytes, matches }
+import ./quoting
 import ./sheet { Kind, Problem }
 import ./span { Span }
 
@@ -40,16 +41,12 @@ pub fn problem(kind: Kind, columns: Span, text: [u8], start: Size) -> Problem? {
   if found == columns.size() { none } else { kind.wrong_count(kind.label_count + found, columns) }
 }
 
-// Each cell has a comma before it, and a quote only hides commas if it opens its cell. If one is
-// never closed, there's no telling what the commas after it mean.
+// Each cell has a comma before it. Returns none if there's no telling where one ends.
 fn count_in(cells: [u8]) -> Size? {
   var rest = cells, count = 0
   while rest.cut(',').1 is some(cell) {
     count += 1
-    rest = cell.trim_start()
-    while rest.strip_prefix("\"") is some(quoted) {
-      rest = quoted.cut('"').1 else return if quoted.has(',') { none } else { count }
-    }
+    rest = try quoting.after_cell(cell)
   }
 
   count

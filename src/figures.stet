@@ -247,7 +247,8 @@ pub fn rest_of_line(text: [u8], start: Size) -> [u8] {
   line.strip_suffix("\r") else line
 }
 
-// Says why a row's figures, which begin at `start`, couldn't be read.
+// Says why a row's figures, which begin at `start`, couldn't be read. Every comma ends a cell
+// here, even in quotes, as it did for the reader. The module `quoting` compares the rules.
 pub fn problem(kind: Kind, columns: Span, text: [u8], start: Size) -> Problem {
   cells = rest_of_line(text, start).split(',').list()
   found = cells.size - 1

@@ -50,6 +50,11 @@ test "empty cells are counted up to a figure or the end of the line" {
   }
 }
 
+test "a comma in a figure's quotes is counted as the end of a cell" {
+  expect problem(:editions, Span.only(1), padded(`,"1,000"`), 0).message
+    == "the row has 5 cells, but the header has 4"
+}
+
 test "a wrong number of cells is reported before a bad figure" {
   text = padded(",1,x")
   expect problem(:sheared, Span { start: 1, end: 3 }, text, 0).message

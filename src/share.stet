@@ -2,8 +2,8 @@
 // are. Each job has to pass over the whole input, so it's slower than a plan that fits.
 import xxh
 import ./figures
+import ./quoting
 import ./scanner { Scanner }
-import ./sheet
 import ./span { Span }
 
 pub data Share { index: Size, count: Size } where index < count
@@ -38,5 +38,5 @@ pub simd fn Share.add_lines(
 }
 
 fn Share.has(self, line: [u8]) -> Bool {
-  xxh.xxh64(line[..sheet.end_of_cells(line, 1)]) % u64(@count) == u64(@index)
+  xxh.xxh64(line[..quoting.end_of_cells(line, 1)]) % u64(@count) == u64(@index)
 }

@@ -3,6 +3,7 @@
 import csv
 import time { Date }
 import ./calendar
+import ./quoting
 import ./span { Position, Span, calendar_months }
 
 pub table Kind | labels: Str                  | label_count: Size | heading: Str {
@@ -56,6 +57,8 @@ pub fn Kind.not_an_integer(self, column: Position) -> Problem {
   Problem("the figure under {@heading_text(column)} isn't an integer below 2^63 in size")
 }
 
+// The CSV reader refuses spaces outside a cell's quotes. Taking them out means copying the line,
+// and few lines have any, so that's only done once a line has failed as it stands.
 fn split_cells(text: [u8]) -> List<Text> {
   line = text.utf8() else fail Problem("the line isn't UTF-8")
   split_strictly(line) catch _ { split_strictly(without_spaces_around_quotes(line)) }
@@ -73,23 +76,11 @@ const byte_order_mark = "\u{feff}"
 fn without_spaces_around_quotes(line: Str) -> Text {
   var rest = line.trim_prefix(byte_order_mark), cells = List<Str>()
   loop {
-    cell = rest[..end_of_cells(rest, 1)]
+    cell = rest[..quoting.end_of_cells(rest, 1)]
     bare = cell.trim_chars(" ")
     cells.push(if bare.starts_with("\"") { bare } else { cell })
     rest = rest[cell.size..].strip_prefix(",") else return cells.join(",")
   }
-}
-
-// Where the first `count` cells of a line end.
-pub fn end_of_cells(line: [u8], count: Size) -> Size {
-  var commas = 0, is_quoted = false
-  for at, byte in line {
-    if byte == '"' { is_quoted = not is_quoted }
-    if byte == ',' and not is_quoted { commas += 1 }
-    if commas == count { return at }
-  }
-
-  line.size
 }
 
 pub fn parse_header(kind: Kind, line: [u8]) -> Span {
@@ -140,7 +131,7 @@ fn trim_name(cell: Str) -> Str {
 
 // Returns a row's labels, and where they end in its line. A blank base is returned as empty.
 pub fn parse_labels(kind: Kind, columns: Span, line: [u8]) -> (List<Text>, Size) {
-  end = end_of_cells(line, kind.label_count)
+  end = quoting.end_of_cells(line, kind.label_count)
   var labels = split_cells(line[..end])
   if labels.size != kind.label_count { fail kind.wrong_count(labels.size, columns) }
   if labels[0].contains(no_break_space) { labels[0] = "{trim_name(labels[0])}" }
@@ -149,14 +140,12 @@ pub fn parse_labels(kind: Kind, columns: Span, line: [u8]) -> (List<Text>, Size)
   (labels, end)
 }
 
-// The date in a row's second cell, whatever is wrong with the others. A quote only hides commas if
-// it opens the name, and if it's never closed there is no second cell.
+// The date in a row's second cell, whatever is wrong with the others.
 pub fn date_of(line: [u8]) -> Date? {
-  var rest = (line.strip_prefix(byte_order_mark) else line).trim_start()
-  while rest.strip_prefix("\"") is some(quoted) { rest = try quoted.cut('"').1 }
+  from_comma = try quoting.after_cell(line.strip_prefix(byte_order_mark) else line)
+  if from_comma.is_empty() { return none }
 
-  from_comma = rest[try rest.find(',')..]
-  cells = split_cells(from_comma[..end_of_cells(from_comma, 2)]) catch _ { return none }
+  cells = split_cells(from_comma[..quoting.end_of_cells(from_comma, 2)]) catch _ { return none }
   Date.parse(cells[1])
 }
 

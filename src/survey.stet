@@ -3,7 +3,7 @@
 import io
 import ./blocks
 import ./plan { Piece }
-import ./sheet
+import ./quoting
 
 // Each piece of `by_series` seems to have a series' editions together, and each of `by_edition` to
 // have an edition's series together.
@@ -27,7 +27,7 @@ pub fn Survey.add(
 // Guesses from its first two rows whether a file has an edition's series together.
 fn mixes_series(edit stream: io.Reader) -> Bool {
   first = blocks.read_line(edit stream) else return false
-  name = first[..sheet.end_of_cells(first, 1)]
+  name = first[..quoting.end_of_cells(first, 1)]
   stream.fill(name.size + 1) > name.size and not stream.buffered().starts_with(concat([name, ","]))
 }
 
@@ -54,7 +54,7 @@ fn editions_in(file: io.File, whole: Piece, block_bytes: Size) -> List<Piece> {
 fn date_at(file: io.File, at: Size, edit sample: [u8]) -> List<u8>? {
   count = file.read_at(at - 1, edit sample)
   line = try sample[..count].cut('\n').1
-  (start, end) = (sheet.end_of_cells(line, 1), sheet.end_of_cells(line, 2))
+  (start, end) = (quoting.end_of_cells(line, 1), quoting.end_of_cells(line, 2))
   if end < line.size { copy line[start..end] } else { none }
 }
 
