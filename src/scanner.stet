@@ -211,7 +211,7 @@ inline fn Scanner.add_edition(edit self, columns: Span, text: [u8], at: Size) ->
   }
 
   // Nor can a later row refuse the input by its labels.
-  claim if @wanted.is_too_late(figures.rest_of_line(text, at)) { @fault == old @fault }
+  claim if @wanted.is_row_too_late(figures.rest_of_line(text, at)) { @fault == old @fault }
 
   // An edition that was asked for goes to its own series, and any other leaves no trace.
   claim Scanner.read_labels.calls.size == 1
@@ -244,7 +244,7 @@ inline fn Scanner.pass_over(
   at: Size,
   start: Size,
 ) -> Size? {
-  if @wanted.as_of is some(date) and published.date > date { return none }
+  if @wanted.is_too_late(published.date) { return none }
   if cell_count.skip_plain_row(text, start, columns.size()) is some(next_line) { return next_line }
   if cell_count.problem(@kind, columns, text, start) is some(problem) {
     @refuse(figures.rest_of_line(text, at), :left_out, problem)
@@ -457,5 +457,5 @@ fn Scanner.split_labels(edit self, columns: Span, text: [u8], at: Size) -> (List
 
 // The date is only read by itself once a row has a fault, so good rows don't pay for it.
 fn Scanner.refuse(edit self, line: [u8], stage: Stage, problem: Problem) {
-  if not @wanted.is_too_late(line) { note(edit @fault, stage, @row, problem) }
+  if not @wanted.is_row_too_late(line) { note(edit @fault, stage, @row, problem) }
 }

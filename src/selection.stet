@@ -27,6 +27,13 @@ pub spec fn Selection.is_met_by(self, series: [u8], published: Edition) -> Bool 
     and (if @base is some(year) { published.base == year })
 }
 
+// Whether an edition is dated after `as_of`. If so, no mistake in its row may refuse the input.
+pub inline fn Selection.is_too_late(self, published: Date) -> Bool {
+  claim result == (@as_of is some(date) and not is_out_by(published, date))
+
+  @as_of is some(date) and published > date
+}
+
 pub inline fn Selection.allows(self, series: Str, published: Edition) -> Bool {
   claim result == @is_met_by(series, published)
 
@@ -35,12 +42,12 @@ pub inline fn Selection.allows(self, series: Str, published: Edition) -> Bool {
     result == is_out_by(published.date, date)
   }
 
-  if @as_of is some(date) and published.date > date { return false }
+  if @is_too_late(published.date) { return false }
   if @series is some(name) and series != name { return false }
   @base is none or published.base == @base
 }
 
-// Whether a row is dated after `as_of`. If so, nothing else in it may refuse the input.
-pub fn Selection.is_too_late(self, line: [u8]) -> Bool {
-  @as_of is some(date) and sheet.date_of(line) is some(published) and published > date
+// Like `is_too_late`, for a row of which nothing but the date may be readable.
+pub fn Selection.is_row_too_late(self, line: [u8]) -> Bool {
+  @as_of is not none and sheet.date_of(line) is some(published) and @is_too_late(published)
 }

@@ -74,7 +74,9 @@ pub fn read(kind: Kind, input: Input, wanted: Selection = Selection {}) -> List<
 
   var indexes = List<Size>()
   for index in 1..lines.size {
-    if not lines[index].is_empty() and not wanted.is_too_late(lines[index]) { indexes.push(index) }
+    if not lines[index].is_empty() and not wanted.is_row_too_late(lines[index]) {
+      indexes.push(index)
+    }
   }
 
   parallel.map(indexes, index => {
