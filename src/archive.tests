@@ -1,15 +1,14 @@
-import system { FakeDisk, FakeStdin }
+import system { FakeDisk }
 import unix { FakeProcess, Process }
-import ./request { Input }
-import ./selection { Selection }
+import ./pipes { Pipes }
+import ./requests { File }
 
-with Fs, Disk, FileInfo, FileControl = FakeDisk.new(), Stdin = FakeStdin.new("")
-with Process = FakeProcess.new()
+with Fs, Disk, FileInfo, FileControl = FakeDisk.new(), Stdin = Pipes {}, Process = FakeProcess.new()
 
-fn read_files(files: [Str]) -> List<Series> {
-  for index, text in files { Fs.write_file("in{index}", "series,edition,base,{text}") }
-  all = List.filled_by(files.size, index => Input { name: "in{index}", path: "./in{index}" })
-  read(:editions, Request { inputs: all, wanted: Selection {}, block_bytes: 1 })
+// Each text is what follows the labels in a file's header.
+fn read_files(texts: [Str]) -> List<Series> {
+  files = texts.map(text => File { bytes: concat(["series,edition,base,", text]) })
+  read(:editions, requests.for_files(files, block_bytes: 1))
 }
 
 test "editions from several files, in any order, make one series" {

@@ -1,136 +1,44 @@
 // Compares each command's output, or its refusal, with the plain version's and the slow model's.
 import random { Rng }
 import sim
-import system { FakeDisk, FakeStdin, FakeStdout }
-import time { Date, Year }
-import unix { FakeProcess, Process }
 import ./calendar
-import ./request { Input }
 import ./model { Options, Release }
-import ./pipes { Pipes }
-import ./plain/commands as plain
-import ./plain/sheets
 import ./samples
 import ./selection { Selection }
+import ./tests/trials { Trial, any_trial, is_table }
 
-with Fs, Disk, FileInfo, FileControl = FakeDisk.new(), Stdin = FakeStdin.new("")
-with Stdout, Console = FakeStdout.new(), Process = FakeProcess.new()
-
-data Trial { files: List<sheets.Input>, request: Request }
-
-// Saves the files, though one may go to standard input instead.
-fn Trial.of(edit rng: Rng, texts: [Text], faults: Int) -> Trial {
-  var contents = texts.map(text => copy text.bytes)
-  for _ in 0..if texts.is_empty() { 0 } else { faults } {
-    index = rng.below(contents.size)
-    samples.damage(edit rng, edit contents[index])
-  }
-
-  piped = rng.below(4 * contents.size + 1)
-  var files = List<sheets.Input>(), all = List<Input>()
-  for index, bytes in contents {
-    name = "in{index}"
-    files.push(sheets.Input { name, bytes })
-    if index == piped {
-      Stdin.input = bytes
-      all.push(Input { name, path: none })
-    } else {
-      Fs.write_file(name, bytes)
-      all.push(Input { name, path: "./{name}" })
-    }
-  }
-
-  date = Date { year: 2020 + rng.below(3), month: 1 + rng.below(12), day: 14 + rng.below(2) }
-  wanted = Selection {
-    as_of: if rng.below(3) == 0 { date } else { none },
-    series: if rng.below(4) == 0 { "é" } else { none },
-    base: if rng.below(4) == 0 { Year(2000 + rng.below(2)) } else { none },
-  }
-
-  block_bytes = [20, 200, 20_000][rng.below(3)]
-  Trial { files, request: Request { inputs: all, wanted, block_bytes } }
+test "known agrees with the plain version" (seed: u64) {
+  trial = any_trial(seed, 30)
+  expect trial.answer(:known) == trial.plain_answer(:known)
 }
-
-// A third of these are damaged.
-fn any_trial(seed: u64, max_periods: Int) -> Trial {
-  var rng = random.new(seed)
-  texts = samples.any_archive(edit rng, max_periods)
-  faults = max(rng.below(9) - 5, 0)
-  Trial.of(edit rng, texts, faults)
-}
-
-fn printed(command: fn() fails InputError | io.Error) -> Text {
-  Stdout.out = []
-  command() catch InputError(e) {
-    expect Stdout.out.is_empty()
-    return e.message
-  }
-
-  Stdout.out.utf8_lossy()
-}
-
-fn Trial.check_known(self) {
-  expected = plain.latest_figures(@files, @request.wanted) catch e { e.message }
-  expect printed(() => latest_figures(@request)) == expected
-}
-
-test "known agrees with the plain version" (seed: u64) { any_trial(seed, 30).check_known() }
 
 test "known agrees with the plain version when several inputs are pipes" (seed: u64) {
-  var rng = random.new(seed), trial = any_trial(seed, 30), piped = Pipes {}
-  for index, edit input in trial.request.inputs {
-    if input.path is none or rng.below(4) != 0 {
-      piped.waiting.push(trial.files[index].bytes)
-      input.path = none
-    }
-  }
-
-  with Stdin = take piped { trial.check_known() }
-}
-
-fn Trial.check_report(self, max_age: Size, significance: Significance) {
-  expected = plain.revision_report(@files, @request.wanted, max_age, significance) catch e {
-    e.message
-  }
-
-  expect printed(() => revision_report(@request, max_age, significance)) == expected
+  var rng = random.new(seed), trial = any_trial(seed, 30)
+  for edit file in trial.files { file.is_piped = file.is_piped or rng.below(4) != 0 }
+  expect trial.answer(:known) == trial.plain_answer(:known)
 }
 
 // Some of these are p-values themselves, so that a series often falls just on the threshold.
 const significances: List<Significance> = [0.001, 0.03125, 0.05, 0.125, 0.25, 0.5, 0.99]
 
 test "report agrees with the plain version" (seed: u64, max_age: Size) {
-  any_trial(seed, 30).check_report(max_age, sim.one_of(significances))
+  trial = any_trial(seed, 30)
+  command = trials.Command.report(max_age, sim.one_of(significances))
+  expect trial.answer(command) == trial.plain_answer(command)
 }
 
-fn sheet_text(kind: Kind, lines: [sheets.Line]) -> Text {
-  var out = List<u8>()
-  sheets.write(kind, lines, bytes => out.extend(bytes))
-  out.utf8_lossy()
-}
-
-fn Trial.check_shear(self) {
-  expected = sheet_text(:sheared, plain.shear(@files, @request.wanted)) catch e { e.message }
-  expect printed(() => shear(@request)) == expected
-}
-
-test "shear agrees with the plain version" (seed: u64) { any_trial(seed, 80).check_shear() }
-
-fn Trial.check_unshear(self) {
-  expected = sheet_text(:editions, plain.unshear(@files)) catch e { e.message }
-  expect printed(() => unshear(Request { ..@request, wanted: Selection {} })) == expected
+test "shear agrees with the plain version" (seed: u64) {
+  trial = any_trial(seed, 80)
+  expect trial.answer(:shear) == trial.plain_answer(:shear)
 }
 
 test "unshear agrees with the plain version" (seed: u64) {
   var rng = random.new(seed)
-  files =
-    samples.any_archive(edit rng, 80).map(text => sheets.Input { name: "in", bytes: text.bytes })
-  texts = samples.rearranged(
-    edit rng,
-    sheet_text(:sheared, plain.shear(files, Selection {})) catch _ { "" },
-  )
+  by_age = Trial.of(samples.any_archive(edit rng, 80)).plain_output(:shear) catch _ { "" }
+  texts = samples.rearranged(edit rng, by_age)
   faults = max(rng.below(6) - 2, 0)
-  Trial.of(edit rng, texts, faults).check_unshear()
+  trial = Trial.drawn(edit rng, texts, faults)
+  expect trial.answer(:unshear) == trial.plain_answer(:unshear)
 }
 
 // So many series are in so many jobs that the plan is given up.
@@ -147,14 +55,14 @@ test "shuffled rows of many series give the plain version's answer, or its refus
   texts = rows.chunks([40, 320][rng.below(2)])
     .map(chunk => "series,edition,base,2020-01,2020-02\n{chunk.join("")}")
   faults = rng.below(3)
-  trial = Trial.of(edit rng, texts, faults)
-  request = Request { ..trial.request, wanted: Selection {}, block_bytes: 200 }
-  Trial { ..trial, request }.check_shear()
+  trial = Trial { ..Trial.drawn(edit rng, texts, faults), wanted: Selection {}, block_bytes: 200 }
+  answer = trial.agreed_answer(:shear)
+  if not is_table(answer) { return }
 
-  var sheared = Stdout.out.utf8_lossy().lines().map(line => "{line}\n")
-  if sheared.is_empty() { return }
-  rng.shuffle(edit sheared[1..])
-  Trial.of(edit rng, [sheared.join("")], 1).check_unshear()
+  var lines = answer.lines().map(line => "{line}\n")
+  rng.shuffle(edit lines[1..])
+  back = Trial.drawn(edit rng, [lines.join("")], 1)
+  expect back.answer(:unshear) == back.plain_answer(:unshear)
 }
 
 fn month_after_may_1981(months: Int) -> Text { calendar.month_text(1981 * 12 + 4 + months) }
@@ -184,26 +92,19 @@ test "unshear refuses a table exactly when a figure has no edition" (seed: u64) 
       sheet.add("\na,,,{month_after_may_1981(period)}{cells.join("")}")
     }
 
-    saved = Trial.saved(samples.rearranged(edit rng, sheet))
-    request = Request { ..saved.request, block_bytes: [50, 50_000][rng.below(2)] }
-    answer = printed(() => unshear(request))
+    var trial = Trial.of(samples.rearranged(edit rng, sheet))
+    trial.block_bytes = [50, 50_000][rng.below(2)]
+    answer = trial.answer(:unshear)
     expect answer.ends_with("is from a month that has no edition") == is_stray
-    expect answer.starts_with("series,") == not is_stray
+    expect is_table(answer) == not is_stray
   }
 }
 
 fn check_every_command(text: Str) {
   var rng = random.new(1)
-  saved = Trial.of(edit rng, [text], 0)
-  trial = Trial { ..saved, request: Request { ..saved.request, wanted: Selection {} } }
-  Stdin.input = text.bytes
-  trial.check_known()
-  Stdin.input = text.bytes
-  trial.check_report(12, 0.5)
-  Stdin.input = text.bytes
-  trial.check_shear()
-  Trial.of(edit rng, [Stdout.out.utf8_lossy()], 0).check_unshear()
-  expect Stdout.out == text
+  trial = Trial { ..Trial.drawn(edit rng, [text], 0), wanted: Selection {} }
+  answers = trial.agreed_answers(12, 0.5)
+  expect Trial.drawn(edit rng, [answers.sheared], 0).agreed_answer(:unshear) == text
 }
 
 const example: [u8] = embed "../examples/editions.csv"
@@ -223,38 +124,6 @@ test "every command agrees with the plain version at the ends of the calendar" {
     """)
 }
 
-// Saves some well-formed files, none of which goes to standard input.
-fn Trial.saved(texts: [Text], options: Options = Options {}) -> Trial {
-  Trial.saved_bytes(texts.map(text => copy text.bytes), options)
-}
-
-fn Trial.saved_bytes(contents: [List<u8>], options: Options) -> Trial {
-  files = List.filled_by(contents.size, index => sheets.Input {
-    name: "in{index}",
-    bytes: contents[index],
-  })
-
-  for file in files { Fs.write_file(file.name, file.bytes) }
-  wanted = Selection {
-    as_of: options.as_of.map(date => Date.parse(date) else panic("it's a date")),
-    series: options.series,
-    base: options.base.map(year => Year(year)),
-  }
-
-  all = files.map(file => Input { name: file.name, path: "./{file.name}" })
-  Trial { files, request: Request { inputs: all, wanted, block_bytes: 500 } }
-}
-
-// What `report`, `known` and `shear` print, which the plain version has to print too.
-fn Trial.answers(self, max_age: Size = 99, significance: Significance = 0.05) -> List<Text> {
-  @check_report(max_age, significance)
-  var all: List<Text> = [Stdout.out.utf8_lossy()]
-  @check_known()
-  all.push(Stdout.out.utf8_lossy())
-  @check_shear()
-  all + [Stdout.out.utf8_lossy()]
-}
-
 // Any of the options that choose this edition.
 fn any_options(edit rng: Rng, release: Release) -> Options {
   Options {
@@ -269,21 +138,20 @@ test "each command agrees with the model, under any options" (seed: u64) {
   releases = model.any_archive(edit rng)
   options = any_options(edit rng, releases[rng.below(releases.size)])
   (max_age, significance) = (rng.below(20), significances[rng.below(significances.size)])
-  answers = Trial.saved([model.archive_text(releases)], options).answers(max_age, significance)
+  answers = Trial.of([model.archive_text(releases)], options).agreed_answers(max_age, significance)
 
   chosen = model.chosen(releases, options)
-  expect answers[0].lines().map(line => line.words().list().join(" ") + "\n").join("")
+  expect answers.report.lines().map(line => line.words().list().join(" ") + "\n").join("")
     == model.report(chosen, max_age, significance)
-  expect answers[1] == model.known(chosen)
-  expect answers[2] == model.sheared(chosen, options.as_of is not none)
+  expect answers.known == model.known(chosen)
+  expect answers.sheared == model.sheared(chosen, options.as_of is not none)
 }
 
 test "a file that's sheared and unsheared is the same, byte for byte" (seed: u64) {
   var rng = random.new(seed)
   original = model.archive_text(model.any_archive(edit rng))
-  Trial.saved([original]).check_shear()
-  Trial.saved([Stdout.out.utf8_lossy()]).check_unshear()
-  expect Stdout.out == original
+  by_age = Trial.of([original]).agreed_answer(:shear)
+  expect Trial.of([by_age]).agreed_answer(:unshear) == original
 }
 
 test "a series of 513 months, which is written in two parts, has a row for each" {
@@ -297,8 +165,7 @@ test "a series of 513 months, which is written in two parts, has a row for each"
     rows.add("prices,,,{month}{",".repeat(513 - period)}{figure}{",".repeat(period)}\n")
   }
 
-  request = Trial.saved(["{editions}\n{row}\n"]).request
-  expect printed(() => shear(request)) == "{header}\n{rows}"
+  expect Trial.of(["{editions}\n{row}\n"]).answer(:shear) == "{header}\n{rows}"
 }
 
 test "series that are written in several parts come back whole" (seed: u64) {
@@ -316,21 +183,18 @@ test "series that are written in several parts come back whole" (seed: u64) {
     }
   }
 
-  there = Trial.saved(["{original}\n"]).request
-  back = Trial.saved([printed(() => shear(there))]).request
-  expect printed(() => unshear(back)) == "{original}\n"
+  by_age = Trial.of(["{original}\n"]).answer(:shear)
+  expect Trial.of([by_age]).answer(:unshear) == "{original}\n"
 }
 
 test "series that were sheared apart, each with its own ages, come back as one table" (seed: u64) {
   var rng = random.new(seed), sheared = List<Text>()
   releases = model.any_archive(edit rng)
   for series in releases.chunks_by(release => release.name) {
-    Trial.saved([model.archive_text(series)]).check_shear()
-    sheared.push(Stdout.out.utf8_lossy())
+    sheared.push(Trial.of([model.archive_text(series)]).agreed_answer(:shear))
   }
 
-  Trial.saved(sheared).check_unshear()
-  expect Stdout.out == model.archive_text(releases)
+  expect Trial.of(sheared).agreed_answer(:unshear) == model.archive_text(releases)
 }
 
 test "an answer as of a date is the one that the archive of that date gave" (seed: u64) {
@@ -339,8 +203,8 @@ test "an answer as of a date is the one that the archive of that date gave" (see
   last = releases[rng.below(releases.size)]
   options = Options { ..any_options(edit rng, last), as_of: last.date() }
   earlier = model.chosen(releases, Options { as_of: last.date() })
-  expect Trial.saved([model.archive_text(releases)], options).answers()
-    == Trial.saved([model.archive_text(earlier, model.width_of(earlier))], options).answers()
+  expect Trial.of([model.archive_text(releases)], options).agreed_answers()
+    == Trial.of([model.archive_text(earlier, model.width_of(earlier))], options).agreed_answers()
 }
 
 test "a row dated after --as-of neither changes the answer nor prevents it" (seed: u64) {
@@ -356,8 +220,8 @@ test "a row dated after --as-of neither changes the answer nor prevents it" (see
     lines.insert(1 + rng.below(lines.size), samples.any_row_dated(edit rng, later.date()))
   }
 
-  expect Trial.saved_bytes([lines.join("\n".bytes)], options).answers()
-    == Trial.saved([text], options).answers()
+  expect Trial.of_bytes([lines.join("\n".bytes)], options).agreed_answers()
+    == Trial.of([text], options).agreed_answers()
 }
 
 test "a row with too many or too few cells is refused, unless it's after --as-of" (seed: u64) {
@@ -374,8 +238,8 @@ test "a row with too many or too few cells is refused, unless it's after --as-of
     var lines = text.lines().map(line => copy line.bytes)
     at = 1 + rng.below(lines.size)
     lines.insert(at, row)
-    request = Trial.saved_bytes([lines.join(["\n", "\r\n"][rng.below(2)].bytes)], options).request
-    answer = printed(() => latest_figures(request))
+    ending = ["\n", "\r\n"][rng.below(2)]
+    answer = Trial.of_bytes([lines.join(ending.bytes)], options).answer(:known)
     is_late = extra.date() > (options.as_of else "9999")
     if count != model.periods and not is_late {
       expect answer.starts_with("in0:{at + 1}: ")
@@ -387,7 +251,8 @@ test "a row with too many or too few cells is refused, unless it's after --as-of
 
 // The report's words, without its rows by age.
 fn on_first_estimates(releases: [Release], options: Options) -> List<Text> {
-  report = Trial.saved([model.archive_text(releases)], options).answers(significance: 0.5)[0]
+  report =
+    Trial.of([model.archive_text(releases)], options).agreed_answers(significance: 0.5).report
   report.lines()
     .map(line => line.words().list().join(" "))
     .filter(line => not line.starts_with("age ") and line.cut(' ').0.to_int() is none)
@@ -424,12 +289,11 @@ fn respelled(table: Str, respell: fn(Str, Int, Int) -> Text) -> Text {
 // Rewriting the cells in this way mustn't change any command's answer.
 fn check_respelling(releases: [Release], options: Options, respell: fn(Str, Int, Int) -> Text) {
   original = model.archive_text(releases)
-  answers = Trial.saved([original], options).answers()
-  expect Trial.saved([respelled(original, respell)], options).answers() == answers
+  answers = Trial.of([original], options).agreed_answers()
+  expect Trial.of([respelled(original, respell)], options).agreed_answers() == answers
 
-  Trial.saved([original]).check_shear()
-  Trial.saved([respelled(Stdout.out.utf8_lossy(), respell)]).check_unshear()
-  expect Stdout.out == original
+  by_age = Trial.of([original]).agreed_answer(:shear)
+  expect Trial.of([respelled(by_age, respell)]).agreed_answer(:unshear) == original
 }
 
 fn any_padding(edit rng: Rng, spaces: [Str]) -> Text {
@@ -487,11 +351,11 @@ test "a base of NA or #N/A is an empty one, in any row of any command's input" (
   releases = model.any_archive(edit rng)
     .map(release => if release.name == "x" { Release { ..release, base: none } } else { release })
   original = model.archive_text(releases)
-  answers = Trial.saved([original]).answers()
-  expect Trial.saved([with_bases_respelled(edit rng, original)]).answers() == answers
+  answers = Trial.of([original]).agreed_answers()
+  expect Trial.of([with_bases_respelled(edit rng, original)]).agreed_answers() == answers
 
-  Trial.saved([with_bases_respelled(edit rng, answers[2])]).check_unshear()
-  expect Stdout.out == original
+  expect Trial.of([with_bases_respelled(edit rng, answers.sheared)]).agreed_answer(:unshear)
+    == original
 }
 
 test "it makes no difference how the editions are split into files, or ordered" (seed: u64) {
@@ -500,7 +364,8 @@ test "it makes no difference how the editions are split into files, or ordered" 
   files = releases
     .chunks_by(release => release.name)
     .flat_map(series => series.reversed().map(release => model.archive_text([release])))
-  expect Trial.saved(files).answers() == Trial.saved([model.archive_text(releases)]).answers()
+  expect Trial.of(files).agreed_answers()
+    == Trial.of([model.archive_text(releases)]).agreed_answers()
 }
 
 fn any_timing(edit rng: Rng) -> Timing {
@@ -514,8 +379,7 @@ fn any_releases(edit rng: Rng) -> List<Release> {
 }
 
 fn details_of(texts: [Text], options: Options, timing: Timing) -> Text {
-  request = Trial.saved(texts, options).request
-  printed(() => growth_details(request, timing))
+  Trial.of(texts, options).answer(:growth_details(timing))
 }
 
 // One file, or a file for each edition in any order, with only the columns that it needs.
@@ -559,17 +423,17 @@ test "once a period isn't pending, no later edition changes its detail row" (see
 test "growth refuses just what report does, in the same words" (seed: u64) {
   (trial, timing) = (any_trial(seed, 30), Timing { lag: 1, after: 1, carry: each(false, true) })
   answer = if each(true, false) {
-    printed(() => growth_details(trial.request, timing))
+    trial.answer(:growth_details(timing))
   } else {
-    printed(() => growth_summary(trial.request, timing, screen.usual_threshold))
+    trial.answer(:growth(timing, screen.usual_threshold))
   }
 
-  _ = plain.revision_report(trial.files, trial.request.wanted, 12, 0.05) catch e {
+  _ = trial.plain_output(:report(12, 0.05)) catch e {
     expect answer == e.message
     return
   }
 
-  expect answer.starts_with("series,")
+  expect is_table(answer)
 }
 
 test "a series' counts, means and lean follow from its detail rows" (seed: u64) {
@@ -577,11 +441,10 @@ test "a series' counts, means and lean follow from its detail rows" (seed: u64) 
   releases = any_releases(edit rng)
   options = any_options(edit rng, releases[rng.below(releases.size)])
   (files, timing) = (any_layout(edit rng, releases), any_timing(edit rng))
-  request = Trial.saved(files, options).request
   details = details_of(files, options, timing)
   thousandths = 125 * (1 + rng.below(7))
   significance = Threshold.read("0.{thousandths}") else panic("it's below 1")
-  expect printed(() => growth_summary(request, timing, significance))
+  expect Trial.of(files, options).answer(:growth(timing, significance))
     == model.growth_summary(model.chosen(releases, options), details, thousandths)
 }
 
@@ -613,9 +476,8 @@ test "one benchmark revision triggers a lean in growth only with a long --after"
   })
 
   (after, ending) = each((3, ",0.250000,\n"), (6, ",0.031250,low\n"))
-  request = Trial.saved([model.archive_text(releases)]).request
-  expect printed(() => growth_summary(request, Timing { lag: 1, after }, screen.usual_threshold))
-    .ends_with(ending)
+  trial = Trial.of([model.archive_text(releases)])
+  expect trial.answer(:growth(Timing { lag: 1, after }, screen.usual_threshold)).ends_with(ending)
 }
 
 test "--carry only fills in rates, and changes no row that has both" (seed: u64) {

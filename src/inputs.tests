@@ -1,24 +1,19 @@
 import io
 import random
-import system { FakeDisk, FakeStdin }
+import system { FakeDisk }
 import unix { FakeProcess, Process }
 import ./calendar
 import ./pipes { Pipes }
-import ./request { Input }
+import ./requests { File }
 
 const text = "series,edition,base,2024-01\na,2024-02-15,,1\n\nb,2024-02-15,,2\nc,2024-02-15,,3"
 
-with Fs, Disk, FileInfo, FileControl = FakeDisk.new(), Stdin = FakeStdin.new(text)
-with Process = FakeProcess.new()
+with Fs, Disk, FileInfo, FileControl = FakeDisk.new(), Stdin = Pipes {}, Process = FakeProcess.new()
 
 test "each row's place is known, in a pipe, an open file or one that was opened again" {
-  Fs.write_file("in", text)
   Process.limits[:files] = (each(8, 8192), 8192)
-  request = Request {
-    inputs: [Input { name: "-", path: none }, Input { name: "in", path: "in" }],
-    wanted: Selection {},
-    block_bytes: each(1, 1000),
-  }
+  files = [File { bytes: text.bytes, is_piped: true }, File { bytes: text.bytes }]
+  request = requests.for_files(files, block_bytes: each(1, 1000))
 
   (scans, bad_header) = scan(:editions, request)
   var found = List<Text>()
@@ -34,12 +29,11 @@ test "each row's place is known, in a pipe, an open file or one that was opened 
 }
 
 test "a file that has changed since it was opened is refused, however it's read" {
-  Fs.write_file("in", text)
+  request = requests.for_files([File { bytes: text.bytes }], block_bytes: 128 * 1024)
   Process.limits[:files] = (each(8, 8192), 8192)
 
   // A file that was empty then is read in order, like a pipe.
-  Disk.stat_file.answer_next(:ok(io.Stat { ..io.open("in").stat(), size: each(0, text.size - 1) }))
-  request = Request { inputs: [Input { name: "in", path: "in" }], wanted: Selection {} }
+  Disk.stat_file.answer_next(:ok(io.Stat { ..io.open("in0").stat(), size: each(0, text.size - 1) }))
   expect scan(:editions, request) fails io.Error { reason: :changed, .. }
 }
 
@@ -52,23 +46,15 @@ fn edition_lines(month: Int, name: fn(Int) -> Text) -> List<Text> {
 }
 
 // Each track takes about 1 KB, so they're most of the memory that short rows need.
-fn tracks_for(files: [List<Text>], is_piped: fn(Int) -> Bool) -> Int {
-  var all = List<Input>(), piped = Pipes {}
-  for index, lines in files {
-    (name, content) = ("in{index}", "series,edition,base,2024-01\n{lines.join("")}")
-    if is_piped(index) {
-      piped.waiting.push(content.into_bytes())
-      all.push(Input { name, path: none })
-    } else {
-      Fs.write_file(name, content)
-      all.push(Input { name, path: "./{name}" })
-    }
-  }
+fn tracks_for(rows: [List<Text>], is_piped: fn(Int) -> Bool) -> Int {
+  files = List.filled_by(rows.size, index => File {
+    bytes: concat(["series,edition,base,2024-01\n", rows[index].join("")]),
+    is_piped: is_piped(index),
+  })
 
-  request = Request { inputs: all, wanted: Selection {}, block_bytes: 256 }
-  (scans, _) = with Stdin = take piped { scan(:editions, request) }
+  (scans, _) = scan(:editions, requests.for_files(files, block_bytes: 256))
   expect scans.sum(each => each.tracks.sum(track => track.editions.count))
-    == files.sum(lines => lines.size)
+    == rows.sum(lines => lines.size)
   scans.sum(each => each.tracks.size)
 }
 
