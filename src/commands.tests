@@ -333,29 +333,14 @@ test "plain spaces around a cell, inside or outside its quotes, never change an 
   })
 }
 
-// The table with each empty base written in any of the ways that mean the same.
-fn with_bases_respelled(edit rng: Rng, table: Str) -> Text {
-  spellings = ["", "NA", "#N/A", " NA ", "\"NA\"", "\"#N/A\""]
-  var text = ""
-  for line in table.lines() {
-    var cells = line.split(',').list()
-    if cells[2].is_empty() { cells[2] = spellings[rng.below(spellings.size)] }
-    text.add("{cells.join(",")}\n")
-  }
-
-  text
-}
-
 test "a base of NA or #N/A is an empty one, in any row of any command's input" (seed: u64) {
   var rng = random.new(seed)
   releases = model.any_archive(edit rng)
     .map(release => if release.name == "x" { Release { ..release, base: none } } else { release })
-  original = model.archive_text(releases)
-  answers = Trial.of([original]).agreed_answers()
-  expect Trial.of([with_bases_respelled(edit rng, original)]).agreed_answers() == answers
-
-  expect Trial.of([with_bases_respelled(edit rng, answers.sheared)]).agreed_answer(:unshear)
-    == original
+  spellings = ["", "NA", "#N/A", " NA ", "\"NA\"", "\"#N/A\""]
+  check_respelling(releases, Options {}, (cell, _, column) => {
+    if column == 2 and cell.is_empty() { spellings[rng.below(spellings.size)] } else { cell }
+  })
 }
 
 test "it makes no difference how the editions are split into files, or ordered" (seed: u64) {
