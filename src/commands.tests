@@ -5,7 +5,7 @@ import ./calendar
 import ./model { Options, Release }
 import ./samples
 import ./selection { Selection }
-import ./tests/trials { Trial, any_trial, is_table }
+import ./tests/trials { Trial, any_options, any_trial, is_table }
 
 test "known agrees with the plain version" (seed: u64) {
   trial = any_trial(seed, 30)
@@ -122,15 +122,6 @@ test "every command agrees with the plain version at the ends of the calendar" {
     a,{months.1}-28,0000,-2,0
 
     """)
-}
-
-// Any of the options that choose this edition.
-fn any_options(edit rng: Rng, release: Release) -> Options {
-  Options {
-    as_of: if rng.below(2) == 0 { release.date() } else { none },
-    series: if rng.below(3) == 0 { release.name } else { none },
-    base: if rng.below(3) == 0 { release.base } else { none },
-  }
 }
 
 test "each command agrees with the model, under any options" (seed: u64) {
@@ -272,85 +263,6 @@ test "figures for future periods never affect `first to last` or the lean" (seed
   }
 
   expect on_first_estimates(with_future, options) == on_first_estimates(without, options)
-}
-
-// The table with each cell rewritten, given its line and its column. No cell may hold a comma.
-fn respelled(table: Str, respell: fn(Str, Int, Int) -> Text) -> Text {
-  var text = ""
-  for row, line in table.lines() {
-    var cells = List<Text>()
-    for column, cell in line.split(',').list() { cells.push(respell(cell, row, column)) }
-    text.add("{cells.join(",")}\n")
-  }
-
-  text
-}
-
-// Rewriting the cells in this way mustn't change any command's answer.
-fn check_respelling(releases: [Release], options: Options, respell: fn(Str, Int, Int) -> Text) {
-  original = model.archive_text(releases)
-  answers = Trial.of([original], options).agreed_answers()
-  expect Trial.of([respelled(original, respell)], options).agreed_answers() == answers
-
-  by_age = Trial.of([original]).agreed_answer(:shear)
-  expect Trial.of([respelled(by_age, respell)]).agreed_answer(:unshear) == original
-}
-
-fn any_padding(edit rng: Rng, spaces: [Str]) -> Text {
-  List.filled_by(rng.below(2) * rng.below(4), _ => spaces[rng.below(spaces.size)]).join("")
-}
-
-test "no mix of plain and no-break spaces around a name changes an answer" (seed: u64) {
-  var rng = random.new(seed)
-
-  // In UTF-8, à ends as a no-break space does, and £ begins as one does.
-  names = Map<Text, Text>.of_pairs([("x", "£ à"), ("y", "£\u{a0}à"), ("xy", "y")])
-  var releases = model.any_archive(edit rng)
-  for edit release in releases {
-    release.name = names.get(release.name) else panic("it's listed")
-  }
-
-  options = any_options(edit rng, releases[rng.below(releases.size)])
-  check_respelling(releases, options, (cell, row, column) => {
-    if row == 0 or column > 0 { return cell }
-    (quote, spaces) = (["", "\""][rng.below(2)], [" ", "\u{a0}"])
-    "{quote}{any_padding(edit rng, spaces)}{cell}{any_padding(edit rng, spaces)}{quote}"
-  })
-}
-
-test "plain spaces around a cell, inside or outside its quotes, never change an answer" (
-  seed: u64,
-) {
-  var rng = random.new(seed)
-  releases = model.any_archive(edit rng)
-  options = any_options(edit rng, releases[rng.below(releases.size)])
-  rarity = [1, 3, 50][rng.below(3)]
-  check_respelling(releases, options, (cell, row, column) => {
-    mark = if row == 0 and column == 0 and rng.below(4) == 0 { "\u{feff}" } else { "" }
-    if rng.below(rarity) != 0 { return mark + cell }
-    (quote, pads) = (["", "\""][rng.below(2)], List.filled_by(4, _ => any_padding(edit rng, [" "])))
-    "{mark}{pads[0]}{quote}{pads[1]}{cell}{pads[2]}{quote}{pads[3]}"
-  })
-}
-
-test "a base of NA or #N/A is an empty one, in any row of any command's input" (seed: u64) {
-  var rng = random.new(seed)
-  releases = model.any_archive(edit rng)
-    .map(release => if release.name == "x" { Release { ..release, base: none } } else { release })
-  spellings = ["", "NA", "#N/A", " NA ", "\"NA\"", "\"#N/A\""]
-  check_respelling(releases, Options {}, (cell, _, column) => {
-    if column == 2 and cell.is_empty() { spellings[rng.below(spellings.size)] } else { cell }
-  })
-}
-
-test "it makes no difference how the editions are split into files, or ordered" (seed: u64) {
-  var rng = random.new(seed)
-  releases = model.any_archive(edit rng)
-  files = releases
-    .chunks_by(release => release.name)
-    .flat_map(series => series.reversed().map(release => model.archive_text([release])))
-  expect Trial.of(files).agreed_answers()
-    == Trial.of([model.archive_text(releases)]).agreed_answers()
 }
 
 fn any_timing(edit rng: Rng) -> Timing {

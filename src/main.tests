@@ -4,7 +4,7 @@ import tasks
 import server/scenarios { CommandResult, run_command, write_file }
 
 // April's edition of output is skipped, and June's is on a new base.
-const editions = """
+pub const editions = """
   series,edition,base,2024-01,2024-02,2024-03,2024-04,2024-05
   output,2024-02-15,2015,1000,,,,
   output,2024-03-15,2015,1004,1010,,,
@@ -15,7 +15,7 @@ const editions = """
 
   """
 
-const sheared = """
+pub const sheared = """
   series,edition,base,period,1,2,3,4,5
   output,2024-02-15,2015,,,,,,
   output,2024-03-15,2015,,,,,,
@@ -36,13 +36,13 @@ const sheared = """
 
   """
 
-fn with_tool(scene: fn()) {
+pub fn with_tool(scene: fn()) {
   scenarios.run(main, autostart: false, files: [("editions.csv", editions)], scene)
 }
 
-fn printed(stdout: Str) -> CommandResult { CommandResult { stdout } }
+pub fn printed(stdout: Str) -> CommandResult { CommandResult { stdout } }
 
-fn refused(exit_code: u8, message: Str) -> CommandResult {
+pub fn refused(exit_code: u8, message: Str) -> CommandResult {
   CommandResult { exit_code, stderr: "triangles: {message}\n" }
 }
 
@@ -59,43 +59,6 @@ test "a mistake has an exit code and a message, and nothing is printed" with sce
       == refused(1, "-:8: the row has 5 cells, but the header has 8")
     expect run_command("shear editions.csv x") == refused(2, "\"x\": no such file or folder")
     expect run_command("shear").exit_code == 2
-  })
-}
-
-table Inexact       | text: Str {
-  exponent          | "1e+05"
-  capital_exponent  | "1E5"
-  fraction          | "112.4"
-  whole_decimal     | "112.0"
-  grouped           | "100 200"
-  grouped_by_commas | "\"100,200\""
-  underscored       | "100_200"
-  hexadecimal       | "0x10"
-  percentage        | "5%"
-  footnoted         | "112p"
-  bracketed         | "(5)"
-  not_a_number      | "NaN"
-  infinite          | "Inf"
-  dots              | ".."
-  too_large         | "9223372036854775808"
-  too_small         | "-9223372036854775808"
-}
-
-test "every command refuses a figure that it can't read exactly" with scenarios {
-  figure = each(Inexact.all).text
-  jobs = "series,edition,base,2024-01,2024-02\njobs,2024-02-08,,99800,\njobs,2024-03-08,,{figure},100200\n"
-  with_tool(() => {
-    for (command, input) in [
-      ("known", jobs),
-      ("report", jobs),
-      ("growth", jobs),
-      ("growth --detail", jobs),
-      ("shear", jobs),
-      ("unshear", sheared.replace("1004", figure)),
-    ] {
-      result = run_command("{command} -", input: input)
-      expect (result.exit_code, result.stdout) == (1, "")
-    }
   })
 }
 
@@ -353,68 +316,6 @@ test "--base keeps the editions on one base year" with scenarios {
   with_tool(() => {
     expect run_command("known editions.csv --base 2015")
       == printed(run_command("known editions.csv --series output --as-of 2024-05-15").stdout)
-  })
-}
-
-test "a base of NA is empty, but a series may be named NA" with scenarios {
-  from_r = """
-    "series","edition","base","2024-01","2024-02"
-    "jobs","2024-02-08",NA,150,NA
-    "jobs","2024-03-08",,155,160
-    "NA","2024-03-15",#N/A,7,8
-
-    """
-  with_tool(() => {
-    expect run_command("shear -", input: from_r) == printed("""
-      series,edition,base,period,1,2
-      jobs,2024-02-08,,,,
-      jobs,2024-03-08,,,,
-      jobs,,,2024-01,150,155
-      jobs,,,2024-02,160,
-      NA,2024-03-15,,,,
-      NA,,,2024-01,,7
-      NA,,,2024-02,8,
-
-      """)
-  })
-}
-
-// What a file holds when a run starts. Its writer then saves the whole table.
-type Draft = last_year | shorter | longer | half_written | emptied
-
-fn Draft.of(self, table: Str) -> Text {
-  match self {
-    :last_year => table.replace("2024", "2023")
-    :shorter => table.replace("1004", "4")
-    :longer => table.replace("1004", "100400")
-    :half_written => table.first_bytes(table.size - 2)
-    :emptied => ""
-  }
-}
-
-const most_file_operations = 20
-
-test "a file that's saved during a run gives its final answer, or none" with scenarios {
-  (command, both_series) = each(("known", editions), ("unshear", sheared))
-  table = both_series.cut_text("\"trade").0  // These editions end in a figure, which could be cut.
-  (draft, operation) = (each(Draft.all), each(1..=most_file_operations))
-  with_tool(() => {
-    answer = run_command("{command} -", input: table)
-    write_file("live.csv", draft.of(table))
-    _ = tasks.sleep(1s)
-    (result, saved) = sim.pause_at_file_operation(
-      operation,
-      1m,
-      () => run_command("{command} live.csv"),
-      _ => write_file("live.csv", table),
-    )
-
-    if saved is none {
-      expect result == run_command("{command} live.csv")
-    } else {
-      expect operation < most_file_operations  // So no operation was left out.
-      expect result == answer or (result.exit_code is 1 | 2 and result.stdout.is_empty())
-    }
   })
 }
 
@@ -836,87 +737,6 @@ test "a row that's left out may have bad figures, and a later one any cells" wit
   })
 }
 
-test "a no-break space at either end of a name is ignored, but one inside is kept" with scenarios {
-  top = "series,edition,base,2024-01,2024-02\n"
-  pasted = "{top}GDP,2024-02-15,,10,\nGDP\u{a0},2024-03-15,,11,12\n"
-  padded = """
-    {top}"\u{a0} real GDP\u{a0}\u{a0}",2024-02-15,,10,
-    real GDP,2024-03-15,,11,12
-    real\u{a0}GDP,2024-03-15,,21,22
-
-    """
-  with_tool(() => {
-    expect run_command("known - --series GDP", input: pasted) == printed("""
-      series,period,figure,edition,base,age
-      GDP,2024-01,11,2024-03-15,,2
-      GDP,2024-02,12,2024-03-15,,1
-
-      """)
-    expect run_command("shear -", input: padded) == printed("""
-      series,edition,base,period,1,2
-      real GDP,2024-02-15,,,,
-      real GDP,2024-03-15,,,,
-      real GDP,,,2024-01,10,11
-      real GDP,,,2024-02,12,
-      real\u{a0}GDP,2024-03-15,,,,
-      real\u{a0}GDP,,,2024-01,,21
-      real\u{a0}GDP,,,2024-02,22,
-
-      """)
-    expect run_command("known -", input: pasted.replace("GDP\u{a0}", "\u{a0}"))
-      == refused(1, "-:3: the series has no name")
-  })
-}
-
-test "a no-break space is refused in any cell but a name" with scenarios {
-  (command, table) = each(("known", editions), ("unshear", sheared))
-  cell = each("series", "2024-01", "2024-03-15", "2020", "1004")
-  padded = table.replace(cell, each("\u{a0}{cell}", "{cell}\u{a0}"))
-  with_tool(() => {
-    result = run_command("{command} -", input: padded)
-    expect (result.exit_code, result.stdout) == (1, "")
-  })
-}
-
-test "a cell may have spaces outside its quotes, in either kind of table" with scenarios {
-  spaced_editions = [
-    `"series", "edition", "base", "2024-01" , "2024-02"`,
-    ` "GDP, real" , "2024-02-15", "2015", "10", ""`,
-    `"GDP, real",2024-03-15,2015, "NA" , " -12 " `,
-  ]
-  spaced_ages = [
-    `"series", "edition", "base", "period", "1", "2"`,
-    `"GDP", "2024-02-15", "2015", "", "", ""`,
-    `"GDP" , "2024-03-15" , "2015" ,,,`,
-    ` "GDP", "", "", "2024-01", "10", "11" `,
-    "GDP\u{a0},,, \"2024-02\" ,12,",
-  ]
-  with_tool(() => {
-    expect run_command("known -", input: spaced_editions.join("\n") + "\n") == printed("""
-      series,period,figure,edition,base,age
-      "GDP, real",2024-01,10,2024-02-15,2015,1
-      "GDP, real",2024-02,-12,2024-03-15,2015,1
-
-      """)
-    expect run_command("unshear -", input: spaced_ages.join("\n") + "\n") == printed("""
-      series,edition,base,2024-01,2024-02
-      GDP,2024-02-15,2015,10,
-      GDP,2024-03-15,2015,11,12
-
-      """)
-  })
-}
-
-test "any other text outside a cell's quotes is refused" with scenarios {
-  (command, table) = each(("known", editions), ("unshear", sheared))
-  (cell, other) = (each("base", "output", "2020", "1004"), each("x", "\t", "\u{a0}", "\"\""))
-  changed = table.replace(cell, each("{other} \"{cell}\"", "\"{cell}\" {other}"))
-  with_tool(() => {
-    result = run_command("{command} -", input: changed)
-    expect (result.exit_code, result.stdout) == (1, "")
-  })
-}
-
 test "figures on one base are compared across an edition on another that left them blank"
     with scenarios {
   table = """
@@ -1004,41 +824,6 @@ test "unshear joins files that have different ages, with their rows in any order
   })
 }
 
-test "a table may have a byte order mark, CR LF, empty lines and no last line ending"
-    with scenarios {
-  lines = [
-    "\u{feff}series,edition,base,2024-01,2024-02,2024-03,2024-04",
-    "jobs,2024-03-08,,NA,160,,170",
-    "",
-    "jobs,2024-02-08,,150,,,",
-  ]
-  with_tool(() => {
-    expect run_command("known -", input: lines.join("\r\n")) == printed("""
-      series,period,figure,edition,base,age
-      jobs,2024-01,150,2024-02-08,,1
-      jobs,2024-02,160,2024-03-08,,1
-      jobs,2024-04,170,2024-03-08,,-1
-
-      """)
-  })
-}
-
-test "a no-break space outside a name's quotes is refused" with scenarios {
-  with_tool(() => {
-    write_file(
-      "e.csv",
-      """
-        series,edition,base,2024-01,2024-02
-        GDP,2024-02-15,,10,
-        "GDP"\u{a0},2024-03-15,,11,12
-
-        """,
-    )
-    expect run_command("known e.csv")
-      == refused(1, "e.csv:3: there's text after a cell's closing quote")
-  })
-}
-
 test "in a row that's left out, a quote that's never closed only matters before a comma"
     with scenarios {
   with_tool(() => {
@@ -1066,15 +851,5 @@ test "a later row's date is found among any other mistakes" with scenarios {
     write_file("e.csv", lines.join("\n") + "\n")
     expect run_command("known e.csv --as-of 2024-02-29")
       == printed("series,period,figure,edition,base,age\na,2024-01,10,2024-02-15,,1\n")
-  })
-}
-
-test "a second edition in a month is refused at its own file and line" with scenarios {
-  top = "series,edition,base,2024-01,2024-02\n"
-  with_tool(() => {
-    write_file("first.csv", "{top}a,2024-03-01,,10,11\n")
-    write_file("again.csv", "{top}b,2024-03-28,,5,6\na,2024-03-28,,10,12\n")
-    expect run_command("growth first.csv again.csv")
-      == refused(1, "again.csv:3: 'a' has two editions in 2024-03 (see first.csv:2)")
   })
 }

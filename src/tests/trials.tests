@@ -6,7 +6,7 @@ import time { Date, Year }
 import unix { FakeProcess, Process }
 import ../commands
 import ../lean { Significance }
-import ../model { Options }
+import ../model { Options, Release }
 import ../pipes { Pipes }
 import ../plain/commands as plain
 import ../plain/sheets
@@ -41,6 +41,15 @@ pub fn Trial.of_bytes(contents: [List<u8>], options: Options) -> Trial {
   }
 
   Trial { files: contents.map(bytes => File { bytes }), wanted, block_bytes: 500 }
+}
+
+// Any of the options that choose this edition.
+pub fn any_options(edit rng: Rng, release: Release) -> Options {
+  Options {
+    as_of: if rng.below(2) == 0 { release.date() } else { none },
+    series: if rng.below(3) == 0 { release.name } else { none },
+    base: if rng.below(3) == 0 { release.base } else { none },
+  }
 }
 
 // These files with some faults, under any options and any size of block. One of them may be piped.
