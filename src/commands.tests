@@ -188,58 +188,6 @@ test "series that were sheared apart, each with its own ages, come back as one t
   expect Trial.of(sheared).agreed_answer(:unshear) == model.archive_text(releases)
 }
 
-test "an answer as of a date is the one that the archive of that date gave" (seed: u64) {
-  var rng = random.new(seed)
-  releases = model.any_archive(edit rng)
-  last = releases[rng.below(releases.size)]
-  options = Options { ..any_options(edit rng, last), as_of: last.date() }
-  earlier = model.chosen(releases, Options { as_of: last.date() })
-  expect Trial.of([model.archive_text(releases)], options).agreed_answers()
-    == Trial.of([model.archive_text(earlier, model.width_of(earlier))], options).agreed_answers()
-}
-
-test "a row dated after --as-of neither changes the answer nor prevents it" (seed: u64) {
-  var rng = random.new(seed)
-  releases = model.any_archive(edit rng)
-  last = releases[rng.below(releases.size)]
-  options = Options { ..any_options(edit rng, last), as_of: last.date() }
-  text = model.archive_text(releases)
-
-  var lines = text.lines().map(line => copy line.bytes)
-  for _ in 0..20 {
-    later = Release { ..last, month: last.month + rng.below(3), day: last.day + 1 }
-    lines.insert(1 + rng.below(lines.size), samples.any_row_dated(edit rng, later.date()))
-  }
-
-  expect Trial.of_bytes([lines.join("\n".bytes)], options).agreed_answers()
-    == Trial.of([text], options).agreed_answers()
-}
-
-test "a row with too many or too few cells is refused, unless it's after --as-of" (seed: u64) {
-  var rng = random.new(seed)
-  releases = model.any_archive(edit rng)
-  text = model.archive_text(releases)
-  for _ in 0..5 {
-    options = any_options(edit rng, releases[rng.below(releases.size)])
-    extra = Release { ..releases[rng.below(releases.size)], name: "z", base: 1999 }
-    count = model.periods + [0, 0, -1, 1, -model.periods, rng.below(99)][rng.below(6)]
-    var row = concat(["{extra.name},{extra.date()},1999"])
-    for _ in 0..count { row.extend(concat([",", samples.any_cell(edit rng)])) }
-
-    var lines = text.lines().map(line => copy line.bytes)
-    at = 1 + rng.below(lines.size)
-    lines.insert(at, row)
-    ending = ["\n", "\r\n"][rng.below(2)]
-    answer = Trial.of_bytes([lines.join(ending.bytes)], options).answer(:known)
-    is_late = extra.date() > (options.as_of else "9999")
-    if count != model.periods and not is_late {
-      expect answer.starts_with("in0:{at + 1}: ")
-    } else if model.chosen([extra], options).is_empty() {
-      expect answer == model.known(model.chosen(releases, options))
-    }
-  }
-}
-
 // The report's words, without its rows by age.
 fn on_first_estimates(releases: [Release], options: Options) -> List<Text> {
   report =

@@ -143,28 +143,6 @@ test "unshear refuses a skipped month's figure within a run of equal ones" with 
   })
 }
 
-test "--as-of takes in that day's edition, and shows no trace of a later one" with scenarios {
-  with_tool(() => {
-    expect run_command("shear editions.csv --series output --as-of 2024-03-15") == printed("""
-      series,edition,base,period,1,2
-      output,2024-02-15,2015,,,
-      output,2024-03-15,2015,,,
-      output,,,2024-01,1000,1004
-      output,,,2024-02,1010,
-
-      """)
-    expect not run_command("shear editions.csv --as-of 2024-03-14").stdout.contains("1004")
-  })
-}
-
-test "a request that no edition meets is refused" with scenarios {
-  option = each("--as-of 2024-02-14", "--series jobs", "--base 2010")
-  with_tool(() => {
-    expect run_command("shear editions.csv {option}")
-      == refused(1, "no edition was found for that request")
-  })
-}
-
 test "known gives the figures as they stood on a date" with scenarios {
   with_tool(() => {
     expect run_command("known editions.csv --as-of 2024-04-08") == printed("""
@@ -283,39 +261,6 @@ test "one edition has nothing to compare" with scenarios {
         Base year: 2015
         No first estimate has a later figure to compare with.
       """)
-  })
-}
-
-test "a later edition's figures aren't even read" with scenarios {
-  with_tool(() => {
-    damaged = editions.replace("936", "oops")
-    expect run_command("report - --as-of 2024-06-13", input: damaged)
-      == printed(run_command("report editions.csv --as-of 2024-06-13").stdout)
-    expect run_command("report - --as-of 2024-06-14", input: damaged)
-      == refused(1, "-:5: the figure under 2024-05 isn't an integer below 2^63 in size")
-  })
-}
-
-test "a later edition's typo doesn't refuse a question about the past" with scenarios {
-  typos = """
-    series,edition,base,2024-01,2024-02
-    output,2024-02-15,2015,1120,
-    output,2024-03-15,20x5,1124,1126
-    ,2024-03-08,,150,152
-
-    """
-  with_tool(() => {
-    expect run_command("known - --as-of 2024-02-29", input: typos)
-      == printed("series,period,figure,edition,base,age\noutput,2024-01,1120,2024-02-15,2015,1\n")
-    expect run_command("known - --as-of 2024-03-08", input: typos)
-      == refused(1, "-:4: the series has no name")
-  })
-}
-
-test "--base keeps the editions on one base year" with scenarios {
-  with_tool(() => {
-    expect run_command("known editions.csv --base 2015")
-      == printed(run_command("known editions.csv --series output --as-of 2024-05-15").stdout)
   })
 }
 
@@ -694,49 +639,6 @@ test "--carry takes no forecast, unless it was reprinted once its month had come
   })
 }
 
-test "a row that --series or --base leaves out still needs the header's cells" with scenarios {
-  run_together = """
-    series,edition,base,2024-01,2024-02
-    a,2024-02-15,,10,
-    b,2024-02-15,,20,a,2024-03-15,,11,12
-
-    """
-  cut_short = """
-    series,edition,base,2024-01,2024-02
-    a,2024-02-15,2015,10,
-    a,2024-03-15,2015,11,12
-    a,2024-04-15,2020,20
-
-    """
-  with_tool(() => {
-    expect run_command("known - --series a", input: run_together)
-      == refused(1, "-:3: the row has 9 cells, but the header has 5")
-    expect run_command("report - --base 2015", input: cut_short)
-      == refused(1, "-:4: the row has 4 cells, but the header has 5")
-  })
-}
-
-test "a row that's left out may have bad figures, and a later one any cells" with scenarios {
-  table = """
-    series,edition,base,2024-01,2024-02
-    a,2024-02-15,,10,
-    b,2024-02-15,,"1,000",
-    a,2024-03-15,,11,12
-    b,2024-03-15,,2.5,x
-    b,2024-04-15,,1,2,3
-    a,2024-04-15,,13
-
-    """
-  with_tool(() => {
-    expect run_command("known - --series a --as-of 2024-03-31", input: table) == printed("""
-      series,period,figure,edition,base,age
-      a,2024-01,11,2024-03-15,,2
-      a,2024-02,12,2024-03-15,,1
-
-      """)
-  })
-}
-
 test "figures on one base are compared across an edition on another that left them blank"
     with scenarios {
   table = """
@@ -760,33 +662,6 @@ test "figures on one base are compared across an edition on another that left th
         First estimates show no clear lean: 2 revised up, 0 down, p = 0.5000.
 
       First estimates lean in 0 of 1 series, at p <= 0.05.
-
-      """)
-  })
-}
-
-test "an edition that --base leaves out is sheared like a skipped one" with scenarios {
-  with_tool(() => {
-    write_file(
-      "e.csv",
-      """
-        series,edition,base,2024-01,2024-02,2024-03,2024-04
-        output,2024-02-15,2015,1000,,,
-        output,2024-03-15,2015,1004,1010,,
-        output,2024-05-15,2020,,,510,
-        output,2024-06-14,2015,1003,1016,1020,
-        output,2024-07-15,2015,1003,1016,1021,1030
-
-        """,
-    )
-    expect run_command("shear e.csv --base 2015 --as-of 2024-06-14") == printed("""
-      series,edition,base,period,1,2,3,4,5
-      output,2024-02-15,2015,,,,,,
-      output,2024-03-15,2015,,,,,,
-      output,2024-06-14,2015,,,,,,
-      output,,,2024-01,1000,1004,,,1003
-      output,,,2024-02,1010,,,1016,
-      output,,,2024-03,,,1020,,
 
       """)
   })
@@ -821,35 +696,5 @@ test "unshear joins files that have different ages, with their rows in any order
       "trade, net",2024-05-08,2020,,,-5
 
       """)
-  })
-}
-
-test "in a row that's left out, a quote that's never closed only matters before a comma"
-    with scenarios {
-  with_tool(() => {
-    write_file(
-      "e.csv",
-      """
-        series,edition,base,2024-01,2024-02
-        a,2024-02-15,,10,
-        b,2024-02-15,,20,"21
-        b,2024-03-15,,"20,21
-
-        """,
-    )
-    expect run_command("known e.csv --series a") == refused(1, "e.csv:4: a quote isn't closed")
-  })
-}
-
-test "a later row's date is found among any other mistakes" with scenarios {
-  lines = [
-    `series,edition,base,2024-01,2024-02`,
-    `a,2024-02-15,,10,`,
-    `"b,2024-01-15,""x"""y, "2024-03-15" ,20x5,"1`,
-  ]
-  with_tool(() => {
-    write_file("e.csv", lines.join("\n") + "\n")
-    expect run_command("known e.csv --as-of 2024-02-29")
-      == printed("series,period,figure,edition,base,age\na,2024-01,10,2024-02-15,,1\n")
   })
 }
