@@ -130,7 +130,7 @@ fn print_details(all: [Series], timing: Timing) {
 }
 
 // About this many cells of a sheared table are written at a time.
-const cells_per_part = 256 * 1024
+pub const cells_per_part = 256 * 1024
 
 // Whether a series' periods before `end` are each in one of its parts.
 spec fn have_periods(parts: [(Size, Span)], index: Int, start: Int, end: Int) -> Bool {

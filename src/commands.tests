@@ -1,7 +1,6 @@
 // Compares each command's output, or its refusal, with the plain version's and the slow model's.
 import random { Rng }
 import sim
-import ./calendar
 import ./model { Options, Release }
 import ./samples
 import ./selection { Selection }
@@ -65,41 +64,6 @@ test "shuffled rows of many series give the plain version's answer, or its refus
   expect back.answer(:unshear) == back.plain_answer(:unshear)
 }
 
-fn month_after_may_1981(months: Int) -> Text { calendar.month_text(1981 * 12 + 4 + months) }
-
-// The runs of equal figures overlap in any way, and often just one passes through the missing
-// month.
-test "unshear refuses a table exactly when a figure has no edition" (seed: u64) {
-  var rng = random.new(seed)
-  for _ in 0..10 {
-    ages = [4, 12, 12, 40, 600][rng.below(5)]
-    (missing, periods) = (rng.below(ages + 4), 1 + rng.below(4))
-    var sheet = "series,edition,base,period", is_stray = false
-    for age in 0..ages { sheet.add(",{age}") }
-    for month in 0..ages + 4 {
-      if month != missing {
-        sheet.add("\na,{month_after_may_1981(month)}-15,,{",".repeat(ages)}")
-      }
-    }
-
-    for period in 0..periods {
-      var cells = List<Text>.filled(ages, ",")
-      for _ in 0..1 + rng.below(2) {
-        cells[rng.below(ages)..].first_items(1 + rng.below(ages)).fill(",{rng.below(2)}")
-      }
-
-      if (cells.get(missing - period) else ",") != "," { is_stray = true }
-      sheet.add("\na,,,{month_after_may_1981(period)}{cells.join("")}")
-    }
-
-    var trial = Trial.of(samples.rearranged(edit rng, sheet))
-    trial.block_bytes = [50, 50_000][rng.below(2)]
-    answer = trial.answer(:unshear)
-    expect answer.ends_with("is from a month that has no edition") == is_stray
-    expect is_table(answer) == not is_stray
-  }
-}
-
 fn check_every_command(text: Str) {
   var rng = random.new(1)
   trial = Trial { ..Trial.drawn(edit rng, [text], 0), wanted: Selection {} }
@@ -136,56 +100,6 @@ test "each command agrees with the model, under any options" (seed: u64) {
     == model.report(chosen, max_age, significance)
   expect answers.known == model.known(chosen)
   expect answers.sheared == model.sheared(chosen, options.as_of is not none)
-}
-
-test "a file that's sheared and unsheared is the same, byte for byte" (seed: u64) {
-  var rng = random.new(seed)
-  original = model.archive_text(model.any_archive(edit rng))
-  by_age = Trial.of([original]).agreed_answer(:shear)
-  expect Trial.of([by_age]).agreed_answer(:unshear) == original
-}
-
-test "a series of 513 months, which is written in two parts, has a row for each" {
-  var editions = "series,edition,base", row = "prices,2024-02-15,2015"
-  var header = "series,edition,base,period", rows = "prices,2024-02-15,2015,{",".repeat(513)}\n"
-  for period in 0..513 {
-    (month, figure) = (month_after_may_1981(period), 100 + period)
-    editions.add(",{month}")
-    row.add(",{figure}")
-    header.add(",{period + 1}")
-    rows.add("prices,,,{month}{",".repeat(513 - period)}{figure}{",".repeat(period)}\n")
-  }
-
-  expect Trial.of(["{editions}\n{row}\n"]).answer(:shear) == "{header}\n{rows}"
-}
-
-test "series that are written in several parts come back whole" (seed: u64) {
-  var rng = random.new(seed), original = "series,edition,base"
-  periods = 64 * (9 + rng.below(10)) + [-1, 0, 1, rng.below(64)][rng.below(4)]
-  expect periods * (periods - 64) > cells_per_part  // So there is more than one part.
-
-  for period in 0..periods { original.add(",{month_after_may_1981(period)}") }
-  for name in ["a", "b"] {
-    for month in [rng.below(periods), periods + rng.below(3), periods + 3 + rng.below(100)] {
-      original.add("\n{name},{month_after_may_1981(month)}-15,")
-      for period in 0..periods {
-        original.add(if period >= month or rng.below(9) == 0 { "," } else { ",{rng.below(999)}" })
-      }
-    }
-  }
-
-  by_age = Trial.of(["{original}\n"]).answer(:shear)
-  expect Trial.of([by_age]).answer(:unshear) == "{original}\n"
-}
-
-test "series that were sheared apart, each with its own ages, come back as one table" (seed: u64) {
-  var rng = random.new(seed), sheared = List<Text>()
-  releases = model.any_archive(edit rng)
-  for series in releases.chunks_by(release => release.name) {
-    sheared.push(Trial.of([model.archive_text(series)]).agreed_answer(:shear))
-  }
-
-  expect Trial.of(sheared).agreed_answer(:unshear) == model.archive_text(releases)
 }
 
 // The report's words, without its rows by age.

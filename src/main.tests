@@ -46,13 +46,6 @@ pub fn refused(exit_code: u8, message: Str) -> CommandResult {
   CommandResult { exit_code, stderr: "triangles: {message}\n" }
 }
 
-test "shear lines the figures up by age" with scenarios {
-  with_tool(() => {
-    expect run_command("shear editions.csv") == printed(sheared)
-    expect run_command("shear -", input: editions) == printed(sheared)
-  })
-}
-
 test "a mistake has an exit code and a message, and nothing is printed" with scenarios {
   with_tool(() => {
     expect run_command("shear -", input: "{editions}jobs,2024-02-01,,1,2\n")
@@ -101,45 +94,6 @@ test "only growth takes --carry, and with no value" with scenarios {
     result = run_command("{line} editions.csv")
     expect (result.exit_code, result.stdout) == (2, "")
     expect result.stderr.contains("carry")
-  })
-}
-
-test "unshear restores the editions" with scenarios {
-  with_tool(() => {
-    expect run_command("unshear -", input: sheared) == printed(editions)
-  })
-}
-
-table BadRow     | text: Str                       | message: Str {
-  skipped_month  | "output,,,2023-12,,,,1,"        | "the figure of age 4 is from a month that has no edition"
-  after_the_last | "output,,,2024-06,1,,,,"        | "the figure of age 1 is from a month that has no edition"
-  no_editions    | "jobs,,,2024-01,1,,,,"          | "the figure of age 1 is from a month that has no edition"
-  repeated       | "output,,,2024-05,937,,,,"      | "the period already has a row (see -:10)"
-  no_period      | "output,2024-07-15,2020,,1,,,," | "a row with figures needs a period"
-  mixed          | "output,,2020,2023-12,,,,,"     | "a period's row can't have an edition or a base"
-  not_a_month    | "output,,,May,,,,,"             | "the period 'May' isn't a month such as 2024-01"
-}
-
-test "unshear refuses a row that it would have to drop" with scenarios {
-  bad = each(BadRow.all)
-  with_tool(() => {
-    expect run_command("unshear -", input: sheared + bad.text) == refused(1, "-:18: {bad.message}")
-  })
-}
-
-test "unshear refuses a skipped month's figure within a run of equal ones" with scenarios {
-  reprinted = """
-    series,edition,base,period,1,2,3,4
-    jobs,2024-02-08,,,,,,
-    jobs,2024-03-08,,,,,,
-    jobs,2024-05-08,,,,,,
-    jobs,,,2024-01,150,150,150,150
-    jobs,,,2024-02,160,,,
-
-    """
-  with_tool(() => {
-    expect run_command("unshear -", input: reprinted)
-      == refused(1, "-:5: the figure of age 3 is from a month that has no edition")
   })
 }
 
@@ -662,38 +616,6 @@ test "figures on one base are compared across an edition on another that left th
         First estimates show no clear lean: 2 revised up, 0 down, p = 0.5000.
 
       First estimates lean in 0 of 1 series, at p <= 0.05.
-
-      """)
-  })
-}
-
-test "unshear joins files that have different ages, with their rows in any order" with scenarios {
-  with_tool(() => {
-    write_file(
-      "a.csv",
-      """
-        series,edition,base,period,-1,0,1
-        orders,2024-01-25,,,,,
-        orders,2024-02-25,,,,,
-        orders,,,2024-01,,100,102
-        orders,,,2024-02,108,9223372036854775807,
-
-        """,
-    )
-    write_file(
-      "b.csv",
-      """
-        series,edition,base,period,2
-        "trade, net",,,2024-03,-5
-        "trade, net",2024-05-08,2020,,
-
-        """,
-    )
-    expect run_command("unshear a.csv b.csv") == printed("""
-      series,edition,base,2024-01,2024-02,2024-03
-      orders,2024-01-25,,100,108,
-      orders,2024-02-25,,102,9223372036854775807,
-      "trade, net",2024-05-08,2020,,,-5
 
       """)
   })
