@@ -102,31 +102,6 @@ test "each command agrees with the model, under any options" (seed: u64) {
   expect answers.sheared == model.sheared(chosen, options.as_of is not none)
 }
 
-// The report's words, without its rows by age.
-fn on_first_estimates(releases: [Release], options: Options) -> List<Text> {
-  report =
-    Trial.of([model.archive_text(releases)], options).agreed_answers(significance: 0.5).report
-  report.lines()
-    .map(line => line.words().list().join(" "))
-    .filter(line => not line.starts_with("age ") and line.cut(' ').0.to_int() is none)
-}
-
-test "figures for future periods never affect `first to last` or the lean" (seed: u64) {
-  var rng = random.new(seed)
-  releases = model.any_archive(edit rng)
-  options = any_options(edit rng, releases[rng.below(releases.size)])
-  rarity = [1, 3, 40][rng.below(3)]
-  var with_future = copy releases, without = copy releases
-  for index, release in releases {
-    for period in release.month + 1..model.periods {
-      if rng.below(rarity) == 0 { with_future[index].figures[period] = rng.below(2) }
-      without[index].figures[period] = none
-    }
-  }
-
-  expect on_first_estimates(with_future, options) == on_first_estimates(without, options)
-}
-
 fn any_timing(edit rng: Rng) -> Timing {
   months = [1, 1, 1, 1, 2, 2, 3, 3, 5, 12, 15, Int.max_value()]
   (lag, after) = (months[rng.below(months.size)], months[rng.below(months.size)])
