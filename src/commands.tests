@@ -4,6 +4,7 @@ import sim
 import ./model { Options, Release }
 import ./samples
 import ./selection { Selection }
+import ./tests/growth as growth_tests { any_layout, any_releases, any_timing, details_of }
 import ./tests/trials { Trial, any_options, any_trial, is_table }
 
 test "known agrees with the plain version" (seed: u64) {
@@ -102,118 +103,6 @@ test "each command agrees with the model, under any options" (seed: u64) {
   expect answers.sheared == model.sheared(chosen, options.as_of is not none)
 }
 
-fn any_timing(edit rng: Rng) -> Timing {
-  months = [1, 1, 1, 1, 2, 2, 3, 3, 5, 12, 15, Int.max_value()]
-  (lag, after) = (months[rng.below(months.size)], months[rng.below(months.size)])
-  Timing { lag, after, carry: each(false, true) }
-}
-
-fn any_releases(edit rng: Rng) -> List<Release> {
-  if each(false, true) { model.any_press_archive(edit rng) } else { model.any_archive(edit rng) }
-}
-
-fn details_of(texts: [Text], options: Options, timing: Timing) -> Text {
-  Trial.of(texts, options).answer(:growth_details(timing))
-}
-
-// One file, or a file for each edition in any order, with only the columns that it needs.
-fn any_layout(edit rng: Rng, releases: [Release]) -> List<Text> {
-  if rng.below(2) == 0 { return [model.archive_text(releases)] }
-
-  var files = List<Text>()
-  for series in releases.chunks_by(release => release.name) {
-    starts_late = rng.below(2) == 0
-    var own = series.map(release => {
-      first = release.figures.find_where(figure => figure is not none) else 0
-      model.archive_text([release], model.width_of([release]), if starts_late { first } else { 0 })
-    })
-
-    if rng.below(2) == 0 { rng.shuffle(edit own) }
-    files.append(own)
-  }
-
-  files
-}
-
-test "growth's detail rows agree with the model, under any options" (seed: u64) {
-  var rng = random.new(seed)
-  releases = any_releases(edit rng)
-  options = any_options(edit rng, releases[rng.below(releases.size)])
-  timing = any_timing(edit rng)
-  expect details_of(any_layout(edit rng, releases), options, timing)
-    == model.growth_details(model.chosen(releases, options), timing.lag, timing.after, timing.carry)
-}
-
-test "once a period isn't pending, no later edition changes its detail row" (seed: u64) {
-  var rng = random.new(seed)
-  releases = any_releases(edit rng)
-  earlier = model.chosen(releases, Options { as_of: releases[rng.below(releases.size)].date() })
-  timing = any_timing(edit rng)
-  then = details_of([model.archive_text(earlier, model.width_of(earlier))], Options {}, timing)
-  now = details_of([model.archive_text(releases)], Options {}, timing)
-  for row in then.lines() { expect row.ends_with(",pending") or now.lines().has(row) }
-}
-
-test "growth refuses just what report does, in the same words" (seed: u64) {
-  (trial, timing) = (any_trial(seed, 30), Timing { lag: 1, after: 1, carry: each(false, true) })
-  answer = if each(true, false) {
-    trial.answer(:growth_details(timing))
-  } else {
-    trial.answer(:growth(timing, screen.usual_threshold))
-  }
-
-  _ = trial.plain_output(:report(12, 0.05)) catch e {
-    expect answer == e.message
-    return
-  }
-
-  expect is_table(answer)
-}
-
-test "a series' counts, means and lean follow from its detail rows" (seed: u64) {
-  var rng = random.new(seed)
-  releases = any_releases(edit rng)
-  options = any_options(edit rng, releases[rng.below(releases.size)])
-  (files, timing) = (any_layout(edit rng, releases), any_timing(edit rng))
-  details = details_of(files, options, timing)
-  thousandths = 125 * (1 + rng.below(7))
-  significance = Threshold.read("0.{thousandths}") else panic("it's below 1")
-  expect Trial.of(files, options).answer(:growth(timing, significance))
-    == model.growth_summary(model.chosen(releases, options), details, thousandths)
-}
-
-test "figures for future periods never affect growth" (seed: u64) {
-  var rng = random.new(seed)
-  releases = any_releases(edit rng)
-  var with_future = copy releases
-  for index, release in releases {
-    for period in release.month + 1..model.periods {
-      with_future[index].figures[period] = if rng.below(2) == 0 { rng.below(99) } else { none }
-    }
-  }
-
-  timing = any_timing(edit rng)
-  expect details_of([model.archive_text(with_future)], Options {}, timing)
-    == details_of([model.archive_text(releases)], Options {}, timing)
-}
-
-test "one benchmark revision triggers a lean in growth only with a long --after" {
-  // The series is flat, until the edition of month 8 gives it a trend.
-  releases = List.filled_by(model.periods, month => Release {
-    name: "x",
-    month,
-    day: 15,
-    base: none,
-    figures: List<Int?>.filled_by(model.periods, period => {
-      if period > month { none } else if month < 8 { 1000 } else { 1000 + 10 * period }
-    }),
-  })
-
-  (after, ending) = each((3, ",0.250000,\n"), (6, ",0.031250,low\n"))
-  trial = Trial.of([model.archive_text(releases)])
-  expect trial.answer(:growth(Timing { lag: 1, after }, screen.usual_threshold)).ends_with(ending)
-}
-
 test "--carry only fills in rates, and changes no row that has both" (seed: u64) {
   var rng = random.new(seed)
   releases = any_releases(edit rng)
@@ -230,20 +119,6 @@ test "--carry only fills in rates, and changes no row that has both" (seed: u64)
     }
 
     if before[3] != "" and before[5] != "" { expect now == before }
-  }
-}
-
-test "a series that's only rebased shows no revision to growth" (seed: u64) {
-  var rng = random.new(seed)
-  var releases = any_releases(edit rng)
-  for edit release in releases {
-    scale = (release.base else 2000) - 1999
-    for period, edit figure in release.figures { figure = figure.map(_ => 100 * scale + period) }
-  }
-
-  details = details_of([model.archive_text(releases)], Options {}, any_timing(edit rng))
-  for row in details.lines() {
-    expect row.ends_with(",compared") == row.ends_with(",0.00,compared")
   }
 }
 
