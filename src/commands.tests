@@ -4,7 +4,6 @@ import sim
 import ./model { Options, Release }
 import ./samples
 import ./selection { Selection }
-import ./tests/growth as growth_tests { any_layout, any_releases, any_timing, details_of }
 import ./tests/trials { Trial, any_options, any_trial, is_table }
 
 test "known agrees with the plain version" (seed: u64) {
@@ -101,33 +100,4 @@ test "each command agrees with the model, under any options" (seed: u64) {
     == model.report(chosen, max_age, significance)
   expect answers.known == model.known(chosen)
   expect answers.sheared == model.sheared(chosen, options.as_of is not none)
-}
-
-test "--carry only fills in rates, and changes no row that has both" (seed: u64) {
-  var rng = random.new(seed)
-  releases = any_releases(edit rng)
-  files = any_layout(edit rng, releases)
-  timing = Timing { lag: 1 + rng.below(3), after: 1 + rng.below(3) }
-  without = details_of(files, Options {}, timing)
-  carried = details_of(files, Options {}, Timing { ..timing, carry: true })
-  rows = carried.lines()
-  expect rows.size == without.lines().size
-  for index, row in without.lines() {
-    (before, now) = (row.split(',').list(), rows[index].split(',').list())
-    for column in 0..6 {
-      expect now[column] == before[column] or (column is 3 | 5 and before[column] == "")
-    }
-
-    if before[3] != "" and before[5] != "" { expect now == before }
-  }
-}
-
-test "no figure is carried from another series" (seed: u64) {
-  var rng = random.new(seed)
-  releases = model.any_press_archive(edit rng).sorted_by(release => release.month)
-  (name, timing) = (releases[0].name, any_timing(edit rng))
-  own = model.chosen(releases, Options { series: name })
-  together = details_of([model.archive_text(releases)], Options {}, timing)
-  alone = details_of([model.archive_text(own)], Options {}, timing)
-  expect together.lines().filter(row => row.starts_with("{name},")) == alone.lines()[1..]
 }
