@@ -1,8 +1,6 @@
 // Tests of the command line, and the helpers that run the real main on a simulated machine. The
 // tests of what the commands read and print are in src/tests, with a file for each subject.
-import sim
-import tasks
-import server/scenarios { CommandResult, run_command, write_file }
+import server/scenarios { CommandResult, run_command }
 
 // April's edition of output is skipped, and June's is on a new base.
 pub const editions = """
