@@ -25,12 +25,20 @@ def measure(arguments):
     return time.monotonic() - start, int(done.stderr)
 
 
+def middle_series():
+    """The name of the series that's halfway through the archive, whatever its size."""
+    with open("by_series.csv", "rb") as file:
+        file.seek(os.path.getsize("by_series.csv") // 2)
+        file.readline()
+        return file.readline().split(b",")[0].decode()
+
+
 if not os.path.exists("sheared.csv"):
     with open("sheared.csv", "w") as file:
         subprocess.run([program, "shear", "by_series.csv"], stdout=file, check=True)
 
 commands = [
-    "report", "report --series series1501", "growth", "growth --detail", "growth --carry",
+    "report", f"report --series {middle_series()}", "growth", "growth --detail", "growth --carry",
     "known --as-of 2020-01-31", "shear",
 ]
 layouts = ["monthly/*.csv", "by_series.csv", "by_edition.csv"]
