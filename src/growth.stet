@@ -68,7 +68,9 @@ pub fn leans(all: [Summary], significance: Threshold) -> List<Lean?> {
   }
 
   flags = screen.flags(all.map(summary => summary.chance), significance)
-  List.filled_by(all.size, at => if flags[at] { all[at].totals.way() } else { none })
+  List.filled_by(all.size, at => {
+    if flags[at] { Lean.of(all[at].totals.up, all[at].totals.down) } else { none }
+  })
 }
 
 pub fn add_summary(edit out: Buffer, name: Str, summary: Summary, verdict: Lean?) {

@@ -1,5 +1,4 @@
 // The counts and means of a series' studies.
-import ./lean { Lean }
 import ./rates { Study }
 import ./tally { Hundredths }
 
@@ -66,11 +65,6 @@ pub fn Totals.of(all: [Study]) -> Totals {
   }
 
   totals
-}
-
-// The only way that the series could lean.
-pub fn Totals.way(self) -> Lean? {
-  if @up > @down { :low } else if @down > @up { :high } else { none }
 }
 
 spec fn is_mean(found: Hundredths?, units: Int, count: Int) -> Bool {

@@ -7,6 +7,11 @@ import big { Nat }
 // First estimates that lean low are usually revised up.
 pub type Lean = low | high
 
+// The only way that a series could lean, which is the way that most of its revisions point.
+pub fn Lean.of(up: Size, down: Size) -> Lean? {
+  if up > down { :low } else if down > up { :high } else { none }
+}
+
 pub type Significance = F64 where 0.0 < it < 1.0, "has to be between 0 and 1"
 
 pub fn judge(up: Size, down: Size, significance: Significance) -> Lean? {
@@ -16,8 +21,8 @@ pub fn judge(up: Size, down: Size, significance: Significance) -> Lean? {
   // An uneven split is flagged exactly when its p-value isn't above the significance.
   claim (result is none) == (up == down or quick_p_value(up, down, significance) > significance)
 
-  if up == down or quick_p_value(up, down, significance) > significance { return none }
-  if up > down { :low } else { :high }
+  way = try Lean.of(up, down)
+  if quick_p_value(up, down, significance) > significance { none } else { way }
 }
 
 // How many outcomes of some tosses have exactly this many heads, by Pascal's triangle.
@@ -60,23 +65,8 @@ fn outcomes_up_to(tosses: Size, most_heads: Size) -> Nat {
   tail
 }
 
-// The chance that tosses of a fair coin are split at least this unevenly, either way.
-pub fn p_value(up: Size, down: Size) -> F64 {
-  // The ratio is exact, and the library rounds it once.
-  claim before big.Integer.divide_to_float(tail, half) {
-    tail.value() == range_list(0, min(up, down) + 1).sum(heads => outcomes(up + down, heads))
-      and half.value() == big.power(2, up + down - 1)
-  }
-
-  if up == down { return 1.0 }
-
-  tosses = up + down
-  tail = outcomes_up_to(tosses, min(up, down))
-  half_of_outcomes = Nat.from_u64(1).shl(tosses - 1)
-  tail.to_integer().divide_to_float(half_of_outcomes.to_integer()) else panic("it's at most 1")
-}
-
-// A p-value as the exact fraction `tail / 2^bits`.
+// A p-value, which is the chance that tosses of a fair coin are split at least this unevenly,
+// either way. It's the exact fraction `tail / 2^bits`.
 pub data Chance { tail: Nat, bits: Size }
 
 pub spec fn Chance.is_sign_test(self, up: Int, down: Int) -> Bool {
@@ -85,7 +75,7 @@ pub spec fn Chance.is_sign_test(self, up: Int, down: Int) -> Bool {
     and @bits == up + down - 1
 }
 
-// Like `p_value`, but not rounded. Returns none if nothing went up or down.
+// Returns none if nothing went up or down.
 pub fn Chance.of(up: Size, down: Size) -> Chance? {
   claim (result is none) == (up + down == 0)
   claim if result is some(p) { p.is_sign_test(up, down) }
@@ -93,6 +83,23 @@ pub fn Chance.of(up: Size, down: Size) -> Chance? {
   if up + down == 0 { return none }
   if up == down { return Chance { tail: Nat.from_u64(1), bits: 0 } }
   Chance { tail: outcomes_up_to(up + down, min(up, down)), bits: up + down - 1 }
+}
+
+// The library rounds the exact fraction once.
+fn Chance.to_float(self) -> F64 {
+  claim before big.Integer.divide_to_float(tail, whole) {
+    tail.value() == @tail.value() and whole.value() == big.power(2, @bits)
+  }
+
+  whole = Nat.from_u64(1).shl(@bits)
+  @tail.to_integer().divide_to_float(whole.to_integer()) else panic("it's at most 1")
+}
+
+// The p-value as the nearest float. It's 1 if nothing went up or down.
+pub fn p_value(up: Size, down: Size) -> F64 {
+  claim before Chance.to_float(p) { p.is_sign_test(up, down) }
+
+  Chance.of(up, down)?.to_float() else 1.0
 }
 
 // A half goes up.
