@@ -137,7 +137,7 @@ pub proof fn future_figures_are_ignored(
   timely_columns_decide(measure, editions, others, periods, periods.start)
 }
 
-// Whether figures only ever changed along with the base year.
+// Whether no two editions on the same base print different figures for a period.
 pub spec fn was_only_rebased(editions: [Reprint]) -> Bool {
   every a in 0..editions.size {
     every b in 0..editions.size {

@@ -258,20 +258,6 @@ pub proof fn carried_figures_were_published(
   claim figure == blank or was_published(figure, editions, index, period)
 }
 
-// Whether no two editions on the same base print different figures for a period.
-pub spec fn is_only_rebased(editions: [Reprint]) -> Bool {
-  every one in 0..editions.size {
-    every other in 0..editions.size {
-      every period: Int {
-        editions[one].heading.edition.base != editions[other].heading.edition.base
-          or printed(editions, one, period) == blank
-          or printed(editions, other, period) == blank
-          or printed(editions, one, period) == printed(editions, other, period)
-      }
-    }
-  }
-}
-
 // A series that was only rebased shows no revision to growth, whichever figures it left blank.
 pub proof fn rebasing_revises_nothing(
   all: [Study],
@@ -279,7 +265,7 @@ pub proof fn rebasing_revises_nothing(
   periods: Span,
   timing: Timing,
 ) {
-  require are_studies(all, editions, periods, timing), is_only_rebased(editions)
+  require are_studies(all, editions, periods, timing), analysis.was_only_rebased(editions)
   claim every study in all {
     if study.status() is :compared(both) { both.first == both.later }
   } by {

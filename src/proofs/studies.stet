@@ -282,6 +282,6 @@ proof fn study_is_filled_in(
 
 proof fn study_is_unrevised(study: Study, editions: [Reprint], periods: Span, timing: Timing) {
   require has_first(study.period, study.first, editions, periods, timing)
-  require has_later(study, editions, periods, timing), is_only_rebased(editions)
+  require has_later(study, editions, periods, timing), analysis.was_only_rebased(editions)
   claim if study.status() is :compared(both) { both.first == both.later }
 }
