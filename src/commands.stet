@@ -7,12 +7,11 @@ import ./by_age
 import ./by_edition
 import ./growth { Summary }
 import ./known
-import ./lean { Significance }
 import ./report { Flag }
 import ./request { Request }
-import ./screen { Threshold }
 import ./selection
 import ./sheet { InputError, Kind }
+import ./significance { ExactSignificance, FloatSignificance }
 import ./span { Span }
 import ./studies { Timing }
 
@@ -74,7 +73,7 @@ pub fn latest_figures(request: Request) {
 
 const sections_per_batch = 8
 
-pub fn revision_report(request: Request, max_age: Size, significance: Significance) {
+pub fn revision_report(request: Request, max_age: Size, significance: FloatSignificance) {
   claim before print(_) { archive.read returned _ }
   claim never uses Stdout except [print]
 
@@ -99,7 +98,7 @@ pub fn revision_report(request: Request, max_age: Size, significance: Significan
   print(report.closing(flags, all.size, significance))
 }
 
-pub fn growth_summary(request: Request, timing: Timing, significance: Threshold) {
+pub fn growth_summary(request: Request, timing: Timing, significance: ExactSignificance) {
   claim before print(_) { archive.read returned _ }
   claim never uses Stdout except [print]
 

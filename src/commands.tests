@@ -18,7 +18,7 @@ test "known agrees with the plain version when several inputs are pipes" (seed: 
 }
 
 // Some of these are p-values themselves, so that a series often falls just on the threshold.
-const significances: List<Significance> = [0.001, 0.03125, 0.05, 0.125, 0.25, 0.5, 0.99]
+const significances: List<FloatSignificance> = [0.001, 0.03125, 0.05, 0.125, 0.25, 0.5, 0.99]
 
 test "report agrees with the plain version" (seed: u64, max_age: Size) {
   trial = any_trial(seed, 30)

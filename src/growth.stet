@@ -7,8 +7,9 @@ import ./growth_tally { Totals }
 import ./lean { Chance, Lean }
 import ./rates { Reading, Study }
 import ./reprints
-import ./screen { Threshold }
+import ./screen
 import ./sheet
+import ./significance { ExactSignificance }
 import ./studies { Timing }
 import ./tally { Hundredths }
 
@@ -49,7 +50,7 @@ pub fn Summary.of(source: Series, timing: Timing) -> Summary {
 }
 
 // Which way each series leans, if it does.
-pub fn leans(all: [Summary], significance: Threshold) -> List<Lean?> {
+pub fn leans(all: [Summary], significance: ExactSignificance) -> List<Lean?> {
   claim result.size == all.size
 
   // No series leans against the way that most of its rates went.

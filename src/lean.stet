@@ -3,6 +3,7 @@
 // This is a sign test. It ignores the revisions' sizes, so one wild month can't decide it, and it
 // doesn't matter that each base year has its own units.
 import big { Nat }
+import ./significance { FloatSignificance }
 
 // First estimates that lean low are usually revised up.
 pub type Lean = low | high
@@ -12,9 +13,7 @@ pub fn Lean.of(up: Size, down: Size) -> Lean? {
   if up > down { :low } else if down > up { :high } else { none }
 }
 
-pub type Significance = F64 where 0.0 < it < 1.0, "has to be between 0 and 1"
-
-pub fn judge(up: Size, down: Size, significance: Significance) -> Lean? {
+pub fn judge(up: Size, down: Size, significance: FloatSignificance) -> Lean? {
   claim if result == :low { up > down }
   claim if result == :high { down > up }
 
@@ -117,7 +116,7 @@ const tolerance = 1e-10
 
 // Returns `p_value`, or an estimate that's on the same side of `significance`, and of every number
 // that matters for showing it to four places.
-pub fn quick_p_value(up: Size, down: Size, significance: Significance) -> F64 {
+pub fn quick_p_value(up: Size, down: Size, significance: FloatSignificance) -> F64 {
   if (up - down).abs() <= 1 { return 1.0 }
   tosses = up + down
   if tosses > max_float_tosses { return p_value(up, down) }

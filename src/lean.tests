@@ -3,7 +3,7 @@ import ./model
 test "the estimate decides as the exact value does" (up: u8, down: u8) {
   offset = each(0, 260)
   exact = p_value(offset + up, offset + down)
-  significance = Significance.of(each(exact, 0.05)) else 0.5
+  significance = FloatSignificance.of(each(exact, 0.05)) else 0.5
   quick = quick_p_value(offset + up, offset + down, significance)
   expect (quick.to_fixed(4), quick < 0.0001) == (exact.to_fixed(4), exact < 0.0001)
   expect (quick > significance) == (exact > significance)

@@ -3,11 +3,10 @@ import cli
 import io
 import system
 import ./commands
-import ./lean { Significance }
 import ./request { Input, Request }
-import ./screen { Threshold }
 import ./selection { Selection }
 import ./sheet { InputError }
+import ./significance { ExactSignificance, FloatSignificance, usual_significance }
 import ./studies { Interval, Timing }
 
 // Lines up the editions of monthly series by how old each estimate was when it was published.
@@ -21,8 +20,8 @@ type Command =
   | unshear(file: Files)  // turn what shear printed back into editions
 
 data ReportOptions {
-  max_age: Size = 12,                 // pool the ages over this in one row
-  significance: Significance = 0.05,  // flag a series whose p-value is at most this
+  max_age: Size = 12,                      // pool the ages over this in one row
+  significance: FloatSignificance = 0.05,  // flag a series whose p-value is at most this
 }
 
 data GrowthOptions {
@@ -30,7 +29,7 @@ data GrowthOptions {
   carry: Bool,  // take a figure that an edition leaves blank from the last one that printed it
   lag: Interval = 12,  // a rate is the growth over this many months
   after: Interval = 3,  // compare each first rate with the one this many months later
-  significance: Threshold = screen.usual_threshold,  // the false discovery rate for leans
+  significance: ExactSignificance = usual_significance,  // the false discovery rate for leans
 }
 
 type Files = List<cli.FileOrDash> where it.size > 0

@@ -5,9 +5,10 @@ import ./analysis { Analysis, first_to_last }
 import ./archive { Series }
 import ./buffer { Buffer }
 import ./calendar
-import ./lean { Lean, Significance }
+import ./lean { Lean }
 import ./reprints { Reprint }
 import ./revision_table { Table }
+import ./significance { FloatSignificance }
 import ./tally { Summary }
 
 // A row of the closing table, for a series that leans.
@@ -18,7 +19,7 @@ pub fn add_section(
   edit out: Buffer,
   source: Series,
   max_age: Size,
-  significance: Significance,
+  significance: FloatSignificance,
 ) -> Flag? {
   proved require source.is_whole()
 
@@ -111,7 +112,7 @@ fn heading(name: Str, editions: [Reprint]) -> Text {
 }
 
 // The end of the report, which lists the series that lean.
-pub fn closing(flags: [Flag], series_count: Size, significance: Significance) -> Text {
+pub fn closing(flags: [Flag], series_count: Size, significance: FloatSignificance) -> Text {
   var text = "First estimates lean in {flags.size} of {series_count} series"
   text.add(", at p <= {significance}.\n")
   if flags.is_empty() { return text }

@@ -3,30 +3,11 @@
 part proofs/screen
 
 import big { Nat }
-import decimal
-import ./lean { Chance, Significance }
-
-// A significance as the decimal that was written, which is `digits / 10^places`.
-pub type Threshold { digits: Nat, places: Size }
-
-pub const usual_threshold = Threshold { digits: Nat { limbs: [5] }, places: 2 }
-
-pub Threshold is FromText {
-  misfit = "must be a number between 0 and 1"
-
-  fn read(text: Str) -> Threshold? {
-    _ = try Significance.of(try text.to_float())
-    (digits, scale) = (try decimal.split(text)).significant()
-    Threshold { digits: try Nat.parse_decimal(digits, digits.size), places: -scale }
-  }
-}
-
-pub Threshold is Shown {
-  fn text(self) -> Text { "0.{@digits.decimal().pad_start(@places, '0')}" }
-}
+import ./lean { Chance }
+import ./significance { ExactSignificance }
 
 // Whether there's a p-value, and it's at most significance × k / m.
-pub spec fn is_within(chance: Chance?, significance: Threshold, k: Int, m: Int) -> Bool {
+pub spec fn is_within(chance: Chance?, significance: ExactSignificance, k: Int, m: Int) -> Bool {
   opaque
 
   chance is some(p)
@@ -35,12 +16,16 @@ pub spec fn is_within(chance: Chance?, significance: Threshold, k: Int, m: Int) 
 }
 
 // The kth smallest p-value is within its threshold exactly when at least k of them are.
-pub spec fn is_passed(chances: [Chance?], significance: Threshold, k: Int, m: Int) -> Bool {
+pub spec fn is_passed(chances: [Chance?], significance: ExactSignificance, k: Int, m: Int) -> Bool {
   chances.count(chance => is_within(chance, significance, k, m)) >= k
 }
 
 // Whether the flags are on just the p-values that are within the largest threshold that's passed.
-pub spec fn are_screened(flags: [Bool], chances: [Chance?], significance: Threshold) -> Bool {
+pub spec fn are_screened(
+  flags: [Bool],
+  chances: [Chance?],
+  significance: ExactSignificance,
+) -> Bool {
   m = chances.count(chance => chance is not none)
   flags.size == chances.size and any k in 0..m + 1 {
     is_passed(chances, significance, k, m)
@@ -50,7 +35,7 @@ pub spec fn are_screened(flags: [Bool], chances: [Chance?], significance: Thresh
 }
 
 // The least k for which a p-value is within its threshold, or m + 1 if none up to m will do.
-fn least_rank(chance: Chance?, significance: Threshold, m: Size) -> Size {
+fn least_rank(chance: Chance?, significance: ExactSignificance, m: Size) -> Size {
   claim result <= m + 1
   claim every k in 0..m + 1 { (result <= k) == is_within(chance, significance, k, m) }
 
@@ -98,7 +83,7 @@ fn cutoff(ranks: [Size], m: Size) -> Size {
 }
 
 // Whether each series leans. One with no p-value doesn't, and isn't counted.
-pub fn flags(chances: [Chance?], significance: Threshold) -> List<Bool> {
+pub fn flags(chances: [Chance?], significance: ExactSignificance) -> List<Bool> {
   claim are_screened(result, chances, significance)
 
   // Allowing for the number of series never flags one that its own p-value wouldn't.

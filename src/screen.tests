@@ -1,24 +1,8 @@
 import random
 import ./model
 
-fn shown(text: Str) -> Text? { Threshold.read(text).map(found => "{found}") }
-
-test shown {
-  "0.05"                       => "0.05"
-  "+.0500"                     => "0.05"
-  "15E-3"                      => "0.015"
-  "0.000_1"                    => none
-  "0.124999999999999999999999" => "0.124999999999999999999999"
-  "0"                          => none
-  "1"                          => none
-  "-0.5"                       => none
-  "1e-999999999999"            => none
-}
-
-expect Threshold.read("0.05") == usual_threshold
-
 fn flags_of(splits: [(Size, Size)], significance: Str) -> List<Bool> {
-  threshold = Threshold.read(significance) else panic("it's between 0 and 1")
+  threshold = ExactSignificance.read(significance) else panic("it's between 0 and 1")
   flags(splits.map(((up, down)) => Chance.of(up, down)), threshold)
 }
 

@@ -2,11 +2,11 @@
 import parallel
 import ./schedule { Entry }
 import ./known
-import ../lean { Significance }
 import ./report { Section }
 import ../selection { Selection }
 import ./series { Series }
 import ../sheet { InputError, Kind }
+import ../significance { FloatSignificance }
 import ./sheets { Input, Line, Row }
 import ./triangle { Triangle }
 
@@ -108,7 +108,7 @@ pub fn revision_report(
   inputs: [Input],
   wanted: Selection,
   max_age: Size,
-  significance: Significance,
+  significance: FloatSignificance,
 ) -> Text {
   sections =
     map_series(inputs, wanted, each => Section.of(Triangle.of(each), max_age, significance))

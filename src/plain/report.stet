@@ -4,14 +4,15 @@ import unicode { Align }
 import ./analysis { Analysis }
 import ../calendar
 import ./schedule { Schedule }
-import ../lean { Lean, Significance }
+import ../lean { Lean }
+import ../significance { FloatSignificance }
 import ./tally { Tally }
 import ./triangle { Triangle }
 
 // One series' part of the report. If it leans, it also has a row for the closing table.
 pub type Section { text: Text, flag: List<Text>? }
 
-pub fn Section.of(source: Triangle, max_age: Size, significance: Significance) -> Section {
+pub fn Section.of(source: Triangle, max_age: Size, significance: FloatSignificance) -> Section {
   found = Analysis.of(source)
   name = printf.replace_control_chars(source.name)
   (up, down) = (found.first_estimates.up(), found.first_estimates.down())
@@ -98,7 +99,7 @@ fn indented_table(headings: List<Text>, rows: List<List<Text>>) -> Text {
 }
 
 // Each series in turn, and then those that lean.
-pub fn text(sections: [Section], significance: Significance) -> Text {
+pub fn text(sections: [Section], significance: FloatSignificance) -> Text {
   var report = ""
   for section in sections { report.add("{section.text}\n") }
 

@@ -1,7 +1,12 @@
 // Why counting ranks is as good as sorting the p-values.
 part of screen
 
-spec fn are_ranks(ranks: [Size], chances: [Chance?], significance: Threshold, m: Int) -> Bool {
+spec fn are_ranks(
+  ranks: [Size],
+  chances: [Chance?],
+  significance: ExactSignificance,
+  m: Int,
+) -> Bool {
   ranks.size <= chances.size and every at in 0..ranks.size {
     every k in 0..m + 1 {
       (ranks[at] <= k) == is_within(chances[at], significance, k, m)
@@ -9,7 +14,13 @@ spec fn are_ranks(ranks: [Size], chances: [Chance?], significance: Threshold, m:
   }
 }
 
-proof fn ranks_count(ranks: [Size], chances: [Chance?], significance: Threshold, k: Int, m: Int) {
+proof fn ranks_count(
+  ranks: [Size],
+  chances: [Chance?],
+  significance: ExactSignificance,
+  k: Int,
+  m: Int,
+) {
   require ranks.size == chances.size, 0 <= k <= m, are_ranks(ranks, chances, significance, m)
   decreases ranks.size
   claim ranks.count(rank => rank <= k)
@@ -20,7 +31,7 @@ proof fn ranks_count(ranks: [Size], chances: [Chance?], significance: Threshold,
   }
 }
 
-proof fn is_significant(chance: Chance?, significance: Threshold, k: Int, m: Int) {
+proof fn is_significant(chance: Chance?, significance: ExactSignificance, k: Int, m: Int) {
   require 0 <= k <= m, m > 0, is_within(chance, significance, k, m)
   claim is_within(chance, significance, 1, 1)
 }

@@ -4,7 +4,7 @@ import random { Rng }
 import server/scenarios { run_command }
 import ../main { printed, refused, with_tool }
 import ../model { Options, Release }
-import ../screen { Threshold }
+import ../significance { ExactSignificance, usual_significance }
 import ../studies { Timing }
 import ./trials { Trial, any_options, any_trial, is_table }
 
@@ -192,7 +192,7 @@ test "a series' counts, means and lean follow from its detail rows" (seed: u64) 
   (files, timing) = (any_layout(edit rng, releases), any_timing(edit rng))
   details = details_of(files, options, timing)
   thousandths = 125 * (1 + rng.below(7))
-  significance = Threshold.read("0.{thousandths}") else panic("it's below 1")
+  significance = ExactSignificance.read("0.{thousandths}") else panic("it's below 1")
   expect Trial.of(files, options).answer(:growth(timing, significance))
     == model.growth_summary(model.chosen(releases, options), details, thousandths)
 }
@@ -291,7 +291,7 @@ test "one benchmark revision triggers a lean in growth only with a long --after"
 
   (after, ending) = each((3, ",0.250000,\n"), (6, ",0.031250,low\n"))
   trial = Trial.of([model.archive_text(releases)])
-  expect trial.answer(:growth(Timing { lag: 1, after }, screen.usual_threshold)).ends_with(ending)
+  expect trial.answer(:growth(Timing { lag: 1, after }, usual_significance)).ends_with(ending)
 }
 
 test "growth refuses a bad figure in an edition that it doesn't compare" with scenarios {
@@ -313,7 +313,7 @@ test "growth refuses just what report does, in the same words" (seed: u64) {
   answer = if each(true, false) {
     trial.answer(:growth_details(timing))
   } else {
-    trial.answer(:growth(timing, screen.usual_threshold))
+    trial.answer(:growth(timing, usual_significance))
   }
 
   _ = trial.plain_output(:report(12, 0.05)) catch e {

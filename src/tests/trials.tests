@@ -5,7 +5,6 @@ import system { FakeDisk, FakeStdout }
 import time { Date, Year }
 import unix { FakeProcess, Process }
 import ../commands
-import ../lean { Significance }
 import ../model { Options, Release }
 import ../pipes { Pipes }
 import ../plain/commands as plain
@@ -13,14 +12,14 @@ import ../plain/sheets
 import ../request { Request }
 import ../requests { File }
 import ../samples
-import ../screen { Threshold }
 import ../selection { Selection }
 import ../sheet { InputError, Kind }
+import ../significance { ExactSignificance, FloatSignificance }
 import ../studies { Timing }
 
 pub type Command =
-  | report(max_age: Size, significance: Significance)
-  | growth(Timing, Threshold)
+  | report(max_age: Size, significance: FloatSignificance)
+  | growth(Timing, ExactSignificance)
   | growth_details(Timing)
   | known
   | shear
@@ -148,7 +147,7 @@ pub data Answers { report: Text, known: Text, sheared: Text }
 pub fn Trial.agreed_answers(
   self,
   max_age: Size = 99,
-  significance: Significance = 0.05,
+  significance: FloatSignificance = 0.05,
 ) -> Answers {
   Answers {
     report: @agreed_answer(:report(max_age, significance)),
