@@ -1,14 +1,14 @@
 // Finds where a row's runs of equal cells break, by comparing its text with itself one cell further
-// back. No block waits for the one before it, as it would in a search for one run at a time.
+// back. No vector waits for the one before it, as it would in a search for one run at a time.
 part proofs/breaks
 
 import masks
-import ./figures { block_bytes }
+import ./figures { vector_bytes }
 
-const max_blocks = 64
+const max_vectors = 64
 
 // `find` needs this many items.
-pub const capacity = (max_blocks + 1) * block_bytes
+pub const capacity = (max_vectors + 1) * vector_bytes
 
 // Takes the comma that ends a figure of `stride` bytes, and returns how many breaks it found. Each
 // is the distance from there to the comma that ends a cell.
@@ -24,15 +24,15 @@ pub inline fn find(text: [u8], comma: Size, stride: Size, edit ends: [u16]) -> I
 
   (ahead, behind) = (text[comma + 1..], text[comma + 1 - stride..text.size - stride])
   var carried = Carried { comma: 1, empty: 0, changed: 0 }, count = 0
-  for block in 0..max_blocks {
-    invariant last_of(ends, count) <= block * block_bytes
-      and search.is_quiet(last_of(ends, count), block * block_bytes + 1)
+  for vector in 0..max_vectors {
+    invariant last_of(ends, count) <= vector * vector_bytes
+      and search.is_quiet(last_of(ends, count), vector * vector_bytes + 1)
 
-    at = block * block_bytes
+    at = vector * vector_bytes
     commas = figures.matches(ahead, at, ',')
     changes = figures.differences(ahead, at, behind, at)
-    Block { found, second_empty, next } = breaks_in(commas, changes, carried)
-    proof block_is_searched(search, at, commas, changes, carried)
+    Vector { found, second_empty, next } = breaks_in(commas, changes, carried)
+    proof vector_is_searched(search, at, commas, changes, carried)
     carried = next
     count = add_ends(edit ends, count, at, found, proof_only(search), proof_only(second_empty == 0))
     if (second_empty | figures.matches(ahead, at, '\n')) != 0 { break }
@@ -41,13 +41,13 @@ pub inline fn find(text: [u8], comma: Size, stride: Size, edit ends: [u16]) -> I
   count
 }
 
-// The previous block's last bits.
+// The previous vector's last bits.
 data Carried { comma: u64, empty: u64, changed: u64 }
 
-// A block's breaks, the ends of its empty cells that follow another, and its last bits.
-data Block { found: u64, second_empty: u64, next: Carried }
+// A vector's breaks, the ends of its empty cells that follow another, and its last bits.
+data Vector { found: u64, second_empty: u64, next: Carried }
 
-inline fn breaks_in(commas: u64, changes: u64, was: Carried) -> Block {
+inline fn breaks_in(commas: u64, changes: u64, was: Carried) -> Vector {
   // Adding a bit to a cell's other bytes carries it to the comma after them. A changed comma
   // counts for the cells on both sides.
   seeds = ((changes <<% 1) | was.changed) & ~commas
@@ -61,10 +61,10 @@ inline fn breaks_in(commas: u64, changes: u64, was: Carried) -> Block {
     changed: (changes >> 63) | u64(Int(sum < seeds)),
   }
 
-  Block { found: changed & ~empty & (second_empty -% 1), second_empty, next }
+  Vector { found: changed & ~empty & (second_empty -% 1), second_empty, next }
 }
 
-// Lists the breaks of the block at `at`, and returns the new count.
+// Lists the breaks of the vector at `at`, and returns the new count.
 inline fn add_ends(
   edit ends: [u16],
   start: Int,
@@ -78,10 +78,12 @@ inline fn add_ends(
     search.is_listed(ends, start),
     last_of(ends, start) <= at
   proved require search.is_quiet(last_of(ends, start), at + 1), search.has_mask(all, at, is_whole)
-  claim result >= 0 and search.is_listed(ends, result) and last_of(ends, result) <= at + block_bytes
-  claim not is_whole or search.is_quiet(last_of(ends, result), at + 1 + block_bytes)
+  claim result >= 0
+    and search.is_listed(ends, result)
+    and last_of(ends, result) <= at + vector_bytes
+  claim not is_whole or search.is_quiet(last_of(ends, result), at + 1 + vector_bytes)
 
-  // Few blocks have more than two breaks, so two are stored without a branch.
+  // Few vectors have more than two breaks, so two are stored without a branch.
   end = start + all.count_ones()
   var found = all, count = start
   loop {

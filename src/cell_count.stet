@@ -1,6 +1,6 @@
 // Counts the cells of a row whose figures aren't read. It takes text as the module `figures` does.
 import masks
-import ./figures { block_bytes, matches }
+import ./figures { vector_bytes, matches }
 import ./quoting
 import ./sheet { Kind, Problem }
 import ./span { Span }
@@ -24,7 +24,7 @@ pub inline fn skip_plain_row(text: [u8], start: Size, count: Size) -> Size? {
       return if found == count { at + masks.first_set_bit(ends) + 1 } else { none }
     }
 
-    at += block_bytes
+    at += vector_bytes
   }
 }
 

@@ -4,7 +4,7 @@ part proofs/edition_rows
 
 import masks
 import ./buffer { Buffer }
-import ./figures { Figure, blank, block_bytes, comma_of, figure_of, is_row }
+import ./figures { Figure, blank, vector_bytes, comma_of, figure_of, is_row }
 import ./span { Position, Span }
 import ./stretches
 
@@ -124,9 +124,9 @@ inline fn Reader.common_prefix(self, text: [u8], start: Size) -> Prefix {
 
   // Both texts go on past `size`, and the row can't match for longer than its line.
   row = text[start..]
-  limit = min(size, min(row.size, previous.size) - block_bytes)
+  limit = min(size, min(row.size, previous.size) - vector_bytes)
   var at: Size = 0
-  while at < limit and figures.differences(row, at, previous, at) == 0 { at += block_bytes }
+  while at < limit and figures.differences(row, at, previous, at) == 0 { at += vector_bytes }
 
   equal = min(at + masks.first_set_bit(figures.differences(row, at, previous, at)), size)
   if equal == 0 { return Prefix {} }
@@ -145,13 +145,13 @@ inline fn count_commas(text: [u8], start: Size, end: Size) -> Int {
   claim result == commas_in(text, start, end)
 
   var count = 0, from: Size = start
-  while from + block_bytes <= end {
+  while from + vector_bytes <= end {
     invariant start <= from <= end and count == commas_in(text, start, from)
 
     commas = figures.matches(text, from, ',')
-    proof bits_are_commas(commas, text, start, from, block_bytes)
+    proof bits_are_commas(commas, text, start, from, vector_bytes)
     count += commas.count_ones()
-    from += block_bytes
+    from += vector_bytes
   }
 
   commas = figures.matches(text, from, ',')
@@ -163,8 +163,8 @@ inline fn last_comma_before(text: [u8], end: Size) -> Size {
   claim result < end <= text.size and text[result] == ','
   claim every at in result + 1..end { text[at] != ',' }
 
-  if end >= block_bytes {
-    commas = figures.matches(text, end - block_bytes, ',')
+  if end >= vector_bytes {
+    commas = figures.matches(text, end - vector_bytes, ',')
     if commas != 0 {
       proof last_bit_is_found(commas)
 
@@ -184,8 +184,8 @@ inline fn remember(edit previous: Buffer, text: [u8], start: Size, from: Size, s
 
   var at = from
   while at < size {
-    previous.bytes[at..at + block_bytes].copy_from(text[start + at..start + at + block_bytes])
-    at += block_bytes
+    previous.bytes[at..at + vector_bytes].copy_from(text[start + at..start + at + vector_bytes])
+    at += vector_bytes
   }
 }
 

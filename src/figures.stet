@@ -14,7 +14,8 @@ pub type Figure = Int
 // No integer in a sheet has this value, since the reader refuses it.
 pub const blank: Figure = Int.min_value()
 
-pub const block_bytes = 64
+// Text is searched and copied this many bytes at a time.
+pub const vector_bytes = 64
 pub const each_byte: u64 = 0x0101_0101_0101_0101
 
 // Whether `start..end` is all of this figure's text, and the cell has only quotes and spaces
@@ -129,7 +130,7 @@ simd fn read_any(text: [u8], comma: Size) -> (Figure, Size)? {
     invariant end > comma
       and every at in comma + 1..end { text.get(at) != ',' and text.get(at) != '\n' }
 
-    end += block_bytes
+    end += vector_bytes
   }
 
   end += masks.first_set_bit(matches(text, end, ',') | matches(text, end, '\n'))
@@ -199,21 +200,21 @@ pub inline fn is_line_end(text: [u8], at: Size) -> Bool {
   text[at] == '\n' or (text[at] == '\r' and text[at + 1] == '\n')
 }
 
-// A bit for each byte of a block that's equal to this one.
+// A bit for each byte of a vector that's equal to this one.
 pub inline fn matches(text: [u8], at: Size, byte: u8) -> u64 {
-  claim at + block_bytes <= text.size
-  claim every k in 0..block_bytes { has_bit(result, k) == (text[at + k] == byte) }
+  claim at + vector_bytes <= text.size
+  claim every k in 0..vector_bytes { has_bit(result, k) == (text[at + k] == byte) }
 
-  block = text[at..at + block_bytes]
-  masks.bitmask_x64(k => block[k] == byte)
+  vector = text[at..at + vector_bytes]
+  masks.bitmask_x64(k => vector[k] == byte)
 }
 
-// A bit for each byte that differs between two blocks.
+// A bit for each byte that differs between two vectors.
 pub inline fn differences(text: [u8], at: Size, other: [u8], other_at: Size) -> u64 {
-  claim at + block_bytes <= text.size and other_at + block_bytes <= other.size
-  claim every k in 0..block_bytes { has_bit(result, k) == (text[at + k] != other[other_at + k]) }
+  claim at + vector_bytes <= text.size and other_at + vector_bytes <= other.size
+  claim every k in 0..vector_bytes { has_bit(result, k) == (text[at + k] != other[other_at + k]) }
 
-  (a, b) = (text[at..at + block_bytes], other[other_at..other_at + block_bytes])
+  (a, b) = (text[at..at + vector_bytes], other[other_at..other_at + vector_bytes])
   masks.bitmask_x64(k => a[k] != b[k])
 }
 
@@ -228,7 +229,7 @@ pub inline fn count_empty(text: [u8], comma: Size) -> Size {
   while matches(text, end, ',') == u64.max_value() {
     invariant end > comma and every at in comma + 1..end { text.get(at) == ',' }
 
-    end += block_bytes
+    end += vector_bytes
   }
 
   end += masks.first_set_bit(~matches(text, end, ','))
@@ -237,7 +238,7 @@ pub inline fn count_empty(text: [u8], comma: Size) -> Size {
 
 pub inline fn start_of_next_line(text: [u8], start: Size) -> Size {
   var at: Size = start
-  while matches(text, at, '\n') == 0 { at += block_bytes }
+  while matches(text, at, '\n') == 0 { at += vector_bytes }
   at + masks.first_set_bit(matches(text, at, '\n')) + 1
 }
 

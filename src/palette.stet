@@ -3,7 +3,7 @@
 import cpu/simd512
 import ./buffer { Buffer, start_alike }
 import ./digits { max_cell_bytes }
-import ./figures { Figure, blank, block_bytes, byte_of, cell_text }
+import ./figures { Figure, blank, vector_bytes, byte_of, cell_text }
 import ./grid { Cell }
 
 // A grid only has the cells that differ from the edition before, and `grid.blank` in the rest. So
@@ -119,7 +119,7 @@ proof fn size_of_short(word: u64, figure: Figure) {
   claim digits.text_size(word) == cell_text(figure).size
 }
 
-// Writes a cell's text, and returns where that ends. It may spoil the next block.
+// Writes a cell's text, and returns where that ends. It may spoil the next vector.
 pub inline fn Palette.write(self, cell: Cell, edit out: [u8], start: Size) -> Size {
   claim cell < @figures.size and is_written(out, old out, start, result, cell_text(@figures[cell]))
 
@@ -135,29 +135,30 @@ pub inline fn Palette.write(self, cell: Cell, edit out: [u8], start: Size) -> Si
   start + u8.wrap(word)
 }
 
-// For each size of a short text, which of its bytes goes in each lane of a block, and how many
+// For each size of a short text, which of its bytes goes in each lane of a vector, and how many
 // lanes hold whole copies.
 const lane_sources =
-  List.filled_by(9 * block_bytes, at => { u8(at % block_bytes % max(at / block_bytes, 1)) })
+  List.filled_by(9 * vector_bytes, at => { u8(at % vector_bytes % max(at / vector_bytes, 1)) })
 
 const whole_lanes: [u8; 9] = [64, 64, 64, 63, 64, 60, 60, 63, 64]
 
 proof fn lanes_repeat(size: Int) {
   require 1 <= size <= 8
-  claim whole_lanes[size] % size == 0 and 0 < whole_lanes[size] <= block_bytes
-  claim every k in 0..block_bytes { lane_sources[size * block_bytes + k] == k % size }
+  claim whole_lanes[size] % size == 0 and 0 < whole_lanes[size] <= vector_bytes
+  claim every k in 0..vector_bytes { lane_sources[size * vector_bytes + k] == k % size }
 }
 
-proof fn copies_line_up(out: [u8], before: [u8], block: [u8], text: [u8], start: Int, at: Int) {
+proof fn copies_line_up(out: [u8], before: [u8], vector: [u8], text: [u8], start: Int, at: Int) {
   require 1 <= text.size <= 8, 0 <= start <= at, (at - start) % text.size == 0
-  require block.size == block_bytes, every k in 0..block_bytes { block[k] == text[k % text.size] }
-  require start_alike(out, before, at), appears_at(out, block, at)
+  require vector.size == vector_bytes,
+    every k in 0..vector_bytes { vector[k] == text[k % text.size] }
+  require start_alike(out, before, at), appears_at(out, vector, at)
   require every place in start..at { before[place] == text[(place - start) % text.size] }
-  claim every place in start..at + block_bytes { out[place] == text[(place - start) % text.size] }
+  claim every place in start..at + vector_bytes { out[place] == text[(place - start) % text.size] }
 }
 
 // Writes a cell's text `count` times, and returns where that ends. It may spoil the next two
-// blocks.
+// vectors.
 pub inline fn Palette.write_run(self, cell: Cell, count: Int, edit out: [u8], start: Size) -> Size {
   claim cell < @figures.size
   claim if count >= 0 and start <= out.size {
@@ -178,17 +179,17 @@ pub inline fn Palette.write_run(self, cell: Cell, count: Int, edit out: [u8], st
   }
 
   size = digits.text_size(word)
-  var text = [u8(0); 16], block = [u8(0); block_bytes]
+  var text = [u8(0); 16], vector = [u8(0); vector_bytes]
   text.store_le64(0, word)
   spec wanted = cell_text(@figures[cell])
   proof size_of_short(word, @figures[cell])
   proof figures.bytes_are_loaded(text, 0)
   proof lanes_repeat(size)
-  for k in 0..block_bytes { block[k] = text[lane_sources[size * block_bytes + k] % 16] }
+  for k in 0..vector_bytes { vector[k] = text[lane_sources[size * vector_bytes + k] % 16] }
 
   proof repeats_in_turn(wanted, count)
 
-  // Most runs fit in two blocks, so the loop's branch is seldom taken.
+  // Most runs fit in two vectors, so the loop's branch is seldom taken.
   (step, end) = (Int(whole_lanes[size]), start + count * size)
   loop {
     invariant start <= at
@@ -196,22 +197,22 @@ pub inline fn Palette.write_run(self, cell: Cell, count: Int, edit out: [u8], st
       and start_alike(out, old out, min(start, out.size))
 
     spec before = out
-    add_two_blocks(edit out, at, step, block)
-    proof copies_line_up(before[..at] + block, before, block, wanted, start, at)
-    proof copies_line_up(out, before[..at] + block, block, wanted, start, at + step)
+    add_two_vectors(edit out, at, step, vector)
+    proof copies_line_up(before[..at] + vector, before, vector, wanted, start, at)
+    proof copies_line_up(out, before[..at] + vector, vector, wanted, start, at + step)
     at += 2 * step
     if at >= end { return end }
   }
 }
 
-inline fn add_two_blocks(edit out: [u8], at: Size, step: Size, block: [u8; block_bytes]) {
-  claim at + step + block_bytes <= out.size and start_alike(out, old out, at)
-  claim every place in at..at + min(step, block_bytes) { out[place] == block[place - at] }
-  claim appears_at(out, block, at + step)
+inline fn add_two_vectors(edit out: [u8], at: Size, step: Size, vector: [u8; vector_bytes]) {
+  claim at + step + vector_bytes <= out.size and start_alike(out, old out, at)
+  claim every place in at..at + min(step, vector_bytes) { out[place] == vector[place - at] }
+  claim appears_at(out, vector, at + step)
 
-  edit room = out[at..at + step + block_bytes]
-  for k in 0..block_bytes { room[k] = block[k] }
-  for k in 0..block_bytes { room[step + k] = block[k] }
+  edit room = out[at..at + step + vector_bytes]
+  for k in 0..vector_bytes { room[k] = vector[k] }
+  for k in 0..vector_bytes { room[step + k] = vector[k] }
 }
 
 test "a run is its figure's text, over and over" (figure: Figure, count: u8) {

@@ -5,7 +5,7 @@ part proofs/runs
 import masks
 import ./breaks
 import ./buffer { Buffer, low_part, prefetch_bytes, start_alike, word_at }
-import ./figures { Figure, blank, block_bytes, comma_of, figure_of, is_row }
+import ./figures { Figure, blank, vector_bytes, comma_of, figure_of, is_row }
 import ./span { Span, calendar_months }
 
 // `row` is where the input had the period, and `first_age` is the age of its first cell.
@@ -238,7 +238,7 @@ inline fn count_copies(text: [u8], comma: Size, stride: Size) -> Int {
       break
     }
 
-    same += block_bytes
+    same += vector_bytes
   }
 
   if same < stride { 1 } else { min(1 + same / stride, max_length) }

@@ -40,7 +40,7 @@ test "runs and gaps of any length read back" (seed: u64) {
   expect read_back(row, cells.size) == cells
 }
 
-test "short runs of similar cells read back, wherever they fall in a block" (seed: u64) {
+test "short runs of similar cells read back, wherever they fall in a vector" (seed: u64) {
   var rng = random.new(seed), cells = List<Figure>()
   usual = [1, 11, 111, 1_111_111][rng.below(4)]
   for _ in 0..60 {

@@ -2,7 +2,7 @@
 part proofs/stretches
 
 import masks
-import ./figures { Figure, blank, block_bytes, byte_of, comma_of, each_byte, figure_of }
+import ./figures { Figure, blank, vector_bytes, byte_of, comma_of, each_byte, figure_of }
 
 const batch = 8
 
@@ -17,7 +17,7 @@ pub inline fn read(text: [u8], comma: Size, edit cells: [Figure]) -> (Size, Size
 
   var count: Size = 0, at = comma
   while at >= 8 and count + batch <= cells.size {
-    window = text[at - 7..at + 1 + block_bytes]
+    window = text[at - 7..at + 1 + vector_bytes]
     commas = figures.matches(window, 8, ',')
     if not are_short_cells(commas) { break }
 
@@ -44,7 +44,7 @@ pub inline fn read(text: [u8], comma: Size, edit cells: [Figure]) -> (Size, Size
 }
 
 // For now a cell gets the eight bytes before its end, with its last digit lowest. Returns how much
-// text the batch takes. The window has the eight bytes up to the comma at `at`, and then a block.
+// text the batch takes. The window has the eight bytes up to the comma at `at`, and then a vector.
 inline fn gather(
   window: [u8],
   all_commas: u64,
@@ -54,14 +54,14 @@ inline fn gather(
 ) -> Size {
   proved require words.size == batch, are_short_cells(all_commas)
   proved require 8 <= at,
-    at + 1 + block_bytes <= text.size,
-    window == text[at - 7..at + 1 + block_bytes]
-  proved require every k in 0..block_bytes { has_bit(all_commas, k) == (text[at + 1 + k] == ',') }
+    at + 1 + vector_bytes <= text.size,
+    window == text[at - 7..at + 1 + vector_bytes]
+  proved require every k in 0..vector_bytes { has_bit(all_commas, k) == (text[at + 1 + k] == ',') }
   claim are_gathered(words, text, at, batch) and at + result == nth_comma(text, at, batch)
 
   var commas = all_commas, end = -1
   for k in 0..batch {
-    invariant -1 <= end < block_bytes and at + 1 + end == nth_comma(text, at, k)
+    invariant -1 <= end < vector_bytes and at + 1 + end == nth_comma(text, at, k)
     invariant are_gathered(words, text, at, k)
 
     proof next_is_near(commas, all_commas, end)
@@ -112,7 +112,7 @@ inline fn convert_batch(edit words: [Figure], edit flaws: [u64; batch]) {
   }
 }
 
-// Whether a block with these commas holds a batch of cells, all of one to eight bytes.
+// Whether a vector with these commas holds a batch of cells, all of one to eight bytes.
 inline fn are_short_cells(commas: u64) -> Bool {
   var near = commas | (commas >> 1)
   near |= near >> 2

@@ -5,7 +5,7 @@ import ./grid { Cell, blank }
 
 pub type Problem = wrong_count(found: Size) | not_an_integer(index: Size)
 
-const block_bytes = 64
+const vector_bytes = 64
 const each_byte: u64 = 0x0101_0101_0101_0101
 
 // R writes a blank as NA, and Excel as #N/A.
@@ -44,9 +44,9 @@ inline fn parse_cell_at(text: [u8], start: Size, end: Size) -> Cell? {
 
 simd fn count_commas(text: [u8]) -> Size {
   var count = 0, at = 0
-  while at + block_bytes <= text.size {
+  while at + vector_bytes <= text.size {
     count += masks.bitmask_x64(k => text[at + k] == ',').count_ones()
-    at += block_bytes
+    at += vector_bytes
   }
 
   count + text[at..].count(byte => byte == ',')
@@ -60,12 +60,12 @@ pub simd fn parse(text: [u8], edit cells: [Cell]) {
   if found != cells.size { fail Problem.wrong_count(found) }
 
   var index: Size = 0, start: Size = 1, at: Size = 1
-  while at + block_bytes <= text.size {
+  while at + vector_bytes <= text.size {
     var commas = masks.bitmask_x64(k => text[at + k] == ',')
     if commas == u64.max_value() and start == at {  // Half of a triangle is blank.
-      cells[index..index + block_bytes].fill(blank)
-      index += block_bytes
-      start += block_bytes
+      cells[index..index + vector_bytes].fill(blank)
+      index += vector_bytes
+      start += vector_bytes
       commas = 0
     }
 
@@ -77,7 +77,7 @@ pub simd fn parse(text: [u8], edit cells: [Cell]) {
       commas = masks.clear_first_set_bit(commas)
     }
 
-    at += block_bytes
+    at += vector_bytes
   }
 
   for rest in index..cells.size {

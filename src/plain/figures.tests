@@ -16,7 +16,7 @@ test "a row with a cell too many or too few is refused" {
   expect parsed(",1,2", each(1, 3)) fails :wrong_count(2)
 }
 
-test "what isn't an integer is refused, wherever it falls in a block" {
+test "what isn't an integer is refused, wherever it falls in a vector" {
   bad = each("1.5", "-", "--1", "1e3", "1 2", "/", ":", "9223372036854775808", "{blank}")
   for before in 0..70 {
     text = ",".repeat(before) + ",{bad}" + ",1".repeat(20)

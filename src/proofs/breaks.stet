@@ -39,7 +39,7 @@ spec fn Search.carries(self, was: Carried, at: Int) -> Bool {
     and was.changed == Int(@has_changed(at))
 }
 
-// Whether the mask has the block's breaks up to its last bit, or all of them if it's whole.
+// Whether the mask has the vector's breaks up to its last bit, or all of them if it's whole.
 spec fn Search.has_mask(self, found: u64, at: Int, is_whole: Bool) -> Bool {
   every place in at + 1..at + 65 {
     not @is_break(place)
@@ -92,7 +92,7 @@ proof fn bit_is_found(commas: u64, changes: u64, was: Carried, k: Int) {
   claim has_bit(found, k) or (second_empty != 0 and found >> k == 0)
 }
 
-proof fn block_is_searched(search: Search, at: Int, commas: u64, changes: u64, was: Carried) {
+proof fn vector_is_searched(search: Search, at: Int, commas: u64, changes: u64, was: Carried) {
   require at >= 0, search.carries(was, at + 1)
   require every k in 0..64 {
     has_bit(commas, k) == search.is_comma(at + 1 + k)

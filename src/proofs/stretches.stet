@@ -31,7 +31,7 @@ spec fn are_gathered(words: [Figure], text: [u8], comma: Int, count: Int) -> Boo
   }
 }
 
-// Whether these are the commas after `last`, which is one of them or else just before the block.
+// Whether these are the commas after `last`, which is one of them or else just before the vector.
 spec fn are_left(commas: u64, all: u64, last: Int) -> Bool {
   (last == -1 or (0 <= last < 64 and has_bit(all, last)))
     and every k in 0..64 { has_bit(commas, k) == (k > last and has_bit(all, k)) }
