@@ -9,7 +9,7 @@ import ./calendar { Month }
 import ./digits { max_cell_bytes }
 import ./figures { Figure, blank, cell_text }
 import ./grid { Cell, Filled, Grid }
-import ./palette { Figures, Palette, is_written, left_out, repeated, skipped }
+import ./palette { Figures, Palette, is_written, no_figure, repeated, skipped, unchanged }
 import ./reprints { Reprint, are_rising, have_ages, printed }
 import ./shear
 import ./sheet
@@ -72,15 +72,15 @@ simd fn changes_in(strip: Span, all: [Reprint], ages: Span, edit found: Figures)
   last = all.partition_point(each => each.month() < strip.end + ages.end - 1)
   editions = all[first..last]
 
-  if editions.is_empty() { return Grid.of_blanks(span.empty, strip) }
+  if editions.is_empty() { return Grid.of_empty_cells(span.empty, strip) }
 
   months = Span { start: editions[0].month(), end: editions[editions.size - 1].month() + 1 }
-  var changes = Grid.of_blanks(shear.in_whole_tiles(months), strip)
-  proof padding_is_blank(changes, found.list(), all, first)
+  var changes = Grid.of_empty_cells(shear.in_whole_tiles(months), strip)
+  proof padding_is_unchanged(changes, found.list(), all, first)
 
   var next_month = months.start, previous_end = 0
   for at, reprint in editions {
-    // The rows before this edition's say what happened in their months, and the rest are blank.
+    // The rows before this edition's say what happened in their months, and the rest are empty.
     invariant has_changes(changes, found.list(), all, next_month)
     invariant next_month == if at == 0 { months.start } else { all[first + at - 1].month() + 1 }
     invariant previous_end == if at == 0 { 0 } else { all[first + at - 1].heading.periods.end }
@@ -95,7 +95,7 @@ simd fn changes_in(strip: Span, all: [Reprint], ages: Span, edit found: Figures)
     }
 
     prove next_month <= month
-    proof row_is_blank(changes, found.list(), all, month)
+    proof row_is_unchanged(changes, found.list(), all, month)
     spec (before, listed) = (changes, found.list())
     add_changes(
       edit changes.row(month),
@@ -124,7 +124,7 @@ inline fn add_changes(
   index: ProofOnly<Int>,
 ) {
   proved require 0 <= index < all.size, reprint == all[index]
-  proved require cells.size == strip.size(), every cell in cells { cell == grid.blank }
+  proved require cells.size == strip.size(), every cell in cells { cell == unchanged }
   proved require every period in max(previous_end, strip.start)..strip.end {
     printed(all, index - 1, period) == blank
   }
@@ -146,7 +146,7 @@ inline fn add_changes(
 
   found.make_room(strip_periods)
   if start < given.start or given.end < end {
-    cells[start - strip.start..end - strip.start].fill(left_out)
+    cells[start - strip.start..end - strip.start].fill(no_figure)
   }
 
   for period in max(start, given.start)..min(end, given.end) {
@@ -203,7 +203,7 @@ inline fn add_figures(
     proof_only(Line { all, period, first_age: ages.start }),
   )
   proof run_is_repeated(all, period, ages.start, listed.end, ages.end, blank)
-  out.size = texts.write_run(left_out, ages.end - listed.end, edit out.bytes, end)
+  out.size = texts.write_run(no_figure, ages.end - listed.end, edit out.bytes, end)
 }
 
 // Writes some blanks, and then each figure up to the next change. Returns where they end.
@@ -218,7 +218,7 @@ inline fn write_cells(
   proved require start <= out.size, line.has_cells(cells, blanks, texts.figures)
   claim is_written(out, old out, start, result, line.text(blanks + cells.size))
 
-  var at = start, current = left_out, written = -blanks, filled = Filled(cells)
+  var at = start, current = no_figure, written = -blanks, filled = Filled(cells)
   loop {
     invariant filled.cells == cells and -blanks <= written <= filled.passed
     invariant is_written(out, old out, start, at, line.text(blanks + written))
@@ -227,7 +227,7 @@ inline fn write_cells(
 
     spec passed = filled.passed
     next = filled.next()
-    proof blanks_change_nothing(
+    proof figure_still_stands(
       line,
       cells,
       blanks,

@@ -10,7 +10,7 @@ import ./edition { Edition }
 import ./figures { Figure, blank, cell_text }
 
 import ./grid { Cell, Filled, Grid }
-import ./palette { Figures, Palette, left_out }
+import ./palette { Figures, Palette, no_figure, unchanged }
 import ./reprints { Reprint }
 import ./runs
 import ./shear
@@ -91,7 +91,7 @@ simd fn changes_in(
 
   periods = Span { start: rows[0].heading.period, end: rows[rows.size - 1].heading.period + 1 }
   ages = Span { start: months.start - periods.end + 1, end: months.end - periods.start }
-  var changes = Grid.of_blanks(periods, ages)
+  var changes = Grid.of_empty_cells(periods, ages)
   for row in rows {
     edit by_month = changes.row(row.heading.period)[periods.end - 1 - row.heading.period..]
     add_changes(edit by_month, row, months, upcoming, edit found, editions)
@@ -118,7 +118,7 @@ spec fn standing(row: runs.Row, editions: [Reprint], start: Int, end: Int) -> Fi
   }
 }
 
-// Whether each edition before `end` has a cell for its figure, or a blank one if that's unchanged.
+// Whether each edition before `end` has a cell for its figure, or `unchanged` if it's as it was.
 spec fn has_changes(
   by_month: [Cell],
   list: [Figure],
@@ -131,7 +131,7 @@ spec fn has_changes(
     cell = by_month[month - start]
     not has_edition(editions, month)
       or row.figure(month)
-        == if cell == grid.blank {
+        == if cell == unchanged {
           some(standing(row, editions, start, month))
         } else {
           list.get(cell)
@@ -151,7 +151,7 @@ inline fn add_changes(
   proved require is_schedule(upcoming, months, editions)
 
   // The archive refuses a figure that has no edition, and a second row for a period.
-  spec is_accepted = every cell in old by_month { cell == grid.blank }
+  spec is_accepted = every cell in old by_month { cell == unchanged }
     and every month: Int { row.figure(month) == blank or has_edition(editions, month) }
   claim (old found).list().is_prefix_of(found.list())
   claim if is_accepted {
@@ -183,7 +183,7 @@ inline fn add_changes(
     by_month[run.start - months.start] = found.add_if(has_changed, run.figure)
 
     next = upcoming[run.end - months.start]
-    if next < months.end { by_month[next - months.start] = left_out }
+    if next < months.end { by_month[next - months.start] = no_figure }
     prove if is_accepted {
       has_reached(by_month, found.list(), row, editions, months, run.end, run.figure, next)
     } by {
@@ -196,16 +196,16 @@ inline fn add_changes(
 
 // What the last of these strips that has a change has for an edition and a period.
 spec fn change_in(strips: [Grid], count: Int, month: Int, period: Int) -> Cell {
-  if count <= 0 or count > strips.size { return grid.blank }
+  if count <= 0 or count > strips.size { return unchanged }
   cell = strips[count - 1].at(month, period)
-  if cell == grid.blank { change_in(strips, count - 1, month, period) } else { cell }
+  if cell == unchanged { change_in(strips, count - 1, month, period) } else { cell }
 }
 
-// A period's last change in the first `count` editions. It's left out until it has had one.
+// A period's last change in the first `count` editions. It has no figure until it has had one.
 spec fn latest(strips: [Grid], editions: [Reprint], count: Int, period: Int) -> Cell {
-  if count <= 0 or count > editions.size { return left_out }
+  if count <= 0 or count > editions.size { return no_figure }
   cell = change_in(strips, strips.size, editions[count - 1].month(), period)
-  if cell == grid.blank { latest(strips, editions, count - 1, period) } else { cell }
+  if cell == unchanged { latest(strips, editions, count - 1, period) } else { cell }
 }
 
 spec fn latest_cells(strips: [Grid], editions: [Reprint], count: Int, periods: Span) -> [Cell] {
@@ -227,7 +227,7 @@ simd fn write_editions(
   texts: Palette,
   periods: Span,
 ) {
-  proved require texts.figures.get(left_out) == blank
+  proved require texts.figures.get(no_figure) == blank
 
   // Each edition in turn gets a line, with each period's latest figure or blank.
   claim add_line.calls.size == editions.size
@@ -244,7 +244,7 @@ simd fn write_editions(
 
   simd512.enable()
   blanks = List<u8>.filled(periods.size(), ',')
-  var cells = List<Cell>.filled(periods.size(), left_out), end: Size = 0
+  var cells = List<Cell>.filled(periods.size(), no_figure), end: Size = 0
   var text = List<u8>.filled(periods.size() * max_cell_bytes + slack, 0)
   var offsets = List<Size>.filled(periods.size() + 1, 0)
   for index, reprint in editions {
@@ -280,16 +280,16 @@ inline fn apply_changes(
   month: Month,
   periods: Span,
 ) -> Size {
-  proved require is_left_out_from(cells, end)
+  proved require is_blank_from(cells, end)
   claim result <= old end <= end
-    and is_left_out_from(cells, end)
+    and is_blank_from(cells, end)
     and cells[..result] == (old cells)[..result]
   claim has_applied(cells, old cells, strips, strips.size, month, periods.start, 0)
 
   var start = end
   for count, strip in strips {
     invariant start <= old end <= end
-      and is_left_out_from(cells, end)
+      and is_blank_from(cells, end)
       and every column in 0..start { cells[column] == (old cells)[column] }
     invariant has_applied(cells, old cells, strips, count, month, periods.start, 0)
 

@@ -2,25 +2,26 @@
 import masks
 import ./span { Position, Span }
 
-// A figure's number in a `Palette`, or `blank`. A vector holds twice as many of these as of Ints.
+// A number that the module `palette` gives a meaning to, or `empty`. A vector holds twice as many
+// of these as of Ints.
 pub type Cell = u32
 
-pub const blank: Cell = 0
+pub const empty: Cell = 0
 
 // The cells are stored a row at a time.
 pub data Grid { rows: Span, columns: Span, cells: List<Cell> }
   where cells.size == rows.size() * columns.size()
 
-pub fn Grid.of_blanks(rows: Span, columns: Span) -> Grid {
-  Grid { rows, columns, cells: List.filled(rows.size() * columns.size(), blank) }
+pub fn Grid.of_empty_cells(rows: Span, columns: Span) -> Grid {
+  Grid { rows, columns, cells: List.filled(rows.size() * columns.size(), empty) }
 }
 
 // Where a row starts in `cells`.
 pub fn Grid.offset(self, row: Position) -> Int { (row - @rows.start) * @columns.size() }
 
-// Everything outside the grid is blank.
+// Everything outside the grid is empty.
 pub fn Grid.at(self, row: Int, column: Int) -> Cell {
-  if not @rows.has(row) or not @columns.has(column) { return blank }
+  if not @rows.has(row) or not @columns.has(column) { return empty }
   @cells[@offset(row) + column - @columns.start]
 }
 
@@ -31,7 +32,7 @@ pub fn Grid.row(self, row: Position) -> edit [Cell] {
   @cells[start..start + @columns.size()]
 }
 
-// Finds the cells that aren't blank, in order. `mask` has those that are left of the 64 before
+// Finds the cells that aren't empty, in order. `mask` has those that are left of the 64 before
 // `end`, and it has found all those before `passed`.
 pub type Filled {
   pub readonly cells: [Cell],
@@ -43,7 +44,7 @@ pub type Filled {
   claim are_left(@mask, @cells, @passed, @end)
 
 spec fn is_filled(cells: [Cell], index: Int) -> Bool {
-  0 <= index < cells.size and cells[index] != blank
+  0 <= index < cells.size and cells[index] != empty
 }
 
 spec fn are_left(mask: u64, cells: [Cell], start: Int, end: Int) -> Bool {
@@ -61,9 +62,9 @@ pub inline fn Filled.new(cells: [Cell]) -> Filled {
 // Returns the next one's index.
 pub inline fn Filled.next(edit self) -> Size? {
   claim @cells == old @cells
-  claim every index in old @passed..(result else @cells.size) { @cells[index] == blank }
+  claim every index in old @passed..(result else @cells.size) { @cells[index] == empty }
   claim if result is some(index) {
-    old @passed <= index < @cells.size and @cells[index] != blank and @passed == index + 1
+    old @passed <= index < @cells.size and @cells[index] != empty and @passed == index + 1
   }
 
   while @mask == 0 {
@@ -80,14 +81,14 @@ pub inline fn Filled.next(edit self) -> Size? {
   index
 }
 
-// A bit for each cell that isn't blank, among up to 64 from `start`.
+// A bit for each cell that isn't empty, among up to 64 from `start`.
 inline fn filled_mask(cells: [Cell], start: Size) -> u64 {
   proved require start < cells.size, start % 64 == 0
   claim every k in 0..64 { has_bit(result, k) == is_filled(cells, start + k) }
 
   if cells.size < 64 {
     var filled: u64 = 0
-    for index, cell in cells { filled |= u64(Int(cell != blank)) << index }
+    for index, cell in cells { filled |= u64(Int(cell != empty)) << index }
 
     return filled
   }
@@ -96,10 +97,10 @@ inline fn filled_mask(cells: [Cell], start: Size) -> u64 {
   block = cells[from..from + 64]
   var filled: u64 = 0
   for first in [0, 16, 32, 48] {  // Four masks take fewer instructions than one of 64 bits.
-    filled |= u64(masks.bitmask_x16(k => block[first + k] != blank)) << first
+    filled |= u64(masks.bitmask_x16(k => block[first + k] != empty)) << first
   }
 
-  prove every k in 0..64 { has_bit(filled, k) == (block[k] != blank) }
+  prove every k in 0..64 { has_bit(filled, k) == (block[k] != empty) }
   filled >> (start - from)
 }
 
@@ -145,9 +146,9 @@ proof fn equal_cell(a: Grid, b: Grid, row: Int, column: Int, index: Int) {
 }
 
 test "cells are found by their labels" {
-  var grid = Grid.of_blanks(Span { start: 5, end: 7 }, Span { start: -1, end: 3 })
-  grid.row(6).copy_from([blank, 10, 20, blank])
+  var grid = Grid.of_empty_cells(Span { start: 5, end: 7 }, Span { start: -1, end: 3 })
+  grid.row(6).copy_from([empty, 10, 20, empty])
   expect grid.at(6, 1) == 20
-  expect grid.at(each(4, 5, 7), 1) == blank
-  expect grid.at(5, 4) == blank
+  expect grid.at(each(4, 5, 7), 1) == empty
+  expect grid.at(5, 4) == empty
 }

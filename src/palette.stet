@@ -6,9 +6,10 @@ import ./digits { max_cell_bytes }
 import ./figures { Figure, blank, vector_bytes, byte_of, cell_text }
 import ./grid { Cell }
 
-// A grid only has the cells that differ from the edition before, and `grid.blank` in the rest. So
-// a figure that's left out needs a cell of its own, and so does a month with no edition.
-pub const left_out: Cell = 1
+// The commands' grids only have what differs from the edition before, so an empty cell is not a
+// blank figure. A blank has a cell of its own, and so does a month with no edition.
+pub const unchanged: Cell = grid.empty
+pub const no_figure: Cell = 1
 pub const skipped: Cell = 2
 
 // Figures are gathered first, so that vectors can format them together.
@@ -17,7 +18,7 @@ pub type Figures { all: List<Figure>, size: Size }
 
 // The figure that each cell stands for.
 pub spec fn Figures.list(self) -> [Figure] {
-  claim result.size > skipped and result[left_out] == blank
+  claim result.size > skipped and result[no_figure] == blank
 
   @all[..@size]
 }
@@ -32,15 +33,15 @@ pub inline fn Figures.make_room(edit self, count: Size) {
   if @size + count > @all.size { @all.grow_to(2 * (@size + count), 0) }
 }
 
-// Returns a cell for the figure if it's wanted, and otherwise a blank one, without a branch.
+// Returns a cell for the figure if it's wanted, and otherwise `unchanged`, without a branch.
 pub inline fn Figures.add_if(edit self, is_wanted: Bool, figure: Figure) -> Cell {
   claim @list() == if is_wanted { (old self).list() + [figure] } else { (old self).list() }
-  claim result == if is_wanted { (old self).list().size } else { grid.blank }
+  claim result == if is_wanted { (old self).list().size } else { unchanged }
 
   cell = u32(@size)
   @all[@size] = figure
   @size += Int(is_wanted)
-  if is_wanted { cell } else { grid.blank }
+  if is_wanted { cell } else { unchanged }
 }
 
 // Each cell has a word, which is its comma and its figure if they fit. Otherwise its low byte is

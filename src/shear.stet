@@ -13,14 +13,14 @@
 // above it. Both happen in one pass: shuffles transpose each tile, and the skew is in the addresses
 // of the tile's rows.
 import ./calendar { Month }
-import ./grid { Grid, blank }
+import ./grid { Grid, empty }
 import ./span { Months, Position, Span }
 import ./tile
 import ./transpose { Band, Layout, Move }
 
 pub spec fn has_every_age(editions: Grid, ages: Span) -> Bool {
   every month: Int, period: Int {
-    if editions.at(month, period) != blank { ages.has(month - period) }
+    if editions.at(month, period) != empty { ages.has(month - period) }
   }
 }
 
@@ -60,7 +60,7 @@ pub fn shear(editions: Grid) -> Grid {
 
   (months, periods, ages) = (editions.rows, editions.columns, ages_in(editions))
   prove every period: Month, age: Position {
-    ages.has(age) or editions.at(period + age, period) == blank
+    ages.has(age) or editions.at(period + age, period) == empty
   }
 
   move = Move {
@@ -69,7 +69,7 @@ pub fn shear(editions: Grid) -> Grid {
     to: skewed_layout(periods, ages),
   }
 
-  var sheared = Grid.of_blanks(periods, ages)
+  var sheared = Grid.of_empty_cells(periods, ages)
   move.apply(editions.cells, edit sheared.cells)
   prove every period: Month, age: Position {
     if periods.has(period) and ages.has(age) {
@@ -106,7 +106,7 @@ pub fn unshear(sheared: Grid, months: Months) -> Grid {
     to: straight_layout(months, periods),
   }
 
-  var editions = Grid.of_blanks(months, periods)
+  var editions = Grid.of_empty_cells(months, periods)
   move.apply(sheared.cells, edit editions.cells)
   editions
 }

@@ -1,5 +1,5 @@
 import random
-import ./grid { Cell, blank }
+import ./grid { Cell, empty }
 
 type Side = Int where 0 <= it <= 40
 type Shape = full | triangle | band | sparse
@@ -19,7 +19,7 @@ fn sample(months: Months, periods: Months, shape: Shape, seed: u64) -> Grid {
       }
 
       figure = if rng.below(30) == 0 { u32.max_value() } else { u32(1 + month * 100 + period) }
-      cells.push(if is_filled { figure } else { blank })
+      cells.push(if is_filled { figure } else { empty })
     }
   }
 
@@ -41,11 +41,11 @@ fn check_both_ways(editions: Grid) {
   expect round_trip(editions) == editions
 }
 
-test "a skipped edition leaves a blank diagonal" {
+test "a skipped edition leaves an empty diagonal" {
   editions = Grid {
     rows: span_of(1, 3),
     columns: span_of(0, 3),
-    cells: [10, blank, blank, blank, blank, blank, 11, 20, 30],
+    cells: [10, empty, empty, empty, empty, empty, 11, 20, 30],
   }
 
   expect shear(editions) == Grid {

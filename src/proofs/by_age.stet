@@ -6,9 +6,9 @@ spec fn standing(all: [Reprint], month: Int, period: Int) -> Figure {
   printed(all, (all.find_where(each => each.month() > month) else all.size) - 1, period)
 }
 
-// Whether a cell leads from one figure to the next. A blank cell means that it didn't change.
+// Whether a cell leads from one figure to the next.
 spec fn gives(cell: Cell, list: [Figure], before: Figure, after: Figure) -> Bool {
-  if cell == grid.blank { after == before } else { cell != skipped and list.get(cell) == after }
+  if cell == unchanged { after == before } else { cell != skipped and list.get(cell) == after }
 }
 
 // Whether a cell says what happened to a period in a month.
@@ -21,14 +21,14 @@ spec fn tells(cell: Cell, list: [Figure], all: [Reprint], month: Int, period: In
   gives(cell, list, before, after) and published(all, month, period) == after
 }
 
-// Whether the rows before `end` are filled in, and the rest are blank.
+// Whether the rows before `end` are filled in, and the rest are empty.
 spec fn has_changes(changes: Grid, list: [Figure], all: [Reprint], end: Int) -> Bool {
   every month in changes.rows.start..changes.rows.end {
     every period in changes.columns.start..changes.columns.end {
       if month < end {
         tells(changes.at(month, period), list, all, month, period)
       } else {
-        changes.at(month, period) == grid.blank
+        changes.at(month, period) == unchanged
       }
     }
   }
@@ -43,8 +43,8 @@ spec fn spans_figures(months: Span, periods: Span, all: [Reprint]) -> Bool {
   }
 }
 
-proof fn padding_is_blank(changes: Grid, list: [Figure], all: [Reprint], first: Int) {
-  require 0 <= first < all.size, are_rising(all), every cell in changes.cells { cell == grid.blank }
+proof fn padding_is_unchanged(changes: Grid, list: [Figure], all: [Reprint], first: Int) {
+  require 0 <= first < all.size, are_rising(all), every cell in changes.cells { cell == unchanged }
   require every index in 0..first {
     every period in changes.columns.start..changes.columns.end {
       printed(all, index, period) == blank
@@ -74,12 +74,12 @@ proof fn month_is_skipped(
     and all.find_where(each => each.month() > month - 1) == next
 }
 
-proof fn row_is_blank(changes: Grid, list: [Figure], all: [Reprint], month: Int) {
+proof fn row_is_unchanged(changes: Grid, list: [Figure], all: [Reprint], month: Int) {
   require has_changes(changes, list, all, month), changes.rows.has(month)
-  claim every cell in changes.cells_of(month) { cell == grid.blank }
+  claim every cell in changes.cells_of(month) { cell == unchanged }
 
   prove every period in changes.columns.start..changes.columns.end {
-    changes.at(month, period) == grid.blank
+    changes.at(month, period) == unchanged
   }
 }
 
@@ -122,7 +122,7 @@ spec fn is_sheared(
   all: [Reprint],
   ages: Span,
 ) -> Bool {
-  list.get(left_out) == blank and every period in changes.rows.start..changes.rows.end {
+  list.get(no_figure) == blank and every period in changes.rows.start..changes.rows.end {
     every month: Int {
       month >= max(months.start, period + ages.start) or standing(all, month, period) == blank
     }
@@ -155,7 +155,7 @@ proof fn changes_are_sheared(
   require has_changes(changes, list, all, changes.rows.end),
     spans_figures(changes.rows, changes.columns, all)
   require have_ages(all, own_ages), own_ages.is_empty() or ages.start <= own_ages.start
-  require changes.columns.start >= 0, sheared.rows == changes.columns, list.get(left_out) == blank
+  require changes.columns.start >= 0, sheared.rows == changes.columns, list.get(no_figure) == blank
   require every period: Month, age: Position {
     sheared.at(period, age) == changes.at(period + age, period)
   }
@@ -188,7 +188,7 @@ spec fn Line.stands(self, figure: Figure, start: Int, end: Int) -> Bool {
 }
 
 spec fn Line.has_cells(self, cells: [Cell], blanks: Int, list: [Figure]) -> Bool {
-  list.get(left_out) == blank and @stands(blank, 0, blanks) and every index in 0..cells.size {
+  list.get(no_figure) == blank and @stands(blank, 0, blanks) and every index in 0..cells.size {
     tells(cells[index], list, @all, @month(blanks + index), @period)
   }
 }
@@ -210,7 +210,7 @@ proof fn run_is_repeated(
   if start < end { run_is_repeated(all, period, first, start, end - 1, figure) }
 }
 
-proof fn blanks_change_nothing(
+proof fn figure_still_stands(
   line: Line,
   cells: [Cell],
   blanks: Int,
@@ -224,14 +224,14 @@ proof fn blanks_change_nothing(
     -blanks <= start <= passed,
     0 <= passed <= end <= cells.size
   require line.stands(figure, blanks + start, blanks + passed),
-    every index in passed..end { cells[index] == grid.blank }
+    every index in passed..end { cells[index] == unchanged }
   decreases end - passed
   claim line.stands(figure, blanks + start, blanks + end)
   claim line.text(blanks + end)
     == line.text(blanks + start) + repeated(cell_text(figure), end - start)
 
   if passed < end {
-    blanks_change_nothing(line, cells, blanks, list, figure, start, passed, end - 1)
+    figure_still_stands(line, cells, blanks, list, figure, start, passed, end - 1)
   }
 
   run_is_repeated(

@@ -26,12 +26,12 @@ spec fn has_reached(
   resumed: Int,
 ) -> Bool {
   has_changes(by_month, list, row, editions, months.start, end)
-    and list.get(left_out) == blank
+    and list.get(no_figure) == blank
     and previous == standing(row, editions, months.start, end)
     and (previous == blank or is_upcoming(resumed, end, months.end, editions))
     and every month in max(end, months.start)..min(months.end, months.start + by_month.size) {
       by_month[month - months.start]
-        == if previous != blank and month == resumed { left_out } else { grid.blank }
+        == if previous != blank and month == resumed { no_figure } else { unchanged }
     }
 }
 
@@ -66,8 +66,8 @@ proof fn blanks_are_passed(
   }
 }
 
-spec fn is_left_out_from(cells: [Cell], end: Int) -> Bool {
-  0 <= end <= cells.size and every column in end..cells.size { cells[column] == left_out }
+spec fn is_blank_from(cells: [Cell], end: Int) -> Bool {
+  0 <= end <= cells.size and every column in end..cells.size { cells[column] == no_figure }
 }
 
 // Whether the cells have the changes of the first `count` strips, and those before `end` have the
@@ -83,7 +83,7 @@ spec fn has_applied(
 ) -> Bool {
   cells.size == before.size and every column in 0..cells.size {
     change = change_in(strips, if column < end { count + 1 } else { count }, month, first + column)
-    cells[column] == if change == grid.blank { before[column] } else { change }
+    cells[column] == if change == unchanged { before[column] } else { change }
   }
 }
 
@@ -134,7 +134,7 @@ proof fn text_is_kept(
 }
 
 proof fn rest_is_blank(cells: [Cell], list: [Figure], end: Int, count: Int) {
-  require is_left_out_from(cells, end), end <= count <= cells.size, list.get(left_out) == blank
+  require is_blank_from(cells, end), end <= count <= cells.size, list.get(no_figure) == blank
   decreases count
   claim text_of(cells, list, count) == text_of(cells, list, end) + repeated_byte(',', count - end)
 
