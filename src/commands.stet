@@ -13,7 +13,7 @@ import ./selection
 import ./sheet { InputError, Kind }
 import ./significance { ExactSignificance, FloatSignificance }
 import ./span { Span }
-import ./studies { Timing }
+import ./studies { Design }
 
 fn selected_series(request: Request) -> List<Series> {
   // These are all that `report`, `growth`, `known` and `shear` work from.
@@ -98,13 +98,13 @@ pub fn revision_report(request: Request, max_age: Size, significance: FloatSigni
   print(report.closing(flags, all.size, significance))
 }
 
-pub fn growth_summary(request: Request, timing: Timing, significance: ExactSignificance) {
+pub fn growth_summary(request: Request, design: Design, significance: ExactSignificance) {
   claim before print(_) { archive.read returned _ }
   claim never uses Stdout except [print]
 
   all = selected_series(request)
   var summaries = List.filled(all.size, Summary {})
-  summaries.parallel_each((at, edit each) => { each = Summary.of(all[at], timing) })
+  summaries.parallel_each((at, edit each) => { each = Summary.of(all[at], design) })
   leans = growth.leans(summaries, significance)
 
   print(growth.summary_header)
@@ -113,19 +113,19 @@ pub fn growth_summary(request: Request, timing: Timing, significance: ExactSigni
   })
 }
 
-pub fn growth_details(request: Request, timing: Timing) {
+pub fn growth_details(request: Request, design: Design) {
   claim before print_details(_, _) { archive.read returned _ }
   claim never uses Stdout except [print_details]
 
-  print_details(selected_series(request), timing)
+  print_details(selected_series(request), design)
 }
 
-fn print_details(all: [Series], timing: Timing) {
+fn print_details(all: [Series], design: Design) {
   proved require every series in all { series.is_whole() }
 
   print(growth.detail_header)
   bytes = most_periods(all) * 12 * typical_cell_bytes
-  print_parts(all, bytes, (edit out, series) => growth.add_details(edit out, series, timing))
+  print_parts(all, bytes, (edit out, series) => growth.add_details(edit out, series, design))
 }
 
 // About this many cells of a sheared table are written at a time.

@@ -10,7 +10,7 @@ import ./reprints
 import ./screen
 import ./sheet
 import ./significance { ExactSignificance }
-import ./studies { Timing }
+import ./studies { Design }
 import ./tally { Hundredths }
 
 pub const detail_header =
@@ -19,33 +19,33 @@ pub const detail_header =
 pub const summary_header =
   "series,compared,pending,rebased,no_rate,up,down,reversed,mean,mean_size,p,lean\n"
 
-fn studies_of(source: Series, timing: Timing) -> List<Study> {
+fn studies_of(source: Series, design: Design) -> List<Study> {
   proved require source.is_whole()
   claim any Series.reprints(_) returned editions {
     reprints.are_given(editions, source.entries())
-      and studies.are_studies(result, editions, source.periods, timing)
+      and studies.are_studies(result, editions, source.periods, design)
   }
 
   editions = source.reprints()
   proof archive.series_has_ages(source, editions)
-  studies.of(editions, source.periods, timing)
+  studies.of(editions, source.periods, design)
 }
 
 // All that a series' row needs, apart from the other series.
 pub data Summary { totals: Totals = Totals {}, chance: Chance? = none }
 
-pub fn Summary.of(source: Series, timing: Timing) -> Summary {
+pub fn Summary.of(source: Series, design: Design) -> Summary {
   proved require source.is_whole()
 
   // It sums up the studies that `add_details` gives rows to.
-  claim any studies_of(given, spacing) returned all {
-    identical(given, source) and spacing == timing and result.totals.cover(all)
+  claim any studies_of(given, asked) returned all {
+    identical(given, source) and asked == design and result.totals.cover(all)
   }
 
   claim (result.chance is none) == (result.totals.up + result.totals.down == 0)
   claim if result.chance is some(p) { p.is_sign_test(result.totals.up, result.totals.down) }
 
-  totals = Totals.of(studies_of(source, timing))
+  totals = Totals.of(studies_of(source, design))
   Summary { totals, chance: Chance.of(totals.up, totals.down) }
 }
 
@@ -91,17 +91,17 @@ pub fn add_summary(edit out: Buffer, name: Str, summary: Summary, verdict: Lean?
 }
 
 // Adds a row for each period that has a first estimate.
-pub fn add_details(edit out: Buffer, source: Series, timing: Timing) {
+pub fn add_details(edit out: Buffer, source: Series, design: Design) {
   proved require source.is_whole()
 
   claim add_rows.calls.size == 1
   claim before add_rows(_, _, given) {
-    any studies_of(series, spacing) returned all {
-      identical(series, source) and spacing == timing and given == all
+    any studies_of(series, asked) returned all {
+      identical(series, source) and asked == design and given == all
     }
   }
 
-  add_rows(edit out, sheet.label_of(source.name), studies_of(source, timing))
+  add_rows(edit out, sheet.label_of(source.name), studies_of(source, design))
 }
 
 fn add_rows(edit out: Buffer, label: [u8], all: [Study]) {

@@ -7,7 +7,7 @@ import ./request { Input, Request }
 import ./selection { Selection }
 import ./sheet { InputError }
 import ./significance { ExactSignificance, FloatSignificance, usual_significance }
-import ./studies { Interval, Timing }
+import ./studies { Design, Interval }
 
 // Lines up the editions of monthly series by how old each estimate was when it was published.
 // Each FILE is CSV, or - for standard input. A table of editions has a row for each edition of each
@@ -53,11 +53,11 @@ fn run(command: Command) {
     :report(files, wanted, options) =>
       commands.revision_report(request_for(files, wanted), options.max_age, options.significance)
     :growth(files, wanted, options) => {
-      timing = Timing { lag: options.lag, after: options.after, carry: options.carry }
+      design = Design { lag: options.lag, after: options.after, carry: options.carry }
       if options.detail {
-        commands.growth_details(request_for(files, wanted), timing)
+        commands.growth_details(request_for(files, wanted), design)
       } else {
-        commands.growth_summary(request_for(files, wanted), timing, options.significance)
+        commands.growth_summary(request_for(files, wanted), design, options.significance)
       }
     }
     :known(files, wanted) => commands.latest_figures(request_for(files, wanted))

@@ -9,7 +9,7 @@ import ./lean { Lean }
 import ./reprints { Reprint }
 import ./revision_table { Table }
 import ./significance { FloatSignificance }
-import ./tally { Summary }
+import ./tally { Statistics }
 
 // A row of the closing table, for a series that leans.
 pub type Flag { cells: List<Text> }
@@ -62,15 +62,15 @@ pub fn add_section(
   var rows = Table()
   for index, revisions in found.by_age {
     age = found.youngest + index
-    summary = revisions.summary() else continue
-    rows.add(if age <= max_age { "{age}" } else { "over {max_age}" }, summary)
+    statistics = revisions.statistics() else continue
+    rows.add(if age <= max_age { "{age}" } else { "over {max_age}" }, statistics)
   }
 
-  first_estimates = found.first_estimates.summary()
-  if first_estimates is some(summary) { rows.add("first to last", summary) }
+  first_estimates = found.first_estimates.statistics()
+  if first_estimates is some(statistics) { rows.add("first to last", statistics) }
   rows.write(edit out)
 
-  Summary { up, down, .. } = first_estimates else {
+  Statistics { up, down, .. } = first_estimates else {
     out.add("  No first estimate has a later figure to compare with.\n\n")
     return none
   }

@@ -1,7 +1,7 @@
 // A series' table of revisions. Its cells are all ASCII, so they can be lined up by their sizes.
 import ./buffer { Buffer }
 import ./digits
-import ./tally { Summary }
+import ./tally { Statistics }
 
 const headings = ["age", "compared", "up", "down", "median", "mean", "mean size", "relative"]
 const columns = headings.size
@@ -18,7 +18,7 @@ pub fn Table.new() -> Table {
   table
 }
 
-pub fn Table.add(edit self, label: Str, row: Summary) {
+pub fn Table.add(edit self, label: Str, row: Statistics) {
   @add_text(label)
   @text.make_room(columns * max_cell_bytes)
   for count in [row.count, row.up, row.down] {

@@ -12,9 +12,10 @@ import ./span { Span }
 
 pub type Interval = Int where it >= 1, "has to be at least 1"
 
-// A rate is the growth over `lag` months, and is looked at again `after` months later. With
-// `carry`, a figure still stands in the later editions that leave it blank.
-pub data Timing { lag: Interval, after: Interval, carry: Bool = false }
+// How each period is studied. A rate is the growth over `lag` months, and is looked at again
+// `after` months later. With `carry`, a figure still stands in the later editions that leave it
+// blank.
+pub data Design { lag: Interval, after: Interval, carry: Bool = false }
 
 // Whether an edition printed a figure for a period that wasn't in its future.
 pub spec fn is_timely(editions: [Reprint], index: Int, period: Int) -> Bool {
@@ -78,14 +79,14 @@ pub spec fn is_reading(
   periods: Span,
   index: Int,
   period: Int,
-  timing: Timing,
+  design: Design,
 ) -> Bool {
   0 <= index < editions.size
     and reading.edition == editions[index].heading.edition
     and rates.is_rate(
       reading.rate,
-      figure_for(editions, periods, index, period - timing.lag, timing.carry),
-      figure_for(editions, periods, index, period, timing.carry),
+      figure_for(editions, periods, index, period - design.lag, design.carry),
+      figure_for(editions, periods, index, period, design.carry),
     )
 }
 
@@ -99,34 +100,34 @@ pub spec fn has_first(
   first: Reading,
   editions: [Reprint],
   periods: Span,
-  timing: Timing,
+  design: Design,
 ) -> Bool {
   opaque
 
   any index in 0..editions.size {
     is_first_edition(editions, periods, index, period)
-      and is_reading(first, editions, periods, index, period, timing)
+      and is_reading(first, editions, periods, index, period, design)
   }
 }
 
 // The later edition is the earliest that's at least `after` months after the first, if any is.
-pub spec fn has_later(study: Study, editions: [Reprint], periods: Span, timing: Timing) -> Bool {
+pub spec fn has_later(study: Study, editions: [Reprint], periods: Span, design: Design) -> Bool {
   opaque
 
-  due = study.first.edition.month() + timing.after
+  due = study.first.edition.month() + design.after
   later = study.later else return are_before(editions, editions.size, due)
   any index in 0..editions.size {
     are_before(editions, index, due)
       and editions[index].month() >= due
-      and is_reading(later, editions, periods, index, study.period, timing)
+      and is_reading(later, editions, periods, index, study.period, design)
   }
 }
 
 // Whether these are the studies of just the periods that have first estimates, in order.
-pub spec fn are_studies(all: [Study], editions: [Reprint], periods: Span, timing: Timing) -> Bool {
+pub spec fn are_studies(all: [Study], editions: [Reprint], periods: Span, design: Design) -> Bool {
   every study in all {
-    has_first(study.period, study.first, editions, periods, timing)
-      and has_later(study, editions, periods, timing)
+    has_first(study.period, study.first, editions, periods, design)
+      and has_later(study, editions, periods, design)
   }
     and are_in_order(all)
     and lack_none(all, editions, periods, editions.size)
@@ -191,13 +192,13 @@ pub proof fn later_editions_change_nothing(
   now: [Study],
   longer: [Reprint],
   wider: Span,
-  timing: Timing,
+  design: Design,
 ) {
-  require are_studies(then, editions, periods, timing), are_studies(now, longer, wider, timing)
+  require are_studies(then, editions, periods, design), are_studies(now, longer, wider, design)
   require is_continued(editions, periods, longer, wider)
   claim every study in then { study.later is none or now.has(study) } by {
     if study.later is not none {
-      study_is_kept(study, editions, periods, now, longer, wider, timing)
+      study_is_kept(study, editions, periods, now, longer, wider, design)
     }
   }
 }
@@ -223,16 +224,16 @@ pub proof fn carrying_only_fills_in(
   carried: [Study],
   editions: [Reprint],
   periods: Span,
-  timing: Timing,
+  design: Design,
 ) {
-  require are_studies(without, editions, periods, Timing { ..timing, carry: false })
-  require are_studies(carried, editions, periods, timing)
+  require are_studies(without, editions, periods, Design { ..design, carry: false })
+  require are_studies(carried, editions, periods, design)
   claim every study in without { has_period(carried, study.period) }
   claim every study in carried { has_period(without, study.period) }
   claim every study in carried {
     every other in without { study.period != other.period or fills_in(study, other) }
   } by {
-    if study.period == other.period { study_is_filled_in(study, other, editions, periods, timing) }
+    if study.period == other.period { study_is_filled_in(study, other, editions, periods, design) }
   }
 }
 
@@ -263,22 +264,22 @@ pub proof fn rebasing_revises_nothing(
   all: [Study],
   editions: [Reprint],
   periods: Span,
-  timing: Timing,
+  design: Design,
 ) {
-  require are_studies(all, editions, periods, timing), analysis.was_only_rebased(editions)
+  require are_studies(all, editions, periods, design), analysis.was_only_rebased(editions)
   claim every study in all {
     if study.status() is :compared(both) { both.first == both.later }
   } by {
-    study_is_unrevised(study, editions, periods, timing)
+    study_is_unrevised(study, editions, periods, design)
   }
 }
 
-pub simd fn of(editions: [Reprint], periods: Span, timing: Timing) -> List<Study> {
+pub simd fn of(editions: [Reprint], periods: Span, design: Design) -> List<Study> {
   proved require reprints.are_rising(editions)
-  claim are_studies(result, editions, periods, timing)
+  claim are_studies(result, editions, periods, design)
 
-  var replay = Replay { editions, periods, timing, row: List.filled(periods.size(), blank) }
-  if timing.carry { replay.standing = List.filled(periods.size(), Standing {}) }
+  var replay = Replay { editions, periods, design, row: List.filled(periods.size(), blank) }
+  if design.carry { replay.standing = List.filled(periods.size(), Standing {}) }
   replay.all.reserve(min(editions.size, periods.size()))
   for index in 0..editions.size {
     // The studies are those that the earlier editions would give by themselves.
@@ -301,7 +302,7 @@ data Standing { figure: Figure = blank, base: Base = none }
 data Replay {
   editions: [Reprint],
   periods: Span,
-  timing: Timing,
+  design: Design,
   row: List<Figure>,
   start: Size = 0,
   end: Size = 0,
@@ -326,7 +327,7 @@ inline fn Replay.turn_to(edit self, index: Size) {
   (reprint, origin) = (@editions[index], @periods.start)
   given = reprint.heading.periods
   kept = min(max(reprint.heading.kept - origin, 0), @end)
-  if @timing.carry and index > 0 { @leave_standing(index - 1, max(kept, @start)) }
+  if @design.carry and index > 0 { @leave_standing(index - 1, max(kept, @start)) }
   @row[kept..@end].fill(blank)
   for period in given.start..given.end { @row[period - origin] = reprint.figure(period) }
 
@@ -338,7 +339,7 @@ inline fn Replay.turn_to(edit self, index: Size) {
 // That can't be done as they're first read, since an edition that keeps a figure may make it timely
 // or put it on another base.
 inline fn Replay.leave_standing(edit self, index: Size, from: Size) {
-  proved require index < @editions.size, @shows(index), @timing.carry, @has_standing(index)
+  proved require index < @editions.size, @shows(index), @design.carry, @has_standing(index)
   claim identical(self, Replay { ..old self, standing: @standing }) and @has_standing(index)
   claim every at in from..@row.size { @stands(index, at) }
 
@@ -356,17 +357,17 @@ inline fn Replay.figure(self, period: Int) -> Figure {
 
 inline fn Replay.figure_or_carried(self, period: Int, base: Base) -> Figure {
   own = @figure(period)
-  if own != blank or not @timing.carry or not @periods.has(period) { return own }
+  if own != blank or not @design.carry or not @periods.has(period) { return own }
   last = @standing[period - @periods.start]
   if last.base == base { last.figure } else { blank }
 }
 
 inline fn Replay.reading(self, index: Size, period: Month) -> Reading {
   proved require index < @editions.size, @shows(index), @has_standing(index)
-  claim is_reading(result, @editions, @periods, index, period, @timing)
+  claim is_reading(result, @editions, @periods, index, period, @design)
 
   published = @editions[index].heading.edition
-  earlier = @figure_or_carried(period - @timing.lag, published.base)
+  earlier = @figure_or_carried(period - @design.lag, published.base)
   figure = @figure_or_carried(period, published.base)
   Reading { edition: published, rate: rates.rate(earlier, figure) }
 }
@@ -382,7 +383,7 @@ inline fn Replay.add_later_readings(edit self, index: Size) {
     invariant @has_followed(index) and begin_alike(@all, old @all)
 
     Study { period, first, .. } = @all[@first_pending]
-    if month - first.edition.month() < @timing.after { break }
+    if month - first.edition.month() < @design.after { break }
     @all[@first_pending].later = @reading(index, period)
     @first_pending += 1
   }

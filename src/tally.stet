@@ -109,7 +109,7 @@ pub fn Hundredths.of_ratio(numerator: i128, denominator: i128) -> Hundredths {
 }
 
 // `relative_size` is a percentage of the size of what was revised, or none if that was all 0.
-pub data Summary {
+pub data Statistics {
   count: Size,
   up: Size,
   down: Size,
@@ -120,7 +120,7 @@ pub data Summary {
 }
 
 // Returns none if nothing was compared.
-pub fn Tally.summary(self) -> Summary? {
+pub fn Tally.statistics(self) -> Statistics? {
   claim (result is none) == (@measure(:count) == 0)
   claim if result is some(found) {
     found.count == @measure(:count)
@@ -141,7 +141,7 @@ pub fn Tally.summary(self) -> Summary? {
   sums = Sums.of(@small, @large)
   lower = @nth((count - 1) / 2, sums)
   upper = if count % 2 == 1 { lower } else { @nth(count / 2, sums) }
-  Summary {
+  Statistics {
     count,
     up: sums.up,
     down: sums.down,

@@ -16,7 +16,7 @@ fn tally_of(before: Int, afters: [Int]) -> Tally {
 test "the statistics of a few revisions" {
   var tally = tally_of(-200, [-193, -197, -201])
   tally.add_unchanged(Level { count: 1, total: 100 })
-  found = tally.summary() else panic("there are revisions")
+  found = tally.statistics() else panic("there are revisions")
   expect (found.count, found.up, found.down) == (4, 2, 1)
   expect (found.median.units, found.mean.units, found.mean_size.units) == (150, 225, 275)
   expect found.relative_size?.units == 157
@@ -24,7 +24,7 @@ test "the statistics of a few revisions" {
 
 test "the largest revisions add up exactly" {
   most = Int.max_value()
-  found = tally_of(most, [-most, -most, -most]).summary()
+  found = tally_of(most, [-most, -most, -most]).statistics()
   expect each(found?.mean, found?.median)?.units == -200 * i128(most)
 }
 
@@ -33,5 +33,5 @@ test "the median is that of the sorted revisions" (small: List<i32>, large: u32,
   var tally = tally_of(0, amounts)
   tally.add_unchanged(Level { count: unchanged % 4 })
   all = (amounts + List.filled(unchanged % 4, 0)).sorted()
-  expect tally.summary()?.median.units == 50 * (all[(all.size - 1) / 2] + all[all.size / 2])
+  expect tally.statistics()?.median.units == 50 * (all[(all.size - 1) / 2] + all[all.size / 2])
 }

@@ -1,8 +1,8 @@
 // Why one pass over the editions finds every first estimate, and each one's later edition.
 part of studies
 
-spec fn Replay.is_job(self, editions: [Reprint], periods: Span, timing: Timing) -> Bool {
-  identical(@editions, editions) and @periods == periods and @timing == timing
+spec fn Replay.is_job(self, editions: [Reprint], periods: Span, design: Design) -> Bool {
+  identical(@editions, editions) and @periods == periods and @design == design
 }
 
 spec fn Replay.shows(self, index: Int) -> Bool {
@@ -21,7 +21,7 @@ spec fn Replay.stands(self, index: Int, at: Int) -> Bool {
 }
 
 spec fn Replay.has_standing(self, index: Int) -> Bool {
-  not @timing.carry
+  not @design.carry
     or (@standing.size == @periods.size() and every at in 0..@standing.size {
       is_timely(@editions, index, @periods.start + at) or @stands(index, at)
     })
@@ -48,7 +48,7 @@ spec fn Replay.has_reached(self, count: Int) -> Bool {
 
 spec fn Replay.have_firsts(self) -> Bool {
   every at in 0..@all.size {
-    has_first(@all[at].period, @all[at].first, @editions, @periods, @timing)
+    has_first(@all[at].period, @all[at].first, @editions, @periods, @design)
   }
 }
 
@@ -69,9 +69,9 @@ spec fn Replay.has_followed(self, count: Int) -> Bool {
       count > 0
         and month <= @editions[count - 1].month()
         and if at < @first_pending {
-          has_later(@all[at], @editions, @periods, @timing)
+          has_later(@all[at], @editions, @periods, @design)
         } else {
-          @all[at].later is none and are_before(@editions, count, month + @timing.after)
+          @all[at].later is none and are_before(@editions, count, month + @design.after)
         }
     }
     and every later in 0..@all.size {
@@ -136,7 +136,7 @@ spec fn Replay.has_added(self, before: [Study], index: Int, start: Int, end: Int
 }
 
 proof fn all_are_found(before: Replay, after: Replay, index: Int, start: Int, end: Int) {
-  require after.is_job(before.editions, before.periods, before.timing)
+  require after.is_job(before.editions, before.periods, before.design)
   require before.has_found(index), before.is_window(index, start, end)
   require after.has_added(before.all, index, start, max(start, end))
   claim after.has_found(index + 1)
@@ -197,16 +197,16 @@ proof fn readings_agree(
   wider: Span,
   index: Int,
   period: Month,
-  timing: Timing,
+  design: Design,
 ) {
   require is_continued(editions, periods, longer, wider)
-  require is_reading(one, editions, periods, index, period, timing)
-  require is_reading(other, longer, wider, index, period, timing)
+  require is_reading(one, editions, periods, index, period, design)
+  require is_reading(other, longer, wider, index, period, design)
   claim one == other
 
   // Neither of a rate's figures comes from a later edition.
-  figures_agree(editions, periods, longer, wider, index, period, timing.carry)
-  figures_agree(editions, periods, longer, wider, index, period - timing.lag, timing.carry)
+  figures_agree(editions, periods, longer, wider, index, period, design.carry)
+  figures_agree(editions, periods, longer, wider, index, period - design.lag, design.carry)
 }
 
 proof fn studies_agree(
@@ -216,24 +216,24 @@ proof fn studies_agree(
   other: Study,
   longer: [Reprint],
   wider: Span,
-  timing: Timing,
+  design: Design,
 ) {
   require is_continued(editions, periods, longer, wider)
   require study.period == other.period, study.later is not none
-  require has_first(study.period, study.first, editions, periods, timing)
-  require has_first(other.period, other.first, longer, wider, timing)
-  require has_later(study, editions, periods, timing), has_later(other, longer, wider, timing)
+  require has_first(study.period, study.first, editions, periods, design)
+  require has_first(other.period, other.first, longer, wider, design)
+  require has_later(study, editions, periods, design), has_later(other, longer, wider, design)
   claim study == other
 
   spec period = study.period
   prove every index in 0..editions.size {
     if is_first_edition(editions, periods, index, period)
-        and is_reading(study.first, editions, periods, index, period, timing) {
+        and is_reading(study.first, editions, periods, index, period, design) {
       study.first == other.first
     }
   } by {
     readings_agree(
-      study.first, editions, periods, other.first, longer, wider, index, period, timing,
+      study.first, editions, periods, other.first, longer, wider, index, period, design,
     )
   }
 }
@@ -245,11 +245,11 @@ proof fn study_is_kept(
   now: [Study],
   longer: [Reprint],
   wider: Span,
-  timing: Timing,
+  design: Design,
 ) {
-  require is_continued(editions, periods, longer, wider), are_studies(now, longer, wider, timing)
-  require has_first(study.period, study.first, editions, periods, timing)
-  require study.later is not none, has_later(study, editions, periods, timing)
+  require is_continued(editions, periods, longer, wider), are_studies(now, longer, wider, design)
+  require has_first(study.period, study.first, editions, periods, design)
+  require study.later is not none, has_later(study, editions, periods, design)
   claim now.has(study)
 
   prove every index in 0..editions.size {
@@ -261,7 +261,7 @@ proof fn study_is_kept(
   prove every at in 0..now.size {
     if now[at].period == study.period { now[at] == study }
   } by {
-    studies_agree(study, editions, periods, now[at], longer, wider, timing)
+    studies_agree(study, editions, periods, now[at], longer, wider, design)
   }
 }
 
@@ -270,18 +270,18 @@ proof fn study_is_filled_in(
   other: Study,
   editions: [Reprint],
   periods: Span,
-  timing: Timing,
+  design: Design,
 ) {
   require study.period == other.period
-  require has_first(study.period, study.first, editions, periods, timing)
-  require has_later(study, editions, periods, timing)
-  require has_first(other.period, other.first, editions, periods, Timing { ..timing, carry: false })
-  require has_later(other, editions, periods, Timing { ..timing, carry: false })
+  require has_first(study.period, study.first, editions, periods, design)
+  require has_later(study, editions, periods, design)
+  require has_first(other.period, other.first, editions, periods, Design { ..design, carry: false })
+  require has_later(other, editions, periods, Design { ..design, carry: false })
   claim fills_in(study, other)
 }
 
-proof fn study_is_unrevised(study: Study, editions: [Reprint], periods: Span, timing: Timing) {
-  require has_first(study.period, study.first, editions, periods, timing)
-  require has_later(study, editions, periods, timing), analysis.was_only_rebased(editions)
+proof fn study_is_unrevised(study: Study, editions: [Reprint], periods: Span, design: Design) {
+  require has_first(study.period, study.first, editions, periods, design)
+  require has_later(study, editions, periods, design), analysis.was_only_rebased(editions)
   claim if study.status() is :compared(both) { both.first == both.later }
 }

@@ -3,8 +3,8 @@ import random
 import server/scenarios { run_command, write_file }
 import ../main { printed, with_tool }
 import ../model { Options }
-import ../studies { Timing }
-import ./growth { any_layout, any_releases, any_timing, details_of }
+import ../studies { Design }
+import ./growth { any_design, any_layout, any_releases, details_of }
 
 test "growth only finds rates in press releases with --carry" with scenarios {
   table = """
@@ -70,9 +70,9 @@ test "--carry only fills in rates, and changes no row that has both" (seed: u64)
   var rng = random.new(seed)
   releases = any_releases(edit rng)
   files = any_layout(edit rng, releases)
-  timing = Timing { lag: 1 + rng.below(3), after: 1 + rng.below(3) }
-  without = details_of(files, Options {}, timing)
-  carried = details_of(files, Options {}, Timing { ..timing, carry: true })
+  design = Design { lag: 1 + rng.below(3), after: 1 + rng.below(3) }
+  without = details_of(files, Options {}, design)
+  carried = details_of(files, Options {}, Design { ..design, carry: true })
   rows = carried.lines()
   expect rows.size == without.lines().size
   for index, row in without.lines() {
@@ -195,9 +195,9 @@ test "--carry takes no forecast, unless it was reprinted once its month had come
 test "no figure is carried from another series" (seed: u64) {
   var rng = random.new(seed)
   releases = model.any_press_archive(edit rng).sorted_by(release => release.month)
-  (name, timing) = (releases[0].name, any_timing(edit rng))
+  (name, design) = (releases[0].name, any_design(edit rng))
   own = model.chosen(releases, Options { series: name })
-  together = details_of([model.archive_text(releases)], Options {}, timing)
-  alone = details_of([model.archive_text(own)], Options {}, timing)
+  together = details_of([model.archive_text(releases)], Options {}, design)
+  alone = details_of([model.archive_text(own)], Options {}, design)
   expect together.lines().filter(row => row.starts_with("{name},")) == alone.lines()[1..]
 }

@@ -5,21 +5,21 @@ import server/scenarios { run_command }
 import ../main { printed, refused, with_tool }
 import ../model { Options, Release }
 import ../significance { ExactSignificance, usual_significance }
-import ../studies { Timing }
+import ../studies { Design }
 import ./trials { Trial, any_options, any_trial, is_table }
 
-pub fn any_timing(edit rng: Rng) -> Timing {
+pub fn any_design(edit rng: Rng) -> Design {
   months = [1, 1, 1, 1, 2, 2, 3, 3, 5, 12, 15, Int.max_value()]
   (lag, after) = (months[rng.below(months.size)], months[rng.below(months.size)])
-  Timing { lag, after, carry: each(false, true) }
+  Design { lag, after, carry: each(false, true) }
 }
 
 pub fn any_releases(edit rng: Rng) -> List<Release> {
   if each(false, true) { model.any_press_archive(edit rng) } else { model.any_archive(edit rng) }
 }
 
-pub fn details_of(texts: [Text], options: Options, timing: Timing) -> Text {
-  Trial.of(texts, options).answer(:growth_details(timing))
+pub fn details_of(texts: [Text], options: Options, design: Design) -> Text {
+  Trial.of(texts, options).answer(:growth_details(design))
 }
 
 // One file, or a file for each edition in any order, with only the columns that it needs.
@@ -106,18 +106,18 @@ test "growth's detail rows agree with the model, under any options" (seed: u64) 
   var rng = random.new(seed)
   releases = any_releases(edit rng)
   options = any_options(edit rng, releases[rng.below(releases.size)])
-  timing = any_timing(edit rng)
-  expect details_of(any_layout(edit rng, releases), options, timing)
-    == model.growth_details(model.chosen(releases, options), timing.lag, timing.after, timing.carry)
+  design = any_design(edit rng)
+  expect details_of(any_layout(edit rng, releases), options, design)
+    == model.growth_details(model.chosen(releases, options), design.lag, design.after, design.carry)
 }
 
 test "once a period isn't pending, no later edition changes its detail row" (seed: u64) {
   var rng = random.new(seed)
   releases = any_releases(edit rng)
   earlier = model.chosen(releases, Options { as_of: releases[rng.below(releases.size)].date() })
-  timing = any_timing(edit rng)
-  then = details_of([model.archive_text(earlier, model.width_of(earlier))], Options {}, timing)
-  now = details_of([model.archive_text(releases)], Options {}, timing)
+  design = any_design(edit rng)
+  then = details_of([model.archive_text(earlier, model.width_of(earlier))], Options {}, design)
+  now = details_of([model.archive_text(releases)], Options {}, design)
   for row in then.lines() { expect row.ends_with(",pending") or now.lines().has(row) }
 }
 
@@ -153,7 +153,7 @@ test "a series that's only rebased shows no revision to growth" (seed: u64) {
     for period, edit figure in release.figures { figure = figure.map(_ => 100 * scale + period) }
   }
 
-  details = details_of([model.archive_text(releases)], Options {}, any_timing(edit rng))
+  details = details_of([model.archive_text(releases)], Options {}, any_design(edit rng))
   for row in details.lines() {
     expect row.ends_with(",compared") == row.ends_with(",0.00,compared")
   }
@@ -169,9 +169,9 @@ test "figures for future periods never affect growth" (seed: u64) {
     }
   }
 
-  timing = any_timing(edit rng)
-  expect details_of([model.archive_text(with_future)], Options {}, timing)
-    == details_of([model.archive_text(releases)], Options {}, timing)
+  design = any_design(edit rng)
+  expect details_of([model.archive_text(with_future)], Options {}, design)
+    == details_of([model.archive_text(releases)], Options {}, design)
 }
 
 test "growth sums up each series" with scenarios {
@@ -189,11 +189,11 @@ test "a series' counts, means and lean follow from its detail rows" (seed: u64) 
   var rng = random.new(seed)
   releases = any_releases(edit rng)
   options = any_options(edit rng, releases[rng.below(releases.size)])
-  (files, timing) = (any_layout(edit rng, releases), any_timing(edit rng))
-  details = details_of(files, options, timing)
+  (files, design) = (any_layout(edit rng, releases), any_design(edit rng))
+  details = details_of(files, options, design)
   thousandths = 125 * (1 + rng.below(7))
   significance = ExactSignificance.read("0.{thousandths}") else panic("it's below 1")
-  expect Trial.of(files, options).answer(:growth(timing, significance))
+  expect Trial.of(files, options).answer(:growth(design, significance))
     == model.growth_summary(model.chosen(releases, options), details, thousandths)
 }
 
@@ -291,7 +291,7 @@ test "one benchmark revision triggers a lean in growth only with a long --after"
 
   (after, ending) = each((3, ",0.250000,\n"), (6, ",0.031250,low\n"))
   trial = Trial.of([model.archive_text(releases)])
-  expect trial.answer(:growth(Timing { lag: 1, after }, usual_significance)).ends_with(ending)
+  expect trial.answer(:growth(Design { lag: 1, after }, usual_significance)).ends_with(ending)
 }
 
 test "growth refuses a bad figure in an edition that it doesn't compare" with scenarios {
@@ -309,11 +309,11 @@ test "growth refuses a bad figure in an edition that it doesn't compare" with sc
 }
 
 test "growth refuses just what report does, in the same words" (seed: u64) {
-  (trial, timing) = (any_trial(seed, 30), Timing { lag: 1, after: 1, carry: each(false, true) })
+  (trial, design) = (any_trial(seed, 30), Design { lag: 1, after: 1, carry: each(false, true) })
   answer = if each(true, false) {
-    trial.answer(:growth_details(timing))
+    trial.answer(:growth_details(design))
   } else {
-    trial.answer(:growth(timing, usual_significance))
+    trial.answer(:growth(design, usual_significance))
   }
 
   _ = trial.plain_output(:report(12, 0.05)) catch e {

@@ -15,12 +15,12 @@ import ../samples
 import ../selection { Selection }
 import ../sheet { InputError, Kind }
 import ../significance { ExactSignificance, FloatSignificance }
-import ../studies { Timing }
+import ../studies { Design }
 
 pub type Command =
   | report(max_age: Size, significance: FloatSignificance)
-  | growth(Timing, ExactSignificance)
-  | growth_details(Timing)
+  | growth(Design, ExactSignificance)
+  | growth_details(Design)
   | known
   | shear
   | unshear
@@ -97,8 +97,8 @@ pub fn Trial.answer(self, command: Command) -> Text {
 fn run(command: Command, request: Request) {
   match command {
     :report(max_age, significance) => commands.revision_report(request, max_age, significance)
-    :growth(timing, significance) => commands.growth_summary(request, timing, significance)
-    :growth_details(timing) => commands.growth_details(request, timing)
+    :growth(design, significance) => commands.growth_summary(request, design, significance)
+    :growth_details(design) => commands.growth_details(request, design)
     :known => commands.latest_figures(request)
     :shear => commands.shear(request)
     :unshear => commands.unshear(Request { ..request, wanted: Selection {} })
