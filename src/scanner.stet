@@ -1,4 +1,4 @@
-// Reads one core's share of the input's rows, and keeps a track for each series that it meets.
+// Reads the rows that it's given, on one core, and keeps a track for each series that it meets.
 import xxh
 import cpu/simd512
 import ./breaks

@@ -1,3 +1,5 @@
+// Part of the plain version, which only tests use.
+//
 // Gathers a triangle's revisions by age, and those of its first estimates.
 import ../edition { Base }
 import ./history { History }

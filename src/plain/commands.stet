@@ -1,3 +1,6 @@
+// The plain version of the commands, which only tests use. It's simpler and slower than the
+// program, and the tests compare the two, so don't merge its code with the code that it checks.
+//
 // What each command works out from its inputs. Each series is handled on its own, on any core.
 import parallel
 import ./schedule { Entry }

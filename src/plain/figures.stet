@@ -1,5 +1,7 @@
-// Reads and writes the figures of one CSV row, where most of a run's time goes. Each figure has a
-// comma before it, so ",5,,-7" is a 5, a blank and a -7.
+// Part of the plain version, which only tests use.
+//
+// Reads and writes the figures of one CSV row. Each figure has a comma before it, so
+// ",5,,-7" is a 5, a blank and a -7.
 import masks
 import ./grid { Cell, blank }
 

@@ -1,3 +1,5 @@
+// Part of the plain version, which only tests use.
+//
 // A table of integers and blanks, in one block of memory.
 import ../span { Position, Span }
 

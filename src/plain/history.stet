@@ -1,3 +1,5 @@
+// Part of the plain version, which only tests use.
+//
 // One period's estimates, and which of the changes among them count as revisions.
 import ../edition { Base }
 import ./grid { Cell, blank }

@@ -1,3 +1,5 @@
+// Part of the plain version, which only tests use.
+//
 // The latest published figure for each period, and the edition that it came from.
 import csv
 import ../calendar

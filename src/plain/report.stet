@@ -1,3 +1,5 @@
+// Part of the plain version, which only tests use.
+//
 // The words and tables of the report.
 import printf
 import unicode { Align }

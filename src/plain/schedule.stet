@@ -1,3 +1,5 @@
+// Part of the plain version, which only tests use.
+//
 // The rows that declare a series' editions, and the months that they fall in.
 import ../calendar
 import ../edition { Edition }

@@ -1,3 +1,5 @@
+// Part of the plain version, which only tests use.
+//
 // One series, with the figures of all its editions.
 import ./schedule { Entry, Schedule }
 import ./grid { Grid }

@@ -1,3 +1,5 @@
+// Part of the plain version, which only tests use.
+//
 // Reads and writes whole sheets in memory.
 import csv
 import parallel

@@ -1,3 +1,5 @@
+// Part of the plain version, which only tests use.
+//
 // Counts, medians and means of revisions. The arithmetic is exact, and each result is rounded once.
 import sorted
 import ./history { Revision }

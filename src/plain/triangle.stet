@@ -1,3 +1,5 @@
+// Part of the plain version, which only tests use.
+//
 // One series, with its figures lined up by age.
 //
 // In a sheet, it has a row for each edition, with no figures, and then a row for each period.
