@@ -10,6 +10,7 @@ import ./known
 import ./report { Flag }
 import ./request { Request }
 import ./selection
+import ./sheared_table { Part, have_periods }
 import ./sheet { InputError, Kind }
 import ./significance { ExactSignificance, FloatSignificance }
 import ./span { Span }
@@ -128,22 +129,12 @@ fn print_details(all: [Series], design: Design) {
   print_parts(all, bytes, (edit out, series) => growth.add_details(edit out, series, design))
 }
 
-// About this many cells of a sheared table are written at a time.
-pub const cells_per_part = 256 * 1024
-
-// Whether a series' periods before `end` are each in one of its parts.
-spec fn have_periods(parts: [(Size, Span)], index: Int, start: Int, end: Int) -> Bool {
-  every period in start..end {
-    any part in parts { part.0 == index and part.1.start <= period < part.1.end }
-  }
-}
-
 pub fn shear(request: Request) {
   claim before print(_) { archive.read returned _ }
   claim never uses Stdout except [print]
 
   // Every figure has a row and a column, since a whole series' spans have them all.
-  claim before print_parts<(Size, Span)>(given, _, _) {
+  claim before print_parts<Part>(given, _, _) {
     any selected_series(_) returned found {
       every at, each in found {
         have_periods(given, at, each.periods.start, each.periods.end)
@@ -154,37 +145,12 @@ pub fn shear(request: Request) {
   claim before by_age.add_period_rows(_, source, _, columns) { columns.covers(source.ages) }
 
   all = selected_series(request)
-  var ages: Span = span.empty, parts = List<(Size, Span)>()
-  for index, series in all {
-    invariant every each in all[..index] { ages.covers(each.ages) }
-
-    ages = ages.union(series.ages)
-  }
-
-  step = cells_per_part.ceil_div(ages.size() + 1).round_up(by_age.strip_periods)
-  for index, series in all {
-    invariant every at in 0..index {
-      have_periods(parts, at, all[at].periods.start, all[at].periods.end)
-    }
-
-    Span { start: first, end } = series.periods
-    for start in first..max(end, first + 1) by step {
-      invariant every at in 0..index {
-        have_periods(parts, at, all[at].periods.start, all[at].periods.end)
-      }
-
-      invariant have_periods(parts, index, first, min(start, end))
-
-      parts.push((index, Span { start, end: min(start + step, end) }))
-    }
-  }
-
+  ages = sheared_table.ages_of(all)
+  step = sheared_table.periods_per_part(ages)
   print(Kind.sheared.header(ages))
   bytes = min(step, most_periods(all) + 1) * (ages.size() + 4) * typical_cell_bytes
-  print_parts(parts, bytes, (edit out, (index, periods)) => {
-    series = all[index]
-    if periods.start == series.periods.start { by_age.add_edition_rows(edit out, series, ages) }
-    by_age.add_period_rows(edit out, series, periods, ages)
+  print_parts(sheared_table.parts_of(all, step), bytes, (edit out, part) => {
+    sheared_table.add_part(edit out, all[part.index], part.periods, ages)
   })
 }
 

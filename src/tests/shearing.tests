@@ -2,10 +2,10 @@
 import random
 import server/scenarios { run_command, write_file }
 import ../calendar
-import ../commands { cells_per_part }
 import ../main { editions, printed, refused, sheared, with_tool }
 import ../model
 import ../samples
+import ../sheared_table { cells_per_part }
 import ./trials { Trial, is_table }
 
 test "shear lines the figures up by age" with scenarios {
