@@ -7,7 +7,7 @@ import ./by_age
 import ./by_edition
 import ./growth { Summary }
 import ./known
-import ./report { Flag }
+import ./report
 import ./request { Request }
 import ./selection
 import ./sheared_table { Part, have_periods }
@@ -38,24 +38,39 @@ fn selected_series(request: Request) -> List<Series> {
 
 fn print(text: [u8]) { io.with_stdout(add => add(text)) }
 
+// Writes the items on all cores, a batch at a time, and prints each batch in its turn, so that few
+// are in memory at once. Returns what `write` returned for each batch.
+inline fn print_batches<T, R: Copy + Owned>(
+  items: [T],
+  batch_size: Size,
+  write: concurrent fn(edit Buffer, [T]) -> R,
+) -> List<R> {
+  cores.fold(
+    items.chunks(batch_size).list(),
+    :in_order,
+    List<R>(),
+    batch => {
+      var out = Buffer {}
+      found = write(edit out, batch)
+      (out, found)
+    },
+    (edit so_far, take written) => {
+      (out, found) = take written
+      print(out.written())
+      so_far.push(found)
+    },
+  )
+}
+
 // About this many bytes are worth handing to a core, and then printing.
 const batch_bytes = 256 * 1024
 
-// Writes the parts on all cores, and prints each in its turn, so that few are in memory at once.
-// `typical_bytes` is a guess at a part's size.
+// Prints the parts in batches of about that size. `typical_bytes` is a guess at a part's size.
 inline fn print_parts<T>(parts: [T], typical_bytes: Size, write: concurrent fn(edit Buffer, T)) {
-  _ = cores.fold(
-    parts.chunks(batch_bytes.ceil_div(typical_bytes + 1)).list(),
-    :in_order,
-    0,
-    batch => {
-      var out = Buffer {}
-      out.bytes.reserve(batch.size * typical_bytes)
-      for part in batch { write(edit out, part) }
-      out
-    },
-    (edit _, take out) => print(out.written()),
-  )
+  _ = print_batches(parts, batch_bytes.ceil_div(typical_bytes + 1), (edit out, batch) => {
+    out.bytes.reserve(batch.size * typical_bytes)
+    for part in batch { write(edit out, part) }
+  })
 }
 
 const typical_cell_bytes = 6
@@ -79,24 +94,11 @@ pub fn revision_report(request: Request, max_age: Size, significance: FloatSigni
   claim never uses Stdout except [print]
 
   all = selected_series(request)
-  flags = cores.fold(
-    all.chunks(sections_per_batch).list(),
-    :in_order,
-    List<Flag>(),
-    batch => {
-      var out = Buffer {}
-      found =
-        batch.filter_map(series => report.add_section(edit out, series, max_age, significance))
-      (out, found)
-    },
-    (edit so_far, take part) => {
-      (out, found) = take part
-      print(out.written())
-      so_far.append(found)
-    },
-  )
+  flags = print_batches(all, sections_per_batch, (edit out, batch) => {
+    batch.filter_map(series => report.add_section(edit out, series, max_age, significance))
+  })
 
-  print(report.closing(flags, all.size, significance))
+  print(report.closing(flags.flatten(), all.size, significance))
 }
 
 pub fn growth_summary(request: Request, design: Design, significance: ExactSignificance) {
