@@ -32,6 +32,9 @@ data GrowthOptions {
   significance: ExactSignificance = usual_significance,  // the false discovery rate for leans
 }
 
+// The options above that take no value, which `reject_repeats` doesn't cover.
+const flags = ["--detail", "--carry"]
+
 type Files = List<cli.FileOrDash> where it.size > 0
 
 Command is cli.Cli
@@ -70,21 +73,22 @@ fn report_error(exit_code: u8, message: Str) -> u8 {
   io.report(exit_code, "triangles: {system.unquoted_line(message)}")
 }
 
-// `reject_repeats` only covers the options that take a value.
-fn is_repeated(flag: Str) -> Bool {
+// No option may be given twice.
+fn read_command() -> Command {
+  command = cli.read<Command>("triangles", reject_repeats: true)
   words = Env.args()
   options = words[..words.find_where(word => word == "--") else words.size]
-  options.count(word => word == flag) > 1
-}
-
-fn main() -> u8 {
-  command = cli.read<Command>("triangles", reject_repeats: true) catch e { return cli.report(e) }
-  for flag in ["--detail", "--carry"] {
-    if is_repeated(flag) {
-      return cli.report(cli.invalid("triangles", "{system.unquoted_line(flag)} was given twice"))
+  for flag in flags {
+    if options.count(word => word == flag) > 1 {
+      fail cli.invalid("triangles", "{system.unquoted_line(flag)} was given twice")
     }
   }
 
+  command
+}
+
+fn main() -> u8 {
+  command = read_command() catch e { return cli.report(e) }
   run(command) catch failure {
     return match failure {
       InputError(e) => report_error(1, e.message)

@@ -86,6 +86,20 @@ test "a flag can't be given twice either" with scenarios {
   })
 }
 
+test "`flags` has every option that takes no value" with scenarios {
+  with_tool(() => {
+    var found = List<Text>()
+    for command in ["report", "growth", "known", "shear", "unshear"] {
+      for line in run_command("{command} --help").stdout.lines() {
+        usage = line.trim().cut_text("  ").0
+        if usage.starts_with("--") and not usage.contains(" ") { found.push(usage) }
+      }
+    }
+
+    expect found == flags.map(flag => "{flag}")
+  })
+}
+
 test "only growth takes --carry, and with no value" with scenarios {
   line =
     each("report --carry", "known --carry", "shear --carry", "unshear --carry", "growth --carry=1")
