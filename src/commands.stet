@@ -1,10 +1,14 @@
 // The commands. Each reads and accepts all its input, and only then prints.
+part output
+
+import cores
+import io
 import ./archive { Series }
+import ./buffer { Buffer }
 import ./by_age
 import ./by_edition
 import ./growth { Summary }
 import ./known
-import ./output
 import ./report
 import ./request { Request }
 import ./selection
@@ -56,22 +60,20 @@ const typical_cell_bytes = 6
 fn most_periods(all: [Series]) -> Size { all.map(series => series.periods.size()).max() else 0 }
 
 pub fn latest_figures(request: Request) {
-  claim before output.print_table(_, _, _, _) { archive.read returned _ }
-  claim never uses Stdout except [output.print_table]
+  claim before print_table(_, _, _, _) { archive.read returned _ }
+  claim never uses Stdout except [print_table]
 
   all = selected_series(request)
   bytes = most_periods(all) * 8 * typical_cell_bytes
-  output.print_table(known.header, all, bytes, (edit out, series) => {
-    known.add_rows(edit out, series)
-  })
+  print_table(known.header, all, bytes, (edit out, series) => { known.add_rows(edit out, series) })
 }
 
 pub fn revision_report(request: Request, max_age: Size, significance: FloatSignificance) {
-  claim before output.print_sections(_, _, _) { archive.read returned _ }
-  claim never uses Stdout except [output.print_sections]
+  claim before print_sections(_, _, _) { archive.read returned _ }
+  claim never uses Stdout except [print_sections]
 
   all = selected_series(request)
-  output.print_sections(
+  print_sections(
     all,
     (edit out, series) => report.add_section(edit out, series, max_age, significance),
     flags => report.closing(flags, all.size, significance),
@@ -79,8 +81,8 @@ pub fn revision_report(request: Request, max_age: Size, significance: FloatSigni
 }
 
 pub fn growth_summary(request: Request, design: Design, significance: ExactSignificance) {
-  claim before output.print_table(_, _, _, _) { archive.read returned _ }
-  claim never uses Stdout except [output.print_table]
+  claim before print_table(_, _, _, _) { archive.read returned _ }
+  claim never uses Stdout except [print_table]
 
   all = selected_series(request)
   var summaries = List.filled(all.size, Summary {})
@@ -88,28 +90,28 @@ pub fn growth_summary(request: Request, design: Design, significance: ExactSigni
   leans = growth.leans(summaries, significance)
 
   indexes = List.filled_by(all.size, at => at)
-  output.print_table(growth.summary_header, indexes, 12 * typical_cell_bytes, (edit out, at) => {
+  print_table(growth.summary_header, indexes, 12 * typical_cell_bytes, (edit out, at) => {
     growth.add_summary(edit out, all[at].name, summaries[at], leans[at])
   })
 }
 
 pub fn growth_details(request: Request, design: Design) {
-  claim before output.print_table(_, _, _, _) { archive.read returned _ }
-  claim never uses Stdout except [output.print_table]
+  claim before print_table(_, _, _, _) { archive.read returned _ }
+  claim never uses Stdout except [print_table]
 
   all = selected_series(request)
   bytes = most_periods(all) * 12 * typical_cell_bytes
-  output.print_table(growth.detail_header, all, bytes, (edit out, series) => {
+  print_table(growth.detail_header, all, bytes, (edit out, series) => {
     growth.add_details(edit out, series, design)
   })
 }
 
 pub fn shear(request: Request) {
-  claim before output.print_table(_, _, _, _) { archive.read returned _ }
-  claim never uses Stdout except [output.print_table]
+  claim before print_table(_, _, _, _) { archive.read returned _ }
+  claim never uses Stdout except [print_table]
 
   // Every figure has a row and a column, since a whole series' spans have them all.
-  claim before output.print_table<Part>(_, given, _, _) {
+  claim before print_table<Part>(_, given, _, _) {
     any selected_series(_) returned found {
       every at, each in found {
         have_periods(given, at, each.periods.start, each.periods.end)
@@ -124,20 +126,20 @@ pub fn shear(request: Request) {
   step = sheared_table.periods_per_part(ages)
   parts = sheared_table.parts_of(all, step)
   bytes = min(step, most_periods(all) + 1) * (ages.size() + 4) * typical_cell_bytes
-  output.print_table(Kind.sheared.header(ages), parts, bytes, (edit out, part) => {
+  print_table(Kind.sheared.header(ages), parts, bytes, (edit out, part) => {
     sheared_table.add_part(edit out, all[part.index], part.periods, ages)
   })
 }
 
 pub fn unshear(request: Request) {
-  claim before output.print_table(_, _, _, _) { archive.read returned _ }
-  claim never uses Stdout except [output.print_table]
+  claim before print_table(_, _, _, _) { archive.read returned _ }
+  claim never uses Stdout except [print_table]
 
   all = sheared_series(request)
   periods = all_periods(all)
   most_editions = all.map(series => series.edition_count()).max() else 0
   bytes = most_editions * (periods.size() + 4) * typical_cell_bytes
-  output.print_table(Kind.editions.header(periods), all, bytes, (edit out, series) => {
+  print_table(Kind.editions.header(periods), all, bytes, (edit out, series) => {
     by_edition.add_rows(edit out, series, periods)
   })
 }

@@ -2,15 +2,13 @@
 //
 // Each command prints by a single call here. Its claim that the input was read first can then be
 // about that call, which is far easier to prove than one about each `print` in the loop.
-import cores
-import io
-import ./buffer { Buffer }
+part of commands
 
 // About this many bytes are worth handing to a core, and then printing.
 const batch_bytes = 256 * 1024
 
 // Prints the header, and then each part's rows. `typical_bytes` is a guess at a part's size.
-pub inline fn print_table<T>(
+inline fn print_table<T>(
   header: [u8],
   parts: [T],
   typical_bytes: Size,
@@ -26,7 +24,7 @@ pub inline fn print_table<T>(
 const sections_per_batch = 8
 
 // Prints a section for each item, and then a closing that sums up what `write` found in them.
-pub inline fn print_sections<T, Found: Copy + Owned>(
+inline fn print_sections<T, Found: Copy + Owned>(
   items: [T],
   write: concurrent fn(edit Buffer, T) -> Found?,
   closing: fn([Found]) -> Text,
