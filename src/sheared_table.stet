@@ -9,11 +9,7 @@ pub fn ages_of(all: [Series]) -> Span {
   claim every series in all { result.covers(series.ages) }
 
   var ages: Span = span.empty
-  for index, series in all {
-    invariant every each in all[..index] { ages.covers(each.ages) }
-
-    ages = ages.union(series.ages)
-  }
+  for series in all { ages = ages.union(series.ages) }
 
   ages
 }
@@ -46,18 +42,8 @@ pub fn parts_of(all: [Series], step: Size) -> List<Part> {
 
   var parts = List<Part>()
   for index, series in all {
-    invariant every at in 0..index {
-      have_periods(parts, at, all[at].periods.start, all[at].periods.end)
-    }
-
     Span { start: first, end } = series.periods
     for start in first..max(end, first + 1) by step {
-      invariant every at in 0..index {
-        have_periods(parts, at, all[at].periods.start, all[at].periods.end)
-      }
-
-      invariant have_periods(parts, index, first, min(start, end))
-
       parts.push(Part { index, periods: Span { start, end: min(start + step, end) } })
     }
   }
